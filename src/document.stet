@@ -1,0 +1,42 @@
+// The tutorial's file on the disk.
+import file_changes { Snapshot }
+import io
+
+const byte_order_mark = "\u{feff}"
+
+// How a file spells its text. The editor sees neither the mark nor the CRs, and a save puts them
+// back.
+type Encoding { has_mark: Bool, uses_crlf: Bool }
+
+fn decode(contents: Str) -> (Text, Encoding) {
+  text = contents.trim_prefix(byte_order_mark)
+
+  // A file with both kinds of line break keeps its CRs as text, so that saving changes none.
+  uses_crlf = text.has('\n') and text.count("\r\n") == text.count("\n")
+  encoding = Encoding { has_mark: text.size < contents.size, uses_crlf }
+  (if uses_crlf { text.replace("\r\n", "\n") } else { copy text }, encoding)
+}
+
+fn encode(text: Str, encoding: Encoding) -> Text {
+  mark = if encoding.has_mark { byte_order_mark } else { "" }
+  if encoding.uses_crlf { mark + text.replace("\n", "\r\n") } else { mark + text }
+}
+
+// `text` is what was last read or saved, and `on_disk` is the bytes that it was.
+pub type Document { pub readonly text: Text, encoding: Encoding, on_disk: Snapshot }
+
+// A missing file is an empty tutorial, which the first save creates.
+pub fn open(path: Path) -> Document {
+  on_disk = file_changes.snapshot(path)
+  bytes = on_disk.bytes else []
+  (text, encoding) = decode(bytes.utf8() else fail io.error(path, :not_utf8))
+  Document { text, encoding, on_disk }
+}
+
+// Fails with `changed` if another program has written the file since it was read or saved.
+pub fn Document.save(edit self, path: Path, text: Str) {
+  bytes = encode(text, @encoding).into_bytes()
+  @on_disk.replace_if_unchanged(path, bytes)
+  @on_disk = Snapshot { bytes }
+  @text = text
+}

@@ -1,0 +1,44 @@
+// addsup FILE
+//
+// Edits a tutorial, and shows the files that its reader would have.
+import cli
+import io
+import screen_io { ScreenIo }
+import terminal
+import extra/term_ui as ui
+import ./document { Document }
+import ./view
+
+// Edits the Markdown tutorial in FILE, and checks that its steps add up.
+data Options { file: cli.File }
+
+Options is cli.Cli { file as "FILE" }
+
+// How long the program has to finish after a signal such as SIGTERM.
+const time_to_stop = 5s
+
+// Takes over the terminal, runs the view until it ends, and then puts the terminal back.
+fn run_on_screen(edit opened: Document) -> ui.Ending {
+  (ending, received) = terminal.full_screen(time_to_stop, screen => with ScreenIo = screen.io() {
+    ui.run(edit opened, (edit draft, edit provider) => with ui.View = edit provider {
+      view.show(draft.text)
+    })
+  })
+
+  // If a signal stopped the program, it exits by that signal once main has returned.
+  if received is some(signal) { Signals.exit_with_signal(signal) }
+  ending
+}
+
+fn main() -> u8 {
+  options = cli.read<Options>("addsup") catch e { return cli.report(e) }
+  var opened = document.open(options.file.path()) catch e { return io.report(1, "addsup: {e}") }
+  ending = run_on_screen(edit opened) catch e {
+    return io.report(1, "addsup: can't use the terminal: {e}")
+  }
+
+  match ending {
+    :quit => 0
+    :interrupted => 130  // as a shell reports Ctrl-C
+  }
+}
