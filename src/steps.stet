@@ -1,0 +1,75 @@
+// The steps of a tutorial, and what one does to a file's text.
+import ./rules
+
+// Text that a step looks for. Nobody can see an empty line at the edge of a code block, so a quote
+// never begins or ends with one.
+pub type Quote = Text where it.size > 0 and it[0] != '\n' and it[it.size - 1] != '\n'
+
+// `lines` is a code block's contents, in which each line ends with a line break.
+pub type Action =
+  | create(lines: Text)
+  | add_after(quote: Quote, lines: Text)
+  | replace(quote: Quote, lines: Text)
+
+// A step is garbled if the tutorial doesn't say clearly what to do.
+pub type Step = clear(file: Text, action: Action) | garbled(file: Text?)
+
+pub fn Step.file(self) -> Text? {
+  match self {
+    :clear(file, _) => file
+    :garbled(file) => file
+  }
+}
+
+pub type Problem = garbled | file_exists | no_file | quote_missing | quote_repeated
+
+// The bytes from `start` up to `end` give way to `text`.
+pub data Change { start: Size, end: Size, text: Text }
+
+// Works out the change that an action makes to a file, which is none if the reader lacks it.
+pub fn plan(file: Str?, action: Action) -> Change fails Problem {
+  spec before = (file else "").bytes
+  claim succeeds == rules.can_follow(file?.bytes, action)
+  claim if succeeds { result.start <= result.end <= before.size }
+  claim if succeeds {
+    before[..result.start] + result.text.bytes + before[result.end..]
+      == rules.followed(before, action)
+  }
+
+  match action {
+    :create(lines) => {
+      if file is not none { fail Problem.file_exists }
+      Change { start: 0, end: 0, text: lines }
+    }
+    :add_after(quote, lines) => {
+      text = file else fail Problem.no_file
+      addition(text, find_once(text, quote) + quote.size, lines)
+    }
+    :replace(quote, lines) => {
+      text = file else fail Problem.no_file
+      start = find_once(text, quote)
+      replacement(text, start, start + quote.size, lines)
+    }
+  }
+}
+
+// Occurrences that overlap count separately, so "aa" is repeated in "aaa".
+pub fn find_once(text: Str, quote: Quote) -> Size fails Problem {
+  claim succeeds == rules.occurs_once(text.bytes, quote.bytes)
+  claim if succeeds { result == text.bytes.find_bytes(quote.bytes) }
+
+  first = text.bytes.find_bytes(quote.bytes) else fail Problem.quote_missing
+  if text.bytes[first + 1..].contains(quote.bytes) { fail Problem.quote_repeated }
+  first
+}
+
+fn addition(text: Str, quote_end: Size, lines: Str) -> Change {
+  below = if text.bytes[quote_end..].find('\n') is some(n) { quote_end + n + 1 } else { text.size }
+  Change { start: below, end: below, text: lines }
+}
+
+fn replacement(text: Str, start: Size, end: Size, lines: Str) -> Change {
+  is_whole_lines = (start == 0 or text[start - 1] == '\n') and text.get(end) == '\n'
+  if is_whole_lines and lines.is_empty() { return Change { start, end: end + 1, text: "" } }
+  Change { start, end, text: lines.trim_suffix("\n") }
+}

@@ -1,0 +1,35 @@
+fn after(file: Str, action: Action) -> Text {
+  change = plan(file, action)
+  "{file[..change.start]}{change.text}{file[change.end..]}"
+}
+
+test "a file is created only if the reader lacks it, and changed only if they have it" {
+  expect plan(none, :create("a\n")) == Change { start: 0, end: 0, text: "a\n" }
+  expect plan("", :create("a\n")) fails :file_exists
+  expect plan(none, :add_after("a", "b\n")) fails :no_file
+  expect plan(none, :replace("a", "b\n")) fails :no_file
+}
+
+test "a quote has to be there exactly once" {
+  expect find_once("one two", "two") == 4
+  expect find_once("one two", "Two") fails :quote_missing
+  expect find_once("", "a") fails :quote_missing
+  expect find_once("x = 1\nmax = 10\n", "x = 1") fails :quote_repeated
+  expect find_once("aaa", "aa") fails :quote_repeated
+}
+
+test "lines are added below the line in which the quote ends" {
+  expect after("a\nb\nc\n", :add_after("a\nb", "x\ny\n")) == "a\nb\nx\ny\nc\n"
+  expect after("def f():\n", :add_after("def f", "  pass\n")) == "def f():\n  pass\n"
+}
+
+test "a replacement keeps the text around the quote" {
+  expect after("a\nb\nc\n", :replace("b", "x\ny\n")) == "a\nx\ny\nc\n"
+  expect after("f(é, 2)\n", :replace("é", "1\n")) == "f(1, 2)\n"
+}
+
+test "an empty replacement deletes the quote, and the lines that it fills" {
+  expect after("a\nb\nc\n", :replace("a\nb", "")) == "c\n"
+  expect after("a\nb\nc\n", :replace("b", "\n")) == "a\n\nc\n"
+  expect after("a, b\nc\n", :replace(", b", "")) == "a\nc\n"
+}
