@@ -1,6 +1,6 @@
 // What a careful reader does with a tutorial. The code is proved against these definitions, so they
 // share nothing with it but its types.
-import ./steps { Action }
+import ./steps { Action, Step }
 
 pub spec fn occurs_once(text: [u8], quote: [u8]) -> Bool {
   any at in 0..text.size {
@@ -45,4 +45,38 @@ pub spec fn followed(text: [u8], action: Action) -> [u8] {
         + after
     }
   }
+}
+
+// Whether a reader who has been through the `earlier` steps can follow this one.
+pub spec fn applies(earlier: [Step], step: Step) -> Bool {
+  step is :clear(name, action) and can_follow(contents(earlier, name), action)
+}
+
+// The file that a reader has after these steps, having skipped any that they couldn't follow.
+pub spec fn contents(history: [Step], name: Text) -> [u8]? {
+  last = history.last() else return none
+  before = contents(history[..history.size - 1], name)
+  if last is :clear(file, action) and file == name and can_follow(before, action) {
+    return followed(before else [], action)
+  }
+
+  before
+}
+
+// Whether any of these steps on this file couldn't be followed.
+pub spec fn is_uncertain(history: [Step], name: Text) -> Bool {
+  last = history.last() else return false
+  earlier = history[..history.size - 1]
+  is_about_file = match last {
+    :clear(file, _) => file == name
+    :garbled(file) => file == name
+  }
+
+  is_uncertain(earlier, name) or is_about_file and not applies(earlier, last)
+}
+
+pub spec fn all_apply(history: [Step]) -> Bool {
+  last = history.last() else return true
+  earlier = history[..history.size - 1]
+  all_apply(earlier) and applies(earlier, last)
 }
