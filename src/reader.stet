@@ -2,11 +2,30 @@
 import ./rules
 import ./steps { Action, Change, Problem, Step }
 
-pub type File { pub readonly text: Text = "" }
+// The last step that wrote any part of a line, and which line of that step's new code it was.
+pub data Origin { step: Size, line: Size }
 
-fn File.change(edit self, change: Change) {
+// `origins` has an entry for each line.
+pub type File { pub readonly text: Text = "", pub readonly origins: List<Origin> = [] }
+
+fn File.change(edit self, change: Change, step: Size) {
+  claim @text.bytes
+    == (old @text).bytes[..change.start] + change.text.bytes + (old @text).bytes[change.end..]
+
+  // A change that ends inside a line also rewrites that line, whose line break it doesn't hold.
+  open_lines = if change.end == 0 or @text[change.end - 1] == '\n' { 0 } else { 1 }
+  first = line_breaks(@text[..change.start])
+  removed = line_breaks(@text[change.start..change.end]) + open_lines
+  added = List.filled_by(line_breaks(change.text) + open_lines, line => Origin { step, line })
+
+  below = @origins.split_off(first + removed)
+  @origins.truncate(first)
+  @origins.append(added)
+  @origins.append(below)
   @text.replace_range(change.start, change.end, change.text)
 }
+
+pub fn line_breaks(text: Str) -> Size { text.bytes.count(byte => byte == '\n') }
 
 // `problems` has an entry for each step so far, which is none if it applied. `uncertain` has the
 // first step that failed on each file, which may be a file that the reader doesn't have.
@@ -39,7 +58,7 @@ pub fn Reader.follow(edit self, step: Step) {
     step.file() == name or @files.get(name) == (old @files).get(name)
   }
 
-  problem = apply(edit @files, step)
+  problem = apply(edit @files, step, @problems.size)
   if problem is not none and step.file() is some(name) and not @uncertain.has(name) {
     @uncertain[name] = @problems.size
   }
@@ -48,10 +67,10 @@ pub fn Reader.follow(edit self, step: Step) {
   @history = proof_only(@history + [step])
 }
 
-fn apply(edit files: Map<Text, File>, step: Step) -> Problem? {
+fn apply(edit files: Map<Text, File>, step: Step, position: Size) -> Problem? {
   :clear(name, action) = step else return :garbled
   change = steps.plan(files.get(name)?.text, action) catch problem { return problem }
-  files.get_or_insert(name, File {}).change(change)
+  files.get_or_insert(name, File {}).change(change, position)
   none
 }
 

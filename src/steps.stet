@@ -5,11 +5,13 @@ import ./rules
 // never begins or ends with one.
 pub type Quote = Text where it.size > 0 and it[0] != '\n' and it[it.size - 1] != '\n'
 
-// `lines` is a code block's contents, in which each line ends with a line break.
+// A code block's contents, in which each line ends with a line break.
+pub type Code = Text where it.size == 0 or it[it.size - 1] == '\n'
+
 pub type Action =
-  | create(lines: Text)
-  | add_after(quote: Quote, lines: Text)
-  | replace(quote: Quote, lines: Text)
+  | create(lines: Code)
+  | add_after(quote: Quote, lines: Code)
+  | replace(quote: Quote, lines: Code)
 
 // A step is garbled if the tutorial doesn't say clearly what to do.
 pub type Step = clear(file: Text, action: Action) | garbled(file: Text?)
