@@ -1,0 +1,38 @@
+fn outline(text: Str) -> Text {
+  blocks(text)
+    .map(block => {
+      summary = match block.content {
+        :prose(_) => "prose"
+        :heading(level, title) => "h{level} {title}"
+        :fenced(fenced) => "{if fenced.is_closed { "code" } else { "open" }} {fenced.code}"
+        :comment => "comment"
+      }
+
+      "{block.first}-{block.last} {summary}"
+    })
+    .join("|")
+}
+
+test "headings, prose and code are told apart" {
+  expect outline("") == ""
+  expect outline("# One\n\n#hash\n## Two\n```sh\n# not a heading\n```\n")
+    == "0-0 h1 One|2-2 prose|3-3 h2 Two|4-6 code # not a heading\n"
+  expect outline("    # indented\n```inline```") == "0-0 prose|1-1 prose"
+}
+
+test "a fence is closed only by a bare one of its kind that's at least as long" {
+  expect outline("````\n```\n~~~~\n````x\n    ````\n`````")
+    == "0-5 code ```\n~~~~\n````x\n    ````\n"
+  expect outline("~~~\n~~~") == "0-1 code "
+  expect outline("```\na\n\n") == "0-2 open a\n\n"
+}
+
+test "code loses its fence's indentation and its CRs, and keeps all other space" {
+  expect outline("  ```\n    a \n b\n\tc\n  ```") == "0-4 code   a \nb\n\tc\n"
+  expect outline("```\r\na\r\n```\r\n") == "0-2 code a\n"
+}
+
+test "a comment hides what's in it" {
+  expect outline("<!-- a -->\n<!--\n```\n# b\n-->\nc") == "0-0 comment|1-4 comment|5-5 prose"
+  expect outline("```\n<!--\n```\nc") == "0-2 code <!--\n|3-3 prose"
+}
