@@ -1,0 +1,146 @@
+// Reads the steps and chapters out of a tutorial's printed text.
+import ./instructions { Instruction, Verb }
+import ./markdown { Block, Fenced }
+import ./steps { Action, Quote, Step }
+
+// Why a step is garbled.
+pub type Mistake =
+  | misworded
+  | no_instruction
+  | no_block
+  | no_link(Verb)
+  | open_fence
+  | unclear_quote
+  | bad_name
+  | name_clash(other: Text)
+
+// The lines from `first` to `last`, which count from 0. A code block's include its fences.
+pub data Span { first: Size, last: Size }
+
+pub fn Span.has(self, line: Int) -> Bool { @first <= line <= @last }
+
+// Where a step is printed. `code` is the block that has its new text.
+pub data Place { lines: Span, quote: Span? = none, code: Span? = none, mistake: Mistake? = none }
+
+// `first_step` is how many steps come before the chapter.
+pub data Chapter { title: Text, line: Size, first_step: Size }
+
+// `places` has an entry for each step.
+pub type Tutorial {
+  pub readonly steps: List<Step> = [],
+  pub readonly places: List<Place> = [],
+  pub readonly chapters: List<Chapter> = [],
+}
+
+pub fn read(text: Str) -> Tutorial { from_blocks(markdown.blocks(text)) }
+
+pub fn from_blocks(all: [Block]) -> Tutorial {
+  printed = all.filter(block => block.content is not :comment)
+  var tutorial = Tutorial {}, names = Names {}, at = 0
+  while at < printed.size {
+    block = printed[at]
+    at += 1
+    if block.content is :heading(1, title) {
+      tutorial.chapters.push(Chapter { title, line: block.first, first_step: tutorial.steps.size })
+    }
+
+    var parser = StepParser { rest: printed[at..], place: Place { lines: span(block) } }
+    step = parser.read_step(block, edit names) else continue
+    tutorial.steps.push(step)
+    tutorial.places.push(parser.place)
+    at = printed.size - parser.rest.size
+  }
+
+  tutorial
+}
+
+fn span(block: Block) -> Span { Span { first: block.first, last: block.last } }
+
+// `rest` is the blocks that the step hasn't taken, and `place` covers those that it has.
+type StepParser { rest: [Block], place: Place }
+
+// Returns none if no step begins with this block.
+fn StepParser.read_step(edit self, first: Block, edit names: Names) -> Step? {
+  :prose(line) = first.content else return none
+  has_code = @rest.first()?.content is some(:fenced(_))
+  instruction = instructions.read(line) else {
+    if not has_code or instructions.read_link(line) is none { return none }
+    @place.mistake = :no_instruction
+    @advance()
+    return :garbled(none)
+  }
+
+  if instruction.verb is :misworded and not has_code { return none }
+  action = @read_action(instruction, edit names) catch mistake {
+    @place.mistake = mistake
+    return :garbled(
+      if instructions.is_file_name(instruction.file) { instruction.file } else { none }
+    )
+  }
+
+  :clear(instruction.file, action)
+}
+
+// It takes all of the step's blocks before it judges them, so that one mistake is one broken step.
+fn StepParser.read_action(edit self, instruction: Instruction, edit names: Names) -> Action
+    fails Mistake {
+  verb = instruction.verb
+  var code = @read_code(), quoted = ""
+  if verb is not :create {
+    link = if @rest.first()?.content is some(:prose(line)) {
+      instructions.read_link(line)
+    } else {
+      none
+    }
+
+    if link is none {
+      fail if verb is :misworded { Mistake.misworded } else { Mistake.no_link(verb) }
+    }
+
+    @advance()
+    (@place.quote, @place.code) = (@place.code, none)
+    quoted = code.trim_suffix("\n")
+    code = @read_code()
+    if verb is not :misworded and link != verb { fail Mistake.no_link(verb) }
+  }
+
+  if not instructions.is_file_name(instruction.file) { fail Mistake.bad_name }
+  match verb {
+    :create => {
+      names.add(instruction.file)
+      :create(code)
+    }
+    :add_after => :add_after(Quote.of(quoted) else fail Mistake.unclear_quote, code)
+    :replace => :replace(Quote.of(quoted) else fail Mistake.unclear_quote, code)
+    :misworded => fail Mistake.misworded
+  }
+}
+
+fn StepParser.read_code(edit self) -> Text fails Mistake {
+  block = @rest.first() else fail Mistake.no_block
+  :fenced(fenced) = block.content else fail Mistake.no_block
+  @place.code = span(block)
+  @advance()
+  if not fenced.is_closed { fail Mistake.open_fence }
+  fenced.code
+}
+
+fn StepParser.advance(edit self) {
+  @place.lines.last = @rest[0].last
+  @rest = @rest[1..]
+}
+
+// The files that steps create, and a file in each of their folders. No name can be both.
+type Names { files: Set<Text> = Set(), folders: Map<Text, Text> = Map() }
+
+fn Names.add(edit self, name: Str) fails Mistake {
+  if @folders.get(name) is some(inside) { fail Mistake.name_clash(inside) }
+  var above = List<Str>()
+  for at, byte in name.bytes {
+    if byte == '/' { above.push(name[..at]) }
+  }
+
+  if above.first_where(folder => @files.has(folder)) is some(file) { fail Mistake.name_clash(file) }
+  for folder in above { @folders[folder] = name }
+  @files.add(name)
+}

@@ -1,0 +1,81 @@
+import ./samples { add_after, create, replacing }
+
+fn mistakes(text: Str) -> List<Mistake?> { read(text).places.map(place => place.mistake) }
+
+test "the three kinds of step are read, with their places" {
+  tutorial =
+    read(create("a", "x\n") + "Prose.\n" + add_after("a", "x", "y\n") + replacing("a", "x\ny", ""))
+  expect tutorial.steps == [
+    :clear("a", :create("x\n")),
+    :clear("a", :add_after("x", "y\n")),
+    :clear("a", :replace("x\ny", "")),
+  ]
+  expect tutorial.places[1] == Place {
+    lines: Span { first: 5, last: 12 },
+    quote: Span { first: 6, last: 8 },
+    code: Span { first: 10, last: 12 },
+  }
+}
+
+test "code with no instruction, and steps that aren't printed as steps, are left alone" {
+  expect read("Run it with:\n```\nmake\n```\nIn `a`, add what you like:\n- a list").steps == []
+  expect read("<!--\n" + create("a", "x\n") + "-->\n").steps == []
+  expect read("````\n" + create("a", "x\n") + "````\n").steps == []
+  expect read("Create `a`:\n\n<!-- note -->\n\n```\n```").steps == [:clear("a", :create(""))]
+}
+
+test "only top headings begin chapters" {
+  expect read("# One\n" + create("a", "# no\n") + "## Part\n# Two").chapters == [
+    Chapter { title: "One", line: 0, first_step: 0 },
+    Chapter { title: "Two", line: 6, first_step: 1 },
+  ]
+}
+
+test "each mistake makes one garbled step" {
+  replace = replacing("a", "x", "y\n")
+  expect mistakes("Create `a`:\nProse.\n```\n```") == [:no_block]
+  expect mistakes("Create `a`:\n```\nx\n") == [:open_fence]
+  expect mistakes(replace.replace("with:", "add:")) == [:no_link(:replace)]
+  expect mistakes(replace.replace("with:", "by:")) == [:no_link(:replace)]
+  expect mistakes(replace.replace("replace:", "replace this:")) == [:misworded]
+  expect mistakes(replace.replace("replace:", "change:")) == [:no_instruction]
+  expect mistakes(replacing("a", each("", "\nx", "x\n"), "")) == [:unclear_quote]
+  expect mistakes(replacing("../a", "x", "")) == [:bad_name]
+}
+
+test "a garbled step keeps its file's name, and doesn't swallow the next step" {
+  expect read("In `a`, after:\n" + create("b", "")).steps
+    == [:garbled("a"), :clear("b", :create(""))]
+}
+
+test "a name can't be both a file and a folder" {
+  expect mistakes(create("a", "") + create("a/b/c", "")) == [none, :name_clash("a")]
+  expect mistakes(create("a/b/c", "") + create("a/b", "") + create("a/d", ""))
+    == [none, :name_clash("a/b/c"), none]
+}
+
+table Line    | text: Str {
+  create      | "Create `a`:"
+  after       | "In `a`, after:"
+  replace     | "In `a`, replace:"
+  near_miss   | "In `a`, add:"
+  add         | "add:"
+  link        | "with:"
+  fence       | "```"
+  block       | "```\nx\n```"
+  heading     | "# é"
+  comment     | "<!--"
+  comment_end | "-->"
+  blank       | ""
+}
+
+test "in any text, steps are in order, apart and inside it" (lines: List<Line>) {
+  text = lines.map(line => line.text).join("\n")
+  tutorial = read(text)
+  var free = 0
+  for at, place in tutorial.places {
+    expect free <= place.lines.first <= place.lines.last <= text.count("\n")
+    expect (place.mistake is none) == (tutorial.steps[at] is :clear(..))
+    free = place.lines.last + 1
+  }
+}
