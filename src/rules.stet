@@ -74,9 +74,3 @@ pub spec fn is_uncertain(history: [Step], name: Text) -> Bool {
 
   is_uncertain(earlier, name) or is_about_file and not applies(earlier, last)
 }
-
-pub spec fn all_apply(history: [Step]) -> Bool {
-  last = history.last() else return true
-  earlier = history[..history.size - 1]
-  all_apply(earlier) and applies(earlier, last)
-}

@@ -1,0 +1,34 @@
+import ./samples { add_after, create, replacing }
+
+fn listing(text: Str) -> List<Text> {
+  of(tutorial.read(text)).map(checkpoint => {
+    checkpoint.folder + checkpoint.files.map((name, file) => " {name}={file.text}").join("")
+  })
+}
+
+test "each chapter has every file as it stands at its end" {
+  text = [
+    "# Why?\n",
+    "# Hello, world\n" + create("a", "1\n") + add_after("a", "1", "2\n"),
+    "# A rest\n",
+    "# Déjà ../vu\n" + create("b", "x\n") + replacing("a", "1", "one\n"),
+  ].join("")
+  expect listing(text)
+    == ["01-why", "02-hello-world a=1\n2\n", "03-a-rest a=1\n2\n", "04-déjà-vu a=one\n2\n b=x\n"]
+}
+
+test "steps before the first chapter have a checkpoint too" {
+  expect listing(create("a", "") + "#\n") == ["00-start a=", "01 a="]
+  expect listing("Only prose.") == []
+}
+
+test "one broken step in any chapter means that there are no checkpoints" {
+  expect listing(
+    "# A\n" + create("a", "1\n") + "# B\n" + replacing("a", "2", "")
+  ) fails BrokenStep { step: 1 }
+}
+
+test "folders sort in the chapters' order, however many and long those are" {
+  folders = listing("# {"é".repeat(200)}\n".repeat(100))
+  expect folders.is_sorted() and folders[99] == "100-" + "é".repeat(29)
+}
