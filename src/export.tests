@@ -1,0 +1,71 @@
+import file_details
+import system { FakeDisk }
+import unix { FakeProcess }
+import ./samples { create, replacing }
+import ./tutorial
+
+with Fs, Disk, FileInfo, FileControl = FakeDisk.new(), Process = FakeProcess.new()
+
+const first_draft = "# One\n" + create("src/a", "1\n") + "# Two\n" + replacing("src/a", "1", "2\n")
+const first_files = "01-one/src/a=1\n02-two/src/a=2\n"
+const second_draft = "# Uno\n" + create("b", "3\n")
+const second_files = "01-uno/b=3\n"
+
+fn export_text(text: Str) { write("out", checkpoints.of(tutorial.read(text))) }
+
+fn exported() -> Text {
+  folder = io.Folder.open_to_read("out")
+  var listing = ""
+  for entry in folder.walk(enter: _ => true) {
+    if entry.stat.kind is :file and entry.name != manifest_name {
+      listing.add("{entry.name}={folder.read_text(entry.name)}")
+    }
+  }
+
+  listing
+}
+
+test "a second export leaves nothing of the first" {
+  export_text(first_draft)
+  expect exported() == first_files
+  export_text(second_draft)
+  expect exported() == second_files and not io.exists("out/01-one")
+}
+
+test "a folder with someone else's files is left alone" {
+  io.make_folders("out")
+  io.save("out/thesis", "mine")
+  expect export_text(first_draft) fails NotOurs { name: "thesis" }
+  expect exported() == "thesis=mine"
+}
+
+test "a file that was added or changed since the last export is never destroyed" {
+  export_text(first_draft)
+  name = each("01-one/src/a", "01-one/notes")
+  io.Folder.open_to_edit("out").save(name, "mine")
+  expect export_text(second_draft) fails NotOurs { name }
+  expect exported().contains("{name}=mine")
+}
+
+test "nor is a link" {
+  export_text(first_draft)
+  file_details.make_symlink("02-two", "out/latest")
+  expect export_text(second_draft) fails NotOurs { name: "latest" }
+}
+
+test "a full disk leaves the last export" {
+  export_text(first_draft)
+  Fs.free_bytes = 0
+  expect export_text(second_draft) fails _
+  expect exported() == first_files
+}
+
+test "a power cut leaves the old export or the new, and the next one works" {
+  export_text(first_draft)
+  Disk.power_loss_after = each(0..30)
+  export_text(second_draft) catch _ {}
+  Disk.restart(each(0..4))
+  expect exported() == first_files or exported() == second_files
+  export_text(second_draft)
+  expect exported() == second_files
+}
