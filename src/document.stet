@@ -33,10 +33,11 @@ pub fn open(path: Path) -> Document {
   Document { text, encoding, on_disk }
 }
 
-// Fails with `changed` if another program has written the file since it was read or saved.
-pub fn Document.save(edit self, path: Path, text: Str) {
+// Unless it `overwrites`, this fails with `changed` if another program has written the file since
+// it was read or saved.
+pub fn Document.save(edit self, path: Path, text: Str, overwrites: Bool = false) {
   bytes = encode(text, @encoding).into_bytes()
-  @on_disk.replace_if_unchanged(path, bytes)
+  if overwrites { io.save(path, bytes) } else { @on_disk.replace_if_unchanged(path, bytes) }
   @on_disk = Snapshot { bytes }
   @text = text
 }

@@ -6,8 +6,9 @@ import io
 import screen_io { ScreenIo }
 import terminal
 import extra/term_ui as ui
-import ./document { Document }
-import ./view
+import ./app { App }
+import ./document
+import ./view { Paths }
 
 // Edits the Markdown tutorial in FILE, and checks that its steps add up.
 data Options { file: cli.File }
@@ -18,10 +19,10 @@ Options is cli.Cli { file as "FILE" }
 const time_to_stop = 5s
 
 // Takes over the terminal, runs the view until it ends, and then puts the terminal back.
-fn run_on_screen(edit opened: Document) -> ui.Ending {
+fn run_on_screen(edit state: App, paths: Paths) -> ui.Ending {
   (ending, received) = terminal.full_screen(time_to_stop, screen => with ScreenIo = screen.io() {
-    ui.run(edit opened, (edit draft, edit provider) => with ui.View = edit provider {
-      view.show(draft.text)
+    ui.run(edit state, (edit draft, edit provider) => with ui.View = edit provider {
+      view.show(edit draft, paths)
     })
   })
 
@@ -30,10 +31,14 @@ fn run_on_screen(edit opened: Document) -> ui.Ending {
   ending
 }
 
+fn file_name(path: Str) -> Str { path.cut_last('/').1 else path }
+
 fn main() -> u8 {
   options = cli.read<Options>("addsup") catch e { return cli.report(e) }
-  var opened = document.open(options.file.path()) catch e { return io.report(1, "addsup: {e}") }
-  ending = run_on_screen(edit opened) catch e {
+  paths = Paths { tutorial: options.file.path() }
+  opened = document.open(paths.tutorial) catch e { return io.report(1, "addsup: {e}") }
+  var state = App.new(file_name(options.file.text()), opened)
+  ending = run_on_screen(edit state, paths) catch e {
     return io.report(1, "addsup: can't use the terminal: {e}")
   }
 

@@ -28,7 +28,7 @@ fn main() {
   :started(child) = exec.start("{program} new.md", options) else panic("it didn't start")
   terminal = Exec.stream(child, :input) else panic("it has no terminal")
   var screen = tui.Pane.new(80, 24, 0)
-  wait_for(terminal, edit screen, "Tutorial")
+  wait_for(terminal, edit screen, "new.md")
   terminal.add("\x11".bytes)
 
   // Read to the end, since it can't end while the terminal's buffer is full.

@@ -1,0 +1,89 @@
+// What each editing key does to a buffer that's shown in a pane.
+import extra/tui { Event, Key }
+import ./buffer { Buffer, Motion }
+import ./viewport { Extent, Viewport }
+
+// `goal` is where the last move up or down left the caret, and the column that it was aiming for.
+pub type Editor {
+  pub buffer: Buffer,
+  pub readonly viewport: Viewport = Viewport.new(),
+  goal: (Size, Size)? = none,
+  clipboard: Text = "",
+}
+
+pub fn Editor.new(text: Str) -> Editor { Editor { buffer: Buffer.new(text) } }
+
+pub fn Editor.fit(edit self, columns: Extent, rows: Extent) {
+  @viewport.follow(@buffer.lines, @buffer.caret, columns, rows)
+}
+
+// Returns whether the event is one of the editor's.
+pub fn Editor.handle(edit self, event: Event) -> Bool {
+  if @navigate(event) { return true }
+  match event {
+    :key(:char(char), :plain) => @buffer.type_char(char)
+    :key(:tab, :plain) => @buffer.type_char('\t')
+    :key(:enter, :plain) => @buffer.break_line()
+    :key(:backspace, :plain) | :key(:char('h'), :ctrl) => @buffer.delete(:left)
+    :key(:backspace, :alt) | :key(:char('w'), :ctrl) => @buffer.delete(:word_left)
+    :key(:delete, :plain) => @buffer.delete(:right)
+    :key(:char('z'), :ctrl) => @buffer.undo()
+    :key(:char('y'), :ctrl) => @buffer.redo()
+    :key(:char('c'), :ctrl) if @has_selection() => @clipboard = @buffer.selected_text()
+    :key(:char('x'), :ctrl) if @has_selection() => {
+      @clipboard = @buffer.selected_text()
+      @buffer.insert("")
+    }
+    :key(:char('v'), :ctrl) if not @clipboard.is_empty() => @buffer.insert(@clipboard)
+    :paste(text) => @buffer.insert(text.replace("\r\n", "\n").replace("\r", "\n"))
+    else => return false
+  }
+
+  true
+}
+
+fn Editor.has_selection(self) -> Bool { not @buffer.selected_text().is_empty() }
+
+// Like `handle`, for just the keys that move the caret.
+pub fn Editor.navigate(edit self, event: Event) -> Bool {
+  :key(key, mods) = event else return false
+  if motion(key, mods.has_ctrl or mods.has_alt) is some(wanted) {
+    @buffer.move(wanted, selects: mods.has_shift)
+    return true
+  }
+
+  distance = match key {
+    :up => -1
+    :down => 1
+    :page_up => -@viewport.rows
+    :page_down => @viewport.rows
+    else => return false
+  }
+
+  @move_by_rows(distance, selects: mods.has_shift)
+  true
+}
+
+table motion(key: Key, is_long: Bool) -> Motion? {
+  :left  | false => :left
+  :left  | true  => :word_left
+  :right | false => :right
+  :right | true  => :word_right
+  :home  | false => :line_start
+  :home  | true  => :top
+  :end   | false => :line_end
+  :end   | true  => :bottom
+  _      | _     => none
+}
+
+fn Editor.move_by_rows(edit self, distance: Int, selects: Bool) {
+  column = if @goal is some((offset, aim)) and offset == @buffer.caret {
+    aim
+  } else {
+    @viewport.row_below(@buffer.lines, @buffer.caret, 0).column_of(@buffer.lines, @buffer.caret)
+  }
+
+  row = @viewport.row_below(@buffer.lines, @buffer.caret, distance)
+  @buffer.move_to(row.offset_at(@buffer.lines, column), selects)
+  @goal = (@buffer.caret, column)
+}

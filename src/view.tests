@@ -1,0 +1,84 @@
+// A Session runs the view with no terminal.
+import system { FakeDisk }
+import ./document
+
+with Fs, Disk, FileInfo, FileControl = FakeDisk.new()
+
+const down = "\x1b[B"
+const end = "\x1b[F"
+const shift_down = "\x1b[1;2B"
+const escape = "\x1b"
+
+fn ctrl(letter: u8) -> Text { "{Char(letter & 0x1f)}" }
+
+type Writer { state: App, session: ui.Session }
+
+fn start(text: Str) -> Writer {
+  Fs.files["t.md"] = copy text.bytes
+  Writer { state: App.new("t.md", document.open("t.md")), session: ui.Session.new((100, 30)) }
+}
+
+// Returns the text on the screen after these keys.
+fn Writer.press(edit self, keys: Str) -> Text {
+  @session.send_keys(keys)
+  paths = Paths { tutorial: "t.md" }
+  @session
+    .render((edit provider) => with ui.View = edit provider { show(edit @state, paths) })
+    .text()
+}
+
+fn saved() -> Text { Fs.files["t.md"].utf8_lossy() }
+
+test "what's typed is shown, and Ctrl-S saves it" {
+  var writer = start("b\n")
+  screen = writer.press("a\tq\r")
+  expect screen.contains("a   q") and screen.contains("t.md (unsaved)")
+  expect writer.press(ctrl('s')).contains("Saved t.md.") and saved() == "a\tq\nb\n"
+  expect not writer.press(down).contains("aved")
+}
+
+test "the caret keeps its column past a short line" {
+  var writer = start("abcd\n\n日本語")
+  _ = writer.press(end + down + down + "!")
+  expect writer.state.text() == "abcd\n\n日本!語"
+}
+
+test "a selection can be cut, pasted and undone" {
+  var writer = start("a\nb\n")
+  _ = writer.press(shift_down + ctrl('x') + down + ctrl('v'))
+  expect writer.state.text() == "b\na\n"
+  _ = writer.press(ctrl('z') + ctrl('z'))
+  expect writer.state.is_saved()
+}
+
+test "a paste from the terminal isn't indented, and its CRs become line breaks" {
+  var writer = start("")
+  _ = writer.press("\x1b[200~  a\rb\r\nc\x1b[201~")
+  expect writer.state.text() == "  a\nb\nc"
+}
+
+test "quitting with unsaved changes asks first, however often it's pressed" {
+  var writer = start("")
+  quit = ctrl(each('q', 'c'))
+  expect writer.press("a" + quit.repeat(3)).contains("aren't saved")
+    and not writer.session.has_quit()
+  answer = each("s", "d")
+  _ = writer.press(answer)
+  expect writer.session.has_quit() and saved() == if answer == "s" { "a" } else { "" }
+}
+
+test "it doesn't quit if the save fails" {
+  var writer = start("")
+  Fs.free_bytes = 0
+  expect writer.press("a" + ctrl('q') + "s").contains("Not saved") and not writer.session.has_quit()
+}
+
+test "another program's change is overwritten only when the writer says so" {
+  var writer = start("")
+  Fs.files["t.md"] = copy "theirs".bytes
+  expect writer.press("mine" + ctrl('s')).contains("Another program")
+  _ = writer.press(escape)
+  expect saved() == "theirs"
+  _ = writer.press(ctrl('s') + "o")
+  expect saved() == "mine"
+}
