@@ -1,6 +1,7 @@
 // The state of the interface, and what the writer can do to it.
 import ./document { Document }
 import ./editor { Editor }
+import ./review { Review }
 
 pub table Dialog | title: Str {
   unsaved        | "Your changes aren't saved"
@@ -10,16 +11,55 @@ pub table Dialog | title: Str {
 // A notice stays until the next key.
 pub data Notice { text: Text, is_error: Bool = false }
 
+// `review` is of the buffer's revision `reviewed`.
 pub type App {
   pub readonly name: Text,
   pub editor: Editor,
   pub dialog: Dialog? = none,
   pub notice: Notice? = none,
+  pub readonly review: Frozen<Review>,
+  reviewed: Size = 0,
   document: Document,
 }
 
 pub fn App.new(name: Str, take opened: Document) -> App {
-  App { name, editor: Editor.new(opened.text), document: opened }
+  App {
+    name,
+    editor: Editor.new(opened.text),
+    review: Frozen.of(review.of(opened.text)),
+    document: opened,
+  }
+}
+
+// Brings what's worked out from the text up to date. It does nothing if that hasn't changed.
+pub fn App.refresh(edit self) {
+  if @reviewed != @editor.buffer.revision {
+    @review = Frozen.of(review.of(@text(), @review.value))
+    @reviewed = @editor.buffer.revision
+  }
+}
+
+pub fn App.caret_line(self) -> Size { @editor.buffer.caret_line() }
+
+fn App.go_to_line(edit self, line: Size) {
+  @editor.buffer.move_to(@editor.buffer.lines.start(line))
+}
+
+// Goes to the nearest broken step below the caret, or above it, and wraps around at the end.
+pub fn App.go_to_broken_step(edit self, is_down: Bool) {
+  starts = @review.broken_steps().map(step => @review.tutorial.places[step].lines.first)
+  here = @caret_line()
+  found = if is_down {
+    starts.first_where(line => line > here) else starts.first()
+  } else {
+    starts.last_where(line => line < here) else starts.last()
+  }
+
+  if found is some(line) {
+    @go_to_line(line)
+  } else {
+    @notice = Notice { text: "No step is broken." }
+  }
 }
 
 pub fn App.text(self) -> Str { @editor.buffer.lines.text }

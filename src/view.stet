@@ -1,18 +1,21 @@
 // What the screen shows, and what each key does.
 import extra/term_ui as ui
 import extra/tui { Style }
+import ./advice
 import ./app { App }
-import ./pane { Look }
+import ./looks
+import ./pane
 
 pub data Paths { tutorial: Path }
 
-// This runs again after every key, so it changes the state only inside a handler.
+// This runs again after every key, so only its handlers may change what the writer has made.
 pub fn show(edit state: App, paths: Paths) {
   ui.intercept_keys(_ => {
     state.notice = none
     false
   })
 
+  state.refresh()
   tutorial_pane(edit state)
   status(state)
   ui.key_help()
@@ -24,19 +27,46 @@ fn tutorial_pane(edit state: App) {
   title = if state.is_saved() { state.name } else { "{state.name} (unsaved)" }
   ui.panel(title, width: :fill, height: :fill, () => ui.control("tutorial", has_focus => {
     ui.on_event(event => state.editor.handle(event))
-    pane.show(edit state.editor, 0, has_focus, _ => Look {})
+    state.refresh()
+    current = state.review
+    pane.show(
+      edit state.editor,
+      looks.gutter(current),
+      has_focus,
+      line => looks.tutorial_line(current, line),
+    )
   }))
 }
 
 fn status(state: App) {
-  ui.column(height: :fixed(2), padding: (1, 0), () => {
-    if state.notice is some(notice) {
-      ui.text(notice.text, style: Style { color: if notice.is_error { :red } else { :green } })
-    }
+  ui.row(height: :fixed(2), gap: 2, padding: (1, 0), () => {
+    (text, style) = message(state)
+    ui.text(text, style: style, width: :fill)
+    (steps, broken) = (state.review.verdicts.size, state.review.broken_steps().size)
+    tally = if broken == 0 { "none" } else { "{broken}" }
+    ui.label("{steps.with_noun("step", "steps")}, {tally} broken", style: Style {
+      color: if broken == 0 { :green } else { :red },
+      bold: true,
+    })
   })
 }
 
+fn message(state: App) -> (Text, Style) {
+  if state.notice is some(notice) {
+    return (notice.text, Style { color: if notice.is_error { :red } else { :green } })
+  }
+
+  if state.review.step_at(state.caret_line()) is some(step) {
+    return (advice.about(state.review, step), looks.verdict_style(state.review.verdicts[step]))
+  }
+
+  is_listing = state.review.role(state.caret_line()) is :listing
+  (if is_listing { "This code block isn't a step, so it changes no file." } else { "" }, Style {})
+}
+
 fn shortcuts(edit state: App, paths: Paths) {
+  if ui.is_pressed(:char('n'), mods: :ctrl, help: "next broken") { state.go_to_broken_step(true) }
+  if ui.is_pressed(:char('p'), mods: :ctrl) { state.go_to_broken_step(false) }
   if ui.is_pressed(:char('s'), mods: :ctrl, help: "save") { _ = state.save(paths.tutorial) }
   if ui.is_pressed(:char('q'), mods: :ctrl, help: "quit")
       or ui.is_pressed(:char('c'), mods: :ctrl) {

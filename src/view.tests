@@ -1,6 +1,7 @@
 // A Session runs the view with no terminal.
 import system { FakeDisk }
 import ./document
+import ./samples { add_after, create, replacing }
 
 with Fs, Disk, FileInfo, FileControl = FakeDisk.new()
 
@@ -81,4 +82,33 @@ test "another program's change is overwritten only when the writer says so" {
   expect saved() == "theirs"
   _ = writer.press(ctrl('s') + "o")
   expect saved() == "mine"
+}
+
+// Its first step's code is on line 3, and its later steps begin on lines 6 and 15.
+const sample = "# One\n"
+  + create("a.py", "limit = 3\nprint(limit)\n")
+  + replacing("a.py", "limit = 3", "limit = 4\n")
+  + "# Two\n"
+  + add_after("a.py", "print", "done()\n")
+
+test "revising an early example breaks a later step at once, and undo mends it" {
+  var writer = start(sample)
+  expect writer.press("").contains("3 steps, none broken")
+  screen = writer.press(down.repeat(3) + end + "\x7f5")
+  expect screen.contains("3 steps, 1 broken")
+  expect screen.contains("1 ✓ Create") and screen.contains("2 ✗ In") and screen.contains("3 ? In")
+  expect writer.press(ctrl('n'))
+    .contains("Step 2 is broken: the text that it quotes isn't in a.py.")
+  expect writer.press(ctrl('z') + ctrl('z')).contains("none broken")
+}
+
+test "Ctrl-N and Ctrl-P go round the broken steps" {
+  var writer = start("\n" + create("", "") + create("a", "") + create("a", ""))
+  for step in [1, 3, 1] {
+    expect writer.press(ctrl('n')).contains("Step {step} is broken")
+  }
+
+  for step in [3, 1] {
+    expect writer.press(ctrl('p')).contains("Step {step} is broken")
+  }
 }

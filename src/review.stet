@@ -1,0 +1,86 @@
+// What's known about one revision of the tutorial: what each line is, and how each step fares.
+import ./markdown
+import ./reader
+import ./steps { Problem, Step }
+import ./tutorial { Span, Tutorial }
+
+// A step is `doubtful` if it applied to a file that was already uncertain.
+pub type Verdict = sound | doubtful | broken(Problem)
+
+// A `listing` is a code block that's in no step.
+pub type Role = prose | chapter | section | comment | listing | instruction | fence | quote | code
+
+// `marked` has the blocks that aren't prose, and `verdicts` has an entry for each step.
+pub type Review {
+  pub readonly tutorial: Tutorial,
+  pub readonly verdicts: List<Verdict>,
+  marked: List<(Span, Role)>,
+}
+
+// Most edits change no step, and then the `previous` review's verdicts still hold.
+pub fn of(text: Str, previous: read Review? = none) -> Review {
+  blocks = markdown.blocks(text)
+  parsed = tutorial.from_blocks(blocks)
+  verdicts = if previous is some(last) and last.tutorial.steps == parsed.steps {
+    copy last.verdicts
+  } else {
+    judge(parsed.steps)
+  }
+
+  Review { tutorial: parsed, verdicts, marked: blocks.filter_map(mark) }
+}
+
+fn judge(history: [Step]) -> List<Verdict> {
+  follower = reader.after(history)
+  List.filled_by(history.size, at => {
+    if follower.problems[at] is some(problem) { return :broken(problem) }
+    is_late = history[at].file() is some(name)
+      and follower.uncertain.get(name) is some(failed)
+      and failed < at
+    if is_late { :doubtful } else { :sound }
+  })
+}
+
+fn mark(block: markdown.Block) -> (Span, Role)? {
+  role: Role = match block.content {
+    :prose(_) => return none
+    :heading(level, _) => if level == 1 { :chapter } else { :section }
+    :fenced(_) => :listing
+    :comment => :comment
+  }
+
+  (Span { first: block.first, last: block.last }, role)
+}
+
+// How many steps begin on this line or above it.
+pub fn Review.steps_through(self, line: Size) -> Size {
+  @tutorial.places.partition_point(place => place.lines.first <= line)
+}
+
+pub fn Review.step_at(self, line: Size) -> Size? {
+  step = @steps_through(line) - 1
+  if step >= 0 and @tutorial.places[step].lines.has(line) { step } else { none }
+}
+
+fn Review.block_at(self, line: Size) -> (Span, Role)? {
+  block = try @marked.get(@marked.partition_point(each => each.0.last < line))
+  if block.0.has(line) { block } else { none }
+}
+
+pub fn Review.role(self, line: Size) -> Role {
+  step = @step_at(line)
+  (block, role) = @block_at(line) else return if step is none { :prose } else { :instruction }
+  if role is not :listing { return role }
+  place = @tutorial.places[step else return :listing]
+  if line == block.first or line == block.last { return :fence }
+  if place.quote == block { :quote } else { :code }
+}
+
+pub fn Review.broken_steps(self) -> List<Size> {
+  var broken = List<Size>()
+  for step, verdict in @verdicts {
+    if verdict is :broken(_) { broken.push(step) }
+  }
+
+  broken
+}
