@@ -1,6 +1,7 @@
 // The state of the interface, and what the writer can do to it.
 import ./document { Document }
 import ./editor { Editor }
+import ./files_pane { FilesPane }
 import ./review { Review }
 
 pub table Dialog | title: Str {
@@ -18,24 +19,39 @@ pub type App {
   pub dialog: Dialog? = none,
   pub notice: Notice? = none,
   pub readonly review: Frozen<Review>,
+  pub files: FilesPane,
   reviewed: Size = 0,
   document: Document,
 }
 
 pub fn App.new(name: Str, take opened: Document) -> App {
-  App {
+  var state = App {
     name,
     editor: Editor.new(opened.text),
     review: Frozen.of(review.of(opened.text)),
+    files: files_pane.after([]),
     document: opened,
   }
+
+  state.refresh()
+  state
 }
 
-// Brings what's worked out from the text up to date. It does nothing if that hasn't changed.
+// Brings the review and the files up to date with the text and the caret. It does nothing if those
+// haven't changed.
 pub fn App.refresh(edit self) {
-  if @reviewed != @editor.buffer.revision {
-    @review = Frozen.of(review.of(@text(), @review.value))
+  previous = @review
+  is_edited = @reviewed != @editor.buffer.revision
+  if is_edited {
+    @review = Frozen.of(review.of(@text(), previous.value))
     @reviewed = @editor.buffer.revision
+  }
+
+  // The step that the caret is in counts, so that the writer sees its effect while typing it.
+  so_far = @review.tutorial.steps[..@review.steps_through(@caret_line())]
+  if so_far.size != @files.step_count()
+      or is_edited and so_far != previous.tutorial.steps[..so_far.size] {
+    @files = files_pane.after(so_far)
   }
 }
 
@@ -60,6 +76,14 @@ pub fn App.go_to_broken_step(edit self, is_down: Bool) {
   } else {
     @notice = Notice { text: "No step is broken." }
   }
+}
+
+// Goes to the snippet's line that wrote the files pane's line. Returns false if there's no line.
+pub fn App.go_to_origin(edit self) -> Bool {
+  origin = @files.origin(@files.viewer.buffer.caret_line()) else return false
+  code = @review.tutorial.places[origin.step].code else panic("a step that applied has code")
+  @go_to_line(code.first + 1 + origin.line)
+  true
 }
 
 pub fn App.text(self) -> Str { @editor.buffer.lines.text }

@@ -1,5 +1,6 @@
 // The colors and marks of each line. The marks say all that the colors do, for terminals with none.
 import extra/tui { Style }
+import ./files_pane { FilesPane }
 import ./pane { Look }
 import ./review { Review, Role, Verdict }
 
@@ -51,5 +52,18 @@ pub fn tutorial_line(current: Review, line: Size) -> Look {
       label(current, "", "│")
     },
     label_style: verdict_style(verdict),
+  }
+}
+
+// A line is labeled with the step that wrote it, and with + if that's the last one so far.
+pub fn file_line(current: Review, files: FilesPane, line: Size, has_focus: Bool) -> Look {
+  origin = files.origin(line) else return Look {}
+  is_new = origin.step == files.step_count() - 1
+  is_selected = has_focus and files.selected_lines().has(line)
+  style = Style { color: if is_new { :green } else { :usual }, reverse: is_selected }
+  Look {
+    style,
+    label: label(current, "{origin.step + 1}", if is_new { "+" } else { "│" }),
+    label_style: Style { ..style, dim: not is_new and not is_selected },
   }
 }

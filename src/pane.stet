@@ -16,6 +16,8 @@ pub fn show(edit shown: Editor, gutter: Size, has_focus: Bool, look_of: fn(Size)
         look = look_of(row.line)
         if row.start == shown.buffer.lines.start(row.line) {
           frame.put(0, y, look.label, look.label_style)
+        } else if not look.label.is_empty() {
+          frame.put(gutter - 2, y, "┆", look.label_style)
         }
 
         draw_row(edit frame, gutter, y, shown, row, look.style)

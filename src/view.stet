@@ -3,6 +3,7 @@ import extra/term_ui as ui
 import extra/tui { Style }
 import ./advice
 import ./app { App }
+import ./files_view
 import ./looks
 import ./pane
 
@@ -16,7 +17,11 @@ pub fn show(edit state: App, paths: Paths) {
   })
 
   state.refresh()
-  tutorial_pane(edit state)
+  ui.row(() => {
+    tutorial_pane(edit state)
+    files_view.show(edit state)
+  })
+
   status(state)
   ui.key_help()
   shortcuts(edit state, paths)
@@ -27,6 +32,7 @@ fn tutorial_pane(edit state: App) {
   title = if state.is_saved() { state.name } else { "{state.name} (unsaved)" }
   ui.panel(title, width: :fill, height: :fill, () => ui.control("tutorial", has_focus => {
     ui.on_event(event => state.editor.handle(event))
+    if ui.is_pressed(:char('o'), mods: :ctrl, help: "files") { ui.focus("files") }
     state.refresh()
     current = state.review
     pane.show(

@@ -6,6 +6,8 @@ import ./samples { add_after, create, replacing }
 with Fs, Disk, FileInfo, FileControl = FakeDisk.new()
 
 const down = "\x1b[B"
+const right = "\x1b[C"
+const up = "\x1b[A"
 const end = "\x1b[F"
 const shift_down = "\x1b[1;2B"
 const escape = "\x1b"
@@ -111,4 +113,39 @@ test "Ctrl-N and Ctrl-P go round the broken steps" {
   for step in [3, 1] {
     expect writer.press(ctrl('p')).contains("Step {step} is broken")
   }
+}
+
+test "the pane shows the files as they stand at the caret, with each line's step" {
+  var writer = start(sample)
+  expect writer.press("").contains("The reader has no files yet.")
+  expect writer.press(down).contains("1 + limit = 3")
+  screen = writer.press(down.repeat(5))
+  expect screen.contains("2 + limit = 4") and screen.contains("1 │ print(limit)")
+  expect not screen.contains("3 + done()")
+  expect writer.press(down.repeat(9)).contains("3 + done()")
+}
+
+test "the pane follows what's typed in a snippet" {
+  var writer = start(sample)
+  expect writer.press(down.repeat(3) + end + "0").contains("1 + limit = 30")
+}
+
+test "a file is marked uncertain from its failed step on, and not before" {
+  var writer = start(sample.replace_first("limit = 3", "limit = 5"))
+  expect not writer.press(down).contains("ncertain")
+  screen = writer.press(down.repeat(each(5, 20)))
+  expect screen.contains("[a.py ?]") and screen.contains("Uncertain since step 2 failed")
+}
+
+test "Enter on a file's line goes to the snippet's line that wrote it" {
+  var writer = start(sample)
+  _ = writer.press(down.repeat(30) + ctrl('o') + up + "\r")
+  expect writer.state.caret_line() == 4 and writer.session.focused_name() == "tutorial"
+}
+
+test "the files pane turns through the files, and edits none" {
+  var writer = start(create("a", "first\n") + replacing("gone", "x", "") + create("b", ""))
+  expect writer.press(down.repeat(30) + ctrl('o') + "x\r").contains(" a [b] gone ?")
+  expect writer.press(right).contains("Missing, and uncertain since step 2 failed")
+  expect writer.press(right).contains("1 │ first") and writer.state.is_saved()
 }

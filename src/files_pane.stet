@@ -1,0 +1,62 @@
+// The reader's files as they stand at the caret, and which of them is on show.
+import ./editor { Editor }
+import ./reader { Origin, Reader }
+import ./steps { Step }
+import ./tutorial { Span }
+
+// `names` also has the uncertain files that the reader lacks. `viewer` holds the file at position
+// `selected` in it, and is never edited.
+pub type FilesPane {
+  pub readonly reader: Frozen<Reader>,
+  pub readonly names: List<Text>,
+  pub readonly selected: Size = 0,
+  pub viewer: Editor = Editor.new(""),
+}
+
+// It opens at the last step's file, and at the first line that the step wrote.
+pub fn after(history: [Step]) -> FilesPane {
+  follower = reader.after(history)
+  names =
+    follower.files.keys() + follower.uncertain.keys().filter(name => not follower.files.has(name))
+  latest = history.last_where(step => step.file() is not none)?.file()
+  var shown = FilesPane { reader: Frozen.of(follower), names }
+  if latest is some(name) {
+    shown.select(names.find(name) else panic("a step makes its file or fails"))
+  }
+
+  shown
+}
+
+pub fn FilesPane.step_count(self) -> Size { @reader.problems.size }
+
+pub fn FilesPane.name(self) -> Text? { @names.get(@selected) }
+
+fn FilesPane.select(edit self, position: Size) {
+  @selected = position
+  file = @reader.files.get(@names[position]) else {
+    @viewer = Editor.new("")
+    return
+  }
+
+  @viewer = Editor.new(file.text.trim_suffix("\n"))
+  if file.origins.find_max_by(origin => origin.step) is some(line) { @go_to_line(line) }
+}
+
+fn FilesPane.go_to_line(edit self, line: Size) {
+  @viewer.buffer.move_to(@viewer.buffer.lines.start(line))
+}
+
+// Shows the file that's this many places to the right, and wraps around at the ends.
+pub fn FilesPane.turn(edit self, distance: Int) {
+  if @names.size > 1 { @select((@selected + distance).floor_mod(@names.size)) }
+}
+
+// It's none if the file on show is empty or missing.
+pub fn FilesPane.origin(self, line: Size) -> Origin? {
+  (try @reader.files.get(try @name())).origins.get(line)
+}
+
+pub fn FilesPane.selected_lines(self) -> Span {
+  (start, end) = @viewer.buffer.selection()
+  Span { first: @viewer.buffer.lines.line_at(start), last: @viewer.buffer.lines.line_at(end) }
+}
