@@ -1,27 +1,62 @@
 // Says in words how a step fares, and what would mend it.
+import ./files_pane { FilesPane }
 import ./review { Review }
-import ./steps { Problem }
+import ./steps { Problem, Quote, Step }
 import ./tutorial { Mistake }
 
-pub fn about(current: Review, step: Size) -> Text {
+// `files` is as it stands after this step.
+pub fn about(current: Review, step: Size, files: FilesPane) -> Text {
   file = current.tutorial.steps[step].file() else "its file"
   match current.verdicts[step] {
     :sound => "Step {step + 1} applies to {file}."
     :doubtful => "Step {step + 1} applies, but an earlier step has left {file} uncertain."
-    :broken(problem) => {
-      "Step {step + 1} is broken: {explain(problem, file, current.tutorial.places[step].mistake)}"
-    }
+    :broken(problem) => "Step {step + 1} is broken: {explain(problem, current, step, file, files)}"
   }
 }
 
-fn explain(problem: Problem, file: Str, mistake: Mistake?) -> Text {
+fn explain(problem: Problem, current: Review, step: Size, file: Str, files: FilesPane) -> Text {
+  history = current.tutorial.steps
   match problem {
     :file_exists => "the reader already has {file}."
-    :no_file => "the reader doesn't have {file} yet."
-    :quote_missing => "the text that it quotes isn't in {file}."
+    :no_file => {
+      creation = history.find_where(other => other is :clear(name, :create(_)) and name == file)
+      "the reader doesn't have {file}."
+        + if creation is some(at) { " Step {at + 1} creates it." } else { "" }
+    }
+    :quote_missing =>
+      "the text that it quotes isn't in {file}.{missing_clue(current, step, file, files)}"
     :quote_repeated => "the text that it quotes is in {file} more than once. Quote more of it."
-    :garbled => explain_mistake(mistake else panic("a garbled step has a mistake"))
+    :garbled => explain_mistake(current.tutorial.places[step].mistake else panic("it's garbled"))
   }
+}
+
+fn missing_clue(current: Review, step: Size, file: Str, files: FilesPane) -> Text {
+  history = current.tutorial.steps
+  quote = history[step].quote() else panic("only a quote can be missing")
+  for at in reverse 0..step {
+    if current.verdicts[at] is not :broken(_) and removes(history[at], file, quote) {
+      return " Step {at + 1} replaced it."
+    }
+  }
+
+  if history[step + 1..].find_where(later => writes(later, file, quote)) is some(distance) {
+    return " It's in step {step + distance + 2}, which comes later."
+  }
+
+  line = files.suspects.first() else return ""
+  " The nearest line is from step {files.reader.files[file].origins[line].step + 1}."
+}
+
+fn removes(step: Step, file: Str, text: Quote) -> Bool {
+  step is :clear(name, :replace(quote, _)) and name == file and quote.contains(text)
+}
+
+// A step that only carries the text over from its own quote doesn't count.
+fn writes(step: Step, file: Str, text: Quote) -> Bool {
+  step is :clear(name, :add_after(_, code) | :replace(_, code))
+    and name == file
+    and code.contains(text)
+    and not removes(step, file, text)
 }
 
 fn explain_mistake(mistake: Mistake) -> Text {

@@ -1,19 +1,24 @@
 // The reader's files as they stand at the caret, and which of them is on show.
+import ./clues
 import ./editor { Editor }
 import ./reader { Origin, Reader }
-import ./steps { Step }
+import ./steps { Quote, Step }
 import ./tutorial { Span }
 
 // `names` also has the uncertain files that the reader lacks. `viewer` holds the file at position
-// `selected` in it, and is never edited.
+// `selected` in it, and is never edited. If the last step's quote wasn't there exactly once,
+// `suspects` has the lines of its file that the writer should look at.
 pub type FilesPane {
   pub readonly reader: Frozen<Reader>,
   pub readonly names: List<Text>,
   pub readonly selected: Size = 0,
   pub viewer: Editor = Editor.new(""),
+  pub readonly suspects: List<Size> = [],
+  suspect_file: Size = 0,
 }
 
-// It opens at the last step's file, and at the first line that the step wrote.
+// It opens at the last step's file, and at the first line that the step wrote or should have
+// matched.
 pub fn after(history: [Step]) -> FilesPane {
   follower = reader.after(history)
   names =
@@ -24,7 +29,25 @@ pub fn after(history: [Step]) -> FilesPane {
     shown.select(names.find(name) else panic("a step makes its file or fails"))
   }
 
+  if history.last()?.quote() is some(quote) { shown.find_suspects(quote) }
   shown
+}
+
+fn FilesPane.find_suspects(edit self, quote: Quote) {
+  file = @viewer.buffer.lines
+  problem = @reader.problems[@step_count() - 1] else return
+  @suspects = match problem {
+    :quote_repeated => clues.occurrences(file, quote)
+    :quote_missing => if clues.nearest(file, quote) is some(line) { [line] } else { [] }
+    :garbled | :file_exists | :no_file => []
+  }
+
+  @suspect_file = @selected
+  if @suspects.first() is some(line) { @go_to_line(line) }
+}
+
+pub fn FilesPane.is_suspect(self, line: Size) -> Bool {
+  @selected == @suspect_file and @suspects.has(line)
 }
 
 pub fn FilesPane.step_count(self) -> Size { @reader.problems.size }

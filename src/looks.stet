@@ -1,5 +1,5 @@
 // The colors and marks of each line. The marks say all that the colors do, for terminals with none.
-import extra/tui { Style }
+import extra/tui { Color, Style }
 import ./files_pane { FilesPane }
 import ./pane { Look }
 import ./review { Review, Role, Verdict }
@@ -55,15 +55,22 @@ pub fn tutorial_line(current: Review, line: Size) -> Look {
   }
 }
 
-// A line is labeled with the step that wrote it, and with + if that's the last one so far.
+// A line is labeled with the step that wrote it. It has + if that's the last one so far, and > if
+// it's a clue to why the last one failed.
 pub fn file_line(current: Review, files: FilesPane, line: Size, has_focus: Bool) -> Look {
   origin = files.origin(line) else return Look {}
-  is_new = origin.step == files.step_count() - 1
-  is_selected = has_focus and files.selected_lines().has(line)
-  style = Style { color: if is_new { :green } else { :usual }, reverse: is_selected }
+  (mark, color): (Str, Color) = if files.is_suspect(line) {
+    (">", :red)
+  } else if origin.step == files.step_count() - 1 {
+    ("+", :green)
+  } else {
+    ("│", :usual)
+  }
+
+  style = Style { color, reverse: has_focus and files.selected_lines().has(line) }
   Look {
     style,
-    label: label(current, "{origin.step + 1}", if is_new { "+" } else { "│" }),
-    label_style: Style { ..style, dim: not is_new and not is_selected },
+    label: label(current, "{origin.step + 1}", mark),
+    label_style: Style { ..style, dim: color is :usual and not style.reverse },
   }
 }

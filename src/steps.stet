@@ -23,6 +23,10 @@ pub fn Step.file(self) -> Text? {
   }
 }
 
+pub fn Step.quote(self) -> Quote? {
+  if self is :clear(_, :add_after(quote, _) | :replace(quote, _)) { quote } else { none }
+}
+
 pub type Problem = garbled | file_exists | no_file | quote_missing | quote_repeated
 
 // The bytes from `start` up to `end` give way to `text`.

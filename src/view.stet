@@ -63,7 +63,10 @@ fn message(state: App) -> (Text, Style) {
   }
 
   if state.review.step_at(state.caret_line()) is some(step) {
-    return (advice.about(state.review, step), looks.verdict_style(state.review.verdicts[step]))
+    return (
+      advice.about(state.review, step, state.files),
+      looks.verdict_style(state.review.verdicts[step]),
+    )
   }
 
   is_listing = state.review.role(state.caret_line()) is :listing

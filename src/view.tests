@@ -149,3 +149,11 @@ test "the files pane turns through the files, and edits none" {
   expect writer.press(right).contains("Missing, and uncertain since step 2 failed")
   expect writer.press(right).contains("1 │ first") and writer.state.is_saved()
 }
+
+test "a broken step points at the lines that it should have matched" {
+  var revised = start(sample.replace_first("limit = 3", "limit = 5"))
+  expect revised.press(ctrl('n')).contains("1 > limit = 5")
+  var repeated = start(create("a", "x1\ny\nx2\n") + replacing("a", "x", ""))
+  screen = repeated.press(ctrl('n'))
+  expect screen.contains("1 > x1") and screen.contains("1 │ y") and screen.contains("1 > x2")
+}

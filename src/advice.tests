@@ -1,0 +1,25 @@
+import ./samples { add_after, create, replacing }
+
+fn first_problem(text: Str) -> Text {
+  current = review.of(text)
+  step = current.broken_steps()[0]
+  about(current, step, files_pane.after(current.tutorial.steps[..=step]))
+}
+
+const start = create("a", "one\nlimit = 5\n")
+
+test "a missing quote comes with a clue to where it went" {
+  missing = "is broken: the text that it quotes isn't in a."
+  expect first_problem(start + replacing("a", "limit = 3", ""))
+    == "Step 2 {missing} The nearest line is from step 1."
+  expect first_problem(start + replacing("a", "one", "1\n") + add_after("a", "one", ""))
+    == "Step 3 {missing} Step 2 replaced it."
+  expect first_problem(start + replacing("a", "two", "") + add_after("a", "one", "two\n"))
+    == "Step 2 {missing} It's in step 3, which comes later."
+  expect first_problem(create("a", "") + replacing("a", "two", "")) == "Step 2 {missing}"
+}
+
+test "a step that comes before its file says which step creates it" {
+  expect first_problem(replacing("a", "one", "") + start)
+    == "Step 1 is broken: the reader doesn't have a. Step 2 creates it."
+}
