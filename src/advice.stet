@@ -10,6 +10,7 @@ pub fn about(current: Review, step: Size, files: FilesPane) -> Text {
   match current.verdicts[step] {
     :sound => "Step {step + 1} applies to {file}."
     :doubtful => "Step {step + 1} applies, but an earlier step has left {file} uncertain."
+    :suspicious => "Step {step + 1} applies, but its quote begins or ends inside a word of {file}."
     :broken(problem) => "Step {step + 1} is broken: {explain(problem, current, step, file, files)}"
   }
 }

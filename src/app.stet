@@ -61,9 +61,11 @@ fn App.go_to_line(edit self, line: Size) {
   @editor.buffer.move_to(@editor.buffer.lines.start(line))
 }
 
-// Goes to the nearest broken step below the caret, or above it, and wraps around at the end.
-pub fn App.go_to_broken_step(edit self, is_down: Bool) {
-  starts = @review.broken_steps().map(step => @review.tutorial.places[step].lines.first)
+// Goes to the nearest broken or suspicious step below the caret, or above it, and wraps around at
+// the end.
+pub fn App.go_to_problem(edit self, is_down: Bool) {
+  problems = @review.steps_where(verdict => verdict is :broken(_) | :suspicious)
+  starts = problems.map(step => @review.tutorial.places[step].lines.first)
   here = @caret_line()
   found = if is_down {
     starts.first_where(line => line > here) else starts.first()

@@ -1,4 +1,4 @@
-// Finds the lines of a file that a writer should look at when a quote isn't there exactly once.
+// Finds what a writer should look at when a quote doesn't fit its file.
 import ./lines { Lines }
 import ./steps { Quote }
 
@@ -44,6 +44,22 @@ pub fn nearest(file: Lines, quote: Quote) -> Size? {
 fn likeness(a: Str, b: Str) -> Size {
   start = a.common_prefix(b).size
   start + a[start..].common_suffix(b[start..]).size
+}
+
+// Whether the quote's first occurrence begins or ends inside a name or a number.
+pub fn splits_word(text: Str, quote: Quote) -> Bool {
+  start = text.bytes.find_bytes(quote.bytes) else return false
+  is_inside_word(text, start) or is_inside_word(text, start + quote.size)
+}
+
+fn is_inside_word(text: Str, at: Size) -> Bool {
+  0 < at < text.size
+    and text.bytes[at - 1..=at].all(byte => byte.is_letter() or byte.is_digit() or byte == '_')
+}
+
+test "a quote splits a word only between two of its characters" {
+  expect splits_word(each("x = 10", "max = 1", "_x = 1"), "x = 1")
+  expect not splits_word(each("x = 1", "f(x = 1)", "y"), "x = 1")
 }
 
 test "every line with an occurrence is found once" {

@@ -17,7 +17,7 @@ table role_style(role: Role) -> Style {
 pub fn verdict_style(verdict: Verdict) -> Style {
   match verdict {
     :sound => Style { color: :green }
-    :doubtful => Style { color: :yellow }
+    :doubtful | :suspicious => Style { color: :yellow }
     :broken(_) => Style { color: :red, bold: true }
   }
 }
@@ -26,6 +26,7 @@ fn verdict_mark(verdict: Verdict) -> Str {
   match verdict {
     :sound => "✓"
     :doubtful => "?"
+    :suspicious => "!"
     :broken(_) => "✗"
   }
 }

@@ -1,11 +1,13 @@
 // What's known about one revision of the tutorial: what each line is, and how each step fares.
+import ./clues
 import ./markdown
-import ./reader
+import ./reader { Reader }
 import ./steps { Problem, Step }
 import ./tutorial { Span, Tutorial }
 
-// A step is `doubtful` if it applied to a file that was already uncertain.
-pub type Verdict = sound | doubtful | broken(Problem)
+// A step is `doubtful` if it applied to a file that was already uncertain. It's `suspicious` if it
+// applied, but its quote is only part of a word there, as "x = 1" is in "x = 10".
+pub type Verdict = sound | doubtful | suspicious | broken(Problem)
 
 // A `listing` is a code block that's in no step.
 pub type Role = prose | chapter | section | comment | listing | instruction | fence | quote | code
@@ -31,14 +33,28 @@ pub fn of(text: Str, previous: read Review? = none) -> Review {
 }
 
 fn judge(history: [Step]) -> List<Verdict> {
-  follower = reader.after(history)
-  List.filled_by(history.size, at => {
-    if follower.problems[at] is some(problem) { return :broken(problem) }
-    is_late = history[at].file() is some(name)
-      and follower.uncertain.get(name) is some(failed)
-      and failed < at
-    if is_late { :doubtful } else { :sound }
-  })
+  var follower = Reader.new(), verdicts = List<Verdict>()
+  for at, step in history {
+    if_applied = verdict_if_applied(follower, step)
+    follower.follow(step)
+    verdicts.push(
+      if follower.problems[at] is some(problem) { :broken(problem) } else { if_applied }
+    )
+  }
+
+  verdicts
+}
+
+fn verdict_if_applied(follower: Reader, step: Step) -> Verdict {
+  name = step.file() else return :sound
+  if follower.uncertain.has(name) { return :doubtful }
+  if step.quote() is some(quote)
+      and follower.files.get(name) is some(file)
+      and clues.splits_word(file.text, quote) {
+    return :suspicious
+  }
+
+  :sound
 }
 
 fn mark(block: markdown.Block) -> (Span, Role)? {
@@ -76,11 +92,13 @@ pub fn Review.role(self, line: Size) -> Role {
   if place.quote == block { :quote } else { :code }
 }
 
-pub fn Review.broken_steps(self) -> List<Size> {
-  var broken = List<Size>()
+pub fn Review.steps_where(self, is_wanted: fn(Verdict) -> Bool) -> List<Size> {
+  var found = List<Size>()
   for step, verdict in @verdicts {
-    if verdict is :broken(_) { broken.push(step) }
+    if is_wanted(verdict) { found.push(step) }
   }
 
-  broken
+  found
 }
+
+pub fn Review.broken_steps(self) -> List<Size> { @steps_where(verdict => verdict is :broken(_)) }

@@ -1,11 +1,12 @@
 // What the screen shows, and what each key does.
 import extra/term_ui as ui
-import extra/tui { Style }
+import extra/tui { Color, Style }
 import ./advice
 import ./app { App }
 import ./files_view
 import ./looks
 import ./pane
+import ./review { Review }
 
 pub data Paths { tutorial: Path }
 
@@ -48,13 +49,23 @@ fn status(state: App) {
   ui.row(height: :fixed(2), gap: 2, padding: (1, 0), () => {
     (text, style) = message(state)
     ui.text(text, style: style, width: :fill)
-    (steps, broken) = (state.review.verdicts.size, state.review.broken_steps().size)
-    tally = if broken == 0 { "none" } else { "{broken}" }
-    ui.label("{steps.with_noun("step", "steps")}, {tally} broken", style: Style {
-      color: if broken == 0 { :green } else { :red },
-      bold: true,
-    })
+    tally(state.review)
   })
+}
+
+fn tally(current: Review) {
+  broken = current.broken_steps().size
+  suspicious = current.verdicts.count(verdict => verdict is :suspicious)
+  (summary, color): (Text, Color) = if broken > 0 {
+    ("{broken} broken", :red)
+  } else if suspicious > 0 {
+    ("{suspicious} to check", :yellow)
+  } else {
+    ("none broken", :green)
+  }
+
+  steps = current.verdicts.size.with_noun("step", "steps")
+  ui.label("{steps}, {summary}", style: Style { color, bold: true })
 }
 
 fn message(state: App) -> (Text, Style) {
@@ -74,8 +85,8 @@ fn message(state: App) -> (Text, Style) {
 }
 
 fn shortcuts(edit state: App, paths: Paths) {
-  if ui.is_pressed(:char('n'), mods: :ctrl, help: "next broken") { state.go_to_broken_step(true) }
-  if ui.is_pressed(:char('p'), mods: :ctrl) { state.go_to_broken_step(false) }
+  if ui.is_pressed(:char('n'), mods: :ctrl, help: "next problem") { state.go_to_problem(true) }
+  if ui.is_pressed(:char('p'), mods: :ctrl) { state.go_to_problem(false) }
   if ui.is_pressed(:char('s'), mods: :ctrl, help: "save") { _ = state.save(paths.tutorial) }
   if ui.is_pressed(:char('q'), mods: :ctrl, help: "quit")
       or ui.is_pressed(:char('c'), mods: :ctrl) {

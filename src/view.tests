@@ -157,3 +157,10 @@ test "a broken step points at the lines that it should have matched" {
   screen = repeated.press(ctrl('n'))
   expect screen.contains("1 > x1") and screen.contains("1 │ y") and screen.contains("1 > x2")
 }
+
+test "a quote that has become part of a longer word applies, with a warning" {
+  var writer = start(sample.replace_first("limit = 3", "limit = 30"))
+  screen = writer.press(ctrl('n'))
+  expect screen.contains("3 steps, 1 to check") and screen.contains("2 ! In")
+  expect screen.contains("ends inside a word") and screen.contains("2 + limit = 40")
+}
