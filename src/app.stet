@@ -3,8 +3,12 @@ import ./document { Document }
 import ./editor { Editor }
 import ./files_pane { FilesPane }
 import ./review { Review }
+import ./snippets { Kind }
+import ./steps { Quote }
+import ./tutorial { Span }
 
 pub table Dialog | title: Str {
+  new_step       | "New step"
   unsaved        | "Your changes aren't saved"
   overwrite      | "Another program has changed the file"
 }
@@ -86,6 +90,68 @@ pub fn App.go_to_origin(edit self) -> Bool {
   code = @review.tutorial.places[origin.step].code else panic("a step that applied has code")
   @go_to_line(code.first + 1 + origin.line)
   true
+}
+
+// The new step goes below the caret, so that it starts from the files that the pane shows.
+pub fn App.insert_step(edit self, kind: Kind, quote: Str = "") {
+  @dialog = none
+  draft = snippets.draft(kind, @files.name() else "", quote)
+  text = @editor.buffer.lines
+  line = @review.end_of_passage(@caret_line())
+  above = if text.line(line).is_blank() { "\n" } else { "\n\n" }
+  below = if line + 1 < text.count() and text.line(line + 1).is_blank() { "" } else { "\n" }
+  at = text.end(line)
+  @editor.buffer.replace(at, at, "{above}{draft.text}{below}")
+  @editor.buffer.move_to(at + above.size + draft.caret)
+}
+
+// Returns the lines that are selected in the files pane, or else says why a step can't quote them.
+fn App.selected_quote(edit self) -> Quote? {
+  file = @files.viewer.buffer.lines
+  selected = @files.selected_lines()
+  text = file.text[file.start(selected.first)..file.end(selected.last)].trim_chars("\n")
+  quote = Quote.of(text) else {
+    @report_error("Select a line that isn't empty.")
+    return none
+  }
+
+  _ = steps.find_once(file.text, quote) catch _ {
+    @report_error(
+      "That text is in the file more than once. Select more with Shift-Up or Shift-Down."
+    )
+    return none
+  }
+
+  quote
+}
+
+// Returns whether it did.
+pub fn App.insert_step_at_selection(edit self, kind: Kind) -> Bool {
+  @insert_step(kind, @selected_quote() else return false)
+  true
+}
+
+// Makes the broken step at the caret quote the selected lines, and returns whether it did. A step
+// that applies is left alone, since the pane shows the file after it, and not what it could quote.
+pub fn App.mend_quote(edit self) -> Bool {
+  block = @mendable_quote() else {
+    @report_error("Put the caret in a broken step that quotes this file first.")
+    return false
+  }
+
+  quote = @selected_quote() else return false
+  text = @editor.buffer.lines
+  mended = snippets.block_like(text.line(block.first), quote)
+  @editor.buffer.replace(text.start(block.first), text.end(block.last), mended)
+  @notice = Notice { text: "The step quotes those lines now. Check that its new code still fits." }
+  true
+}
+
+fn App.mendable_quote(self) -> Span? {
+  step = try @review.step_at(@caret_line())
+  is_mendable =
+    @review.verdicts[step] is :broken(_) and @review.tutorial.steps[step].file() == @files.name()
+  if is_mendable { @review.tutorial.places[step].quote } else { none }
 }
 
 pub fn App.text(self) -> Str { @editor.buffer.lines.text }

@@ -33,10 +33,13 @@ fn handle(edit state: App, event: Event) -> Bool {
 }
 
 fn shortcuts(edit state: App) {
-  if ui.is_pressed(:enter, help: "go to step") and state.go_to_origin() { ui.focus("tutorial") }
-  if ui.is_pressed(:escape, help: "back") or ui.is_pressed(:char('o'), mods: :ctrl) {
-    ui.focus("tutorial")
-  }
+  is_done = ui.is_pressed(:enter, help: "go to step") and state.go_to_origin()
+    or ui.is_pressed(:char('a'), help: "add after") and state.insert_step_at_selection(:add_after)
+    or ui.is_pressed(:char('r'), help: "replace") and state.insert_step_at_selection(:replace)
+    or ui.is_pressed(:char('f'), help: "fix quote") and state.mend_quote()
+    or ui.is_pressed(:escape, help: "back")
+    or ui.is_pressed(:char('o'), mods: :ctrl)
+  if is_done { ui.focus("tutorial") }
 }
 
 // The file on show is in brackets, and as many of those before it are shown as leave it in view.

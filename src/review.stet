@@ -83,6 +83,12 @@ fn Review.block_at(self, line: Size) -> (Span, Role)? {
   if block.0.has(line) { block } else { none }
 }
 
+// The last line of the step or the block that this line is in.
+pub fn Review.end_of_passage(self, line: Size) -> Size {
+  if @step_at(line) is some(step) { return @tutorial.places[step].lines.last }
+  if @block_at(line) is some((block, _)) { block.last } else { line }
+}
+
 pub fn Review.role(self, line: Size) -> Role {
   step = @step_at(line)
   (block, role) = @block_at(line) else return if step is none { :prose } else { :instruction }

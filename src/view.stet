@@ -33,6 +33,7 @@ fn tutorial_pane(edit state: App) {
   title = if state.is_saved() { state.name } else { "{state.name} (unsaved)" }
   ui.panel(title, width: :fill, height: :fill, () => ui.control("tutorial", has_focus => {
     ui.on_event(event => state.editor.handle(event))
+    if ui.is_pressed(:char('t'), mods: :ctrl, help: "new step") { state.dialog = :new_step }
     if ui.is_pressed(:char('o'), mods: :ctrl, help: "files") { ui.focus("files") }
     state.refresh()
     current = state.review
@@ -98,6 +99,11 @@ fn dialog(edit state: App, paths: Paths) {
   open = state.dialog else return
   ui.dialog(open.name, open.title, width: :fixed(60), () => {
     match open {
+      :new_step => {
+        if choice('c', "Create a file") { state.insert_step(:create) }
+        if choice('a', "Add lines after some text") { state.insert_step(:add_after) }
+        if choice('r', "Replace a passage") { state.insert_step(:replace) }
+      }
       :unsaved => {
         if choice('s', "Save and quit") and state.save(paths.tutorial) { ui.quit() }
         if choice('d', "Discard my changes and quit") { ui.quit() }

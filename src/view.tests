@@ -164,3 +164,26 @@ test "a quote that has become part of a longer word applies, with a warning" {
   expect screen.contains("3 steps, 1 to check") and screen.contains("2 ! In")
   expect screen.contains("ends inside a word") and screen.contains("2 + limit = 40")
 }
+
+test "a tutorial can be written from templates and the files pane" {
+  var writer = start("# One")
+  _ = writer.press(ctrl('t') + "ca.py" + down.repeat(3) + "one\rtwo")
+  _ = writer.press(ctrl('o') + "a" + "between")
+  _ = writer.press(ctrl('o') + shift_down + "r" + "!")
+  expect writer.press(ctrl('t') + "rone" + down.repeat(6) + end + "?")
+    .contains("4 steps, none broken")
+  expect writer.state.files.reader.files["a.py"].text == "?\nbetween\ntwo!\n"
+}
+
+test "a broken step is fixed by picking its lines in the files pane" {
+  var writer = start(sample.replace_first("limit = 3", "limit = 5"))
+  expect writer.press(ctrl('n') + ctrl('o') + "f").contains("none broken")
+  expect writer.state.text() == sample.replace("limit = 3", "limit = 5")
+}
+
+test "lines that no step could quote are refused, and so is fixing a step that applies" {
+  var writer = start(create("a", "x\n\nx\ny\n") + replacing("a", "y", "y\n"))
+  expect writer.press(down.repeat(8) + ctrl('o') + "f").contains("in a broken step")
+  expect writer.press(up + "a").contains("more than once")
+  expect writer.press(up + "r").contains("isn't empty") and writer.state.is_saved()
+}

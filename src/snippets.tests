@@ -1,0 +1,31 @@
+import ./steps { Quote }
+import ./tutorial
+
+fn Draft.shown(self) -> Text { "{@text[..@caret]}|{@text[@caret..]}" }
+
+test "the caret is at the first thing that's left to write" {
+  expect draft(:create, "a.py", "").shown() == "Create `|`:\n\n```\n\n```"
+  expect draft(:add_after, "", "").shown().starts_with("In `|`, after:")
+  expect draft(:add_after, "a.py", "").shown()
+    == "In `a.py`, after:\n\n```py\n|\n```\n\nadd:\n\n```py\n\n```"
+  expect draft(:replace, "a", "x").shown()
+    == "In `a`, replace:\n\n```\nx\n```\n\nwith:\n\n```\nx|\n```"
+}
+
+table Piece  | text: Str {
+  backticks  | "```"
+  tildes     | "~~~"
+  space      | " "
+  line_break | "\n"
+  comment    | "<!--"
+  letter     | "é"
+}
+
+test "any quote reads back as it was written" (pieces: List<Piece>) {
+  quote = Quote.of(pieces.map(piece => piece.text).join("")) else return
+  expect tutorial.read(draft(:replace, "a.md", quote).text).steps
+    == [:clear("a.md", :replace(quote, quote + "\n"))]
+
+  requoted = block_like(each("```py", "  ~~~ py"), quote)
+  expect tutorial.read("Create `a`:\n{requoted}").steps == [:clear("a", :create(quote + "\n"))]
+}
