@@ -1,6 +1,10 @@
 // The state of the interface, and what the writer can do to it.
+import error
+import io
+import ./checkpoints
 import ./document { Document }
 import ./editor { Editor }
+import ./export
 import ./files_pane { FilesPane }
 import ./review { Review }
 import ./snippets { Kind }
@@ -12,6 +16,9 @@ pub table Dialog | title: Str {
   unsaved        | "Your changes aren't saved"
   overwrite      | "Another program has changed the file"
 }
+
+// `folder` is where checkpoints go.
+pub data Paths { tutorial: Path, folder: Path }
 
 // A notice stays until the next key.
 pub data Notice { text: Text, is_error: Bool = false }
@@ -170,4 +177,33 @@ pub fn App.save(edit self, path: Path, overwrites: Bool = false) -> Bool {
 
   @notice = Notice { text: "Saved {@name}." }
   true
+}
+
+// It saves first, so that the checkpoints never belong to a text that's then thrown away.
+pub fn App.export_checkpoints(edit self, paths: Paths) {
+  all = checkpoints.of(tutorial.read(@text())) catch broken {
+    @go_to_line(@review.tutorial.places[broken.step].lines.first)
+    return @report_error("Nothing was exported, since step {broken.step + 1} is broken.")
+  }
+
+  if all.is_empty() {
+    return @report_error("There's no chapter or step to export.")
+  }
+
+  if not @is_saved() and not @save(paths.tutorial) { return }
+
+  folder = paths.folder.display()
+  export.write(paths.folder, all) catch e {
+    return @report_error(match e {
+      export.NotOurs(file) => {
+        "Nothing was exported, since that would destroy {folder}/{file.name}. Move or delete it."
+      }
+      io.Error(reason) => "The export failed: {reason}"
+      error.Error(reason) => "The export failed: {reason.detail()}"
+    })
+  }
+
+  @notice = Notice {
+    text: "Exported {all.size.with_noun("checkpoint", "checkpoints")} to {folder}.",
+  }
 }

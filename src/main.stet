@@ -1,4 +1,4 @@
-// addsup FILE
+// addsup FILE [--out FOLDER]
 //
 // Edits a tutorial, and shows the files that its reader would have.
 import cli
@@ -6,14 +6,17 @@ import io
 import screen_io { ScreenIo }
 import terminal
 import extra/term_ui as ui
-import ./app { App }
+import ./app { App, Paths }
 import ./document
-import ./view { Paths }
+import ./view
 
 // Edits the Markdown tutorial in FILE, and checks that its steps add up.
-data Options { file: cli.File }
+data Options {
+  file: cli.File,
+  out: cli.File?,  // export checkpoints to FOLDER, and not to ./checkpoints
+}
 
-Options is cli.Cli { file as "FILE" }
+Options is cli.Cli { file as "FILE", out as "--out FOLDER" }
 
 // How long the program has to finish after a signal such as SIGTERM.
 const time_to_stop = 5s
@@ -35,7 +38,8 @@ fn file_name(path: Str) -> Str { path.cut_last('/').1 else path }
 
 fn main() -> u8 {
   options = cli.read<Options>("addsup") catch e { return cli.report(e) }
-  paths = Paths { tutorial: options.file.path() }
+  folder: Path = if options.out is some(out) { out.path() } else { "checkpoints" }
+  paths = Paths { tutorial: options.file.path(), folder }
   opened = document.open(paths.tutorial) catch e { return io.report(1, "addsup: {e}") }
   var state = App.new(file_name(options.file.text()), opened)
   ending = run_on_screen(edit state, paths) catch e {

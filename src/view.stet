@@ -2,13 +2,11 @@
 import extra/term_ui as ui
 import extra/tui { Color, Style }
 import ./advice
-import ./app { App }
+import ./app { App, Paths }
 import ./files_view
 import ./looks
 import ./pane
 import ./review { Review }
-
-pub data Paths { tutorial: Path }
 
 // This runs again after every key, so only its handlers may change what the writer has made.
 pub fn show(edit state: App, paths: Paths) {
@@ -88,6 +86,7 @@ fn message(state: App) -> (Text, Style) {
 fn shortcuts(edit state: App, paths: Paths) {
   if ui.is_pressed(:char('n'), mods: :ctrl, help: "next problem") { state.go_to_problem(true) }
   if ui.is_pressed(:char('p'), mods: :ctrl) { state.go_to_problem(false) }
+  if ui.is_pressed(:char('e'), mods: :ctrl, help: "export") { state.export_checkpoints(paths) }
   if ui.is_pressed(:char('s'), mods: :ctrl, help: "save") { _ = state.save(paths.tutorial) }
   if ui.is_pressed(:char('q'), mods: :ctrl, help: "quit")
       or ui.is_pressed(:char('c'), mods: :ctrl) {

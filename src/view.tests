@@ -1,9 +1,10 @@
 // A Session runs the view with no terminal.
 import system { FakeDisk }
+import unix { FakeProcess }
 import ./document
 import ./samples { add_after, create, replacing }
 
-with Fs, Disk, FileInfo, FileControl = FakeDisk.new()
+with Fs, Disk, FileInfo, FileControl = FakeDisk.new(), Process = FakeProcess.new()
 
 const down = "\x1b[B"
 const right = "\x1b[C"
@@ -24,7 +25,7 @@ fn start(text: Str) -> Writer {
 // Returns the text on the screen after these keys.
 fn Writer.press(edit self, keys: Str) -> Text {
   @session.send_keys(keys)
-  paths = Paths { tutorial: "t.md" }
+  paths = Paths { tutorial: "t.md", folder: "out" }
   @session
     .render((edit provider) => with ui.View = edit provider { show(edit @state, paths) })
     .text()
@@ -186,4 +187,26 @@ test "lines that no step could quote are refused, and so is fixing a step that a
   expect writer.press(down.repeat(8) + ctrl('o') + "f").contains("in a broken step")
   expect writer.press(up + "a").contains("more than once")
   expect writer.press(up + "r").contains("isn't empty") and writer.state.is_saved()
+}
+
+test "Ctrl-E saves, and exports every chapter wherever the caret is" {
+  var writer = start(sample)
+  expect writer.press(end + "!" + ctrl('e')).contains("Exported 2 checkpoints to out.")
+  expect saved().starts_with("# One!")
+  expect Fs.files["out/01-one/a.py"] == "limit = 4\nprint(limit)\n".bytes
+  expect Fs.files["out/02-two/a.py"] == "limit = 4\nprint(limit)\ndone()\n".bytes
+}
+
+test "with a broken step, Ctrl-E goes to it and writes nothing" {
+  var writer = start(sample.replace("print\n", "puts\n"))
+  expect writer.press(ctrl('e')).contains("Nothing was exported, since step 3 is broken.")
+  expect writer.state.caret_line() == 15 and Fs.files.keys() == ["t.md"]
+}
+
+test "an export that can't be made says why" {
+  var writer = start(sample)
+  Fs.free_bytes = 0
+  expect writer.press(ctrl('e')).contains("The export failed")
+  Fs.files["out/mine"] = []
+  expect writer.press(ctrl('e')).contains("that would destroy out/mine")
 }
