@@ -165,7 +165,7 @@ pub fn App.text(self) -> Str { @editor.buffer.lines.text }
 
 pub fn App.is_saved(self) -> Bool { @text() == @document.text }
 
-fn App.report_error(edit self, text: Str) { @notice = Notice { text, is_error: true } }
+pub fn App.report_error(edit self, text: Str) { @notice = Notice { text, is_error: true } }
 
 // Returns whether it saved. If another program has changed the file, it asks first.
 pub fn App.save(edit self, path: Path, overwrites: Bool = false) -> Bool {

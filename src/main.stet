@@ -8,6 +8,7 @@ import terminal
 import extra/term_ui as ui
 import ./app { App, Paths }
 import ./document
+import ./recovery
 import ./view
 
 // Edits the Markdown tutorial in FILE, and checks that its steps add up.
@@ -42,12 +43,37 @@ fn main() -> u8 {
   paths = Paths { tutorial: options.file.path(), folder }
   opened = document.open(paths.tutorial) catch e { return io.report(1, "addsup: {e}") }
   var state = App.new(file_name(options.file.text()), opened)
+  mention_recovered_text(edit state)
   ending = run_on_screen(edit state, paths) catch e {
+    keep_unsaved_text(state)
     return io.report(1, "addsup: can't use the terminal: {e}")
   }
 
   match ending {
     :quit => 0
-    :interrupted => 130  // as a shell reports Ctrl-C
+    :interrupted => {
+      keep_unsaved_text(state)
+      130
+    }
   }
+}
+
+fn mention_recovered_text(edit state: App) {
+  is_waiting = recovery.is_waiting(state.name) catch e {
+    return state.report_error("Can't look for recovered text: {e}")
+  }
+
+  if is_waiting {
+    state.report_error("Unsaved text from an earlier run is in addsup-recovered.")
+  }
+}
+
+fn keep_unsaved_text(state: App) {
+  if state.is_saved() { return }
+  place = recovery.keep(state.name, state.text()) catch e {
+    Console.print(state.text())
+    return Log.line("addsup: can't keep your unsaved text, so it's printed above: {e}")
+  }
+
+  Log.line("addsup: your unsaved text is in {place}")
 }

@@ -1,11 +1,12 @@
 // These tests run the real main on a fake terminal. Time is simulated, so waiting takes no time.
 import sockets { FakeSignals }
 import system { FakeDisk, FakeEnv, FakeLog, FakeStdin, FakeStdout }
-import unix { FakeTerminal }
+import unix { FakeProcess, FakeTerminal }
 
 with Env = FakeEnv { vars: Map(), arguments: ["t.md"] },
   Fs, Disk, FileInfo, FileControl = FakeDisk.new(),
   Log = FakeLog.new(),
+  Process = FakeProcess.new(),
   Signals = FakeSignals.new(),
   Stdin = FakeStdin { input: [], stays_open: true },
   Stdout, Console = FakeStdout.new(),
@@ -24,6 +25,35 @@ test "the terminal is put back after SIGTERM" {
   Signals.after(1s, :term)
   _ = main()
   expect Terminal.mode is :normal and Signals.exit_signal == :term
+}
+
+test "after a hangup, unsaved text is kept beside any that was kept before" {
+  run_as_written()
+  Fs.files["t.md"] = copy "old".bytes
+  for typed in ["a", "b"] {
+    Stdin.after(1s, typed)
+    Signals.after(2s, :hup)
+    _ = main()
+  }
+
+  expect Fs.files["t.md"] == "old" and Stdout.out.contains("from an earlier run")
+  expect Fs.files["addsup-recovered/1-t.md"] == "aold"
+  expect Fs.files["addsup-recovered/2-t.md"] == "bold"
+}
+
+test "unsaved text that can't be kept is printed" {
+  run_as_written()
+  Fs.free_bytes = 0
+  Stdin.after(1s, "one\rtwo")
+  Signals.after(2s, :term)
+  _ = main()
+  expect Stdout.out.contains("one\ntwo") and Log.lines.any(line => line.contains("printed above"))
+}
+
+test "text that the writer discards isn't kept" {
+  run_as_written()
+  Stdin.after(1s, "a\x11d")
+  expect main() == 0 and Fs.files.is_empty()
 }
 
 test "a file that isn't text is refused" {

@@ -1,0 +1,25 @@
+// Keeps unsaved text when the program is stopped with no chance to ask, as by a hangup. It goes in
+// a file of its own, since the writer may not want it in the tutorial.
+import io
+
+fn place(name: Str, number: Size) -> Path { "addsup-recovered/{number}-{name}" }
+
+// Returns where the text is. It never replaces what an earlier run kept.
+pub fn keep(name: Str, text: Str) -> Path {
+  io.make_folders("addsup-recovered")
+  var number = 1
+  loop {
+    io.save_new(place(name, number), text.bytes) catch io.Error { reason: :exists, .. } {
+      number += 1
+      continue
+    }
+
+    return place(name, number)
+  }
+}
+
+// Whether some text of this tutorial was kept, and hasn't been removed.
+pub fn is_waiting(name: Str) -> Bool {
+  kept = io.list_names("addsup-recovered") catch io.Error { reason: :missing, .. } { return false }
+  kept.any(file => file.cut('-').1 == name)
+}
