@@ -1,5 +1,5 @@
 // What each editing key does to a buffer that's shown in a pane.
-import extra/tui { Event, Key }
+import extra/tui { Event, Key, MouseEvent }
 import ./buffer { Buffer, Motion }
 import ./viewport { Extent, Viewport }
 
@@ -61,6 +61,25 @@ pub fn Editor.navigate(edit self, event: Event) -> Bool {
   }
 
   @move_by_rows(distance, selects: mods.has_shift)
+  true
+}
+
+const wheel_rows = 3
+
+// The event's column and row count from the text's top left corner. The wheel moves the caret, so
+// that the files keep up with what's in view.
+pub fn Editor.point(edit self, mouse: MouseEvent) -> Bool {
+  match mouse.act {
+    :scroll_up => @move_by_rows(-wheel_rows, selects: false)
+    :scroll_down => @move_by_rows(wheel_rows, selects: false)
+    :press(:left) | :drag(:left) => {
+      top = @viewport.visible_rows(@buffer.lines)[0].start
+      row = @viewport.row_below(@buffer.lines, top, mouse.row.clamp(-1, @viewport.rows))
+      @buffer.move_to(row.offset_at(@buffer.lines, mouse.column), selects: mouse.act is :drag(_))
+    }
+    else => return false
+  }
+
   true
 }
 

@@ -1,6 +1,6 @@
-// Draws an editor's text, with a gutter to its left.
+// Draws an editor's text, with a gutter to its left, and follows the mouse in it.
 import extra/term_ui as ui
-import extra/tui { Frame, Style }
+import extra/tui { Frame, MouseEvent, Style }
 import ./editor { Editor }
 import ./viewport { Row }
 
@@ -9,6 +9,10 @@ pub data Look { style: Style = Style {}, label: Text = "", label_style: Style = 
 
 pub fn show(edit shown: Editor, gutter: Size, has_focus: Bool, look_of: fn(Size) -> Look) {
   ui.with_size((columns, rows) => {
+    ui.on_event(event => {
+      event is :mouse(mouse) and shown.point(MouseEvent { ..mouse, column: mouse.column - gutter })
+    })
+
     // A pane with no room is laid out as if it had one cell, and the canvas clips that.
     shown.fit(max(columns - gutter, 1), max(rows, 1))
     ui.canvas((edit frame) => {

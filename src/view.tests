@@ -210,3 +210,23 @@ test "an export that can't be made says why" {
   Fs.files["out/mine"] = []
   expect writer.press(ctrl('e')).contains("that would destroy out/mine")
 }
+
+// Columns and rows count from 1.
+fn mouse(button: Int, column: Int, row: Int) -> Text { "\x1b[<{button};{column};{row}M" }
+
+fn click(column: Int, row: Int) -> Text { mouse(0, column, row) + "\x1b[<0;{column};{row}m" }
+
+test "the mouse places the caret, selects and scrolls" {
+  var writer = start(sample)
+  _ = writer.press(mouse(0, 7, 5) + mouse(32, 12, 5))
+  expect writer.state.editor.buffer.selected_text() == "limit"
+  _ = writer.press(mouse(65, 7, 5))
+  expect writer.state.caret_line() == 6
+}
+
+test "a click picks a line of a file" {
+  var writer = start(sample)
+  _ = writer.press(down.repeat(30))
+  _ = writer.press(click(60, 4) + "\r")
+  expect writer.state.caret_line() == 12
+}
