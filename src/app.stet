@@ -12,6 +12,7 @@ import ./steps { Quote }
 import ./tutorial { Span }
 
 pub table Dialog | title: Str {
+  find           | "Find"
   new_step       | "New step"
   unsaved        | "Your changes aren't saved"
   overwrite      | "Another program has changed the file"
@@ -28,6 +29,7 @@ pub type App {
   pub readonly name: Text,
   pub editor: Editor,
   pub dialog: Dialog? = none,
+  pub search: Text = "",
   pub notice: Notice? = none,
   pub readonly review: Frozen<Review>,
   pub files: FilesPane,
@@ -89,6 +91,11 @@ pub fn App.go_to_problem(edit self, is_down: Bool) {
   } else {
     @notice = Notice { text: "No step is broken." }
   }
+}
+
+pub fn App.find_next(edit self) {
+  @dialog = none
+  if not @editor.buffer.find(@search) { @report_error("\"{@search}\" isn't in the tutorial.") }
 }
 
 // Goes to the snippet's line that wrote the files pane's line. Returns false if there's no line.

@@ -67,6 +67,16 @@ fn is_in_word(char: Char) -> Bool {
   char == '_' or not char.is_space() and not unicode.is_punctuation_or_symbol(char)
 }
 
+// Selects the next occurrence, and wraps around at the end. Returns whether there's one.
+pub fn Buffer.find(edit self, wanted: Str) -> Bool {
+  (text, pattern) = (@lines.text.lower_ascii(), wanted.lower_ascii())
+  below = text.bytes[@caret..].find_bytes(pattern.bytes).map(distance => @caret + distance)
+  start = below else text.bytes.find_bytes(pattern.bytes) else return false
+  @move_to(start)
+  @move_to(start + wanted.size, selects: true)
+  true
+}
+
 // Puts text in place of the selection, as one step of undo.
 pub fn Buffer.insert(edit self, text: Str) {
   (start, end) = @selection()

@@ -32,6 +32,7 @@ fn tutorial_pane(edit state: App) {
   ui.panel(title, width: :fill, height: :fill, () => ui.control("tutorial", has_focus => {
     ui.on_event(event => state.editor.handle(event))
     if ui.is_pressed(:char('t'), mods: :ctrl, help: "new step") { state.dialog = :new_step }
+    if ui.is_pressed(:char('f'), mods: :ctrl) { state.dialog = :find }
     if ui.is_pressed(:char('o'), mods: :ctrl, help: "files") { ui.focus("files") }
     state.refresh()
     current = state.review
@@ -98,6 +99,7 @@ fn dialog(edit state: App, paths: Paths) {
   open = state.dialog else return
   ui.dialog(open.name, open.title, width: :fixed(60), () => {
     match open {
+      :find => if ui.text_input("search", edit state.search) { state.find_next() }
       :new_step => {
         if choice('c', "Create a file") { state.insert_step(:create) }
         if choice('a', "Add lines after some text") { state.insert_step(:add_after) }

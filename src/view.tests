@@ -230,3 +230,12 @@ test "a click picks a line of a file" {
   _ = writer.press(click(60, 4) + "\r")
   expect writer.state.caret_line() == 12
 }
+
+test "Ctrl-F finds each occurrence in turn, in either case" {
+  var writer = start("Cat\ndog\ncat")
+  _ = writer.press(down + ctrl('f') + "cat\r")
+  expect writer.state.caret_line() == 2
+  _ = writer.press(ctrl('f') + "\rfox")
+  expect writer.state.text() == "fox\ndog\ncat"
+  expect writer.press(ctrl('f') + "s\r").contains("\"cats\" isn't in the tutorial.")
+}
