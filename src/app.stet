@@ -11,11 +11,12 @@ import ./snippets { Kind }
 import ./steps { Quote }
 import ./tutorial { Span }
 
-pub table Dialog | title: Str {
-  find           | "Find"
-  new_step       | "New step"
-  unsaved        | "Your changes aren't saved"
-  overwrite      | "Another program has changed the file"
+pub table Dialog | title: Str                             | width: Size {
+  find           | "Find"                                 | 50
+  new_step       | "New step"                             | 40
+  unsaved        | "Your changes aren't saved"            | 44
+  overwrite      | "Another program has changed the file" | 44
+  help           | "Help"                                 | 72
 }
 
 // `folder` is where checkpoints go.

@@ -33,11 +33,11 @@ fn handle(edit state: App, event: Event) -> Bool {
 }
 
 fn shortcuts(edit state: App) {
-  is_done = ui.is_pressed(:enter, help: "go to step") and state.go_to_origin()
-    or ui.is_pressed(:char('a'), help: "add after") and state.insert_step_at_selection(:add_after)
-    or ui.is_pressed(:char('r'), help: "replace") and state.insert_step_at_selection(:replace)
-    or ui.is_pressed(:char('f'), help: "fix quote") and state.mend_quote()
-    or ui.is_pressed(:escape, help: "back")
+  is_done = ui.is_pressed(:enter) and state.go_to_origin()
+    or ui.is_pressed(:char('a')) and state.insert_step_at_selection(:add_after)
+    or ui.is_pressed(:char('r')) and state.insert_step_at_selection(:replace)
+    or ui.is_pressed(:char('f')) and state.mend_quote()
+    or ui.is_pressed(:escape)
     or ui.is_pressed(:char('o'), mods: :ctrl)
   if is_done { ui.focus("tutorial") }
 }

@@ -4,6 +4,7 @@ import extra/tui { Color, Style }
 import ./advice
 import ./app { App, Paths }
 import ./files_view
+import ./help
 import ./looks
 import ./pane
 import ./review { Review }
@@ -22,7 +23,7 @@ pub fn show(edit state: App, paths: Paths) {
   })
 
   status(state)
-  ui.key_help()
+  help.key_line(ui.has_focus("files"))
   shortcuts(edit state, paths)
   dialog(edit state, paths)
 }
@@ -31,9 +32,9 @@ fn tutorial_pane(edit state: App) {
   title = if state.is_saved() { state.name } else { "{state.name} (unsaved)" }
   ui.panel(title, width: :fill, height: :fill, () => ui.control("tutorial", has_focus => {
     ui.on_event(event => state.editor.handle(event))
-    if ui.is_pressed(:char('t'), mods: :ctrl, help: "new step") { state.dialog = :new_step }
+    if ui.is_pressed(:char('t'), mods: :ctrl) { state.dialog = :new_step }
     if ui.is_pressed(:char('f'), mods: :ctrl) { state.dialog = :find }
-    if ui.is_pressed(:char('o'), mods: :ctrl, help: "files") { ui.focus("files") }
+    if ui.is_pressed(:char('o'), mods: :ctrl) { ui.focus("files") }
     state.refresh()
     current = state.review
     pane.show(
@@ -81,25 +82,33 @@ fn message(state: App) -> (Text, Style) {
   }
 
   is_listing = state.review.role(state.caret_line()) is :listing
-  (if is_listing { "This code block isn't a step, so it changes no file." } else { "" }, Style {})
+  if is_listing {
+    return ("This code block isn't a step, so it changes no file.", Style {})
+  }
+
+  (
+    if state.review.verdicts.is_empty() { "Press Ctrl-T to write the first step." } else { "" },
+    Style {},
+  )
 }
 
 fn shortcuts(edit state: App, paths: Paths) {
-  if ui.is_pressed(:char('n'), mods: :ctrl, help: "next problem") { state.go_to_problem(true) }
+  if ui.is_pressed(:function(1)) { state.dialog = :help }
+  if ui.is_pressed(:char('n'), mods: :ctrl) { state.go_to_problem(true) }
   if ui.is_pressed(:char('p'), mods: :ctrl) { state.go_to_problem(false) }
-  if ui.is_pressed(:char('e'), mods: :ctrl, help: "export") { state.export_checkpoints(paths) }
-  if ui.is_pressed(:char('s'), mods: :ctrl, help: "save") { _ = state.save(paths.tutorial) }
-  if ui.is_pressed(:char('q'), mods: :ctrl, help: "quit")
-      or ui.is_pressed(:char('c'), mods: :ctrl) {
+  if ui.is_pressed(:char('e'), mods: :ctrl) { state.export_checkpoints(paths) }
+  if ui.is_pressed(:char('s'), mods: :ctrl) { _ = state.save(paths.tutorial) }
+  if ui.is_pressed(:char('q'), mods: :ctrl) or ui.is_pressed(:char('c'), mods: :ctrl) {
     if state.is_saved() { ui.quit() } else { state.dialog = :unsaved }
   }
 }
 
 fn dialog(edit state: App, paths: Paths) {
   open = state.dialog else return
-  ui.dialog(open.name, open.title, width: :fixed(60), () => {
+  ui.dialog(open.name, open.title, width: :fixed(open.width), () => {
     match open {
       :find => if ui.text_input("search", edit state.search) { state.find_next() }
+      :help => help.show_page()
       :new_step => {
         if choice('c', "Create a file") { state.insert_step(:create) }
         if choice('a', "Add lines after some text") { state.insert_step(:add_after) }

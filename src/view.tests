@@ -239,3 +239,11 @@ test "Ctrl-F finds each occurrence in turn, in either case" {
   expect writer.state.text() == "fox\ndog\ncat"
   expect writer.press(ctrl('f') + "s\r").contains("\"cats\" isn't in the tutorial.")
 }
+
+test "the keys and the help fit on a standard terminal" {
+  var writer = start("")
+  writer.session.resize((80, 24))
+  expect writer.press("").contains("^Q quit") and writer.press(ctrl('o')).contains("Esc back")
+  screen = writer.press("\x1bOP")
+  expect screen.contains("A step is") and screen.contains("Go back") and not screen.contains("…")
+}
