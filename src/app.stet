@@ -22,7 +22,7 @@ pub table Dialog | title: Str                             | width: Size {
 // `folder` is where checkpoints go.
 pub data Paths { tutorial: Path, folder: Path }
 
-// A notice stays until the next key.
+// A notice stays until the next key, or a click in the tutorial.
 pub data Notice { text: Text, is_error: Bool = false }
 
 // `review` is of the buffer's revision `reviewed`.
@@ -30,7 +30,8 @@ pub type App {
   pub readonly name: Text,
   pub editor: Editor,
   pub dialog: Dialog? = none,
-  pub search: Text = "",
+  pub typed_search: Text = "",
+  pub readonly search: Text = "",
   pub notice: Notice? = none,
   pub readonly review: Frozen<Review>,
   pub files: FilesPane,
@@ -94,8 +95,10 @@ pub fn App.go_to_problem(edit self, is_down: Bool) {
   }
 }
 
+// If nothing was typed, it repeats the last search.
 pub fn App.find_next(edit self) {
   @dialog = none
+  if not @typed_search.is_empty() { @search = replace(edit @typed_search, "") }
   if not @editor.buffer.find(@search) { @report_error("\"{@search}\" isn't in the tutorial.") }
 }
 
@@ -212,6 +215,6 @@ pub fn App.export_checkpoints(edit self, paths: Paths) {
   }
 
   @notice = Notice {
-    text: "Exported {all.size.with_noun("checkpoint", "checkpoints")} to {folder}.",
+    text: "Exported {all.size.with_noun("checkpoint", "checkpoints")} to the folder {folder}.",
   }
 }

@@ -16,7 +16,7 @@ pub fn show(edit state: App) {
     banner(state.files)
 
     (current, files) = (state.review, copy state.files)
-    pane.show(edit state.files.viewer, looks.gutter(current), has_focus, line => {
+    _ = pane.show(edit state.files.viewer, looks.gutter(current), has_focus, line => {
       looks.file_line(current, files, line, has_focus)
     })
   }))

@@ -7,10 +7,14 @@ import ./viewport { Row }
 // How one line is drawn. `label` goes in the gutter, beside the line's first row.
 pub data Look { style: Style = Style {}, label: Text = "", label_style: Style = Style {} }
 
-pub fn show(edit shown: Editor, gutter: Size, has_focus: Bool, look_of: fn(Size) -> Look) {
+// Returns whether the mouse has just moved the caret.
+pub fn show(edit shown: Editor, gutter: Size, has_focus: Bool, look_of: fn(Size) -> Look) -> Bool {
+  var was_pointed_at = false
   ui.with_size((columns, rows) => {
     ui.on_event(event => {
-      event is :mouse(mouse) and shown.point(MouseEvent { ..mouse, column: mouse.column - gutter })
+      :mouse(mouse) = event else return false
+      was_pointed_at = shown.point(MouseEvent { ..mouse, column: mouse.column - gutter })
+      was_pointed_at
     })
 
     // A pane with no room is laid out as if it had one cell, and the canvas clips that.
@@ -31,6 +35,8 @@ pub fn show(edit shown: Editor, gutter: Size, has_focus: Bool, look_of: fn(Size)
       }
     })
   })
+
+  was_pointed_at
 }
 
 fn draw_row(edit frame: Frame, x: Size, y: Size, shown: Editor, row: Row, style: Style) {

@@ -37,12 +37,13 @@ fn tutorial_pane(edit state: App) {
     if ui.is_pressed(:char('o'), mods: :ctrl) { ui.focus("files") }
     state.refresh()
     current = state.review
-    pane.show(
+    was_pointed_at = pane.show(
       edit state.editor,
       looks.gutter(current),
       has_focus,
       line => looks.tutorial_line(current, line),
     )
+    if was_pointed_at { state.notice = none }
   }))
 }
 
@@ -107,7 +108,11 @@ fn dialog(edit state: App, paths: Paths) {
   open = state.dialog else return
   ui.dialog(open.name, open.title, width: :fixed(open.width), () => {
     match open {
-      :find => if ui.text_input("search", edit state.search) { state.find_next() }
+      :find => {
+        if ui.text_input("search", edit state.typed_search, placeholder: state.search) {
+          state.find_next()
+        }
+      }
       :help => help.show_page()
       :new_step => {
         if choice('c', "Create a file") { state.insert_step(:create) }

@@ -191,7 +191,7 @@ test "lines that no step could quote are refused, and so is fixing a step that a
 
 test "Ctrl-E saves, and exports every chapter wherever the caret is" {
   var writer = start(sample)
-  expect writer.press(end + "!" + ctrl('e')).contains("Exported 2 checkpoints to out.")
+  expect writer.press(end + "!" + ctrl('e')).contains("Exported 2 checkpoints to the folder out.")
   expect saved().starts_with("# One!")
   expect Fs.files["out/01-one/a.py"] == "limit = 4\nprint(limit)\n".bytes
   expect Fs.files["out/02-two/a.py"] == "limit = 4\nprint(limit)\ndone()\n".bytes
@@ -224,6 +224,12 @@ test "the mouse places the caret, selects and scrolls" {
   expect writer.state.caret_line() == 6
 }
 
+test "a click on a step shows its verdict in place of an old notice" {
+  var writer = start(sample)
+  expect writer.press(ctrl('s')).contains("Saved")
+  expect writer.press(click(7, 5)).contains("Step 1 applies")
+}
+
 test "a click picks a line of a file" {
   var writer = start(sample)
   _ = writer.press(down.repeat(30))
@@ -237,7 +243,7 @@ test "Ctrl-F finds each occurrence in turn, in either case" {
   expect writer.state.caret_line() == 2
   _ = writer.press(ctrl('f') + "\rfox")
   expect writer.state.text() == "fox\ndog\ncat"
-  expect writer.press(ctrl('f') + "s\r").contains("\"cats\" isn't in the tutorial.")
+  expect writer.press(ctrl('f') + "cats\r").contains("\"cats\" isn't in the tutorial.")
 }
 
 test "the keys and the help fit on a standard terminal" {
