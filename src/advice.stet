@@ -69,7 +69,8 @@ fn explain_mistake(mistake: Mistake) -> Text {
     :no_link(verb) => {
       "a line that says \"{if verb is :replace { "with:" } else { "add:" }}\" has to follow its quote."
     }
-    :open_fence => "its code block is never closed."
+    :open_fence =>
+      "its code block is never closed, or has a line that's indented less than its list item."
     :unclear_quote => "its quote is empty, or begins or ends with an empty line."
     :bad_name => "it needs a file's name, such as src/main.py, with no \"..\" and no leading slash."
     :name_clash(other) =>

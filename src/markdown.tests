@@ -36,3 +36,19 @@ test "a comment hides what's in it" {
   expect outline("<!-- a -->\n<!--\n```\n# b\n-->\nc") == "0-0 comment|1-4 comment|5-5 prose"
   expect outline("```\n<!--\n```\nc") == "0-2 code <!--\n|3-3 prose"
 }
+
+test "a fence may be indented as far as its list item allows" {
+  expect outline("1. a\n\n    ```\n    x\n\n     y\n    ```") == "0-0 prose|2-6 code x\n\n y\n"
+  expect outline("- a\n  10) b\n      ```\n      x\n      ```")
+    == "0-0 prose|1-1 prose|2-4 code x\n"
+  expect outline("- ```\n  x\n  ```\nb") == "0-2 code x\n|3-3 prose"
+  expect outline("- a\n\nb\n\n    ```") == "0-0 prose|2-2 prose|4-4 prose"
+}
+
+test "code that falls out of its list item leaves the fence open, as it would in print" {
+  expect outline("- a\n  ```\n  x\ny") == "0-0 prose|1-2 open x\n|3-3 prose"
+}
+
+test "any text can be split" (text: Text) {
+  expect blocks(text).all(block => block.first <= block.last)
+}

@@ -40,13 +40,17 @@ fn block(code: Str, info: Str) -> Text {
   "{fence}{info}\n{code}\n{fence}"
 }
 
-// Returns a block to take the place of the one that `opening` begins, with its indentation and its
-// language.
+// Returns a block to take the place of the one that `opening` begins, with its indentation, any
+// list marker and its language.
 pub fn block_like(opening: Str, code: Str) -> Text {
-  indent = opening[..opening.bytes.skip(0, " ")]
-  info = opening.trim().trim_start_chars("~").replace("`", "")
-  block(code, info)
-    .split('\n')
-    .map(line => if line.is_empty() { "" } else { indent + line })
-    .join("\n")
+  start = opening.bytes.find_where(byte => byte is '`' | '~') else panic("it has a fence")
+  info = opening[start..].trim().trim_start_chars("~").replace("`", "")
+  var text = copy opening[..start]
+  for at, line in block(code, info).split('\n').list() {
+    if at > 0 { text.push('\n') }
+    if at > 0 and not line.is_empty() { text.add(" ".repeat(start)) }
+    text.add(line)
+  }
+
+  text
 }

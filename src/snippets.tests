@@ -26,6 +26,6 @@ test "any quote reads back as it was written" (pieces: List<Piece>) {
   expect tutorial.read(draft(:replace, "a.md", quote).text).steps
     == [:clear("a.md", :replace(quote, quote + "\n"))]
 
-  requoted = block_like(each("```py", "  ~~~ py"), quote)
+  requoted = block_like(each("```py", "  ~~~ py", "10. ```"), quote)
   expect tutorial.read("Create `a`:\n{requoted}").steps == [:clear("a", :create(quote + "\n"))]
 }

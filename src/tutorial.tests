@@ -66,6 +66,8 @@ table Line    | text: Str {
   heading     | "# é"
   comment     | "<!--"
   comment_end | "-->"
+  item        | "- ```"
+  indented    | "  ```"
   blank       | ""
 }
 
