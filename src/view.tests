@@ -2,6 +2,7 @@
 import system { FakeDisk }
 import unix { FakeProcess }
 import ./document
+import ./reader
 import ./samples { add_after, create, replacing }
 
 with Fs, Disk, FileInfo, FileControl = FakeDisk.new(), Process = FakeProcess.new()
@@ -252,4 +253,51 @@ test "the keys and the help fit on a standard terminal" {
   expect writer.press("").contains("^Q quit") and writer.press(ctrl('o')).contains("Esc back")
   screen = writer.press("\x1bOP")
   expect screen.contains("A step is") and screen.contains("Go back") and not screen.contains("…")
+}
+
+table Keys        | bytes: Text {
+  letter          | "é"
+  backtick        | "`"
+  enter           | "\r"
+  backspace       | "\x7f"
+  one_up          | up
+  one_down        | down
+  far_down        | down.repeat(5)
+  one_right       | right
+  line_end        | end
+  select          | shift_down
+  cut             | ctrl('x')
+  paste           | ctrl('v')
+  undo            | ctrl('z')
+  other_pane      | ctrl('o')
+  next_problem    | ctrl('n')
+  new_file        | ctrl('t') + "cb"
+  new_replacement | ctrl('t') + "r"
+  add_after       | "a"
+  replace         | "r"
+  fix             | "f"
+  click_tutorial  | click(8, 4)
+  click_files     | click(25, 5)
+}
+
+test "after any keys, at any size, the panes show what a fresh start would" (
+  script: List<Keys>,
+  columns: u8,
+  rows: u8,
+) {
+  var writer = start(sample)
+  writer.session.resize((columns % 60, rows % 16))
+  for keys in script.first_items(25) {
+    _ = writer.press(keys.bytes)
+    fresh = review.of(writer.state.text())
+    expect writer.state.review.verdicts == fresh.verdicts
+
+    so_far = fresh.tutorial.places.count(place => place.lines.first <= writer.state.caret_line())
+    expected = reader.after(fresh.tutorial.steps[..so_far])
+    files = writer.state.files
+    expect files.reader.files == expected.files and files.reader.uncertain == expected.uncertain
+    if files.name() is some(name) and expected.files.get(name) is some(file) {
+      expect files.viewer.buffer.lines.text == file.text.trim_suffix("\n")
+    }
+  }
 }
