@@ -14,3 +14,20 @@
 4. The pane shows the files as they stand at my caret, and each line leads to the step that wrote it.
 5. I never lose writing: a save keeps every byte, undo brings back what I had, and nothing is discarded or overwritten unless I say so.
 6. An export never writes outside its folder, and never destroys a file that it didn't write.
+
+## Other rules
+- Creating a file that the reader already has is a broken step, and so is one whose name is also a folder's.
+- A file's name is relative, with `/` between its parts. It has no empty, `.` or `..` part, no space at either end of a part, and no backslash or control character.
+- A quote can't be empty, or begin or end with an empty line, since a reader can't see one there.
+- A half-written step is broken, and not prose. So is a near miss such as "In `a.py`, add this:" above a code block, or an "add:" or "with:" that has no instruction before it.
+- Only blank lines and comments may come between the parts of a step. Nothing in an HTML comment counts, since it isn't printed.
+- Steps may be in list items that are indented by spaces. Code in a block quote, or indented with no fence, is never a step's code.
+- The step that the caret is in counts as followed, from its first line.
+- A line belongs to the last step that wrote any part of it, even one that wrote it again unchanged.
+- A step that's marked `!` doesn't stop an export.
+- Steps before the first chapter are exported as `00-start`. A chapter before any file exists gets an empty folder.
+- Exported files are UTF-8 with LF line breaks. The export folder's `.addsup-export` lists them with their hashes.
+- The tutorial has to be UTF-8. A save keeps its CR LF line breaks and its byte order mark, and asks before it overwrites another program's change.
+- Ctrl-C with no selection quits as Ctrl-Q does, and both ask about unsaved text. Ctrl-Z is undo in the tutorial's pane, and suspends the program elsewhere.
+- After a signal or a lost terminal, unsaved text goes to `addsup-recovered/N-NAME` in the working folder. Each start mentions it until it's removed.
+- Tab types a tab, which is shown as up to four columns. The wheel moves the caret. Finding ignores the case of ASCII letters.

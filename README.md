@@ -1,3 +1,81 @@
 # Tutorial That Adds Up
 
-A terminal editor for tutorials. It assembles the reader's files from the snippets so far, and catches instructions that refer to code the reader doesn't have.
+A terminal editor for Markdown tutorials. It assembles the reader's files from the snippets so far, and catches instructions that refer to code the reader doesn't have.
+
+    stet build
+    tmp/main examples/word-count.md
+
+The tutorial is on the left. On the right are the reader's files as they stand at the caret, with the step that wrote each line. To see it work, change `text.split()` in the first snippet: two later steps break as you type, and Ctrl-N goes to the first. F1 lists the keys. A file that doesn't exist is created when you save.
+
+## Writing steps
+The sentences that the reader sees are the ones that the editor follows, so there's no hidden markup to fall out of date. A step is an instruction at the end of a line, in upper or lower case, followed by fenced code. Ctrl-T writes one for you.
+
+````markdown
+# A first chapter
+
+To begin, create `hello.py`:
+
+```python
+name = "world"
+```
+
+In `hello.py`, after:
+
+```python
+name = "world"
+```
+
+add:
+
+```python
+print("Hello,", name)
+```
+
+Now, in `hello.py`, replace:
+
+```python
+"world"
+```
+
+with:
+
+```python
+input()
+```
+````
+
+A quote has to be in the file exactly once. New lines go below the line in which it ends, and a replacement that has no lines deletes it. Any other code block is dimmed and changes no file. A `# ` heading begins a chapter.
+
+| Mark | The step |
+|-|-|
+| ✓ | applies |
+| ✗ | is broken. It changes nothing, and its file is uncertain from there on |
+| ? | applies, but to a file that's uncertain |
+| ! | applies, but its quote is only part of a word, as `x = 1` is of `x = 10` |
+
+## Fixing them
+Ctrl-N goes to the next problem. The bottom of the screen says what's wrong, and `>` marks the nearest line of the file, or each match if there are several. Ctrl-O moves to the files, where Left and Right change file and Shift-Up and Shift-Down select lines. There:
+
+- Enter goes to the snippet that wrote the line.
+- `f` makes the broken step quote the selected lines.
+- `a` and `r` write a new step that adds after those lines, or replaces them.
+
+## Exporting
+Ctrl-E saves, and writes the reader's files at the end of each chapter to `checkpoints/01-a-first-chapter/` and so on. Add `--out FOLDER` to the command to use another folder, inside one that exists. The folder is replaced as a whole. The export is refused if a step is broken, or if the folder has a file that isn't just as the last export wrote it.
+
+## What's proved
+These hold for any list of steps. src/rules.stet says what following a step means.
+
+- A step that adds or replaces applies exactly when the reader has the file and its quote is there exactly once. One that creates applies exactly when the reader lacks the file.
+- A step that applies makes just the change that it describes, and touches no other file. One that fails changes no file.
+- A file is uncertain exactly when a step on it has failed so far.
+- Checkpoints are worked out exactly when every step applies. Each has just the files, byte for byte, that following the steps up to its point gives.
+- The export folder is never replaced until the check for other people's files has passed.
+
+## What's only tested
+- Reading the steps and chapters out of the Markdown, and giving each checkpoint its chapter's end and name.
+- The check for other people's files, and writing the checkpoints, even on a full disk or through a power cut.
+- That the pane keeps up with the caret, each line's link to its step, and the clues.
+- Editing, undo, saving and the recovery of unsaved text.
+
+test/book.py edits and exports a tutorial of 2,000 steps and 1.5 MB, in which a key takes about 20 ms. At run time, the program is denied every file but the tutorial, the export folders and `addsup-recovered`.
