@@ -41,7 +41,8 @@ fn files_at(history: [Step], ends: [Size]) -> List<Map<Text, File>> fails Broken
   for at, end in ends {
     invariant done == if at == 0 { 0 } else { ends[at - 1] }
     invariant follower.history == history[..done] and found.size == at
-    invariant every i in 0..done { rules.applies(history[..i], history[i]) }
+
+    // The follower goes through the steps once, and its files are copied at each end.
     invariant every i in 0..at { are_files_after(found[i], history[..ends[i]]) }
 
     while done < end {
