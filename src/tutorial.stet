@@ -1,6 +1,6 @@
 // Reads the steps and chapters out of a tutorial's printed text.
 import ./instructions { Instruction, Verb }
-import ./markdown { Block, Fenced }
+import ./markdown { Block }
 import ./steps { Action, Quote, Step }
 
 // Why a step is garbled.
@@ -23,7 +23,7 @@ pub fn Span.has(self, line: Int) -> Bool { @first <= line <= @last }
 pub data Place { lines: Span, quote: Span? = none, code: Span? = none, mistake: Mistake? = none }
 
 // `first_step` is how many steps come before the chapter.
-pub data Chapter { title: Text, line: Size, first_step: Size }
+pub data Chapter { title: Text, first_step: Size }
 
 // `places` has an entry for each step.
 pub type Tutorial {
@@ -41,7 +41,7 @@ pub fn from_blocks(all: [Block]) -> Tutorial {
     block = printed[at]
     at += 1
     if block.content is :heading(1, title) {
-      tutorial.chapters.push(Chapter { title, line: block.first, first_step: tutorial.steps.size })
+      tutorial.chapters.push(Chapter { title, first_step: tutorial.steps.size })
     }
 
     var parser = StepParser { rest: printed[at..], place: Place { lines: span(block) } }

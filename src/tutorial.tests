@@ -25,10 +25,8 @@ test "code with no instruction, and steps that aren't printed as steps, are left
 }
 
 test "only top headings begin chapters" {
-  expect read("# One\n" + create("a", "# no\n") + "## Part\n# Two").chapters == [
-    Chapter { title: "One", line: 0, first_step: 0 },
-    Chapter { title: "Two", line: 6, first_step: 1 },
-  ]
+  expect read("# One\n" + create("a", "# no\n") + "## Part\n# Two").chapters
+    == [Chapter { title: "One", first_step: 0 }, Chapter { title: "Two", first_step: 1 }]
 }
 
 test "each mistake makes one garbled step" {
