@@ -1,4 +1,4 @@
-import ./samples { add_after, create, replacing }
+import ./samples { add_after, create, replacing, wrapped }
 
 fn listing(text: Str) -> List<Text> {
   of(tutorial.read(text)).map(checkpoint => {
@@ -31,4 +31,20 @@ test "one broken step in any chapter means that there are no checkpoints" {
 test "folders sort in the chapters' order, however many and long those are" {
   folders = listing("# {"é".repeat(200)}\n".repeat(100))
   expect folders.is_sorted() and folders[99] == "100-" + "é".repeat(29)
+}
+
+const word_count: [u8] = embed "../examples/word-count.md"
+
+test "the example has the same checkpoints at whatever width its prose is wrapped" {
+  original = word_count.utf8_lossy()
+  width = each(12..=100)
+  var text = "", is_code = false
+  for line in original.lines() {
+    if line.starts_with("```") { is_code = not is_code }
+    text.add(
+      if is_code or line.starts_with("#") { "{line}\n" } else { wrapped(line, width) + "\n" }
+    )
+  }
+
+  expect tutorial.read(text).steps.size == 6 and listing(text) == listing(original)
 }

@@ -212,6 +212,50 @@ test "an export that can't be made says why" {
   expect writer.press(ctrl('e')).contains("that would destroy out/mine")
 }
 
+// A tutorial that creates a.py, and then has these parts from line 8 on.
+fn after_one(parts: [Str]) -> Text {
+  "# One\n\nCreate `a.py`:\n\n```\nx = 1\n```\n\n" + parts.join("\n\n") + "\n"
+}
+
+const z_block = "```\nz = 3\n```"
+
+// Presses Ctrl-E, and returns each file of the first checkpoint as "name: text".
+fn Writer.export(edit self) -> List<Text> {
+  _ = @press(ctrl('e'))
+  Fs.files
+    .filter_map((path, bytes) => "{try path.strip_prefix("out/01-one/")}: {bytes.utf8_lossy()}")
+    .sorted()
+}
+
+test "an instruction is read as it's printed" {
+  var writer = start(after_one(["We need settings too, so create\n`b.py`:", z_block]))
+  expect writer.press("").contains("2 steps, none broken")
+  expect writer.export() == ["a.py: x = 1\n", "b.py: z = 3\n"]
+}
+
+test "a wrapped step begins at its \"in\", and its quote can be fixed" {
+  text = after_one([
+    "First some words.\nNow, in\n`a.py`,\nreplace:",
+    "```\nx = 9\n```",
+    "with:",
+    "```\nx = 2\n```",
+  ])
+  var writer = start(text)
+  screen = writer.press(down.repeat(8))
+  expect screen.contains("2 ✗ Now, in") and screen.contains("after step 1")
+  expect writer.press(ctrl('n') + ctrl('o') + "f").contains("2 steps, none broken")
+  expect writer.state.text() == text.replace("x = 9", "x = 1")
+  expect writer.export() == ["a.py: x = 2\n"]
+  _ = writer.press(ctrl('o') + "\r")
+  expect writer.state.editor.buffer.lines.line(writer.state.caret_line()) == "x = 2"
+}
+
+test "code under any other sentence is a plain listing" {
+  var writer = start(after_one([each("Run it\nwith:", "Now create\n\n`b.py`:"), z_block]))
+  expect writer.press("").contains("1 step, none broken")
+  expect writer.export() == ["a.py: x = 1\n"]
+}
+
 // Columns and rows count from 1.
 fn mouse(button: Int, column: Int, row: Int) -> Text { "\x1b[<{button};{column};{row}M" }
 
