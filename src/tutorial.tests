@@ -79,3 +79,76 @@ test "in any text, steps are in order, apart and inside it" (lines: List<Line>) 
     free = place.lines.last + 1
   }
 }
+
+// Each passage is what a reader sees, with the step that they'd take it for. Its paragraphs are
+// divided by "|", each is above a block that holds "x", and ^ is where the step begins.
+table Passage  | text: Str                               | step: Step? {
+  create       | "so ^create `my __init__.py`:"          | :clear("my __init__.py", :create("x\n"))
+  add_after    | "Now, ^in `a`, after:|add:"             | :clear("a", :add_after("x", "x\n"))
+  replace      | "^In `a`, replace:|with:"               | :clear("a", :replace("x", "x\n"))
+  misworded    | "^In `a`, add these lines:"             | :garbled("a")
+  no_link      | "^In `a`, replace:|Run it with:"        | :garbled("a")
+  listing      | "Run it with:"                          | none
+  mid_sentence | "We create `User`: it looks like this." | none
+}
+
+// What comes first in the passage's first paragraph.
+table Lead | text: Str {
+  nothing  | ""
+  sentence | "First some words. "
+  code     | "Call `f(a, b)` or `` ` ``, not \\`, and "
+  number   | "Look back (at step 2) and "
+}
+
+// What begins the passage's first line, a line that's wrapped, and any other line.
+table Setting | first: Str        | wrap: Str | margin: Str {
+  plain       | ""                | ""        | ""
+  hanging     | ""                | "      "  | ""
+  crlf        | ""                | ""        | ""
+  bullet      | "- Create\n- "    | "  "      | "  "
+  number      | "1. Create\n10. " | "    "    | "    "
+  lazy        | "1.  "            | ""        | "    "
+  heading     | "## Create\n"     | ""        | ""
+}
+
+type Gap = space | line_break | hard_break
+
+// `gaps` is repeated, for as many spaces as there are.
+data Typed { passage: Passage, lead: Lead, setting: Setting, gaps: List<Gap> }
+
+fn Typed.markdown(self) -> Text {
+  var text = copy @setting.first
+  for number, paragraph in (@lead.text + @passage.text).split('|').list() {
+    if number > 0 { text.add(@setting.margin) }
+    for at, word in paragraph.words().list() {
+      if at > 0 { text.add(@gap(at, word)) }
+      text.add(word)
+    }
+
+    text.add("\n\n" + ["```", "x", "```\n"].map(line => "{@setting.margin}{line}\n").join(""))
+  }
+
+  if @setting is :crlf { text.replace("\n", "\r\n") } else { text }
+}
+
+fn Typed.gap(self, at: Size, next_word: Str) -> Text {
+  // At the start of a line that's outside the item, "2)" would print as the list's next item.
+  if @gaps.is_empty() or @setting is :lazy and next_word == "2)" { return " " }
+  match @gaps[at % @gaps.size] {
+    :space => " "
+    :line_break => "\n{@setting.wrap}"
+    :hard_break => "  \n{@setting.wrap}"
+  }
+}
+
+test "however they're typed, the steps are the ones that a reader sees" (all: List<Typed>) {
+  marked = all.map(typed => typed.markdown()).join("# Next\n")
+  var starts = List<Size>()
+  for at, line in marked.lines() {
+    if line.has('^') { starts.push(at) }
+  }
+
+  tutorial = read(marked.replace("^", ""))
+  expect tutorial.steps == all.filter_map(typed => typed.passage.step)
+  expect tutorial.places.map(place => place.lines.first) == starts
+}
