@@ -1,11 +1,7 @@
 # Notes
 
 ## Open questions about the spec
-- **Is a target text, or whole lines?** It's text, compared byte for byte, so a step may quote part of a line. Occurrences that overlap count separately.
-- **Where does "add after" put its lines if the quote ends in the middle of one?** Below that line, since a code block holds whole lines. To change a line, replace part of it.
-- **What happens to the later steps on an uncertain file?** They're still tried, on the file as the failed step found it, so that the writer sees every likely problem at once. The file stays uncertain until the failed step is fixed.
-- **May a tutorial with a broken step be exported in part?** No. Nothing is written until every step applies.
-- **What's a chapter?** What follows a `# ` heading. Deeper headings are sections of it.
+- **Is "Create `a.py`:" a step if more words follow it in its paragraph, on the next line?** No. It prints as the middle of a sentence, and wrapping mustn't change a step.
 
 ## Rules that must always hold
 1. A step applies only when the text that it quotes is in my reader's file exactly once, and it changes nothing but that spot.
@@ -14,12 +10,18 @@
 4. The pane shows the files as they stand at my caret, and each line leads to the step that wrote it.
 5. I never lose writing: a save keeps every byte, undo brings back what I had, and nothing is discarded or overwritten unless I say so.
 6. An export never writes outside its folder, and never destroys a file that it didn't write.
+7. Wrapping an instruction at its spaces changes no step's mark and no checkpoint.
 
 ## Other rules
+- A quote is text, compared byte for byte, so it may be part of a line. Occurrences that overlap count separately.
+- Later steps on an uncertain file are still tried, on the file as the failed step found it.
 - Creating a file that the reader already has is a broken step, and so is one whose name is also a folder's.
 - A file's name is relative, with `/` between its parts. It has no empty, `.` or `..` part, no space at either end of a part, and no backslash or control character.
 - A quote can't be empty, or begin or end with an empty line, since a reader can't see one there.
 - A half-written step is broken, and not prose. So is a near miss such as "In `a.py`, add this:" above a code block, or an "add:" or "with:" that has no instruction before it.
+- A line break in a paragraph is a space, even in backticks. A blank line, a heading, a fence, a block quote or a new list item ends the paragraph. As in Markdown, a list can't interrupt one with a number other than 1.
+- "add:" and "with:" are each a whole paragraph.
+- A step begins on the line that has its "create" or "in".
 - Only blank lines and comments may come between the parts of a step. Nothing in an HTML comment counts, since it isn't printed.
 - Steps may be in list items that are indented by spaces. Code in a block quote, or indented with no fence, is never a step's code.
 - The step that the caret is in counts as followed, from its first line.

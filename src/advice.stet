@@ -62,12 +62,12 @@ fn writes(step: Step, file: Str, text: Quote) -> Bool {
 
 fn explain_mistake(mistake: Mistake) -> Text {
   match mistake {
-    :misworded => "end its first line with \"in `FILE`, after:\" or \"in `FILE`, replace:\"."
+    :misworded => "end its paragraph with \"in `FILE`, after:\" or \"in `FILE`, replace:\"."
     :no_instruction =>
       "it needs \"In `FILE`, after:\" or \"In `FILE`, replace:\" and a quote first."
     :no_block => "a fenced code block has to come right after each of its instructions."
     :no_link(verb) => {
-      "a line that says \"{if verb is :replace { "with:" } else { "add:" }}\" has to follow its quote."
+      "a paragraph that says \"{if verb is :replace { "with:" } else { "add:" }}\" has to follow its quote."
     }
     :open_fence =>
       "its code block is never closed, or has a line that's indented less than its list item."

@@ -35,7 +35,7 @@ pub fn key_line(is_in_files: Bool) {
 }
 
 const page = """
-  A step is an instruction that ends its line, and then fenced code:
+  A step is an instruction that ends its paragraph, then fenced code:
     Create `FILE`:       CODE
     In `FILE`, after:    QUOTE   add:    CODE
     In `FILE`, replace:  QUOTE   with:   CODE

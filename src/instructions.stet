@@ -1,41 +1,43 @@
 // The sentences that tell a reader what to do with the code blocks below them.
+import ./prose { Printed }
 
 // `misworded` begins like an instruction to change a file, but isn't one of the two.
 pub type Verb = create | add_after | replace | misworded
 
-pub data Instruction { verb: Verb, file: Str }
+// `line` is the paragraph's line that has the "create" or the "in".
+pub data Instruction { verb: Verb, file: Text, line: Size }
 
-// An instruction ends its line, and other words may come before it. Case doesn't matter.
-pub fn read(line: Str) -> Instruction? {
-  sentence = try line.trim().strip_suffix(":")
+// An instruction ends its paragraph, and other words may come before it. Case doesn't matter.
+pub fn read(paragraph: Printed) -> Instruction? {
+  sentence = try paragraph.text.trim_end().strip_suffix(":")
 
-  // The parts at odd positions are the ones in backticks.
+  // Each literal is between the part at its own position and the next one.
   parts = sentence.split('`').list()
-  for at in reverse 1..parts.size - 1 {
-    if at % 2 == 0 { continue }
-    (file, rest) = (parts[at], parts[at + 1].trim_prefix(",").trim().lower_ascii())
-    is_last = at == parts.size - 2
-    previous = last_word(parts[at - 1])
-    if previous == "create" and is_last and rest == "" {
-      return Instruction { verb: :create, file }
-    }
-
-    if previous != "in" { continue }
-    if is_last and rest == "after" { return Instruction { verb: :add_after, file } }
-    if is_last and rest == "replace" { return Instruction { verb: :replace, file } }
-    if rest.cut(' ').0 is "add" | "after" | "replace" {
-      return Instruction { verb: :misworded, file }
-    }
+  for at, literal in reverse paragraph.literals {
+    previous = last_word(parts[at])
+    rest = parts[at + 1].trim_prefix(",").trim().lower_ascii()
+    verb = verb_of(previous, rest, at == parts.size - 2) else continue
+    line = paragraph.line_at(sentence[..literal.at].trim_end().size - 1)
+    return Instruction { verb, file: literal.text, line }
   }
 
   none
 }
 
+// `previous` is the word before a name, and `rest` is the words after it, up to any other literal.
+fn verb_of(previous: Str, rest: Str, is_last: Bool) -> Verb? {
+  if previous == "create" and is_last and rest == "" { return :create }
+  if previous != "in" { return none }
+  if is_last and rest == "after" { return :add_after }
+  if is_last and rest == "replace" { return :replace }
+  if rest.cut(' ').0 is "add" | "after" | "replace" { :misworded } else { none }
+}
+
 fn last_word(text: Str) -> Text { (text.words().last() else "").lower_ascii() }
 
-// Reads the line between a step's two blocks, and returns the verb that it goes with.
-pub fn read_link(line: Str) -> Verb? {
-  match line.trim().lower_ascii() {
+// Reads the paragraph between a step's two blocks, and returns the verb that it goes with.
+pub fn read_link(paragraph: Printed) -> Verb? {
+  match paragraph.text.trim().lower_ascii() {
     "add:" => :add_after
     "with:" => :replace
     else => none
@@ -47,26 +49,4 @@ pub fn is_file_name(name: Str) -> Bool {
   not name.has_controls()
     and not name.has('\\')
     and name.split('/').all(part => part == part.trim() and part is not "" | "." | "..")
-}
-
-test "an instruction may follow other words" {
-  expect read("Create `a.py`:") == Instruction { verb: :create, file: "a.py" }
-  expect read("1. To call `f`, in `src/A.py`, after: ")
-    == Instruction { verb: :add_after, file: "src/A.py" }
-  expect read("IN `a` REPLACE:") == Instruction { verb: :replace, file: "a" }
-}
-
-test "other sentences about files are prose" {
-  expect read(each("Recreate `a`:", "Create `a`.", "In `a`, you'll see:", "Run it with:", ":"))
-    is none
-}
-
-test "a near miss is noticed" {
-  expect read(each("In `a`, add this:", "In `a`, replace `x` with:", "In `a`, after the loop:"))
-    == Instruction { verb: :misworded, file: "a" }
-}
-
-test "a file's name stays inside the reader's folder" {
-  expect is_file_name(each("a", ".env", "src/my file.py", "a..b"))
-  expect not is_file_name(each("", "/a", "a/", "./a", "a/../../b", "a//b", "a\\b", "a\tb", " a"))
 }

@@ -4,8 +4,15 @@ import ./steps { Code }
 // A fence that's never closed runs to the end of its list item, or else of the text.
 pub data Fenced { code: Code, is_closed: Bool }
 
-// Each line of prose is a block of its own.
-pub type Content = prose(Str) | heading(level: Size, title: Str) | fenced(Fenced) | comment
+// A `stray_fence` is one that's in a block quote or indented too far. Prose is `underlined` if it
+// ends with a line of - or =, which makes it a heading.
+pub type Form = plain | quoted | indented | stray_fence | underlined
+
+// A paragraph, or whatever else isn't fenced code, a # heading or a comment. `text` has a line for
+// each of the block's, without its indentation.
+pub data Prose { text: Text, form: Form }
+
+pub type Content = prose(Prose) | heading(level: Size, title: Str) | fenced(Fenced) | comment
 
 // `first` and `last` are lines, which count from 0.
 pub data Block { first: Size, last: Size, content: Content }
@@ -19,32 +26,74 @@ const min_fence_size = 3
 pub fn blocks(text: Str) -> List<Block> {
   lines = text.trim_suffix("\n").split('\n').map(line => line.trim_suffix("\r"))
   var found = List<Block>(), first = 0, margins = List<Size>()
+  var open: Size? = none  // the block that this line may continue
   while first < lines.size {
-    if lines[first].is_blank() {
-      first += 1
+    line = lines[first]
+    if bare(line).is_empty() {
+      (open, first) = (none, first + 1)
       continue
     }
 
-    margin = enter_items(edit margins, lines[first])
-    (content, size) = read_block(lines[first..], margin)
-    found.push(Block { first, last: first + size - 1, content })
+    if ends_paragraph_as_item(line, margins) { open = none }
+    items = items_of(line, margins)
+    (content, size) = read_block(lines[first..], items.last() else 0)
+    is_joined = open is some(at) and found[at].join(content, lines[..first + size])
+    if not is_joined {
+      open = found.size
+      found.push(Block { first, last: first + size - 1, content })
+    }
+
+    // A paragraph stays in its list item even if it's wrapped with no indentation.
+    if not is_joined or items.size > margins.size { margins = items }
     first += size
   }
 
   found
 }
 
-// `margins` has an entry for each list item that's open. This closes those that the line is
-// outside, opens any that it begins, and returns its margin.
-fn enter_items(edit margins: List<Size>, line: Str) -> Size {
-  margins.retain(margin => margin <= indent_of(line))
-  var margin = margins.last() else 0
-  while unindented(line[margin..]) is some(start) and marker_size(start) is some(size) {
-    margin = line.size - start.size + size
-    margins.push(margin)
+// Extends this block to the end of `lines` if `next`, which they end with, continues its paragraph.
+// Returns whether it did.
+fn Block.join(edit self, next: Content, lines: [Str]) -> Bool {
+  :prose(above) = edit @content else return false
+  :prose(below) = next else return false
+  if not continues(above.form, below.form) { return false }
+  for line in lines[@last + 1..] {
+    above.text.push('\n')
+    if below.form is not :underlined { above.text.add(bare(line)) }
   }
 
-  margin
+  if below.form is :underlined { above.form = :underlined }
+  @last = lines.size - 1
+  true
+}
+
+table continues(above: Form, below: Form) -> Bool {
+  :plain or :quoted | :plain or :indented or :underlined => true
+  :quoted           | :quoted                            => true
+  :indented         | :indented                          => true
+  _                 | _                                  => false
+}
+
+// A list can't begin in the middle of a paragraph with a number other than 1, so that wrapping
+// "(see step 2) and" doesn't begin one.
+fn ends_paragraph_as_item(line: Str, margins: [Size]) -> Bool {
+  text = bare(line)
+  if marker_size(text) is none { return false }
+  text[..text.bytes.skip(0, decimal_digits)] is "" | "1"
+    or indent_of(line) < (margins.last() else 0)
+}
+
+// `margins` has an entry for each list item that's open. This returns those that the line is
+// inside, and then any that it begins.
+fn items_of(line: Str, margins: [Size]) -> List<Size> {
+  var items = margins.filter(margin => margin <= indent_of(line))
+  var margin = items.last() else 0
+  while unindented(line[margin..]) is some(start) and marker_size(start) is some(size) {
+    margin = line.size - start.size + size
+    items.push(margin)
+  }
+
+  items
 }
 
 // The size of the "- " or "12. " that begins a list item, with the spaces after it.
@@ -65,14 +114,36 @@ fn read_block(lines: [Str], margin: Size) -> (Content, Size) {
   line = lines[0][margin..]
   if opening_fence(line) is some(fence) { return read_fenced(fence, lines[1..], margin) }
 
-  start = unindented(line) else return (:prose(line), 1)
+  start = unindented(line) else return (prose_line(line), 1)
   if start.starts_with("<!--") {
     last = lines.find_where(each => each.contains("-->")) else lines.size - 1
     return (:comment, last + 1)
   }
 
-  (heading(start) else :prose(line), 1)
+  (heading(start) else prose_line(line), 1)
 }
+
+fn prose_line(line: Str) -> Content {
+  text = bare(line)
+  form: Form = if opening_fence(text) is not none {
+    :stray_fence
+  } else if unindented(line) is none or line.starts_with("\t") {
+    :indented
+  } else if text.trim_chars("-").is_empty() or text.trim_chars("=").is_empty() {
+    :underlined
+  } else if line.trim_start().starts_with(">") {
+    :quoted
+  } else {
+    :plain
+  }
+
+  :prose(Prose { text, form })
+}
+
+// A line without its indentation, a block quote's marks or any space at its end.
+fn bare(line: Str) -> Str { line.trim_start_chars(indentation).trim_end() }
+
+const indentation = ascii_set(" \t>")
 
 fn indent_of(line: Str) -> Size { line.bytes.skip(0, " ") }
 

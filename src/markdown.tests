@@ -20,6 +20,13 @@ test "headings, prose and code are told apart" {
   expect outline("    # indented\n```inline```") == "0-0 prose|1-1 prose"
 }
 
+test "a paragraph runs to a blank line, a heading, a list item, a block quote or a fence" {
+  expect outline("a\n     b\n2) c\n\nd\n# e\nf") == "0-2 prose|4-4 prose|5-5 h1 e|6-6 prose"
+  expect outline("a\n1. b\nc\n2. d\n   e\n- f") == "0-0 prose|1-2 prose|3-4 prose|5-5 prose"
+  expect outline("a\n> b\n> c\nd\n>\n> e") == "0-0 prose|1-3 prose|5-5 prose"
+  expect outline("a\n---\nb\n    ```\nc") == "0-1 prose|2-2 prose|3-3 prose|4-4 prose"
+}
+
 test "a fence is closed only by a bare one of its kind that's at least as long" {
   expect outline("````\n```\n~~~~\n````x\n    ````\n`````")
     == "0-5 code ```\n~~~~\n````x\n    ````\n"
@@ -39,8 +46,7 @@ test "a comment hides what's in it" {
 
 test "a fence may be indented as far as its list item allows" {
   expect outline("1. a\n\n    ```\n    x\n\n     y\n    ```") == "0-0 prose|2-6 code x\n\n y\n"
-  expect outline("- a\n  10) b\n      ```\n      x\n      ```")
-    == "0-0 prose|1-1 prose|2-4 code x\n"
+  expect outline("- a\n  10) b\n      ```\n      x\n      ```") == "0-1 prose|2-4 code x\n"
   expect outline("- ```\n  x\n  ```\nb") == "0-2 code x\n|3-3 prose"
   expect outline("- a\n\nb\n\n    ```") == "0-0 prose|2-2 prose|4-4 prose"
 }

@@ -1,6 +1,7 @@
 // Reads the steps and chapters out of a tutorial's printed text.
 import ./instructions { Instruction, Verb }
 import ./markdown { Block }
+import ./prose { Printed }
 import ./steps { Action, Quote, Step }
 
 // Why a step is garbled.
@@ -56,21 +57,27 @@ pub fn from_blocks(all: [Block]) -> Tutorial {
 
 fn span(block: Block) -> Span { Span { first: block.first, last: block.last } }
 
+fn as_paragraph(block: Block) -> Printed? {
+  :prose(typed) = block.content else return none
+  if typed.form is :underlined { none } else { prose.print(typed.text) }
+}
+
 // `rest` is the blocks that the step hasn't taken, and `place` covers those that it has.
 type StepParser { rest: [Block], place: Place }
 
 // Returns none if no step begins with this block.
 fn StepParser.read_step(edit self, first: Block, edit names: Names) -> Step? {
-  :prose(line) = first.content else return none
+  paragraph = try as_paragraph(first)
   has_code = @rest.first()?.content is some(:fenced(_))
-  instruction = instructions.read(line) else {
-    if not has_code or instructions.read_link(line) is none { return none }
+  instruction = instructions.read(paragraph) else {
+    if not has_code or instructions.read_link(paragraph) is none { return none }
     @place.mistake = :no_instruction
     @advance()
     return :garbled(none)
   }
 
   if instruction.verb is :misworded and not has_code { return none }
+  @place.lines.first += instruction.line
   action = @read_action(instruction, edit names) catch mistake {
     @place.mistake = mistake
     return :garbled(
@@ -87,12 +94,7 @@ fn StepParser.read_action(edit self, instruction: Instruction, edit names: Names
   verb = instruction.verb
   var code = @read_code(), quoted = ""
   if verb is not :create {
-    link = if @rest.first()?.content is some(:prose(line)) {
-      instructions.read_link(line)
-    } else {
-      none
-    }
-
+    link = @next_link()
     if link is none {
       fail if verb is :misworded { Mistake.misworded } else { Mistake.no_link(verb) }
     }
@@ -114,6 +116,10 @@ fn StepParser.read_action(edit self, instruction: Instruction, edit names: Names
     :replace => :replace(Quote.of(quoted) else fail Mistake.unclear_quote, code)
     :misworded => fail Mistake.misworded
   }
+}
+
+fn StepParser.next_link(self) -> Verb? {
+  instructions.read_link(try as_paragraph(try @rest.first()))
 }
 
 fn StepParser.read_code(edit self) -> Text fails Mistake {

@@ -31,7 +31,9 @@ test "only top headings begin chapters" {
 
 test "each mistake makes one garbled step" {
   replace = replacing("a", "x", "y\n")
-  expect mistakes("Create `a`:\nProse.\n```\n```") == [:no_block]
+  expect mistakes("Create `a`:\n\nProse.\n```\n```") == [:no_block]
+  expect mistakes("> Create `a`:\n> ```\n> x\n> ```") == [:no_block]
+  expect mistakes("1. So\n\n\tCreate\n\t`a`:\n\t```\n\tx\n\t```") == [:no_block]
   expect mistakes("Create `a`:\n```\nx\n") == [:open_fence]
   expect mistakes(replace.replace("with:", "add:")) == [:no_link(:replace)]
   expect mistakes(replace.replace("with:", "by:")) == [:no_link(:replace)]
@@ -42,7 +44,7 @@ test "each mistake makes one garbled step" {
 }
 
 test "a garbled step keeps its file's name, and doesn't swallow the next step" {
-  expect read("In `a`, after:\n" + create("b", "")).steps
+  expect read("In `a`, after:\n\n" + create("b", "")).steps
     == [:garbled("a"), :clear("b", :create(""))]
 }
 

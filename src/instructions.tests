@@ -1,0 +1,25 @@
+fn read_typed(typed: Str) -> Instruction? { read(prose.print(typed)) }
+
+test "an instruction may follow other words" {
+  expect read_typed("Create `a.py`:") == Instruction { verb: :create, file: "a.py", line: 0 }
+  expect read_typed("1. To call `f`, in `src/A.py`, after: ")
+    == Instruction { verb: :add_after, file: "src/A.py", line: 0 }
+  expect read_typed("IN `a` REPLACE:") == Instruction { verb: :replace, file: "a", line: 0 }
+}
+
+test "other sentences about files are prose" {
+  expect read_typed(
+    each("Recreate `a`:", "Create `a`.", "In `a`, you'll see:", "Run it with:", ":")
+  ) is none
+}
+
+test "a near miss is noticed" {
+  expect read_typed(
+    each("In `a`, add this:", "In `a`, replace `x` with:", "In `a`, after the loop:")
+  ) == Instruction { verb: :misworded, file: "a", line: 0 }
+}
+
+test "a file's name stays inside the reader's folder" {
+  expect is_file_name(each("a", ".env", "src/my file.py", "a..b"))
+  expect not is_file_name(each("", "/a", "a/", "./a", "a/../../b", "a//b", "a\\b", "a\tb", " a"))
+}

@@ -1,0 +1,69 @@
+// A paragraph's words, as they're printed.
+
+// Something in backticks, and the offset of the backtick that stands for it in the printed text.
+pub data Literal { at: Size, text: Text }
+
+// `text` is one line. Each of the `literals` is a single backtick there, so nothing inside one can
+// be taken for a word. `breaks` has the offset of each line break that was typed.
+pub type Printed {
+  pub readonly text: Text = "",
+  pub readonly literals: List<Literal> = [],
+  breaks: List<Size> = [],
+}
+
+// Which of the paragraph's typed lines has the printed text's byte at this offset.
+pub fn Printed.line_at(self, offset: Size) -> Size { @breaks.partition_point(at => at <= offset) }
+
+const special = ascii_set("\n`\\")
+const escapable = ascii_set_where(c => c is '!'..='/' | ':'..='@' | '['..='`' | '{'..='~')
+
+pub fn print(typed: Str) -> Printed {
+  var printed = Printed {}, rest = typed
+  while rest.bytes.find_in(special) is some(at) {
+    printed.text.add(rest[..at])
+    end = at + printed.add_special(rest[at..])
+    printed.breaks.grow_by(rest[at..end].count("\n"), printed.text.size)
+    rest = rest[end..]
+  }
+
+  printed.text.add(rest)
+  printed
+}
+
+// Prints what `rest` begins with, and returns how many bytes that took.
+fn Printed.add_special(edit self, rest: Str) -> Size {
+  if rest[0] == '`' { return @add_backticks(rest) }
+  if rest[0] == '\n' or rest.starts_with("\\\n") {
+    @text.push(' ')
+    return if rest[0] == '\n' { 1 } else { 2 }
+  }
+
+  size = if rest.get(1) is some(next) and escapable.has(next) { 2 } else { 1 }
+  @add_plain(rest[size - 1..size])
+  size
+}
+
+// A run of backticks is closed by the next one that's just as long.
+fn Printed.add_backticks(edit self, rest: Str) -> Size {
+  size = rest.bytes.skip(0, "`")
+  var end = size
+  while rest[end..].find('`') is some(distance) {
+    close = end + distance
+    end = rest.bytes.skip(close, "`")
+    if end - close == size {
+      @add_literal(rest[size..close].replace("\n", " "))
+      return end
+    }
+  }
+
+  // A new step's template has "``" until the writer names its file.
+  if size == 2 { @add_literal("") } else { @add_plain(rest[..size]) }
+  size
+}
+
+fn Printed.add_literal(edit self, take text: Text) {
+  @literals.push(Literal { at: @text.size, text })
+  @text.push('`')
+}
+
+fn Printed.add_plain(edit self, text: Str) { @text.add(text.replace("`", "'")) }
