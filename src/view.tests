@@ -228,16 +228,28 @@ fn Writer.export(edit self) -> List<Text> {
 }
 
 test "an instruction is read as it's printed" {
-  var writer = start(after_one(["We need settings too, so create\n`b.py`:", z_block]))
+  instruction = each(
+    "We need settings too, so create\n`b.py`:",
+    "**Create `b.py`:**",
+    "*Create* `b.py`:",
+    "Create **`b.py`**:",
+    "Create `b.py`: <!-- check -->",
+  )
+  var writer = start(after_one([instruction, z_block]))
   expect writer.press("").contains("2 steps, none broken")
   expect writer.export() == ["a.py: x = 1\n", "b.py: z = 3\n"]
+}
+
+test "a file's name keeps its underscores" {
+  var writer = start(after_one(["__Create `pkg/__init__.py`:__", z_block]))
+  expect writer.export() == ["a.py: x = 1\n", "pkg/__init__.py: z = 3\n"]
 }
 
 test "a wrapped step begins at its \"in\", and its quote can be fixed" {
   text = after_one([
     "First some words.\nNow, in\n`a.py`,\nreplace:",
     "```\nx = 9\n```",
-    "with:",
+    each("with:", "**with:**"),
     "```\nx = 2\n```",
   ])
   var writer = start(text)
