@@ -10,7 +10,7 @@
 4. The pane shows the files as they stand at my caret, and each line leads to the step that wrote it.
 5. I never lose writing: a save keeps every byte, undo brings back what I had, and nothing is discarded or overwritten unless I say so.
 6. An export never writes outside its folder, and never destroys a file that it didn't write.
-7. Wrapping an instruction at its spaces changes no step's mark and no checkpoint.
+7. Wrapping an instruction at its spaces, or setting it in bold or italics, changes no step's mark and no checkpoint.
 
 ## Other rules
 - A quote is text, compared byte for byte, so it may be part of a line. Occurrences that overlap count separately.
@@ -20,9 +20,9 @@
 - A quote can't be empty, or begin or end with an empty line, since a reader can't see one there.
 - A half-written step is broken, and not prose. So is a near miss such as "In `a.py`, add this:" above a code block, or an "add:" or "with:" that has no instruction before it.
 - A line break in a paragraph is a space, even in backticks. A blank line, a heading, a fence, a block quote or a new list item ends the paragraph. As in Markdown, a list can't interrupt one with a number other than 1.
-- "add:" and "with:" are each a whole paragraph.
+- "add:" and "with:" are each a whole paragraph, and are read as printed, like an instruction. Whatever is in backticks is kept.
 - A step begins on the line that has its "create" or "in".
-- Only blank lines and comments may come between the parts of a step. Nothing in an HTML comment counts, since it isn't printed.
+- Only blank lines and comments may come between the parts of a step. Nothing in an HTML comment counts, since it isn't printed, and a comment doesn't end a paragraph even on a line of its own.
 - Steps may be in list items that are indented by spaces. Code in a block quote, or indented with no fence, is never a step's code.
 - The step that the caret is in counts as followed, from its first line.
 - A line belongs to the last step that wrote any part of it, even one that wrote it again unchanged.

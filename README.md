@@ -8,7 +8,7 @@ A terminal editor for Markdown tutorials. It assembles the reader's files from t
 The tutorial is on the left. On the right are the reader's files as they stand at the caret, with the step that wrote each line. To see it work, change `text.split()` in the first snippet: two later steps break as you type, and Ctrl-N goes to the first. F1 lists the keys. A file that doesn't exist is created when you save.
 
 ## Writing steps
-The sentences that the reader sees are the ones that the editor follows, so there's no hidden markup to fall out of date. A step is an instruction at the end of a paragraph, in upper or lower case, followed by fenced code. Ctrl-T writes one for you. It's read as it's printed, so you may wrap it anywhere.
+The sentences that the reader sees are the ones that the editor follows, so there's no hidden markup to fall out of date. A step is an instruction at the end of a paragraph, in upper or lower case, followed by fenced code. Ctrl-T writes one for you. It's read as it's printed, so you may wrap it anywhere, set it in bold or italics, or put a comment in it.
 
 ````markdown
 # A first chapter

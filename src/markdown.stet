@@ -1,4 +1,5 @@
 // As much of Markdown as it takes to know which text is printed as code, and which isn't printed.
+import ./prose
 import ./steps { Code }
 
 // A fence that's never closed runs to the end of its list item, or else of the text.
@@ -22,7 +23,8 @@ pub data Block { first: Size, last: Size, content: Content }
 const max_indent = 3
 const min_fence_size = 3
 
-// Blank lines are in no block.
+// Blank lines are in no block. A comment doesn't end a paragraph, so its block may lie within that
+// of the paragraph, which comes first.
 pub fn blocks(text: Str) -> List<Block> {
   lines = text.trim_suffix("\n").split('\n').map(line => line.trim_suffix("\r"))
   var found = List<Block>(), first = 0, margins = List<Size>()
@@ -39,7 +41,7 @@ pub fn blocks(text: Str) -> List<Block> {
     (content, size) = read_block(lines[first..], items.last() else 0)
     is_joined = open is some(at) and found[at].join(content, lines[..first + size])
     if not is_joined {
-      open = found.size
+      if content is not :comment { open = found.size }
       found.push(Block { first, last: first + size - 1, content })
     }
 
@@ -117,7 +119,9 @@ fn read_block(lines: [Str], margin: Size) -> (Content, Size) {
   start = unindented(line) else return (prose_line(line), 1)
   if start.starts_with("<!--") {
     last = lines.find_where(each => each.contains("-->")) else lines.size - 1
-    return (:comment, last + 1)
+    after = lines[last].cut_text("-->").1 else ""
+    if prose.print(after).text.is_blank() { return (:comment, last + 1) }
+    return (:prose(Prose { text: "\n".repeat(last) + after.trim(), form: :plain }), last + 1)
   }
 
   (heading(start) else prose_line(line), 1)

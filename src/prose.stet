@@ -1,4 +1,4 @@
-// A paragraph's words, as they're printed.
+// A paragraph's words, as they're printed: without comments, or the marks for bold and italics.
 
 // Something in backticks, and the offset of the backtick that stands for it in the printed text.
 pub data Literal { at: Size, text: Text }
@@ -14,14 +14,17 @@ pub type Printed {
 // Which of the paragraph's typed lines has the printed text's byte at this offset.
 pub fn Printed.line_at(self, offset: Size) -> Size { @breaks.partition_point(at => at <= offset) }
 
-const special = ascii_set("\n`\\")
+const special = ascii_set("\n`\\*_<")
 const escapable = ascii_set_where(c => c is '!'..='/' | ':'..='@' | '['..='`' | '{'..='~')
 
 pub fn print(typed: Str) -> Printed {
   var printed = Printed {}, rest = typed
+
+  // Without this, each "<!--" that's never closed would search to the end.
+  after_comments = (typed.cut_last_text("-->").1 else typed).size
   while rest.bytes.find_in(special) is some(at) {
     printed.text.add(rest[..at])
-    end = at + printed.add_special(rest[at..])
+    end = at + printed.add_special(rest[at..], rest.size - at > after_comments)
     printed.breaks.grow_by(rest[at..end].count("\n"), printed.text.size)
     rest = rest[end..]
   }
@@ -31,15 +34,30 @@ pub fn print(typed: Str) -> Printed {
 }
 
 // Prints what `rest` begins with, and returns how many bytes that took.
-fn Printed.add_special(edit self, rest: Str) -> Size {
+fn Printed.add_special(edit self, rest: Str, may_be_comment: Bool) -> Size {
   if rest[0] == '`' { return @add_backticks(rest) }
+  if rest[0] is '*' | '_' { return @add_emphasis(rest) }
+  if may_be_comment and rest.starts_with("<!--") and rest.bytes.find_bytes("-->") is some(close) {
+    return close + "-->".size
+  }
+
   if rest[0] == '\n' or rest.starts_with("\\\n") {
     @text.push(' ')
     return if rest[0] == '\n' { 1 } else { 2 }
   }
 
-  size = if rest.get(1) is some(next) and escapable.has(next) { 2 } else { 1 }
+  is_escape = rest[0] == '\\' and rest.get(1) is some(next) and escapable.has(next)
+  size = if is_escape { 2 } else { 1 }
   @add_plain(rest[size - 1..size])
+  size
+}
+
+// Underscores inside a word, as in add_user, aren't emphasis.
+fn Printed.add_emphasis(edit self, rest: Str) -> Size {
+  size = if rest[0] == '*' { rest.bytes.skip(0, "*") } else { rest.bytes.skip(0, "_") }
+  sides = [@text.bytes.last() else '\n', rest.get(size) else '\n']
+  is_in_word = sides.all(byte => byte.is_letter() or byte.is_digit())
+  if rest[0] == '_' and is_in_word { @text.add(rest[..size]) }
   size
 }
 

@@ -16,6 +16,11 @@ test "backticks pair up by their number, unless they're escaped" {
   expect shown("Create ``: \\é\\") == "Create []: \\é\\"
 }
 
+test "emphasis and comments aren't printed, except in backticks" {
+  expect shown("**a** _b_ c_d \\*e<!-- `f -->g `*h_<!--` -->") == "a b c_d *eg [*h_<!--] -->"
+  expect shown("a <!-- b --> <c> <!-- `d`") == "a  <c> <!-- [d]"
+}
+
 test "each printed byte knows its typed line" {
   printed = print("a\n`b\n\nc`d\ne")
   expect List.filled_by(printed.text.size, at => printed.line_at(at)) == [0, 0, 1, 3, 3, 4]
