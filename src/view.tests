@@ -262,6 +262,12 @@ test "a wrapped step begins at its \"in\", and its quote can be fixed" {
   expect writer.state.editor.buffer.lines.line(writer.state.caret_line()) == "x = 2"
 }
 
+test "a new step doesn't cut a wrapped instruction's paragraph in two" {
+  var writer = start(after_one(["We call `f(a,\nb)`, so create `b.py`:", z_block]))
+  expect writer.press(down.repeat(8) + ctrl('o') + "ay = 2").contains("3 steps, none broken")
+  expect writer.export() == ["a.py: x = 1\ny = 2\n", "b.py: z = 3\n"]
+}
+
 test "code under any other sentence is a plain listing" {
   var writer = start(after_one([each("Run it\nwith:", "Now create\n\n`b.py`:"), z_block]))
   expect writer.press("").contains("1 step, none broken")
