@@ -1,3 +1,4 @@
+import ./passages { Typed }
 import ./samples { add_after, create, replacing }
 
 fn mistakes(text: Str) -> List<Mistake?> { read(text).places.map(place => place.mistake) }
@@ -79,99 +80,6 @@ test "in any text, steps are in order, apart and inside it" (lines: List<Line>) 
     expect free <= place.lines.first <= place.lines.last <= text.count("\n")
     expect (place.mistake is none) == (tutorial.steps[at] is :clear(..))
     free = place.lines.last + 1
-  }
-}
-
-// Each passage is what a reader sees, with the step that they'd take it for. Its paragraphs are
-// divided by "|", each is above a block that holds "x", and ^ is where the step begins. A space
-// in backticks is written ~.
-table Passage  | text: Str                               | step: Step? {
-  create       | "so ^create `my~__init__.py`:"          | :clear("my __init__.py", :create("x\n"))
-  add_after    | "Now, ^in `a`, after:|add:"             | :clear("a", :add_after("x", "x\n"))
-  replace      | "^In `a`, replace:|with:"               | :clear("a", :replace("x", "x\n"))
-  misworded    | "^In `a`, add these lines:"             | :garbled("a")
-  no_link      | "^In `a`, replace:|Run it with:"        | :garbled("a")
-  listing      | "Run it with:"                          | none
-  mid_sentence | "We create `User`: it looks like this." | none
-}
-
-// What comes first in the passage's first paragraph.
-table Lead | text: Str {
-  nothing  | ""
-  sentence | "First some words. "
-  code     | "Call `f(a,~\"<!--\")` or ``~`~``, not \\`, and "
-  number   | "Look back (at step 2) and "
-}
-
-// What begins the passage's first line, a line that's wrapped, and any other line.
-table Setting | first: Str        | wrap: Str | margin: Str {
-  plain       | ""                | ""        | ""
-  hanging     | ""                | "      "  | ""
-  crlf        | ""                | ""        | ""
-  bullet      | "- Create\n- "    | "  "      | "  "
-  number      | "1. Create\n10. " | "    "    | "    "
-  lazy        | "1.  "            | ""        | "    "
-  heading     | "## Create\n"     | ""        | ""
-}
-
-type Gap = space | line_break | hard_break
-
-// What's typed on each side of a word, or of a whole paragraph, and isn't printed.
-table Markup     | before: Str | after: Str {
-  nothing        | ""          | ""
-  bold           | "**"        | "**"
-  italic         | "_"         | "_"
-  both           | "__*"       | "*__"
-  comment_before | "<!--`--> " | ""
-  comment_after  | ""          | " <!-- create `c.py`: -->"
-  long_comment   | ""          | " <!-- check.\nthis -->"
-  comment_below  | ""          | "\n<!-- c -->"
-}
-
-// `gaps` and `around_words` are repeated, for as many words as there are.
-data Typed {
-  passage: Passage,
-  lead: Lead,
-  setting: Setting,
-  gaps: List<Gap>,
-  around_words: List<Markup>,
-  around_paragraph: Markup,
-}
-
-fn Typed.markdown(self) -> Text {
-  var text = copy @setting.first
-  for number, paragraph in (@lead.text + @passage.text).split('|').list() {
-    if number > 0 { text.add(@setting.margin) }
-    var body = ""
-    for at, word in paragraph.words().list() {
-      if at > 0 { body.add(@gap(at, word)) }
-      markup = if @around_words.is_empty() {
-        :nothing
-      } else {
-        @around_words[at % @around_words.size]
-      }
-
-      body.add(@marked_up(word.replace("~", @gap(at + 1, "")), markup))
-    }
-
-    text.add(@marked_up(body, @around_paragraph))
-    text.add("\n\n" + ["```", "x", "```\n"].map(line => "{@setting.margin}{line}\n").join(""))
-  }
-
-  if @setting is :crlf { text.replace("\n", "\r\n") } else { text }
-}
-
-fn Typed.marked_up(self, text: Str, markup: Markup) -> Text {
-  markup.before + text + markup.after.replace("\n", "\n{@setting.margin}")
-}
-
-fn Typed.gap(self, at: Size, next_word: Str) -> Text {
-  // At the start of a line that's outside the item, "2)" would print as the list's next item.
-  if @gaps.is_empty() or @setting is :lazy and next_word == "2)" { return " " }
-  match @gaps[at % @gaps.size] {
-    :space => " "
-    :line_break => "\n{@setting.wrap}"
-    :hard_break => "  \n{@setting.wrap}"
   }
 }
 

@@ -2,6 +2,7 @@
 import system { FakeDisk }
 import unix { FakeProcess }
 import ./document
+import ./passages { Typed }
 import ./reader
 import ./samples { add_after, create, replacing }
 
@@ -266,6 +267,23 @@ test "a new step doesn't cut a wrapped instruction's paragraph in two" {
   var writer = start(after_one(["We call `f(a,\nb)`, so create `b.py`:", z_block]))
   expect writer.press(down.repeat(8) + ctrl('o') + "ay = 2").contains("3 steps, none broken")
   expect writer.export() == ["a.py: x = 1\ny = 2\n", "b.py: z = 3\n"]
+}
+
+test "wherever a step is added, it follows the pane's steps and changes no other" (typed: Typed) {
+  var writer = start(typed.markdown().replace("^", ""))
+  before = writer.state.review.tutorial.steps
+  lines = writer.state.editor.buffer.lines
+  for line in 0..lines.count() {
+    var state = copy writer.state
+    state.editor.buffer.move_to(lines.start(line))
+    state.refresh()
+    so_far = state.files.step_count()
+    state.insert_step(:create)
+    state.editor.buffer.insert("new")
+    state.refresh()
+    expect state.review.tutorial.steps
+      == before[..so_far] + [:clear("new", :create("\n"))] + before[so_far..]
+  }
 }
 
 test "code under any other sentence is a plain listing" {
