@@ -25,6 +25,7 @@
 - Only blank lines and comments may come between the parts of a step. Nothing in an HTML comment counts, since it isn't printed, and a comment doesn't end a paragraph even on a line of its own.
 - Steps may be in list items that are indented by spaces. Code in a block quote, or indented with no fence, is never a step's code.
 - The step that the caret is in counts as followed, from its first line.
+- A new step never splits a paragraph. It goes below the one that the caret is in, or above it if a step begins further down that paragraph.
 - A line belongs to the last step that wrote any part of it, even one that wrote it again unchanged.
 - A step that's marked `!` doesn't stop an export.
 - Steps before the first chapter are exported as `00-start`. A chapter before any file exists gets an empty folder.

@@ -110,15 +110,21 @@ pub fn App.go_to_origin(edit self) -> Bool {
   true
 }
 
-// The new step goes below the caret, so that it starts from the files that the pane shows.
+// The new step goes right after the steps so far, so that it starts from the files that the pane
+// shows.
 pub fn App.insert_step(edit self, kind: Kind, quote: Str = "") {
   @dialog = none
   draft = snippets.draft(kind, @files.name() else "", quote)
   text = @editor.buffer.lines
-  line = @review.end_of_passage(@caret_line())
-  above = if text.line(line).is_blank() { "\n" } else { "\n\n" }
-  below = if line + 1 < text.count() and text.line(line + 1).is_blank() { "" } else { "\n" }
-  at = text.end(line)
+  next = @review.line_for_new_step(@caret_line())
+  (at, above) = if next == 0 {
+    (0, "")
+  } else {
+    (text.end(next - 1), if text.line(next - 1).is_blank() { "\n" } else { "\n\n" })
+  }
+
+  is_blank_below = next < text.count() and text.line(next).is_blank()
+  below = if next == 0 { "\n\n" } else if is_blank_below { "" } else { "\n" }
   @editor.buffer.replace(at, at, "{above}{draft.text}{below}")
   @editor.buffer.move_to(at + above.size + draft.caret)
 }

@@ -79,7 +79,7 @@ table continues(above: Form, below: Form) -> Bool {
 // A list can't begin in the middle of a paragraph with a number other than 1, so that wrapping
 // "(see step 2) and" doesn't begin one.
 fn ends_paragraph_as_item(line: Str, margins: [Size]) -> Bool {
-  text = bare(line)
+  text = line.trim_start_chars(indentation)
   if marker_size(text) is none { return false }
   text[..text.bytes.skip(0, decimal_digits)] is "" | "1"
     or indent_of(line) < (margins.last() else 0)
@@ -133,7 +133,7 @@ fn prose_line(line: Str) -> Content {
     :stray_fence
   } else if unindented(line) is none or line.starts_with("\t") {
     :indented
-  } else if text.trim_chars("-").is_empty() or text.trim_chars("=").is_empty() {
+  } else if text.get(0) is some('-' | '=') and text.bytes.all(byte => byte == text[0]) {
     :underlined
   } else if line.trim_start().starts_with(">") {
     :quoted

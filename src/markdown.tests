@@ -44,6 +44,11 @@ test "a comment hides what's in it" {
   expect outline("```\n<!--\n```\nc") == "0-2 code <!--\n|3-3 prose"
 }
 
+test "a marker with only spaces after it isn't a heading's underline" {
+  expect outline("a (step\n2)  \nb") == "0-2 prose"
+  expect outline("- a\n- \n  b") == "0-0 prose|1-2 prose"
+}
+
 test "a comment doesn't end a paragraph, or hide the words after it" {
   expect outline("a\n<!--\n\n-->\nb\n<!-- c --> <!-- d -->") == "0-4 prose|1-3 comment|5-5 comment"
   expect outline("<!--\n--> a\n- <!-- b -->\n  c") == "0-1 prose|2-2 comment|3-3 prose"

@@ -12,10 +12,11 @@ pub type Verdict = sound | doubtful | suspicious | broken(Problem)
 // A `listing` is a code block that's in no step.
 pub type Role = prose | chapter | section | comment | listing | instruction | fence | quote | code
 
-// `marked` has the blocks that aren't prose, and `verdicts` has an entry for each step.
+// `marked` has those of the blocks that aren't prose, and `verdicts` has an entry for each step.
 pub type Review {
   pub readonly tutorial: Tutorial,
   pub readonly verdicts: List<Verdict>,
+  blocks: List<Span>,
   marked: List<(Span, Role)>,
 }
 
@@ -29,7 +30,12 @@ pub fn of(text: Str, previous: read Review? = none) -> Review {
     judge(parsed.steps)
   }
 
-  Review { tutorial: parsed, verdicts, marked: blocks.filter_map(mark) }
+  Review {
+    tutorial: parsed,
+    verdicts,
+    blocks: blocks.map(tutorial.span),
+    marked: blocks.filter_map(mark),
+  }
 }
 
 fn judge(history: [Step]) -> List<Verdict> {
@@ -65,7 +71,7 @@ fn mark(block: markdown.Block) -> (Span, Role)? {
     :comment => :comment
   }
 
-  (Span { first: block.first, last: block.last }, role)
+  (tutorial.span(block), role)
 }
 
 // How many steps begin on this line or above it.
@@ -83,10 +89,13 @@ fn Review.block_at(self, line: Size) -> (Span, Role)? {
   if block.0.has(line) { block } else { none }
 }
 
-// The last line of the step or the block that this line is in.
-pub fn Review.end_of_passage(self, line: Size) -> Size {
-  if @step_at(line) is some(step) { return @tutorial.places[step].lines.last }
-  if @block_at(line) is some((block, _)) { block.last } else { line }
+// The line that a new step goes above, if the caret is on this one. That's the one below the
+// caret's step or block. But if a step begins further down the caret's paragraph, the new one comes
+// first.
+pub fn Review.line_for_new_step(self, line: Size) -> Size {
+  if @step_at(line) is some(step) { return @tutorial.places[step].lines.last + 1 }
+  block = @blocks.first_where(each => each.has(line)) else return line + 1
+  if @steps_through(block.last) > @steps_through(line) { block.first } else { block.last + 1 }
 }
 
 pub fn Review.role(self, line: Size) -> Role {

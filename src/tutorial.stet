@@ -55,7 +55,7 @@ pub fn from_blocks(all: [Block]) -> Tutorial {
   tutorial
 }
 
-fn span(block: Block) -> Span { Span { first: block.first, last: block.last } }
+pub fn span(block: Block) -> Span { Span { first: block.first, last: block.last } }
 
 fn as_paragraph(block: Block) -> Printed? {
   :prose(typed) = block.content else return none
