@@ -286,8 +286,31 @@ test "wherever a step is added, it follows the pane's steps and changes no other
   }
 }
 
+test "a near miss is a broken step, and stops the export" {
+  near_miss =
+    each("Create a file called `b.py`:", "Create `b.py` with this code:", "### Create `b.py`")
+  var writer = start(after_one([near_miss, z_block]))
+  screen = writer.press(ctrl('n'))
+  expect screen.contains("2 steps, 1 broken") and screen.contains("b.py ?")
+  expect writer.press(ctrl('e')).contains("Nothing was exported") and Fs.files.keys() == ["t.md"]
+}
+
+test "a near miss leaves later steps on its file in doubt" {
+  var writer = start(after_one(["Add this to `a.py`:", z_block, replacing("a.py", "x = 1", "")]))
+  screen = writer.press("")
+  expect screen.contains("1 ✓ Create") and screen.contains("2 ✗ Add") and screen.contains("3 ? In")
+}
+
 test "code under any other sentence is a plain listing" {
-  var writer = start(after_one([each("Run it\nwith:", "Now create\n\n`b.py`:"), z_block]))
+  sentence = each(
+    "Run it\nwith:",
+    "Now create\n\n`b.py`:",
+    "We'll add more to `a.py` later. Run it:",
+    "Create a `User` like this:",
+    "The address is in `a.py`:",
+    "Add this to `a.py`.\n\nRun this:",
+  )
+  var writer = start(after_one([sentence, z_block]))
   expect writer.press("").contains("1 step, none broken")
   expect writer.export() == ["a.py: x = 1\n"]
 }
