@@ -10,6 +10,9 @@ pub table Passage | text: Str                               | step: Step? {
   replace         | "^In `a`, replace:|with:"               | :clear("a", :replace("x", "x\n"))
   misworded       | "^In `a`, add these lines:"             | :garbled("a")
   no_link         | "^In `a`, replace:|Run it with:"        | :garbled("a")
+  near_miss | "Not `b.py`! To `a.py` we ^append, for `c.py`:" | :garbled("a.py")
+  two_blocks | "^Replace this in `a.py`:|with:" | :garbled("a.py")
+  next_sentence | "We'll add to `a.py` later. Run it:" | none
   listing         | "Run it with:"                          | none
   mid_sentence    | "We create `User`: it looks like this." | none
 }

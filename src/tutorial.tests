@@ -94,3 +94,55 @@ test "however they're typed, the steps are the ones that a reader sees" (all: Li
   expect tutorial.steps == all.filter_map(typed => typed.passage.step)
   expect tutorial.places.map(place => place.lines.first) == starts
 }
+
+// The words of a sentence above a code block. `name` is what's in a word's backticks, if that has
+// a "." or a "/" and no space.
+table Word    | text: Str                    | is_verb: Bool | name: Str? | ends_sentence: Bool {
+  create      | "Create"                     | true          | none       | false
+  add         | "(add)"                      | true          | none       | false
+  append      | "APPEND"                     | true          | none       | false
+  insert      | "insert,"                    | true          | none       | false
+  replace     | "**replace**"                | true          | none       | false
+  longer      | "address"                    | false         | none       | false
+  joined      | "add_user readd add2 addé"   | false         | none       | false
+  hidden      | "`add` <!-- add `c.py`. -->" | false         | none       | false
+  file        | "`a.py`"                     | false         | "a.py"     | false
+  folder      | "_`src/b`_"                  | false         | "src/b"    | false
+  outside     | "`../c`"                     | false         | "../c"     | false
+  command     | "`python a.py? Yes. `"       | false         | none       | false
+  unquoted    | "a.py"                       | false         | none       | false
+  period      | "now."                       | false         | none       | true
+  exclamation | "**now!**"                   | false         | none       | true
+  question    | "now?"                       | false         | none       | true
+}
+
+// What's before the words and between them, and what comes between them and the code.
+table Above  | start: Str         | gap: Str | end: Str {
+  paragraph  | ""                 | " "      | "\n"
+  wrapped    | ""                 | "\n"     | "\n\n<!-- c -->\n\n"
+  item       | "- Add `z.py`\n- " | "\n  "   | "\n\n"
+  quote      | "> "               | "\n> "   | "\n\n"
+  chapter    | "# "               | " "      | "\n"
+  section    | "Add `z.py`\n### " | " "      | "\n\n"
+  underlined | ""                 | "\n"     | "\n---\n"
+}
+
+test "code is a broken step exactly when the sentence above it has a verb and a file" (
+  words: List<Word>,
+  above: Above,
+) {
+  var has_verb = false, names = List<Str>()
+  for at, word in words {
+    if at > 0 and words[at - 1].ends_sentence { (has_verb, names) = (false, []) }
+    has_verb = has_verb or word.is_verb
+    if word.name is some(name) { names.push(name) }
+  }
+
+  sentences = words.map(word => word.text).join(above.gap)
+  found = read("{above.start}{sentences}{above.end}```\nx\n```\n").steps
+  if has_verb and names.first() is some(name) {
+    expect found == [:garbled(if name == "../c" { none } else { name })]
+  } else {
+    expect found == []
+  }
+}
