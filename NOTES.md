@@ -1,7 +1,8 @@
 # Notes
 
 ## Open questions about the spec
-- **Is "Create `a.py`:" a step if more words follow it in its paragraph, on the next line?** No. It prints as the middle of a sentence, and wrapping mustn't change a step.
+- **Is "Create `a.py`:" a step if more words follow it in its paragraph, on the next line?** No. It prints as the middle of a sentence, and wrapping mustn't change a step. The rule for near misses still applies to it.
+- **Does a second sentence make "In `a.py`, add logging. Run this:" a plain listing?** Only in a paragraph of its own. A near miss of this older kind counts anywhere in its paragraph.
 
 ## Rules that must always hold
 1. A step applies only when the text that it quotes is in my reader's file exactly once, and it changes nothing but that spot.
@@ -11,6 +12,7 @@
 5. I never lose writing: a save keeps every byte, undo brings back what I had, and nothing is discarded or overwritten unless I say so.
 6. An export never writes outside its folder, and never destroys a file that it didn't write.
 7. Wrapping an instruction at its spaces, or setting it in bold or italics, changes no step's mark and no checkpoint.
+8. A code block under a near miss, as README.md defines one, is never left out of an export in silence.
 
 ## Other rules
 - A quote is text, compared byte for byte, so it may be part of a line. Occurrences that overlap count separately.
@@ -18,10 +20,11 @@
 - Creating a file that the reader already has is a broken step, and so is one whose name is also a folder's.
 - A file's name is relative, with `/` between its parts. It has no empty, `.` or `..` part, no space at either end of a part, and no backslash or control character.
 - A quote can't be empty, or begin or end with an empty line, since a reader can't see one there.
-- A half-written step is broken, and not prose. So is a near miss such as "In `a.py`, add this:" above a code block, or an "add:" or "with:" that has no instruction before it.
+- A half-written step is broken, and not prose. A heading is never an instruction, though it may be a near miss.
+- A near miss and its "add:" or "with:" are one broken step.
 - A line break in a paragraph is a space, even in backticks. A blank line, a heading, a fence, a block quote or a new list item ends the paragraph. As in Markdown, a list can't interrupt one with a number other than 1.
 - "add:" and "with:" are each a whole paragraph, and are read as printed, like an instruction. Whatever is in backticks is kept.
-- A step begins on the line that has its "create" or "in".
+- A step begins on the line that has its "create" or "in". A near miss that's known by its verb begins on the line of the first one.
 - Only blank lines and comments may come between the parts of a step. Nothing in an HTML comment counts, since it isn't printed, and a comment doesn't end a paragraph even on a line of its own.
 - Steps may be in list items that are indented by spaces. Code in a block quote, or indented with no fence, is never a step's code.
 - The step that the caret is in counts as followed, from its first line.

@@ -44,7 +44,7 @@ input()
 ```
 ````
 
-A quote has to be in the file exactly once. New lines go below the line in which it ends, and a replacement that has no lines deletes it. Any other code block is dimmed and changes no file. A `# ` heading begins a chapter.
+A quote has to be in the file exactly once. New lines go below the line in which it ends, and a replacement that has no lines deletes it. Any other code block is dimmed and changes no file, but see the near misses below. A `# ` heading begins a chapter.
 
 | Mark | The step |
 |-|-|
@@ -52,6 +52,18 @@ A quote has to be in the file exactly once. New lines go below the line in which
 | ✗ | is broken. It changes nothing, and its file is uncertain from there on |
 | ? | applies, but to a file that's uncertain |
 | ! | applies, but its quote is only part of a word, as `x = 1` is of `x = 10` |
+
+### Near misses
+A code block that's in no step is a broken step if the last sentence of the paragraph or heading directly above it has both:
+
+- the whole word create, add, append, insert or replace, in any case, outside backticks;
+- something in backticks that has a `.` or a `/` and no space.
+
+The first such name is marked uncertain, if it's a valid one. Sentences are divided by `.`, `!` or `?` followed by a space, outside backticks. So ``Add this to `a.py`:`` is broken. Word it as a step, or put another sentence above the block, such as "Run this:", to make it a plain listing.
+
+A block is also broken under a lone "add:" or "with:", and under a paragraph that ends with a colon and has ``in `FILE`, add``, `after` or `replace` anywhere in it, but isn't a step.
+
+**Other wordings go unnoticed.** Under ``Put this in `a.py`:`` or ``Add this to the `Makefile`:``, the code is dimmed and is left out of the checkpoints, and no step is broken.
 
 ## Fixing them
 Ctrl-N goes to the next problem. The bottom of the screen says what's wrong, and `>` marks the nearest line of the file, or each match if there are several. Ctrl-O moves to the files, where Left and Right change file and Shift-Up and Shift-Down select lines. There:
@@ -73,7 +85,7 @@ These hold for any list of steps. src/rules.stet says what following a step mean
 - The export folder is never replaced until the check for other people's files has passed.
 
 ## What's only tested
-- Reading the steps and chapters out of the Markdown, and giving each checkpoint its chapter's end and name.
+- Reading the steps, near misses and chapters out of the Markdown, however it's wrapped or marked up, and giving each checkpoint its chapter's end and name.
 - The check for other people's files, and writing the checkpoints, even on a full disk or through a power cut.
 - That the pane keeps up with the caret, each line's link to its step, and the clues.
 - Editing, undo, saving and the recovery of unsaved text.

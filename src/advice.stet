@@ -62,7 +62,11 @@ fn writes(step: Step, file: Str, text: Quote) -> Bool {
 
 fn explain_mistake(mistake: Mistake) -> Text {
   match mistake {
-    :misworded => "end its paragraph with \"in `FILE`, after:\" or \"in `FILE`, replace:\"."
+    :misworded => {
+      "word it as \"Create `FILE`:\", \"In `FILE`, after:\" or \"In `FILE`, replace:\". "
+        + "Another sentence above the block, such as \"Run this:\" in its own paragraph, "
+        + "makes it a plain listing."
+    }
     :no_instruction =>
       "it needs \"In `FILE`, after:\" or \"In `FILE`, replace:\" and a quote first."
     :no_block => "a fenced code block has to come right after each of its instructions."

@@ -1,10 +1,11 @@
 // The sentences that tell a reader what to do with the code blocks below them.
+import unicode
 import ./prose { Printed }
 
-// `misworded` begins like an instruction to change a file, but isn't one of the two.
+// `misworded` sounds like an instruction, but isn't one of the three.
 pub type Verb = create | add_after | replace | misworded
 
-// `line` is the paragraph's line that has the "create" or the "in".
+// `line` is the paragraph's line that has the "create" or the "in", or a near miss's verb.
 pub data Instruction { verb: Verb, file: Text, line: Size }
 
 // An instruction ends its paragraph, and other words may come before it. Case doesn't matter.
@@ -34,6 +35,47 @@ fn verb_of(previous: Str, rest: Str, is_last: Bool) -> Verb? {
 }
 
 fn last_word(text: Str) -> Text { (text.words().last() else "").lower_ascii() }
+
+// Nobody can recognize every wording, so this takes any last sentence that has both one of a few
+// verbs and something like a file's name.
+pub fn read_near_miss(passage: Printed) -> Instruction? {
+  text = passage.text.trim_end()
+  start = last_sentence_start(text)
+  name = try passage.literals.first_where(each => each.at >= start and is_like_file(each.text))
+  verb_at = start + try find_verb(text[start..])
+  Instruction { verb: :misworded, file: name.text, line: passage.line_at(verb_at) }
+}
+
+fn last_sentence_start(text: Str) -> Size {
+  for at in reverse 1..text.size {
+    if text[at].is_space() and text[at - 1] is '.' | '!' | '?' { return at }
+  }
+
+  0
+}
+
+fn is_like_file(literal: Str) -> Bool {
+  (literal.has('.') or literal.has('/')) and not literal.has(' ')
+}
+
+fn find_verb(sentence: Str) -> Size? {
+  var rest = sentence
+  while not rest.is_empty() {
+    from_word = unicode.split_prefix_where(rest, char => not is_in_word(char)).1
+    (word, after) = unicode.split_prefix_where(from_word, is_in_word)
+    if word.lower_ascii() is "create" | "add" | "append" | "insert" | "replace" {
+      return sentence.size - from_word.size
+    }
+
+    rest = after
+  }
+
+  none
+}
+
+fn is_in_word(char: Char) -> Bool {
+  unicode.is_letter(char) or unicode.is_digit(char) or char == '_'
+}
 
 // Reads the paragraph between a step's two blocks, and returns the verb that it goes with.
 pub fn read_link(paragraph: Printed) -> Verb? {

@@ -4,17 +4,17 @@ import ./steps { Step }
 // Each passage is what a reader sees, with the step that they'd take it for. Its paragraphs are
 // divided by "|", each is above a block that holds "x", and ^ is where the step begins. A space
 // in backticks is written ~.
-pub table Passage | text: Str                               | step: Step? {
-  create          | "so ^create `my~__init__.py`:"          | :clear("my __init__.py", :create("x\n"))
-  add_after       | "Now, ^in `a`, after:|add:"             | :clear("a", :add_after("x", "x\n"))
-  replace         | "^In `a`, replace:|with:"               | :clear("a", :replace("x", "x\n"))
-  misworded       | "^In `a`, add these lines:"             | :garbled("a")
-  no_link         | "^In `a`, replace:|Run it with:"        | :garbled("a")
-  near_miss | "Not `b.py`! To `a.py` we ^append, for `c.py`:" | :garbled("a.py")
-  two_blocks | "^Replace this in `a.py`:|with:" | :garbled("a.py")
-  next_sentence | "We'll add to `a.py` later. Run it:" | none
-  listing         | "Run it with:"                          | none
-  mid_sentence    | "We create `User`: it looks like this." | none
+pub table Passage | text: Str                                       | step: Step? {
+  create          | "so ^create `my~__init__.py`:"                  | :clear("my __init__.py", :create("x\n"))
+  add_after       | "Now, ^in `a`, after:|add:"                     | :clear("a", :add_after("x", "x\n"))
+  replace         | "^In `a`, replace:|with:"                       | :clear("a", :replace("x", "x\n"))
+  misworded       | "^In `a`, add these lines:"                     | :garbled("a")
+  no_link         | "^In `a`, replace:|Run it with:"                | :garbled("a")
+  near_miss       | "Not `b.py`! To `a.py` we ^append, for `c.py`:" | :garbled("a.py")
+  two_blocks      | "^Replace this in `a.py`:|with:"                | :garbled("a.py")
+  next_sentence   | "We'll add to `a.py` later. Run it:"            | none
+  listing         | "Run it with:"                                  | none
+  mid_sentence    | "We create `User`: it looks like this."         | none
 }
 
 // What comes first in the passage's first paragraph.

@@ -57,9 +57,21 @@ pub fn from_blocks(all: [Block]) -> Tutorial {
 
 pub fn span(block: Block) -> Span { Span { first: block.first, last: block.last } }
 
-fn as_paragraph(block: Block) -> Printed? {
-  :prose(typed) = block.content else return none
-  if typed.form is :underlined { none } else { prose.print(typed.text) }
+// The words of a paragraph or a heading.
+fn words_of(block: Block) -> Printed? {
+  match block.content {
+    :prose(typed) => prose.print(typed.text)
+    :heading(_, title) => prose.print(title.trim_end_chars("#"))
+    :fenced(_) | :comment => none
+  }
+}
+
+fn is_paragraph(block: Block) -> Bool {
+  block.content is :prose(typed) and typed.form is not :underlined
+}
+
+fn link_in(block: Block) -> Verb? {
+  if is_paragraph(block) { instructions.read_link(try words_of(block)) } else { none }
 }
 
 // `rest` is the blocks that the step hasn't taken, and `place` covers those that it has.
@@ -67,16 +79,13 @@ type StepParser { rest: [Block], place: Place }
 
 // Returns none if no step begins with this block.
 fn StepParser.read_step(edit self, first: Block, edit names: Names) -> Step? {
-  paragraph = try as_paragraph(first)
-  has_code = @rest.first()?.content is some(:fenced(_))
-  instruction = instructions.read(paragraph) else {
-    if not has_code or instructions.read_link(paragraph) is none { return none }
+  instruction = @instruction_in(first) else {
+    if not @is_at_fence() or link_in(first) is none { return none }
     @place.mistake = :no_instruction
     @advance()
     return :garbled(none)
   }
 
-  if instruction.verb is :misworded and not has_code { return none }
   @place.lines.first += instruction.line
   action = @read_action(instruction, edit names) catch mistake {
     @place.mistake = mistake
@@ -88,13 +97,23 @@ fn StepParser.read_step(edit self, first: Block, edit names: Names) -> Step? {
   :clear(instruction.file, action)
 }
 
+// A near miss counts only if there's code below it, and a heading is never more than a near miss.
+fn StepParser.instruction_in(self, block: Block) -> Instruction? {
+  words = try words_of(block)
+  worded = if is_paragraph(block) { instructions.read(words) } else { none }
+  if worded is some(found) and (found.verb is not :misworded or @is_at_fence()) { return found }
+  if @is_at_fence() { instructions.read_near_miss(words) } else { none }
+}
+
+fn StepParser.is_at_fence(self) -> Bool { @rest.first()?.content is some(:fenced(_)) }
+
 // It takes all of the step's blocks before it judges them, so that one mistake is one broken step.
 fn StepParser.read_action(edit self, instruction: Instruction, edit names: Names) -> Action
     fails Mistake {
   verb = instruction.verb
   var code = @read_code(), quoted = ""
   if verb is not :create {
-    link = @next_link()
+    link = if @rest.first() is some(block) { link_in(block) } else { none }
     if link is none {
       fail if verb is :misworded { Mistake.misworded } else { Mistake.no_link(verb) }
     }
@@ -116,10 +135,6 @@ fn StepParser.read_action(edit self, instruction: Instruction, edit names: Names
     :replace => :replace(Quote.of(quoted) else fail Mistake.unclear_quote, code)
     :misworded => fail Mistake.misworded
   }
-}
-
-fn StepParser.next_link(self) -> Verb? {
-  instructions.read_link(try as_paragraph(try @rest.first()))
 }
 
 fn StepParser.read_code(edit self) -> Text fails Mistake {

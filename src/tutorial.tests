@@ -124,6 +124,7 @@ table Above  | start: Str         | gap: Str | end: Str {
   quote      | "> "               | "\n> "   | "\n\n"
   chapter    | "# "               | " "      | "\n"
   section    | "Add `z.py`\n### " | " "      | "\n\n"
+  closed     | "## "              | " "      | " ##\n"
   underlined | ""                 | "\n"     | "\n---\n"
 }
 

@@ -47,11 +47,12 @@ fn tutorial_pane(edit state: App) {
   }))
 }
 
+// It has two rows, unless the message needs more.
 fn status(state: App) {
-  ui.row(height: :fixed(2), gap: 2, padding: (1, 0), () => {
+  ui.row(height: :at_most(4), gap: 2, padding: (1, 0), () => {
     (text, style) = message(state)
     ui.text(text, style: style, width: :fill)
-    tally(state.review)
+    ui.column(width: :fit, height: :fixed(2), () => tally(state.review))
   })
 }
 

@@ -295,6 +295,14 @@ test "a near miss is a broken step, and stops the export" {
   expect writer.press(ctrl('e')).contains("Nothing was exported") and Fs.files.keys() == ["t.md"]
 }
 
+test "the advice on a near miss fits on a standard terminal" {
+  var writer = start(after_one(["Add this to `a.py`:", z_block]))
+  writer.session.resize((80, 24))
+  screen = writer.press(ctrl('n'))
+  expect screen.contains("\"Create `FILE`:\"") and screen.contains("\"Run this:\"")
+  expect screen.contains("listing.") and screen.contains("^Q quit")
+}
+
 test "a near miss leaves later steps on its file in doubt" {
   var writer = start(after_one(["Add this to `a.py`:", z_block, replacing("a.py", "x = 1", "")]))
   screen = writer.press("")
