@@ -49,6 +49,11 @@ test "a garbled step keeps its file's name, and doesn't swallow the next step" {
     == [:garbled("a"), :clear("b", :create(""))]
 }
 
+test "a near miss is noticed above code that no step could use" {
+  expect mistakes("Add this to `a.py`:\n\n    z = 3") == [:misworded]
+  expect mistakes("> Add this to `a.py`:\n> ```\n> z = 3\n> ```") == [:misworded]
+}
+
 test "a name can't be both a file and a folder" {
   expect mistakes(create("a", "") + create("a/b/c", "")) == [none, :name_clash("a")]
   expect mistakes(create("a/b/c", "") + create("a/b", "") + create("a/d", ""))
