@@ -54,6 +54,12 @@ test "a near miss is noticed above code that no step could use" {
   expect mistakes("> Add this to `a.py`:\n> ```\n> z = 3\n> ```") == [:misworded]
 }
 
+test "the rest of a list item isn't code, and code isn't a sentence" {
+  expect mistakes("- Add `a.py` to git.\n" + each("\n    More.", "\n\tMore.", "\t- a")) == []
+  expect mistakes("- a\n\t- Add `a.py` to git.\n\t- b") == []
+  expect mistakes("    // add to `a.py`\n\n    z = 3") == []
+}
+
 test "a name can't be both a file and a folder" {
   expect mistakes(create("a", "") + create("a/b/c", "")) == [none, :name_clash("a")]
   expect mistakes(create("a/b/c", "") + create("a/b", "") + create("a/d", ""))
@@ -133,9 +139,20 @@ table Above  | start: Str         | gap: Str | end: Str {
   underlined | ""                 | "\n"     | "\n---\n"
 }
 
+table Listing | text: Str {
+  backticks   | "```\nx\n```"
+  tildes      | "~~~py\nx\n~~~"
+  unclosed    | "```\nx"
+  indented    | "\n      x"
+  tab         | "\n\tx"
+  quoted      | "> ```\n> x\n> ```"
+  deep_fence  | "      ```\n      x\n      ```"
+}
+
 test "code is a broken step exactly when the sentence above it has a verb and a file" (
   words: List<Word>,
   above: Above,
+  listing: Listing,
 ) {
   var has_verb = false, names = List<Str>()
   for at, word in words {
@@ -145,7 +162,7 @@ test "code is a broken step exactly when the sentence above it has a verb and a 
   }
 
   sentences = words.map(word => word.text).join(above.gap)
-  found = read("{above.start}{sentences}{above.end}```\nx\n```\n").steps
+  found = read("{above.start}{sentences}{above.end}{listing.text}").steps
   if has_verb and names.first() is some(name) {
     expect found == [:garbled(if name == "../c" { none } else { name })]
   } else {
