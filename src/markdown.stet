@@ -38,7 +38,13 @@ pub fn blocks(text: Str) -> List<Block> {
 
     if ends_paragraph_as_item(line, margins) { open = none }
     items = items_of(line, margins)
-    (content, size) = read_block(lines[first..], items.last() else 0)
+    is_tabbed_in_item = line.starts_with("\t") and not margins.is_empty()
+    (content, size) = if is_tabbed_in_item {
+      (prose_line(line.trim_start()), 1)
+    } else {
+      read_block(lines[first..], items.last() else 0)
+    }
+
     is_joined = open is some(at) and found[at].join(content, lines[..first + size])
     if not is_joined {
       if content is not :comment { open = found.size }
@@ -46,7 +52,8 @@ pub fn blocks(text: Str) -> List<Block> {
     }
 
     // A paragraph stays in its list item even if it's wrapped with no indentation.
-    if not is_joined or items.size > margins.size { margins = items }
+    stays_in_item = is_tabbed_in_item or is_joined and items.size <= margins.size
+    if not stays_in_item { margins = items }
     first += size
   }
 

@@ -74,6 +74,13 @@ fn link_in(block: Block) -> Verb? {
   if is_paragraph(block) { instructions.read_link(try words_of(block)) } else { none }
 }
 
+// Whether `next` begins what's printed as a code block, but can't be a step's.
+fn begins_stray_code(previous: Block, next: Block) -> Bool {
+  :prose(typed) = next.content else return false
+  follows_code = previous.content is :prose(above) and above.form is :indented
+  typed.form is :stray_fence or typed.form is :indented and not follows_code
+}
+
 // `rest` is the blocks that the step hasn't taken, and `place` covers those that it has.
 type StepParser { rest: [Block], place: Place }
 
@@ -102,7 +109,8 @@ fn StepParser.instruction_in(self, block: Block) -> Instruction? {
   words = try words_of(block)
   worded = if is_paragraph(block) { instructions.read(words) } else { none }
   if worded is some(found) and (found.verb is not :misworded or @is_at_fence()) { return found }
-  if @is_at_fence() { instructions.read_near_miss(words) } else { none }
+  has_code = @is_at_fence() or @rest.first() is some(next) and begins_stray_code(block, next)
+  if has_code { instructions.read_near_miss(words) } else { none }
 }
 
 fn StepParser.is_at_fence(self) -> Bool { @rest.first()?.content is some(:fenced(_)) }
@@ -111,6 +119,7 @@ fn StepParser.is_at_fence(self) -> Bool { @rest.first()?.content is some(:fenced
 fn StepParser.read_action(edit self, instruction: Instruction, edit names: Names) -> Action
     fails Mistake {
   verb = instruction.verb
+  if verb is :misworded and not @is_at_fence() { fail Mistake.misworded }
   var code = @read_code(), quoted = ""
   if verb is not :create {
     link = if @rest.first() is some(block) { link_in(block) } else { none }

@@ -163,7 +163,8 @@ test "code is a broken step exactly when the sentence above it has a verb and a 
 
   sentences = words.map(word => word.text).join(above.gap)
   found = read("{above.start}{sentences}{above.end}{listing.text}").steps
-  if has_verb and names.first() is some(name) {
+  is_code = not (above is :item and listing is :tab)  // That prints as the item's next paragraph.
+  if is_code and has_verb and names.first() is some(name) {
     expect found == [:garbled(if name == "../c" { none } else { name })]
   } else {
     expect found == []
