@@ -23,7 +23,7 @@
 - A half-written step is broken, and not prose. A heading is never an instruction, though it may be a near miss.
 - A near miss and its "add:" or "with:" are one broken step.
 - A line break in a paragraph is a space, even in backticks. A blank line, a heading, a fence, a block quote or a new list item ends the paragraph. As in Markdown, a list can't interrupt one with a number other than 1.
-- "add:" and "with:" are each a whole paragraph, and are read as printed, like an instruction. Whatever is in backticks is kept.
+- "add:" and "with:" are each a whole paragraph, and are read as printed, like an instruction. Whatever is in backticks is kept, and backticks pair up across the whole paragraph.
 - A step begins on the line that has its "create" or "in". A near miss that's known by its verb begins on the line of the first one.
 - Only blank lines and comments may come between the parts of a step. Nothing in an HTML comment counts, since it isn't printed, and a comment doesn't end a paragraph even on a line of its own.
 - Steps may be in list items that are indented by spaces. Code in a block quote, or indented with no fence, is never a step's code. A near miss is still noticed above a fence in a block quote, and above indented code. In a list, a line that begins with a tab is taken for prose, unless it's a fence.

@@ -12,6 +12,7 @@ import select
 import struct
 import subprocess
 import termios
+import textwrap
 import time
 
 CHAPTERS, STEPS_PER_CHAPTER, FILES = 40, 50, 12
@@ -45,12 +46,22 @@ def make_step(files):
     return f"In `{name}`, replace:\n\n{quote}\nwith:\n\n{block(code)}"
 
 
+def as_typed(step):
+    """Puts some words before a step, and in half of the steps wraps them with its instruction."""
+    words = "Some words about what comes next. " * 10
+    if random.random() < 0.5:
+        return f"{words}\n\n{step}"
+    instruction, rest = step.split("\n", 1)
+    paragraph = f"{words}<!-- check this --> **{instruction}**"
+    return f"{textwrap.fill(paragraph, random.randint(20, 100))}\n{rest}"
+
+
 def make_book():
     parts, files, expected = [], {}, {}
     for chapter in range(1, CHAPTERS + 1):
         parts.append(f"# Part {chapter}\n")
         for _ in range(STEPS_PER_CHAPTER):
-            parts += ["Some words about what comes next. " * 10 + "\n", make_step(files)]
+            parts.append(as_typed(make_step(files)))
         for name, lines in files.items():
             expected[f"{chapter:02}-part-{chapter}/{name}"] = "".join(line + "\n" for line in lines)
     return "\n".join(parts), expected
