@@ -2,7 +2,7 @@
 
 ## Open questions about the spec
 - **Is "Create `a.py`:" a step if more words follow it in its paragraph, on the next line?** No. It prints as the middle of a sentence, and wrapping mustn't change a step. The rule for near misses still applies to it.
-- **Does a second sentence make "In `a.py`, add logging. Run this:" a plain listing?** Only in a paragraph of its own. A near miss of this older kind counts anywhere in its paragraph.
+- **Does a second sentence make "In `a.py`, add logging. Run this:" a plain listing?** Only in a paragraph of its own. A near miss that begins "in `FILE`," counts anywhere in its paragraph.
 
 ## Rules that must always hold
 1. A step applies only when the text that it quotes is in my reader's file exactly once, and it changes nothing but that spot.

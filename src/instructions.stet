@@ -16,7 +16,7 @@ pub fn read(paragraph: Printed) -> Instruction? {
   parts = sentence.split('`').list()
   for at, literal in reverse paragraph.literals {
     previous = last_word(parts[at])
-    rest = parts[at + 1].trim_prefix(",").trim().lower_ascii()
+    rest = parts[at + 1].trim_start().trim_prefix(",").trim().lower_ascii()
     verb = verb_of(previous, rest, at == parts.size - 2) else continue
     line = paragraph.line_at(sentence[..literal.at].trim_end().size - 1)
     return Instruction { verb, file: literal.text, line }
@@ -79,9 +79,9 @@ fn is_in_word(char: Char) -> Bool {
 
 // Reads the paragraph between a step's two blocks, and returns the verb that it goes with.
 pub fn read_link(paragraph: Printed) -> Verb? {
-  match paragraph.text.trim().lower_ascii() {
-    "add:" => :add_after
-    "with:" => :replace
+  match (try paragraph.text.trim_end().strip_suffix(":")).trim().lower_ascii() {
+    "add" => :add_after
+    "with" => :replace
     else => none
   }
 }

@@ -7,6 +7,11 @@ test "an instruction may follow other words" {
   expect read_typed("IN `a` REPLACE:") == Instruction { verb: :replace, file: "a", line: 0 }
 }
 
+test "a comment may leave a space before a comma or a colon" {
+  expect read_typed("In `a` <!-- b -->, after <!-- c -->:")?.verb == :add_after
+  expect read_link(prose.print("with <!-- d -->:")) == :replace
+}
+
 test "other sentences about files are prose" {
   expect read_typed(
     each("Recreate `a`:", "Create `a`.", "In `a`, you'll see:", "Run it with:", ":")
