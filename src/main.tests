@@ -2,6 +2,7 @@
 import sockets { FakeSignals }
 import system { FakeDisk, FakeEnv, FakeLog, FakeStdin, FakeStdout }
 import unix { FakeProcess, FakeTerminal }
+import ./books { Part }
 
 with Env = FakeEnv { vars: Map(), arguments: ["t.md"] },
   Fs, Disk, FileInfo, FileControl = FakeDisk.new(),
@@ -65,4 +66,39 @@ test "a file that isn't text is refused" {
 test "it says so if there's no terminal" {
   Terminal.attached = false
   expect main() == 1 and Log.lines.any(line => line.contains("can't use the terminal"))
+}
+
+// Opens this tutorial, and presses Ctrl-E and Ctrl-Q.
+fn export_by_keys(markdown: Str) {
+  Fs.files["t.md"] = copy markdown.bytes
+  Stdin.after(1s, "\x05\x11")
+  expect main() == 0 and Fs.files["t.md"] == markdown.bytes
+}
+
+test "the disk ends up with just what a reader of the Markdown has after each chapter" (
+  parts: List<Part>,
+  is_careful: Bool,
+  is_from_windows: Bool,
+) {
+  run_as_written()
+  var expected = books.write([:chapter(:plain), :create(:main, [:repeated], :plain)], true)
+  export_by_keys(expected.markdown())
+
+  // If there's nothing to export, or a step is broken, that earlier export stays.
+  book = books.write(parts.first_items(20), is_careful)
+  markdown = book.markdown()
+  export_by_keys(
+    if is_from_windows { "\u{feff}" + markdown.replace("\n", "\r\n") } else { markdown }
+  )
+  if not book.is_broken() and not book.folders.is_empty() { expected = book }
+
+  expect io.list_names(".") == ["checkpoints", "t.md"]
+  expect io.list_names("checkpoints") == [".addsup-export"] + expected.folders
+  var written = Map<Text, Text>()
+  for path, bytes in Fs.files {
+    name = path.strip_prefix("checkpoints/") else continue
+    if name != ".addsup-export" { written[name] = bytes.utf8_lossy() }
+  }
+
+  expect written == expected.exported
 }

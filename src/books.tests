@@ -1,0 +1,218 @@
+// Drawn tutorials, each with what its reader ends up with. The reader is a model that works by
+// lines, and shares no code with the program.
+
+pub table Name | text: Str {
+  main         | "main.py"
+  nested       | "src/a b/__init__.py"
+  manifest     | ".addsup-export"
+}
+
+// `slug` is what follows the number in the chapter's folder.
+pub table Title | text: Str       | slug: Str {
+  plain         | "First steps"   | "-first-steps"
+  accented      | "**Déjà** vu #" | "-déjà-vu"
+  climbing      | "../../up"      | "-up"
+  wordless      | "..."           | ""
+}
+
+// Most of these lines would mean something outside a code block. % stands for a new number.
+pub table CodeLine | text: Str {
+  assignment       | "n% = f(é)"
+  repeated         | "pass"
+  empty            | ""
+  spaces           | "  "
+  indented         | "      v%  "
+  tabbed           | "\tt%\t\\"
+  heading          | "# h%"
+  item             | "- **i%**"
+  quoted           | "> q%"
+  backticks        | "```"
+  tildes           | "  ~~~"
+  comment          | "<!-- c%"
+  comment_end      | "-->"
+  instruction      | "Create `z%.py`:"
+  link             | "with:"
+}
+
+// `first` begins a step's first line, and `margin` each of the others.
+pub table Layout | first: Str | margin: Str | fence: Str {
+  plain          | ""         | ""          | "````"
+  tildes         | ""         | ""          | "~~~~"
+  indented       | "  "       | "  "        | "````"
+  bullet         | "- "       | "  "        | "~~~~"
+  numbered       | "10. "     | "    "      | "````"
+}
+
+// None of these is a step or a chapter.
+pub table Aside | text: Str {
+  prose         | "Some words\nabout `main.py`."
+  section       | "## A section"
+  listing       | "Run this:\n\n```\n# not a chapter\n```"
+  hidden        | "<!--\n# Cut\n\nCreate `cut.py`:\n\n```\nx\n```\n-->"
+}
+
+// A step quotes some of its file's lines, or else leaves `trim` characters off each end of them. If
+// it `slips`, it quotes something that's not there.
+pub data Pick { first: u8, more: u8, trim: u8, slips: Bool }
+
+pub type Part =
+  | chapter(Title)
+  | aside(Aside)
+  | create(Name, List<CodeLine>, Layout)
+  | add_after(Name, Pick, List<CodeLine>, Layout)
+  | replace(Name, Pick, List<CodeLine>, Layout)
+
+// `step` wrote this line of a file, and `source` is the tutorial's line that has it.
+pub data Line { text: Text, step: Size, source: Size }
+
+// A step's first line and its mark, and what the reader has after it.
+pub data Stop { line: Size, mark: Text, files: Map<Text, List<Line>>, uncertain: Set<Text> }
+
+// `folders` has the checkpoints' names, and `exported` has their files by path.
+pub data Book {
+  lines: List<Text> = [],
+  stops: List<Stop> = [],
+  folders: List<Text> = [],
+  exported: Map<Text, Text> = Map(),
+}
+
+pub fn Book.markdown(self) -> Text { @lines.map(line => "{line}\n").join("") }
+
+pub fn Book.is_broken(self) -> Bool { @stops.any(stop => stop.mark == "✗") }
+
+// A careful author leaves out any step that would be broken, so that the book can be exported.
+pub fn write(parts: [Part], is_careful: Bool) -> Book {
+  var author = Author {}
+  for part in parts {
+    before = copy author
+    author.add(part)
+    if is_careful and author.book.is_broken() { author = before }
+  }
+
+  author.end_chapter()
+  author.book
+}
+
+type Author {
+  book: Book = Book {},
+  files: Map<Text, List<Line>> = Map(),
+  uncertain: Set<Text> = Set(),
+  chapter: Size = 0,
+  slug: Text = "-start",
+}
+
+fn Author.add(edit self, part: Part) {
+  match part {
+    :chapter(title) => {
+      @end_chapter()
+      (@chapter, @slug) = (@chapter + 1, title.slug)
+      @print("# {title.text}\n")
+    }
+    :aside(aside) => @print("{aside.text}\n")
+    :create(name, code, layout) => @create(name.text, code, layout)
+    :add_after(name, pick, code, layout) | :replace(name, pick, code, layout) => {
+      // Otherwise few steps would find their file.
+      if not @files.has(name.text) and not pick.slips {
+        @create(name.text, [:assignment, :repeated, :indented], :plain)
+      }
+
+      @change(name.text, part is :add_after(..), pick, code, layout)
+    }
+  }
+}
+
+fn Author.end_chapter(edit self) {
+  if @chapter == 0 and @book.stops.is_empty() { return }
+  folder = @chapter.zero_pad(2) + @slug
+  @book.folders.push(folder)
+  for name, file in @files { @book.exported["{folder}/{name}"] = text_of(file) }
+}
+
+pub fn text_of(file: [Line]) -> Text { file.map(line => "{line.text}\n").join("") }
+
+fn Author.create(edit self, name: Str, code: [CodeLine], layout: Layout) {
+  line = @book.lines.size
+  @print("{layout.first}Create `{name}`:\n")
+  written = @print_code(code, layout)
+  if @files.has(name) { return @stop(line, name, "✗") }
+  @files[name] = written
+  @stop(line, name, "✓")
+}
+
+fn Author.change(edit self, name: Str, adds: Bool, pick: Pick, code: [CodeLine], layout: Layout) {
+  file = copy @files.get(name) else []
+  first = if file.is_empty() { 0 } else { pick.first % file.size }
+  end = min(first + 1 + pick.more % 3, file.size)
+  (left, picked, right) = trimmed(file[first..end].map(line => line.text).join("\n"), pick.trim % 3)
+  quote = if pick.slips { "gone" } else { picked }
+
+  line = @book.lines.size
+  @print("{layout.first}In `{name}`, {if adds { "after" } else { "replace" }}:\n")
+  @print_block(quote, layout)
+  @print("{layout.margin}{if adds { "add" } else { "with" }}:\n")
+  source = @book.lines.size + 1
+  var written = @print_code(code, layout)
+  is_visible = quote != "" and not quote.starts_with("\n") and not quote.ends_with("\n")
+  if not is_visible or occurrences(text_of(file), quote) != 1 { return @stop(line, name, "✗") }
+
+  if not adds and (left != "" or right != "") {
+    if written.is_empty() {
+      written.push(Line { text: "", step: @book.stops.size, source })
+    }
+
+    written[0].text.insert(0, left)
+    written[written.size - 1].text.add(right)
+  }
+
+  @files[name] = file[..if adds { end } else { first }] + written + file[end..]
+  @stop(line, name, if is_one_word(left, quote) or is_one_word(quote, right) { "!" } else { "✓" })
+}
+
+fn trimmed(text: Str, trim: Size) -> (Text, Text, Text) {
+  chars = text.char_list()
+  if chars.size <= 2 * trim { return ("", text, "") }
+  (left, right) = (chars[..trim], chars[chars.size - trim..])
+  if left.has('\n') or right.has('\n') { return ("", text, "") }
+  (Text.from_chars(left), Text.from_chars(chars[trim..chars.size - trim]), Text.from_chars(right))
+}
+
+fn occurrences(text: Str, quote: Str) -> Size {
+  List.filled_by(text.size, at => text.bytes[at..].starts_with(quote.bytes)).count(found => found)
+}
+
+fn is_one_word(left: Str, right: Str) -> Bool {
+  [left.bytes.last(), right.bytes.first()].all(
+    side => side is some('a'..='z' | 'A'..='Z' | '0'..='9' | '_')
+  )
+}
+
+fn Author.stop(edit self, line: Size, name: Str, mark: Str) {
+  shown = if mark != "✗" and @uncertain.has(name) { "?" } else { mark }
+  if mark == "✗" { @uncertain.add(name) }
+  @book.stops.push(Stop { line, mark: shown, files: @files, uncertain: @uncertain })
+}
+
+fn Author.print_code(edit self, code: [CodeLine], layout: Layout) -> List<Line> {
+  var written = List<Line>()
+  for at, line in code.first_items(4) {
+    source = @book.lines.size + 1 + at
+    written.push(Line { text: line.text.replace("%", "{source}"), step: @book.stops.size, source })
+  }
+
+  @print_block(if written.is_empty() { none } else { text_of(written).trim_suffix("\n") }, layout)
+  written
+}
+
+fn Author.print_block(edit self, code: Str?, layout: Layout) {
+  lines = if code is some(text) { text.split('\n').list() } else { [] }
+  @print("{layout.margin}{layout.fence}python")
+  for line in lines {
+    @print(if line == "" { "" } else { layout.margin + line })
+  }
+
+  @print("{layout.margin}{layout.fence}\n")
+}
+
+fn Author.print(edit self, text: Str) {
+  for line in text.split('\n') { @book.lines.push(line) }
+}
