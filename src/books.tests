@@ -36,11 +36,11 @@ pub table CodeLine | text: Str {
 
 // `first` begins a step's first line, and `margin` each of the others.
 pub table Layout | first: Str | margin: Str | fence: Str {
-  plain          | ""         | ""          | "````"
-  tildes         | ""         | ""          | "~~~~"
-  indented       | "  "       | "  "        | "````"
-  bullet         | "- "       | "  "        | "~~~~"
-  numbered       | "10. "     | "    "      | "````"
+  plain          | ""         | ""          | "```"
+  tildes         | ""         | ""          | "~~~"
+  indented       | "  "       | "  "        | "```"
+  bullet         | "- "       | "  "        | "~~~"
+  numbered       | "10. "     | "    "      | "```"
 }
 
 // None of these is a step or a chapter.
@@ -205,12 +205,14 @@ fn Author.print_code(edit self, code: [CodeLine], layout: Layout) -> List<Line> 
 
 fn Author.print_block(edit self, code: Str?, layout: Layout) {
   lines = if code is some(text) { text.split('\n').list() } else { [] }
-  @print("{layout.margin}{layout.fence}python")
+  var fence = copy layout.fence
+  while lines.any(line => line.contains(fence)) { fence.add(layout.fence[..1]) }
+  @print("{layout.margin}{fence}python")
   for line in lines {
     @print(if line == "" { "" } else { layout.margin + line })
   }
 
-  @print("{layout.margin}{layout.fence}\n")
+  @print("{layout.margin}{fence}\n")
 }
 
 fn Author.print(edit self, text: Str) {

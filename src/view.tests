@@ -1,6 +1,7 @@
 // A Session runs the view with no terminal.
 import system { FakeDisk }
 import unix { FakeProcess }
+import ./books { Part }
 import ./document
 import ./passages { Typed }
 import ./reader
@@ -410,5 +411,40 @@ test "after any keys, at any size, the panes show what a fresh start would" (
     if files.name() is some(name) and expected.files.get(name) is some(file) {
       expect files.viewer.buffer.lines.text == file.text.trim_suffix("\n")
     }
+  }
+}
+
+test "at each step, the mark, the files and every line's link are what a reader would find" (
+  parts: List<Part>,
+) {
+  book = books.write(parts.first_items(12), false)
+  var writer = start(book.markdown())
+
+  // Going up as well as down shows that the pane forgets a step that's below the caret.
+  positions = List.filled_by(book.stops.size, step => step)
+  for step in positions + positions.reversed() {
+    stop = book.stops[step]
+    writer.state.editor.buffer.move_to(writer.state.editor.buffer.lines.start(stop.line))
+    number = "{step + 1}".pad_start(2)
+    expect writer.press("").contains("\n│{number} {stop.mark} ")
+    expect Set.of(writer.state.files.reader.uncertain.keys()) == stop.uncertain
+    expect Set.of(writer.state.files.names) == Set.of(stop.files.keys()).union(stop.uncertain)
+    for _ in 0..writer.state.files.names.size {
+      writer.state.files.turn(1)
+      expect_file(writer.state, copy stop.files.get(writer.state.files.name() else "") else [])
+    }
+  }
+}
+
+fn expect_file(state: App, file: [books.Line]) {
+  shown = state.files.viewer.buffer.lines
+  expect shown.text == books.text_of(file).trim_suffix("\n")
+  expect state.files.origin(file.size) is none
+  for at, line in file {
+    expect looks.file_line(state.review, state.files, at, false).label.words().first()
+      == "{line.step + 1}"
+    var moved = copy state
+    moved.files.viewer.buffer.move_to(shown.start(at))
+    expect moved.go_to_origin() and moved.caret_line() == line.source
   }
 }
