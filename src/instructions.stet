@@ -85,10 +85,3 @@ pub fn read_link(paragraph: Printed) -> Verb? {
     else => none
   }
 }
-
-// A file has one spelling, which can't lead out of the reader's folder.
-pub fn is_file_name(name: Str) -> Bool {
-  not name.has_controls()
-    and not name.has('\\')
-    and name.split('/').all(part => part == part.trim() and part is not "" | "." | "..")
-}

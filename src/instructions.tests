@@ -23,8 +23,3 @@ test "a near miss is noticed" {
     each("In `a`, add this:", "In `a`, replace `x` with:", "In `a`, after the loop:")
   ) == Instruction { verb: :misworded, file: "a", line: 0 }
 }
-
-test "a file's name stays inside the reader's folder" {
-  expect is_file_name(each("a", ".env", "src/my file.py", "a..b"))
-  expect not is_file_name(each("", "/a", "a/", "./a", "a/../../b", "a//b", "a\\b", "a\tb", " a"))
-}

@@ -39,6 +39,7 @@ pub type Reader {
   claim every name: Text {
     @files.get(name)?.text.bytes == rules.contents(@history, name)
   }
+  claim every name, _ in @files { rules.stays_inside(name.bytes) }
   claim every name: Text { @uncertain.has(name) == rules.is_uncertain(@history, name) }
 
 pub fn Reader.new() -> Reader {

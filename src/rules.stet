@@ -74,3 +74,20 @@ pub spec fn is_uncertain(history: [Step], name: Text) -> Bool {
 
   is_uncertain(earlier, name) or is_about_file and not applies(earlier, last)
 }
+
+// Whether a path that's looked up in a folder is sure to lead below it. It doesn't begin at the
+// root, it never goes up, and it has none of the backslashes that some systems take for slashes.
+pub spec fn stays_inside(path: [u8]) -> Bool {
+  path.size > 0
+    and path[0] != '/'
+    and not path.has('\\')
+    and every at in 0..path.size { not goes_up_at(path, at) }
+}
+
+pub spec fn goes_up_at(path: [u8], at: Int) -> Bool {
+  0 <= at <= path.size - 2
+    and (at == 0 or path[at - 1] == '/')
+    and path[at] == '.'
+    and path[at + 1] == '.'
+    and (at + 2 == path.size or path[at + 2] == '/')
+}

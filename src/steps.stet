@@ -1,4 +1,5 @@
 // The steps of a tutorial, and what one does to a file's text.
+import ./file_names { FileName }
 import ./rules
 
 // Text that a step looks for. Nobody can see an empty line at the edge of a code block, so a quote
@@ -14,7 +15,7 @@ pub type Action =
   | replace(quote: Quote, lines: Code)
 
 // A step is garbled if the tutorial doesn't say clearly what to do.
-pub type Step = clear(file: Text, action: Action) | garbled(file: Text?)
+pub type Step = clear(file: FileName, action: Action) | garbled(file: FileName?)
 
 pub fn Step.file(self) -> Text? {
   match self {

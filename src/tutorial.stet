@@ -1,4 +1,5 @@
 // Reads the steps and chapters out of a tutorial's printed text.
+import ./file_names { FileName }
 import ./instructions { Instruction, Verb }
 import ./markdown { Block }
 import ./prose { Printed }
@@ -94,14 +95,10 @@ fn StepParser.read_step(edit self, first: Block, edit names: Names) -> Step? {
   }
 
   @place.lines.first += instruction.line
-  action = @read_action(instruction, edit names) catch mistake {
+  @read_rest(instruction, edit names) catch mistake {
     @place.mistake = mistake
-    return :garbled(
-      if instructions.is_file_name(instruction.file) { instruction.file } else { none }
-    )
+    :garbled(FileName.of(instruction.file))
   }
-
-  :clear(instruction.file, action)
 }
 
 // A near miss counts only if there's code below it, and a heading is never more than a near miss.
@@ -116,7 +113,7 @@ fn StepParser.instruction_in(self, block: Block) -> Instruction? {
 fn StepParser.is_at_fence(self) -> Bool { @rest.first()?.content is some(:fenced(_)) }
 
 // It takes all of the step's blocks before it judges them, so that one mistake is one broken step.
-fn StepParser.read_action(edit self, instruction: Instruction, edit names: Names) -> Action
+fn StepParser.read_rest(edit self, instruction: Instruction, edit names: Names) -> Step
     fails Mistake {
   verb = instruction.verb
   if verb is :misworded and not @is_at_fence() { fail Mistake.misworded }
@@ -134,16 +131,18 @@ fn StepParser.read_action(edit self, instruction: Instruction, edit names: Names
     if verb is not :misworded and link != verb { fail Mistake.no_link(verb) }
   }
 
-  if not instructions.is_file_name(instruction.file) { fail Mistake.bad_name }
-  match verb {
+  file = FileName.of(instruction.file) else fail Mistake.bad_name
+  action: Action = match verb {
     :create => {
-      names.add(instruction.file)
+      names.add(file)
       :create(code)
     }
     :add_after => :add_after(Quote.of(quoted) else fail Mistake.unclear_quote, code)
     :replace => :replace(Quote.of(quoted) else fail Mistake.unclear_quote, code)
     :misworded => fail Mistake.misworded
   }
+
+  :clear(file, action)
 }
 
 fn StepParser.read_code(edit self) -> Text fails Mistake {

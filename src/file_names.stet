@@ -1,0 +1,32 @@
+// The names that a step may give its file.
+import ./rules
+
+// A file has one spelling, which can't lead out of the reader's folder.
+pub type FileName = Text where is_file_name(it)
+
+pub fn is_file_name(name: Str) -> Bool {
+  claim if result { rules.stays_inside(name.bytes) }
+
+  prove every at in 0..name.size {
+    if rules.goes_up_at(name.bytes, at) { name.bytes.parts('/').has(['.', '.']) }
+  } by {
+    going_up_is_a_part(name.bytes, at)
+  }
+
+  not name.has_controls()
+    and not name.has('\\')
+    and name.split('/').all(part => part == part.trim() and part is not "" | "." | "..")
+}
+
+proof fn going_up_is_a_part(path: [u8], at: Int) {
+  require rules.goes_up_at(path, at)
+  claim path.parts('/').has(['.', '.'])
+
+  rest = path[at..]
+  prove rest.find_or_end('/') == 2
+  prove rest.parts('/')[0] == ['.', '.']
+  if at > 0 {
+    prove path == path[..at - 1] + ['/'] + rest
+    parts_join(path[..at - 1], '/', rest)
+  }
+}
