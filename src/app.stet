@@ -7,6 +7,7 @@ import ./editor { Editor }
 import ./export
 import ./files_pane { FilesPane }
 import ./review { Review }
+import ./rules
 import ./snippets { Kind }
 import ./steps { Quote }
 import ./tutorial { Span }
@@ -198,6 +199,12 @@ pub fn App.save(edit self, path: Path, overwrites: Bool = false) -> Bool {
 
 // It saves first, so that the checkpoints never belong to a text that's then thrown away.
 pub fn App.export_checkpoints(edit self, paths: Paths) {
+  claim before export.write(_, all) {
+    if tutorial.read((old self).text()) returns source {
+      rules.all_apply(source.steps) and checkpoints.are_of(all, source)
+    }
+  }
+
   all = checkpoints.of(tutorial.read(@text())) catch broken {
     @go_to_line(@review.tutorial.places[broken.step].lines.first)
     return @report_error("Nothing was exported, since step {broken.step + 1} is broken.")

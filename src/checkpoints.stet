@@ -5,33 +5,60 @@ import ./rules
 import ./steps { Step }
 import ./tutorial { Tutorial }
 
-pub data Checkpoint { folder: Text, files: Map<Text, File> }
+pub type Checkpoint { pub readonly folder: Text, pub readonly files: Map<Text, File> }
+  claim rules.stays_inside(@folder.bytes)
+  claim every name, _ in @files { rules.stays_inside(name.bytes) }
 
 pub data BrokenStep { step: Size }
 
 // Steps that come before any chapter get a checkpoint of their own, numbered 0.
 pub fn of(source: Tutorial) -> List<Checkpoint> fails BrokenStep {
+  claim succeeds == rules.all_apply(source.steps)
+  claim if succeeds { are_of(result, source) }
+
   chapters = source.chapters
   ends = chapters.map(chapter => chapter.first_step) + [source.steps.size]
   digits = max("{chapters.size}".size, 2)
   var found = List<Checkpoint>()
   for number, files in files_at(source.steps, ends) {
+    invariant found.size == if number > 0 and ends[0] == 0 { number - 1 } else { number }
+    invariant every i, checkpoint in found {
+      are_files_after(checkpoint.files, source.steps[..ends[if ends[0] == 0 { i + 1 } else { i }]])
+    }
+
     if number == 0 and ends[0] == 0 { continue }
     title = if number == 0 { "Start" } else { chapters[number - 1].title }
-    found.push(Checkpoint { folder: number.zero_pad(digits) + slug(title), files })
+    found.push(Checkpoint { folder: folder_name(number, digits, title), files })
   }
 
   found
 }
 
+// Each chapter has a checkpoint, with the files that the reader has when the next one begins, or
+// when the tutorial ends. Any steps before the first chapter have one too, and there's no other.
+pub spec fn are_of(all: [Checkpoint], source: Tutorial) -> Bool {
+  start = steps_before(source, 0)
+  extra = if start > 0 { 1 } else { 0 }
+  all.size == extra + source.chapters.size
+    and (start == 0 or are_files_after(all[0].files, source.steps[..start]))
+    and every chapter in 0..source.chapters.size {
+      are_files_after(all[extra + chapter].files, source.steps[..steps_before(source, chapter + 1)])
+    }
+}
+
+spec fn steps_before(source: Tutorial, chapter: Int) -> Int {
+  source.chapters.get(chapter)?.first_step else source.steps.size
+}
+
 spec fn are_files_after(files: Map<Text, File>, history: [Step]) -> Bool {
-  every name: Text { files.get(name)?.text.bytes == rules.contents(history, name) }
+  (every name: Text { files.get(name)?.text.bytes == rules.contents(history, name) })
+    and every name, _ in files { rules.stays_inside(name.bytes) }
 }
 
 // Returns the reader's files after each of these numbers of steps.
 fn files_at(history: [Step], ends: [Size]) -> List<Map<Text, File>> fails BrokenStep {
   require ends.is_sorted(), ends.last() == history.size
-  claim succeeds == every i in 0..history.size { rules.applies(history[..i], history[i]) }
+  claim succeeds == rules.all_apply(history)
   claim if succeeds { result.size == ends.size }
   claim if succeeds {
     every i in 0..ends.size { are_files_after(result[i], history[..ends[i]]) }
@@ -60,14 +87,29 @@ fn files_at(history: [Step], ends: [Size]) -> List<Map<Text, File>> fails Broken
   found
 }
 
+fn folder_name(number: Size, digits: Size, title: Str) -> Text {
+  claim rules.stays_inside(result.bytes)
+
+  number.zero_pad(digits) + slug(title)
+}
+
 // This keeps a folder's name well inside what any disk allows.
 const max_slug_bytes = 60
 
 // Returns the title's words, each after a hyphen.
 fn slug(title: Str) -> Text {
-  lower = unicode.lower(title)
-  words =
-    unicode.split_where(lower, char => not unicode.is_letter(char) and not unicode.is_digit(char))
-  joined = words.filter(word => not word.is_empty()).map(word => "-{word}").join("")
+  claim every byte in result.bytes { byte is not '/' | '\\' }
+
+  var joined = "", is_in_word = false
+  for char in unicode.lower(title).chars {
+    invariant every byte in joined.bytes { byte is not '/' | '\\' }
+
+    is_kept = unicode.is_letter(char) or unicode.is_digit(char)
+    prove not is_kept or char is not '/' | '\\'
+    if is_kept and not is_in_word { joined.push('-') }
+    if is_kept { joined.push_char(char) }
+    is_in_word = is_kept
+  }
+
   joined.first_bytes(max_slug_bytes).trim_suffix("-")
 }

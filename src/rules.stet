@@ -52,6 +52,10 @@ pub spec fn applies(earlier: [Step], step: Step) -> Bool {
   step is :clear(name, action) and can_follow(contents(earlier, name), action)
 }
 
+pub spec fn all_apply(history: [Step]) -> Bool {
+  every i in 0..history.size { applies(history[..i], history[i]) }
+}
+
 // The file that a reader has after these steps, having skipped any that they couldn't follow.
 pub spec fn contents(history: [Step], name: Text) -> [u8]? {
   last = history.last() else return none

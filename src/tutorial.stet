@@ -33,6 +33,9 @@ pub type Tutorial {
   pub readonly places: List<Place> = [],
   pub readonly chapters: List<Chapter> = [],
 }
+  claim @places.size == @steps.size
+  claim every chapter in @chapters { chapter.first_step <= @steps.size }
+  claim every i in 1..@chapters.size { @chapters[i - 1].first_step <= @chapters[i].first_step }
 
 pub fn read(text: Str) -> Tutorial { from_blocks(markdown.blocks(text)) }
 
