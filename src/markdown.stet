@@ -23,13 +23,29 @@ pub data Block { first: Size, last: Size, content: Content }
 const max_indent = 3
 const min_fence_size = 3
 
+// Whether each block that's printed lies wholly below those before it.
+pub spec fn are_in_order(all: [Block]) -> Bool {
+  (every block in all { block.first <= block.last }) and every i in 0..all.size {
+    every j in i + 1..all.size {
+      all[i].content is :comment or all[j].content is :comment or all[i].last < all[j].first
+    }
+  }
+}
+
 // Blank lines are in no block. A comment doesn't end a paragraph, so its block may lie within that
 // of the paragraph, which comes first.
 pub fn blocks(text: Str) -> List<Block> {
+  claim are_in_order(result)
+
   lines = text.trim_suffix("\n").split('\n').map(line => line.trim_suffix("\r"))
   var found = List<Block>(), first = 0, margins = List<Size>()
   var open: Size? = none  // the block that this line may continue
   while first < lines.size {
+    invariant are_in_order(found) and every block in found { block.last < first }
+    invariant if open is some(at) {
+      at < found.size and every later in at + 1..found.size { found[later].content is :comment }
+    }
+
     line = lines[first]
     if bare(line).is_empty() {
       (open, first) = (none, first + 1)

@@ -37,12 +37,39 @@ pub type Tutorial {
   claim every chapter in @chapters { chapter.first_step <= @steps.size }
   claim every i in 1..@chapters.size { @chapters[i - 1].first_step <= @chapters[i].first_step }
 
-pub fn read(text: Str) -> Tutorial { from_blocks(markdown.blocks(text)) }
+pub fn read(text: Str) -> Tutorial {
+  claim has_chapters_of(result, markdown.blocks(text))
+
+  from_blocks(markdown.blocks(text))
+}
+
+// Each top heading begins a chapter, and the steps before it are those that are printed above it.
+spec fn has_chapters_of(tutorial: Tutorial, all: [Block]) -> Bool {
+  headings = all.filter(block => block.content is :heading(1, _))
+  tutorial.chapters.size == headings.size and every i, heading in headings {
+    heading.content is :heading(_, title)
+      and tutorial.chapters[i].title == title
+      and every step, place in tutorial.places {
+        (step < tutorial.chapters[i].first_step) == (place.lines.last < heading.first)
+      }
+  }
+}
 
 pub fn from_blocks(all: [Block]) -> Tutorial {
+  claim if markdown.are_in_order(all) { has_chapters_of(result, all) }
+
   printed = all.filter(block => block.content is not :comment)
   var tutorial = Tutorial {}, names = Names {}, at = 0
+  prove if markdown.are_in_order(all) { markdown.are_in_order(printed) }
+  prove printed.filter(block => block.content is :heading(1, _))
+    == all.filter(block => block.content is :heading(1, _))
   while at < printed.size {
+    invariant 0 <= at <= printed.size
+    invariant if markdown.are_in_order(printed) { has_chapters_of(tutorial, printed[..at]) }
+    invariant if markdown.are_in_order(printed) {
+      every place in tutorial.places { at > 0 and place.lines.last <= printed[at - 1].last }
+    }
+
     block = printed[at]
     at += 1
     if block.content is :heading(1, title) {
@@ -88,8 +115,22 @@ fn begins_stray_code(previous: Block, next: Block) -> Bool {
 // `rest` is the blocks that the step hasn't taken, and `place` covers those that it has.
 type StepParser { rest: [Block], place: Place }
 
+// Whether it has only moved on from `earlier`, past no heading, and its place ends where it
+// stopped.
+spec fn StepParser.follows(self, earlier: StepParser) -> Bool {
+  taken = earlier.rest.size - @rest.size
+  taken >= 0
+    and @rest == earlier.rest[taken..]
+    and (every block in earlier.rest[..taken] { block.content is not :heading(..) })
+    and @place.lines.last
+      == if taken == 0 { earlier.place.lines.last } else { earlier.rest[taken - 1].last }
+}
+
 // Returns none if no step begins with this block.
 fn StepParser.read_step(edit self, first: Block, edit names: Names) -> Step? {
+  claim @follows(old self)
+  claim result is not none or @rest == old @rest
+
   instruction = @instruction_in(first) else {
     if not @is_at_fence() or link_in(first) is none { return none }
     @place.mistake = :no_instruction
@@ -118,6 +159,8 @@ fn StepParser.is_at_fence(self) -> Bool { @rest.first()?.content is some(:fenced
 // It takes all of the step's blocks before it judges them, so that one mistake is one broken step.
 fn StepParser.read_rest(edit self, instruction: Instruction, edit names: Names) -> Step
     fails Mistake {
+  claim @follows(old self)
+
   verb = instruction.verb
   if verb is :misworded and not @is_at_fence() { fail Mistake.misworded }
   var code = @read_code(), quoted = ""
