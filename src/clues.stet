@@ -1,5 +1,6 @@
 // Finds what a writer should look at when a quote doesn't fit its file.
 import ./lines { Lines }
+import ./rules
 import ./steps { Quote }
 
 // The lines on which an occurrence of the quote begins, in order.
@@ -48,6 +49,8 @@ fn likeness(a: Str, b: Str) -> Size {
 
 // Whether the quote's first occurrence begins or ends inside a name or a number.
 pub fn splits_word(text: Str, quote: Quote) -> Bool {
+  claim result == rules.splits_word(text.bytes, quote.bytes)
+
   start = text.bytes.find_bytes(quote.bytes) else return false
   is_inside_word(text, start) or is_inside_word(text, start + quote.size)
 }

@@ -2,6 +2,7 @@
 import ./clues
 import ./markdown
 import ./reader { Reader }
+import ./rules
 import ./steps { Problem, Step }
 import ./tutorial { Span, Tutorial }
 
@@ -19,9 +20,26 @@ pub type Review {
   blocks: List<Span>,
   marked: List<(Span, Role)>,
 }
+  claim are_verdicts_on(@verdicts, @tutorial.steps)
+
+spec fn are_verdicts_on(verdicts: [Verdict], history: [Step]) -> Bool {
+  verdicts.size == history.size
+    and every i in 0..history.size { is_verdict_on(verdicts[i], history[..i], history[i]) }
+}
+
+spec fn is_verdict_on(verdict: Verdict, earlier: [Step], step: Step) -> Bool {
+  if not rules.applies(earlier, step) { return verdict is :broken(_) }
+  :clear(name, action) = step else return false
+  if rules.is_uncertain(earlier, name) { return verdict is :doubtful }
+  splits_word = action is :add_after(quote, _) | :replace(quote, _)
+    and rules.splits_word(rules.contents(earlier, name) else [], quote.bytes)
+  if splits_word { verdict is :suspicious } else { verdict is :sound }
+}
 
 // Most edits change no step, and then the `previous` review's verdicts still hold.
 pub fn of(text: Str, previous: read Review? = none) -> Review {
+  claim result.tutorial == tutorial.read(text)
+
   blocks = markdown.blocks(text)
   parsed = tutorial.from_blocks(blocks)
   verdicts = if previous is some(last) and last.tutorial.steps == parsed.steps {
@@ -39,8 +57,12 @@ pub fn of(text: Str, previous: read Review? = none) -> Review {
 }
 
 fn judge(history: [Step]) -> List<Verdict> {
+  claim are_verdicts_on(result, history)
+
   var follower = Reader.new(), verdicts = List<Verdict>()
   for at, step in history {
+    invariant follower.history == history[..at] and are_verdicts_on(verdicts, history[..at])
+
     if_applied = verdict_if_applied(follower, step)
     follower.follow(step)
     verdicts.push(
@@ -52,6 +74,8 @@ fn judge(history: [Step]) -> List<Verdict> {
 }
 
 fn verdict_if_applied(follower: Reader, step: Step) -> Verdict {
+  claim if rules.applies(follower.history, step) { is_verdict_on(result, follower.history, step) }
+
   name = step.file() else return :sound
   if follower.uncertain.has(name) { return :doubtful }
   if step.quote() is some(quote)
@@ -72,6 +96,12 @@ fn mark(block: markdown.Block) -> (Span, Role)? {
   }
 
   (tutorial.span(block), role)
+}
+
+// The export is refused exactly when some step is marked as broken.
+pub proof fn marks_agree_with_export(current: Review) {
+  claim rules.all_apply(current.tutorial.steps)
+    == every verdict in current.verdicts { verdict is not :broken(_) }
 }
 
 // How many steps begin on this line or above it.

@@ -79,6 +79,18 @@ pub spec fn is_uncertain(history: [Step], name: Text) -> Bool {
   is_uncertain(earlier, name) or is_about_file and not applies(earlier, last)
 }
 
+// Whether a quote begins or ends between two characters of a name or a number.
+pub spec fn splits_word(text: [u8], quote: [u8]) -> Bool {
+  start = text.find_bytes(quote) else return false
+  end = start + quote.size
+  is_in_word(text, start - 1) and is_in_word(text, start)
+    or is_in_word(text, end - 1) and is_in_word(text, end)
+}
+
+spec fn is_in_word(text: [u8], at: Int) -> Bool {
+  text.get(at) is some('a'..='z' | 'A'..='Z' | '0'..='9' | '_')
+}
+
 // Whether a path that's looked up in a folder is sure to lead below it. It doesn't begin at the
 // root, it never goes up, and it has none of the backslashes that some systems take for slashes.
 pub spec fn stays_inside(path: [u8]) -> Bool {
