@@ -1,4 +1,5 @@
 // A reader who follows a tutorial's steps in order, and the files that they have so far.
+import ./link_rules { Link }
 import ./rules
 import ./steps { Action, Change, Problem, Step }
 
@@ -8,9 +9,15 @@ pub data Origin { step: Size, line: Size }
 // `origins` has an entry for each line.
 pub type File { pub readonly text: Text = "", pub readonly origins: List<Origin> = [] }
 
+pub spec fn as_links(origins: [Origin]) -> [Link] {
+  origins.map(origin => Link { step: origin.step, line: origin.line })
+}
+
 fn File.change(edit self, change: Change, step: Size) {
   claim @text.bytes
     == (old @text).bytes[..change.start] + change.text.bytes + (old @text).bytes[change.end..]
+  claim as_links(@origins)
+    == link_rules.relinked(as_links(old @origins), change.lines((old @text).bytes), step)
 
   // A change that ends inside a line also rewrites that line, whose line break it doesn't hold.
   open_lines = if change.end == 0 or @text[change.end - 1] == '\n' { 0 } else { 1 }
@@ -39,6 +46,7 @@ pub type Reader {
   claim every name: Text {
     @files.get(name)?.text.bytes == rules.contents(@history, name)
   }
+  claim every name, file in @files { as_links(file.origins) == link_rules.links(@history, name) }
   claim every name, _ in @files { rules.stays_inside(name.bytes) }
   claim every name: Text { @uncertain.has(name) == rules.is_uncertain(@history, name) }
 
@@ -69,6 +77,17 @@ pub fn Reader.follow(edit self, step: Step) {
 }
 
 fn apply(edit files: Map<Text, File>, step: Step, position: Size) -> Problem? {
+  claim if result is none and step is :clear(name, action) {
+    before = (old files).get(name)
+    text = before?.text.bytes else []
+    not rules.has_whole_lines(text)
+      or as_links(files[name].origins) == link_rules.relinked(
+        as_links(before?.origins else []),
+        link_rules.rewritten(text, action),
+        position,
+      )
+  }
+
   :clear(name, action) = step else return :garbled
   change = steps.plan(files.get(name)?.text, action) catch problem { return problem }
   files.get_or_insert(name, File {}).change(change, position)

@@ -58,6 +58,8 @@ pub spec fn all_apply(history: [Step]) -> Bool {
 
 // The file that a reader has after these steps, having skipped any that they couldn't follow.
 pub spec fn contents(history: [Step], name: Text) -> [u8]? {
+  claim has_whole_lines(result else [])
+
   last = history.last() else return none
   before = contents(history[..history.size - 1], name)
   if last is :clear(file, action) and file == name and can_follow(before, action) {
@@ -66,6 +68,8 @@ pub spec fn contents(history: [Step], name: Text) -> [u8]? {
 
   before
 }
+
+pub spec fn has_whole_lines(text: [u8]) -> Bool { text.size == 0 or text[text.size - 1] == '\n' }
 
 // Whether any of these steps on this file couldn't be followed.
 pub spec fn is_uncertain(history: [Step], name: Text) -> Bool {

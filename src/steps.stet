@@ -1,5 +1,6 @@
 // The steps of a tutorial, and what one does to a file's text.
 import ./file_names { FileName }
+import ./link_rules { Rewrite, breaks }
 import ./rules
 
 // Text that a step looks for. Nobody can see an empty line at the edge of a code block, so a quote
@@ -33,6 +34,16 @@ pub type Problem = garbled | file_exists | no_file | quote_missing | quote_repea
 // The bytes from `start` up to `end` give way to `text`.
 pub data Change { start: Size, end: Size, text: Text }
 
+// The lines of a file that a change rewrites.
+pub spec fn Change.lines(self, file: [u8]) -> Rewrite {
+  open_lines = if (file.get(@end - 1) else '\n') == '\n' { 0 } else { 1 }
+  Rewrite {
+    first: breaks(file.first_items(@start)),
+    end: breaks(file.first_items(@end)) + open_lines,
+    added: breaks(@text.bytes) + open_lines,
+  }
+}
+
 // Works out the change that an action makes to a file, which is none if the reader lacks it.
 pub fn plan(file: Str?, action: Action) -> Change fails Problem {
   spec before = (file else "").bytes
@@ -41,6 +52,10 @@ pub fn plan(file: Str?, action: Action) -> Change fails Problem {
   claim if succeeds {
     before[..result.start] + result.text.bytes + before[result.end..]
       == rules.followed(before, action)
+  }
+
+  claim if succeeds and rules.has_whole_lines(before) {
+    result.lines(before) == link_rules.rewritten(before, action)
   }
 
   match action {
