@@ -2,6 +2,8 @@
 import ./rules
 import ./steps { Action, Step }
 
+part proofs/links
+
 // A step, and a line of its new code.
 pub spec data Link { step: Int, line: Int }
 
@@ -54,12 +56,41 @@ pub spec fn rewritten(text: [u8], action: Action) -> Rewrite {
   }
 }
 
-proof fn counts_lines(text: [u8], action: Action) {
-  require rules.has_whole_lines(text)
-  require if action is :create(_) { text == [] } else { rules.can_follow(text, action) }
+// A link never leads a writer astray. Its step is one that applied to this file, and the line of
+// code that it points at is really there in the file's line.
+pub proof fn links_lead_to_their_text(history: [Step], name: Text) {
+  claim every number, link in links(history, name) {
+    leads_to(link, history, name, line_of(rules.contents(history, name) else [], number))
+  } by {
+    link_holds(history, name, number)
+  }
+}
 
-  spec lines = rewritten(text, action)
-  claim 0 <= lines.first <= lines.end <= breaks(text) and lines.added >= 0
-  claim breaks(rules.followed(text, action))
-    == breaks(text) - (lines.end - lines.first) + lines.added
+spec fn leads_to(link: Link, history: [Step], name: Text, line: [u8]) -> Bool {
+  0 <= link.step < history.size
+    and rules.applies(history[..link.step], history[link.step])
+    and history[link.step] is :clear(file, action)
+    and file == name
+    and wrote(action, link.line, line)
+}
+
+// Only a replacement can write less than a whole line. If it has no code, it leads to the fence.
+spec fn wrote(action: Action, number: Int, line: [u8]) -> Bool {
+  match action {
+    :create(code) | :add_after(_, code) => {
+      0 <= number < breaks(code.bytes) and line == line_of(code.bytes, number)
+    }
+    :replace(_, code) => {
+      0 <= number < max(breaks(code.bytes), 1) and line.contains(line_of(code.bytes, number))
+    }
+  }
+}
+
+// A line without its break. It's empty if the text has no line with this number.
+spec fn line_of(text: [u8], number: Int) -> [u8] {
+  claim 0 <= number <= breaks(text) or result == []
+
+  last = text.last() else return []
+  earlier = text[..text.size - 1]
+  line_of(earlier, number) + if last != '\n' and breaks(earlier) == number { [last] } else { [] }
 }
