@@ -5,8 +5,16 @@ import ./lines { Lines }
 // At offset `at`, `removed` gave way to `inserted`. `caret` is where the caret was before.
 data Edit { at: Size, removed: Text, inserted: Text, caret: Size }
 
+spec fn Edit.turns(self, before: [u8], after: [u8]) -> Bool {
+  end = @at + @removed.size
+  end <= before.size
+    and before[@at..end] == @removed.bytes
+    and after == before[..@at] + @inserted.bytes + before[end..]
+}
+
 // The selection is between `anchor` and `caret`. `revision` goes up whenever the text changes.
-// The edits are frozen because the whole state is copied for each key.
+// The edits are frozen because the whole state is copied for each key. `versions` has every text
+// that undo and redo can reach, beginning with the one that was opened.
 pub type Buffer {
   pub readonly lines: Lines,
   pub readonly caret: Size = 0,
@@ -15,11 +23,42 @@ pub type Buffer {
   done: List<Frozen<Edit>> = [],
   undone: List<Frozen<Edit>> = [],
   is_typing_word: Bool = false,
+  versions: ProofOnly<List<Text>>,
 }
+  claim @versions.size == @done.size + 1 + @undone.size and @versions[@done.size] == @lines.text
+  claim every i, each in @done { each.turns(@versions[i].bytes, @versions[i + 1].bytes) }
+  claim every i, each in @undone {
+    each.turns(@versions[@versions.size - i - 2].bytes, @versions[@versions.size - i - 1].bytes)
+  }
+  claim if @is_typing_word {
+    @undone.is_empty()
+      and @done.last() is some(word)
+      and @anchor == @caret
+      and @caret == word.at + word.inserted.size
+  }
+
+  // Any change but the rest of a typed word can be undone by itself.
+  claim every method {
+    @versions == old @versions
+      or old @is_typing_word and @done.size == old @done.size
+      or @can_undo_to(old self)
+  }
+
+  // Whatever the writer does, no text that undo could bring back is lost or changed.
+  claim every method {
+    (old @versions).first_items(max(old @done.size, 1)).is_prefix_of(@versions)
+  }
+  claim every method {
+    @revision > old @revision or @revision == old @revision and @lines.text == old @lines.text
+  }
 
 pub type Motion = left | right | word_left | word_right | line_start | line_end | top | bottom
 
-pub fn Buffer.new(text: Str) -> Buffer { Buffer { lines: Lines.new(text) } }
+pub fn Buffer.new(text: Str) -> Buffer {
+  claim result.lines.text == text and result.versions == [text] and result.revision == 0
+
+  Buffer { lines: Lines.new(text), versions: proof_only([copy text]) }
+}
 
 pub fn Buffer.caret_line(self) -> Size { @lines.line_at(@caret) }
 
@@ -32,6 +71,14 @@ pub fn Buffer.selected_text(self) -> Str {
 
 pub fn Buffer.move_to(edit self, offset: Size, selects: Bool = false) {
   require offset <= @lines.text.size, @lines.text.is_boundary(offset)
+  claim identical(self, Buffer {
+    ..old self,
+    caret: offset,
+    anchor: @anchor,
+    is_typing_word: false,
+  })
+
+  claim selects or @anchor == offset
 
   @caret = offset
   if not selects { @anchor = offset }
@@ -77,18 +124,39 @@ pub fn Buffer.find(edit self, wanted: Str) -> Bool {
   true
 }
 
+// Whether this text has taken the place of what was selected before, and of nothing else.
+spec fn Buffer.has_put(self, text: [u8], before: Buffer) -> Bool {
+  bytes = before.lines.text.bytes
+  @lines.text.bytes
+    == bytes.first_items(min(before.anchor, before.caret))
+      + text
+      + bytes.last_items(max(bytes.size - max(before.anchor, before.caret), 0))
+}
+
+// Whether one undo would bring back the text as it was before.
+spec fn Buffer.can_undo_to(self, before: Buffer) -> Bool {
+  @done.size == before.done.size + 1 and @versions[before.done.size] == before.lines.text
+}
+
 // Puts text in place of the selection, as one step of undo.
 pub fn Buffer.insert(edit self, text: Str) {
+  claim @has_put(text.bytes, old self)
+
   (start, end) = @selection()
   @replace(start, end, text)
 }
 
 // Like `insert`, but a word that's typed is undone as a whole.
 pub fn Buffer.type_char(edit self, char: Char) {
+  claim @has_put("{char}".bytes, old self)
+  claim old @is_typing_word or @can_undo_to(old self)
+
   typed = "{char}"
   if @is_typing_word {
     @done[@done.size - 1].edit_value(last => last.inserted.add(typed))
-    @splice(@caret, @caret, typed)
+    splice(edit @lines, edit @revision, @caret, @caret, typed)
+    @versions = proof_only(@versions[..@done.size] + [@lines.text])
+    (@caret, @anchor) = (@caret + typed.size, @caret + typed.size)
   } else {
     @insert(typed)
   }
@@ -114,28 +182,44 @@ pub fn Buffer.delete(edit self, motion: Motion) {
 
 // Leaves the caret after the new text.
 pub fn Buffer.replace(edit self, start: Size, end: Size, text: Str) {
+  spec before = (old @lines.text).bytes
+  claim @lines.text.bytes
+    == if start == end and text.is_empty() {
+      before
+    } else {
+      before[..start] + text.bytes + before[end..]
+    }
+
   if start == end and text.is_empty() { return }
   removed = copy @lines.text[start..end]
   @done.push(Frozen.of(Edit { at: start, removed, inserted: text, caret: @caret }))
   @undone.clear()
-  @splice(start, end, text)
+  splice(edit @lines, edit @revision, start, end, text)
+  @versions = proof_only(@versions[..@done.size] + [@lines.text])
+  @is_typing_word = false
+  @move_to(start + text.size)
 }
 
 pub fn Buffer.undo(edit self) {
+  claim @versions == old @versions and @done.size == max(old @done.size - 1, 0)
+
   last = @done.pop() else return
-  @splice(last.at, last.at + last.inserted.size, last.removed)
-  @move_to(last.caret)
+  splice(edit @lines, edit @revision, last.at, last.at + last.inserted.size, last.removed)
   @undone.push(last)
+  @is_typing_word = false
+  @move_to(last.caret)
 }
 
 pub fn Buffer.redo(edit self) {
+  claim @versions == old @versions and @undone.size == max(old @undone.size - 1, 0)
+
   next = @undone.pop() else return
-  @splice(next.at, next.at + next.removed.size, next.inserted)
+  splice(edit @lines, edit @revision, next.at, next.at + next.removed.size, next.inserted)
   @done.push(next)
+  @move_to(next.at + next.inserted.size)
 }
 
-fn Buffer.splice(edit self, start: Size, end: Size, text: Str) {
-  @lines = Lines.new(@lines.text[..start] + text + @lines.text[end..])
-  @revision += 1
-  @move_to(start + text.size)
+fn splice(edit lines: Lines, edit revision: Size, start: Size, end: Size, text: Str) {
+  lines = Lines.new(lines.text[..start] + text + lines.text[end..])
+  revision += 1
 }
