@@ -40,7 +40,23 @@ pub type App {
   document: Document,
 }
 
+// Whether the review and the files are right for the revision that was last reviewed.
+spec fn App.is_consistent(self) -> Bool {
+  @files.reader.history.is_prefix_of(@review.tutorial.steps)
+    and @reviewed <= @editor.buffer.revision
+    and (@reviewed < @editor.buffer.revision or @review.tutorial == tutorial.read(@text()))
+}
+
+// Whether the review is of the text as it is now, and the files are those at the caret.
+spec fn App.is_up_to_date(self) -> Bool {
+  @is_consistent()
+    and @reviewed == @editor.buffer.revision
+    and @files.reader.history.size == @review.steps_through(@caret_line())
+}
+
 pub fn App.new(name: Str, take opened: Document) -> App {
+  claim result.is_up_to_date() and result.text() == (old opened).text
+
   var state = App {
     name,
     editor: Editor.new(opened.text),
@@ -56,6 +72,9 @@ pub fn App.new(name: Str, take opened: Document) -> App {
 // Brings the review and the files up to date with the text and the caret. It does nothing if those
 // haven't changed.
 pub fn App.refresh(edit self) {
+  claim if (old self).is_consistent() { @is_up_to_date() }
+  claim identical(@editor, old @editor)
+
   previous = @review
   is_edited = @reviewed != @editor.buffer.revision
   if is_edited {

@@ -16,10 +16,13 @@ pub type FilesPane {
   pub readonly suspects: List<Size> = [],
   suspect_file: Size = 0,
 }
+  claim every method { identical(@reader, old @reader) }
 
 // It opens at the last step's file, and at the first line that the step wrote or should have
 // matched.
 pub fn after(history: [Step]) -> FilesPane {
+  claim result.reader.history == history
+
   follower = reader.after(history)
   names =
     follower.files.keys() + follower.uncertain.keys().filter(name => not follower.files.has(name))
@@ -55,6 +58,10 @@ pub fn FilesPane.step_count(self) -> Size { @reader.problems.size }
 pub fn FilesPane.name(self) -> Text? { @names.get(@selected) }
 
 fn FilesPane.select(edit self, position: Size) {
+  claim @selected == position and @names == old @names
+  claim @viewer.buffer.lines.text
+    == (@reader.files.get(@names[position])?.text else "").trim_suffix("\n")
+
   @selected = position
   file = @reader.files.get(@names[position]) else {
     @viewer = Editor.new("")

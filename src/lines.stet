@@ -1,10 +1,23 @@
 // A text that knows where its lines are. There's always one more line than there are line breaks.
+import ./link_rules { breaks }
 
 pub type Lines { pub readonly text: Text, starts: List<Size> }
+  claim are_starts_in(@starts, @text.bytes)
+
+spec fn are_starts_in(starts: [Size], text: [u8]) -> Bool {
+  starts.size == breaks(text) + 1 and starts[0] == 0 and every line in 1..starts.size {
+    start = starts[line]
+    0 < start <= text.size and text[start - 1] == '\n' and breaks(text[..start]) == line
+  }
+}
 
 pub fn Lines.new(take text: Text) -> Lines {
+  claim result.text == old text
+
   var starts: List<Size> = [0]
   for at, byte in text.bytes {
+    invariant are_starts_in(starts, text.bytes[..at])
+
     if byte == '\n' { starts.push(at + 1) }
   }
 
@@ -21,6 +34,8 @@ pub fn Lines.end(self, line: Size) -> Size { (@starts.get(line + 1) else (@text.
 pub fn Lines.line(self, line: Size) -> Str { @text[@start(line)..@end(line)] }
 
 pub fn Lines.line_at(self, offset: Size) -> Size {
+  claim result == breaks(@text.bytes.first_items(offset))
+
   @starts.partition_point(start => start <= offset) - 1
 }
 
