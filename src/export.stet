@@ -42,10 +42,18 @@ fn manifest_line(name: Str, contents: [u8]) -> Text {
   "{codec.hex(sha256.sha256(contents))}  {name}"
 }
 
+const hash_digits = 64
+
+fn is_manifest_line(line: Str) -> Bool {
+  (hash, some(_)) = line.cut_text("  ") else return false
+  hash.size == hash_digits and codec.from_hex(hash) is not none
+}
+
 // Fails unless every file in the folder is just as an earlier export wrote it.
 fn check_replaceable(path: Path) {
   folder = io.Folder.open_to_read(path) catch io.Error { reason: :missing, .. } { return }
   manifest = folder.read_text(manifest_name) catch io.Error { reason: :missing, .. } { "" }
+  if not manifest.lines().all(is_manifest_line) { fail NotOurs { name: manifest_name } }
   written = Set.of(manifest.lines().map(line => copy line))
   for entry in folder.walk(enter: _ => true) {
     if entry.stat.kind is :folder or entry.name == manifest_name { continue }

@@ -47,6 +47,16 @@ test "a file that was added or changed since the last export is never destroyed"
   expect exported().contains("{name}=mine")
 }
 
+test "nor is the list of files, if someone has written in it" {
+  export_text(first_draft)
+  listed = io.read_text("out/.addsup-export")
+  notes = each("Ask Ann about these.\n", "{"x".repeat(64)}  a\n", "cafe  a\n")
+  edited = each(notes, listed + notes)
+  io.save("out/.addsup-export", edited)
+  expect export_text(second_draft) fails NotOurs { name: ".addsup-export" }
+  expect io.read_text("out/.addsup-export") == edited and exported() == first_files
+}
+
 test "nor is a link" {
   export_text(first_draft)
   file_details.make_symlink("02-two", "out/latest")
