@@ -206,6 +206,12 @@ pub fn App.report_error(edit self, text: Str) { @notice = Notice { text, is_erro
 
 // Returns whether it saved. If another program has changed the file, it asks first.
 pub fn App.save(edit self, path: Path, overwrites: Bool = false) -> Bool {
+  claim identical(@editor, old @editor)
+  claim if result { @is_saved() } else { identical(@document, old @document) }
+  claim before Document.save(_, to, text, forces) {
+    to == path and text == (old self).text() and forces == overwrites
+  }
+
   @dialog = none
   @document.save(path, @editor.buffer.lines.text, overwrites) catch e {
     if e.reason is :changed { @dialog = :overwrite } else { @report_error("Not saved: {e}") }

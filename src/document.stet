@@ -36,6 +36,19 @@ pub fn open(path: Path) -> Document {
 // Unless it `overwrites`, this fails with `changed` if another program has written the file since
 // it was read or saved.
 pub fn Document.save(edit self, path: Path, text: Str, overwrites: Bool = false) {
+  claim if succeeds { @text == text } else { identical(self, old self) }
+  claim if succeeds {
+    io.save returned _ or Snapshot.replace_if_unchanged returned _
+  }
+
+  claim before io.save(to, bytes, _) {
+    overwrites and to == path and bytes == encode(text, old @encoding).bytes
+  }
+
+  claim before Snapshot.replace_if_unchanged(seen, to, bytes) {
+    seen == old @on_disk and to == path and bytes == encode(text, old @encoding).bytes
+  }
+
   bytes = encode(text, @encoding).into_bytes()
   if overwrites { io.save(path, bytes) } else { @on_disk.replace_if_unchanged(path, bytes) }
   @on_disk = Snapshot { bytes }

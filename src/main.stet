@@ -8,8 +8,12 @@ import terminal
 import extra/term_ui as ui
 import ./app { App, Paths }
 import ./document
+import ./export
 import ./recovery
 import ./view
+
+// Only a save, an export and the recovery of unsaved text ever change a file.
+claim never uses files except [files.read, document.Document.save, export.write, recovery.keep]
 
 // Edits the Markdown tutorial in FILE, and checks that its steps add up.
 data Options {

@@ -6,6 +6,11 @@ fn place(name: Str, number: Size) -> Path { "addsup-recovered/{number}-{name}" }
 
 // Returns where the text is. It never replaces what an earlier run kept.
 pub fn keep(name: Str, text: Str) -> Path {
+  claim never uses files except [io.make_folders, io.save_new]
+  claim if succeeds {
+    any io.save_new(to, bytes) returned _ { to == result and bytes == text.bytes }
+  }
+
   io.make_folders("addsup-recovered")
   var number = 1
   loop {

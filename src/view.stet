@@ -3,6 +3,7 @@ import extra/term_ui as ui
 import extra/tui { Color, Style }
 import ./advice
 import ./app { App, Paths }
+import ./document { Document }
 import ./files_view
 import ./help
 import ./looks
@@ -11,6 +12,13 @@ import ./review { Review }
 
 // This runs again after every key, so only its handlers may change what the writer has made.
 pub fn show(edit state: App, paths: Paths) {
+  // It never quits with unsaved text, or saves over another program's, unless the writer says so.
+  claim before ui.quit() {
+    last App.is_saved returned true or last App.save returned true or choice('d', _) returned true
+  }
+
+  claim before Document.save(_, _, _, overwrites) { not overwrites or choice('o', _) returned true }
+
   ui.intercept_keys(_ => {
     state.notice = none
     false
