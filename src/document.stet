@@ -1,6 +1,9 @@
 // The tutorial's file on the disk.
 import file_changes { Snapshot }
 import io
+import ./rules { breaks }
+
+part proofs/line_breaks
 
 const byte_order_mark = "\u{feff}"
 
@@ -8,22 +11,34 @@ const byte_order_mark = "\u{feff}"
 // back.
 type Encoding { has_mark: Bool, uses_crlf: Bool }
 
+spec fn spelled(text: [u8], encoding: Encoding) -> [u8] {
+  (if encoding.has_mark { byte_order_mark.bytes } else { [] })
+    + if encoding.uses_crlf { text.replace("\n", "\r\n") } else { text }
+}
+
 fn decode(contents: Str) -> (Text, Encoding) {
+  claim spelled(result.0.bytes, result.1) == contents.bytes
+
   text = contents.trim_prefix(byte_order_mark)
 
   // A file with both kinds of line break keeps its CRs as text, so that saving changes none.
   uses_crlf = text.has('\n') and text.count("\r\n") == text.count("\n")
+  proof counts_breaks(text.bytes)
+  proof crlf_comes_back(text.bytes)
   encoding = Encoding { has_mark: text.size < contents.size, uses_crlf }
   (if uses_crlf { text.replace("\r\n", "\n") } else { copy text }, encoding)
 }
 
 fn encode(text: Str, encoding: Encoding) -> Text {
+  claim result.bytes == spelled(text.bytes, encoding)
+
   mark = if encoding.has_mark { byte_order_mark } else { "" }
   if encoding.uses_crlf { mark + text.replace("\n", "\r\n") } else { mark + text }
 }
 
 // `text` is what was last read or saved, and `on_disk` is the bytes that it was.
 pub type Document { pub readonly text: Text, encoding: Encoding, on_disk: Snapshot }
+  claim spelled(@text.bytes, @encoding) == (@on_disk.bytes else [])
 
 // A missing file is an empty tutorial, which the first save creates.
 pub fn open(path: Path) -> Document {
@@ -42,11 +57,11 @@ pub fn Document.save(edit self, path: Path, text: Str, overwrites: Bool = false)
   }
 
   claim before io.save(to, bytes, _) {
-    overwrites and to == path and bytes == encode(text, old @encoding).bytes
+    overwrites and to == path and bytes == spelled(text.bytes, old @encoding)
   }
 
   claim before Snapshot.replace_if_unchanged(seen, to, bytes) {
-    seen == old @on_disk and to == path and bytes == encode(text, old @encoding).bytes
+    seen == old @on_disk and to == path and bytes == spelled(text.bytes, old @encoding)
   }
 
   bytes = encode(text, @encoding).into_bytes()

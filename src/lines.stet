@@ -1,5 +1,5 @@
 // A text that knows where its lines are. There's always one more line than there are line breaks.
-import ./link_rules { breaks }
+import ./rules { breaks }
 
 pub type Lines { pub readonly text: Text, starts: List<Size> }
   claim are_starts_in(@starts, @text.bytes)

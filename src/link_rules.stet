@@ -1,13 +1,11 @@
 // Which step each line of a reader's file belongs to. Like ./rules, this is only for proofs.
-import ./rules
+import ./rules { breaks }
 import ./steps { Action, Step }
 
 part proofs/links
 
 // A step, and a line of its new code.
 pub spec data Link { step: Int, line: Int }
-
-pub spec fn breaks(text: [u8]) -> Int { text.count(byte => byte == '\n') }
 
 // A link for each line of the file that a reader has after these steps.
 pub spec fn links(history: [Step], name: Text) -> [Link] {

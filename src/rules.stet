@@ -69,6 +69,8 @@ pub spec fn contents(history: [Step], name: Text) -> [u8]? {
   before
 }
 
+pub spec fn breaks(text: [u8]) -> Int { text.count(byte => byte == '\n') }
+
 pub spec fn has_whole_lines(text: [u8]) -> Bool { text.size == 0 or text[text.size - 1] == '\n' }
 
 // Whether any of these steps on this file couldn't be followed.

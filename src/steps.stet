@@ -1,7 +1,7 @@
 // The steps of a tutorial, and what one does to a file's text.
 import ./file_names { FileName }
-import ./link_rules { Rewrite, breaks }
-import ./rules
+import ./link_rules { Rewrite }
+import ./rules { breaks }
 
 // Text that a step looks for. Nobody can see an empty line at the edge of a code block, so a quote
 // never begins or ends with one.
