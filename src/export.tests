@@ -1,5 +1,6 @@
 import file_details
 import system { FakeDisk }
+import tasks
 import unix { FakeProcess }
 import ./samples { create, replacing }
 import ./tutorial
@@ -78,4 +79,34 @@ test "a power cut leaves the old export or the new, and the next one works" {
   expect exported() == first_files or exported() == second_files
   export_text(second_draft)
   expect exported() == second_files
+}
+
+test "whichever call to the disk fails, someone else's file is never taken for missing" {
+  export_text(first_draft)
+  io.save("out/02-two/src/notes", "mine")
+  Fs.failing_calls = [each(0..60)]
+  expect export_text(second_draft) fails _
+  Fs.failing_calls = []
+  expect exported() == first_files + "02-two/src/notes=mine"
+}
+
+test "two editors that export at once leave one whole export, which the next can replace" {
+  var results = List<Bool>()
+  simulate(only: [], () => {
+    results = tasks.map([first_draft, second_draft], draft => {
+      export_text(draft) catch _ { return false }
+      true
+    })
+  })
+
+  expect results[0] and exported() == first_files or results[1] and exported() == second_files
+  export_text(second_draft)
+  expect exported() == second_files and io.list_names(".") == ["out"]
+}
+
+test "names that the disk takes for one file never overwrite each other" {
+  Fs.ignores_case = true
+  export_text(first_draft)
+  expect export_text(create("a", "1\n") + create("A", "2\n")) fails _
+  expect exported() == first_files
 }
