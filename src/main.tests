@@ -57,6 +57,13 @@ test "text that the writer discards isn't kept" {
   expect main() == 0 and Fs.files.is_empty()
 }
 
+test "unsaved text is still there after Ctrl-Z has suspended the program" {
+  run_as_written()
+  Stdin.after(1s, "a\x0f\x1a")
+  Stdin.after(2s, "\x0fb\x13\x11")
+  expect main() == 0 and Fs.files["t.md"] == "ab"
+}
+
 test "a file that isn't text is refused" {
   run_as_written()
   Fs.files["t.md"] = [0xff, 0xfe]

@@ -392,15 +392,25 @@ table Keys        | bytes: Text {
   click_files     | click(25, 5)
 }
 
+// Outside the tutorial's pane Ctrl-Z suspends, and a Session then takes no more keys. So a new one
+// stands in for the resumed program, which main.tests runs for real.
+fn Writer.play(edit self, keys: Str, size: (Int, Int) = (100, 30)) {
+  _ = @press("")
+  suspends = keys == ctrl('z') and @session.focused_name() != "tutorial"
+  _ = @press(keys)
+  if suspends { @session = ui.Session.new(size) }
+}
+
 test "after any keys, at any size, the panes show what a fresh start would" (
   script: List<Keys>,
   columns: u8,
   rows: u8,
 ) {
   var writer = start(sample)
-  writer.session.resize((columns % 60, rows % 16))
+  size: (Int, Int) = (columns % 60, rows % 16)
+  writer.session.resize(size)
   for keys in script.first_items(25) {
-    _ = writer.press(keys.bytes)
+    writer.play(keys.bytes, size)
     fresh = review.of(writer.state.text())
     expect writer.state.review.verdicts == fresh.verdicts
 
@@ -412,6 +422,40 @@ test "after any keys, at any size, the panes show what a fresh start would" (
       expect files.viewer.buffer.lines.text == file.text.trim_suffix("\n")
     }
   }
+}
+
+test "after any keys, a save has the text, and undo goes back only through what the writer had" (
+  script: List<Keys>,
+) {
+  var writer = start(sample), texts = Set.of([copy sample])
+  for keys in script.first_items(25) {
+    // Some entries are several keys, each of which may edit. An escape sequence can't be divided.
+    is_sequence = keys.bytes.starts_with(escape)
+    presses: List<Text> = if is_sequence {
+      [copy keys.bytes]
+    } else {
+      keys.bytes.char_list().map(char => "{char}")
+    }
+
+    for key in presses {
+      writer.play(key)
+      texts.add(writer.state.text())
+    }
+  }
+
+  _ = writer.press(click(8, 4) + ctrl('s'))
+  expect saved() == writer.state.text()
+
+  var undone = 0
+  while writer.state.text() != sample {
+    revision = writer.state.editor.buffer.revision
+    _ = writer.press(ctrl('z'))
+    expect writer.state.editor.buffer.revision > revision and texts.has(writer.state.text())
+    undone += 1
+  }
+
+  _ = writer.press(ctrl('y').repeat(undone))
+  expect writer.state.text() == saved()
 }
 
 test "at each step, the mark, the files and every line's link are what a reader would find" (
