@@ -21,3 +21,44 @@ test "each line has its role" {
   expect List.filled_by(14, line => review.role(line).name).join(" ")
     == "chapter section comment instruction fence quote fence instruction fence code fence prose listing listing"
 }
+
+// What a writer leaves behind in the middle of typing.
+table Scrap   | text: Str {
+  letter      | "é"
+  space       | " "
+  indent      | "     "
+  tab         | "\t"
+  line_break  | "\n"
+  cr          | "\r"
+  backtick    | "`"
+  backslash   | "\\"
+  emphasis    | "_*"
+  bullet      | "- "
+  number      | "12) "
+  quote       | ">"
+  heading     | "# "
+  underline   | "\n=="
+  comment     | "<!--"
+  comment_end | "-->"
+  fence       | "\n```\n"
+  block       | "\n```\nx\n```\n"
+  create      | "create `a.py`:"
+  replace     | "in `a.py`,\nreplace:"
+  link        | "with:"
+}
+
+test "in half-typed text, the steps so far are those that begin above the caret" (
+  scraps: List<Scrap>,
+) {
+  text = scraps.map(scrap => scrap.text).join("")
+  review = of(text)
+  places = review.tutorial.places
+  for line in 0..=text.count("\n") {
+    expect review.steps_through(line) == places.count(place => place.lines.first <= line)
+    expect review.step_at(line) == places.find_where(place => place.lines.has(line))
+    expect review.role(line) is not :code | :quote or review.step_at(line) is not none
+  }
+
+  // Otherwise a step's mark would be on no line.
+  expect places.all(place => place.lines.first <= place.lines.last <= text.count("\n"))
+}
