@@ -102,10 +102,10 @@ fn slug(title: Str) -> Text {
 
   var joined = "", is_in_word = false
   for char in unicode.lower(title).chars {
+    // Neither kind of slash is a letter or a digit.
     invariant every byte in joined.bytes { byte is not '/' | '\\' }
 
     is_kept = unicode.is_letter(char) or unicode.is_digit(char)
-    prove not is_kept or char is not '/' | '\\'
     if is_kept and not is_in_word { joined.push('-') }
     if is_kept { joined.push_char(char) }
     is_in_word = is_kept

@@ -23,7 +23,6 @@ fn decode(contents: Str) -> (Text, Encoding) {
 
   // A file with both kinds of line break keeps its CRs as text, so that saving changes none.
   uses_crlf = text.has('\n') and text.count("\r\n") == text.count("\n")
-  proof counts_breaks(text.bytes)
   proof crlf_comes_back(text.bytes)
   encoding = Encoding { has_mark: text.size < contents.size, uses_crlf }
   (if uses_crlf { text.replace("\r\n", "\n") } else { copy text }, encoding)

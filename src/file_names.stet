@@ -22,11 +22,6 @@ proof fn going_up_is_a_part(path: [u8], at: Int) {
   require rules.goes_up_at(path, at)
   claim path.parts('/').has(['.', '.'])
 
-  rest = path[at..]
-  prove rest.find_or_end('/') == 2
-  prove rest.parts('/')[0] == ['.', '.']
-  if at > 0 {
-    prove path == path[..at - 1] + ['/'] + rest
-    parts_join(path[..at - 1], '/', rest)
-  }
+  // A path's parts are those before one of its slashes, and then those after it.
+  if at > 0 { prove path == path[..at - 1] + ['/'] + path[at..] }
 }

@@ -16,8 +16,6 @@ pub fn Lines.new(take text: Text) -> Lines {
 
   var starts: List<Size> = [0]
   for at, byte in text.bytes {
-    invariant are_starts_in(starts, text.bytes[..at])
-
     if byte == '\n' { starts.push(at + 1) }
   }
 

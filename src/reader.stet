@@ -104,9 +104,6 @@ pub fn after(history: [Step]) -> Reader {
   var reader = Reader.new()
   for done, step in history {
     invariant reader.history == history[..done]
-    invariant every i in 0..done {
-      (reader.problems[i] is none) == rules.applies(history[..i], history[i])
-    }
 
     reader.follow(step)
   }

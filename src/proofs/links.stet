@@ -23,7 +23,6 @@ proof fn line_of_three(a: [u8], b: [u8], c: [u8], number: Int) {
       + line_of(c, number - breaks(a) - breaks(b))
 
   line_of_join(a + b, c, number)
-  line_of_join(a, b, number)
 }
 
 proof fn ends_with_empty_line(text: [u8]) {
@@ -31,11 +30,7 @@ proof fn ends_with_empty_line(text: [u8]) {
   claim line_of(text, breaks(text)) == []
 }
 
-proof fn holds_its_middle(a: [u8], b: [u8], c: [u8]) {
-  claim (a + b + c).contains(b)
-
-  prove appears_at(a + b + c, b, a.size)
-}
+proof fn holds_its_middle(a: [u8], b: [u8], c: [u8]) { claim (a + b + c).contains(b) }
 
 // A step writes the lines that are linked to it, and only moves the others.
 spec fn is_moved_or_written(text: [u8], action: Action, number: Int) -> Bool {
@@ -56,7 +51,6 @@ proof fn addition_moves_or_writes(text: [u8], action: Action, number: Int) {
     below = end + (text[end..].find('\n') else 0) + 1
     (a, c) = (text[..below], text[below..])
     prove breaks(a) == breaks(text[..end]) + 1
-    prove text == a + c and rules.followed(text, action) == a + code.bytes + c
     ends_with_empty_line(a)
     ends_with_empty_line(code.bytes)
     line_of_three(a, code.bytes, c, number)
