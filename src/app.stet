@@ -200,7 +200,11 @@ fn App.mendable_quote(self) -> Span? {
 
 pub fn App.text(self) -> Str { @editor.buffer.lines.text }
 
-pub fn App.is_saved(self) -> Bool { @text() == @document.text }
+pub fn App.is_saved(self) -> Bool {
+  claim result == (@editor.buffer.lines.text.bytes == @document.text.bytes)
+
+  @text() == @document.text
+}
 
 pub fn App.report_error(edit self, text: Str) { @notice = Notice { text, is_error: true } }
 

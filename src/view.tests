@@ -74,6 +74,12 @@ test "quitting with unsaved changes asks first, however often it's pressed" {
   expect writer.session.has_quit() and saved() == if answer == "s" { "a" } else { "" }
 }
 
+test "a change that keeps the text's size, or leaves no text, is unsaved too" {
+  var writer = start("a")
+  screen = writer.press(end + each("\x7fb", "\x7fA", "\x7f") + ctrl('q'))
+  expect screen.contains("aren't saved") and not writer.session.has_quit()
+}
+
 test "it doesn't quit if the save fails" {
   var writer = start("")
   Fs.free_bytes = 0
