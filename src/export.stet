@@ -40,7 +40,7 @@ pub fn write(folder: Path, all: [Checkpoint]) {
     every checkpoint in all { has_added(checkpoint) }
   }
 
-  check_replaceable(folder)
+  checked = check_replaceable(folder)
   options = system.TreeOptions {
     max_total_bytes: Size.largest(),
     max_entries: Size.largest(),
@@ -60,6 +60,7 @@ pub fn write(folder: Path, all: [Checkpoint]) {
     }
 
     add_file(edit tree, manifest_name, manifest)
+    check_untouched(folder, checked)
   })
 }
 
@@ -90,8 +91,9 @@ fn is_manifest_line(line: Str) -> Bool {
   hash.size == hash_digits and codec.from_hex(hash) is not none
 }
 
-// Fails unless every file in the folder is just as an earlier export wrote it.
-fn check_replaceable(path: Path) {
+// Fails unless every file in the folder is just as an earlier export wrote it. Returns what's
+// there.
+fn check_replaceable(path: Path) -> List<io.Entry> {
   claim if succeeds {
     io.Folder.open_to_read failed io.Error { reason: :missing, .. }
       or any io.Folder.walk returned entries {
@@ -99,7 +101,7 @@ fn check_replaceable(path: Path) {
       }
   }
 
-  folder = io.Folder.open_to_read(path) catch io.Error { reason: :missing, .. } { return }
+  folder = io.Folder.open_to_read(path) catch io.Error { reason: :missing, .. } { return [] }
   manifest = folder.read_text(manifest_name) catch io.Error { reason: :missing, .. } { "" }
   if not manifest.lines().all(is_manifest_line) { fail NotOurs { name: manifest_name } }
   written = Set.of(manifest.lines().map(line => copy line))
@@ -109,6 +111,18 @@ fn check_replaceable(path: Path) {
 
     if entry.stat.kind is :folder or entry.name == manifest_name { continue }
     if not is_ours(folder, entry, written) { fail NotOurs { name: entry.name } }
+  }
+
+  entries
+}
+
+// Writing a long tutorial takes a while, so this looks again just before the folder is replaced.
+fn check_untouched(path: Path, checked: [io.Entry]) {
+  folder = io.Folder.open_to_read(path) catch io.Error { reason: :missing, .. } { return }
+  stats = Map.of(checked, entry => (entry.name, entry.stat))
+  for entry in folder.walk(enter: _ => true) {
+    is_untouched = entry.stat.kind is :folder or stats.get(entry.name) == entry.stat
+    if not is_untouched { fail NotOurs { name: entry.name } }
   }
 }
 

@@ -1,5 +1,5 @@
 import file_details
-import system { FakeDisk }
+import system { FakeDisk, OpenFile }
 import tasks
 import unix { FakeProcess }
 import ./samples { create, replacing }
@@ -109,4 +109,27 @@ test "names that the disk takes for one file never overwrite each other" {
   export_text(first_draft)
   expect export_text(create("a", "1\n") + create("A", "2\n")) fails _
   expect exported() == first_files
+}
+
+// Another program, which saves a file just as the export writes the second draft's.
+type Intruder { name: Text }
+
+Intruder is Disk {
+  fn write_at(self, file: OpenFile, at: Int, data: [u8]) -> Disk.write_at {
+    if data == "3\n".bytes { Fs.files["out/{@name}"] = copy "mine".bytes }
+    Disk.write_at(file, at, data)
+  }
+
+  forward open, open_like, open_to_change, open_above, save_target, draft, draft_in_turn, draft_like
+  forward create_to_replace, publish, copy_range, read_at, read_at_yielding, sync, sync_yielding
+  forward resize, reserve, truncate_and_reopen, size, stat_file, lock, is_locked, sync_parent
+  forward unlink, keep_open, free_space, close, real_path
+}
+
+test "a file that's saved while the checkpoints are being written isn't destroyed" {
+  export_text(first_draft)
+  name = each("notes", "01-one/src/a")
+  with Disk = Intruder { name } { expect export_text(second_draft) fails NotOurs { name } }
+
+  expect exported().contains("{name}=mine") and io.list_names(".") == ["out"]
 }
