@@ -1,6 +1,7 @@
 # Notes
 
 ## Open questions about the spec
+- **Does rule 6 allow an export to be built beside its folder?** We take it to. It's built in `.partial-tree-of-NAME` and swapped in whole, so that a power cut can't leave half of one. But a file that another program saves in the folder between the last look and that swap is lost with the old export. Closing that gap would mean keeping the old export somewhere outside the folder.
 - **Is "Create `a.py`:" a step if more words follow it in its paragraph, on the next line?** No. It prints as the middle of a sentence, and wrapping mustn't change a step. The rule for near misses still applies to it.
 - **Does a second sentence make "In `a.py`, add logging. Run this:" a plain listing?** Only in a paragraph of its own. A near miss that begins "in `FILE`," counts anywhere in its paragraph.
 
@@ -32,7 +33,7 @@
 - A line belongs to the last step that wrote any part of it, even one that wrote it again unchanged.
 - A step that's marked `!` doesn't stop an export.
 - Steps before the first chapter are exported as `00-start`. A chapter before any file exists gets an empty folder.
-- Exported files are UTF-8 with LF line breaks. The export folder's `.addsup-export` lists them with their hashes.
+- Exported files are UTF-8 with LF line breaks. The export folder's `.addsup-export` lists them with their hashes. If it has any other kind of line, it counts as someone else's file. An empty folder doesn't, and is removed.
 - The tutorial has to be UTF-8. A save keeps its CR LF line breaks and its byte order mark, and asks before it overwrites another program's change.
 - Ctrl-C with no selection quits as Ctrl-Q does, and both ask about unsaved text. Ctrl-Z is undo in the tutorial's pane, and suspends the program elsewhere.
 - After a signal or a lost terminal, unsaved text goes to `addsup-recovered/N-NAME` in the working folder. Each start mentions it until it's removed.

@@ -73,21 +73,42 @@ Ctrl-N goes to the next problem. The bottom of the screen says what's wrong, and
 - `a` and `r` write a new step that adds after those lines, or replaces them.
 
 ## Exporting
-Ctrl-E saves, and writes the reader's files at the end of each chapter to `checkpoints/01-a-first-chapter/` and so on. Add `--out FOLDER` to the command to use another folder, inside one that exists. The folder is replaced as a whole. The export is refused if a step is broken, or if the folder has a file that isn't just as the last export wrote it.
+Ctrl-E saves, and writes the reader's files at the end of each chapter to `checkpoints/01-a-first-chapter/` and so on. Add `--out FOLDER` to the command to use another folder, inside one that exists. The folder is replaced as a whole. The export is refused if a step is broken, or if the folder has a file that isn't just as the last export wrote it. It looks for a new or changed file again just before it replaces the folder, but can't see one that's saved after that.
 
 ## What's proved
-These hold for any list of steps. src/rules.stet says what following a step means.
+The proofs begin once the Markdown has been read, and hold for any list of steps. src/rules.stet says what following a step means, and src/link_rules.stet says which step a line belongs to. They say what's true when a call returns, and don't rule out a panic, which takes back the key that caused it.
 
+**Steps and marks**
 - A step that adds or replaces applies exactly when the reader has the file and its quote is there exactly once. One that creates applies exactly when the reader lacks the file.
 - A step that applies makes just the change that it describes, and touches no other file. One that fails changes no file.
 - A file is uncertain exactly when a step on it has failed so far.
-- Checkpoints are worked out exactly when every step applies. Each has just the files, byte for byte, that following the steps up to its point gives.
-- The export folder is never replaced until the check for other people's files has passed.
+- Each step is judged ✓, ✗, ? or ! as the table above says, even when the last verdicts are reused. Drawing that mark, and the reason that's given for a ✗, are only tested.
+
+**The files pane**
+- Each line of a file is linked to the last step that wrote any of it, and to a line of that step's code that's really in it. Finding that code in the tutorial, for Enter, is only tested.
+- If the marks and the files were right before an edit or a move, refreshing them makes them right again. That the screen does refresh after each key, and which steps count as above the caret, are only tested.
+
+**Exporting**
+- Checkpoints are worked out exactly when no step is judged ✗, and Ctrl-E exports no others.
+- Each chapter has one, with just the files, byte for byte, that the steps above the next chapter's heading give. Steps before the first chapter have one too. Recognizing a heading, and the folders' numbers and titles, are only tested.
+- An export that succeeds has asked for all of those files to be written, and for no other but its list of them. No path that it asks for begins with `/`, or has a `..` part or a backslash. That they reach the disk is only tested.
+- The export folder is never replaced until each file that was listed in it has passed the check for other people's files. That the listing is complete, what that check accepts, and the check of `.addsup-export` itself, are only tested.
+
+**Your writing**
+- Undo and redo bring back exactly the texts that you had, as far back as the one that you opened. No edit loses a text that undo could reach. Typing changes nothing but the selection.
+- A save writes the whole text, spelled as the file was, so saving what was opened gives the same bytes.
+- The editor chooses to quit only once it has found the text saved, or has saved it, or you've pressed `d`. It skips the check for another program's change only if you've pressed `o`. That those keys count only in their dialogs is only tested.
+- Nothing changes a file but a save, an export or the recovery of unsaved text, and recovery only ever makes a new one.
 
 ## What's only tested
-- Reading the steps, near misses and chapters out of the Markdown, however it's wrapped or marked up, and giving each checkpoint its chapter's end and name.
-- The check for other people's files, and writing the checkpoints, even on a full disk or through a power cut.
-- That the pane keeps up with the caret, each line's link to its step, and the clues.
-- Editing, undo, saving and the recovery of unsaved text.
+Besides what's named above:
 
-test/book.py edits and exports a tutorial of 2,000 steps and 1.5 MB, in which a key takes about 20 ms. At run time, the program is denied every file but the tutorial, the export folders and `addsup-recovered`.
+- Reading the steps and near misses out of the Markdown, however it's wrapped or marked up.
+- The whole way from Markdown to the screen and the disk. src/books.tests draws tutorials, and follows them with a reader of its own.
+- Saving and exporting on a full disk or through a power cut, and exporting on a failing disk or while another program writes.
+- What each editing key does, where undo leaves the caret, the clues, and keeping unsaved text after a signal.
+
+test/book.py edits and exports a tutorial of 2,000 steps and 1.5 MB, in which a key takes about 20 ms.
+
+## What's checked at run time
+The program is denied every file but the tutorial, the export folders and `addsup-recovered`. The library that writes an export refuses a path that would leave its folder, and two names that the disk takes for one.

@@ -52,7 +52,6 @@ proof fn addition_moves_or_writes(text: [u8], action: Action, number: Int) {
     (a, c) = (text[..below], text[below..])
     prove breaks(a) == breaks(text[..end]) + 1
     ends_with_empty_line(a)
-    ends_with_empty_line(code.bytes)
     line_of_three(a, code.bytes, c, number)
     line_of_join(a, c, number)
     line_of_join(a, c, number - breaks(code.bytes))
