@@ -44,18 +44,20 @@ pub type App {
 spec fn App.is_consistent(self) -> Bool {
   @files.reader.history.is_prefix_of(@review.tutorial.steps)
     and @reviewed <= @editor.buffer.revision
-    and (@reviewed < @editor.buffer.revision or @review.tutorial == tutorial.read(@text()))
+    and (@reviewed < @editor.buffer.revision
+      or @review.tutorial == tutorial.read(@editor.buffer.lines.text))
 }
 
 // Whether the review is of the text as it is now, and the files are those at the caret.
 spec fn App.is_up_to_date(self) -> Bool {
+  caret_line = rules.breaks(@editor.buffer.lines.text.bytes.first_items(@editor.buffer.caret))
   @is_consistent()
     and @reviewed == @editor.buffer.revision
-    and @files.reader.history.size == @review.steps_through(@caret_line())
+    and @files.reader.history.size == @review.steps_through(caret_line)
 }
 
 pub fn App.new(name: Str, take opened: Document) -> App {
-  claim result.is_up_to_date() and result.text() == (old opened).text
+  claim result.is_up_to_date() and result.editor.buffer.lines.text == (old opened).text
 
   var state = App {
     name,
@@ -213,7 +215,7 @@ pub fn App.save(edit self, path: Path, overwrites: Bool = false) -> Bool {
   claim identical(@editor, old @editor)
   claim if result { @is_saved() } else { identical(@document, old @document) }
   claim before Document.save(_, to, text, forces) {
-    to == path and text == (old self).text() and forces == overwrites
+    to == path and text == old @editor.buffer.lines.text and forces == overwrites
   }
 
   @dialog = none
@@ -229,7 +231,7 @@ pub fn App.save(edit self, path: Path, overwrites: Bool = false) -> Bool {
 // It saves first, so that the checkpoints never belong to a text that's then thrown away.
 pub fn App.export_checkpoints(edit self, paths: Paths) {
   claim before export.write(_, all) {
-    if tutorial.read((old self).text()) returns source {
+    if tutorial.read(old @editor.buffer.lines.text) returns source {
       rules.all_apply(source.steps) and checkpoints.are_of(all, source)
     }
   }
