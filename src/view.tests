@@ -1,5 +1,7 @@
 // A Session runs the view with no terminal.
+import io
 import system { FakeDisk }
+import tasks
 import unix { FakeProcess }
 import ./books { Part }
 import ./document
@@ -204,6 +206,22 @@ test "Ctrl-E saves, and exports every chapter wherever the caret is" {
   expect saved().starts_with("# One!")
   expect Fs.files["out/01-one/a.py"] == "limit = 4\nprint(limit)\n".bytes
   expect Fs.files["out/02-two/a.py"] == "limit = 4\nprint(limit)\ndone()\n".bytes
+}
+
+test "Ctrl-E doesn't export a text that another program has since changed or removed" {
+  var writer = start(sample)
+  revised = sample.replace("done()", "stop()")
+  if each(true, false) { io.save("t.md", revised) } else { io.remove("t.md") }
+  on_disk = copy Fs.files
+  expect writer.press(ctrl('e')).contains("Another program") and Fs.files == on_disk
+  expect writer.press("o" + ctrl('e')).contains("Exported") and saved() == sample
+}
+
+test "Ctrl-E doesn't write to a tutorial that's saved already" {
+  var writer = start(sample)
+  before = io.stat("t.md")
+  _ = tasks.sleep(1h)
+  expect writer.press(ctrl('e')).contains("Exported") and io.stat("t.md") == before
 }
 
 test "with a broken step, Ctrl-E goes to it and writes nothing" {
