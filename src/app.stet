@@ -1,5 +1,6 @@
 // The state of the interface, and what the writer can do to it.
 import error
+import file_changes
 import io
 import ./checkpoints
 import ./document { Document }
@@ -234,6 +235,15 @@ pub fn App.export_checkpoints(edit self, paths: Paths) {
     if tutorial.read(old @editor.buffer.lines.text) returns source {
       rules.all_apply(source.steps) and checkpoints.are_of(all, source)
     }
+  }
+
+  // That text has just been written to the tutorial's file, or found there.
+  claim before export.write(_, _) {
+    App.save(_, paths.tutorial, _) returned true
+      or any file_changes.snapshot(path, _) returned seen {
+        path == paths.tutorial
+          and seen.bytes == (old @document).bytes_for(old @editor.buffer.lines.text)
+      }
   }
 
   all = checkpoints.of(tutorial.read(@text())) catch broken {

@@ -39,6 +39,9 @@ fn encode(text: Str, encoding: Encoding) -> Text {
 pub type Document { pub readonly text: Text, encoding: Encoding, on_disk: Snapshot }
   claim spelled(@text.bytes, @encoding) == (@on_disk.bytes else [])
 
+// What the file would hold if it had this text.
+pub spec fn Document.bytes_for(self, text: Str) -> [u8] { spelled(text.bytes, @encoding) }
+
 // A missing file is an empty tutorial, which the first save creates.
 pub fn open(path: Path) -> Document {
   on_disk = file_changes.snapshot(path)
