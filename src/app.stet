@@ -229,7 +229,8 @@ pub fn App.save(edit self, path: Path, overwrites: Bool = false) -> Bool {
   true
 }
 
-// It saves first, so that the checkpoints never belong to a text that's then thrown away.
+// It saves first, so that the checkpoints never belong to a text that's then thrown away, or that
+// another program has replaced.
 pub fn App.export_checkpoints(edit self, paths: Paths) {
   claim before export.write(_, all) {
     if tutorial.read(old @editor.buffer.lines.text) returns source {
@@ -242,7 +243,7 @@ pub fn App.export_checkpoints(edit self, paths: Paths) {
     App.save(_, paths.tutorial, _) returned true
       or any file_changes.snapshot(path, _) returned seen {
         path == paths.tutorial
-          and seen.bytes == (old @document).bytes_for(old @editor.buffer.lines.text)
+          and (seen.bytes else []) == (old @document).bytes_for(old @editor.buffer.lines.text)
       }
   }
 
@@ -255,7 +256,11 @@ pub fn App.export_checkpoints(edit self, paths: Paths) {
     return @report_error("There's no chapter or step to export.")
   }
 
-  if not @is_saved() and not @save(paths.tutorial) { return }
+  is_on_disk = @document.is_on_disk(paths.tutorial) catch e {
+    return @report_error("Nothing was exported: {e}")
+  }
+
+  if not (@is_saved() and is_on_disk) and not @save(paths.tutorial) { return }
 
   folder = paths.folder.display()
   export.write(paths.folder, all) catch e {

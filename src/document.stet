@@ -50,6 +50,11 @@ pub fn open(path: Path) -> Document {
   Document { text, encoding, on_disk }
 }
 
+// Whether the file is still as it was read or saved.
+pub fn Document.is_on_disk(self, path: Path) -> Bool {
+  file_changes.snapshot(path).bytes == @on_disk.bytes
+}
+
 // Unless it `overwrites`, this fails with `changed` if another program has written the file since
 // it was read or saved.
 pub fn Document.save(edit self, path: Path, text: Str, overwrites: Bool = false) {
