@@ -54,6 +54,23 @@ test "a near miss is noticed above code that no step could use" {
   expect mistakes("> Add this to `a.py`:\n> ```\n> z = 3\n> ```") == [:misworded]
 }
 
+test "code is noticed inside a block quote or a list, behind tabs, and as HTML" {
+  expect mistakes(
+    each(
+      "> Add this to `a.py`:\n>\n>     z = 3",
+      "1. Add this to `a.py`:\n\n\t\tz = 3",
+      "Add this to `a.py`:\n\n  \tz = 3",
+      "Add this to `a.py`:\n\n> - ```\n>   z = 3\n>   ```",
+      "Add this to `a.py`:\n\n<pre>\nz = 3\n</pre>",
+    )
+  ) == [:misworded]
+}
+
+test "what's inside such code is neither a sentence nor a chapter" {
+  expect mistakes("> ```\n> // add to `a.py`\n> ```") == []
+  expect read("<pre>\n# a comment\n</pre>").chapters == []
+}
+
 test "the rest of a list item isn't code, and code isn't a sentence" {
   expect mistakes("- Add `a.py` to git.\n" + each("\n    More.", "\n\tMore.", "\t- a")) == []
   expect mistakes("- a\n\t- Add `a.py` to git.\n\t- b") == []
