@@ -187,3 +187,58 @@ test "code is a broken step exactly when the sentence above it has a verb and a 
     expect found == []
   }
 }
+
+// `first` begins a container's first line, and `rest` each of the others.
+table Container | first: Str | rest: Str {
+  quote         | "> "       | "> "
+  bullet        | "- "       | "  "
+  number        | "10. "     | "    "
+}
+
+// `%` stands for what's inside. Indented code can't be told from a step that's indented by mistake,
+// so it holds nothing like one.
+table Below | text: Str                       | is_code: Bool {
+  fenced    | "```\n%\n```"                   | true
+  deep      | "    ~~~\n    z\n    ~~~"       | true
+  indented  | "    z"                         | true
+  html      | "<pre><code>\n%\n</code></pre>" | true
+  commented | "<!-- c -->\n\n    z"           | true
+  paragraph | "More."                         | false
+  set_in    | "   More."                      | false
+  item      | "- More."                       | false
+}
+
+fn nested(text: Str, containers: [Container]) -> Text {
+  var lines = text.split('\n').map(line => copy line)
+  for container in containers.first_items(3) {
+    for at, edit line in lines {
+      line.insert(0, if at == 0 { container.first } else { container.rest })
+    }
+  }
+
+  lines.join("\n")
+}
+
+// Spells as much of each line's indentation with tabs as leaves the columns alone.
+fn with_tabs(text: Str) -> Text {
+  text.split('\n')
+    .map(line => {
+      tabs = line.bytes.skip(0, " ") / 4
+      "\t".repeat(tabs) + line[4 * tabs..]
+    })
+    .join("\n")
+}
+
+test "however they're nested, a near miss is one broken step exactly when code is below it" (
+  around_both: List<Container>,
+  around_below: List<Container>,
+  below: Below,
+  uses_tabs: Bool,
+) {
+  block = below.text.replace("%", "# h\n\nAdd this to `b.py`:\n\n    z")
+  text = nested("Add this to `a.py`:\n\n{nested(block, around_below)}", around_both)
+  tutorial = read((if uses_tabs { with_tabs(text) } else { text }) + "\n\n" + create("c", ""))
+  near_misses: List<Step> = if below.is_code { [:garbled("a.py")] } else { [] }
+  expect tutorial.steps == near_misses + [:clear("c", :create(""))]
+  expect tutorial.chapters == []
+}
