@@ -27,7 +27,7 @@
 - "add:" and "with:" are each a whole paragraph, and are read as printed, like an instruction. Whatever is in backticks is kept, and backticks pair up across the whole paragraph.
 - A step begins on the line that has its "create" or "in". A near miss that's known by its verb begins on the line of the first one.
 - Only blank lines and comments may come between the parts of a step. Nothing in an HTML comment counts, since it isn't printed, and a comment doesn't end a paragraph even on a line of its own.
-- Steps may be in list items that are indented by spaces. Code in a block quote, or indented with no fence, is never a step's code. A near miss is still noticed above a fence in a block quote, and above indented code. In a list, a line that begins with a tab is taken for prose, unless it's a fence.
+- Steps may be in list items that are indented by spaces. Code is never a step's if it's in a block quote or in `<pre>`, if its fence has a tab before it, or if it's indented with no fence. A near miss is still noticed above any of those.
 - The step that the caret is in counts as followed, from its first line.
 - A new step never splits a paragraph. It goes below the one that the caret is in, or above it if a step begins further down that paragraph.
 - A line belongs to the last step that wrote any part of it, even one that wrote it again unchanged.

@@ -1,26 +1,30 @@
 // As much of Markdown as it takes to know which text is printed as code, and which isn't printed.
+import ./nesting { Container, Nesting, bare, indent_of, unindented }
 import ./prose
 import ./steps { Code }
 
 // A fence that's never closed runs to the end of its list item, or else of the text.
 pub data Fenced { code: Code, is_closed: Bool }
 
-// A `stray_fence` is one that's in a block quote or indented too far. Prose is `underlined` if it
-// ends with a line of - or =, which makes it a heading.
-pub type Form = plain | quoted | indented | stray_fence | underlined
+// Prose is `underlined` if it ends with a line of - or =, which makes it a heading.
+pub type Form = plain | indented | underlined
 
 // A paragraph, or whatever else isn't fenced code, a # heading or a comment. `text` has a line for
 // each of the block's, without its indentation.
 pub data Prose { text: Text, form: Form }
 
-pub type Content = prose(Prose) | heading(level: Size, title: Str) | fenced(Fenced) | comment
+// `stray_code` is in <pre>, or has a fence that's in a block quote, behind a tab or indented too
+// far.
+pub type Content =
+  | prose(Prose)
+  | heading(level: Size, title: Str)
+  | fenced(Fenced)
+  | stray_code
+  | comment
 
 // `first` and `last` are lines, which count from 0.
 pub data Block { first: Size, last: Size, content: Content }
 
-// With more indentation than this past its margin, Markdown doesn't see a fence, a heading or a
-// comment. The margin is the column at which the enclosing list item's text begins, or else 0.
-const max_indent = 3
 const min_fence_size = 3
 
 // Whether each block that's printed lies wholly below those before it.
@@ -38,7 +42,7 @@ pub fn blocks(text: Str) -> List<Block> {
   claim are_in_order(result)
 
   lines = text.trim_suffix("\n").split('\n').map(line => line.trim_suffix("\r"))
-  var found = List<Block>(), first = 0, margins = List<Size>()
+  var found = List<Block>(), first = 0, containers = List<Container>()
   var open: Size? = none  // the block that this line may continue
   while first < lines.size {
     invariant are_in_order(found) and every block in found { block.last < first }
@@ -46,30 +50,22 @@ pub fn blocks(text: Str) -> List<Block> {
       at < found.size and every later in at + 1..found.size { found[later].content is :comment }
     }
 
-    line = lines[first]
-    if bare(line).is_empty() {
-      (open, first) = (none, first + 1)
+    line = nesting.of(lines[first], containers)
+    if bare(lines[first]).is_empty() {
+      (open, first, containers) = (none, first + 1, line.containers)
       continue
     }
 
-    if ends_paragraph_as_item(line, margins) { open = none }
-    items = items_of(line, margins)
-    is_tabbed_in_item = line.starts_with("\t") and not margins.is_empty()
-    (content, size) = if is_tabbed_in_item {
-      (prose_line(line.trim_start()), 1)
-    } else {
-      read_block(lines[first..], items.last() else 0)
-    }
-
+    if line.ends_paragraph { open = none }
+    (content, size) = read_block(lines[first..], line)
     is_joined = open is some(at) and found[at].join(content, lines[..first + size])
     if not is_joined {
       if content is not :comment { open = found.size }
       found.push(Block { first, last: first + size - 1, content })
     }
 
-    // A paragraph stays in its list item even if it's wrapped with no indentation.
-    stays_in_item = is_tabbed_in_item or is_joined and items.size <= margins.size
-    if not stays_in_item { margins = items }
+    // A paragraph stays in its containers even if it's wrapped with no indentation and no marks.
+    if not is_joined or line.kept < line.containers.size { containers = line.containers }
     first += size
   }
 
@@ -93,96 +89,58 @@ fn Block.join(edit self, next: Content, lines: [Str]) -> Bool {
 }
 
 table continues(above: Form, below: Form) -> Bool {
-  :plain or :quoted | :plain or :indented or :underlined => true
-  :quoted           | :quoted                            => true
-  :indented         | :indented                          => true
-  _                 | _                                  => false
+  :plain    | _         => true
+  :indented | :indented => true
+  _         | _         => false
 }
-
-// A list can't begin in the middle of a paragraph with a number other than 1, so that wrapping
-// "(see step 2) and" doesn't begin one.
-fn ends_paragraph_as_item(line: Str, margins: [Size]) -> Bool {
-  text = line.trim_start_chars(indentation)
-  if marker_size(text) is none { return false }
-  text[..text.bytes.skip(0, decimal_digits)] is "" | "1"
-    or indent_of(line) < (margins.last() else 0)
-}
-
-// `margins` has an entry for each list item that's open. This returns those that the line is
-// inside, and then any that it begins.
-fn items_of(line: Str, margins: [Size]) -> List<Size> {
-  var items = margins.filter(margin => margin <= indent_of(line))
-  var margin = items.last() else 0
-  while unindented(line[margin..]) is some(start) and marker_size(start) is some(size) {
-    margin = line.size - start.size + size
-    items.push(margin)
-  }
-
-  items
-}
-
-// The size of the "- " or "12. " that begins a list item, with the spaces after it.
-fn marker_size(text: Str) -> Size? {
-  digits = text.bytes.skip(0, decimal_digits)
-  mark = try text.get(digits)
-  is_marker = if digits == 0 { mark is '-' | '*' | '+' } else { mark is '.' | ')' }
-  if not is_marker { return none }
-  spaces = indent_of(text[digits + 1..])
-  if spaces == 0 { return none }
-  digits + 1 + if spaces <= max_indent + 1 { spaces } else { 1 }
-}
-
-const decimal_digits = ascii_set("0123456789")
 
 // Returns the block that the lines begin with, and how many of them it takes.
-fn read_block(lines: [Str], margin: Size) -> (Content, Size) {
-  line = lines[0][margin..]
-  if opening_fence(line) is some(fence) { return read_fenced(fence, lines[1..], margin) }
+fn read_block(lines: [Str], first: Nesting) -> (Content, Size) {
+  from lines
 
-  start = unindented(line) else return (prose_line(line), 1)
-  if start.starts_with("<!--") {
-    last = lines.find_where(each => each.contains("-->")) else lines.size - 1
-    after = lines[last].cut_text("-->").1 else ""
-    if prose.print(after).text.is_blank() { return (:comment, last + 1) }
-    return (:prose(Prose { text: "\n".repeat(last) + after.trim(), form: :plain }), last + 1)
+  if first.is_plain {
+    line = lines[0][first.margin..]
+    if opening_fence(line) is some(fence) { return read_fenced(fence, lines[1..], first.margin) }
+    if heading(line) is some(found) { return (found, 1) }
   }
 
-  (heading(start) else prose_line(line), 1)
-}
-
-fn prose_line(line: Str) -> Content {
-  text = bare(line)
-  form: Form = if opening_fence(text) is not none {
-    :stray_fence
-  } else if unindented(line) is none or line.starts_with("\t") {
-    :indented
-  } else if text.get(0) is some('-' | '=') and text.bytes.all(byte => byte == text[0]) {
-    :underlined
-  } else if line.trim_start().starts_with(">") {
-    :quoted
-  } else {
-    :plain
+  text = bare(first.text)
+  is_indented = unindented(first.text) is none
+  if opening_fence(text) is some(fence) {
+    // One that's indented too far opens nothing, so the lines below it are still read.
+    return (
+      :stray_code,
+      if is_indented { 1 } else { stray_size(fence, first.containers, lines[1..]) },
+    )
   }
 
-  :prose(Prose { text, form })
+  if is_indented { return (:prose(Prose { text, form: :indented }), 1) }
+  if text.starts_with("<!--") { return read_comment(lines) }
+  if text.strip_prefix("<pre") is some(rest) and (rest.get(0) else ' ') is ' ' | '>' {
+    return (:stray_code, line_with("</pre>", lines) + 1)
+  }
+
+  is_underline = text.get(0) is some('-' | '=') and text.bytes.all(byte => byte == text[0])
+  (:prose(Prose { text, form: if is_underline { :underlined } else { :plain } }), 1)
 }
 
-// A line without its indentation, a block quote's marks or any space at its end.
-fn bare(line: Str) -> Str { line.trim_start_chars(indentation).trim_end() }
+fn read_comment(lines: [Str]) -> (Content, Size) {
+  last = line_with("-->", lines)
+  after = lines[last].cut_text("-->").1 else ""
+  if prose.print(after).text.is_blank() { return (:comment, last + 1) }
+  (:prose(Prose { text: "\n".repeat(last) + after.trim(), form: :plain }), last + 1)
+}
 
-const indentation = ascii_set(" \t>")
-
-fn indent_of(line: Str) -> Size { line.bytes.skip(0, " ") }
-
-fn unindented(line: Str) -> Str? {
-  indent = indent_of(line)
-  if indent <= max_indent { line[indent..] } else { none }
+// HTML that's never closed runs to the last line.
+fn line_with(closing: Str, lines: [Str]) -> Size {
+  lines.find_where(line => line.contains(closing)) else lines.size - 1
 }
 
 fn heading(line: Str) -> Content? {
-  level = line.bytes.skip(0, "#")
-  if not 1 <= level <= 6 or not (line.get(level) else ' ').is_space() { return none }
-  :heading(level, line[level..].trim())
+  start = try unindented(line)
+  level = start.bytes.skip(0, "#")
+  if not 1 <= level <= 6 or not (start.get(level) else ' ').is_space() { return none }
+  :heading(level, start[level..].trim())
 }
 
 // `marks` is the run of backticks or tildes, and `info` is the rest of the line.
@@ -214,4 +172,13 @@ fn read_fenced(fence: Fence, below: [Str], margin: Size) -> (Content, Size) {
   }
 
   (:fenced(Fenced { code, is_closed }), size)
+}
+
+fn stray_size(fence: Fence, around: [Container], below: [Str]) -> Size {
+  for at, line in below {
+    if not nesting.is_inside(line, around) { return at + 1 }
+    if fence.is_closed_by(bare(line)) { return at + 2 }
+  }
+
+  below.size + 1
 }

@@ -5,6 +5,7 @@ fn outline(text: Str) -> Text {
         :prose(_) => "prose"
         :heading(level, title) => "h{level} {title}"
         :fenced(fenced) => "{if fenced.is_closed { "code" } else { "open" }} {fenced.code}"
+        :stray_code => "stray"
         :comment => "comment"
       }
 
@@ -24,7 +25,7 @@ test "a paragraph runs to a blank line, a heading, a list item, a block quote or
   expect outline("a\n     b\n2) c\n\nd\n# e\nf") == "0-2 prose|4-4 prose|5-5 h1 e|6-6 prose"
   expect outline("a\n1. b\nc\n2. d\n   e\n- f") == "0-0 prose|1-2 prose|3-4 prose|5-5 prose"
   expect outline("a\n> b\n> c\nd\n>\n> e") == "0-0 prose|1-3 prose|5-5 prose"
-  expect outline("a\n---\nb\n    ```\nc") == "0-1 prose|2-2 prose|3-3 prose|4-4 prose"
+  expect outline("a\n---\nb\n    ```\nc") == "0-1 prose|2-2 prose|3-3 stray|4-4 prose"
 }
 
 test "a fence is closed only by a bare one of its kind that's at least as long" {
@@ -58,7 +59,14 @@ test "a fence may be indented as far as its list item allows" {
   expect outline("1. a\n\n    ```\n    x\n\n     y\n    ```") == "0-0 prose|2-6 code x\n\n y\n"
   expect outline("- a\n  10) b\n      ```\n      x\n      ```") == "0-1 prose|2-4 code x\n"
   expect outline("- ```\n  x\n  ```\nb") == "0-2 code x\n|3-3 prose"
-  expect outline("- a\n\nb\n\n    ```") == "0-0 prose|2-2 prose|4-4 prose"
+  expect outline("- a\n\nb\n\n    ```") == "0-0 prose|2-2 prose|4-4 stray"
+}
+
+test "code that no step could use is one block, up to its end or its container's" {
+  expect outline("> ```\n> a\n>\n> ```\n> b") == "0-3 stray|4-4 prose"
+  expect outline("- a\n\t```\n\tb\n- c") == "0-0 prose|1-2 stray|3-3 prose"
+  expect outline("<pre lang=\"sh\">\n\n# a\n</pre>\n<press>") == "0-3 stray|4-4 prose"
+  expect outline("    ```\n\n    a") == "0-0 stray|2-2 prose"
 }
 
 test "code that falls out of its list item leaves the fence open, as it would in print" {

@@ -91,7 +91,7 @@ fn mark(block: markdown.Block) -> (Span, Role)? {
   role: Role = match block.content {
     :prose(_) => return none
     :heading(level, _) => if level == 1 { :chapter } else { :section }
-    :fenced(_) => :listing
+    :fenced(_) | :stray_code => :listing
     :comment => :comment
   }
 

@@ -93,7 +93,7 @@ fn words_of(block: Block) -> Printed? {
   match block.content {
     :prose(typed) => prose.print(typed.text)
     :heading(_, title) => prose.print(title.trim_end_chars("#"))
-    :fenced(_) | :comment => none
+    :fenced(_) | :stray_code | :comment => none
   }
 }
 
@@ -107,10 +107,10 @@ fn link_in(block: Block) -> Verb? {
 
 // Whether `next` begins what's printed as a code block, but can't be a step's.
 fn begins_stray_code(previous: Block, next: Block) -> Bool {
-  :prose(typed) = next.content else return false
-  follows_code = previous.content is :prose(above) and above.form is :indented
-  typed.form is :stray_fence or typed.form is :indented and not follows_code
+  next.content is :stray_code or is_indented(next) and not is_indented(previous)
 }
+
+fn is_indented(block: Block) -> Bool { block.content is :prose(typed) and typed.form is :indented }
 
 // `rest` is the blocks that the step hasn't taken, and `place` covers those that it has.
 type StepParser { rest: [Block], place: Place }
