@@ -54,6 +54,12 @@ test "a near miss is noticed above code that no step could use" {
   expect mistakes("> Add this to `a.py`:\n> ```\n> z = 3\n> ```") == [:misworded]
 }
 
+test "so is a misworded \"in\", or a lone \"with:\"" {
+  expect mistakes("In `a.py`, after the imports:\n\n    z = 3") == [:misworded]
+  expect mistakes("> In `Makefile`, add this:\n> ```\n> all: a\n> ```") == [:misworded]
+  expect mistakes("In `a.py`, change:\n\n    x = 1\n\nwith:\n\n    z = 3") == [:no_instruction]
+}
+
 test "code is noticed inside a block quote or a list, behind tabs, and as HTML" {
   expect mistakes(
     each(
