@@ -105,10 +105,8 @@ fn link_in(block: Block) -> Verb? {
   if is_paragraph(block) { instructions.read_link(try words_of(block)) } else { none }
 }
 
-// Whether `next` begins what's printed as a code block, but can't be a step's.
-fn begins_stray_code(previous: Block, next: Block) -> Bool {
-  next.content is :stray_code or is_indented(next) and not is_indented(previous)
-}
+// Whether it's printed as code, but can't be a step's.
+fn is_stray(block: Block) -> Bool { block.content is :stray_code or is_indented(block) }
 
 fn is_indented(block: Block) -> Bool { block.content is :prose(typed) and typed.form is :indented }
 
@@ -132,9 +130,9 @@ fn StepParser.read_step(edit self, first: Block, edit names: Names) -> Step? {
   claim result is not none or @rest == old @rest
 
   instruction = @instruction_in(first) else {
-    if not @is_at_fence() or link_in(first) is none { return none }
+    if not @has_code_below(first) or link_in(first) is none { return none }
     @place.mistake = :no_instruction
-    @advance()
+    if @is_at_fence() { @advance() } else { @skip_stray_code() }
     return :garbled(none)
   }
 
@@ -149,9 +147,17 @@ fn StepParser.read_step(edit self, first: Block, edit names: Names) -> Step? {
 fn StepParser.instruction_in(self, block: Block) -> Instruction? {
   words = try words_of(block)
   worded = if is_paragraph(block) { instructions.read(words) } else { none }
-  if worded is some(found) and (found.verb is not :misworded or @is_at_fence()) { return found }
-  has_code = @is_at_fence() or @rest.first() is some(next) and begins_stray_code(block, next)
-  if has_code { instructions.read_near_miss(words) } else { none }
+  if not @has_code_below(block) {
+    return if worded?.verb == :misworded { none } else { worded }
+  }
+
+  worded else instructions.read_near_miss(words)
+}
+
+// Indented lines below indented lines are more of the same code.
+fn StepParser.has_code_below(self, block: Block) -> Bool {
+  next = @rest.first() else return false
+  @is_at_fence() or is_stray(next) and not (is_indented(block) and is_indented(next))
 }
 
 fn StepParser.is_at_fence(self) -> Bool { @rest.first()?.content is some(:fenced(_)) }
@@ -162,8 +168,7 @@ fn StepParser.read_rest(edit self, instruction: Instruction, edit names: Names) 
   claim @follows(old self)
 
   verb = instruction.verb
-  if verb is :misworded and not @is_at_fence() { fail Mistake.misworded }
-  var code = @read_code(), quoted = ""
+  var last_block = @read_code(), first_block: Text? = ""
   if verb is not :create {
     link = if @rest.first() is some(block) { link_in(block) } else { none }
     if link is none {
@@ -172,11 +177,15 @@ fn StepParser.read_rest(edit self, instruction: Instruction, edit names: Names) 
 
     @advance()
     (@place.quote, @place.code) = (@place.code, none)
-    quoted = code.trim_suffix("\n")
-    code = @read_code()
+    first_block = replace(edit last_block, @read_code())
     if verb is not :misworded and link != verb { fail Mistake.no_link(verb) }
   }
 
+  (some(quote_block), some(code)) = (first_block, last_block) else {
+    fail if verb is :misworded { Mistake.misworded } else { Mistake.no_block }
+  }
+
+  quoted = quote_block.trim_suffix("\n")
   file = FileName.of(instruction.file) else fail Mistake.bad_name
   action: Action = match verb {
     :create => {
@@ -191,13 +200,31 @@ fn StepParser.read_rest(edit self, instruction: Instruction, edit names: Names) 
   :clear(file, action)
 }
 
-fn StepParser.read_code(edit self) -> Text fails Mistake {
+// Returns none for code that can't be a step's.
+fn StepParser.read_code(edit self) -> Text? fails Mistake {
+  claim @follows(old self)
+
   block = @rest.first() else fail Mistake.no_block
+  if is_stray(block) {
+    @skip_stray_code()
+    return none
+  }
+
   :fenced(fenced) = block.content else fail Mistake.no_block
   @place.code = span(block)
   @advance()
   if not fenced.is_closed { fail Mistake.open_fence }
   fenced.code
+}
+
+fn StepParser.skip_stray_code(edit self) {
+  claim @follows(old self)
+
+  while @rest.first() is some(block) and is_stray(block) {
+    invariant @follows(old self)
+
+    @advance()
+  }
 }
 
 fn StepParser.advance(edit self) {
