@@ -73,6 +73,10 @@ test "code that falls out of its list item leaves the fence open, as it would in
   expect outline("- a\n  ```\n  x\ny") == "0-0 prose|1-2 open x\n|3-3 prose"
 }
 
+test "so does code that's indented by a tab there, but its closing fence opens nothing" {
+  expect outline("- ```\n  x\n\ty\n  ```\n  b") == "0-3 open x\n|4-4 prose"
+}
+
 test "any text can be split" (text: Text) {
   expect blocks(text).all(block => block.first <= block.last)
 }

@@ -83,6 +83,11 @@ test "the rest of a list item isn't code, and code isn't a sentence" {
   expect mistakes("    // add to `a.py`\n\n    z = 3") == []
 }
 
+test "a listing with a tab in a list item doesn't hide the step below it" {
+  text = "- Run:\n  ```\n  if x\n\ty\n  ```\n  Create `a`:\n  ```\n  z\n  ```"
+  expect read(text).steps == [:clear("a", :create("z\n"))]
+}
+
 test "a name can't be both a file and a folder" {
   expect mistakes(create("a", "") + create("a/b/c", "")) == [none, :name_clash("a")]
   expect mistakes(create("a/b/c", "") + create("a/b", "") + create("a/d", ""))
