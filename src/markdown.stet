@@ -100,7 +100,7 @@ fn read_block(lines: [Str], first: Nesting) -> (Content, Size) {
 
   if first.is_plain {
     line = lines[0][first.margin..]
-    if opening_fence(line) is some(fence) { return read_fenced(fence, lines[1..], first.margin) }
+    if opening_fence(line) is some(fence) { return read_fenced(fence, first, lines[1..]) }
     if heading(line) is some(found) { return (found, 1) }
   }
 
@@ -159,11 +159,19 @@ fn Fence.is_closed_by(self, line: Str) -> Bool {
   opening_fence(line) is some(other) and other.marks.starts_with(@marks) and other.info.is_empty()
 }
 
-fn read_fenced(fence: Fence, below: [Str], margin: Size) -> (Content, Size) {
+fn read_fenced(fence: Fence, first: Nesting, below: [Str]) -> (Content, Size) {
+  from below
+
+  margin = first.margin
   var code = "", size = 1, is_closed = false
   for line in below {
     indent = indent_of(line)
-    if indent < margin and not line.is_blank() { break }
+    if indent < margin and not line.is_blank() {
+      // A tab may keep this line in its list item, but how much of that tab is code is unclear.
+      size += stray_size(fence, first.containers, below[size - 1..]) - 1
+      break
+    }
+
     size += 1
     is_closed = indent >= margin and fence.is_closed_by(line[margin..])
     if is_closed { break }
