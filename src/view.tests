@@ -294,6 +294,18 @@ test "a new step doesn't cut a wrapped instruction's paragraph in two" {
   expect writer.export() == ["a.py: x = 1\ny = 2\n", "b.py: z = 3\n"]
 }
 
+test "a new step in a list item leaves the item's later steps whole" {
+  item = (create("b.py", "y\n") + create("c.py", "z\n")).lines().map(line => "    {line}")
+  var writer = start(after_one(["1. More files.", item.join("\n")]))
+  expect writer.press(down.repeat(10) + ctrl('o') + "aone\rtwo").contains("4 steps, none broken")
+  expect writer.export() == ["a.py: x = 1\n", "b.py: y\none\ntwo\n", "c.py: z\n"]
+}
+
+test "a new step doesn't come between a near miss and its code" {
+  var writer = start(after_one(["Add this to `a.py`:", "    z = 3"]))
+  expect writer.press(ctrl('n') + ctrl('o') + "ay = 2").contains("3 steps, 1 broken")
+}
+
 test "wherever a step is added, it follows the pane's steps and changes no other" (typed: Typed) {
   var writer = start(typed.markdown().replace("^", ""))
   before = writer.state.review.tutorial.steps
