@@ -323,6 +323,45 @@ test "wherever a step is added, it follows the pane's steps and changes no other
   }
 }
 
+// How a step is set, compared with the one above: in a new list item, in the same one, or outside.
+type Move = bullet | number | next_item | same_item | leave
+
+fn outline(moves: [Move]) -> Text {
+  var text = "", markers = List<Str>()
+  for at, move in moves.first_items(6) {
+    if move is :bullet | :number {
+      markers.push(if move is :bullet { "- " } else { "10. " })
+    }
+
+    if move is :leave { _ = markers.pop() }
+    margin = " ".repeat(markers.sum(marker => marker.size))
+    if move is not :same_item | :leave and markers.last() is some(marker) {
+      text.add("{margin[marker.size..]}{marker}An item.\n\n")
+    }
+
+    for line in create("f{at}", "x\n").lines() { text.add("{margin}{line}\n") }
+  }
+
+  text
+}
+
+test "nor does it in any nest of lists, and it has what's quoted and typed" (moves: List<Move>) {
+  var writer = start(create("a", "") + outline(moves))
+  before = writer.state.review.tutorial.steps
+  lines = writer.state.editor.buffer.lines
+  for line in 0..lines.count() {
+    var state = copy writer.state
+    state.editor.buffer.move_to(lines.start(line))
+    state.refresh()
+    (so_far, file) = (state.files.step_count(), state.files.name() else panic("it's after a step"))
+    state.insert_step(:add_after, "\tq\n\n r")
+    state.editor.buffer.insert("new")
+    state.refresh()
+    expect state.review.tutorial.steps
+      == before[..so_far] + [:clear(file, :add_after("\tq\n\n r", "new\n"))] + before[so_far..]
+  }
+}
+
 test "a near miss is a broken step, and stops the export" {
   near_miss =
     each("Create a file called `b.py`:", "Create `b.py` with this code:", "### Create `b.py`")
