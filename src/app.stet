@@ -137,9 +137,9 @@ pub fn App.go_to_origin(edit self) -> Bool {
 // shows.
 pub fn App.insert_step(edit self, kind: Kind, quote: Str = "") {
   @dialog = none
-  draft = snippets.draft(kind, @files.name() else "", quote)
   text = @editor.buffer.lines
   next = @review.line_for_new_step(@caret_line())
+  draft = snippets.draft(kind, @files.name() else "", quote, @review.margin_above(next))
   (at, above) = if next == 0 {
     (0, "")
   } else {

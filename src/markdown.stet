@@ -22,8 +22,9 @@ pub type Content =
   | stray_code
   | comment
 
-// `first` and `last` are lines, which count from 0.
-pub data Block { first: Size, last: Size, content: Content }
+// `first` and `last` are lines, which count from 0. `margin` is that of the list items that go on
+// from above the block.
+pub data Block { first: Size, last: Size, margin: Size, content: Content }
 
 const min_fence_size = 3
 
@@ -61,7 +62,7 @@ pub fn blocks(text: Str) -> List<Block> {
     is_joined = open is some(at) and found[at].join(content, lines[..first + size])
     if not is_joined {
       if content is not :comment { open = found.size }
-      found.push(Block { first, last: first + size - 1, content })
+      found.push(Block { first, last: first + size - 1, margin: line.kept_margin(), content })
     }
 
     // A paragraph stays in its containers even if it's wrapped with no indentation and no marks.

@@ -46,6 +46,18 @@ pub fn of(line: Str, open: [Container]) -> Nesting {
   }
 }
 
+// The column at which text begins in the list items that were open already, outside any block
+// quote.
+pub fn Nesting.kept_margin(self) -> Size {
+  var margin = 0
+  for container in @containers[..@kept] {
+    :item(width) = container else break
+    margin += width
+  }
+
+  margin
+}
+
 pub fn is_inside(line: Str, open: [Container]) -> Bool { of(line, open).kept == open.size }
 
 const lead_characters = ascii_set(" \t>-*+.)0123456789")

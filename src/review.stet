@@ -13,11 +13,13 @@ pub type Verdict = sound | doubtful | suspicious | broken(Problem)
 // A `listing` is a code block that's in no step.
 pub type Role = prose | chapter | section | comment | listing | instruction | fence | quote | code
 
+data Position { lines: Span, margin: Size }
+
 // `marked` has those of the blocks that aren't prose, and `verdicts` has an entry for each step.
 pub type Review {
   pub readonly tutorial: Tutorial,
   pub readonly verdicts: List<Verdict>,
-  blocks: List<Span>,
+  blocks: List<Position>,
   marked: List<(Span, Role)>,
 }
   claim are_verdicts_on(@verdicts, @tutorial.steps)
@@ -51,7 +53,7 @@ pub fn of(text: Str, previous: read Review? = none) -> Review {
   Review {
     tutorial: parsed,
     verdicts,
-    blocks: blocks.map(tutorial.span),
+    blocks: blocks.map(block => Position { lines: tutorial.span(block), margin: block.margin }),
     marked: blocks.filter_map(mark),
   }
 }
@@ -124,8 +126,13 @@ fn Review.block_at(self, line: Size) -> (Span, Role)? {
 // first.
 pub fn Review.line_for_new_step(self, line: Size) -> Size {
   if @step_at(line) is some(step) { return @tutorial.places[step].lines.last + 1 }
-  block = @blocks.first_where(each => each.has(line)) else return line + 1
+  block = @blocks.first_where(each => each.lines.has(line))?.lines else return line + 1
   if @steps_through(block.last) > @steps_through(line) { block.first } else { block.last + 1 }
+}
+
+// How far to indent a new step above this line, so that it ends no list item that goes on below.
+pub fn Review.margin_above(self, line: Size) -> Size {
+  @blocks.first_where(each => each.lines.first >= line)?.margin else 0
 }
 
 pub fn Review.role(self, line: Size) -> Role {

@@ -5,24 +5,36 @@ pub type Kind = create | add_after | replace
 // `caret` is the offset at which the writer will want to type.
 pub data Draft { text: Text, caret: Size }
 
-// `quote` is empty if the writer has yet to choose one. A replacement begins as a copy of it.
-pub fn draft(kind: Kind, file: Str, quote: Str) -> Draft {
+// `quote` is empty if the writer has yet to choose one. A replacement begins as a copy of it. The
+// whole step is indented by `margin`.
+pub fn draft(kind: Kind, file: Str, quote: Str, margin: Size = 0) -> Draft {
   language = extension(file)
   (verb, link, code) = match kind {
-    :create => return Draft { text: "Create ``:\n\n{block("", "")}", caret: "Create `".size }
+    :create => {
+      return Draft {
+        text: captioned("Create ``:", block("", ""), margin),
+        caret: margin + "Create `".size,
+      }
+    }
     :add_after => ("after", "add", "")
     :replace => ("replace", "with", quote)
   }
 
-  first_half = "In `{file}`, {verb}:\n\n{block(quote, language)}"
-  text = "{first_half}\n\n{link}:\n\n{block(code, language)}"
+  first_half = captioned("In `{file}`, {verb}:", block(quote, language), margin)
+  text = first_half + "\n\n" + captioned("{link}:", block(code, language), margin)
   caret = if file.is_empty() {
-    "In `".size
+    margin + "In `".size
   } else {
     last_code_end(if quote.is_empty() { first_half } else { text })
   }
 
   Draft { text, caret }
+}
+
+// An empty line of code is indented too, since the writer may be about to type there.
+fn captioned(sentence: Str, fenced: Str, margin: Size) -> Text {
+  indent = " ".repeat(margin)
+  "{indent}{sentence}\n\n{indent}{fenced.replace("\n", "\n{indent}")}"
 }
 
 // The end of the line above the closing fence that the text ends with.
