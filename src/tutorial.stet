@@ -138,7 +138,7 @@ fn StepParser.read_step(edit self, first: Block, edit names: Names) -> Step? {
 
   @place.lines.first += instruction.line
   @read_rest(instruction, edit names) catch mistake {
-    @place.mistake = mistake
+    @note(mistake)
     :garbled(FileName.of(instruction.file))
   }
 }
@@ -168,24 +168,19 @@ fn StepParser.read_rest(edit self, instruction: Instruction, edit names: Names) 
   claim @follows(old self)
 
   verb = instruction.verb
-  var last_block = @read_code(), first_block: Text? = ""
+  if verb is :misworded { @note(:misworded) }
+  var code = @read_code(), quoted = ""
   if verb is not :create {
     link = if @rest.first() is some(block) { link_in(block) } else { none }
-    if link is none {
-      fail if verb is :misworded { Mistake.misworded } else { Mistake.no_link(verb) }
-    }
-
+    if link is none { fail Mistake.no_link(verb) }
     @advance()
     (@place.quote, @place.code) = (@place.code, none)
-    first_block = replace(edit last_block, @read_code())
-    if verb is not :misworded and link != verb { fail Mistake.no_link(verb) }
+    quoted = code.trim_suffix("\n")
+    code = @read_code()
+    if link != verb { fail Mistake.no_link(verb) }
   }
 
-  (some(quote_block), some(code)) = (first_block, last_block) else {
-    fail if verb is :misworded { Mistake.misworded } else { Mistake.no_block }
-  }
-
-  quoted = quote_block.trim_suffix("\n")
+  if @place.mistake is some(mistake) { fail mistake }
   file = FileName.of(instruction.file) else fail Mistake.bad_name
   action: Action = match verb {
     :create => {
@@ -200,20 +195,26 @@ fn StepParser.read_rest(edit self, instruction: Instruction, edit names: Names) 
   :clear(file, action)
 }
 
-// Returns none for code that can't be a step's.
-fn StepParser.read_code(edit self) -> Text? fails Mistake {
+// The writer is told of a step's first mistake.
+fn StepParser.note(edit self, mistake: Mistake) {
+  if @place.mistake is none { @place.mistake = mistake }
+}
+
+// If the code can't be a step's, it takes it all the same, and notes the mistake.
+fn StepParser.read_code(edit self) -> Text fails Mistake {
   claim @follows(old self)
 
   block = @rest.first() else fail Mistake.no_block
   if is_stray(block) {
     @skip_stray_code()
-    return none
+    @note(:no_block)
+    return ""
   }
 
   :fenced(fenced) = block.content else fail Mistake.no_block
   @place.code = span(block)
   @advance()
-  if not fenced.is_closed { fail Mistake.open_fence }
+  if not fenced.is_closed { @note(:open_fence) }
   fenced.code
 }
 

@@ -36,6 +36,7 @@ test "each mistake makes one garbled step" {
   expect mistakes("> Create `a`:\n> ```\n> x\n> ```") == [:no_block]
   expect mistakes("1. So\n\n\tCreate\n\t`a`:\n\t```\n\tx\n\t```") == [:no_block]
   expect mistakes("Create `a`:\n```\nx\n") == [:open_fence]
+  expect mistakes("In `a`, replace:\n- ```\n\tx\n  ```\n\nwith:\n```\n```") == [:open_fence]
   expect mistakes(replace.replace("with:", "add:")) == [:no_link(:replace)]
   expect mistakes(replace.replace("with:", "by:")) == [:no_link(:replace)]
   expect mistakes(replace.replace("replace:", "replace this:")) == [:misworded]
