@@ -23,3 +23,9 @@ test "a near miss is noticed" {
     each("In `a`, add this:", "In `a`, replace `x` with:", "In `a`, after the loop:")
   ) == Instruction { verb: :misworded, file: "a", line: 0 }
 }
+
+test "a word may have a dash or a comma right beside it, or a space that doesn't break" {
+  expect read_typed(each("One more—create `Makefile`:", "Create\u{a0}`Makefile`:"))?.verb == :create
+  expect read_typed(each("Last—in `Makefile`, add this:", "In `Makefile`, add, at the end:"))?.verb
+    == :misworded
+}
