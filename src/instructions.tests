@@ -29,3 +29,41 @@ test "a word may have a dash or a comma right beside it, or a space that doesn't
   expect read_typed(each("Last—in `Makefile`, add this:", "In `Makefile`, add, at the end:"))?.verb
     == :misworded
 }
+
+// What comes right before an instruction's first word, and whether a reader takes that for a word.
+table Before | text: Str  | is_apart: Bool {
+  nothing    | ""         | true
+  space      | "so "      | true
+  hard_space | "so\u{a0}" | true
+  dash       | "so—"      | true
+  hyphens    | "so--"     | true
+  comma      | "so,"      | true
+  bracket    | "so ("     | true
+  quote      | "“"        | true
+  letter     | "é"        | false
+  compound   | "re-"      | false
+  underscore | "re_"      | false
+  method     | "User."    | false
+  task       | "db:"      | false
+  flag       | "with --"  | false
+}
+
+table Wording | text: Str                     | verb: Verb? {
+  create      | "create `a`:"                 | :create
+  spaced      | "create `a` :"                | :create
+  add_after   | "in `a`, after:"              | :add_after
+  replace     | "in `a` replace:"             | :replace
+  more_words  | "in `a`, add this:"           | :misworded
+  comma       | "in `a`, add, below:"         | :misworded
+  dash        | "in `a`, replace—twice—this:" | :misworded
+  longer      | "in `a`, addresses go here:"  | none
+  compound    | "in `a`, add-ons go here:"    | none
+}
+
+test "an instruction is known by its whole words, whatever sets them apart" {
+  (before, wording) = (each(Before.all), each(Wording.all))
+  space = each(" ", "  ", "\t", "\u{a0}", "\u{202f}")
+  found = read_typed(before.text + wording.text.replace(" ", space))
+  expect found?.verb == if before.is_apart { wording.verb } else { none }
+  expect read_link(prose.print("with{space}:{space}")) == :replace
+}
