@@ -25,6 +25,7 @@
 - A near miss, its code and its "add:" or "with:" are one broken step.
 - A line break in a paragraph is a space, even in backticks. A blank line, a heading, a fence, a block quote or a new list item ends the paragraph. As in Markdown, a list can't interrupt one with a number other than 1.
 - "add:" and "with:" are each a whole paragraph, and are read as printed, like an instruction. Whatever is in backticks is kept, and backticks pair up across the whole paragraph.
+- An instruction's words may be set apart by any kind of space, and a dash, a bracket or a comma may come right before it. "Re-create" and "db:create" are other words.
 - A step begins on the line that has its "create" or "in". A near miss that's known by its verb begins on the line of the first one.
 - Only blank lines and comments may come between the parts of a step. Nothing in an HTML comment counts, since it isn't printed, and a comment doesn't end a paragraph even on a line of its own.
 - Steps may be in list items that are indented by spaces. Code is never a step's if it's in a block quote or in `<pre>`, if a tab indents its fence or holds a line of it in a list item, or if it's indented with no fence. A near miss is still noticed above any of those.

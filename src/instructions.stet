@@ -10,15 +10,15 @@ pub data Instruction { verb: Verb, file: Text, line: Size }
 
 // An instruction ends its paragraph, and other words may come before it. Case doesn't matter.
 pub fn read(paragraph: Printed) -> Instruction? {
-  sentence = try paragraph.text.trim_end().strip_suffix(":")
+  sentence = try before_colon(paragraph)
 
   // Each literal is between the part at its own position and the next one.
   parts = sentence.split('`').list()
   for at, literal in reverse paragraph.literals {
     previous = last_word(parts[at])
-    rest = parts[at + 1].trim_start().trim_prefix(",").trim().lower_ascii()
+    rest = unicode.trim(unicode.trim(parts[at + 1]).trim_prefix(",")).lower_ascii()
     verb = verb_of(previous, rest, at == parts.size - 2) else continue
-    line = paragraph.line_at(sentence[..literal.at].trim_end().size - 1)
+    line = paragraph.line_at(trim_end(sentence[..literal.at]).size - 1)
     return Instruction { verb, file: literal.text, line }
   }
 
@@ -31,10 +31,25 @@ fn verb_of(previous: Str, rest: Str, is_last: Bool) -> Verb? {
   if previous != "in" { return none }
   if is_last and rest == "after" { return :add_after }
   if is_last and rest == "replace" { return :replace }
-  if rest.cut(' ').0 is "add" | "after" | "replace" { :misworded } else { none }
+  if first_word(rest) is "add" | "after" | "replace" { :misworded } else { none }
 }
 
-fn last_word(text: Str) -> Text { (text.words().last() else "").lower_ascii() }
+fn before_colon(paragraph: Printed) -> Str? { trim_end(paragraph.text).strip_suffix(":") }
+
+fn trim_end(text: Str) -> Str { unicode.split_suffix_where(text, char => char.is_space()).0 }
+
+fn first_word(text: Str) -> Str {
+  unicode.split_prefix_where(text, char => is_in_word(char) or char == '-').0
+}
+
+// "re-create", "db:create" and "--create" are each one word, but "so--create" is two.
+fn last_word(text: Str) -> Text {
+  (_, word) = unicode.split_suffix_where(
+    trim_end(text),
+    char => is_in_word(char) or char is '-' | '.' | '/' | ':',
+  )
+  (if word.starts_with("--") { word } else { word.cut_last_text("--").1 else word }).lower_ascii()
+}
 
 // Nobody can recognize every wording, so this takes any last sentence that has both one of a few
 // verbs and something like a file's name.
@@ -79,7 +94,7 @@ fn is_in_word(char: Char) -> Bool {
 
 // Reads the paragraph between a step's two blocks, and returns the verb that it goes with.
 pub fn read_link(paragraph: Printed) -> Verb? {
-  match (try paragraph.text.trim_end().strip_suffix(":")).trim().lower_ascii() {
+  match unicode.trim(try before_colon(paragraph)).lower_ascii() {
     "add" => :add_after
     "with" => :replace
     else => none
