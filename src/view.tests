@@ -266,6 +266,12 @@ test "an instruction is read as it's printed" {
   expect writer.export() == ["a.py: x = 1\n", "b.py: z = 3\n"]
 }
 
+test "in a file with both kinds of line break, typing at a line's end puts no CR in the code" {
+  var writer = start(after_one([]).replace("\n", "\r\n") + "The end.\n")
+  _ = writer.press(down.repeat(5) + end + "0")
+  expect writer.export() == ["a.py: x = 10\n"] and saved().contains("x = 10\r\n")
+}
+
 test "a file's name keeps its underscores" {
   var writer = start(after_one(["__Create `pkg/__init__.py`:__", z_block]))
   expect writer.export() == ["a.py: x = 1\n", "pkg/__init__.py: z = 3\n"]
