@@ -505,6 +505,26 @@ test "after any keys, at any size, the panes show what a fresh start would" (
   }
 }
 
+test "whichever of its lines end in CR LF, a tutorial looks the same and takes keys the same" (
+  has_cr: List<Bool>,
+  script: List<Keys>,
+) {
+  var mixed = ""
+  for at, line in sample.lines() {
+    mixed.add(if has_cr.get(at) else true { "{line}\r\n" } else { "{line}\n" })
+  }
+
+  var plain = start(sample + "\n"), writer = start(mixed + "\n")
+  for keys in script.first_items(25) {
+    plain.play(keys.bytes)
+    writer.play(keys.bytes)
+    expect writer.state.text().replace("\r\n", "\n") == plain.state.text()
+
+    // The title may differ, since putting back a line break may change its kind.
+    expect writer.press("").lines()[1..] == plain.press("").lines()[1..]
+  }
+}
+
 test "after any keys, a save has the text, and undo goes back only through what the writer had" (
   script: List<Keys>,
 ) {
