@@ -35,7 +35,7 @@
 - A step that's marked `!` doesn't stop an export.
 - Steps before the first chapter are exported as `00-start`. A chapter before any file exists gets an empty folder.
 - Exported files are UTF-8 with LF line breaks. The export folder's `.addsup-export` lists them with their hashes. If it has any other kind of line, it counts as someone else's file. An empty folder doesn't, and is removed.
-- The tutorial has to be UTF-8. A save keeps its CR LF line breaks and its byte order mark, and asks before it overwrites another program's change.
+- The tutorial has to be UTF-8. A save keeps its CR LF line breaks and its byte order mark, and asks before it overwrites another program's change. In a file with both kinds of line break, a new one is LF.
 - Ctrl-E asks too, even if nothing is unsaved, and exports nothing until it's pressed again. If a step is broken, it doesn't save.
 - Ctrl-C with no selection quits as Ctrl-Q does, and both ask about unsaved text. Ctrl-Z is undo in the tutorial's pane, and suspends the program elsewhere.
 - After a signal or a lost terminal, unsaved text goes to `addsup-recovered/N-NAME` in the working folder. Each start mentions it until it's removed.

@@ -9,8 +9,8 @@ pub fn occurrences(file: Lines, quote: Quote) -> List<Size> {
   while file.text.bytes[from..].find_bytes(quote.bytes) is some(distance) {
     line = file.line_at(from + distance)
     found.push(line)
-    from = file.end(line) + 1
-    if from > file.text.size { break }
+    if line + 1 == file.count() { break }
+    from = file.start(line + 1)
   }
 
   found

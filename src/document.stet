@@ -21,7 +21,7 @@ fn decode(contents: Str) -> (Text, Encoding) {
 
   text = contents.trim_prefix(byte_order_mark)
 
-  // A file with both kinds of line break keeps its CRs as text, so that saving changes none.
+  // A file with both kinds of line break keeps its CRs in the text, so that saving changes none.
   uses_crlf = text.has('\n') and text.count("\r\n") == text.count("\n")
   proof crlf_comes_back(text.bytes)
   encoding = Encoding { has_mark: text.size < contents.size, uses_crlf }

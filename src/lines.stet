@@ -26,8 +26,11 @@ pub fn Lines.count(self) -> Size { @starts.size }
 
 pub fn Lines.start(self, line: Size) -> Size { @starts[line] }
 
-// The offset of the line's break, or else of the end of the text.
-pub fn Lines.end(self, line: Size) -> Size { (@starts.get(line + 1) else (@text.size + 1)) - 1 }
+// The offset of the line's break, which may be CR LF, or else of the end of the text.
+pub fn Lines.end(self, line: Size) -> Size {
+  next = @starts.get(line + 1) else return @text.size
+  next - if @text.bytes[..next].ends_with("\r\n") { 2 } else { 1 }
+}
 
 pub fn Lines.line(self, line: Size) -> Str { @text[@start(line)..@end(line)] }
 
