@@ -39,3 +39,13 @@ test "undo puts the caret back too, and a new edit ends redo" {
   expect after([ctrl('w'), ctrl('z'), :key(:char('!'), :plain), ctrl('y')])
     == "one two\nthree fo!|ur five\nsix"
 }
+
+test "after an edit, a move up or down starts from the caret's own column" {
+  var editor = Editor.new("a\nb\ncdef")
+  editor.fit(20, 5)
+  for key in [Event.key(:down, :shift), :paste("xy"), :key(:down, :plain)] {
+    _ = editor.handle(key)
+  }
+
+  expect editor.buffer.lines.text[editor.buffer.caret..] == "ef"
+}
