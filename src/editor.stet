@@ -3,11 +3,14 @@ import extra/tui { Event, Key, MouseEvent }
 import ./buffer { Buffer, Motion }
 import ./viewport { Extent, Viewport }
 
-// `goal` is where the last move up or down left the caret, and the column that it was aiming for.
+// Where the last move up or down left the caret, in which revision of the text, and the column that
+// it was aiming for.
+data Goal { caret: Size, revision: Size, column: Size }
+
 pub type Editor {
   pub buffer: Buffer,
   pub readonly viewport: Viewport = Viewport.new(),
-  goal: (Size, Size)? = none,
+  goal: Goal? = none,
   clipboard: Text = "",
 }
 
@@ -96,13 +99,15 @@ table motion(key: Key, is_long: Bool) -> Motion? {
 }
 
 fn Editor.move_by_rows(edit self, distance: Int, selects: Bool) {
-  column = if @goal is some((offset, aim)) and offset == @buffer.caret {
-    aim
+  column = if @goal is some(goal)
+      and goal.caret == @buffer.caret
+      and goal.revision == @buffer.revision {
+    goal.column
   } else {
     @viewport.row_below(@buffer.lines, @buffer.caret, 0).column_of(@buffer.lines, @buffer.caret)
   }
 
   row = @viewport.row_below(@buffer.lines, @buffer.caret, distance)
   @buffer.move_to(row.offset_at(@buffer.lines, column), selects)
-  @goal = (@buffer.caret, column)
+  @goal = Goal { caret: @buffer.caret, revision: @buffer.revision, column }
 }
