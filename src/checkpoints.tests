@@ -22,6 +22,10 @@ test "steps before the first chapter have a checkpoint too" {
   expect listing("Only prose.") == []
 }
 
+test "a comment in a chapter's heading isn't in its folder's name" {
+  expect listing("# Two <!-- TODO ask legal -->\n") == ["01-two"]
+}
+
 test "one broken step in any chapter means that there are no checkpoints" {
   expect listing(
     "# A\n" + create("a", "1\n") + "# B\n" + replacing("a", "2", "")
