@@ -1,3 +1,4 @@
+import ./passages { Markup }
 import ./samples { add_after, create, replacing, wrapped }
 
 fn listing(text: Str) -> List<Text> {
@@ -24,6 +25,13 @@ test "steps before the first chapter have a checkpoint too" {
 
 test "a comment in a chapter's heading isn't in its folder's name" {
   expect listing("# Two <!-- TODO ask legal -->\n") == ["01-two"]
+}
+
+test "a folder is named by its heading's printed words, however those are marked up" {
+  markup = each(Markup.all)
+  if markup.after.has('\n') { return }  // A heading has just one line.
+  words = ["Using", "`my_app`", "well"].map(word => markup.before + word + markup.after)
+  expect listing("# {words.join(" ")}") == ["01-using-my-app-well"]
 }
 
 test "one broken step in any chapter means that there are no checkpoints" {
