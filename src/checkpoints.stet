@@ -1,5 +1,6 @@
 // The files that a reader has at the end of each chapter.
 import unicode
+import ./prose
 import ./reader { File, Reader }
 import ./rules
 import ./steps { Step }
@@ -96,12 +97,12 @@ fn folder_name(number: Size, digits: Size, title: Str) -> Text {
 // This keeps a folder's name well inside what any disk allows.
 const max_slug_bytes = 60
 
-// Returns the title's words, each after a hyphen.
+// Returns the title's printed words, each after a hyphen.
 fn slug(title: Str) -> Text {
   claim every byte in result.bytes { byte is not '/' | '\\' }
 
   var joined = "", is_in_word = false
-  for char in unicode.lower(title).chars {
+  for char in unicode.lower(prose.print(title).in_full()).chars {
     // Neither kind of slash is a letter or a digit.
     invariant every byte in joined.bytes { byte is not '/' | '\\' }
 

@@ -14,6 +14,16 @@ pub type Printed {
 // Which of the paragraph's typed lines has the printed text's byte at this offset.
 pub fn Printed.line_at(self, offset: Size) -> Size { @breaks.partition_point(at => at <= offset) }
 
+// The text with each literal back in its place.
+pub fn Printed.in_full(self) -> Text {
+  var text = copy @text
+  for literal in @literals.reversed() {
+    text.replace_range(literal.at, literal.at + 1, literal.text)
+  }
+
+  text
+}
+
 const special = ascii_set("\n`\\*_<")
 const escapable = ascii_set_where(c => c is '!'..='/' | ':'..='@' | '['..='`' | '{'..='~')
 
