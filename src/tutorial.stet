@@ -80,7 +80,15 @@ pub fn from_blocks(all: [Block]) -> Tutorial {
     step = parser.read_step(block, edit names) else continue
     tutorial.steps.push(step)
     tutorial.places.push(parser.place)
-    at = printed.size - parser.rest.size
+    end = printed.size - parser.rest.size
+
+    // A step takes no heading, so the chapters stay the same.
+    prove every each in printed[at..end] { each.content is not :heading(..) }
+    prove printed[at..end].filter(each => each.content is :heading(1, _)).is_empty()
+    prove printed[..end] == printed[..at] + printed[at..end]
+    prove printed[..end].filter(each => each.content is :heading(1, _))
+      == printed[..at].filter(each => each.content is :heading(1, _))
+    at = end
   }
 
   tutorial
