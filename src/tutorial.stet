@@ -64,7 +64,6 @@ pub fn from_blocks(all: [Block]) -> Tutorial {
   prove printed.filter(block => block.content is :heading(1, _))
     == all.filter(block => block.content is :heading(1, _))
   while at < printed.size {
-    invariant 0 <= at <= printed.size
     invariant if markdown.are_in_order(printed) { has_chapters_of(tutorial, printed[..at]) }
     invariant if markdown.are_in_order(printed) {
       every place in tutorial.places { at > 0 and place.lines.last <= printed[at - 1].last }
@@ -85,7 +84,6 @@ pub fn from_blocks(all: [Block]) -> Tutorial {
     // A step takes no heading, so the chapters stay the same.
     prove every each in printed[at..end] { each.content is not :heading(..) }
     prove printed[at..end].filter(each => each.content is :heading(1, _)).is_empty()
-    prove printed[..end] == printed[..at] + printed[at..end]
     prove printed[..end].filter(each => each.content is :heading(1, _))
       == printed[..at].filter(each => each.content is :heading(1, _))
     at = end
@@ -229,11 +227,7 @@ fn StepParser.read_code(edit self) -> Text fails Mistake {
 fn StepParser.skip_stray_code(edit self) {
   claim @follows(old self)
 
-  while @rest.first() is some(block) and is_stray(block) {
-    invariant @follows(old self)
-
-    @advance()
-  }
+  while @rest.first() is some(block) and is_stray(block) { @advance() }
 }
 
 fn StepParser.advance(edit self) {
