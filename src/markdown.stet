@@ -9,8 +9,8 @@ pub data Fenced { code: Code, is_closed: Bool }
 // Prose is `underlined` if it ends with a line of - or =, which makes it a heading.
 pub type Form = plain | indented | underlined
 
-// A paragraph, or whatever else isn't fenced code, a # heading or a comment. `text` has a line for
-// each of the block's, without its indentation.
+// A paragraph, or whatever else isn't fenced or stray code, a # heading or a comment. `text` has a
+// line for each of the block's, without its indentation.
 pub data Prose { text: Text, form: Form }
 
 // `stray_code` is in <pre>, or has a fence that's in a block quote, behind a tab or indented too
@@ -118,7 +118,7 @@ fn read_block(lines: [Str], first: Nesting) -> (Content, Size) {
   if is_indented { return (:prose(Prose { text, form: :indented }), 1) }
   if text.starts_with("<!--") { return read_comment(lines) }
   if text.strip_prefix("<pre") is some(rest) and (rest.get(0) else ' ') is ' ' | '>' {
-    return (:stray_code, line_with("</pre>", lines) + 1)
+    return (:stray_code, (line_with("</pre>", lines) else 0) + 1)
   }
 
   is_underline = text.get(0) is some('-' | '=') and text.bytes.all(byte => byte == text[0])
@@ -126,15 +126,14 @@ fn read_block(lines: [Str], first: Nesting) -> (Content, Size) {
 }
 
 fn read_comment(lines: [Str]) -> (Content, Size) {
-  last = line_with("-->", lines)
+  last = line_with("-->", lines) else lines.size - 1
   after = lines[last].cut_text("-->").1 else ""
   if prose.print(after).text.is_blank() { return (:comment, last + 1) }
   (:prose(Prose { text: "\n".repeat(last) + after.trim(), form: :plain }), last + 1)
 }
 
-// HTML that's never closed runs to the last line.
-fn line_with(closing: Str, lines: [Str]) -> Size {
-  lines.find_where(line => line.contains(closing)) else lines.size - 1
+fn line_with(closing: Str, lines: [Str]) -> Size? {
+  lines.find_where(line => line.contains(closing))
 }
 
 fn heading(line: Str) -> Content? {

@@ -69,6 +69,10 @@ test "code that no step could use is one block, up to its end or its container's
   expect outline("    ```\n\n    a") == "0-0 stray|2-2 prose"
 }
 
+test "a <pre> that's never closed hides nothing below it" {
+  expect outline("<pre> is a tag.\n\n# a") == "0-0 stray|2-2 h1 a"
+}
+
 test "code that falls out of its list item leaves the fence open, as it would in print" {
   expect outline("- a\n  ```\n  x\ny") == "0-0 prose|1-2 open x\n|3-3 prose"
 }
