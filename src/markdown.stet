@@ -76,6 +76,9 @@ pub fn blocks(text: Str) -> List<Block> {
 // Extends this block to the end of `lines` if `next`, which they end with, continues its paragraph.
 // Returns whether it did.
 fn Block.join(edit self, next: Content, lines: [Str]) -> Bool {
+  claim @first == old @first and @last == if result { lines.size - 1 } else { old @last }
+  claim (@content is :comment) == (old @content is :comment)
+
   :prose(above) = edit @content else return false
   :prose(below) = next else return false
   if not continues(above.form, below.form) { return false }
@@ -98,6 +101,7 @@ table continues(above: Form, below: Form) -> Bool {
 // Returns the block that the lines begin with, and how many of them it takes.
 fn read_block(lines: [Str], first: Nesting) -> (Content, Size) {
   from lines
+  claim result.1 > 0
 
   if first.is_plain {
     line = lines[0][first.margin..]
