@@ -1,7 +1,11 @@
 # Notes
 
 ## Open questions about the spec
-- **Does rule 6 allow an export to be built beside its folder?** We take it to. It's built in `.partial-tree-of-NAME` and swapped in whole, so that a power cut can't leave half of one. But a file that another program saves in the folder between the last look and that swap is lost with the old export. Closing that gap would mean keeping the old export somewhere outside the folder.
+- **Does rule 6 allow an export to be built beside its folder?** We take it to. It's built in `.partial-tree-of-NAME` and swapped in whole, so that a power cut can't leave half of one. But a file that another program saves in the folder between the last look and that swap is lost with the old export. The new export is synced in between, which took 10 to 30 ms in a trial and can take seconds on a busy disk. Closing that gap would mean keeping the old export somewhere outside the folder.
+- **May one tutorial's export replace another's?** It does, without asking, so two tutorials that are edited from one folder each need an `--out`. We could record the tutorial's name in the export, and refuse, but then renaming a tutorial would stop its exports.
+- **Is "In the `src` folder, create `b.py`:" a step?** Yes, and it creates `b.py` at the top, where the reader would make `src/b.py`. Likewise "In `a.py`, create `main()`:" creates a file named `main()`. Both are marked ✓, and only the files pane shows the mistake. They could be near misses, at the cost of flagging "As in `a.py`, create `b.py`:" too.
+- **Should the rule for near misses reach further?** It misses "Add this to `a.py`, e.g. at the end:", where "e.g." ends a sentence, and code with HTML such as `<details>` between it and its sentence. Those are left out of the export with no step broken.
+- **Should Ctrl-Q ask if another program has changed or removed the file since it was saved?** It doesn't, though the editor may then have the only copy of that text. Asking would also interrupt every quit after a `git pull`.
 - **Is "Create `a.py`:" a step if more words follow it in its paragraph, on the next line?** No. It prints as the middle of a sentence, and wrapping mustn't change a step. The rule for near misses still applies to it.
 - **Does a second sentence make "In `a.py`, add logging. Run this:" a plain listing?** Only in a paragraph of its own. A near miss that begins "in `FILE`," counts anywhere in its paragraph.
 
@@ -19,7 +23,7 @@
 - A quote is text, compared byte for byte, so it may be part of a line. Occurrences that overlap count separately.
 - Later steps on an uncertain file are still tried, on the file as the failed step found it.
 - Creating a file that the reader already has is a broken step, and so is one whose name is also a folder's.
-- A file's name is relative, with `/` between its parts. It has no empty, `.` or `..` part, no space at either end of a part, and no backslash or control character.
+- A file's name is relative, with `/` between its parts. It has no empty, `.` or `..` part, no space at either end of a part, and no backslash or control character. One that's too long for the disk is refused only by the export.
 - A quote can't be empty, or begin or end with an empty line, since a reader can't see one there.
 - A half-written step is broken, and not prose. A heading is never an instruction, though it may be a near miss.
 - A near miss, its code and its "add:" or "with:" are one broken step.
@@ -27,7 +31,7 @@
 - "add:" and "with:" are each a whole paragraph, and are read as printed, like an instruction. Whatever is in backticks is kept, and backticks pair up across the whole paragraph.
 - An instruction's words may be set apart by any kind of space, and a dash, a bracket or a comma may come right before it. "Re-create" and "db:create" are other words.
 - A step begins on the line that has its "create" or "in". A near miss that's known by its verb begins on the line of the first one.
-- Only blank lines and comments may come between the parts of a step. Nothing in an HTML comment counts, since it isn't printed, and a comment doesn't end a paragraph even on a line of its own.
+- Only blank lines and comments may come between the parts of a step. Nothing in an HTML comment counts, since it isn't printed, and a comment doesn't end a paragraph even on a line of its own. One that begins after other text on its line has to end in that paragraph, as in Markdown.
 - Steps may be in list items that are indented by spaces. Code is never a step's if it's in a block quote or in `<pre>`, if a tab indents its fence or holds a line of it in a list item, or if it's indented with no fence. A near miss is still noticed above any of those.
 - The step that the caret is in counts as followed, from its first line.
 - A new step never splits a paragraph. It goes below the one that the caret is in, or above it if a step begins further down that paragraph. It's indented if a list item goes on below it.
@@ -36,7 +40,7 @@
 - Steps before the first chapter are exported as `00-start`. A chapter before any file exists gets an empty folder.
 - Exported files are UTF-8 with LF line breaks. The export folder's `.addsup-export` lists them with their hashes. If it has any other kind of line, it counts as someone else's file. An empty folder doesn't, and is removed.
 - The tutorial has to be UTF-8. A save keeps its CR LF line breaks and its byte order mark, and asks before it overwrites another program's change. In a file with both kinds of line break, a new one is LF.
-- Ctrl-E asks too, even if nothing is unsaved, and exports nothing until it's pressed again. If a step is broken, it doesn't save.
+- Ctrl-E asks about another program's change even if nothing is unsaved, and exports nothing until it's pressed again. If a step is broken, it doesn't save.
 - Ctrl-C with no selection quits as Ctrl-Q does, and both ask about unsaved text. Ctrl-Z is undo in the tutorial's pane, and suspends the program elsewhere.
-- After a signal or a lost terminal, unsaved text goes to `addsup-recovered/N-NAME` in the working folder. Each start mentions it until it's removed.
+- After SIGHUP, SIGINT, SIGQUIT, SIGTERM or a lost terminal, unsaved text goes to `addsup-recovered/N-NAME` in the working folder. Each start mentions it until it's removed.
 - Tab types a tab, which is shown as up to four columns. The wheel moves the caret. Finding ignores the case of ASCII letters.

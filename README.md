@@ -44,7 +44,7 @@ input()
 ```
 ````
 
-A quote has to be in the file exactly once. New lines go below the line in which it ends, and a replacement that has no lines deletes it. Any other code block is dimmed and changes no file, but see the near misses below. A `# ` heading begins a chapter.
+A quote has to be in the file exactly once. New lines go below the line in which it ends, and a replacement that has no lines deletes it. Any other code block changes no file, and is dimmed if it has a fence, but see the near misses below. A `# ` heading begins a chapter.
 
 | Mark | The step |
 |-|-|
@@ -73,7 +73,7 @@ Ctrl-N goes to the next problem. The bottom of the screen says what's wrong, and
 - `a` and `r` write a new step that adds after those lines, or replaces them.
 
 ## Exporting
-Ctrl-E saves, and writes the reader's files at the end of each chapter to `checkpoints/01-a-first-chapter/` and so on. Add `--out FOLDER` to the command to use another folder, inside one that exists. The folder is replaced as a whole. The export is refused if a step is broken, or if the folder has a file that isn't just as the last export wrote it. It looks for a new or changed file again just before it replaces the folder, but can't see one that's saved after that.
+Ctrl-E saves, and writes the reader's files at the end of each chapter to `checkpoints/01-a-first-chapter/` and so on. Add `--out FOLDER` to the command to use another folder, inside one that exists. The folder is replaced as a whole. The export is refused if a step is broken, or if the folder has a file that isn't just as the last export wrote it. It looks again once the new files are written, but a file that's saved in the folder after that look, while they're being synced, is lost.
 
 ## What's proved
 The proofs begin once the Markdown has been read, and hold for any list of steps. src/rules.stet says what following a step means, and src/link_rules.stet says which step a line belongs to. They say what's true when a call returns, and don't rule out a panic, which takes back the key that caused it.
@@ -82,7 +82,7 @@ The proofs begin once the Markdown has been read, and hold for any list of steps
 - A step that adds or replaces applies exactly when the reader has the file and its quote is there exactly once. One that creates applies exactly when the reader lacks the file.
 - A step that applies makes just the change that it describes, and touches no other file. One that fails changes no file.
 - A file is uncertain exactly when a step on it has failed so far.
-- Each step is judged ✓, ✗, ? or ! as the table above says, even when the last verdicts are reused. Drawing that mark, and the reason that's given for a ✗, are only tested.
+- Each step is judged ✓, ✗, ? or ! as the table above says, even when the last verdicts are reused. For !, a word is made of ASCII letters, digits and `_`, and ? comes before it. Drawing that mark, and the reason that's given for a ✗, are only tested.
 
 **The files pane**
 - Each line of a file is linked to the last step that wrote any of it, and to a line of that step's code that's really in it. Finding that code in the tutorial, for Enter, is only tested.
@@ -90,12 +90,13 @@ The proofs begin once the Markdown has been read, and hold for any list of steps
 
 **Exporting**
 - Checkpoints are worked out exactly when no step is judged ✗, and Ctrl-E exports no others.
+- Ctrl-E exports only a text that it has just saved to the tutorial's file, or found there.
 - Each chapter has one, with just the files, byte for byte, that the steps above the next chapter's heading give. Steps before the first chapter have one too. Recognizing a heading, and the folders' numbers and titles, are only tested.
 - An export that succeeds has asked for all of those files to be written, and for no other but its list of them. No path that it asks for begins with `/`, or has a `..` part or a backslash. That they reach the disk is only tested.
-- The export folder is never replaced until each file that was listed in it has passed the check for other people's files. That the listing is complete, what that check accepts, and the check of `.addsup-export` itself, are only tested.
+- The export folder is never replaced until each file that was listed in it has passed the check for other people's files. That the listing is complete, what that check accepts, the check of `.addsup-export` itself and the second look are only tested.
 
 **Your writing**
-- Undo and redo bring back exactly the texts that you had, as far back as the one that you opened. No edit loses a text that undo could reach. Typing changes nothing but the selection.
+- Undo and redo bring back exactly the texts that you had, as far back as the one that you opened. No edit loses a text that undo could reach. What you type takes the place of the selection, and changes no other text.
 - A save writes the whole text, spelled as the file was, so saving what was opened gives the same bytes.
 - The editor chooses to quit only once it has found the text saved, or has saved it, or you've pressed `d`. It skips the check for another program's change only if you've pressed `o`. That those keys count only in their dialogs is only tested.
 - Nothing changes a file but a save, an export or the recovery of unsaved text, and recovery only ever makes a new one.
@@ -105,6 +106,7 @@ Besides what's named above:
 
 - Reading the steps and near misses out of the Markdown, however it's wrapped or marked up.
 - The whole way from Markdown to the screen and the disk. src/books.tests draws tutorials, and follows them with a reader of its own.
+- That a save or an export goes ahead when it should, and that a new step leaves the others as they were.
 - Saving and exporting on a full disk or through a power cut, and exporting on a failing disk or while another program writes.
 - What each editing key does, where undo leaves the caret, the clues, and keeping unsaved text after a signal.
 
