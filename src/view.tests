@@ -405,6 +405,39 @@ test "code under any other sentence is a plain listing" {
   expect writer.export() == ["a.py: x = 1\n"]
 }
 
+// A sentence that names a place before its "create", and the file that it leaves uncertain.
+table Placed | text: Str                             | uncertain: Str? {
+  folder     | "In the `src` folder, create `b.py`:" | "b.py"
+  file       | "In `a.py`, create `main()`:"         | "a.py"
+  inside     | "Inside `src/`, create `b.py`:"       | none
+  likeness   | "As in `a.py`, create `b.py`:"        | "a.py"
+  wrapped    | "**Under your\nnew `src` folder**, create `Makefile`:" | none
+}
+
+test "a \"create\" that names a place before it is a broken step, and stops the export" {
+  placed = each(Placed.all)
+  var writer = start(after_one([placed.text, z_block]))
+  screen = writer.press(ctrl('n'))
+  expect screen.contains("2 steps, 1 broken") and screen.contains("\"Create `src/b.py`:\"")
+  expect writer.state.files.reader.uncertain.keys().first() == placed.uncertain
+  expect writer.press(ctrl('e')).contains("Nothing was exported") and Fs.files.keys() == ["t.md"]
+}
+
+test "any other \"create\" makes its file where its name says" {
+  (sentence, file) = each(
+    ("In this chapter, create `b.py`:", "b.py"),
+    ("In order to use `f`, create `b.py`:", "b.py"),
+    ("We saw it in `a.py`. Now create `b.py`:", "b.py"),
+    ("For the plugin `f`, create `b.py`:", "b.py"),
+    ("In the src folder, create `b.py`:", "b.py"),
+    ("In short, create `b.py`:", "b.py"),
+    ("The `src` folder is next. Create `src/b.py`:", "src/b.py"),
+  )
+  var writer = start(after_one([sentence, z_block]))
+  expect writer.press("").contains("2 ✓")
+  expect writer.export() == ["a.py: x = 1\n", "{file}: z = 3\n"]
+}
+
 // Columns and rows count from 1.
 fn mouse(button: Int, column: Int, row: Int) -> Text { "\x1b[<{button};{column};{row}M" }
 
