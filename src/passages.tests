@@ -12,6 +12,9 @@ pub table Passage | text: Str                                       | step: Step
   no_link         | "^In `a`, replace:|Run it with:"                | :garbled("a")
   near_miss       | "Not `b.py`! To `a.py` we ^append, for `c.py`:" | :garbled("a.py")
   two_blocks      | "^Replace this in `a.py`:|with:"                | :garbled("a.py")
+  placed          | "Under your new `src` folder, ^create `b.py`:"  | :garbled("b.py")
+  placed_link     | "In `a.py`, ^create `main()`:|with:"            | :garbled("a.py")
+  not_placed      | "It's in `a.py`. In order to use `f`, ^create `b`:" | :clear("b", :create("x\n"))
   next_sentence   | "We'll add to `a.py` later. Run it:"            | none
   listing         | "Run it with:"                                  | none
   mid_sentence    | "We create `User`: it looks like this."         | none

@@ -200,6 +200,69 @@ test "code is a broken step exactly when the sentence above it has a verb and a 
   }
 }
 
+// What a reader takes some text for. A `place` is the word in, inside, under or within, a `file` is
+// in backticks and has a "." or a "/", and a `stop` ends its sentence.
+type Sense = place | word | code | file | stop
+
+table Phrase | text: Str               | senses: List<Sense> {
+  capital    | "In"                    | [:place]
+  inside     | "(inside"               | [:place]
+  under      | "**UNDER**"             | [:place]
+  within     | "_within_,"             | [:place]
+  after_dash | "so—in"                 | [:word, :place]
+  hyphens    | "in--say"               | [:place, :word]
+  article    | "the"                   | [:word]
+  possessive | "app's"                 | [:word]
+  compound   | "top-level"             | [:word]
+  dotted     | "Node.js"               | [:word]
+  longer     | "plugin"                | [:word]
+  joined     | "in_2/iné/built-in"     | [:word]
+  no_word    | "& <!-- in `c.py`. -->" | []
+  code       | "`in`"                  | [:code]
+  file       | "(*`a.py`*),"           | [:file]
+  period     | "now."                  | [:stop]
+  question   | "**in?**"               | [:stop]
+}
+
+table Spacing | text: Str {
+  space       | " "
+  wrapped     | "\n"
+  hard_break  | "\\\n"
+  hard_space  | " \u{a0}"
+}
+
+test "a \"create\" is broken exactly when its sentence has named a place" (
+  phrases: List<Phrase>,
+  gap: Spacing,
+) {
+  var is_placed = false, has_file = false, words_since_place: Int? = none
+  for sense in phrases.flat_map(phrase => phrase.senses) {
+    match sense {
+      :place => words_since_place = 0
+      :word => words_since_place = words_since_place.map(count => count + 1)
+      :code | :file => is_placed = is_placed or words_since_place is some(0..=2)
+      :stop => (is_placed, has_file, words_since_place) = (false, false, none)
+    }
+
+    has_file = has_file or sense is :file
+  }
+
+  sentences = (phrases.map(phrase => phrase.text) + ["create"]).join(gap.text)
+  for (name, own_file) in [("b.py", FileName.of("b.py")), ("Makefile", none)] {
+    expected: Step = if is_placed {
+      :garbled(if has_file { "a.py" } else { own_file })
+    } else {
+      :clear(name, :create("x\n"))
+    }
+
+    expect read("{sentences} `{name}`:\n```\nx\n```").steps == [expected]
+  }
+}
+
+test "a \"create\" that names a place is broken even with no code below it" {
+  expect read("In `a.py`, create `f`:\n\nLike so.\n```\n```").steps == [:garbled("a.py")]
+}
+
 // `first` begins a container's first line, and `rest` each of the others.
 table Container | first: Str | rest: Str {
   quote         | "> "       | "> "
