@@ -3,7 +3,6 @@
 ## Open questions about the spec
 - **Does rule 6 allow an export to be built beside its folder?** We take it to. It's built in `.partial-tree-of-NAME` and swapped in whole, so that a power cut can't leave half of one. But a file that another program saves in the folder between the last look and that swap is lost with the old export. The new export is synced in between, which took 10 to 30 ms in a trial and can take seconds on a busy disk. Closing that gap would mean keeping the old export somewhere outside the folder.
 - **May one tutorial's export replace another's?** It does, without asking, so two tutorials that are edited from one folder each need an `--out`. We could record the tutorial's name in the export, and refuse, but then renaming a tutorial would stop its exports.
-- **Is "In the `src` folder, create `b.py`:" a step?** Yes, and it creates `b.py` at the top, where the reader would make `src/b.py`. Likewise "In `a.py`, create `main()`:" creates a file named `main()`. Both are marked ✓, and only the files pane shows the mistake. They could be near misses, at the cost of flagging "As in `a.py`, create `b.py`:" too.
 - **Should the rule for near misses reach further?** It misses "Add this to `a.py`, e.g. at the end:", where "e.g." ends a sentence, and code with HTML such as `<details>` between it and its sentence. Those are left out of the export with no step broken.
 - **Should Ctrl-Q ask if another program has changed or removed the file since it was saved?** It doesn't, though the editor may then have the only copy of that text. Asking would also interrupt every quit after a `git pull`.
 - **Is "Create `a.py`:" a step if more words follow it in its paragraph, on the next line?** No. It prints as the middle of a sentence, and wrapping mustn't change a step. The rule for near misses still applies to it.
@@ -18,6 +17,7 @@
 6. An export never writes outside its folder, and never destroys a file that it didn't write.
 7. Wrapping an instruction at its spaces, or setting it in bold or italics, changes no step's mark and no checkpoint.
 8. A code block under a near miss, as README.md defines one, is never left out of an export in silence.
+9. A "create" that names a place before it, as README.md defines that, is never exported, however it's wrapped or set in bold.
 
 ## Other rules
 - A quote is text, compared byte for byte, so it may be part of a line. Occurrences that overlap count separately.
@@ -30,6 +30,8 @@
 - A line break in a paragraph is a space, even in backticks. A blank line, a heading, a fence, a block quote or a new list item ends the paragraph. As in Markdown, a list can't interrupt one with a number other than 1.
 - "add:" and "with:" are each a whole paragraph, and are read as printed, like an instruction. Whatever is in backticks is kept, and backticks pair up across the whole paragraph.
 - An instruction's words may be set apart by any kind of space, and a dash, a bracket or a comma may come right before it. "Re-create" and "db:create" are other words.
+- Between an "in" and the place that it names, words are counted by the spaces and dashes that divide them, so "app's" and "top-level" are one each. "Built-in" isn't the word in. The file that's being created isn't a place, so "In short, create `b.py`:" is a step.
+- A "create" that names a place is broken even if there's no code below it, like any half-written step.
 - A step begins on the line that has its "create" or "in". A near miss that's known by its verb begins on the line of the first one.
 - Only blank lines and comments may come between the parts of a step. Nothing in an HTML comment counts, since it isn't printed, and a comment doesn't end a paragraph even on a line of its own. One that begins after other text on its line has to end in that paragraph, as in Markdown.
 - Steps may be in list items that are indented by spaces. Code is never a step's if it's in a block quote or in `<pre>`, if a tab indents its fence or holds a line of it in a list item, or if it's indented with no fence. A near miss is still noticed above any of those.

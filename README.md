@@ -63,7 +63,9 @@ The first such name is marked uncertain, if it's a valid one. Sentences are divi
 
 A block is also broken under a lone "add:" or "with:", and under a paragraph that ends with a colon and has ``in `FILE`, add``, `after` or `replace` anywhere in it, but isn't a step.
 
-**Other wordings go unnoticed.** Under ``Put this in `a.py`:`` or ``Add this to the `Makefile`:``, the code is dimmed and is left out of the checkpoints, and no step is broken.
+A "create" is a near miss too if it names a place first: earlier in its sentence, the whole word in, inside, under or within, in any case, is followed by something in backticks, with at most two words between. So ``In the `src` folder, create `b.py`:`` is broken, and so is ``As in `a.py`, create `b.py`:``. Sentences, and the file that's marked uncertain, go by the rule above. Give the whole path, as in ``Create `src/b.py`:``.
+
+**Other wordings go unnoticed.** Under ``Put this in `a.py`:`` or ``Add this to the `Makefile`:``, the code is dimmed and is left out of the checkpoints, and no step is broken. A folder that's named in any other way goes unnoticed too, so ``In the src folder, create `b.py`:`` is marked ✓, and creates `b.py` at the top.
 
 ## Fixing them
 Ctrl-N goes to the next problem. The bottom of the screen says what's wrong, and `>` marks the nearest line of the file, or each match if there are several. Ctrl-O moves to the files, where Left and Right change file and Shift-Up and Shift-Down select lines. There:

@@ -67,6 +67,8 @@ fn explain_mistake(mistake: Mistake) -> Text {
         + "Another sentence above the block, such as \"Run this:\" in its own paragraph, "
         + "makes it a plain listing."
     }
+    :named_place =>
+      "give the whole path, as in \"Create `src/b.py`:\", and name no place before \"create\"."
     :no_instruction =>
       "it needs \"In `FILE`, after:\" or \"In `FILE`, replace:\" and a quote first."
     :no_block => "a fenced code block has to come right after each of its instructions."

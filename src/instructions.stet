@@ -1,12 +1,16 @@
 // The sentences that tell a reader what to do with the code blocks below them.
 import unicode
+import ./file_names { FileName }
 import ./prose { Printed }
 
-// `misworded` sounds like an instruction, but isn't one of the three.
-pub type Verb = create | add_after | replace | misworded
+// The last two are near misses. `misworded` sounds like an instruction, but isn't one of the three,
+// and `create_in_place` may leave its reader with the file somewhere else.
+pub type Verb = create | add_after | replace | misworded | create_in_place
 
 // `line` is the paragraph's line that has the "create" or the "in", or a near miss's verb.
-pub data Instruction { verb: Verb, file: Text, line: Size }
+pub data Instruction { verb: Verb, file: Text?, line: Size }
+
+pub fn Instruction.valid_file(self) -> FileName? { FileName.of(try @file) }
 
 // An instruction ends its paragraph, and other words may come before it. Case doesn't matter.
 pub fn read(paragraph: Printed) -> Instruction? {
@@ -19,6 +23,11 @@ pub fn read(paragraph: Printed) -> Instruction? {
     rest = unicode.trim(unicode.trim(parts[at + 1]).trim_prefix(",")).lower_ascii()
     verb = verb_of(previous, rest, at == parts.size - 2) else continue
     line = paragraph.line_at(trim_end(sentence[..literal.at]).size - 1)
+    if verb is :create and names_place(sentence[..literal.at]) {
+      file = first_file(paragraph, last_sentence_start(sentence))
+      return Instruction { verb: :create_in_place, file, line }
+    }
+
     return Instruction { verb, file: literal.text, line }
   }
 
@@ -32,6 +41,24 @@ fn verb_of(previous: Str, rest: Str, is_last: Bool) -> Verb? {
   if is_last and rest == "after" { return :add_after }
   if is_last and rest == "replace" { return :replace }
   if first_word(rest) is "add" | "after" | "replace" { :misworded } else { none }
+}
+
+// Whether the last sentence has a word such as "in", and then a literal, with at most two words
+// between them.
+fn names_place(text: Str) -> Bool {
+  (before_last_literal, some(_)) = text[last_sentence_start(text)..].cut_last('`') else return false
+  before_last_literal.split('`').any(part => {
+    spaced = part.replace("--", " ")
+    words = unicode.split_where(spaced, char => char.is_space() or char is '—' | '–')
+    words.filter(word => word.chars.any(is_in_word)).last_items(3).any(has_place_word)
+  })
+}
+
+// "(in" has one, and "built-in" doesn't.
+fn has_place_word(text: Str) -> Bool {
+  unicode
+    .split_where(text, char => not is_in_word(char) and char != '-')
+    .any(word => word.lower_ascii() is "in" | "inside" | "under" | "within")
 }
 
 fn before_colon(paragraph: Printed) -> Str? { trim_end(paragraph.text).strip_suffix(":") }
@@ -56,9 +83,9 @@ fn last_word(text: Str) -> Text {
 pub fn read_near_miss(passage: Printed) -> Instruction? {
   text = passage.text.trim_end()
   start = last_sentence_start(text)
-  name = try passage.literals.first_where(each => each.at >= start and is_like_file(each.text))
+  file = try first_file(passage, start)
   verb_at = start + try find_verb(text[start..])
-  Instruction { verb: :misworded, file: name.text, line: passage.line_at(verb_at) }
+  Instruction { verb: :misworded, file, line: passage.line_at(verb_at) }
 }
 
 fn last_sentence_start(text: Str) -> Size {
@@ -67,6 +94,10 @@ fn last_sentence_start(text: Str) -> Size {
   }
 
   0
+}
+
+fn first_file(passage: Printed, start: Size) -> Text? {
+  passage.literals.first_where(each => each.at >= start and is_like_file(each.text))?.text
 }
 
 fn is_like_file(literal: Str) -> Bool {

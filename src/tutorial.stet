@@ -8,6 +8,7 @@ import ./steps { Action, Quote, Step }
 // Why a step is garbled.
 pub type Mistake =
   | misworded
+  | named_place
   | no_instruction
   | no_block
   | no_link(Verb)
@@ -145,7 +146,7 @@ fn StepParser.read_step(edit self, first: Block, edit names: Names) -> Step? {
   @place.lines.first += instruction.line
   @read_rest(instruction, edit names) catch mistake {
     @note(mistake)
-    :garbled(FileName.of(instruction.file))
+    :garbled(instruction.valid_file())
   }
 }
 
@@ -175,6 +176,7 @@ fn StepParser.read_rest(edit self, instruction: Instruction, edit names: Names) 
 
   verb = instruction.verb
   if verb is :misworded { @note(:misworded) }
+  if verb is :create_in_place { @note(:named_place) }
   var code = @read_code(), quoted = ""
   if verb is not :create {
     link = if @rest.first() is some(block) { link_in(block) } else { none }
@@ -187,7 +189,7 @@ fn StepParser.read_rest(edit self, instruction: Instruction, edit names: Names) 
   }
 
   if @place.mistake is some(mistake) { fail mistake }
-  file = FileName.of(instruction.file) else fail Mistake.bad_name
+  file = instruction.valid_file() else fail Mistake.bad_name
   action: Action = match verb {
     :create => {
       names.add(file)
@@ -196,6 +198,7 @@ fn StepParser.read_rest(edit self, instruction: Instruction, edit names: Names) 
     :add_after => :add_after(Quote.of(quoted) else fail Mistake.unclear_quote, code)
     :replace => :replace(Quote.of(quoted) else fail Mistake.unclear_quote, code)
     :misworded => fail Mistake.misworded
+    :create_in_place => fail Mistake.named_place
   }
 
   :clear(file, action)
