@@ -20,19 +20,23 @@ const escape = "\x1b"
 
 fn ctrl(letter: u8) -> Text { "{Char(letter & 0x1f)}" }
 
-type Writer { state: App, session: ui.Session }
+type Writer { state: App, session: ui.Session, paths: Paths }
 
-fn start(text: Str) -> Writer {
-  Fs.files["t.md"] = copy text.bytes
-  Writer { state: App.new("t.md", document.open("t.md")), session: ui.Session.new((100, 30)) }
+fn open(paths: Paths) -> Writer {
+  state = App.new(paths.tutorial.display(), document.open(paths.tutorial))
+  Writer { state, session: ui.Session.new((100, 30)), paths }
+}
+
+fn start(text: Str, path: Path = "t.md") -> Writer {
+  Fs.files[path.display()] = copy text.bytes
+  open(Paths { tutorial: path, folder: "out" })
 }
 
 // Returns the text on the screen after these keys.
 fn Writer.press(edit self, keys: Str) -> Text {
   @session.send_keys(keys)
-  paths = Paths { tutorial: "t.md", folder: "out" }
   @session
-    .render((edit provider) => with ui.View = edit provider { show(edit @state, paths) })
+    .render((edit provider) => with ui.View = edit provider { show(edit @state, @paths) })
     .text()
 }
 
@@ -236,6 +240,35 @@ test "an export that can't be made says why" {
   expect writer.press(ctrl('e')).contains("The export failed")
   Fs.files["out/mine"] = []
   expect writer.press(ctrl('e')).contains("that would destroy out/mine")
+}
+
+const alpha = "# Alpha\n" + create("a", "1\n")
+const beta = "# Beta\n" + create("b", "2\n")
+const question = "another tutorial"
+
+test "another tutorial's export is replaced only when the writer says so" {
+  (first, second): (Path, Path) = each(("one.md", "two.md"), ("a/index.md", "b/index.md"))
+  var one = start(alpha, first), two = start(beta, second)
+  expect one.press(ctrl('e')).contains("Exported")
+  before = copy Fs.files
+  screen = two.press(ctrl('e'))
+  expect screen.contains(question) and screen.contains("../{first}")
+  expect not two.press(escape).contains(question) and Fs.files == before
+
+  expect two.press(ctrl('e') + "o").contains("Exported")
+  expect io.list_names("out") == [".addsup-export", "01-beta"]
+  expect two.press(ctrl('e')).contains("Exported")
+  expect one.press(ctrl('e')).contains("../{second}")
+}
+
+test "saying so doesn't destroy a file that was added or edited, even while it asks" {
+  var one = start(alpha, "one.md"), two = start(beta, "two.md")
+  _ = one.press(ctrl('e'))
+  expect two.press(ctrl('e')).contains(question)
+  name = each("notes.txt", "01-alpha/a", ".addsup-export")
+  Fs.files["out/{name}"] = (copy Fs.files.get("out/{name}") else []) + copy "mine\n".bytes
+  before = copy Fs.files
+  expect two.press("o").contains("would destroy out/{name}") and Fs.files == before
 }
 
 // A tutorial that creates a.py, and then has these parts from line 8 on.
