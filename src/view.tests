@@ -1,4 +1,5 @@
 // A Session runs the view with no terminal.
+import file_details
 import io
 import system { FakeDisk }
 import tasks
@@ -269,6 +270,82 @@ test "saying so doesn't destroy a file that was added or edited, even while it a
   Fs.files["out/{name}"] = (copy Fs.files.get("out/{name}") else []) + copy "mine\n".bytes
   before = copy Fs.files
   expect two.press("o").contains("would destroy out/{name}") and Fs.files == before
+}
+
+// Tutorials that share the export folder a/out. Their paths are from the folder that has them all.
+table Neighbor | path: Str {
+  above        | "one.md"
+  beside       | "a/one.md"
+  below        | "a/a/one.md"
+  cousin       | "b/one.md"
+  namesake     | "out/one.md"
+  odd          | "a/é 100%41\r\n.md"
+}
+
+// Ways to name a path, in which `@` is the folder that has them all, and `$` is the rest.
+table Spelling | pattern: Str {
+  plain        | "@/$"
+  dotted       | "./@//./$"
+  absolute     | "/here/@/$"
+  roundabout   | "@/b/../$"
+  linked       | "link-to-@/$"
+}
+
+fn Spelling.of(self, home: Str, path: Str) -> Path {
+  system.any_path(@pattern.replace("@", home).replace("$", path))
+}
+
+// `forget` leaves the export as a version that didn't name its tutorial would have written it.
+type Turn =
+  | export(Neighbor, tutorial: Spelling, folder: Spelling, agrees: Bool)
+  | rename(Neighbor)
+  | move_all
+  | forget
+
+test "it asks exactly when the export is another tutorial's, however they're named or moved" (
+  turns: List<Turn>,
+) {
+  var home = "home", names = Neighbor.all.map(each_one => copy each_one.path), owner: Text? = none
+  for at, name in names { Fs.files["home/{name}"] = copy "# T{at}\n".bytes }
+  file_details.make_symlink("home", "link-to-home")
+  for turn in turns.first_items(10) {
+    match turn {
+      :export(which, tutorial, folder, agrees) => {
+        name = names[Int(which)]
+        var writer =
+          open(Paths { tutorial: tutorial.of(home, name), folder: folder.of(home, "a/out") })
+        before = copy Fs.files
+        asks = writer.press(ctrl('e')).contains(question)
+        expect asks == (owner is not none and owner != name)
+        if asks {
+          _ = writer.press(if agrees { "o" } else { escape })
+        }
+
+        if asks and not agrees {
+          expect Fs.files == before
+          continue
+        }
+
+        expect io.list_names("./{home}/a/out") == [".addsup-export", "01-t{Int(which)}"]
+        expect not io.read_text("./{home}/a/out/.addsup-export").contains("home")
+        owner = name
+      }
+      :rename(which) => {
+        edit name = names[Int(which)]
+        io.rename(Spelling.plain.of(home, name), Spelling.plain.of(home, name + "x"))
+        name.add("x")
+      }
+      :move_all => {
+        io.rename("./{home}", "./{home}x")
+        home.add("x")
+        file_details.make_symlink("./{home}", "./link-to-{home}")
+      }
+      :forget => {
+        // These chapters have no files to list.
+        if owner.take() is not none { io.save("./{home}/a/out/.addsup-export", "") }
+      }
+    }
+  }
 }
 
 // A tutorial that creates a.py, and then has these parts from line 8 on.
