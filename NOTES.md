@@ -2,7 +2,6 @@
 
 ## Open questions about the spec
 - **Does rule 6 allow an export to be built beside its folder?** We take it to. It's built in `.partial-tree-of-NAME` and swapped in whole, so that a power cut can't leave half of one. But a file that another program saves in the folder between the last look and that swap is lost with the old export. The new export is synced in between, which took 10 to 30 ms in a trial and can take seconds on a busy disk. Closing that gap would mean keeping the old export somewhere outside the folder.
-- **May one tutorial's export replace another's?** It does, without asking, so two tutorials that are edited from one folder each need an `--out`. We could record the tutorial's name in the export, and refuse, but then renaming a tutorial would stop its exports.
 - **Should the rule for near misses reach further?** It misses "Add this to `a.py`, e.g. at the end:", where "e.g." ends a sentence, and code with HTML such as `<details>` between it and its sentence. Those are left out of the export with no step broken.
 - **Should Ctrl-Q ask if another program has changed or removed the file since it was saved?** It doesn't, though the editor may then have the only copy of that text. Asking would also interrupt every quit after a `git pull`.
 - **Is "Create `a.py`:" a step if more words follow it in its paragraph, on the next line?** No. It prints as the middle of a sentence, and wrapping mustn't change a step. The rule for near misses still applies to it.
@@ -14,10 +13,11 @@
 3. A chapter's checkpoint has exactly the files that my reader has after following the printed steps to the end of that chapter. If any step is broken, nothing is exported.
 4. The pane shows the files as they stand at my caret, and each line leads to the step that wrote it.
 5. I never lose writing: a save keeps every byte, undo brings back what I had, and nothing is discarded or overwritten unless I say so.
-6. An export never writes outside its folder, and never destroys a file that it didn't write.
+6. An export never writes outside its folder, and never destroys a file that it didn't write, whatever I answer.
 7. Wrapping an instruction at its spaces, or setting it in bold or italics, changes no step's mark and no checkpoint.
 8. A code block under a near miss, as README.md defines one, is never left out of an export in silence.
 9. A "create" that names a place before it, as README.md defines that, is never exported, however it's wrapped or set in bold.
+10. One tutorial's export never replaces another's unless I say so.
 
 ## Other rules
 - A quote is text, compared byte for byte, so it may be part of a line. Occurrences that overlap count separately.
@@ -40,7 +40,8 @@
 - A line belongs to the last step that wrote any part of it, even one that wrote it again unchanged.
 - A step that's marked `!` doesn't stop an export.
 - Steps before the first chapter are exported as `00-start`. A chapter before any file exists gets an empty folder.
-- Exported files are UTF-8 with LF line breaks. The export folder's `.addsup-export` lists them with their hashes. If it has any other kind of line, it counts as someone else's file. An empty folder doesn't, and is removed.
+- Exported files are UTF-8 with LF line breaks. The export folder's `.addsup-export` lists them with their hashes, below a comment with the tutorial's path from that folder, which is never absolute. If that comment was edited, or there's any other kind of line, it counts as someone else's file. An empty folder doesn't, and is removed.
+- A symbolic link to a tutorial is that tutorial. The question about another tutorial's export comes after the save, and before any refusal for someone else's file. `o` answers only for the tutorial that was named, so it asks again if a third has exported meanwhile.
 - The tutorial has to be UTF-8. A save keeps its CR LF line breaks and its byte order mark, and asks before it overwrites another program's change. In a file with both kinds of line break, a new one is LF.
 - Ctrl-E asks about another program's change even if nothing is unsaved, and exports nothing until it's pressed again. If a step is broken, it doesn't save.
 - Ctrl-C with no selection quits as Ctrl-Q does, and both ask about unsaved text. Ctrl-Z is undo in the tutorial's pane, and suspends the program elsewhere.

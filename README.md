@@ -77,6 +77,8 @@ Ctrl-N goes to the next problem. The bottom of the screen says what's wrong, and
 ## Exporting
 Ctrl-E saves, and writes the reader's files at the end of each chapter to `checkpoints/01-a-first-chapter/` and so on. Add `--out FOLDER` to the command to use another folder, inside one that exists. The folder is replaced as a whole. The export is refused if a step is broken, or if the folder has a file that isn't just as the last export wrote it. It looks again once the new files are written, but a file that's saved in the folder after that look, while they're being synced, is lost.
 
+If the folder's last export came from another tutorial, Ctrl-E names it, and asks. `o` replaces that export, which then belongs to this tutorial, and Esc leaves the folder as it was. `o` never lets an export destroy a file that was added or edited there. A tutorial is known by where it is from the export folder, however the command spells either path. So moving or copying the two together changes nothing, and a renamed tutorial is asked about once. An export from an older version, which doesn't name its tutorial, is replaced without asking.
+
 ## What's proved
 The proofs begin once the Markdown has been read, and hold for any list of steps. src/rules.stet says what following a step means, and src/link_rules.stet says which step a line belongs to. They say what's true when a call returns, and don't rule out a panic, which takes back the key that caused it.
 
@@ -95,6 +97,7 @@ The proofs begin once the Markdown has been read, and hold for any list of steps
 - Ctrl-E exports only a text that it has just saved to the tutorial's file, or found there.
 - Each chapter has one, with just the files, byte for byte, that the steps above the next chapter's heading give. Steps before the first chapter have one too. Recognizing a heading, and the folders' numbers and titles, are only tested.
 - An export that succeeds has asked for all of those files to be written, and for no other but its list of them. No path that it asks for begins with `/`, or has a `..` part or a backslash. That they reach the disk is only tested.
+- If the folder's list of files names another tutorial when the export begins, the folder is replaced only if you've pressed `o`, and that's the tutorial that was asked about. Working out where a tutorial is, and writing that in the list and reading it back, are only tested.
 - The export folder is never replaced until each file that was listed in it has passed the check for other people's files. That the listing is complete, what that check accepts, the check of `.addsup-export` itself and the second look are only tested.
 
 **Your writing**

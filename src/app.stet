@@ -13,12 +13,13 @@ import ./snippets { Kind }
 import ./steps { Quote }
 import ./tutorial { Span }
 
-pub table Dialog | title: Str                             | width: Size {
-  find           | "Find"                                 | 50
-  new_step       | "New step"                             | 40
-  unsaved        | "Your changes aren't saved"            | 44
-  overwrite      | "Another program has changed the file" | 44
-  help           | "Help"                                 | 72
+pub table Dialog | title: Str                                 | width: Size {
+  find           | "Find"                                     | 50
+  new_step       | "New step"                                 | 40
+  unsaved        | "Your changes aren't saved"                | 44
+  overwrite      | "Another program has changed the file"     | 44
+  other_export   | "The folder has another tutorial's export" | 60
+  help           | "Help"                                     | 72
 }
 
 // `folder` is where checkpoints go.
@@ -27,11 +28,13 @@ pub data Paths { tutorial: Path, folder: Path }
 // A notice stays until the next key, or a click in the tutorial.
 pub data Notice { text: Text, is_error: Bool = false }
 
-// `review` is of the buffer's revision `reviewed`.
+// `review` is of the buffer's revision `reviewed`. `other_source` is the tutorial that the dialog
+// `other_export` asks about.
 pub type App {
   pub readonly name: Text,
   pub editor: Editor,
   pub dialog: Dialog? = none,
+  pub readonly other_source: Text = "",
   pub typed_search: Text = "",
   pub readonly search: Text = "",
   pub notice: Notice? = none,
@@ -230,16 +233,21 @@ pub fn App.save(edit self, path: Path, overwrites: Bool = false) -> Bool {
 }
 
 // It saves first, so that the checkpoints never belong to a text that's then thrown away, or that
-// another program has replaced.
-pub fn App.export_checkpoints(edit self, paths: Paths) {
-  claim before export.write(_, all) {
+// another program has replaced. It asks before it replaces another tutorial's export, unless that's
+// the `agreed` one.
+pub fn App.export_checkpoints(edit self, paths: Paths, agreed: Text? = none) {
+  claim before export.write(folder, _, from, replaced) {
+    folder == paths.folder and from == paths.tutorial and replaced == agreed
+  }
+
+  claim before export.write(_, all, _, _) {
     if tutorial.read(old @editor.buffer.lines.text) returns source {
       rules.all_apply(source.steps) and checkpoints.are_of(all, source)
     }
   }
 
   // That text has just been written to the tutorial's file, or found there.
-  claim before export.write(_, _) {
+  claim before export.write(_, _, _, _) {
     App.save(_, paths.tutorial, _) returned true
       or any file_changes.snapshot(path, _) returned seen {
         path == paths.tutorial
@@ -247,6 +255,7 @@ pub fn App.export_checkpoints(edit self, paths: Paths) {
       }
   }
 
+  @dialog = none
   all = checkpoints.of(tutorial.read(@text())) catch broken {
     @go_to_line(@review.tutorial.places[broken.step].lines.first)
     return @report_error("Nothing was exported, since step {broken.step + 1} is broken.")
@@ -263,8 +272,12 @@ pub fn App.export_checkpoints(edit self, paths: Paths) {
   if not (@is_saved() and is_on_disk) and not @save(paths.tutorial) { return }
 
   folder = paths.folder.display()
-  export.write(paths.folder, all) catch e {
+  export.write(paths.folder, all, paths.tutorial, agreed) catch e {
     return @report_error(match e {
+      export.OtherTutorial(other) => {
+        (@dialog, @other_source) = (:other_export, other.source)
+        return
+      }
       export.NotOurs(file) => {
         "Nothing was exported, since that would destroy {folder}/{file.name}. Move or delete it."
       }

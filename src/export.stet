@@ -1,5 +1,6 @@
 // Writes checkpoints into a folder, which is replaced as a whole so that no stale file stays.
 import codec
+import file_details
 import file_trees
 import io
 import sha256
@@ -7,19 +8,25 @@ import system
 import ./checkpoints { Checkpoint }
 import ./rules
 
-// This file lists what an export wrote, in the format of sha256sum.
+// This file lists what an export wrote, in the format of sha256sum, below a comment that has its
+// source. That's the tutorial's path from the export folder.
 const manifest_name = ".addsup-export"
 
 // The folder holds something that replacing it would destroy.
 pub data NotOurs { name: Text }
 
-pub fn write(folder: Path, all: [Checkpoint]) {
+// The folder has the export of another tutorial, which is at `source`.
+pub data OtherTutorial { source: Text }
+
+// `agreed` is the source of an export that the writer has agreed to replace.
+pub fn write(folder: Path, all: [Checkpoint], tutorial: Path, agreed: Text? = none) {
   claim before file_trees.save_tree_with(to, _, _) {
-    to == folder and check_replaceable(folder) returned _
+    to == folder and check_replaceable(folder, tutorial, agreed) returned _
   }
 
   claim never uses files except [
     files.read,
+    real_folder,
     file_trees.save_tree_with,
     file_trees.TreeWriter.add_folder,
     add_file,
@@ -40,7 +47,7 @@ pub fn write(folder: Path, all: [Checkpoint]) {
     every checkpoint in all { has_added(checkpoint) }
   }
 
-  checked = check_replaceable(folder)
+  checked = check_replaceable(folder, tutorial, agreed)
   options = system.TreeOptions {
     max_total_bytes: Size.largest(),
     max_entries: Size.largest(),
@@ -49,7 +56,8 @@ pub fn write(folder: Path, all: [Checkpoint]) {
   }
 
   file_trees.save_tree_with(folder, options, (edit tree) => {
-    var manifest = ""
+    // No other export can be under way by now, so none is upset if `real_folder` makes the folder.
+    var manifest = "{source_line(source_of(tutorial, folder))}\n"
     for checkpoint in all {
       tree.add_folder(checkpoint.folder)
       for name, file in checkpoint.files {
@@ -80,6 +88,44 @@ fn add_file(edit tree: file_trees.TreeWriter, path: Str, text: Str) {
   tree.add_file(path, add => add(text.bytes))
 }
 
+fn source_of(tutorial: Path, folder: Path) -> Text {
+  (to, from) = (io.real_path(tutorial), real_folder(folder))
+  (down, up) = (to.split('/').list(), from.split('/').list())
+  var shared = 0
+  while shared < up.size and down.get(shared) == up[shared] { shared += 1 }
+  "../".repeat(up.size - shared) + down[shared..].join("/")
+}
+
+// The program may not look at the folder above this one. So to learn where a missing folder would
+// be, it makes it for a moment.
+fn real_folder(folder: Path) -> Text {
+  claim never uses files except [files.read, file_details.make_folder, io.remove_folder_if_empty]
+  claim before file_details.make_folder(made, _, _) { made == folder }
+  claim before io.remove_folder_if_empty(removed, _) {
+    removed == folder and file_details.make_folder returned _
+  }
+
+  if io.exists(folder) { return io.real_path(folder) }
+  file_details.make_folder(folder, 0o777, durable: false)
+  real = io.real_path(folder)
+  _ = io.remove_folder_if_empty(folder)
+  real
+}
+
+const plain_in_source = ascii_set_where(c => c is ' '..='~' and c != '%')
+
+// The hash is of the source itself, and shows whether someone has edited the line.
+fn source_line(source: Str) -> Text {
+  "# {manifest_line(source.percent_encode(plain_in_source), source.bytes)}"
+}
+
+// An export from an older version has no source.
+fn source_in(manifest: Str) -> Text? {
+  line = try manifest.lines().first()
+  source = try (try line.cut_text("  ").1).percent_decode()
+  if line == source_line(source) { source } else { none }
+}
+
 fn manifest_line(name: Str, contents: [u8]) -> Text {
   "{codec.hex(sha256.sha256(contents))}  {name}"
 }
@@ -91,9 +137,22 @@ fn is_manifest_line(line: Str) -> Bool {
   hash.size == hash_digits and codec.from_hex(hash) is not none
 }
 
-// Fails unless every file in the folder is just as an earlier export wrote it. Returns what's
-// there.
-fn check_replaceable(path: Path) -> List<io.Entry> {
+// Fails unless the folder's export is this tutorial's or the `agreed` one, and every file in it is
+// just as that export wrote it. Returns what's there.
+fn check_replaceable(path: Path, tutorial: Path, agreed: Text?) -> List<io.Entry> {
+  claim if succeeds {
+    io.Folder.open_to_read failed io.Error { reason: :missing, .. }
+      or io.Folder.read_text failed io.Error { reason: :missing, .. }
+      or any io.Folder.read_text(_, name, _) returned manifest {
+        name == manifest_name
+          and if source_in(manifest) returns found {
+            found is none or found == agreed or any source_of(of, from) returned own {
+              of == tutorial and from == path and found == own
+            }
+          }
+      }
+  }
+
   claim if succeeds {
     io.Folder.open_to_read failed io.Error { reason: :missing, .. }
       or any io.Folder.walk returned entries {
@@ -103,8 +162,15 @@ fn check_replaceable(path: Path) -> List<io.Entry> {
 
   folder = io.Folder.open_to_read(path) catch io.Error { reason: :missing, .. } { return [] }
   manifest = folder.read_text(manifest_name) catch io.Error { reason: :missing, .. } { "" }
-  if not manifest.lines().all(is_manifest_line) { fail NotOurs { name: manifest_name } }
-  written = Set.of(manifest.lines().map(line => copy line))
+  last_source = source_in(manifest)
+  if last_source is some(other) and other != agreed and other != source_of(tutorial, path) {
+    fail OtherTutorial { source: other }
+  }
+
+  lines = manifest.lines()
+  listed = lines[if last_source is none { 0 } else { 1 }..]
+  if not listed.all(is_manifest_line) { fail NotOurs { name: manifest_name } }
+  written = Set.of(listed.map(line => copy line))
   entries = folder.walk(enter: _ => true)
   for at, entry in entries {
     invariant every earlier in entries[..at] { was_cleared(earlier) }

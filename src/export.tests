@@ -5,14 +5,22 @@ import unix { FakeProcess }
 import ./samples { create, replacing }
 import ./tutorial
 
-with Fs, Disk, FileInfo, FileControl = FakeDisk.new(), Process = FakeProcess.new()
+fn disk_with_tutorials() -> FakeDisk {
+  var disk = FakeDisk.new()
+  for name in ["t.md", "other.md"] { disk.files["/books/{name}"] = [] }
+  disk
+}
+
+with Fs, Disk, FileInfo, FileControl = disk_with_tutorials(), Process = FakeProcess.new()
 
 const first_draft = "# One\n" + create("src/a", "1\n") + "# Two\n" + replacing("src/a", "1", "2\n")
 const first_files = "01-one/src/a=1\n02-two/src/a=2\n"
 const second_draft = "# Uno\n" + create("b", "3\n")
 const second_files = "01-uno/b=3\n"
 
-fn export_text(text: Str) { write("out", checkpoints.of(tutorial.read(text))) }
+fn export_text(text: Str, from: Path = "/books/t.md") {
+  write("out", checkpoints.of(tutorial.read(text)), from)
+}
 
 fn exported() -> Text {
   folder = io.Folder.open_to_read("out")
@@ -64,6 +72,39 @@ test "nor is a link" {
   expect export_text(second_draft) fails NotOurs { name: "latest" }
 }
 
+test "nor is the name of its tutorial, if someone has changed that" {
+  export_text(first_draft)
+  edited = io.read_text("out/.addsup-export").replace("t.md", each("other.md", "t.md, for Ann"))
+  io.save("out/.addsup-export", edited)
+  expect export_text(second_draft, "/books/other.md") fails NotOurs { name: ".addsup-export" }
+}
+
+test "an export from an older version is replaced, and then belongs to its new tutorial" {
+  Fs.files["out/01-one/a"] = copy "1\n".bytes
+  Fs.files["out/.addsup-export"] =
+    copy "4355a46b19d348dc2f57c046f8ef63d4538ebb936000f3c9ee954a27460dd865  01-one/a\n".bytes
+  export_text(second_draft)
+  expect export_text(first_draft, "/books/other.md") fails OtherTutorial {
+    source: "../../books/t.md",
+  }
+
+  expect exported() == second_files
+}
+
+test "whichever call to the disk fails, another tutorial's export is never taken for this one's" {
+  export_text(first_draft, "/books/other.md")
+  Fs.failing_calls = [each(0..20)]
+  expect export_text(second_draft) fails _
+  Fs.failing_calls = []
+  expect exported() == first_files
+}
+
+test "a first export that fails leaves no folder" {
+  Fs.ignores_case = true
+  expect export_text(create("a", "") + create("A", "")) fails _
+  expect io.list_names(".") == []
+}
+
 test "a full disk leaves the last export" {
   export_text(first_draft)
   Fs.free_bytes = 0
@@ -84,7 +125,7 @@ test "a power cut leaves the old export or the new, and the next one works" {
 test "whichever call to the disk fails, someone else's file is never taken for missing" {
   export_text(first_draft)
   io.save("out/02-two/src/notes", "mine")
-  Fs.failing_calls = [each(0..60)]
+  Fs.failing_calls = [each(0..64)]
   expect export_text(second_draft) fails _
   Fs.failing_calls = []
   expect exported() == first_files + "02-two/src/notes=mine"
@@ -102,6 +143,20 @@ test "two editors that export at once leave one whole export, which the next can
   expect results[0] and exported() == first_files or results[1] and exported() == second_files
   export_text(second_draft)
   expect exported() == second_files and io.list_names(".") == ["out"]
+}
+
+test "of two tutorials that are exported at once, just one is" {
+  drafts: List<(Text, Path)> = [(first_draft, "/books/t.md"), (second_draft, "/books/other.md")]
+  var results = List<Bool>()
+  simulate(only: [], () => {
+    results = tasks.map(drafts, ((draft, from)) => {
+      export_text(draft, from) catch _ { return false }
+      true
+    })
+  })
+
+  expect results[0] != results[1]
+  expect exported() == if results[0] { first_files } else { second_files }
 }
 
 test "names that the disk takes for one file never overwrite each other" {

@@ -17,7 +17,14 @@ pub fn show(edit state: App, paths: Paths) {
     last App.is_saved returned true or last App.save returned true or choice('d', _) returned true
   }
 
-  claim before Document.save(_, _, _, overwrites) { not overwrites or choice('o', _) returned true }
+  claim before Document.save(_, _, _, overwrites) {
+    not overwrites or choice('o', overwrite_text) returned true
+  }
+
+  // Nor does it agree for the writer to replace another tutorial's export.
+  claim before App.export_checkpoints(asked, _, agreed) {
+    agreed is none or agreed == asked.other_source and choice('o', replace_export) returned true
+  }
 
   ui.intercept_keys(_ => {
     state.notice = none
@@ -113,6 +120,9 @@ fn shortcuts(edit state: App, paths: Paths) {
   }
 }
 
+const overwrite_text = "Overwrite it with my text"
+const replace_export = "Replace it with this tutorial's"
+
 fn dialog(edit state: App, paths: Paths) {
   open = state.dialog else return
   ui.dialog(open.name, open.title, width: :fixed(open.width), () => {
@@ -133,9 +143,11 @@ fn dialog(edit state: App, paths: Paths) {
         if choice('d', "Discard my changes and quit") { ui.quit() }
       }
       :overwrite => {
-        if choice('o', "Overwrite it with my text") {
-          _ = state.save(paths.tutorial, overwrites: true)
-        }
+        if choice('o', overwrite_text) { _ = state.save(paths.tutorial, overwrites: true) }
+      }
+      :other_export => {
+        ui.text("Seen from {paths.folder}, that tutorial is\n{state.other_source}")
+        if choice('o', replace_export) { state.export_checkpoints(paths, state.other_source) }
       }
     }
 

@@ -262,6 +262,14 @@ test "another tutorial's export is replaced only when the writer says so" {
   expect one.press(ctrl('e')).contains("../{second}")
 }
 
+test "that question fits on a standard terminal, and names a tutorial however deep it is" {
+  var one = start(alpha, system.any_path("deep/".repeat(20) + "one.md")), two = start(beta)
+  _ = one.press(ctrl('e'))
+  two.session.resize((80, 24))
+  screen = two.press(ctrl('e'))
+  expect screen.contains("/one.md") and screen.contains("Go back") and not screen.contains("…")
+}
+
 test "saying so doesn't destroy a file that was added or edited, even while it asks" {
   var one = start(alpha, "one.md"), two = start(beta, "two.md")
   _ = one.press(ctrl('e'))
@@ -270,6 +278,24 @@ test "saying so doesn't destroy a file that was added or edited, even while it a
   Fs.files["out/{name}"] = (copy Fs.files.get("out/{name}") else []) + copy "mine\n".bytes
   before = copy Fs.files
   expect two.press("o").contains("would destroy out/{name}") and Fs.files == before
+}
+
+test "nor does it replace the export of a third tutorial, which was made while it asked" {
+  var one = start(alpha, "one.md"), two = start(beta, "two.md"), three = start(sample, "three.md")
+  _ = one.press(ctrl('e'))
+  expect two.press(ctrl('e')).contains("../one.md")
+  expect three.press(ctrl('e') + "o").contains("Exported")
+  before = copy Fs.files
+  expect two.press("o").contains("../three.md") and Fs.files == before
+}
+
+test "each `o` answers only the question that's on the screen" {
+  var one = start(alpha, "one.md"), two = start(beta, "two.md")
+  _ = one.press(ctrl('e'))
+  expect two.press(ctrl('e')).contains(question)
+  io.save("two.md", "theirs")
+  expect two.press("o").contains("Another program") and Fs.files["two.md"] == "theirs"
+  expect two.press("o" + ctrl('e')).contains(question) and io.exists("out/01-alpha")
 }
 
 // Tutorials that share the export folder a/out. Their paths are from the folder that has them all.
@@ -338,7 +364,7 @@ test "it asks exactly when the export is another tutorial's, however they're nam
       :move_all => {
         io.rename("./{home}", "./{home}x")
         home.add("x")
-        file_details.make_symlink("./{home}", "./link-to-{home}")
+        file_details.make_symlink(system.any_path(home), "./link-to-{home}")
       }
       :forget => {
         // These chapters have no files to list.
