@@ -34,6 +34,17 @@ test "a folder is named by its heading's printed words, however those are marked
   expect listing("# {words.join(" ")}") == ["01-using-my-app-well"]
 }
 
+test "of a link or an image in a heading, only the words are in the folder's name" {
+  (heading, folder) = each(
+    ("Using [Flask](https://example.com/docs)", "01-using-flask"),
+    ("![Logo](img/l.png) Start", "01-logo-start"),
+    ("The [`os` module](os.html)", "01-the-os-module"),
+    ("Calling `fs[0](x)`", "01-calling-fs-0-x"),
+    ("Arrays [part 2] (again)", "01-arrays-part-2-again"),
+  )
+  expect listing("# {heading}\n") == [folder]
+}
+
 test "one broken step in any chapter means that there are no checkpoints" {
   expect listing(
     "# A\n" + create("a", "1\n") + "# B\n" + replacing("a", "2", "")
