@@ -45,6 +45,57 @@ test "of a link or an image in a heading, only the words are in the folder's nam
   expect listing("# {heading}\n") == [folder]
 }
 
+// Part of a heading, as it's typed and as a reader sees it.
+table Words | typed: Str         | seen: Str {
+  plain     | "Go"               | "Go"
+  bold      | "**b**"            | "b"
+  code      | "`fs[0](x)`"       | "fs 0 x"
+  half_code | "`](`"             | " "
+  brackets  | "[p] (q)"          | " p q "
+  escaped   | "\\[e\\](f)"       | " e f "
+  call      | "[0](x, y)"        | " 0 x y "
+  parted    | "[g]<!-- ] -->(h)" | " g h "
+  image     | "![Logo](l.png)"   | "Logo"
+}
+
+// What's in a link's round brackets.
+table Address | text: Str {
+  url         | "https://example.com/a_b?c=[d]#e"
+  empty       | ""
+  nested      | "wiki/Go_(game)_rules"
+  escaped     | "a\\)b"
+  angled      | "<my file).md>"
+  titled      | " a.html \"The :) title\" "
+  single      | "a.html 'it\\'s'"
+  round       | "a.html (title)"
+}
+
+type Piece = words(Words) | link(List<Words>, Address) | image(List<Words>, Address)
+
+test "a folder is named by what a reader sees of its heading, whatever links that has" (
+  pieces: List<Piece>,
+) {
+  var typed = List<Text>(), seen = List<Text>()
+  for piece in pieces.first_items(4) {
+    (open, inside, close): (Str, List<Words>, Text) = match piece {
+      :words(words) => ("", [words], "")
+      :link(inside, address) => ("[", copy inside, "]({address.text})")
+      :image(inside, address) => ("![", copy inside, "]({address.text})")
+    }
+
+    // The letters on each side show that a link doesn't divide a word.
+    typed.push("x{open}{inside.first_items(2).map(words => words.typed).join(" ")}{close}y")
+    seen.push("x{inside.first_items(2).map(words => words.seen).join(" ")}y")
+  }
+
+  expect listing("# {typed.join(" ")}") == listing("# {seen.join(" ")}")
+}
+
+test "a link that's never closed is printed as it's typed" {
+  expect listing("# [a](b" + each("", "(", " \"", " \\")) == ["01-a-b"]
+  expect listing("# " + each("a](b)", "[a](<b)", "[a]((b)")) == ["01-a-b"]
+}
+
 test "one broken step in any chapter means that there are no checkpoints" {
   expect listing(
     "# A\n" + create("a", "1\n") + "# B\n" + replacing("a", "2", "")
