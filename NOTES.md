@@ -40,6 +40,7 @@
 - A line belongs to the last step that wrote any part of it, even one that wrote it again unchanged.
 - A step that's marked `!` doesn't stop an export.
 - Steps before the first chapter are exported as `00-start`. A chapter before any file exists gets an empty folder.
+- In a chapter's heading, a link is what Markdown takes for one. It may have a title, and `f[0](x, y)`, whose "address" has a space, isn't one.
 - Exported files are UTF-8 with LF line breaks. The export folder's `.addsup-export` lists them with their hashes, below a comment with the tutorial's path from that folder, which is never absolute. If that comment was edited, or there's any other kind of line, it counts as someone else's file. An empty folder doesn't, and is removed.
 - A symbolic link to a tutorial is that tutorial. The question about another tutorial's export comes after the save, and before any refusal for someone else's file. `o` answers only for the tutorial that was named, so it asks again if a third has exported meanwhile.
 - The tutorial has to be UTF-8. A save keeps its CR LF line breaks and its byte order mark, and asks before it overwrites another program's change. In a file with both kinds of line break, a new one is LF.

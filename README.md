@@ -77,6 +77,8 @@ Ctrl-N goes to the next problem. The bottom of the screen says what's wrong, and
 ## Exporting
 Ctrl-E saves, and writes the reader's files at the end of each chapter to `checkpoints/01-a-first-chapter/` and so on. Add `--out FOLDER` to the command to use another folder, inside one that exists. The folder is replaced as a whole. The export is refused if a step is broken, or if the folder has a file that isn't just as the last export wrote it. It looks again once the new files are written, but a file that's saved in the folder after that look, while they're being synced, is lost.
 
+A chapter's folder is named by its heading's words. Of a link or an image that's written as `[words](address)`, only the words count, and what's in backticks stays as typed. Other markup, such as an HTML tag, goes into the name, though bold, italics and comments don't.
+
 If the folder's last export came from another tutorial, Ctrl-E names it, and asks. `o` replaces that export, which then belongs to this tutorial, and Esc leaves the folder as it was. `o` never lets an export destroy a file that was added or edited there. A tutorial is known by where it is from the export folder, however the command spells either path. So moving or copying the two together changes nothing, and a renamed tutorial is asked about once. An export from an older version, which doesn't name its tutorial, is replaced without asking.
 
 ## What's proved

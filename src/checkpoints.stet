@@ -102,7 +102,7 @@ fn slug(title: Str) -> Text {
   claim every byte in result.bytes { byte is not '/' | '\\' }
 
   var joined = "", is_in_word = false
-  for char in unicode.lower(prose.print(title).in_full()).chars {
+  for char in unicode.lower(prose.print_title(title)).chars {
     // Neither kind of slash is a letter or a digit.
     invariant every byte in joined.bytes { byte is not '/' | '\\' }
 

@@ -49,7 +49,7 @@ test "of a link or an image in a heading, only the words are in the folder's nam
 table Words | typed: Str         | seen: Str {
   plain     | "Go"               | "Go"
   bold      | "**b**"            | "b"
-  code      | "`fs[0](x)`"       | "fs 0 x"
+  code      | "`fs[0](x)`"       | "fs 0 x "
   half_code | "`](`"             | " "
   brackets  | "[p] (q)"          | " p q "
   escaped   | "\\[e\\](f)"       | " e f "

@@ -1,21 +1,24 @@
 // A paragraph's words, as they're printed: without comments, or the marks for bold and italics.
+import ./addresses
 
 // Something in backticks, and the offset of the backtick that stands for it in the printed text.
 pub data Literal { at: Size, text: Text }
 
 // `text` is one line. Each of the `literals` is a single backtick there, so nothing inside one can
-// be taken for a word. `breaks` has the offset of each line break that was typed.
+// be taken for a word. `breaks` has the offset of each line break that was typed, and `openings`
+// has the start and end of each "[" or "![" that may yet begin a link.
 pub type Printed {
   pub readonly text: Text = "",
   pub readonly literals: List<Literal> = [],
   breaks: List<Size> = [],
+  openings: List<(Size, Size)> = [],
 }
 
 // Which of the paragraph's typed lines has the printed text's byte at this offset.
 pub fn Printed.line_at(self, offset: Size) -> Size { @breaks.partition_point(at => at <= offset) }
 
 // The text with each literal back in its place.
-pub fn Printed.in_full(self) -> Text {
+fn Printed.in_full(self) -> Text {
   var text = copy @text
   for literal in @literals.reversed() {
     text.replace_range(literal.at, literal.at + 1, literal.text)
@@ -25,14 +28,21 @@ pub fn Printed.in_full(self) -> Text {
 }
 
 const special = ascii_set("\n`\\*_<")
+const special_with_links = ascii_set_where(c => special.has(c) or c is '!' | '[' | ']')
 const escapable = ascii_set_where(c => c is '!'..='/' | ':'..='@' | '['..='`' | '{'..='~')
 
-pub fn print(typed: Str) -> Printed {
+// Links stay as they're typed.
+pub fn print(typed: Str) -> Printed { print_with(typed, special) }
+
+// One line, with its literals in place. Of a link or an image, it has just the words.
+pub fn print_title(typed: Str) -> Text { print_with(typed, special_with_links).in_full() }
+
+fn print_with(typed: Str, marks: AsciiSet) -> Printed {
   var printed = Printed {}, rest = typed
 
   // Without this, each "<!--" that's never closed would search to the end.
   after_comments = (typed.cut_last_text("-->").1 else typed).size
-  while rest.bytes.find_in(special) is some(at) {
+  while rest.bytes.find_in(marks) is some(at) {
     printed.text.add(rest[..at])
     end = at + printed.add_special(rest[at..], rest.size - at > after_comments)
     printed.breaks.grow_by(rest[at..end].count("\n"), printed.text.size)
@@ -47,6 +57,8 @@ pub fn print(typed: Str) -> Printed {
 fn Printed.add_special(edit self, rest: Str, may_be_comment: Bool) -> Size {
   if rest[0] == '`' { return @add_backticks(rest) }
   if rest[0] is '*' | '_' { return @add_emphasis(rest) }
+  if rest[0] == '[' or rest.starts_with("![") { return @add_opening(rest) }
+  if rest[0] == ']' and @end_link(rest) is some(size) { return size }
   if may_be_comment and rest.starts_with("<!--") and rest.bytes.find_bytes("-->") is some(close) {
     return close + "-->".size
   }
@@ -60,6 +72,26 @@ fn Printed.add_special(edit self, rest: Str, may_be_comment: Bool) -> Size {
   size = if is_escape { 2 } else { 1 }
   @add_plain(rest[size - 1..size])
   size
+}
+
+fn Printed.add_opening(edit self, rest: Str) -> Size {
+  size = if rest[0] == '!' { 2 } else { 1 }
+  @openings.push((@text.size, @text.size + size))
+  @text.add(rest[..size])
+  size
+}
+
+// If the "]" that `rest` begins with ends a link's words, this takes back the link's opening, and
+// returns how many more bytes the link has.
+fn Printed.end_link(edit self, rest: Str) -> Size? {
+  (start, end) = try @openings.pop()
+  after = try addresses.skip(rest[1..])
+  @text.replace_range(start, end, "")
+  for edit literal in @literals {
+    if literal.at >= end { literal.at -= end - start }
+  }
+
+  rest.size - after.size
 }
 
 // Underscores inside a word, as in add_user, aren't emphasis.
