@@ -167,11 +167,11 @@ test "names that the disk takes for one file never overwrite each other" {
 }
 
 // Another program, which saves a file just as the export writes the second draft's.
-type Intruder { name: Text }
+type Intruder { name: Text, text: Text }
 
 Intruder is Disk {
   fn write_at(self, file: OpenFile, at: Int, data: [u8]) -> Disk.write_at {
-    if data == "3\n".bytes { Fs.files["out/{@name}"] = copy "mine".bytes }
+    if data == "3\n".bytes { Fs.files["out/{@name}"] = copy @text.bytes }
     Disk.write_at(file, at, data)
   }
 
@@ -184,7 +184,8 @@ Intruder is Disk {
 test "a file that's saved while the checkpoints are being written isn't destroyed" {
   export_text(first_draft)
   name = each("notes", "01-one/src/a")
-  with Disk = Intruder { name } { expect export_text(second_draft) fails NotOurs { name } }
+  text = each("mine", "9\n")  // The second is just as long as what was exported.
+  with Disk = Intruder { name, text } { expect export_text(second_draft) fails NotOurs { name } }
 
-  expect exported().contains("{name}=mine") and io.list_names(".") == ["out"]
+  expect exported().contains("{name}={text}") and io.list_names(".") == ["out"]
 }
