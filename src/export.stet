@@ -24,6 +24,11 @@ pub fn write(folder: Path, all: [Checkpoint], tutorial: Path, agreed: Text? = no
     to == folder and check_replaceable(folder, tutorial, agreed) returned _
   }
 
+  // Once the files are written, the folder is checked all over again.
+  claim if succeeds {
+    after add_file(_, _, _) returned _ { check_replaceable(folder, tutorial, agreed) returned _ }
+  }
+
   claim never uses files except [
     files.read,
     real_folder,

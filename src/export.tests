@@ -189,3 +189,14 @@ test "a file that's saved while the checkpoints are being written isn't destroye
 
   expect exported().contains("{name}={text}") and io.list_names(".") == ["out"]
 }
+
+test "nor is any file in which one byte is changed then, even if it keeps its size and its time" {
+  export_text(first_draft)
+  name = each("01-one/src/a", "02-two/src/a", ".addsup-export")
+  var text = io.Folder.open_to_read("out").read_text(name)
+  at = each(0, text.size / 2, text.size - 1)
+  text.replace_range(at, at + 1, "?")
+  with Disk = Intruder { name, text } { expect export_text(second_draft) fails NotOurs { .. } }
+
+  expect Fs.files["out/{name}"] == text.bytes
+}
