@@ -75,7 +75,7 @@ Ctrl-N goes to the next problem. The bottom of the screen says what's wrong, and
 - `a` and `r` write a new step that adds after those lines, or replaces them.
 
 ## Exporting
-Ctrl-E saves, and writes the reader's files at the end of each chapter to `checkpoints/01-a-first-chapter/` and so on. Add `--out FOLDER` to the command to use another folder, inside one that exists. The folder is replaced as a whole. The export is refused if a step is broken, or if the folder has a file that isn't just as the last export wrote it. It looks again once the new files are written, but a file that's saved in the folder after that look, while they're being synced, is lost.
+Ctrl-E saves, and writes the reader's files at the end of each chapter to `checkpoints/01-a-first-chapter/` and so on. Add `--out FOLDER` to the command to use another folder, inside one that exists. The folder is replaced as a whole. The export is refused if a step is broken, or if the folder has a file that isn't just as the last export wrote it. It reads them all again once the new files are written. Those are built beside the folder and swapped in, so a file that's saved in the folder after that second look, while they're being synced, is lost.
 
 A chapter's folder is named by its heading's words. Of a link or an image that's written as `[words](address)`, only the words count, and what's in backticks stays as typed. Other markup, such as an HTML tag, goes into the name, though bold, italics and comments don't.
 
@@ -100,7 +100,7 @@ The proofs begin once the Markdown has been read, and hold for any list of steps
 - Each chapter has one, with just the files, byte for byte, that the steps above the next chapter's heading give. Steps before the first chapter have one too. Recognizing a heading, and the folders' numbers and titles, are only tested.
 - An export that succeeds has asked for all of those files to be written, and for no other but its list of them. No path that it asks for begins with `/`, or has a `..` part or a backslash. That they reach the disk is only tested.
 - If the folder's list of files names another tutorial when the export begins, the folder is replaced only if you've pressed `o`, and that's the tutorial that was asked about. Working out where a tutorial is, and writing that in the list and reading it back, are only tested.
-- The export folder is never replaced until each file that was listed in it has passed the check for other people's files. That the listing is complete, what that check accepts, the check of `.addsup-export` itself and the second look are only tested.
+- The export folder is never replaced until each file that was listed in it has passed the check for other people's files. An export that succeeds has made that check again after writing its last file, and has then found no file that's new, or whose size or time has changed since. That the listing is complete, what that check accepts and the check of `.addsup-export` itself are only tested.
 
 **Your writing**
 - Undo and redo bring back exactly the texts that you had, as far back as the one that you opened. No edit loses a text that undo could reach. What you type takes the place of the selection, and changes no other text.

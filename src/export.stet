@@ -26,7 +26,7 @@ pub fn write(folder: Path, all: [Checkpoint], tutorial: Path, agreed: Text? = no
 
   // Once the files are written, the folder is checked all over again.
   claim if succeeds {
-    after add_file(_, _, _) returned _ { check_replaceable(folder, tutorial, agreed) returned _ }
+    after add_file(_, _, _) returned _ { check_untouched(folder, tutorial, agreed) returned _ }
   }
 
   claim never uses files except [
@@ -52,7 +52,7 @@ pub fn write(folder: Path, all: [Checkpoint], tutorial: Path, agreed: Text? = no
     every checkpoint in all { has_added(checkpoint) }
   }
 
-  checked = check_replaceable(folder, tutorial, agreed)
+  _ = check_replaceable(folder, tutorial, agreed)
   options = system.TreeOptions {
     max_total_bytes: Size.largest(),
     max_entries: Size.largest(),
@@ -73,7 +73,7 @@ pub fn write(folder: Path, all: [Checkpoint], tutorial: Path, agreed: Text? = no
     }
 
     add_file(edit tree, manifest_name, manifest)
-    check_untouched(folder, checked)
+    check_untouched(folder, tutorial, agreed)
   })
 }
 
@@ -166,6 +166,9 @@ fn check_replaceable(path: Path, tutorial: Path, agreed: Text?) -> List<io.Entry
   }
 
   folder = io.Folder.open_to_read(path) catch io.Error { reason: :missing, .. } { return [] }
+
+  // Each stat is taken before its file is read, so that it shows any later save.
+  entries = folder.walk(enter: _ => true)
   manifest = folder.read_text(manifest_name) catch io.Error { reason: :missing, .. } { "" }
   last_source = source_in(manifest)
   if last_source is some(other) and other != agreed and other != source_of(tutorial, path) {
@@ -176,7 +179,6 @@ fn check_replaceable(path: Path, tutorial: Path, agreed: Text?) -> List<io.Entry
   listed = lines[if last_source is none { 0 } else { 1 }..]
   if not listed.all(is_manifest_line) { fail NotOurs { name: manifest_name } }
   written = Set.of(listed.map(line => copy line))
-  entries = folder.walk(enter: _ => true)
   for at, entry in entries {
     invariant every earlier in entries[..at] { was_cleared(earlier) }
 
@@ -188,7 +190,26 @@ fn check_replaceable(path: Path, tutorial: Path, agreed: Text?) -> List<io.Entry
 }
 
 // Writing a long tutorial takes a while, so this looks again just before the folder is replaced.
-fn check_untouched(path: Path, checked: [io.Entry]) {
+// It reads each file, since a save may keep the size and the time. That takes a while too, so it
+// ends with a quick look at the stats.
+fn check_untouched(path: Path, tutorial: Path, agreed: Text?) {
+  claim if succeeds {
+    any check_replaceable(at, of, other) returned checked {
+      at == path and of == tutorial and other == agreed and check_stats(path, checked) returned _
+    }
+  }
+
+  check_stats(path, check_replaceable(path, tutorial, agreed))
+}
+
+fn check_stats(path: Path, checked: [io.Entry]) {
+  claim if succeeds {
+    io.Folder.open_to_read failed io.Error { reason: :missing, .. }
+      or any io.Folder.walk returned entries {
+        every entry in entries { entry.stat.kind is :folder or checked.has(entry) }
+      }
+  }
+
   folder = io.Folder.open_to_read(path) catch io.Error { reason: :missing, .. } { return }
   stats = Map.of(checked, entry => (entry.name, entry.stat))
   for entry in folder.walk(enter: _ => true) {

@@ -200,3 +200,13 @@ test "nor is any file in which one byte is changed then, even if it keeps its si
 
   expect Fs.files["out/{name}"] == text.bytes
 }
+
+test "nor is one that's saved after the second look has read it" {
+  export_text(first_draft)
+  checked = check_replaceable("out", "/books/t.md", none)
+  check_stats("out", checked)
+  _ = tasks.sleep(1s)
+  name = each("notes", "01-one/src/a")
+  io.Folder.open_to_edit("out").open_to_write(name).write_at(0, "9\n")
+  expect check_stats("out", checked) fails NotOurs { name }
+}
