@@ -117,7 +117,7 @@ Besides what's named above:
 - Saving and exporting on a full disk or through a power cut, and exporting on a failing disk or while another program writes.
 - What each editing key does, where undo leaves the caret, the clues, and keeping unsaved text after a signal.
 
-test/book.py edits and exports a tutorial of 2,000 steps and 1.5 MB, in which a key takes about 20 ms.
+test/book.py edits and exports a tutorial of 2,000 steps and 1.5 MB, in which a key takes about 20 ms. test/two_tutorials.py exports two to one folder, by several spellings of their paths.
 
 ## What's checked at run time
 The program is denied every file but the tutorial, the export folders and `addsup-recovered`. The library that writes an export refuses a path that would leave its folder, and two names that the disk takes for one.
