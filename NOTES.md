@@ -1,11 +1,7 @@
 # Notes
 
 ## Open questions about the spec
-- **Does rule 6 allow an export to be built beside its folder?** We take it to. It's built in `.partial-tree-of-NAME` and swapped in whole, so that a power cut can't leave half of one. But a file that another program saves in the folder between the last look and that swap is lost with the old export. The new export is synced in between, which took 10 to 30 ms in a trial and can take seconds on a busy disk. Closing that gap would mean keeping the old export somewhere outside the folder.
-- **Should the rule for near misses reach further?** It misses "Add this to `a.py`, e.g. at the end:", where "e.g." ends a sentence, and code with HTML such as `<details>` between it and its sentence. Those are left out of the export with no step broken.
-- **Should Ctrl-Q ask if another program has changed or removed the file since it was saved?** It doesn't, though the editor may then have the only copy of that text. Asking would also interrupt every quit after a `git pull`.
-- **Is "Create `a.py`:" a step if more words follow it in its paragraph, on the next line?** No. It prints as the middle of a sentence, and wrapping mustn't change a step. The rule for near misses still applies to it.
-- **Does a second sentence make "In `a.py`, add logging. Run this:" a plain listing?** Only in a paragraph of its own. A near miss that begins "in `FILE`," counts anywhere in its paragraph.
+None.
 
 ## Rules that must always hold
 1. A step applies only when the text that it quotes is in my reader's file exactly once, and it changes nothing but that spot.
@@ -13,7 +9,7 @@
 3. A chapter's checkpoint has exactly the files that my reader has after following the printed steps to the end of that chapter. If any step is broken, nothing is exported.
 4. The pane shows the files as they stand at my caret, and each line leads to the step that wrote it.
 5. I never lose writing: a save keeps every byte, undo brings back what I had, and nothing is discarded or overwritten unless I say so.
-6. An export never writes outside its folder, and never destroys a file that it didn't write, whatever I answer.
+6. An export never writes outside its folder, except to build it beside that folder, and never destroys a file that it didn't write, whatever I answer. README.md has the one limit that follows from building it there.
 7. Wrapping an instruction at its spaces, or setting it in bold or italics, changes no step's mark and no checkpoint.
 8. A code block under a near miss, as README.md defines one, is never left out of an export in silence.
 9. A "create" that names a place before it, as README.md defines that, is never exported, however it's wrapped or set in bold.
@@ -26,6 +22,8 @@
 - A file's name is relative, with `/` between its parts. It has no empty, `.` or `..` part, no space at either end of a part, and no backslash or control character. One that's too long for the disk is refused only by the export.
 - A quote can't be empty, or begin or end with an empty line, since a reader can't see one there.
 - A half-written step is broken, and not prose. A heading is never an instruction, though it may be a near miss.
+- "Create `a.py`:" isn't a step if more words follow it in its paragraph, even on the next line. The rule for near misses still applies to it.
+- A near miss that begins "in `FILE`," counts anywhere in its paragraph. So a second sentence, as in "In `a.py`, add logging. Run this:", makes a plain listing only if it's in a paragraph of its own.
 - A near miss, its code and its "add:" or "with:" are one broken step.
 - A line break in a paragraph is a space, even in backticks. A blank line, a heading, a fence, a block quote or a new list item ends the paragraph. As in Markdown, a list can't interrupt one with a number other than 1.
 - "add:" and "with:" are each a whole paragraph, and are read as printed, like an instruction. Whatever is in backticks is kept, and backticks pair up across the whole paragraph.
@@ -42,9 +40,10 @@
 - Steps before the first chapter are exported as `00-start`. A chapter before any file exists gets an empty folder.
 - In a chapter's heading, a link is what Markdown takes for one. It may have a title, and `f[0](x, y)`, whose "address" has a space, isn't one.
 - Exported files are UTF-8 with LF line breaks. The export folder's `.addsup-export` lists them with their hashes, below a comment with the tutorial's path from that folder, which is never absolute. If that comment was edited, or there's any other kind of line, it counts as someone else's file. An empty folder doesn't, and is removed.
+- An export is built in `.partial-tree-of-NAME`, beside its folder, and is swapped in whole, so that a power cut can't leave half of one.
 - A symbolic link to a tutorial is that tutorial. The question about another tutorial's export comes after the save, and before any refusal for someone else's file. `o` answers only for the tutorial that was named, so it asks again if a third has exported meanwhile.
 - The tutorial has to be UTF-8. A save keeps its CR LF line breaks and its byte order mark, and asks before it overwrites another program's change. In a file with both kinds of line break, a new one is LF.
 - Ctrl-E asks about another program's change even if nothing is unsaved, and exports nothing until it's pressed again. If a step is broken, it doesn't save.
-- Ctrl-C with no selection quits as Ctrl-Q does, and both ask about unsaved text. Ctrl-Z is undo in the tutorial's pane, and suspends the program elsewhere.
+- Ctrl-C with no selection quits as Ctrl-Q does, and both ask about unsaved text. Neither asks if another program has changed or removed a file that was saved. Ctrl-Z is undo in the tutorial's pane, and suspends the program elsewhere.
 - After SIGHUP, SIGINT, SIGQUIT, SIGTERM or a lost terminal, unsaved text goes to `addsup-recovered/N-NAME` in the working folder. Each start mentions it until it's removed.
 - Tab types a tab, which is shown as up to four columns. The wheel moves the caret. Finding ignores the case of ASCII letters.

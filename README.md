@@ -5,7 +5,7 @@ A terminal editor for Markdown tutorials. It assembles the reader's files from t
     stet build
     tmp/main examples/word-count.md
 
-The tutorial is on the left. On the right are the reader's files as they stand at the caret, with the step that wrote each line. To see it work, change `text.split()` in the first snippet: two later steps break as you type, and Ctrl-N goes to the first. F1 lists the keys. A file that doesn't exist is created when you save.
+The tutorial is on the left. On the right are the reader's files as they stand at the caret, with the step that wrote each line. To see it work, change `text.split()` in the first snippet: two later steps break as you type, and Ctrl-N goes to the first. F1 lists the keys. A file that doesn't exist is created when you save. A save replaces the file, so another hard link to it is left with the old text.
 
 ## Writing steps
 The sentences that the reader sees are the ones that the editor follows, so there's no hidden markup to fall out of date. A step is an instruction at the end of a paragraph, in upper or lower case, followed by fenced code. Ctrl-T writes one for you. It's read as it's printed, so you may wrap it anywhere, set it in bold or italics, or put a comment in it.
@@ -65,7 +65,7 @@ A block is also broken under a lone "add:" or "with:", and under a paragraph tha
 
 A "create" is a near miss too if it names a place first: earlier in its sentence, the whole word in, inside, under or within, in any case, is followed by something in backticks, with at most two words between. So ``In the `src` folder, create `b.py`:`` is broken, and so is ``As in `a.py`, create `b.py`:``. Sentences, and the file that's marked uncertain, go by the rule above. Give the whole path, as in ``Create `src/b.py`:``.
 
-**Other wordings go unnoticed.** Under ``Put this in `a.py`:`` or ``Add this to the `Makefile`:``, the code is dimmed and is left out of the checkpoints, and no step is broken. A folder that's named in any other way goes unnoticed too, so ``In the src folder, create `b.py`:`` is marked ✓, and creates `b.py` at the top.
+**Other wordings go unnoticed.** Under ``Put this in `a.py`:`` or ``Add this to the `Makefile`:``, the code is dimmed and is left out of the checkpoints, and no step is broken. The same goes for ``Add this to `a.py`, e.g. at the end:``, where "e.g." ends a sentence, and for code with HTML such as `<details>` between it and its sentence. A folder that's named in any other way goes unnoticed too, so ``In the src folder, create `b.py`:`` is marked ✓, and creates `b.py` at the top.
 
 ## Fixing them
 Ctrl-N goes to the next problem. The bottom of the screen says what's wrong, and `>` marks the nearest line of the file, or each match if there are several. Ctrl-O moves to the files, where Left and Right change file and Shift-Up and Shift-Down select lines. There:
