@@ -75,7 +75,7 @@ Ctrl-N goes to the next problem. The bottom of the screen says what's wrong, and
 - `a` and `r` write a new step that adds after those lines, or replaces them.
 
 ## Exporting
-Ctrl-E saves, and writes the reader's files at the end of each chapter to `checkpoints/01-a-first-chapter/` and so on. Add `--out FOLDER` to the command to use another folder, inside one that exists. The folder is replaced as a whole. The export is refused if a step is broken, or if the folder has a file that isn't just as the last export wrote it. It reads them all again once the new files are written. Those are built beside the folder and swapped in, so a file that's saved in the folder after that second look, while they're being synced, is lost.
+Ctrl-E saves, and writes the reader's files at the end of each chapter to `checkpoints/01-a-first-chapter/` and so on. Add `--out FOLDER` to the command to use another folder, inside one that exists. The folder is replaced as a whole. The export is refused if a step is broken, or if the folder has a file that isn't just as the last export wrote it. It reads the folder again once the new files are written. Those are built beside the folder and swapped in, so a file that's saved in the folder after that second look, while they're being synced, is lost.
 
 A chapter's folder is named by its heading's words. Of a link or an image that's written as `[words](address)`, only the words count, and what's in backticks stays as typed. Other markup, such as an HTML tag, goes into the name, though bold, italics and comments don't.
 
