@@ -4,9 +4,9 @@
 None.
 
 ## Rules that must always hold
-1. A step applies only when the text that it quotes is in my reader's file exactly once, and it changes nothing but that spot.
-2. A step that fails changes no file, and its file is marked uncertain from there on.
-3. A chapter's checkpoint has exactly the files that my reader has after following the printed steps to the end of that chapter. If any step is broken, nothing is exported.
+1. A step that quotes some text applies only when that's in my reader's file exactly once, and it changes nothing but that spot.
+2. A step that fails changes no file, and its file is marked uncertain from there on. For a rename, both names are. Nothing ends that, not even a rewrite, a delete or a listing that matches.
+3. A chapter's checkpoint has exactly the files that my reader has after following the printed steps to the end of that chapter, with nothing left under a name that's gone. If any step is broken, nothing is exported.
 4. The pane shows the files as they stand at my caret, and each line leads to the step that wrote it.
 5. I never lose writing: a save keeps every byte, undo brings back what I had, and nothing is discarded or overwritten unless I say so.
 6. An export never writes outside its folder, except to build it beside that folder, and never destroys a file that it didn't write, whatever I answer. README.md has the one limit that follows from building it there.
@@ -14,28 +14,37 @@ None.
 8. A code block under a near miss, as README.md defines one, is never left out of an export in silence.
 9. A "create" that names a place before it, as README.md defines that, is never exported, however it's wrapped or set in bold.
 10. One tutorial's export never replaces another's unless I say so.
+11. A listing is accepted only if it's my reader's file at that point, byte for byte, and it never changes a file or a line's link.
+12. A rename changes only the name. The file's bytes, its lines' links and its uncertainty go with it, and no other file is lost.
 
 ## Other rules
 - A quote is text, compared byte for byte, so it may be part of a line. Occurrences that overlap count separately.
 - Later steps on an uncertain file are still tried, on the file as the failed step found it.
-- Creating a file that the reader already has is a broken step, and so is one whose name is also a folder's.
+- Creating a file that the reader already has is a broken step, and so is one whose name is also a folder's. The same goes for a rename's new name. Only the files that the reader has just before the step count, so `a` can't be renamed to `a/b`, nor `a/b` to `a`.
+- A file that's renamed leaves its old name uncertain too, if it was. If both names were, the new one is uncertain since the earlier of the two failures.
+- A file keeps its place among the pane's tabs when it's renamed. After a delete, the pane shows the last file that a step named and that still has a tab.
 - A file's name is relative, with `/` between its parts. It has no empty, `.` or `..` part, no space at either end of a part, and no backslash or control character. One that's too long for the disk is refused only by the export.
 - A quote can't be empty, or begin or end with an empty line, since a reader can't see one there.
 - A half-written step is broken, and not prose. A heading is never an instruction, though it may be a near miss.
 - "Create `a.py`:" isn't a step if more words follow it in its paragraph, even on the next line. The rule for near misses still applies to it.
 - A near miss that begins "in `FILE`," counts anywhere in its paragraph. So a second sentence, as in "In `a.py`, add logging. Run this:", makes a plain listing only if it's in a paragraph of its own.
+- That holds even if the paragraph ends with a rename or a delete, whose code would otherwise be left out in silence (rule 8).
+- "A name that an earlier step names" is any valid name of a step above, even a broken one, and even if the file is gone. A rename names both of its files.
+- A rename or a delete is just its paragraph, so code below it is a plain listing. Indented code is never a rename, a delete or a near miss of one.
+- The "delete" of "force-delete" is a whole word, and a name that's a link's words still comes next, so both make near misses.
 - A near miss, its code and its "add:" or "with:" are one broken step.
 - A line break in a paragraph is a space, even in backticks. A blank line, a heading, a fence, a block quote or a new list item ends the paragraph. As in Markdown, a list can't interrupt one with a number other than 1.
 - "add:" and "with:" are each a whole paragraph, and are read as printed, like an instruction. Whatever is in backticks is kept, and backticks pair up across the whole paragraph.
 - An instruction's words may be set apart by any kind of space, and a dash, a bracket or a comma may come right before it. "Re-create" and "db:create" are other words.
 - Between an "in" and the place that it names, words are counted by the spaces and dashes that divide them, so "app's" and "top-level" are one each. "Built-in" isn't the word in. The file that's being created isn't a place, so "In short, create `b.py`:" is a step.
 - A "create" that names a place is broken even if there's no code below it, like any half-written step.
-- A step begins on the line that has its "create" or "in". A near miss that's known by its verb begins on the line of the first one.
+- A step begins on the line that has its first word, such as "create" or "in", not counting a "Now". A near miss that's known by its verb begins on the line of the first one, or where its paragraph's step does, if that's higher.
 - Only blank lines and comments may come between the parts of a step. Nothing in an HTML comment counts, since it isn't printed, and a comment doesn't end a paragraph even on a line of its own. One that begins after other text on its line has to end in that paragraph, as in Markdown.
 - Steps may be in list items that are indented by spaces. Code is never a step's if it's in a block quote or in `<pre>`, if a tab indents its fence or holds a line of it in a list item, or if it's indented with no fence. A near miss is still noticed above any of those.
 - The step that the caret is in counts as followed, from its first line.
 - A new step never splits a paragraph. It goes below the one that the caret is in, or above it if a step begins further down that paragraph. It's indented if a list item goes on below it.
 - A line belongs to the last step that wrote any part of it, even one that wrote it again unchanged.
+- `f` mends a listing only while the pane shows that listing's file.
 - A step that's marked `!` doesn't stop an export.
 - Steps before the first chapter are exported as `00-start`. A chapter before any file exists gets an empty folder.
 - In a chapter's heading, a link is what Markdown takes for one. It may have a title, and `f[0](x, y)`, whose "address" has a space, isn't one.
