@@ -54,7 +54,12 @@ fn removes(step: Step, file: Str, text: Quote) -> Bool {
 
 // A step that only carries the text over from its own quote doesn't count.
 fn writes(step: Step, file: Str, text: Quote) -> Bool {
-  step is :clear(name, :add_after(_, code) | :replace(_, code))
+  step is :clear(name, action)
+    and action is :add_after(_, code)
+      | :replace(_, code)
+      | :append(code)
+      | :prepend(code)
+      | :rewrite(code)
     and name == file
     and code.contains(text)
     and not removes(step, file, text)

@@ -1,4 +1,4 @@
-import ./samples { add_after, create, replacing }
+import ./samples { above, add_after, create, replacing }
 
 fn first_problem(text: Str) -> Text {
   current = review.of(text)
@@ -15,6 +15,8 @@ test "a missing quote comes with a clue to where it went" {
   expect first_problem(start + replacing("a", "one", "1\n") + add_after("a", "one", ""))
     == "Step 3 {missing} Step 2 replaced it."
   expect first_problem(start + replacing("a", "two", "") + add_after("a", "one", "two\n"))
+    == "Step 2 {missing} It's in step 3, which comes later."
+  expect first_problem(start + replacing("a", "two", "") + above("Add to the end of `a`:", "two\n"))
     == "Step 2 {missing} It's in step 3, which comes later."
   expect first_problem(create("a", "") + replacing("a", "two", "")) == "Step 2 {missing}"
 }

@@ -3,18 +3,41 @@ import unicode
 import ./file_names { FileName }
 import ./prose { Printed }
 
-// The last two are near misses. `misworded` sounds like an instruction, but isn't one of the three,
+// The last two are near misses. `misworded` sounds like an instruction, but isn't one,
 // and `create_in_place` may leave its reader with the file somewhere else.
-pub type Verb = create | add_after | replace | misworded | create_in_place
+pub type Verb =
+  | create
+  | add_after
+  | replace
+  | append
+  | prepend
+  | rewrite
+  | misworded
+  | create_in_place
 
-// `line` is the paragraph's line that has the "create" or the "in", or a near miss's verb.
+// `line` is the paragraph's line that has the instruction's first word, or a near miss's verb.
 pub data Instruction { verb: Verb, file: Text?, line: Size }
 
 pub fn Instruction.valid_file(self) -> FileName? { FileName.of(try @file) }
 
+// A backtick stands for a file's name, and the words in brackets are optional.
+const endings: List<(Str, Verb)> = [
+  ("add [this] to the end of `", :append),
+  ("add [this] to the top of `", :prepend),
+  ("replace the contents of ` with", :rewrite),
+]
+
 // An instruction ends its paragraph, and other words may come before it. Case doesn't matter.
 pub fn read(paragraph: Printed) -> Instruction? {
   sentence = try before_colon(paragraph)
+  for (wording, verb) in endings {
+    start = start_of(wording, sentence) else continue
+    return Instruction {
+      verb,
+      file: paragraph.literals.last()?.text,
+      line: paragraph.line_at(start),
+    }
+  }
 
   // Each literal is between the part at its own position and the next one.
   parts = sentence.split('`').list()
@@ -32,6 +55,31 @@ pub fn read(paragraph: Printed) -> Instruction? {
   }
 
   none
+}
+
+// Where a wording begins, if the text ends with it.
+fn start_of(wording: Str, text: Str) -> Size? {
+  var end = text.size
+  for at, part in reverse wording.split_in(brackets).list() {
+    is_optional = at % 2 == 1
+    end = start_of_words(part, text[..end]) else if is_optional { end } else { return none }
+  }
+
+  end
+}
+
+const brackets = ascii_set("[]")
+
+fn start_of_words(words: Str, text: Str) -> Size? {
+  var rest = text
+  for _, word in reverse words.words().list() {
+    rest = trim_end(rest)
+    is_there = if word == "`" { rest.ends_with(word) } else { last_word(rest) == word }
+    if not is_there { return none }
+    rest = rest[..rest.size - word.size]
+  }
+
+  rest.size
 }
 
 // `previous` is the word before a name, and `rest` is the words after it, up to any other literal.

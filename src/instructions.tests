@@ -48,16 +48,22 @@ table Before | text: Str  | is_apart: Bool {
   flag       | "with --"  | false
 }
 
-table Wording | text: Str                     | verb: Verb? {
-  create      | "create `a`:"                 | :create
-  spaced      | "create `a` :"                | :create
-  add_after   | "in `a`, after:"              | :add_after
-  replace     | "in `a` replace:"             | :replace
-  more_words  | "in `a`, add this:"           | :misworded
-  comma       | "in `a`, add, below:"         | :misworded
-  dash        | "in `a`, replace—twice—this:" | :misworded
-  longer      | "in `a`, addresses go here:"  | none
-  compound    | "in `a`, add-ons go here:"    | none
+table Wording | text: Str                                | verb: Verb? {
+  create      | "create `a`:"                            | :create
+  spaced      | "create `a` :"                           | :create
+  add_after   | "in `a`, after:"                         | :add_after
+  replace     | "in `a` replace:"                        | :replace
+  more_words  | "in `a`, add this:"                      | :misworded
+  comma       | "in `a`, add, below:"                    | :misworded
+  dash        | "in `a`, replace—twice—this:"            | :misworded
+  append      | "add this to the end of `a`:"            | :append
+  prepend     | "ADD to the Top of `a` :"                | :prepend
+  rewrite     | "replace the contents of `a` with:"      | :rewrite
+  other_word  | "add that to the end of `a`:"            | none
+  no_colon    | "add to the end of `a`."                 | none
+  goes_on     | "replace the contents of `a` with this:" | none
+  longer      | "in `a`, addresses go here:"             | none
+  compound    | "in `a`, add-ons go here:"               | none
 }
 
 test "an instruction is known by its whole words, whatever sets them apart" {

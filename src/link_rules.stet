@@ -35,7 +35,9 @@ pub spec fn relinked(before: [Link], lines: Rewrite, step: Int) -> [Link] {
 // A replacement rewrites every line that its quote touches, even if it leaves one as it was.
 pub spec fn rewritten(text: [u8], action: Action) -> Rewrite {
   match action {
-    :create(lines) => Rewrite { first: 0, end: 0, added: breaks(lines.bytes) }
+    :create(lines) | :prepend(lines) => Rewrite { first: 0, end: 0, added: breaks(lines.bytes) }
+    :append(lines) => Rewrite { first: breaks(text), end: breaks(text), added: breaks(lines.bytes) }
+    :rewrite(lines) => Rewrite { first: 0, end: breaks(text), added: breaks(lines.bytes) }
     :add_after(quote, lines) => {
       start = text.find_bytes(quote.bytes) else 0
       below = breaks(text.first_items(start + quote.size)) + 1
@@ -75,7 +77,7 @@ spec fn leads_to(link: Link, history: [Step], name: Text, line: [u8]) -> Bool {
 // Only a replacement can write less than a whole line. If it has no code, it leads to the fence.
 spec fn wrote(action: Action, number: Int, line: [u8]) -> Bool {
   match action {
-    :create(code) | :add_after(_, code) => {
+    :create(code) | :add_after(_, code) | :append(code) | :prepend(code) | :rewrite(code) => {
       0 <= number < breaks(code.bytes) and line == line_of(code.bytes, number)
     }
     :replace(_, code) => {

@@ -41,6 +41,18 @@ test "each line leads to the last step that wrote any of it" {
     == [(0, 0), (1, 0), (1, 1), (3, 0), (4, 0), (0, 3)]
 }
 
+test "lines that are added at an end leave the others' links, and a rewrite takes them all" {
+  var reader = after([
+    :clear("a", :create("b\nc\n")),
+    :clear("a", :append("d\n")),
+    :clear("a", :prepend("a\n")),
+  ])
+  expect reader.files["a"].text == "a\nb\nc\nd\n"
+  expect reader.files["a"].origins.map(origin => origin.step) == [2, 0, 0, 1]
+  reader.follow(:clear("a", :rewrite("b\nx\n")))
+  expect reader.files["a"].origins == [Origin { step: 3, line: 0 }, Origin { step: 3, line: 1 }]
+}
+
 // The generated steps quote any run of the file's own characters, so that most of them apply.
 data Edit { is_addition: Bool, start: u8, size: u8, lines: u8 }
 

@@ -16,13 +16,16 @@ pub spec fn can_follow(file: [u8]?, action: Action) -> Bool {
     :add_after(quote, _) | :replace(quote, _) => {
       file is some(text) and occurs_once(text, quote.bytes)
     }
+    :append(_) | :prepend(_) | :rewrite(_) => file is not none
   }
 }
 
 // The file after an action that can be followed.
 pub spec fn followed(text: [u8], action: Action) -> [u8] {
   match action {
-    :create(lines) => lines.bytes
+    :create(lines) | :rewrite(lines) => lines.bytes
+    :append(lines) => text + lines.bytes
+    :prepend(lines) => lines.bytes + text
     :add_after(quote, lines) => {
       start = text.find_bytes(quote.bytes) else return text
       end = start + quote.size

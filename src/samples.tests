@@ -10,6 +10,8 @@ pub fn replacing(file: Str, quote: Str, code: Str) -> Text {
   "In `{file}`, replace:\n```\n{quote}\n```\nwith:\n```\n{code}```\n"
 }
 
+pub fn above(sentence: Str, code: Str) -> Text { "{sentence}\n```\n{code}```\n" }
+
 // Fills each line with as many words as fit, and begins all but the first with `indent`.
 pub fn wrapped(paragraph: Str, width: Int, indent: Str = "") -> Text {
   var text = "", column = 0

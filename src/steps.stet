@@ -14,6 +14,9 @@ pub type Action =
   | create(lines: Code)
   | add_after(quote: Quote, lines: Code)
   | replace(quote: Quote, lines: Code)
+  | append(lines: Code)
+  | prepend(lines: Code)
+  | rewrite(lines: Code)
 
 // A step is garbled if the tutorial doesn't say clearly what to do.
 pub type Step = clear(file: FileName, action: Action) | garbled(file: FileName?)
@@ -58,20 +61,21 @@ pub fn plan(file: Str?, action: Action) -> Change fails Problem {
     result.lines(before) == link_rules.rewritten(before, action)
   }
 
+  text = file else {
+    :create(lines) = action else fail Problem.no_file
+    return Change { start: 0, end: 0, text: lines }
+  }
+
   match action {
-    :create(lines) => {
-      if file is not none { fail Problem.file_exists }
-      Change { start: 0, end: 0, text: lines }
-    }
-    :add_after(quote, lines) => {
-      text = file else fail Problem.no_file
-      addition(text, find_once(text, quote) + quote.size, lines)
-    }
+    :create(_) => fail Problem.file_exists
+    :add_after(quote, lines) => addition(text, find_once(text, quote) + quote.size, lines)
     :replace(quote, lines) => {
-      text = file else fail Problem.no_file
       start = find_once(text, quote)
       replacement(text, start, start + quote.size, lines)
     }
+    :append(lines) => Change { start: text.size, end: text.size, text: lines }
+    :prepend(lines) => Change { start: 0, end: 0, text: lines }
+    :rewrite(lines) => Change { start: 0, end: text.size, text: lines }
   }
 }
 

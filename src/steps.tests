@@ -33,3 +33,10 @@ test "an empty replacement deletes the quote, and the lines that it fills" {
   expect after("a\nb\nc\n", :replace("b", "\n")) == "a\n\nc\n"
   expect after("a, b\nc\n", :replace(", b", "")) == "a\nc\n"
 }
+
+test "lines are added at either end of a file, or take its place, even if it's empty" {
+  file = each("a\nb\n", "\n", "")
+  expect after(file, :append("x\n")) == "{file}x\n" and after(file, :prepend("x\n")) == "x\n{file}"
+  expect after(file, :rewrite("x\n")) == "x\n" and after(file, :rewrite("")) == ""
+  expect plan(none, each(Action.append(""), :prepend(""), :rewrite(""))) fails :no_file
+}

@@ -178,7 +178,7 @@ fn StepParser.read_rest(edit self, instruction: Instruction, edit names: Names) 
   if verb is :misworded { @note(:misworded) }
   if verb is :create_in_place { @note(:named_place) }
   var code = @read_code(), quoted = ""
-  if verb is not :create {
+  if verb is :add_after | :replace | :misworded | :create_in_place {
     link = if @rest.first() is some(block) { link_in(block) } else { none }
     if link is none { fail Mistake.no_link(verb) }
     @advance()
@@ -197,6 +197,9 @@ fn StepParser.read_rest(edit self, instruction: Instruction, edit names: Names) 
     }
     :add_after => :add_after(Quote.of(quoted) else fail Mistake.unclear_quote, code)
     :replace => :replace(Quote.of(quoted) else fail Mistake.unclear_quote, code)
+    :append => :append(code)
+    :prepend => :prepend(code)
+    :rewrite => :rewrite(code)
     :misworded => fail Mistake.misworded
     :create_in_place => fail Mistake.named_place
   }

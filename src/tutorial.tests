@@ -33,6 +33,8 @@ test "only top headings begin chapters" {
 test "each mistake makes one garbled step" {
   replace = replacing("a", "x", "y\n")
   expect mistakes("Create `a`:\n\nProse.\n```\n```") == [:no_block]
+  expect mistakes(each("Add to the end of `a`:", "Replace the contents of `a` with:"))
+    == [:no_block]
   expect mistakes("> Create `a`:\n> ```\n> x\n> ```") == [:no_block]
   expect mistakes("1. So\n\n\tCreate\n\t`a`:\n\t```\n\tx\n\t```") == [:no_block]
   expect mistakes("Create `a`:\n```\nx\n") == [:open_fence]
