@@ -1,4 +1,5 @@
 // Says in words how a step fares, and what would mend it.
+import ./clues
 import ./files_pane { FilesPane }
 import ./review { Review }
 import ./steps { Problem, Quote, Step }
@@ -27,8 +28,22 @@ fn explain(problem: Problem, current: Review, step: Size, file: Str, files: File
     :quote_missing =>
       "the text that it quotes isn't in {file}.{missing_clue(current, step, file, files)}"
     :quote_repeated => "the text that it quotes is in {file} more than once. Quote more of it."
+    :differs => difference(history[step], files)
     :garbled => explain_mistake(current.tutorial.places[step].mistake else panic("it's garbled"))
   }
+}
+
+fn difference(step: Step, files: FilesPane) -> Text {
+  :clear(name, :check(listing)) = step else panic("only a listing can differ")
+  file = files.reader.files[name]
+  line = clues.first_difference(file.text, listing)
+  source = if file.origins.get(line) is some(origin) {
+    "which step {origin.step + 1} wrote"
+  } else {
+    "which the file doesn't have"
+  }
+
+  "its listing differs from {name} at line {line + 1}, {source}."
 }
 
 fn missing_clue(current: Review, step: Size, file: Str, files: FilesPane) -> Text {

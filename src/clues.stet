@@ -1,4 +1,4 @@
-// Finds what a writer should look at when a quote doesn't fit its file.
+// Finds what a writer should look at when a quote or a listing doesn't fit its file.
 import ./lines { Lines }
 import ./rules
 import ./steps { Quote }
@@ -41,6 +41,9 @@ pub fn nearest(file: Lines, quote: Quote) -> Size? {
   last
 }
 
+// The first line at which a listing differs from its file, which one of them may lack.
+pub fn first_difference(file: Str, listing: Str) -> Size { file.common_prefix(listing).count("\n") }
+
 // How many bytes two lines share at their start and at their end.
 fn likeness(a: Str, b: Str) -> Size {
   start = a.common_prefix(b).size
@@ -76,4 +79,9 @@ test "the nearest line is the first that differs from the quote" {
   expect nearest(file, "def greet(name):\n\tprint(name)\n    return 1") == 2
   expect nearest(file, "    return 1\nend") == 3
   expect nearest(file, each("class Other", "  ")) is none
+}
+
+test "a listing differs at the first line that isn't the file's" {
+  expect first_difference("a\né\n", each("a\nè\n", "a\né \n", "a\n", "a\n\né\n")) == 1
+  expect first_difference("a\n", "a\n\n") == 1 and first_difference("", "\n") == 0
 }

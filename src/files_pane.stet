@@ -2,11 +2,11 @@
 import ./clues
 import ./editor { Editor }
 import ./reader { Origin, Reader }
-import ./steps { Quote, Step }
+import ./steps { Action, Step }
 import ./tutorial { Span }
 
 // `names` also has the uncertain files that the reader lacks. `viewer` holds the file at position
-// `selected` in it, and is never edited. If the last step's quote wasn't there exactly once,
+// `selected` in it, and is never edited. If the last step's quote or listing didn't fit,
 // `suspects` has the lines of its file that the writer should look at.
 pub type FilesPane {
   pub readonly reader: Frozen<Reader>,
@@ -32,17 +32,23 @@ pub fn after(history: [Step]) -> FilesPane {
     shown.select(names.find(name) else panic("a step makes its file or fails"))
   }
 
-  if history.last()?.quote() is some(quote) { shown.find_suspects(quote) }
+  if history.last() is some(:clear(_, action)) { shown.find_suspects(action) }
   shown
 }
 
-fn FilesPane.find_suspects(edit self, quote: Quote) {
+fn FilesPane.find_suspects(edit self, action: Action) {
   file = @viewer.buffer.lines
   problem = @reader.problems[@step_count() - 1] else return
-  @suspects = match problem {
-    :quote_repeated => clues.occurrences(file, quote)
-    :quote_missing => if clues.nearest(file, quote) is some(line) { [line] } else { [] }
-    :garbled | :file_exists | :no_file => []
+  @suspects = match (problem, action) {
+    (:quote_repeated, :add_after(quote, _) | :replace(quote, _)) => clues.occurrences(file, quote)
+    (:quote_missing, :add_after(quote, _) | :replace(quote, _)) => {
+      if clues.nearest(file, quote) is some(line) { [line] } else { [] }
+    }
+    (:differs, :check(listing)) => {
+      line = clues.first_difference(@text(), listing)
+      if @origin(line) is none { [] } else { [line] }
+    }
+    else => []
   }
 
   @suspect_file = @selected
@@ -56,6 +62,9 @@ pub fn FilesPane.is_suspect(self, line: Size) -> Bool {
 pub fn FilesPane.step_count(self) -> Size { @reader.problems.size }
 
 pub fn FilesPane.name(self) -> Text? { @names.get(@selected) }
+
+// The whole of the file on show. It's empty if that's missing.
+pub fn FilesPane.text(self) -> Str { @reader.files.get(@name() else return "")?.text else "" }
 
 fn FilesPane.select(edit self, position: Size) {
   claim @selected == position and @names == old @names

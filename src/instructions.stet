@@ -12,6 +12,7 @@ pub type Verb =
   | append
   | prepend
   | rewrite
+  | check
   | misworded
   | create_in_place
 
@@ -55,6 +56,29 @@ pub fn read(paragraph: Printed) -> Instruction? {
   }
 
   none
+}
+
+// These are whole sentences.
+const sentences: List<(Str, Verb)> = [("[your] ` should [now] look like this", :check)]
+
+// Reads an instruction that's its paragraph's last sentence. It's about a file only if its name
+// looks like a file's, or is one of those that earlier steps have `named`.
+pub fn read_sentence(paragraph: Printed, named: Set<Text>) -> Instruction? {
+  text = try before_colon(paragraph)
+  for (wording, verb) in sentences {
+    start = start_of(wording, text) else continue
+    lead = unicode.trim(text[last_sentence_start(text[..start])..start]).lower_ascii()
+    file = (try paragraph.literals.first_where(literal => literal.at >= start)).text
+    if is_lead(lead) and (is_like_file(file) or named.has(file)) {
+      return Instruction { verb, file, line: paragraph.line_at(start) }
+    }
+  }
+
+  none
+}
+
+fn is_lead(words: Str) -> Bool {
+  words == "" or trim_end(words.trim_suffix(",")) is "now" | "next" | "then" | "finally"
 }
 
 // Where a wording begins, if the text ends with it.

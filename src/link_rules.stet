@@ -38,6 +38,7 @@ pub spec fn rewritten(text: [u8], action: Action) -> Rewrite {
     :create(lines) | :prepend(lines) => Rewrite { first: 0, end: 0, added: breaks(lines.bytes) }
     :append(lines) => Rewrite { first: breaks(text), end: breaks(text), added: breaks(lines.bytes) }
     :rewrite(lines) => Rewrite { first: 0, end: breaks(text), added: breaks(lines.bytes) }
+    :check(_) => Rewrite { first: 0, end: 0, added: 0 }
     :add_after(quote, lines) => {
       start = text.find_bytes(quote.bytes) else 0
       below = breaks(text.first_items(start + quote.size)) + 1
@@ -83,6 +84,7 @@ spec fn wrote(action: Action, number: Int, line: [u8]) -> Bool {
     :replace(_, code) => {
       0 <= number < max(breaks(code.bytes), 1) and line.contains(line_of(code.bytes, number))
     }
+    :check(_) => false
   }
 }
 

@@ -11,6 +11,9 @@ pub table Passage | text: Str                                         | step: St
   append          | "In `b`, add it. So ^add this to the end of `a`:" | :clear("a", :append("x\n"))
   prepend         | "^Add to the top of `a`:"                         | :clear("a", :prepend("x\n"))
   rewrite         | "Now ^replace the contents of `a` with:"          | :clear("a", :rewrite("x\n"))
+  check           | "In `b`, add it. Now, ^your `a.py` should look like this:" | :clear("a.py", :check("x\n"))
+  bare_check      | "That's all. ^`a.py` should now look like this:"  | :clear("a.py", :check("x\n"))
+  output          | "The output of `a.py` should look like this:"     | none
   misworded       | "^In `a`, add these lines:"                       | :garbled("a")
   no_link         | "^In `a`, replace:|Run it with:"                  | :garbled("a")
   near_miss       | "Not `b.py`! To `a.py` we ^append, for `c.py`:"   | :garbled("a.py")

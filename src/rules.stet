@@ -17,6 +17,7 @@ pub spec fn can_follow(file: [u8]?, action: Action) -> Bool {
       file is some(text) and occurs_once(text, quote.bytes)
     }
     :append(_) | :prepend(_) | :rewrite(_) => file is not none
+    :check(listing) => file == listing.bytes
   }
 }
 
@@ -26,6 +27,7 @@ pub spec fn followed(text: [u8], action: Action) -> [u8] {
     :create(lines) | :rewrite(lines) => lines.bytes
     :append(lines) => text + lines.bytes
     :prepend(lines) => lines.bytes + text
+    :check(_) => text
     :add_after(quote, lines) => {
       start = text.find_bytes(quote.bytes) else return text
       end = start + quote.size

@@ -10,6 +10,7 @@ pub type Quote = Text where it.size > 0 and it[0] != '\n' and it[it.size - 1] !=
 // A code block's contents, in which each line ends with a line break.
 pub type Code = Text where it.size == 0 or it[it.size - 1] == '\n'
 
+// A `check` is a listing, which the reader compares with their file.
 pub type Action =
   | create(lines: Code)
   | add_after(quote: Quote, lines: Code)
@@ -17,6 +18,7 @@ pub type Action =
   | append(lines: Code)
   | prepend(lines: Code)
   | rewrite(lines: Code)
+  | check(listing: Code)
 
 // A step is garbled if the tutorial doesn't say clearly what to do.
 pub type Step = clear(file: FileName, action: Action) | garbled(file: FileName?)
@@ -32,7 +34,7 @@ pub fn Step.quote(self) -> Quote? {
   if self is :clear(_, :add_after(quote, _) | :replace(quote, _)) { quote } else { none }
 }
 
-pub type Problem = garbled | file_exists | no_file | quote_missing | quote_repeated
+pub type Problem = garbled | file_exists | no_file | quote_missing | quote_repeated | differs
 
 // The bytes from `start` up to `end` give way to `text`.
 pub data Change { start: Size, end: Size, text: Text }
@@ -76,6 +78,10 @@ pub fn plan(file: Str?, action: Action) -> Change fails Problem {
     :append(lines) => Change { start: text.size, end: text.size, text: lines }
     :prepend(lines) => Change { start: 0, end: 0, text: lines }
     :rewrite(lines) => Change { start: 0, end: text.size, text: lines }
+    :check(listing) => {
+      if listing != text { fail Problem.differs }
+      Change { start: 0, end: 0, text: "" }
+    }
   }
 }
 

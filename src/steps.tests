@@ -40,3 +40,12 @@ test "lines are added at either end of a file, or take its place, even if it's e
   expect after(file, :rewrite("x\n")) == "x\n" and after(file, :rewrite("")) == ""
   expect plan(none, each(Action.append(""), :prepend(""), :rewrite(""))) fails :no_file
 }
+
+test "a listing has to be the file, byte for byte, and changes nothing" {
+  expect after("a\nb\n", :check("a\nb\n")) == "a\nb\n" and after("", :check("")) == ""
+  expect plan(
+    "a\nb\n",
+    :check(each("a\n", "b\n", "a\nb\n\n", "a\nb \n", "a\nB\n", "")),
+  ) fails :differs
+  expect plan(none, :check("")) fails :no_file
+}

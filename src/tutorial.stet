@@ -60,7 +60,7 @@ pub fn from_blocks(all: [Block]) -> Tutorial {
   claim if markdown.are_in_order(all) { has_chapters_of(result, all) }
 
   printed = all.filter(block => block.content is not :comment)
-  var tutorial = Tutorial {}, names = Names {}, at = 0
+  var tutorial = Tutorial {}, names = Names {}, named = Set<Text>(), at = 0
   prove if markdown.are_in_order(all) { markdown.are_in_order(printed) }
   prove printed.filter(block => block.content is :heading(1, _))
     == all.filter(block => block.content is :heading(1, _))
@@ -77,7 +77,8 @@ pub fn from_blocks(all: [Block]) -> Tutorial {
     }
 
     var parser = StepParser { rest: printed[at..], place: Place { lines: span(block) } }
-    step = parser.read_step(block, edit names) else continue
+    step = parser.read_step(block, named, edit names) else continue
+    if step.file() is some(name) { named.add(name) }
     tutorial.steps.push(step)
     tutorial.places.push(parser.place)
     end = printed.size - parser.rest.size
@@ -131,12 +132,12 @@ spec fn StepParser.follows(self, earlier: StepParser) -> Bool {
       == if taken == 0 { earlier.place.lines.last } else { earlier.rest[taken - 1].last }
 }
 
-// Returns none if no step begins with this block.
-fn StepParser.read_step(edit self, first: Block, edit names: Names) -> Step? {
+// Returns none if no step begins with this block. `named` has the files of the steps above it.
+fn StepParser.read_step(edit self, first: Block, named: Set<Text>, edit names: Names) -> Step? {
   claim @follows(old self)
   claim result is not none or @rest == old @rest
 
-  instruction = @instruction_in(first) else {
+  instruction = @instruction_in(first, named) else {
     if not @has_code_below(first) or link_in(first) is none { return none }
     @place.mistake = :no_instruction
     if @is_at_fence() { @advance() } else { @skip_stray_code() }
@@ -151,9 +152,14 @@ fn StepParser.read_step(edit self, first: Block, edit names: Names) -> Step? {
 }
 
 // A near miss counts only if there's code below it, and a heading is never more than a near miss.
-fn StepParser.instruction_in(self, block: Block) -> Instruction? {
+fn StepParser.instruction_in(self, block: Block, named: Set<Text>) -> Instruction? {
   words = try words_of(block)
-  worded = if is_paragraph(block) { instructions.read(words) } else { none }
+  worded = if is_paragraph(block) {
+    instructions.read_sentence(words, named) else instructions.read(words)
+  } else {
+    none
+  }
+
   if not @has_code_below(block) {
     return if worded?.verb == :misworded { none } else { worded }
   }
@@ -200,6 +206,7 @@ fn StepParser.read_rest(edit self, instruction: Instruction, edit names: Names) 
     :append => :append(code)
     :prepend => :prepend(code)
     :rewrite => :rewrite(code)
+    :check => :check(code)
     :misworded => fail Mistake.misworded
     :create_in_place => fail Mistake.named_place
   }

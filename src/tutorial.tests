@@ -1,5 +1,5 @@
 import ./passages { Typed }
-import ./samples { add_after, create, replacing }
+import ./samples { above, add_after, create, replacing }
 
 fn mistakes(text: Str) -> List<Mistake?> { read(text).places.map(place => place.mistake) }
 
@@ -23,6 +23,13 @@ test "code with no instruction, and steps that aren't printed as steps, are left
   expect read("<!--\n" + create("a", "x\n") + "-->\n").steps == []
   expect read("````\n" + create("a", "x\n") + "````\n").steps == []
   expect read("Create `a`:\n\n<!-- note -->\n\n```\n```").steps == [:clear("a", :create(""))]
+}
+
+test "a name that isn't like a file's counts once a step has named it, even a broken one" {
+  listing = above("Your `Makefile` should look like this:", "")
+  expect read(
+    listing + each(create("Makefile", ""), "In `Makefile`, after:\n\n") + listing
+  ).steps[1..] == [:clear("Makefile", :check(""))]
 }
 
 test "only top headings begin chapters" {

@@ -8,7 +8,7 @@ import ./books { Part }
 import ./document
 import ./passages { Typed }
 import ./reader
-import ./samples { add_after, create, replacing }
+import ./samples { above, add_after, create, replacing }
 
 with Fs, Disk, FileInfo, FileControl = FakeDisk.new(), Process = FakeProcess.new()
 
@@ -572,6 +572,76 @@ test "any other \"create\" makes its file where its name says" {
   var writer = start(after_one([sentence, z_block]))
   expect writer.press("").contains("2 ✓")
   expect writer.export() == ["a.py: x = 1\n", "{file}: z = 3\n"]
+}
+
+// A tutorial that creates a.py with two lines, and then has these parts.
+fn after_two_lines(parts: [Str]) -> Text {
+  "# One\n\n" + create("a.py", "x = 1\ny = 2\n") + "\n" + parts.join("\n\n") + "\n"
+}
+
+fn Writer.marks(self) -> Text {
+  places = @state.review.tutorial.places
+  labels = places.map(place => looks.tutorial_line(@state.review, place.lines.first).label)
+  labels.map(label => label.words().last() else "").join("")
+}
+
+// Puts the caret in this step, which counts from 1, and returns the screen.
+fn Writer.go_to_step(edit self, number: Size) -> Text {
+  line = @state.review.tutorial.places[number - 1].lines.first
+  @state.editor.buffer.move_to(@state.editor.buffer.lines.start(line))
+  @press("")
+}
+
+// The step that each line of the file on show is linked to.
+fn Writer.links(self) -> List<Size> {
+  file = @state.files.reader.files[@state.files.name() else panic("there's a file")]
+  file.origins.map(origin => origin.step + 1)
+}
+
+fn Writer.advice(self) -> Text { message(@state).0 }
+
+// Presses Ctrl-E, and returns each file of each checkpoint as "path: text".
+fn Writer.export_all(edit self) -> List<Text> {
+  _ = @press(ctrl('e'))
+  Fs.files
+    .filter_map((path, bytes) => "{try path.strip_prefix("out/")}: {bytes.utf8_lossy()}")
+    .filter(file => not file.starts_with(".addsup-export"))
+    .sorted()
+}
+
+test "a file is added to at both ends, checked against a listing and rewritten" {
+  var writer = start(after_two_lines([
+    above("Add this to the end of `a.py`:", "z = 3\n"),
+    above("For the path, add to the top of `a.py`:", "import os\n"),
+    above("Your `a.py` should now look like this:", "import os\nx = 1\ny = 2\nz = 3\n"),
+    "# Two",
+    above("Replace the contents of `a.py` with:", "x = 1\nw = 4\n"),
+  ]))
+  expect writer.marks() == "✓✓✓✓✓"
+  expect writer.go_to_step(4).contains("3 │ import os") and writer.links() == [3, 1, 1, 2]
+  expect writer.go_to_step(5).contains("5 + x = 1") and writer.links() == [5, 5]
+  expect writer.export_all()
+    == ["01-one/a.py: import os\nx = 1\ny = 2\nz = 3\n", "02-two/a.py: x = 1\nw = 4\n"]
+}
+
+fn with_listing(code: Str) -> Text {
+  after_two_lines([above("Now `a.py` should look like this:", code)])
+}
+
+test "a stale listing is broken, and points at the first line that differs" {
+  var writer = start(with_listing(each("x = 1\ny = 3\n", "x = 1\n")))
+  screen = writer.press(ctrl('n'))
+  expect writer.advice().contains("differs from a.py at line 2, which step 1 wrote.")
+  expect screen.contains("1 │ x = 1")
+    and screen.contains("1 > y = 2")
+    and screen.contains("[a.py ?]")
+  expect writer.marks() == "✓✗" and writer.export_all() == []
+}
+
+test "a listing that goes on past the file's end marks no line" {
+  var writer = start(with_listing("x = 1\ny = 2\n\n"))
+  expect not writer.press(ctrl('n')).contains(">")
+  expect writer.advice().contains("at line 3, which the file doesn't have.")
 }
 
 // Columns and rows count from 1.
