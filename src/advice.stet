@@ -43,7 +43,7 @@ fn difference(step: Step, files: FilesPane) -> Text {
     "which the file doesn't have"
   }
 
-  "its listing differs from {name} at line {line + 1}, {source}."
+  "its listing differs from {name} at line {line + 1}, {source}. Ctrl-O and f put the file there."
 }
 
 fn missing_clue(current: Review, step: Size, file: Str, files: FilesPane) -> Text {

@@ -10,7 +10,7 @@ import ./files_pane { FilesPane }
 import ./review { Review }
 import ./rules
 import ./snippets { Kind }
-import ./steps { Quote }
+import ./steps { Code, Quote }
 import ./tutorial { Span }
 
 pub table Dialog | title: Str                                 | width: Size {
@@ -181,27 +181,50 @@ pub fn App.insert_step_at_selection(edit self, kind: Kind) -> Bool {
   true
 }
 
-// Makes the broken step at the caret quote the selected lines, and returns whether it did. A step
-// that applies is left alone, since the pane shows the file after it, and not what it could quote.
-pub fn App.mend_quote(edit self) -> Bool {
+// Makes the broken step at the caret list the whole file, or quote the selected lines, and returns
+// whether it did.
+pub fn App.mend_step(edit self) -> Bool {
+  if @stale_listing() is some(block) {
+    @replace_code(block, @files.text())
+    @notice = Notice { text: "The listing has the whole file now." }
+    return true
+  }
+
   block = @mendable_quote() else {
-    @report_error("Put the caret in a broken step that quotes this file first.")
+    @report_error("Put the caret in a broken step that quotes or lists this file first.")
     return false
   }
 
   quote = @selected_quote() else return false
-  text = @editor.buffer.lines
-  mended = snippets.block_like(text.line(block.first), quote)
-  @editor.buffer.replace(text.start(block.first), text.end(block.last), mended)
+  @replace_code(block, quote + "\n")
   @notice = Notice { text: "The step quotes those lines now. Check that its new code still fits." }
   true
 }
 
-fn App.mendable_quote(self) -> Span? {
+fn App.replace_code(edit self, block: Span, code: Code) {
+  text = @editor.buffer.lines
+  mended = snippets.block_like(text.line(block.first), code)
+  @editor.buffer.replace(text.start(block.first), text.end(block.last), mended)
+}
+
+fn App.stale_listing(self) -> Span? {
+  step = try @mendable_step()
+  if @review.verdicts[step] is :broken(:differs) {
+    @review.tutorial.places[step].code
+  } else {
+    none
+  }
+}
+
+fn App.mendable_quote(self) -> Span? { @review.tutorial.places[try @mendable_step()].quote }
+
+// A step that applies is left alone, since the pane shows the file after it, and not what it could
+// quote.
+fn App.mendable_step(self) -> Size? {
   step = try @review.step_at(@caret_line())
   is_mendable =
     @review.verdicts[step] is :broken(_) and @review.tutorial.steps[step].file() == @files.name()
-  if is_mendable { @review.tutorial.places[step].quote } else { none }
+  if is_mendable { step } else { none }
 }
 
 pub fn App.text(self) -> Str { @editor.buffer.lines.text }

@@ -36,7 +36,7 @@ fn shortcuts(edit state: App) {
   is_done = ui.is_pressed(:enter) and state.go_to_origin()
     or ui.is_pressed(:char('a')) and state.insert_step_at_selection(:add_after)
     or ui.is_pressed(:char('r')) and state.insert_step_at_selection(:replace)
-    or ui.is_pressed(:char('f')) and state.mend_quote()
+    or ui.is_pressed(:char('f')) and state.mend_step()
     or ui.is_pressed(:escape)
     or ui.is_pressed(:char('o'), mods: :ctrl)
   if is_done { ui.focus("tutorial") }

@@ -1,4 +1,5 @@
 // Writes steps as Markdown, in the words that ./tutorial reads.
+import ./steps { Code }
 
 pub type Kind = create | add_after | replace
 
@@ -12,7 +13,7 @@ pub fn draft(kind: Kind, file: Str, quote: Str, margin: Size = 0) -> Draft {
   (verb, link, code) = match kind {
     :create => {
       return Draft {
-        text: captioned("Create ``:", block("", ""), margin),
+        text: captioned("Create ``:", block("\n", ""), margin),
         caret: margin + "Create `".size,
       }
     }
@@ -20,8 +21,8 @@ pub fn draft(kind: Kind, file: Str, quote: Str, margin: Size = 0) -> Draft {
     :replace => ("replace", "with", quote)
   }
 
-  first_half = captioned("In `{file}`, {verb}:", block(quote, language), margin)
-  text = first_half + "\n\n" + captioned("{link}:", block(code, language), margin)
+  first_half = captioned("In `{file}`, {verb}:", block(quote + "\n", language), margin)
+  text = first_half + "\n\n" + captioned("{link}:", block(code + "\n", language), margin)
   caret = if file.is_empty() {
     margin + "In `".size
   } else {
@@ -45,16 +46,17 @@ fn extension(file: Str) -> Str {
   if ending.bytes.all(byte => byte.is_letter() or byte.is_digit()) { ending } else { "" }
 }
 
-// The fence is longer than any run of backticks in the code, which therefore can't close it.
-fn block(code: Str, info: Str) -> Text {
+// The fence is longer than any run of backticks in the code, which therefore can't close it. A CR
+// that ends a line is doubled, since one is read as part of the line break.
+fn block(code: Code, info: Str) -> Text {
   var fence = "```"
   while code.contains(fence) { fence.push('`') }
-  "{fence}{info}\n{code}\n{fence}"
+  "{fence}{info}\n{code.replace("\r\n", "\r\r\n")}{fence}"
 }
 
 // Returns a block to take the place of the one that `opening` begins, with its indentation, any
 // list marker and its language.
-pub fn block_like(opening: Str, code: Str) -> Text {
+pub fn block_like(opening: Str, code: Code) -> Text {
   start = opening.bytes.find_where(byte => byte is '`' | '~') else panic("it has a fence")
   info = opening[start..].trim().trim_start_chars("~").replace("`", "")
   var text = copy opening[..start]

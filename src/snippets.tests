@@ -26,6 +26,16 @@ test "any quote reads back as it was written" (pieces: List<Piece>) {
   expect tutorial.read(draft(:replace, "a.md", quote).text).steps
     == [:clear("a.md", :replace(quote, quote + "\n"))]
 
-  requoted = block_like(each("```py", "  ~~~ py", "10. ```"), quote)
+  requoted = block_like(each("```py", "  ~~~ py", "10. ```"), quote + "\n")
   expect tutorial.read("Create `a`:\n{requoted}").steps == [:clear("a", :create(quote + "\n"))]
+}
+
+test "any file reads back from a listing, even one that's empty or has CRs" (
+  lines: List<List<Piece>>,
+) {
+  ending = each("\n", "\r\n")
+  file = lines.map(line => line.map(piece => piece.text).join("") + ending).join("")
+  listing = block_like(each("```py", "  ~~~ py", "10. ```"), file)
+  expect tutorial.read("`a.py` should look like this:\n{listing}").steps
+    == [:clear("a.py", :check(file))]
 }

@@ -644,6 +644,33 @@ test "a listing that goes on past the file's end marks no line" {
   expect writer.advice().contains("at line 3, which the file doesn't have.")
 }
 
+test "`f` puts the whole file in a stale listing, and one undo takes that back" {
+  stale = with_listing(each("x = 1\ny = 3\n", "x = 1\n", "x = 1\ny = 2\n\n", ""))
+  var writer = start(stale)
+  _ = writer.press(ctrl('n') + ctrl('o') + "f")
+  expect writer.state.text() == with_listing("x = 1\ny = 2\n") and writer.marks() == "✓✓"
+  _ = writer.press(ctrl('z'))
+  expect writer.state.text() == stale and writer.marks() == "✓✗"
+}
+
+test "`f` lists an empty file, or one that's just an empty line, exactly" {
+  code = each("", "\n")
+  var writer = start(create("a.py", code) + above("`a.py` should look like this:", "x\n"))
+  expect writer.press(ctrl('n') + ctrl('o') + "f").contains("none broken")
+  expect writer.state.text() == create("a.py", code) + above("`a.py` should look like this:", code)
+}
+
+test "`f` leaves a listing alone if its file is missing or not on show, or its fence is open" {
+  (listing, keys) = each(
+    (above("`c.py` should look like this:", "x\n"), "f"),
+    (above("`a.py` should look like this:", "x\n"), right + "f"),
+    ("`a.py` should look like this:\n```\nx\n\nThe rest of the book.", "f"),
+  )
+  var writer = start(after_two_lines([create("b.py", "z\n"), listing]))
+  expect writer.press(ctrl('n') + ctrl('o') + keys).contains("in a broken step")
+  expect writer.state.is_saved()
+}
+
 // Columns and rows count from 1.
 fn mouse(button: Int, column: Int, row: Int) -> Text { "\x1b[<{button};{column};{row}M" }
 
