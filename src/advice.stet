@@ -20,6 +20,8 @@ fn explain(problem: Problem, current: Review, step: Size, file: Str, files: File
   history = current.tutorial.steps
   match problem {
     :file_exists => "the reader already has {file}."
+    :name_clash(other) =>
+      "its file can't exist beside {other}, since one name would be a folder too."
     :no_file => {
       creation = history.find_where(other => other is :clear(name, :create(_)) and name == file)
       "the reader doesn't have {file}."
@@ -99,7 +101,5 @@ fn explain_mistake(mistake: Mistake) -> Text {
       "its code block is never closed, or has a line that's indented less than its list item."
     :unclear_quote => "its quote is empty, or begins or ends with an empty line."
     :bad_name => "it needs a file's name, such as src/main.py, with no \"..\" and no leading slash."
-    :name_clash(other) =>
-      "its file can't exist beside {other}, since one name would be a folder too."
   }
 }

@@ -18,6 +18,26 @@ pub fn is_file_name(name: Str) -> Bool {
     and name.split('/').all(part => part == part.trim() and part is not "" | "." | "..")
 }
 
+// The folders that a file is in, from the outermost.
+pub fn folders_of(name: Str) -> List<Text> {
+  claim every folder: Text {
+    result.has(folder) == rules.is_in_folder(name.bytes, folder.bytes)
+  }
+
+  var folders = List<Text>()
+  for at, byte in name.bytes {
+    if byte == '/' { folders.push(name[..at]) }
+  }
+
+  folders
+}
+
+pub fn is_in_folder(name: Str, folder: Str) -> Bool {
+  claim result == rules.is_in_folder(name.bytes, folder.bytes)
+
+  name.get(folder.size) == '/' and name.starts_with(folder)
+}
+
 proof fn going_up_is_a_part(path: [u8], at: Int) {
   require rules.goes_up_at(path, at)
   claim path.parts('/').has(['.', '.'])

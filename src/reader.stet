@@ -1,4 +1,5 @@
 // A reader who follows a tutorial's steps in order, and the files that they have so far.
+import ./file_names
 import ./link_rules { Link }
 import ./rules
 import ./steps { Action, Change, Problem, Step }
@@ -36,10 +37,12 @@ pub fn line_breaks(text: Str) -> Size { text.bytes.count(byte => byte == '\n') }
 
 // `problems` has an entry for each step so far, which is none if it applied. `uncertain` has the
 // first step that failed on each file, which may be a file that the reader doesn't have.
+// `folders` has each one that has ever held a file.
 pub type Reader {
   pub readonly files: Map<Text, File> = Map(),
   pub readonly uncertain: Map<Text, Size> = Map(),
   pub readonly problems: List<Problem?> = [],
+  folders: Set<Text> = Set(),
   pub readonly history: ProofOnly<List<Step>> = proof_only([]),
 }
   claim @problems.size == @history.size
@@ -48,7 +51,16 @@ pub type Reader {
   }
   claim every name, file in @files { as_links(file.origins) == link_rules.links(@history, name) }
   claim every name, _ in @files { rules.stays_inside(name.bytes) }
+  claim has_folders_of(@folders, @files)
   claim every name: Text { @uncertain.has(name) == rules.is_uncertain(@history, name) }
+
+spec fn has_folders_of(folders: Set<Text>, files: Map<Text, File>) -> Bool {
+  every name, _ in files {
+    every folder: Text {
+      if rules.is_in_folder(name.bytes, folder.bytes) { folders.has(folder) }
+    }
+  }
+}
 
 pub fn Reader.new() -> Reader {
   claim result.history == []
@@ -67,7 +79,7 @@ pub fn Reader.follow(edit self, step: Step) {
     step.file() == name or @files.get(name) == (old @files).get(name)
   }
 
-  problem = apply(edit @files, step, @problems.size)
+  problem = apply(edit @files, edit @folders, step, @problems.size)
   if problem is not none and step.file() is some(name) and not @uncertain.has(name) {
     @uncertain[name] = @problems.size
   }
@@ -76,7 +88,12 @@ pub fn Reader.follow(edit self, step: Step) {
   @history = proof_only(@history + [step])
 }
 
-fn apply(edit files: Map<Text, File>, step: Step, position: Size) -> Problem? {
+fn apply(
+  edit files: Map<Text, File>,
+  edit folders: Set<Text>,
+  step: Step,
+  position: Size,
+) -> Problem? {
   claim if result is none and step is :clear(name, action) {
     before = (old files).get(name)
     text = before?.text.bytes else []
@@ -90,8 +107,24 @@ fn apply(edit files: Map<Text, File>, step: Step, position: Size) -> Problem? {
 
   :clear(name, action) = step else return :garbled
   change = steps.plan(files.get(name)?.text, action) catch problem { return problem }
+  if action is :create(_) {
+    if clashing_file(files, folders, name) is some(other) { return :name_clash(other) }
+    folders.extend(file_names.folders_of(name))
+  }
+
   files.get_or_insert(name, File {}).change(change, position)
   none
+}
+
+// A file that one with this name can't exist beside. Few names have ever been a folder's, so it
+// seldom has to look through the files.
+fn clashing_file(files: Map<Text, File>, folders: Set<Text>, name: Text) -> Text? {
+  if file_names.folders_of(name).first_where(folder => files.has(folder)) is some(file) {
+    return file
+  }
+
+  if not folders.has(name) { return none }
+  files.keys().last_where(other => file_names.is_in_folder(other, name))
 }
 
 // Returns a reader who has been through these steps.

@@ -16,6 +16,13 @@ test "a change to an early step breaks a later one" {
   expect of(text.replace_first("old", "older, old"), of(text)).broken_steps() == [1]
 }
 
+test "a name can't be both a file and a folder" {
+  expect of(create("a", "") + create("a/b/c", "")).verdicts == [:sound, :broken(:name_clash("a"))]
+  expect of(create("a/b/c", "") + create("a/b", "") + create("a/d", "")).verdicts
+    == [:sound, :broken(:name_clash("a/b/c")), :sound]
+  expect of(create("a/bc", "") + create("a/b", "") + create("a/bcd/e", "")).broken_steps() == []
+}
+
 test "each line has its role" {
   review = of("# A\n## B\n<!-- c -->\n" + replacing("a", "x", "y\n") + "d\n```\n```")
   expect List.filled_by(14, line => review.role(line).name).join(" ")

@@ -54,7 +54,21 @@ pub spec fn followed(text: [u8], action: Action) -> [u8] {
 
 // Whether a reader who has been through the `earlier` steps can follow this one.
 pub spec fn applies(earlier: [Step], step: Step) -> Bool {
-  step is :clear(name, action) and can_follow(contents(earlier, name), action)
+  step is :clear(name, action)
+    and can_follow(contents(earlier, name), action)
+    and not (action is :create(_) and clashes(earlier, name))
+}
+
+// Whether a new file with this name would make some name both a file's and a folder's.
+pub spec fn clashes(earlier: [Step], name: Text) -> Bool {
+  any other: Text {
+    contents(earlier, other) is not none
+      and (is_in_folder(name.bytes, other.bytes) or is_in_folder(other.bytes, name.bytes))
+  }
+}
+
+pub spec fn is_in_folder(name: [u8], folder: [u8]) -> Bool {
+  folder.size < name.size and name[..folder.size] == folder and name[folder.size] == '/'
 }
 
 pub spec fn all_apply(history: [Step]) -> Bool {
@@ -66,8 +80,9 @@ pub spec fn contents(history: [Step], name: Text) -> [u8]? {
   claim has_whole_lines(result else [])
 
   last = history.last() else return none
-  before = contents(history[..history.size - 1], name)
-  if last is :clear(file, action) and file == name and can_follow(before, action) {
+  earlier = history[..history.size - 1]
+  before = contents(earlier, name)
+  if last is :clear(file, action) and file == name and applies(earlier, last) {
     return followed(before else [], action)
   }
 

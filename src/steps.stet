@@ -34,7 +34,15 @@ pub fn Step.quote(self) -> Quote? {
   if self is :clear(_, :add_after(quote, _) | :replace(quote, _)) { quote } else { none }
 }
 
-pub type Problem = garbled | file_exists | no_file | quote_missing | quote_repeated | differs
+// In a `name_clash`, either the `other` file's name or the new one would be a folder's too.
+pub type Problem =
+  | garbled
+  | file_exists
+  | name_clash(other: Text)
+  | no_file
+  | quote_missing
+  | quote_repeated
+  | differs
 
 // The bytes from `start` up to `end` give way to `text`.
 pub data Change { start: Size, end: Size, text: Text }

@@ -15,7 +15,6 @@ pub type Mistake =
   | open_fence
   | unclear_quote
   | bad_name
-  | name_clash(other: Text)
 
 // The lines from `first` to `last`, which count from 0. A code block's include its fences.
 pub data Span { first: Size, last: Size }
@@ -60,7 +59,7 @@ pub fn from_blocks(all: [Block]) -> Tutorial {
   claim if markdown.are_in_order(all) { has_chapters_of(result, all) }
 
   printed = all.filter(block => block.content is not :comment)
-  var tutorial = Tutorial {}, names = Names {}, named = Set<Text>(), at = 0
+  var tutorial = Tutorial {}, named = Set<Text>(), at = 0
   prove if markdown.are_in_order(all) { markdown.are_in_order(printed) }
   prove printed.filter(block => block.content is :heading(1, _))
     == all.filter(block => block.content is :heading(1, _))
@@ -77,7 +76,7 @@ pub fn from_blocks(all: [Block]) -> Tutorial {
     }
 
     var parser = StepParser { rest: printed[at..], place: Place { lines: span(block) } }
-    step = parser.read_step(block, named, edit names) else continue
+    step = parser.read_step(block, named) else continue
     if step.file() is some(name) { named.add(name) }
     tutorial.steps.push(step)
     tutorial.places.push(parser.place)
@@ -133,7 +132,7 @@ spec fn StepParser.follows(self, earlier: StepParser) -> Bool {
 }
 
 // Returns none if no step begins with this block. `named` has the files of the steps above it.
-fn StepParser.read_step(edit self, first: Block, named: Set<Text>, edit names: Names) -> Step? {
+fn StepParser.read_step(edit self, first: Block, named: Set<Text>) -> Step? {
   claim @follows(old self)
   claim result is not none or @rest == old @rest
 
@@ -145,7 +144,7 @@ fn StepParser.read_step(edit self, first: Block, named: Set<Text>, edit names: N
   }
 
   @place.lines.first += instruction.line
-  @read_rest(instruction, edit names) catch mistake {
+  @read_rest(instruction) catch mistake {
     @note(mistake)
     :garbled(instruction.valid_file())
   }
@@ -176,8 +175,7 @@ fn StepParser.has_code_below(self, block: Block) -> Bool {
 fn StepParser.is_at_fence(self) -> Bool { @rest.first()?.content is some(:fenced(_)) }
 
 // It takes all of the step's blocks before it judges them, so that one mistake is one broken step.
-fn StepParser.read_rest(edit self, instruction: Instruction, edit names: Names) -> Step
-    fails Mistake {
+fn StepParser.read_rest(edit self, instruction: Instruction) -> Step fails Mistake {
   claim @follows(old self)
 
   verb = instruction.verb
@@ -197,10 +195,7 @@ fn StepParser.read_rest(edit self, instruction: Instruction, edit names: Names) 
   if @place.mistake is some(mistake) { fail mistake }
   file = instruction.valid_file() else fail Mistake.bad_name
   action: Action = match verb {
-    :create => {
-      names.add(file)
-      :create(code)
-    }
+    :create => :create(code)
     :add_after => :add_after(Quote.of(quoted) else fail Mistake.unclear_quote, code)
     :replace => :replace(Quote.of(quoted) else fail Mistake.unclear_quote, code)
     :append => :append(code)
@@ -246,19 +241,4 @@ fn StepParser.skip_stray_code(edit self) {
 fn StepParser.advance(edit self) {
   @place.lines.last = @rest[0].last
   @rest = @rest[1..]
-}
-
-// The files that steps create, and a file in each of their folders. No name can be both.
-type Names { files: Set<Text> = Set(), folders: Map<Text, Text> = Map() }
-
-fn Names.add(edit self, name: Str) fails Mistake {
-  if @folders.get(name) is some(inside) { fail Mistake.name_clash(inside) }
-  var above = List<Str>()
-  for at, byte in name.bytes {
-    if byte == '/' { above.push(name[..at]) }
-  }
-
-  if above.first_where(folder => @files.has(folder)) is some(file) { fail Mistake.name_clash(file) }
-  for folder in above { @folders[folder] = name }
-  @files.add(name)
 }

@@ -98,12 +98,6 @@ test "a listing with a tab in a list item doesn't hide the step below it" {
   expect read(text).steps == [:clear("a", :create("z\n"))]
 }
 
-test "a name can't be both a file and a folder" {
-  expect mistakes(create("a", "") + create("a/b/c", "")) == [none, :name_clash("a")]
-  expect mistakes(create("a/b/c", "") + create("a/b", "") + create("a/d", ""))
-    == [none, :name_clash("a/b/c"), none]
-}
-
 table Line    | text: Str {
   create      | "Create `a`:"
   after       | "In `a`, after:"
