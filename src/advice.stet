@@ -1,5 +1,6 @@
 // Says in words how a step fares, and what would mend it.
 import ./clues
+import ./file_names
 import ./files_pane { FilesPane }
 import ./review { Review }
 import ./steps { Problem, Quote, Step }
@@ -22,17 +23,34 @@ fn explain(problem: Problem, current: Review, step: Size, file: Str, files: File
     :file_exists => "the reader already has {file}."
     :name_clash(other) =>
       "its file can't exist beside {other}, since one name would be a folder too."
-    :no_file => {
-      creation = history.find_where(other => other is :clear(name, :create(_)) and name == file)
-      "the reader doesn't have {file}."
-        + if creation is some(at) { " Step {at + 1} creates it." } else { "" }
-    }
+    :no_file => "the reader doesn't have {file}.{absence_clue(current, step, file, files)}"
     :quote_missing =>
       "the text that it quotes isn't in {file}.{missing_clue(current, step, file, files)}"
     :quote_repeated => "the text that it quotes is in {file} more than once. Quote more of it."
     :differs => difference(history[step], files)
     :garbled => explain_mistake(current.tutorial.places[step].mistake else panic("it's garbled"))
   }
+}
+
+const folder_advice = "a folder can't be renamed or deleted. Give each of its files a step."
+
+fn absence_clue(current: Review, step: Size, file: Str, files: FilesPane) -> Text {
+  history = current.tutorial.steps
+  is_folder = files.reader.files.any((name, _) => file_names.is_in_folder(name, file))
+  if is_folder and history[step] is :delete(_) { return " That's a folder, and {folder_advice}" }
+  for at in reverse 0..step {
+    if current.verdicts[at] is :broken(_) or history[at].file() != file { continue }
+    if history[at] is :delete(_) { return " Step {at + 1} deleted it." }
+  }
+
+  for at in step + 1..history.size {
+    if current.verdicts[at] is :broken(_) { continue }
+    if history[at] is :clear(name, :create(_)) and name == file {
+      return " Step {at + 1} creates it."
+    }
+  }
+
+  ""
 }
 
 fn difference(step: Step, files: FilesPane) -> Text {
@@ -52,9 +70,11 @@ fn missing_clue(current: Review, step: Size, file: Str, files: FilesPane) -> Tex
   history = current.tutorial.steps
   quote = history[step].quote() else panic("only a quote can be missing")
   for at in reverse 0..step {
-    if current.verdicts[at] is not :broken(_) and removes(history[at], file, quote) {
-      return " Step {at + 1} replaced it."
-    }
+    if current.verdicts[at] is :broken(_) { continue }
+    if removes(history[at], file, quote) { return " Step {at + 1} replaced it." }
+
+    // What came before this has nothing to do with the file as it is now.
+    if history[at] is :clear(name, :create(_) | :rewrite(_)) and name == file { break }
   }
 
   if history[step + 1..].find_where(later => writes(later, file, quote)) is some(distance) {
@@ -100,6 +120,7 @@ fn explain_mistake(mistake: Mistake) -> Text {
     :open_fence =>
       "its code block is never closed, or has a line that's indented less than its list item."
     :unclear_quote => "its quote is empty, or begins or ends with an empty line."
+    :folder => folder_advice
     :bad_name => "it needs a file's name, such as src/main.py, with no \"..\" and no leading slash."
   }
 }

@@ -25,3 +25,22 @@ test "a step that comes before its file says which step creates it" {
   expect first_problem(replacing("a", "one", "") + start)
     == "Step 1 is broken: the reader doesn't have a. Step 2 creates it."
 }
+
+const delete = "Delete `a`.\n\n"
+
+test "a step that needs a deleted file says which step deleted it last" {
+  expect first_problem(
+    start + delete + start + delete + each(delete, replacing("a", "one", "")) + start
+  ) == "Step 5 is broken: the reader doesn't have a. Step 4 deleted it."
+}
+
+test "a missing quote isn't blamed on a step from before its file began afresh" {
+  afresh = each(delete + create("a", ""), above("Replace the contents of `a` with:", ""))
+  expect first_problem(start + replacing("a", "one", "") + afresh + replacing("a", "one", ""))
+    .ends_with("isn't in a.")
+}
+
+test "a folder can't be deleted" {
+  expect first_problem(create("a/b/c", "") + each("Delete `a/`.", "Delete `a/b`."))
+    .contains("a folder can't be renamed or deleted")
+}

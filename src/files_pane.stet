@@ -24,16 +24,26 @@ pub fn after(history: [Step]) -> FilesPane {
   claim result.reader.history == history
 
   follower = reader.after(history)
-  names =
-    follower.files.keys() + follower.uncertain.keys().filter(name => not follower.files.has(name))
-  latest = history.last_where(step => step.file() is not none)?.file()
+  names = follower.files.keys().sorted_by(name => follower.files[name].created)
+    + follower.uncertain.keys().filter(name => not follower.files.has(name))
+  latest = latest_file(history, follower)
   var shown = FilesPane { reader: Frozen.of(follower), names }
   if latest is some(name) {
-    shown.select(names.find(name) else panic("a step makes its file or fails"))
+    shown.select(names.find(name) else panic("it's there or uncertain"))
   }
 
   if history.last() is some(:clear(_, action)) { shown.find_suspects(action) }
   shown
+}
+
+// A step that deletes a file may leave nothing to show, and then an earlier one's will do.
+fn latest_file(history: [Step], follower: Reader) -> Text? {
+  for _, step in reverse history {
+    name = step.file() else continue
+    if follower.files.has(name) or follower.uncertain.has(name) { return name }
+  }
+
+  none
 }
 
 fn FilesPane.find_suspects(edit self, action: Action) {

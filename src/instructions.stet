@@ -13,8 +13,11 @@ pub type Verb =
   | prepend
   | rewrite
   | check
+  | delete
   | misworded
   | create_in_place
+
+pub fn Verb.has_code(self) -> Bool { self is not :delete }
 
 // `line` is the paragraph's line that has the instruction's first word, or a near miss's verb.
 pub data Instruction { verb: Verb, file: Text?, line: Size }
@@ -59,13 +62,18 @@ pub fn read(paragraph: Printed) -> Instruction? {
 }
 
 // These are whole sentences.
-const sentences: List<(Str, Verb)> = [("[your] ` should [now] look like this", :check)]
+const sentences: List<(Str, Verb)> = [
+  ("[your] ` should [now] look like this", :check),
+  ("delete [the file] `", :delete),
+]
 
 // Reads an instruction that's its paragraph's last sentence. It's about a file only if its name
 // looks like a file's, or is one of those that earlier steps have `named`.
 pub fn read_sentence(paragraph: Printed, named: Set<Text>) -> Instruction? {
-  text = try before_colon(paragraph)
+  whole = trim_end(paragraph.text)
+  text = whole.strip_suffix(":") else whole.trim_suffix(".")
   for (wording, verb) in sentences {
+    if verb.has_code() and not whole.ends_with(":") { continue }
     start = start_of(wording, text) else continue
     lead = unicode.trim(text[last_sentence_start(text[..start])..start]).lower_ascii()
     file = (try paragraph.literals.first_where(literal => literal.at >= start)).text

@@ -96,6 +96,13 @@ table Sentence | text: Str                               | verb: Verb? {
   short        | "% SHOULD look like this :"             | :check
   full_stop    | "your % should look like this."         | none
   no_colon     | "your % should look like this"          | none
+  delete       | "delete %."                             | :delete
+  the_file     | "Delete the file % :"                   | :delete
+  no_stop      | "DELETE % "                             | :delete
+  just_file    | "delete file %."                        | none
+  question     | "delete %?"                             | none
+  ellipsis     | "delete %..."                           | none
+  goes_on      | "delete % now."                         | none
   roughly      | "your % should look roughly like this:" | none
 }
 

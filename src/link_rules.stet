@@ -14,13 +14,16 @@ pub spec fn links(history: [Step], name: Text) -> [Link] {
   last = history.last() else return []
   earlier = history[..history.size - 1]
   before = links(earlier, name)
-  if last is :clear(file, action) and file == name and rules.applies(earlier, last) {
-    text = rules.contents(earlier, name) else []
-    proof counts_lines(text, action)
-    return relinked(before, rewritten(text, action), earlier.size)
+  if not rules.applies(earlier, last) { return before }
+  match last {
+    :clear(file, action) if file == name => {
+      text = rules.contents(earlier, name) else []
+      proof counts_lines(text, action)
+      relinked(before, rewritten(text, action), earlier.size)
+    }
+    :delete(file) if file == name => []
+    else => before
   }
-
-  before
 }
 
 // The lines from `first` up to `end` give way to `added` new ones.

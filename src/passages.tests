@@ -14,6 +14,8 @@ pub table Passage | text: Str                                         | step: St
   check           | "In `b`, add it. Now, ^your `a.py` should look like this:" | :clear("a.py", :check("x\n"))
   bare_check      | "That's all. ^`a.py` should now look like this:"  | :clear("a.py", :check("x\n"))
   output          | "The output of `a.py` should look like this:"     | none
+  delete          | "That's done. Next, ^delete the file `a.py`."     | :delete("a.py")
+  not_deleted     | "^In `b`, add this. Delete `a.py`:"               | :garbled("b")
   misworded       | "^In `a`, add these lines:"                       | :garbled("a")
   no_link         | "^In `a`, replace:|Run it with:"                  | :garbled("a")
   near_miss       | "Not `b.py`! To `a.py` we ^append, for `c.py`:"   | :garbled("a.py")

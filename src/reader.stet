@@ -7,8 +7,12 @@ import ./steps { Action, Change, Problem, Step }
 // The last step that wrote any part of a line, and which line of that step's new code it was.
 pub data Origin { step: Size, line: Size }
 
-// `origins` has an entry for each line.
-pub type File { pub readonly text: Text = "", pub readonly origins: List<Origin> = [] }
+// `origins` has an entry for each line, and `created` is the step that created the file.
+pub type File {
+  pub readonly text: Text = "",
+  pub readonly origins: List<Origin> = [],
+  pub readonly created: Size,
+}
 
 pub spec fn as_links(origins: [Origin]) -> [Link] {
   origins.map(origin => Link { step: origin.step, line: origin.line })
@@ -105,14 +109,20 @@ fn apply(
       )
   }
 
-  :clear(name, action) = step else return :garbled
-  change = steps.plan(files.get(name)?.text, action) catch problem { return problem }
-  if action is :create(_) {
-    if clashing_file(files, folders, name) is some(other) { return :name_clash(other) }
-    folders.extend(file_names.folders_of(name))
+  match step {
+    :clear(name, action) => {
+      change = steps.plan(files.get(name)?.text, action) catch problem { return problem }
+      if action is :create(_) {
+        if clashing_file(files, folders, name) is some(other) { return :name_clash(other) }
+        folders.extend(file_names.folders_of(name))
+      }
+
+      files.get_or_insert(name, File { created: position }).change(change, position)
+    }
+    :delete(name) => if files.swap_remove(name) is none { return :no_file }
+    :garbled(_) => return :garbled
   }
 
-  files.get_or_insert(name, File {}).change(change, position)
   none
 }
 

@@ -53,6 +53,23 @@ test "lines that are added at an end leave the others' links, and a rewrite take
   expect reader.files["a"].origins == [Origin { step: 3, line: 0 }, Origin { step: 3, line: 1 }]
 }
 
+test "a name is free again once its file is gone, and so is a folder's once it's empty" {
+  reader = after([
+    :clear("a/b", :create("1\n")),
+    :clear("a/c", :create("2\n")),
+    :delete("a/b"),
+    :clear("a", :create("")),
+    :delete("a/c"),
+    :delete("a/c"),
+    :clear("a", :create("3\n")),
+    :delete("a"),
+    :clear("a/b", :create("4\n")),
+  ])
+  expect reader.problems == [none, none, none, :name_clash("a/c"), none, :no_file, none, none, none]
+  expect reader.files.keys() == ["a/b"] and reader.files["a/b"].text == "4\n"
+  expect reader.uncertain == Map.of_pairs([("a", 3), ("a/c", 5)])
+}
+
 // The generated steps quote any run of the file's own characters, so that most of them apply.
 data Edit { is_addition: Bool, start: u8, size: u8, lines: u8 }
 

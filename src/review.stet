@@ -31,9 +31,9 @@ spec fn are_verdicts_on(verdicts: [Verdict], history: [Step]) -> Bool {
 
 spec fn is_verdict_on(verdict: Verdict, earlier: [Step], step: Step) -> Bool {
   if not rules.applies(earlier, step) { return verdict is :broken(_) }
-  :clear(name, action) = step else return false
+  (:clear(name, _) | :delete(name)) = step else return false
   if rules.is_uncertain(earlier, name) { return verdict is :doubtful }
-  splits_word = action is :add_after(quote, _) | :replace(quote, _)
+  splits_word = step is :clear(_, :add_after(quote, _) | :replace(quote, _))
     and rules.splits_word(rules.contents(earlier, name) else [], quote.bytes)
   if splits_word { verdict is :suspicious } else { verdict is :sound }
 }

@@ -54,9 +54,14 @@ pub spec fn followed(text: [u8], action: Action) -> [u8] {
 
 // Whether a reader who has been through the `earlier` steps can follow this one.
 pub spec fn applies(earlier: [Step], step: Step) -> Bool {
-  step is :clear(name, action)
-    and can_follow(contents(earlier, name), action)
-    and not (action is :create(_) and clashes(earlier, name))
+  match step {
+    :clear(name, action) => {
+      can_follow(contents(earlier, name), action)
+        and not (action is :create(_) and clashes(earlier, name))
+    }
+    :delete(name) => contents(earlier, name) is not none
+    :garbled(_) => false
+  }
 }
 
 // Whether a new file with this name would make some name both a file's and a folder's.
@@ -82,11 +87,12 @@ pub spec fn contents(history: [Step], name: Text) -> [u8]? {
   last = history.last() else return none
   earlier = history[..history.size - 1]
   before = contents(earlier, name)
-  if last is :clear(file, action) and file == name and applies(earlier, last) {
-    return followed(before else [], action)
+  if not applies(earlier, last) { return before }
+  match last {
+    :clear(file, action) if file == name => followed(before else [], action)
+    :delete(file) if file == name => none
+    else => before
   }
-
-  before
 }
 
 pub spec fn breaks(text: [u8]) -> Int { text.count(byte => byte == '\n') }
@@ -98,7 +104,7 @@ pub spec fn is_uncertain(history: [Step], name: Text) -> Bool {
   last = history.last() else return false
   earlier = history[..history.size - 1]
   is_about_file = match last {
-    :clear(file, _) => file == name
+    :clear(file, _) | :delete(file) => file == name
     :garbled(file) => file == name
   }
 

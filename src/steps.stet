@@ -21,11 +21,14 @@ pub type Action =
   | check(listing: Code)
 
 // A step is garbled if the tutorial doesn't say clearly what to do.
-pub type Step = clear(file: FileName, action: Action) | garbled(file: FileName?)
+pub type Step =
+  | clear(file: FileName, action: Action)
+  | delete(file: FileName)
+  | garbled(file: FileName?)
 
 pub fn Step.file(self) -> Text? {
   match self {
-    :clear(file, _) => file
+    :clear(file, _) | :delete(file) => file
     :garbled(file) => file
   }
 }

@@ -15,6 +15,7 @@ pub type Mistake =
   | open_fence
   | unclear_quote
   | bad_name
+  | folder
 
 // The lines from `first` to `last`, which count from 0. A code block's include its fences.
 pub data Span { first: Size, last: Size }
@@ -153,17 +154,22 @@ fn StepParser.read_step(edit self, first: Block, named: Set<Text>) -> Step? {
 // A near miss counts only if there's code below it, and a heading is never more than a near miss.
 fn StepParser.instruction_in(self, block: Block, named: Set<Text>) -> Instruction? {
   words = try words_of(block)
-  worded = if is_paragraph(block) {
-    instructions.read_sentence(words, named) else instructions.read(words)
-  } else {
-    none
-  }
-
+  worded = if is_paragraph(block) { instructions.read(words) } else { none }
+  sentence = sentence_in(block, words, named)
   if not @has_code_below(block) {
-    return if worded?.verb == :misworded { none } else { worded }
+    return sentence else if worded?.verb == :misworded { none } else { worded }
   }
 
+  // A step that takes no code doesn't excuse a near miss, whose code would be left out.
+  if sentence is some(found) and (found.verb.has_code() or worded is none) { return found }
   worded else instructions.read_near_miss(words)
+}
+
+// What's printed as code can't ask for a file to go.
+fn sentence_in(block: Block, words: Printed, named: Set<Text>) -> Instruction? {
+  if not is_paragraph(block) { return none }
+  sentence = try instructions.read_sentence(words, named)
+  if is_indented(block) and not sentence.verb.has_code() { none } else { sentence }
 }
 
 // Indented lines below indented lines are more of the same code.
@@ -181,7 +187,7 @@ fn StepParser.read_rest(edit self, instruction: Instruction) -> Step fails Mista
   verb = instruction.verb
   if verb is :misworded { @note(:misworded) }
   if verb is :create_in_place { @note(:named_place) }
-  var code = @read_code(), quoted = ""
+  var code = if verb.has_code() { @read_code() } else { "" }, quoted = ""
   if verb is :add_after | :replace | :misworded | :create_in_place {
     link = if @rest.first() is some(block) { link_in(block) } else { none }
     if link is none { fail Mistake.no_link(verb) }
@@ -193,6 +199,7 @@ fn StepParser.read_rest(edit self, instruction: Instruction) -> Step fails Mista
   }
 
   if @place.mistake is some(mistake) { fail mistake }
+  if not verb.has_code() and instruction.file?.ends_with("/") == true { fail Mistake.folder }
   file = instruction.valid_file() else fail Mistake.bad_name
   action: Action = match verb {
     :create => :create(code)
@@ -202,6 +209,7 @@ fn StepParser.read_rest(edit self, instruction: Instruction) -> Step fails Mista
     :prepend => :prepend(code)
     :rewrite => :rewrite(code)
     :check => :check(code)
+    :delete => return :delete(file)
     :misworded => fail Mistake.misworded
     :create_in_place => fail Mistake.named_place
   }

@@ -32,6 +32,19 @@ test "a name that isn't like a file's counts once a step has named it, even a br
   ).steps[1..] == [:clear("Makefile", :check(""))]
 }
 
+test "a delete is just its paragraph, and is never a heading or code" {
+  tutorial = read("First.\nNow\ndelete\n`a.py`:\n" + each("", "```\nrm a.py\n```", "\n    rm a.py"))
+  expect tutorial.steps == [:delete("a.py")]
+  expect tutorial.places == [Place { lines: Span { first: 2, last: 3 } }]
+  expect read(
+    each("## %", "%\n---", "    %", "```\n%\n```", "<!-- % -->").replace("%", "Delete `a.py`")
+  ).steps == []
+}
+
+test "with no code below it, a delete may follow words that would be a near miss" {
+  expect read("In `b`, add what you like. Delete `a.py`:").steps == [:delete("a.py")]
+}
+
 test "only top headings begin chapters" {
   expect read("# One\n" + create("a", "# no\n") + "## Part\n# Two").chapters
     == [Chapter { title: "One", first_step: 0 }, Chapter { title: "Two", first_step: 1 }]

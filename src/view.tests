@@ -671,6 +671,16 @@ test "`f` leaves a listing alone if its file is missing or not on show, or its f
   expect writer.state.is_saved()
 }
 
+test "after a delete, the pane shows the last file that's left, and the tabs keep their order" {
+  files = ["a.py", "b.py", "c.py", "d.py"]
+  var writer = start(
+    files.map(name => create(name, "")).join("")
+      + files.map(name => "Delete `{name}`.\n\n").join("")
+  )
+  expect writer.go_to_step(5).contains(" b.py  c.py [d.py]")
+  expect writer.go_to_step(8).contains("The reader has no files yet.")
+}
+
 // Columns and rows count from 1.
 fn mouse(button: Int, column: Int, row: Int) -> Text { "\x1b[<{button};{column};{row}M" }
 
