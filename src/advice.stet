@@ -11,7 +11,11 @@ pub fn about(current: Review, step: Size, files: FilesPane) -> Text {
   file = current.tutorial.steps[step].file() else "its file"
   match current.verdicts[step] {
     :sound => "Step {step + 1} applies to {file}."
-    :doubtful => "Step {step + 1} applies, but an earlier step has left {file} uncertain."
+    :doubtful => {
+      names = current.tutorial.steps[step].names()
+      name = names.first_where(each => files.reader.uncertain.has(each)) else panic("it's in doubt")
+      "Step {step + 1} applies, but an earlier step has left {name} uncertain."
+    }
     :suspicious => "Step {step + 1} applies, but its quote begins or ends inside a word of {file}."
     :broken(problem) => "Step {step + 1} is broken: {explain(problem, current, step, file, files)}"
   }
@@ -20,7 +24,8 @@ pub fn about(current: Review, step: Size, files: FilesPane) -> Text {
 fn explain(problem: Problem, current: Review, step: Size, file: Str, files: FilesPane) -> Text {
   history = current.tutorial.steps
   match problem {
-    :file_exists => "the reader already has {file}."
+    :file_exists =>
+      "the reader already has {if history[step] is :rename(_, to) { to } else { file }}."
     :name_clash(other) =>
       "its file can't exist beside {other}, since one name would be a folder too."
     :no_file => "the reader doesn't have {file}.{absence_clue(current, step, file, files)}"
@@ -37,16 +42,22 @@ const folder_advice = "a folder can't be renamed or deleted. Give each of its fi
 fn absence_clue(current: Review, step: Size, file: Str, files: FilesPane) -> Text {
   history = current.tutorial.steps
   is_folder = files.reader.files.any((name, _) => file_names.is_in_folder(name, file))
-  if is_folder and history[step] is :delete(_) { return " That's a folder, and {folder_advice}" }
+  if is_folder and history[step] is :rename(..) | :delete(_) {
+    return " That's a folder, and {folder_advice}"
+  }
+
   for at in reverse 0..step {
     if current.verdicts[at] is :broken(_) or history[at].file() != file { continue }
+    if history[at] is :rename(_, to) { return " Step {at + 1} renamed it to {to}." }
     if history[at] is :delete(_) { return " Step {at + 1} deleted it." }
   }
 
   for at in step + 1..history.size {
     if current.verdicts[at] is :broken(_) { continue }
-    if history[at] is :clear(name, :create(_)) and name == file {
-      return " Step {at + 1} creates it."
+    match history[at] {
+      :clear(name, :create(_)) if name == file => return " Step {at + 1} creates it."
+      :rename(from, to) if to == file => return " Step {at + 1} renames {from} to it."
+      else => {}
     }
   }
 
@@ -69,12 +80,14 @@ fn difference(step: Step, files: FilesPane) -> Text {
 fn missing_clue(current: Review, step: Size, file: Str, files: FilesPane) -> Text {
   history = current.tutorial.steps
   quote = history[step].quote() else panic("only a quote can be missing")
+  var name_then = file
   for at in reverse 0..step {
     if current.verdicts[at] is :broken(_) { continue }
-    if removes(history[at], file, quote) { return " Step {at + 1} replaced it." }
+    if removes(history[at], name_then, quote) { return " Step {at + 1} replaced it." }
+    if history[at] is :rename(from, to) and to == name_then { name_then = from }
 
     // What came before this has nothing to do with the file as it is now.
-    if history[at] is :clear(name, :create(_) | :rewrite(_)) and name == file { break }
+    if history[at] is :clear(name, :create(_) | :rewrite(_)) and name == name_then { break }
   }
 
   if history[step + 1..].find_where(later => writes(later, file, quote)) is some(distance) {

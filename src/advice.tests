@@ -40,7 +40,24 @@ test "a missing quote isn't blamed on a step from before its file began afresh" 
     .ends_with("isn't in a.")
 }
 
-test "a folder can't be deleted" {
-  expect first_problem(create("a/b/c", "") + each("Delete `a/`.", "Delete `a/b`."))
-    .contains("a folder can't be renamed or deleted")
+test "a folder can't be renamed or deleted" {
+  expect first_problem(
+    create("a/b/c", "") + each("Delete `a/`.", "Delete `a/b`.", "Rename `a/b` to `c`.")
+  ).contains("a folder can't be renamed or deleted")
+}
+
+const rename = "Rename `a` to `b`.\n\n"
+
+test "the clues follow a file through a rename" {
+  expect first_problem(start + replacing("a", "one", "") + rename + replacing("b", "one", ""))
+    .ends_with("isn't in b. Step 2 replaced it.")
+  expect first_problem(start + replacing("b", "one", "") + rename)
+    .ends_with("doesn't have b. Step 3 renames a to it.")
+  expect first_problem(start + create("b", "") + rename).ends_with("the reader already has b.")
+}
+
+test "a rename that's in doubt names the file that's uncertain" {
+  current = review.of(replacing("b", "one", "") + start + rename)
+  expect about(current, 2, files_pane.after(current.tutorial.steps))
+    == "Step 3 applies, but an earlier step has left b uncertain."
 }

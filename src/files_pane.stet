@@ -38,8 +38,9 @@ pub fn after(history: [Step]) -> FilesPane {
 
 // A step that deletes a file may leave nothing to show, and then an earlier one's will do.
 fn latest_file(history: [Step], follower: Reader) -> Text? {
-  for _, step in reverse history {
-    name = step.file() else continue
+  for at, step in reverse history {
+    names = step.names()
+    name = (if follower.problems[at] is none { names.last() } else { names.first() }) else continue
     if follower.files.has(name) or follower.uncertain.has(name) { return name }
   }
 

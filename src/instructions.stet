@@ -13,16 +13,19 @@ pub type Verb =
   | prepend
   | rewrite
   | check
+  | rename
   | delete
   | misworded
   | create_in_place
 
-pub fn Verb.has_code(self) -> Bool { self is not :delete }
+pub fn Verb.has_code(self) -> Bool { self is not :rename | :delete }
 
 // `line` is the paragraph's line that has the instruction's first word, or a near miss's verb.
-pub data Instruction { verb: Verb, file: Text?, line: Size }
+pub data Instruction { verb: Verb, file: Text?, line: Size, new_name: Text? = none }
 
 pub fn Instruction.valid_file(self) -> FileName? { FileName.of(try @file) }
+
+pub fn Instruction.valid_new_name(self) -> FileName? { FileName.of(try @new_name) }
 
 // A backtick stands for a file's name, and the words in brackets are optional.
 const endings: List<(Str, Verb)> = [
@@ -64,11 +67,12 @@ pub fn read(paragraph: Printed) -> Instruction? {
 // These are whole sentences.
 const sentences: List<(Str, Verb)> = [
   ("[your] ` should [now] look like this", :check),
+  ("rename [the file] ` to `", :rename),
   ("delete [the file] `", :delete),
 ]
 
-// Reads an instruction that's its paragraph's last sentence. It's about a file only if its name
-// looks like a file's, or is one of those that earlier steps have `named`.
+// Reads an instruction that's its paragraph's last sentence. It's about a file only if its first
+// name looks like a file's, or is one of those that earlier steps have `named`.
 pub fn read_sentence(paragraph: Printed, named: Set<Text>) -> Instruction? {
   whole = trim_end(paragraph.text)
   text = whole.strip_suffix(":") else whole.trim_suffix(".")
@@ -78,7 +82,8 @@ pub fn read_sentence(paragraph: Printed, named: Set<Text>) -> Instruction? {
     lead = unicode.trim(text[last_sentence_start(text[..start])..start]).lower_ascii()
     file = (try paragraph.literals.first_where(literal => literal.at >= start)).text
     if is_lead(lead) and (is_like_file(file) or named.has(file)) {
-      return Instruction { verb, file, line: paragraph.line_at(start) }
+      new_name = if verb is :rename { paragraph.literals.last()?.text } else { none }
+      return Instruction { verb, file, line: paragraph.line_at(start), new_name }
     }
   }
 

@@ -103,6 +103,10 @@ table Sentence | text: Str                               | verb: Verb? {
   question     | "delete %?"                             | none
   ellipsis     | "delete %..."                           | none
   goes_on      | "delete % now."                         | none
+  rename       | "rename % to `b.py`."                   | :rename
+  rename_file  | "Rename the file % to `b`:"             | :rename
+  rename_as    | "rename % as `b.py`."                   | none
+  rename_both  | "rename % and `c.py` to `b.py`."        | none
   roughly      | "your % should look roughly like this:" | none
 }
 

@@ -21,7 +21,8 @@ pub spec fn links(history: [Step], name: Text) -> [Link] {
       proof counts_lines(text, action)
       relinked(before, rewritten(text, action), earlier.size)
     }
-    :delete(file) if file == name => []
+    :rename(from, to) if to == name => links(earlier, from)
+    :rename(file, _) | :delete(file) if file == name => []
     else => before
   }
 }
@@ -60,8 +61,8 @@ pub spec fn rewritten(text: [u8], action: Action) -> Rewrite {
   }
 }
 
-// A link never leads a writer astray. Its step is one that applied to this file, and the line of
-// code that it points at is really there in the file's line.
+// A link never leads a writer astray. Its step is one that applied to this file, under the name
+// that it had then, and the line of code that it points at is really there in the file's line.
 pub proof fn links_lead_to_their_text(history: [Step], name: Text) {
   claim every number, link in links(history, name) {
     leads_to(link, history, name, line_of(rules.contents(history, name) else [], number))
@@ -74,8 +75,19 @@ spec fn leads_to(link: Link, history: [Step], name: Text, line: [u8]) -> Bool {
   0 <= link.step < history.size
     and rules.applies(history[..link.step], history[link.step])
     and history[link.step] is :clear(file, action)
-    and file == name
+    and file == name_after(link.step, history, name)
     and wrote(action, link.line, line)
+}
+
+// What the file that ends up with this name was called just after one of the steps.
+spec fn name_after(step: Int, history: [Step], name: Text) -> Text {
+  if step < 0 or step >= history.size - 1 { return name }
+  (earlier, last) = (history[..history.size - 1], history[history.size - 1])
+  if last is :rename(from, to) and to == name and rules.applies(earlier, last) {
+    return name_after(step, earlier, from)
+  }
+
+  name_after(step, earlier, name)
 }
 
 // Only a replacement can write less than a whole line. If it has no code, it leads to the fence.

@@ -16,6 +16,8 @@ pub table Passage | text: Str                                         | step: St
   output          | "The output of `a.py` should look like this:"     | none
   delete          | "That's done. Next, ^delete the file `a.py`."     | :delete("a.py")
   not_deleted     | "^In `b`, add this. Delete `a.py`:"               | :garbled("b")
+  rename          | "Good! Finally ^rename `a.py` to `my~b`:"         | :rename("a.py", "my b")
+  variable        | "Rename `x` to `self.x`."                         | none
   misworded       | "^In `a`, add these lines:"                       | :garbled("a")
   no_link         | "^In `a`, replace:|Run it with:"                  | :garbled("a")
   near_miss       | "Not `b.py`! To `a.py` we ^append, for `c.py`:"   | :garbled("a.py")

@@ -40,8 +40,8 @@ fn File.change(edit self, change: Change, step: Size) {
 pub fn line_breaks(text: Str) -> Size { text.bytes.count(byte => byte == '\n') }
 
 // `problems` has an entry for each step so far, which is none if it applied. `uncertain` has the
-// first step that failed on each file, which may be a file that the reader doesn't have.
-// `folders` has each one that has ever held a file.
+// first step that failed on each name, or on a file that later took that name. The reader may have
+// no such file. `folders` has each one that has ever held a file.
 pub type Reader {
   pub readonly files: Map<Text, File> = Map(),
   pub readonly uncertain: Map<Text, Size> = Map(),
@@ -80,16 +80,22 @@ pub fn Reader.follow(edit self, step: Step) {
   // A step that fails harms no file, and no step touches a file that it doesn't name.
   claim if @problems[@problems.size - 1] is not none { identical(@files, old @files) }
   claim every name: Text {
-    step.file() == name or @files.get(name) == (old @files).get(name)
+    rules.is_about(step, name) or @files.get(name) == (old @files).get(name)
   }
 
   problem = apply(edit @files, edit @folders, step, @problems.size)
-  if problem is not none and step.file() is some(name) and not @uncertain.has(name) {
-    @uncertain[name] = @problems.size
+  if problem is not none {
+    for name in step.names() { mark(edit @uncertain, name, @problems.size) }
+  } else if step is :rename(from, to) and @uncertain.get(from) is some(since) {
+    mark(edit @uncertain, to, since)
   }
 
   @problems.push(problem)
   @history = proof_only(@history + [step])
+}
+
+fn mark(edit uncertain: Map<Text, Size>, name: Text, step: Size) {
+  uncertain[name] = min(uncertain.get(name) else step, step)
 }
 
 fn apply(
@@ -118,6 +124,14 @@ fn apply(
       }
 
       files.get_or_insert(name, File { created: position }).change(change, position)
+    }
+    :rename(from, to) => {
+      if not files.has(from) { return :no_file }
+      if files.has(to) { return :file_exists }
+      if clashing_file(files, folders, to) is some(other) { return :name_clash(other) }
+      folders.extend(file_names.folders_of(to))
+      file = files.swap_remove(from) else panic("it's there")
+      files[to] = file
     }
     :delete(name) => if files.swap_remove(name) is none { return :no_file }
     :garbled(_) => return :garbled

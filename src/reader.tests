@@ -70,6 +70,36 @@ test "a name is free again once its file is gone, and so is a folder's once it's
   expect reader.uncertain == Map.of_pairs([("a", 3), ("a/c", 5)])
 }
 
+test "a rename takes a file's text and links with it, and never another file's place" {
+  start: List<Step> = [
+    :clear("a", :create("1\n")),
+    :clear("d/b", :create("2\n")),
+    :clear("a", :append("3\n")),
+  ]
+  before = after(start).files
+  renamed = after(start + [:rename("a", "d/c")])
+  expect renamed.files == Map.of_pairs([("d/c", copy before["a"]), ("d/b", copy before["d/b"])])
+  expect renamed.uncertain.is_empty()
+
+  (from, to, problem) = each(
+    ("a", "d/b", Problem.file_exists),
+    ("a", "a", :file_exists),
+    ("a", "d", :name_clash("d/b")),
+    ("a", "a/c", :name_clash("a")),
+    ("d/b", "d", :name_clash("d/b")),
+    ("d", "e", :no_file),
+  )
+  refused = after(start + [:rename(from, to)])
+  expect refused.problems[3] == problem and refused.files == before
+  expect refused.uncertain == Map.of_pairs([(copy from, 3), (copy to, 3)])
+}
+
+test "a renamed file is uncertain since the first failure on either name" {
+  (first, second) = each(("a", "b"), ("b", "a"))
+  reader = after([:garbled(first), :garbled(second), :clear("a", :create("")), :rename("a", "b")])
+  expect reader.uncertain["b"] == 0 and reader.uncertain.has("a")
+}
+
 // The generated steps quote any run of the file's own characters, so that most of them apply.
 data Edit { is_addition: Bool, start: u8, size: u8, lines: u8 }
 

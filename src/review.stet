@@ -6,8 +6,8 @@ import ./rules
 import ./steps { Problem, Step }
 import ./tutorial { Span, Tutorial }
 
-// A step is `doubtful` if it applied to a file that was already uncertain. It's `suspicious` if it
-// applied, but its quote is only part of a word there, as "x = 1" is in "x = 10".
+// A step is `doubtful` if it applied, but a name in it was already uncertain. It's `suspicious` if
+// it applied, but its quote is only part of a word there, as "x = 1" is in "x = 10".
 pub type Verdict = sound | doubtful | suspicious | broken(Problem)
 
 // A `listing` is a code block that's in no step.
@@ -31,9 +31,12 @@ spec fn are_verdicts_on(verdicts: [Verdict], history: [Step]) -> Bool {
 
 spec fn is_verdict_on(verdict: Verdict, earlier: [Step], step: Step) -> Bool {
   if not rules.applies(earlier, step) { return verdict is :broken(_) }
-  (:clear(name, _) | :delete(name)) = step else return false
-  if rules.is_uncertain(earlier, name) { return verdict is :doubtful }
-  splits_word = step is :clear(_, :add_after(quote, _) | :replace(quote, _))
+  is_doubtful = any name: Text {
+    rules.is_about(step, name) and rules.is_uncertain(earlier, name)
+  }
+
+  if is_doubtful { return verdict is :doubtful }
+  splits_word = step is :clear(name, :add_after(quote, _) | :replace(quote, _))
     and rules.splits_word(rules.contents(earlier, name) else [], quote.bytes)
   if splits_word { verdict is :suspicious } else { verdict is :sound }
 }
@@ -78,8 +81,8 @@ fn judge(history: [Step]) -> List<Verdict> {
 fn verdict_if_applied(follower: Reader, step: Step) -> Verdict {
   claim if rules.applies(follower.history, step) { is_verdict_on(result, follower.history, step) }
 
+  if step.names().any(name => follower.uncertain.has(name)) { return :doubtful }
   name = step.file() else return :sound
-  if follower.uncertain.has(name) { return :doubtful }
   if step.quote() is some(quote)
       and follower.files.get(name) is some(file)
       and clues.splits_word(file.text, quote) {

@@ -59,6 +59,11 @@ pub spec fn applies(earlier: [Step], step: Step) -> Bool {
       can_follow(contents(earlier, name), action)
         and not (action is :create(_) and clashes(earlier, name))
     }
+    :rename(from, to) => {
+      contents(earlier, from) is not none
+        and contents(earlier, to) is none
+        and not clashes(earlier, to)
+    }
     :delete(name) => contents(earlier, name) is not none
     :garbled(_) => false
   }
@@ -90,7 +95,8 @@ pub spec fn contents(history: [Step], name: Text) -> [u8]? {
   if not applies(earlier, last) { return before }
   match last {
     :clear(file, action) if file == name => followed(before else [], action)
-    :delete(file) if file == name => none
+    :rename(from, to) if to == name => contents(earlier, from)
+    :rename(file, _) | :delete(file) if file == name => none
     else => before
   }
 }
@@ -99,16 +105,21 @@ pub spec fn breaks(text: [u8]) -> Int { text.count(byte => byte == '\n') }
 
 pub spec fn has_whole_lines(text: [u8]) -> Bool { text.size == 0 or text[text.size - 1] == '\n' }
 
-// Whether any of these steps on this file couldn't be followed.
+// Whether any of these steps on this name couldn't be followed, or brought it an uncertain file.
 pub spec fn is_uncertain(history: [Step], name: Text) -> Bool {
   last = history.last() else return false
   earlier = history[..history.size - 1]
-  is_about_file = match last {
+  if is_uncertain(earlier, name) { return true }
+  if not applies(earlier, last) { return is_about(last, name) }
+  last is :rename(from, to) and to == name and is_uncertain(earlier, from)
+}
+
+pub spec fn is_about(step: Step, name: Text) -> Bool {
+  match step {
     :clear(file, _) | :delete(file) => file == name
+    :rename(from, to) => from == name or to == name
     :garbled(file) => file == name
   }
-
-  is_uncertain(earlier, name) or is_about_file and not applies(earlier, last)
 }
 
 // Whether a quote begins or ends between two characters of a name or a number.

@@ -23,13 +23,22 @@ pub type Action =
 // A step is garbled if the tutorial doesn't say clearly what to do.
 pub type Step =
   | clear(file: FileName, action: Action)
+  | rename(file: FileName, to: FileName)
   | delete(file: FileName)
   | garbled(file: FileName?)
 
 pub fn Step.file(self) -> Text? {
   match self {
-    :clear(file, _) | :delete(file) => file
+    :clear(file, _) | :rename(file, _) | :delete(file) => file
     :garbled(file) => file
+  }
+}
+
+// Its file, and then a rename's new name.
+pub fn Step.names(self) -> List<Text> {
+  match self {
+    :rename(from, to) => [from, to]
+    else => if @file() is some(name) { [name] } else { [] }
   }
 }
 

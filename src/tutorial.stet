@@ -78,7 +78,7 @@ pub fn from_blocks(all: [Block]) -> Tutorial {
 
     var parser = StepParser { rest: printed[at..], place: Place { lines: span(block) } }
     step = parser.read_step(block, named) else continue
-    if step.file() is some(name) { named.add(name) }
+    named.extend(step.names())
     tutorial.steps.push(step)
     tutorial.places.push(parser.place)
     end = printed.size - parser.rest.size
@@ -147,7 +147,7 @@ fn StepParser.read_step(edit self, first: Block, named: Set<Text>) -> Step? {
   @place.lines.first += instruction.line
   @read_rest(instruction) catch mistake {
     @note(mistake)
-    :garbled(instruction.valid_file())
+    :garbled(instruction.valid_file() else instruction.valid_new_name())
   }
 }
 
@@ -165,7 +165,7 @@ fn StepParser.instruction_in(self, block: Block, named: Set<Text>) -> Instructio
   worded else instructions.read_near_miss(words)
 }
 
-// What's printed as code can't ask for a file to go.
+// What's printed as code neither renames nor deletes a file.
 fn sentence_in(block: Block, words: Printed, named: Set<Text>) -> Instruction? {
   if not is_paragraph(block) { return none }
   sentence = try instructions.read_sentence(words, named)
@@ -209,6 +209,7 @@ fn StepParser.read_rest(edit self, instruction: Instruction) -> Step fails Mista
     :prepend => :prepend(code)
     :rewrite => :rewrite(code)
     :check => :check(code)
+    :rename => return :rename(file, instruction.valid_new_name() else fail Mistake.bad_name)
     :delete => return :delete(file)
     :misworded => fail Mistake.misworded
     :create_in_place => fail Mistake.named_place

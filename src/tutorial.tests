@@ -45,6 +45,16 @@ test "with no code below it, a delete may follow words that would be a near miss
   expect read("In `b`, add what you like. Delete `a.py`:").steps == [:delete("a.py")]
 }
 
+test "a rename with a name that isn't valid is a garbled step on the other" {
+  expect read(each("Rename `a.py` to `../b`", "Rename `../b` to `a.py`")).steps
+    == [:garbled("a.py")]
+  expect read("Rename `../a` to `/b`").steps == [:garbled(none)]
+}
+
+test "a rename names its new file too" {
+  expect read("Rename `a.py` to `b`.\n\nDelete `b`.").steps == [:rename("a.py", "b"), :delete("b")]
+}
+
 test "only top headings begin chapters" {
   expect read("# One\n" + create("a", "# no\n") + "## Part\n# Two").chapters
     == [Chapter { title: "One", first_step: 0 }, Chapter { title: "Two", first_step: 1 }]
