@@ -124,6 +124,10 @@ fn explain_mistake(mistake: Mistake) -> Text {
     }
     :named_place =>
       "give the whole path, as in \"Create `src/b.py`:\", and name no place before \"create\"."
+    :mention => {
+      "end the paragraph with just the sentence \"Delete `FILE`.\" or \"Rename `OLD` to `NEW`.\", "
+        + "or reword it so that the name doesn't follow delete, remove, rename or move."
+    }
     :no_instruction =>
       "it needs \"In `FILE`, after:\" or \"In `FILE`, replace:\" and a quote first."
     :no_block => "a fenced code block has to come right after each of its instructions."

@@ -173,6 +173,39 @@ pub fn read_near_miss(passage: Printed) -> Instruction? {
   Instruction { verb: :misworded, file, line: passage.line_at(verb_at) }
 }
 
+// A near miss of a rename or a delete. `line` is the paragraph's line that has its verb.
+pub data Mention { file: FileName, line: Size }
+
+// Finds the first `named` file that follows a word such as "remove", other than in an instruction.
+pub fn find_mention(paragraph: Printed, named: Set<Text>) -> Mention? {
+  for at, literal in paragraph.literals {
+    if not named.has(literal.text) { continue }
+    verb_at = removal_start(paragraph.text[..literal.at]) else continue
+    if at == own_literal(paragraph, named) { return none }
+    file = FileName.of(literal.text) else panic("a step's names are valid")
+    return Mention { file, line: paragraph.line_at(verb_at) }
+  }
+
+  none
+}
+
+// Where the verb begins, if the text ends with one and any "the file". A name may begin a link.
+fn removal_start(text: Str) -> Size? {
+  before_name = trim_end(text).trim_suffix("[")
+  end = start_of_words("the file", before_name) else before_name.size
+  (before, word) = unicode.split_suffix_where(trim_end(before_name[..end]), is_in_word)
+  if word.lower_ascii() is "delete" | "remove" | "rename" | "move" { before.size } else { none }
+}
+
+// Which of the literals is the first name in the rename or the delete that ends the paragraph.
+fn own_literal(paragraph: Printed, named: Set<Text>) -> Int? {
+  match (try read_sentence(paragraph, named)).verb {
+    :rename => paragraph.literals.size - 2
+    :delete => paragraph.literals.size - 1
+    else => none
+  }
+}
+
 fn last_sentence_start(text: Str) -> Size {
   for at in reverse 1..text.size {
     if text[at].is_space() and text[at - 1] is '.' | '!' | '?' { return at }

@@ -9,6 +9,7 @@ import ./steps { Action, Quote, Step }
 pub type Mistake =
   | misworded
   | named_place
+  | mention
   | no_instruction
   | no_block
   | no_link(Verb)
@@ -137,7 +138,23 @@ fn StepParser.read_step(edit self, first: Block, named: Set<Text>) -> Step? {
   claim @follows(old self)
   claim result is not none or @rest == old @rest
 
-  instruction = @instruction_in(first, named) else {
+  words = try words_of(first)
+  step = @read_worded_step(first, words, named)
+  if not is_paragraph(first) or is_indented(first) { return step }
+  mention = instructions.find_mention(words, named) else return step
+
+  // The near miss takes in the paragraph's step, whose quote may be of another file.
+  line = first.first + mention.line
+  @place.lines.first = if step is none { line } else { min(line, @place.lines.first) }
+  (@place.quote, @place.mistake) = (none, :mention)
+  :garbled(mention.file)
+}
+
+fn StepParser.read_worded_step(edit self, first: Block, words: Printed, named: Set<Text>) -> Step? {
+  claim @follows(old self)
+  claim result is not none or @rest == old @rest
+
+  instruction = @instruction_in(first, words, named) else {
     if not @has_code_below(first) or link_in(first) is none { return none }
     @place.mistake = :no_instruction
     if @is_at_fence() { @advance() } else { @skip_stray_code() }
@@ -152,8 +169,7 @@ fn StepParser.read_step(edit self, first: Block, named: Set<Text>) -> Step? {
 }
 
 // A near miss counts only if there's code below it, and a heading is never more than a near miss.
-fn StepParser.instruction_in(self, block: Block, named: Set<Text>) -> Instruction? {
-  words = try words_of(block)
+fn StepParser.instruction_in(self, block: Block, words: Printed, named: Set<Text>) -> Instruction? {
   worded = if is_paragraph(block) { instructions.read(words) } else { none }
   sentence = sentence_in(block, words, named)
   if not @has_code_below(block) {

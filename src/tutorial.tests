@@ -226,6 +226,73 @@ test "code is a broken step exactly when the sentence above it has a verb and a 
   }
 }
 
+// What some text is to a near miss of a rename or a delete. `named` is a file of an earlier step.
+type Part = verb | the | file | named(FileName) | other
+
+table Piece | text: Str              | parts: List<Part> {
+  delete    | "Delete"               | [:verb]
+  remove    | "(**REMOVE**"          | [:verb]
+  rename    | "so—rename"            | [:verb]
+  move      | "force-move"           | [:verb]
+  longer    | "removed"              | [:other]
+  joined    | "git_move"             | [:other]
+  stop      | "move."                | [:other]
+  literal   | "`move`"               | [:other]
+  the       | "The"                  | [:the]
+  file      | "file"                 | [:file]
+  the_file  | "the _file_"           | [:the, :file]
+  hidden    | "<!-- move `a.py` -->" | []
+  dotted    | "`a.py`"               | [:named("a.py")]
+  plain     | "*`b`*,"               | [:named("b"), :other]
+  link      | "[`b`](b.html)"        | [:named("b"), :other]
+  unnamed   | "`c.py`"               | [:other]
+}
+
+// How the paragraph ends, with any blocks below it, and the step that it would be by itself.
+table Ending | text: Str                                   | step: Step? {
+  prose      | "now."                                      | none
+  listing    | "and run:\n```\nx\n```"                     | none
+  create     | "so create `d`:\n```\nx\n```"               | :clear("d", :create("x\n"))
+  replace    | "so in `b`, replace:\n```\nx\n```\nwith:\n```\n```" | :clear("b", :replace("x", ""))
+  near_miss  | "now. Add this to `d.py`:\n```\nx\n```"     | :garbled("d.py")
+  check      | "now. `b` should look like this:\n```\n```" | :clear("b", :check(""))
+  rename     | "now. Rename `b` to `a.py`."                | :rename("b", "a.py")
+  delete     | "now. Delete the file `b`"                  | :delete("b")
+}
+
+test "a paragraph is one broken step exactly when a verb of removal comes right before a named file" (
+  pieces: List<Piece>,
+  gap: Spacing,
+  ending: Ending,
+) {
+  parts = pieces.flat_map(piece => piece.parts)
+  var expected = ending.step
+  for at in reverse 0..parts.size {
+    if parts[at..] is [:verb, :named(file), ..] | [:verb, :the, :file, :named(file), ..] {
+      expected = :garbled(file)
+    }
+  }
+
+  paragraph = (pieces.map(piece => piece.text) + [ending.text]).join(gap.text)
+  found = read(create("a.py", "") + create("b", "") + "So {paragraph}").steps
+  expect found[2..] == if expected is some(step) { [step] } else { [] }
+}
+
+test "such a near miss begins at its verb, or at its paragraph's step if that's higher" {
+  start = create("a", "") + "First\n"
+  expect read(start + "we\nmove\n`a`.\n```\n```").places[1].lines == Span { first: 5, last: 6 }
+  expect read(start + "move `a`, and\ncreate `b`:\n```\n```").places[1].lines
+    == Span { first: 4, last: 7 }
+  expect read(start + "in `b`, add this and\nmove `a`:\n```\n```").places[1].lines.first == 4
+}
+
+test "it's only in a paragraph, and only below a step that names the file" {
+  elsewhere = each("## %", "%\n---", "    %", "```\n%\n```").replace("%", "So remove `a.py`")
+  expect read(create("a.py", "") + elsewhere).steps.size == 1
+  expect read("We'll remove `a.py` later. Create `a.py`:\n```\n```").steps
+    == [:clear("a.py", :create(""))]
+}
+
 // What a reader takes some text for. A `place` is the word in, inside, under or within, a `file` is
 // in backticks and has a "." or a "/", and a `stop` ends its sentence.
 type Sense = place | word | code | file | stop

@@ -755,6 +755,37 @@ test "uncertainty follows a rename, and nothing ends it" {
   expect writer.export_all() == []
 }
 
+test "other sentences about renaming, deleting and looking are prose" {
+  var writer = start(after_two_lines([
+    each(
+      "Rename `x` to `total`.",
+      "If it fails, delete `db.sqlite3` and try again.",
+      "## Delete `a.py`",
+      "Get rid of `a.py`.",
+      above("The output of `a.py` should look like this:", "3\n"),
+      above("Your `main()` should now look like this:", "pass\n"),
+    ),
+  ]))
+  expect writer.marks() == "✓" and writer.export_all() == ["01-one/a.py: x = 1\ny = 2\n"]
+}
+
+test "a near miss of a rename or a delete is one broken step, whose advice fits" {
+  var writer = start(after_two_lines([
+    each(
+      "You can now delete `a.py`.",
+      "Don't remove the file `a.py`.",
+      "Move `a.py` to `src/a.py`.",
+      above("Delete `a.py`. Then create `b.py`:", "z = 3\n"),
+    ),
+  ]))
+  writer.session.resize((80, 24))
+  screen = writer.press(ctrl('n'))
+  expect writer.marks() == "✓✗" and screen.contains("`OLD`") and screen.contains(" move.")
+  follower = writer.state.files.reader
+  expect follower.uncertain.keys() == ["a.py"] and follower.files.keys() == ["a.py"]
+  expect follower.files["a.py"].text == "x = 1\ny = 2\n" and writer.export_all() == []
+}
+
 // Columns and rows count from 1.
 fn mouse(button: Int, column: Int, row: Int) -> Text { "\x1b[<{button};{column};{row}M" }
 
