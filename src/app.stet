@@ -142,7 +142,8 @@ pub fn App.insert_step(edit self, kind: Kind, quote: Str = "") {
   @dialog = none
   text = @editor.buffer.lines
   next = @review.line_for_new_step(@caret_line())
-  draft = snippets.draft(kind, @files.name() else "", quote, @review.margin_above(next))
+  margin = @review.margin_above(next)
+  draft = snippets.draft(kind, @files.name() else "", quote, margin, @files.text())
   (at, above) = if next == 0 {
     (0, "")
   } else {

@@ -39,8 +39,12 @@ const page = """
     Create `FILE`:       CODE
     In `FILE`, after:    QUOTE   add:    CODE
     In `FILE`, replace:  QUOTE   with:   CODE
+    Add to the end of `FILE`:            CODE   (or to the top)
+    Replace the contents of `FILE` with: CODE
+  These three are whole sentences, and only the first has code:
+    Your `FILE` should look like this:   CODE   (the whole file)
+    Rename `OLD` to `NEW`.               Delete `FILE`.
   QUOTE must be in the file exactly once. "# " begins a chapter.
-
   ✓ applies   ✗ broken   ? file is uncertain   ! quote splits a word
 
   ^T     new step               ^F     find
@@ -51,7 +55,7 @@ const page = """
 
   In the files, Left and Right change file, and Shift selects lines.
   Enter  go to the line's step  a r    add after, or replace, them
-  f      make the broken step at the caret quote them
+  f      make the broken step quote them, or list the whole file
   """
 
 pub fn show_page() {

@@ -1,41 +1,56 @@
 // Writes steps as Markdown, in the words that ./tutorial reads.
 import ./steps { Code }
 
-pub type Kind = create | add_after | replace
+// `key` and `title` are how the dialog offers it.
+pub table Kind | key: Char | title: Str {
+  create       | 'c'       | "Create a file"
+  add_after    | 'a'       | "Add lines after some text"
+  replace      | 'r'       | "Replace a passage"
+  append       | 'e'       | "Add to the end of the file"
+  prepend      | 't'       | "Add to the top of the file"
+  rewrite      | 'w'       | "Replace the file's contents"
+  rename       | 'n'       | "Rename the file"
+  delete       | 'd'       | "Delete the file"
+  check        | 'l'       | "Show a listing of the file"
+}
 
 // `caret` is the offset at which the writer will want to type.
 pub data Draft { text: Text, caret: Size }
 
-// `quote` is empty if the writer has yet to choose one. A replacement begins as a copy of it. The
-// whole step is indented by `margin`.
-pub fn draft(kind: Kind, file: Str, quote: Str, margin: Size = 0) -> Draft {
+// `quote` is empty if the writer has yet to choose one. A replacement begins as a copy of it, and a
+// listing or a rewrite as a copy of the file's `contents`. The whole step is indented by `margin`.
+pub fn draft(kind: Kind, file: Str, quote: Str, margin: Size = 0, contents: Code = "") -> Draft {
   language = extension(file)
-  (verb, link, code) = match kind {
-    :create => {
-      return Draft {
-        text: captioned("Create ``:", block("\n", ""), margin),
-        caret: margin + "Create `".size,
-      }
-    }
-    :add_after => ("after", "add", "")
-    :replace => ("replace", "with", quote)
+  (blank, quoted, whole) =
+    (block("\n", language), block(quote + "\n", language), block(contents, language))
+  parts: List<Text> = match kind {
+    :create => ["Create ``:", block("\n", "")]
+    :add_after => ["In `{file}`, after:", quoted, "add:", blank]
+    :replace => ["In `{file}`, replace:", quoted, "with:", quoted]
+    :append => ["Add this to the end of `{file}`:", blank]
+    :prepend => ["Add this to the top of `{file}`:", blank]
+    :rewrite => ["Replace the contents of `{file}` with:", whole]
+    :rename => ["Rename `{file}` to ``."]
+    :delete => ["Delete `{file}`."]
+    :check => ["Your `{file}` should now look like this:", whole]
   }
 
-  first_half = captioned("In `{file}`, {verb}:", block(quote + "\n", language), margin)
-  text = first_half + "\n\n" + captioned("{link}:", block(code + "\n", language), margin)
-  caret = if file.is_empty() {
-    margin + "In `".size
+  text = laid_out(parts, margin)
+  caret = if parts[0].bytes.find_bytes("``") is some(unnamed) {
+    margin + unnamed + 1
+  } else if parts.size == 1 {
+    text.size
   } else {
-    last_code_end(if quote.is_empty() { first_half } else { text })
+    last_code_end(if quote.is_empty() { laid_out(parts[..2], margin) } else { text })
   }
 
   Draft { text, caret }
 }
 
 // An empty line of code is indented too, since the writer may be about to type there.
-fn captioned(sentence: Str, fenced: Str, margin: Size) -> Text {
+fn laid_out(parts: [Text], margin: Size) -> Text {
   indent = " ".repeat(margin)
-  "{indent}{sentence}\n\n{indent}{fenced.replace("\n", "\n{indent}")}"
+  parts.map(part => indent + part.replace("\n", "\n{indent}")).join("\n\n")
 }
 
 // The end of the line above the closing fence that the text ends with.

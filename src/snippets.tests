@@ -12,6 +12,15 @@ test "the caret is at the first thing that's left to write" {
     == "In `a`, replace:\n\n```\nx\n```\n\nwith:\n\n```\nx|\n```"
 }
 
+test "a step on a whole file has the caret in its code, or in a name that's missing" {
+  expect draft(:append, "a.py", "").shown() == "Add this to the end of `a.py`:\n\n```py\n|\n```"
+  expect draft(:check, "a", "", 2, "x\ny\n").shown()
+    == "  Your `a` should now look like this:\n\n  ```\n  x\n  y|\n  ```"
+  expect draft(:rename, "a", "").shown() == "Rename `a` to `|`."
+  expect draft(:rename, "", "").shown() == "Rename `|` to ``."
+  expect draft(:delete, "a", "").shown() == "Delete `a`.|"
+}
+
 table Piece  | text: Str {
   backticks  | "```"
   tildes     | "~~~"

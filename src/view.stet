@@ -9,12 +9,15 @@ import ./help
 import ./looks
 import ./pane
 import ./review { Review }
+import ./snippets { Kind }
 
 // This runs again after every key, so only its handlers may change what the writer has made.
 pub fn show(edit state: App, paths: Paths) {
   // It never quits with unsaved text, or saves over another program's, unless the writer says so.
   claim before ui.quit() {
-    last App.is_saved returned true or last App.save returned true or choice('d', _) returned true
+    last App.is_saved returned true
+      or last App.save returned true
+      or choice('d', discard_text) returned true
   }
 
   claim before Document.save(_, _, _, overwrites) {
@@ -120,6 +123,7 @@ fn shortcuts(edit state: App, paths: Paths) {
   }
 }
 
+const discard_text = "Discard my changes and quit"
 const overwrite_text = "Overwrite it with my text"
 const replace_export = "Replace it with this tutorial's"
 
@@ -134,13 +138,13 @@ fn dialog(edit state: App, paths: Paths) {
       }
       :help => help.show_page()
       :new_step => {
-        if choice('c', "Create a file") { state.insert_step(:create) }
-        if choice('a', "Add lines after some text") { state.insert_step(:add_after) }
-        if choice('r', "Replace a passage") { state.insert_step(:replace) }
+        for kind in Kind.all {
+          if choice(kind.key, kind.title) { state.insert_step(kind) }
+        }
       }
       :unsaved => {
         if choice('s', "Save and quit") and state.save(paths.tutorial) { ui.quit() }
-        if choice('d', "Discard my changes and quit") { ui.quit() }
+        if choice('d', discard_text) { ui.quit() }
       }
       :overwrite => {
         if choice('o', overwrite_text) { _ = state.save(paths.tutorial, overwrites: true) }

@@ -8,6 +8,7 @@ import ./books { Part }
 import ./document
 import ./passages { Typed }
 import ./reader
+import ./steps { Step }
 import ./samples { above, add_after, create, replacing }
 
 with Fs, Disk, FileInfo, FileControl = FakeDisk.new(), Process = FakeProcess.new()
@@ -784,6 +785,52 @@ test "a near miss of a rename or a delete is one broken step, whose advice fits"
   follower = writer.state.files.reader
   expect follower.uncertain.keys() == ["a.py"] and follower.files.keys() == ["a.py"]
   expect follower.files["a.py"].text == "x = 1\ny = 2\n" and writer.export_all() == []
+}
+
+// The keys after Ctrl-T, and the step that they make for the file a, which has `tricky` in it.
+table Template | keys: Str | step: Step {
+  append       | "enew"    | :clear("a", :append("new\n"))
+  prepend      | "tnew"    | :clear("a", :prepend("new\n"))
+  rewrite      | "w!"      | :clear("a", :rewrite("```\n\n\tx  !\n"))
+  rename       | "nnew"    | :rename("a", "new")
+  delete       | "d"       | :delete("a")
+  check        | "l"       | :clear("a", :check(tricky))
+}
+
+const tricky = "```\n\n\tx  \n"
+
+test "Ctrl-T writes each step on a whole file, for the file that the pane shows" {
+  template = each(Template.all)
+  rest = each("", "More words.\n", "- An item.\n\n  " + create("c", "").replace("\n", "\n  "))
+  var writer = start("Create `a`:\n~~~\n{tricky}~~~\n" + create("b", "") + rest)
+  before = copy writer.state.review.tutorial.steps
+  expect writer.press(down.repeat(9) + ctrl('o') + right + escape).contains("[a]")
+  expect writer.press(ctrl('t') + template.keys).contains("none broken")
+  expect writer.state.review.tutorial.steps == before[..2] + [template.step] + before[2..]
+  expect not writer.session.has_quit()
+}
+
+test "a listing of an empty file is empty" {
+  var writer = start(create("a", ""))
+  expect writer.press(ctrl('t') + "l").contains("2 steps, none broken")
+}
+
+test "the help and Ctrl-T list every step on a standard terminal" {
+  var writer = start("")
+  writer.session.resize((80, 24))
+  menu = writer.press(ctrl('t'))
+  expect Kind.all.all(kind => menu.contains("{kind.key} {kind.title}"))
+  _ = writer.press(escape)
+  screen = writer.press("\x1bOP")
+  expect [
+    "end of",
+    "top",
+    "contents of",
+    "Rename",
+    "Delete",
+    "look like",
+    "list the whole file",
+  ].all(words => screen.contains(words))
 }
 
 // Columns and rows count from 1.
