@@ -1,10 +1,11 @@
 // Drawn tutorials, each with what its reader ends up with. The reader is a model that works by
 // lines, and shares no code with the program.
 
-pub table Name | text: Str {
-  main         | "main.py"
-  nested       | "src/a b/__init__.py"
-  manifest     | ".addsup-export"
+pub table Name | text: Str             | is_like_file: Bool {
+  main         | "main.py"             | true
+  nested       | "src/a b/__init__.py" | false
+  manifest     | ".addsup-export"      | true
+  folder       | "src"                 | false
 }
 
 // `slug` is what follows the number in the chapter's folder.
@@ -51,9 +52,19 @@ pub table Aside | text: Str {
   hidden        | "<!--\n# Cut\n\nCreate `cut.py`:\n\n```\nx\n```\n-->"
 }
 
+// `%` stands for the file's name.
+pub table Whole | text: Str {
+  append        | "Add this to the end of %:"
+  prepend       | "First, add to the top of %:"
+  rewrite       | "Replace the contents of % with:"
+}
+
 // A step quotes some of its file's lines, or else leaves `trim` characters off each end of them. If
 // it `slips`, it quotes something that's not there.
 pub data Pick { first: u8, more: u8, trim: u8, slips: Bool }
+
+// How a listing differs from its file, if it does.
+pub type Slip = exact | shorter | longer | padded
 
 pub type Part =
   | chapter(Title)
@@ -61,6 +72,11 @@ pub type Part =
   | create(Name, List<CodeLine>, Layout)
   | add_after(Name, Pick, List<CodeLine>, Layout)
   | replace(Name, Pick, List<CodeLine>, Layout)
+  | whole(Whole, Name, List<CodeLine>, Layout)
+  | listing(Name, Slip, Layout)
+  | rename(Name, Name, Layout)
+  | delete(Name, Layout)
+  | mention(Name)
 
 // `step` wrote this line of a file, and `source` is the tutorial's line that has it.
 pub data Line { text: Text, step: Size, source: Size }
@@ -97,11 +113,19 @@ type Author {
   book: Book = Book {},
   files: Map<Text, List<Line>> = Map(),
   uncertain: Set<Text> = Set(),
+  named: Set<Text> = Set(),
   chapter: Size = 0,
   slug: Text = "-start",
 }
 
 fn Author.add(edit self, part: Part) {
+  // Otherwise few of these steps would find their file. Half are left to take their chance.
+  if part is :whole(_, name, _, _) | :listing(name, _, _) | :rename(name, _, _) | :delete(name, _)
+      and not @files.has(name.text)
+      and @book.lines.size % 2 == 0 {
+    @create(name.text, [:assignment, :repeated, :indented], :plain)
+  }
+
   match part {
     :chapter(title) => {
       @end_chapter()
@@ -117,6 +141,18 @@ fn Author.add(edit self, part: Part) {
       }
 
       @change(name.text, part is :add_after(..), pick, code, layout)
+    }
+    :whole(kind, name, code, layout) => @change_whole(kind, name.text, code, layout)
+    :listing(name, slip, layout) => @list(name, slip, layout)
+    :rename(from, to, layout) => @rename(from, to.text, layout)
+    :delete(name, layout) => {
+      line = @print_sentence("{layout.first}Then delete the file `{name.text}`", name) else return
+      @stop(line, [name.text], if @files.swap_remove(name.text) is none { "✗" } else { "✓" })
+    }
+    :mention(name) => {
+      line = @book.lines.size
+      @print("You may remove `{name.text}` now.\n")
+      if @named.has(name.text) { @stop(line, [name.text], "✗") }
     }
   }
 }
@@ -134,9 +170,60 @@ fn Author.create(edit self, name: Str, code: [CodeLine], layout: Layout) {
   line = @book.lines.size
   @print("{layout.first}Create `{name}`:\n")
   written = @print_code(code, layout)
-  if @files.has(name) { return @stop(line, name, "✗") }
+  if not @is_free(name) { return @stop(line, [name], "✗") }
   @files[name] = written
-  @stop(line, name, "✓")
+  @stop(line, [name], "✓")
+}
+
+fn Author.is_free(self, name: Str) -> Bool {
+  @files.keys().all(other => {
+    not "{other}/".starts_with("{name}/") and not "{name}/".starts_with("{other}/")
+  })
+}
+
+fn Author.change_whole(edit self, kind: Whole, name: Str, code: [CodeLine], layout: Layout) {
+  line = @book.lines.size
+  @print(layout.first + kind.text.replace("%", "`{name}`") + "\n")
+  written = @print_code(code, layout)
+  file = copy @files.get(name) else return @stop(line, [name], "✗")
+  @files[name] = match kind {
+    :append => file + written
+    :prepend => written + file
+    :rewrite => written
+  }
+
+  @stop(line, [name], "✓")
+}
+
+fn Author.list(edit self, name: Name, slip: Slip, layout: Layout) {
+  lines = (copy @files.get(name.text) else []).map(line => copy line.text)
+  listed: List<Text> = match slip {
+    :exact => copy lines
+    :shorter => copy lines.last_items(max(lines.size - 1, 0))
+    :longer => lines + [""]
+    :padded => lines.map(line => "{line} ")
+  }
+
+  line = @print_sentence("{layout.first}Your `{name.text}` should look like this:", name)
+  @print_block(if listed.is_empty() { none } else { listed.join("\n") }, layout)
+  is_right = @files.has(name.text) and listed == lines
+  @stop(line else return, [name.text], if is_right { "✓" } else { "✗" })
+}
+
+fn Author.rename(edit self, from: Name, to: Str, layout: Layout) {
+  line = @print_sentence("{layout.first}Rename `{from.text}` to `{to}`.", from) else return
+  if not @files.has(from.text) or not @is_free(to) { return @stop(line, [from.text, to], "✗") }
+  @files[to] = copy @files[from.text]
+  @files.swap_remove(from.text)
+  if @uncertain.has(from.text) { @uncertain.add(to) }
+  @stop(line, [from.text, to], "✓")
+}
+
+// Returns the sentence's line, unless a reader wouldn't take its name for a file's.
+fn Author.print_sentence(edit self, text: Str, name: Name) -> Size? {
+  line = @book.lines.size
+  @print("{text}\n")
+  if name.is_like_file or @named.has(name.text) { line } else { none }
 }
 
 fn Author.change(edit self, name: Str, adds: Bool, pick: Pick, code: [CodeLine], layout: Layout) {
@@ -153,7 +240,7 @@ fn Author.change(edit self, name: Str, adds: Bool, pick: Pick, code: [CodeLine],
   source = @book.lines.size + 1
   var written = @print_code(code, layout)
   is_visible = quote != "" and not quote.starts_with("\n") and not quote.ends_with("\n")
-  if not is_visible or occurrences(text_of(file), quote) != 1 { return @stop(line, name, "✗") }
+  if not is_visible or occurrences(text_of(file), quote) != 1 { return @stop(line, [name], "✗") }
 
   if not adds and (left != "" or right != "") {
     if written.is_empty() {
@@ -165,7 +252,7 @@ fn Author.change(edit self, name: Str, adds: Bool, pick: Pick, code: [CodeLine],
   }
 
   @files[name] = file[..if adds { end } else { first }] + written + file[end..]
-  @stop(line, name, if is_one_word(left, quote) or is_one_word(quote, right) { "!" } else { "✓" })
+  @stop(line, [name], if is_one_word(left, quote) or is_one_word(quote, right) { "!" } else { "✓" })
 }
 
 fn trimmed(text: Str, trim: Size) -> (Text, Text, Text) {
@@ -186,9 +273,13 @@ fn is_one_word(left: Str, right: Str) -> Bool {
   )
 }
 
-fn Author.stop(edit self, line: Size, name: Str, mark: Str) {
-  shown = if mark != "✗" and @uncertain.has(name) { "?" } else { mark }
-  if mark == "✗" { @uncertain.add(name) }
+fn Author.stop(edit self, line: Size, names: [Str], mark: Str) {
+  shown = if mark != "✗" and names.any(name => @uncertain.has(name)) { "?" } else { mark }
+  for name in names {
+    @named.add(name)
+    if mark == "✗" { @uncertain.add(name) }
+  }
+
   @book.stops.push(Stop { line, mark: shown, files: @files, uncertain: @uncertain })
 }
 
