@@ -40,6 +40,7 @@ pub fn show(edit state: App, paths: Paths) {
     files_view.show(edit state)
   })
 
+  state.refresh()  // A key in the files pane may have edited the text, or moved the caret.
   status(state)
   help.key_line(ui.has_focus("files"))
   shortcuts(edit state, paths)

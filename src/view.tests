@@ -833,6 +833,15 @@ test "the help and Ctrl-T list every step on a standard terminal" {
   ].all(words => screen.contains(words))
 }
 
+test "a step that's written from the files pane gets no advice meant for the one that it displaces" {
+  displaced = each(
+    create("b.py", "") + above("`b.py` should look like this:", "z\n".repeat(20)),
+    replacing("b.py", "q", "") + create("b.py", "z\n".repeat(20)),
+  )
+  var writer = start(create("a.py", "x\n") + displaced)
+  expect writer.press(ctrl('o') + "r").contains("Step 2 applies to a.py.")
+}
+
 // Columns and rows count from 1.
 fn mouse(button: Int, column: Int, row: Int) -> Text { "\x1b[<{button};{column};{row}M" }
 
