@@ -46,6 +46,30 @@ def make_step(files):
     return f"In `{name}`, replace:\n\n{quote}\nwith:\n\n{block(code)}"
 
 
+def whole_file_steps(files, chapter):
+    """Ends a chapter with each kind of step on a whole file, and a listing of the longest one."""
+    old, new, scratch = f"log{chapter - 1}/notes", f"log{chapter}/notes", f"scratch{chapter}.txt"
+    steps = []
+    if old in files:
+        steps += [f"Rename `{old}` to `{new}`.\n", f"Delete the file `scratch{chapter - 1}.txt`.\n"]
+        files[new] = files.pop(old)
+        del files[f"scratch{chapter - 1}.txt"]
+    else:
+        steps.append(f"Create `{new}`:\n\n{block([])}")
+        files[new] = []
+
+    top, end, files[scratch] = new_lines(2), new_lines(2), new_lines(3)
+    files[new] = top + files[new] + end
+    longest = max(files, key=lambda name: len(files[name]))
+    return steps + [
+        f"Add to the top of `{new}`:\n\n{block(top)}",
+        f"Add this to the end of `{new}`:\n\n{block(end)}",
+        f"Create `{scratch}`:\n\n{block(new_lines(1))}",
+        f"Replace the contents of `{scratch}` with:\n\n{block(files[scratch])}",
+        f"Your `{longest}` should now look like this:\n\n{block(files[longest])}",
+    ]
+
+
 def as_typed(step):
     """Puts some words before a step, and in half of the steps wraps them with its instruction."""
     words = "Some words about what comes next. " * 10
@@ -62,6 +86,7 @@ def make_book():
         parts.append(f"# Part {chapter}\n")
         for _ in range(STEPS_PER_CHAPTER):
             parts.append(as_typed(make_step(files)))
+        parts += map(as_typed, whole_file_steps(files, chapter))
         for name, lines in files.items():
             expected[f"{chapter:02}-part-{chapter}/{name}"] = "".join(line + "\n" for line in lines)
     return "\n".join(parts), expected
@@ -86,7 +111,9 @@ program = subprocess.Popen(command, stdin=terminal, stdout=terminal)
 os.close(terminal)
 try:
     press(b"", b"none broken")
-    press(b"\x1b[1;5F", b"after step 2000")  # Ctrl-End
+    press(b"\x1b[1;5F", b"after step 2279")  # Ctrl-End
+    press(b"\x1b[A\x1b[A!", b"differs")  # This spoils the last line of the last listing.
+    press(b"\x0ff", b"whole")  # Ctrl-O and f mend it.
     press(b"\x1b[1;5H\x06src/part\r", b"after step 1 ")  # Ctrl-Home, and find the first step
     press(b"x", b"(unsaved)")  # It creates another file now, which breaks later steps.
     press(b"\x05", b"Nothing")  # Ctrl-E
