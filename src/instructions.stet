@@ -96,27 +96,20 @@ fn is_lead(words: Str) -> Bool {
 
 // Where a wording begins, if the text ends with it.
 fn start_of(wording: Str, text: Str) -> Size? {
-  var end = text.size
-  for at, part in reverse wording.split_in(brackets).list() {
-    is_optional = at % 2 == 1
-    end = start_of_words(part, text[..end]) else if is_optional { end } else { return none }
-  }
-
-  end
+  (earlier, some(required)) = wording.cut_last(']') else return start_of_words(wording, text)
+  (first, some(optional)) = earlier.cut_last('[') else panic("brackets come in pairs")
+  end = try start_of_words(required, text)
+  start_of(first, text[..start_of_words(optional, text[..end]) else end])
 }
 
-const brackets = ascii_set("[]")
-
+// Most paragraphs are tried against each wording, so this allocates nothing until a word is there.
 fn start_of_words(words: Str, text: Str) -> Size? {
-  var rest = text
-  for _, word in reverse words.words().list() {
-    rest = trim_end(rest)
-    is_there = if word == "`" { rest.ends_with(word) } else { last_word(rest) == word }
-    if not is_there { return none }
-    rest = rest[..rest.size - word.size]
-  }
-
-  rest.size
+  if words.is_blank() { return text.size }
+  (earlier, word) = unicode.split_suffix_where(words.trim_end(), char => char != ' ')
+  rest = trim_end(text)
+  is_there = rest.bytes.last_items(word.size).equals_no_case_ascii(word)
+    and (word == "`" or last_word(rest) == word)
+  if is_there { start_of_words(earlier, rest[..rest.size - word.size]) } else { none }
 }
 
 // `previous` is the word before a name, and `rest` is the words after it, up to any other literal.

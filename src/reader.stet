@@ -148,7 +148,12 @@ fn clashing_file(files: Map<Text, File>, folders: Set<Text>, name: Text) -> Text
   }
 
   if not folders.has(name) { return none }
-  files.keys().last_where(other => file_names.is_in_folder(other, name))
+  var inside: Text? = none
+  for other, _ in files {
+    if file_names.is_in_folder(other, name) { inside = other }
+  }
+
+  inside
 }
 
 // Returns a reader who has been through these steps.
