@@ -56,6 +56,9 @@ pub type Reader {
   claim every name, file in @files { as_links(file.origins) == link_rules.links(@history, name) }
   claim every name, _ in @files { rules.stays_inside(name.bytes) }
   claim has_folders_of(@folders, @files)
+  claim every name, _ in @files {
+    every other, _ in @files { not rules.is_in_folder(name.bytes, other.bytes) }
+  }
   claim every name: Text { @uncertain.has(name) == rules.is_uncertain(@history, name) }
 
 spec fn has_folders_of(folders: Set<Text>, files: Map<Text, File>) -> Bool {
@@ -82,6 +85,23 @@ pub fn Reader.follow(edit self, step: Step) {
   claim every name: Text {
     rules.is_about(step, name) or @files.get(name) == (old @files).get(name)
   }
+
+  // A listing is accepted only if it's the file, and it changes no file and no link.
+  claim if step is :clear(name, :check(listing)) {
+    (@problems[@problems.size - 1] is none) == ((old @files).get(name)?.text == listing)
+      and every other: Text { @files.get(other) == (old @files).get(other) }
+  }
+
+  // A rename overwrites no file, leaves nothing behind, and takes the text, the links and any
+  // doubt.
+  claim if step is :rename(from, to) and @problems[@problems.size - 1] is none {
+    not (old @files).has(to)
+      and not @files.has(from)
+      and @files.get(to) == (old @files).get(from)
+      and if (old @uncertain).has(from) { @uncertain.has(to) }
+  }
+
+  claim every name, _ in old @uncertain { @uncertain.has(name) }
 
   problem = apply(edit @files, edit @folders, step, @problems.size)
   if problem is not none {
@@ -143,6 +163,11 @@ fn apply(
 // A file that one with this name can't exist beside. Few names have ever been a folder's, so it
 // seldom has to look through the files.
 fn clashing_file(files: Map<Text, File>, folders: Set<Text>, name: Text) -> Text? {
+  claim if result is some(other) { files.has(other) and rules.are_nested(name, other) }
+  claim if result is none and has_folders_of(folders, files) {
+    every other, _ in files { not rules.are_nested(name, other) }
+  }
+
   if file_names.folders_of(name).first_where(folder => files.has(folder)) is some(file) {
     return file
   }

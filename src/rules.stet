@@ -72,9 +72,12 @@ pub spec fn applies(earlier: [Step], step: Step) -> Bool {
 // Whether a new file with this name would make some name both a file's and a folder's.
 pub spec fn clashes(earlier: [Step], name: Text) -> Bool {
   any other: Text {
-    contents(earlier, other) is not none
-      and (is_in_folder(name.bytes, other.bytes) or is_in_folder(other.bytes, name.bytes))
+    contents(earlier, other) is not none and are_nested(name, other)
   }
+}
+
+pub spec fn are_nested(a: Text, b: Text) -> Bool {
+  is_in_folder(a.bytes, b.bytes) or is_in_folder(b.bytes, a.bytes)
 }
 
 pub spec fn is_in_folder(name: [u8], folder: [u8]) -> Bool {

@@ -93,6 +93,22 @@ proof fn replacement_moves_or_writes(text: [u8], action: Action, number: Int) {
   }
 }
 
+proof fn end_moves_or_writes(text: [u8], action: Action, number: Int) {
+  require rules.has_whole_lines(text), action is :append(_) | :prepend(_)
+  require 0 <= number < breaks(rules.followed(text, action))
+  claim is_moved_or_written(text, action, number)
+
+  if action is :append(code) {
+    ends_with_empty_line(text)
+    line_of_join(text, code.bytes, number)
+  }
+
+  if action is :prepend(code) {
+    ends_with_empty_line(code.bytes)
+    line_of_join(code.bytes, text, number)
+  }
+}
+
 proof fn link_holds(history: [Step], name: Text, number: Int) {
   require 0 <= number < links(history, name).size
   claim leads_to(
@@ -111,12 +127,15 @@ proof fn link_holds(history: [Step], name: Text, number: Int) {
     counts_lines(text, action)
     if action is :add_after(..) { addition_moves_or_writes(text, action, number) }
     if action is :replace(..) { replacement_moves_or_writes(text, action, number) }
+    if action is :append(_) | :prepend(_) { end_moves_or_writes(text, action, number) }
     prove is_moved_or_written(text, action, number)
     if number < lines.first {
       link_holds(earlier, name, number)
     } else if number >= lines.first + lines.added {
       link_holds(earlier, name, number - lines.first - lines.added + lines.end)
     }
+  } else if last is :rename(from, to) and to == name and rules.applies(earlier, last) {
+    link_holds(earlier, from, number)
   } else {
     link_holds(earlier, name, number)
   }
