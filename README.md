@@ -8,7 +8,7 @@ A terminal editor for Markdown tutorials. It assembles the reader's files from t
 The tutorial is on the left. On the right are the reader's files as they stand at the caret, with the step that wrote each line. To see it work, change `text.split()` in the first snippet: two later steps break as you type, and Ctrl-N goes to the first. F1 lists the keys. A file that doesn't exist is created when you save. A save replaces the file, so another hard link to it is left with the old text.
 
 ## Writing steps
-The sentences that the reader sees are the ones that the editor follows, so there's no hidden markup to fall out of date. A step is an instruction at the end of a paragraph, in upper or lower case, followed by fenced code. Ctrl-T writes one for you. It's read as it's printed, so you may wrap it anywhere, set it in bold or italics, or put a comment in it.
+The sentences that the reader sees are the ones that the editor follows, so there's no hidden markup to fall out of date. A step is an instruction at the end of a paragraph, in upper or lower case, and most are followed by fenced code. Ctrl-T writes one for you, for the file that the pane shows. It's read as it's printed, so you may wrap it anywhere, set it in bold or italics, or put a comment in it.
 
 ````markdown
 # A first chapter
@@ -53,6 +53,21 @@ A quote has to be in the file exactly once. New lines go below the line in which
 | ? | applies, but to a file that's uncertain |
 | ! | applies, but its quote is only part of a word, as `x = 1` is of `x = 10` |
 
+### Steps on a whole file
+Words in brackets are optional, and each step is broken if the reader lacks the file.
+
+| Instruction | What it does |
+|-|-|
+| ``Add [this] to the end of `FILE`:``, or `top` | adds the code below it there |
+| ``Replace the contents of `FILE` with:`` | rewrites the file as the code below it |
+| ``Rename [the file] `OLD` to `NEW`.`` | changes only the name |
+| ``Delete [the file] `FILE`.`` | deletes the file |
+| ``[Your] `FILE` should [now] look like this:`` | checks that the listing below it is the file, byte for byte |
+
+Other words may come before the first two. Each of the last three is a whole sentence, which may begin with Now, Next, Then or Finally, with or without a comma. It's prose unless its first name is one that an earlier step names, or has a `.` or a `/` and no space. A rename or a delete ends with a full stop, a colon or nothing, and code below it changes no file.
+
+A rename is broken if NEW is invalid, is taken, or would be both a file and a folder, and then both names are uncertain. One that applies is marked ? if either name is uncertain, and NEW is uncertain from there on. Nothing ends uncertainty, not even a rewrite, a delete or a listing that matches. A name is free again once its file is gone. A folder lasts only while it holds a file, and can't itself be renamed or deleted.
+
 ### Near misses
 A code block that's in no step is a broken step if the last sentence of the paragraph or heading directly above it has both:
 
@@ -65,13 +80,15 @@ A block is also broken under a lone "add:" or "with:", and under a paragraph tha
 
 A "create" is a near miss too if it names a place first: earlier in its sentence, the whole word in, inside, under or within, in any case, is followed by something in backticks, with at most two words between. So ``In the `src` folder, create `b.py`:`` is broken, and so is ``As in `a.py`, create `b.py`:``. Sentences, and the file that's marked uncertain, go by the rule above. Give the whole path, as in ``Create `src/b.py`:``.
 
-**Other wordings go unnoticed.** Under ``Put this in `a.py`:`` or ``Add this to the `Makefile`:``, the code is dimmed and is left out of the checkpoints, and no step is broken. The same goes for ``Add this to `a.py`, e.g. at the end:``, where "e.g." ends a sentence, and for code with HTML such as `<details>` between it and its sentence. A folder that's named in any other way goes unnoticed too, so ``In the src folder, create `b.py`:`` is marked ✓, and creates `b.py` at the top.
+Anywhere in a paragraph but a rename or a delete, the whole word delete, remove, rename or move is a near miss if what comes next, after any "the file", is a name that an earlier step names. So ``You can now delete `a.py`.`` is broken, and so is ``Don't remove `a.py`.`` That paragraph, with any step that it begins, is one broken step on the first such file. Word it as a step, or so that the name doesn't follow the verb.
+
+**Other wordings go unnoticed.** Under ``Put this in `a.py`:`` or ``Add this to the `Makefile`:``, the code is dimmed and is left out of the checkpoints, and no step is broken. The same goes for ``Add this to `a.py`, e.g. at the end:``, where "e.g." ends a sentence, and for code with HTML such as `<details>` between it and its sentence. A folder that's named in any other way goes unnoticed too, so ``In the src folder, create `b.py`:`` is marked ✓, and creates `b.py` at the top. Only a "create" is checked for a place, so ``In `src`, add to the end of `b.py`:`` means the one at the top too. ``Get rid of `a.py`.``, a heading such as ``## Delete `a.py` `` and ``Delete `src`.``, of a folder, delete nothing and break nothing. Nor is a listing checked under ``By now your `a.py` should look like this:``.
 
 ## Fixing them
-Ctrl-N goes to the next problem. The bottom of the screen says what's wrong, and `>` marks the nearest line of the file, or each match if there are several. Ctrl-O moves to the files, where Left and Right change file and Shift-Up and Shift-Down select lines. There:
+Ctrl-N goes to the next problem. The bottom of the screen says what's wrong, and `>` marks the nearest line of the file, each match if there are several, or the first line that differs from a listing. Ctrl-O moves to the files, where Left and Right change file and Shift-Up and Shift-Down select lines. There:
 
 - Enter goes to the snippet that wrote the line.
-- `f` makes the broken step quote the selected lines.
+- `f` makes the broken step quote the selected lines, or puts the whole file in a broken listing.
 - `a` and `r` write a new step that adds after those lines, or replaces them.
 
 ## Exporting
@@ -85,13 +102,16 @@ If the folder's last export came from another tutorial, Ctrl-E names it, and ask
 The proofs begin once the Markdown has been read, and hold for any list of steps. src/rules.stet says what following a step means, and src/link_rules.stet says which step a line belongs to. They say what's true when a call returns, and don't rule out a panic, which takes back the key that caused it.
 
 **Steps and marks**
-- A step that adds or replaces applies exactly when the reader has the file and its quote is there exactly once. One that creates applies exactly when the reader lacks the file.
+- A step with a quote applies exactly when the reader has the file and the quote is there exactly once. One that adds to an end, rewrites or deletes applies exactly when the reader has the file.
+- A create applies exactly when the name is free, and a rename when the reader has the file and the new name is free. A name is free if no file has it, and no name would then be both a file's and a folder's.
+- A listing applies exactly when it's the reader's file, byte for byte, and it changes no file and no link.
+- A rename takes the file's bytes, links and uncertainty with it, leaves no file under the old name, and overwrites none.
 - A step that applies makes just the change that it describes, and touches no other file. One that fails changes no file.
-- A file is uncertain exactly when a step on it has failed so far.
+- A name is uncertain exactly when a step on it has failed so far, or an uncertain file has been renamed to it. Which step the pane blames for that is only tested.
 - Each step is judged ✓, ✗, ? or ! as the table above says, even when the last verdicts are reused. For !, a word is made of ASCII letters, digits and `_`, and ? comes before it. Drawing that mark, and the reason that's given for a ✗, are only tested.
 
 **The files pane**
-- Each line of a file is linked to the last step that wrote any of it, and to a line of that step's code that's really in it. Finding that code in the tutorial, for Enter, is only tested.
+- Each line of a file is linked to the last step that wrote any of it, under whatever name, and to a line of that step's code that's really in it. Finding that code in the tutorial, for Enter, is only tested.
 - If the marks and the files were right before an edit or a move, refreshing them makes them right again. That the screen does refresh after each key, and which steps count as above the caret, are only tested.
 
 **Exporting**
@@ -114,10 +134,11 @@ Besides what's named above:
 - Reading the steps and near misses out of the Markdown, however it's wrapped or marked up.
 - The whole way from Markdown to the screen and the disk. src/books.tests draws tutorials, and follows them with a reader of its own.
 - That a save or an export goes ahead when it should, and that a new step leaves the others as they were.
+- That Ctrl-T and `f` put just the file's text in a listing, and which line a listing is said to differ at.
 - Saving and exporting on a full disk or through a power cut, and exporting on a failing disk or while another program writes.
 - What each editing key does, where undo leaves the caret, the clues, and keeping unsaved text after a signal.
 
-test/book.py edits and exports a tutorial of 2,000 steps and 1.5 MB, in which a key takes about 20 ms. test/two_tutorials.py exports two to one folder, by several spellings of their paths.
+test/book.py edits and exports a tutorial of 2,279 steps and 2.6 MB, with a listing in each of its 40 chapters, in which a key takes about 25 ms. test/two_tutorials.py exports two to one folder, by several spellings of their paths.
 
 ## What's checked at run time
 The program is denied every file but the tutorial, the export folders and `addsup-recovered`. The library that writes an export refuses a path that would leave its folder, and two names that the disk takes for one.
