@@ -62,6 +62,8 @@ pub fn from_blocks(all: [Block]) -> Tutorial {
 
   printed = all.filter(block => block.content is not :comment)
   var tutorial = Tutorial {}, named = Set<Text>(), at = 0
+
+  // Leaving out the comments keeps the blocks in order, and keeps every heading.
   prove if markdown.are_in_order(all) { markdown.are_in_order(printed) }
   prove printed.filter(block => block.content is :heading(1, _))
     == all.filter(block => block.content is :heading(1, _))

@@ -98,15 +98,8 @@ proof fn end_moves_or_writes(text: [u8], action: Action, number: Int) {
   require 0 <= number < breaks(rules.followed(text, action))
   claim is_moved_or_written(text, action, number)
 
-  if action is :append(code) {
-    ends_with_empty_line(text)
-    line_of_join(text, code.bytes, number)
-  }
-
-  if action is :prepend(code) {
-    ends_with_empty_line(code.bytes)
-    line_of_join(code.bytes, text, number)
-  }
+  if action is :append(code) { line_of_join(text, code.bytes, number) }
+  if action is :prepend(code) { line_of_join(code.bytes, text, number) }
 }
 
 proof fn link_holds(history: [Step], name: Text, number: Int) {
