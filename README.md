@@ -76,11 +76,11 @@ A code block that's in no step is a broken step if the last sentence of the para
 
 The first such name is marked uncertain, if it's a valid one. Sentences are divided by `.`, `!` or `?` followed by a space, outside backticks. So ``Add this to `a.py`:`` is broken. Word it as a step, or put another sentence above the block, such as "Run this:", to make it a plain listing.
 
-A block is also broken under a lone "add:" or "with:", and under a paragraph that ends with a colon and has ``in `FILE`, add``, `after` or `replace` anywhere in it, but isn't a step.
+A block is also broken under a lone "add:" or "with:", and under a paragraph that ends with a colon and has ``in `FILE`, add``, `after` or `replace` anywhere in it, but isn't a step that takes code. So a rename or a delete at its end doesn't excuse it.
 
 A "create" is a near miss too if it names a place first: earlier in its sentence, the whole word in, inside, under or within, in any case, is followed by something in backticks, with at most two words between. So ``In the `src` folder, create `b.py`:`` is broken, and so is ``As in `a.py`, create `b.py`:``. Sentences, and the file that's marked uncertain, go by the rule above. Give the whole path, as in ``Create `src/b.py`:``.
 
-Anywhere in a paragraph but a rename or a delete, the whole word delete, remove, rename or move is a near miss if what comes next, after any "the file", is a name that an earlier step names. So ``You can now delete `a.py`.`` is broken, and so is ``Don't remove `a.py`.`` That paragraph, with any step that it begins, is one broken step on the first such file. Word it as a step, or so that the name doesn't follow the verb.
+Anywhere in a paragraph, except as the verb of a rename or a delete, the whole word delete, remove, rename or move is a near miss if what comes next, after any "the file", is a name that an earlier step names. So ``You can now delete `a.py`.`` is broken, and so is ``Don't remove `a.py`.`` That paragraph, with any step that it begins, is one broken step on the first such file. Word it as a step, or so that the name doesn't follow the verb.
 
 **Other wordings go unnoticed.** Under ``Put this in `a.py`:`` or ``Add this to the `Makefile`:``, the code is dimmed and is left out of the checkpoints, and no step is broken. The same goes for ``Add this to `a.py`, e.g. at the end:``, where "e.g." ends a sentence, and for code with HTML such as `<details>` between it and its sentence. A folder that's named in any other way goes unnoticed too, so ``In the src folder, create `b.py`:`` is marked ✓, and creates `b.py` at the top. Only a "create" is checked for a place, so ``In `src`, add to the end of `b.py`:`` means the one at the top too. ``Get rid of `a.py`.``, a heading such as ``## Delete `a.py` `` and ``Delete `src`.``, of a folder, delete nothing and break nothing. Nor is a listing checked under ``By now your `a.py` should look like this:``.
 

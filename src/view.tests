@@ -842,6 +842,13 @@ test "a step that's written from the files pane gets no advice meant for the one
   expect writer.press(ctrl('o') + "r").contains("Step 2 applies to a.py.")
 }
 
+test "a rename or a delete doesn't let a near miss's code out of the export in silence" {
+  ending = each("Then delete `b.py`:", "Then rename `b.py` to `c.py`:")
+  var writer =
+    start(after_two_lines([create("b.py", ""), above("In `a.py`, add this. {ending}", "z = 3\n")]))
+  expect writer.marks() == "✓✓✗" and writer.export_all() == []
+}
+
 // Columns and rows count from 1.
 fn mouse(button: Int, column: Int, row: Int) -> Text { "\x1b[<{button};{column};{row}M" }
 
