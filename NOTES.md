@@ -1,10 +1,10 @@
 # Notes
 
 ## Open questions about the spec
-None.
+- Should a quote's dots stop at the nearest line that fits? The ticket doesn't say, so rule 1 decides: `f() { / ... / }` is broken if a second `}` begins a line further down. The writer has to quote more below the dots.
 
 ## Rules that must always hold
-1. A step that quotes some text applies only when that's in my reader's file exactly once, and it changes nothing but that spot.
+1. A step that quotes some text applies only when that's in my reader's file exactly once, and it changes nothing but that spot. A quote that skips lines has to fit exactly one passage.
 2. A step that fails changes no file, and its file is marked uncertain from there on. For a rename, both names are. Nothing ends that, not even a rewrite, a delete or a listing that matches.
 3. A chapter's checkpoint has exactly the files that my reader has after following the printed steps to the end of that chapter, with nothing left under a name that's gone. If any step is broken, nothing is exported.
 4. The pane shows the files as they stand at my caret, and each line leads to the step that wrote it.
@@ -16,9 +16,14 @@ None.
 10. One tutorial's export never replaces another's unless I say so.
 11. A listing is accepted only if it's my reader's file at that point, byte for byte, and it never changes a file or a line's link.
 12. A rename changes only the name. The file's bytes, its lines' links and its uncertainty go with it, and no other file is lost.
+13. A step that skips lines and applies gives the same file, mark and links as it would with those lines written out.
+14. A quote that's in the file just as it's written never skips lines, so a tutorial that exported before quotes could skip exports the same files.
 
 ## Other rules
 - A quote is text, compared byte for byte, so it may be part of a line. Occurrences that overlap count separately.
+- Passages that a quote's dots could fit count separately if they begin or end at different places. The text on one side of the dots may be in the file again where it makes no such passage. An empty line counts as a skipped line.
+- A quote that's in the file twice as it's written is repeated, and its dots aren't tried.
+- A replace is broken for the `...` in its new code only once its quote fits one passage. Until then, the advice is about the quote.
 - Later steps on an uncertain file are still tried, on the file as the failed step found it.
 - Creating a file that the reader already has is a broken step, and so is one whose name is also a folder's. The same goes for a rename's new name. Only the files that the reader has just before the step count, so `a` can't be renamed to `a/b`, nor `a/b` to `a`.
 - A file that's renamed leaves its old name uncertain too, if it was. If both names were, the new one is uncertain since the earlier of the two failures.
