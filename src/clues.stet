@@ -50,12 +50,12 @@ fn likeness(a: Str, b: Str) -> Size {
   start + a[start..].common_suffix(b[start..]).size
 }
 
-// Whether the quote's first occurrence begins or ends inside a name or a number.
+// Whether the quote's first passage begins or ends inside a name or a number.
 pub fn splits_word(text: Str, quote: Quote) -> Bool {
   claim result == rules.splits_word(text.bytes, quote.bytes)
 
-  start = text.bytes.find_bytes(quote.bytes) else return false
-  is_inside_word(text, start) or is_inside_word(text, start + quote.size)
+  passage = steps.find_first(text, quote) else return false
+  is_inside_word(text, passage.start) or is_inside_word(text, passage.end)
 }
 
 fn is_inside_word(text: Str, at: Size) -> Bool {

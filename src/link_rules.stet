@@ -36,7 +36,8 @@ pub spec fn relinked(before: [Link], lines: Rewrite, step: Int) -> [Link] {
     + before.last_items(before.size - lines.end)
 }
 
-// A replacement rewrites every line that its quote touches, even if it leaves one as it was.
+// A replacement rewrites every line that its quote touches or skips, even if it leaves one as it
+// was.
 pub spec fn rewritten(text: [u8], action: Action) -> Rewrite {
   match action {
     :create(lines) | :prepend(lines) => Rewrite { first: 0, end: 0, added: breaks(lines.bytes) }
@@ -44,13 +45,12 @@ pub spec fn rewritten(text: [u8], action: Action) -> Rewrite {
     :rewrite(lines) => Rewrite { first: 0, end: breaks(text), added: breaks(lines.bytes) }
     :check(_) => Rewrite { first: 0, end: 0, added: 0 }
     :add_after(quote, lines) => {
-      start = text.find_bytes(quote.bytes) else 0
-      below = breaks(text.first_items(start + quote.size)) + 1
+      (_, end) = rules.passage(text, quote.bytes) else (0, 0)
+      below = breaks(text.first_items(end)) + 1
       Rewrite { first: below, end: below, added: breaks(lines.bytes) }
     }
     :replace(quote, lines) => {
-      start = text.find_bytes(quote.bytes) else 0
-      end = start + quote.size
+      (start, end) = rules.passage(text, quote.bytes) else (0, 0)
       is_whole_lines = (text.get(start - 1) else '\n') == '\n' and text.get(end) == '\n'
       Rewrite {
         first: breaks(text.first_items(start)),

@@ -9,12 +9,74 @@ pub spec fn occurs_once(text: [u8], quote: [u8]) -> Bool {
   }
 }
 
+// Where each line begins that has only three dots, with any spaces or tabs around them.
+pub spec fn dotted_lines(text: [u8]) -> [Int] {
+  range_list(0, text.size).filter(at => is_dotted_line(text, at))
+}
+
+pub spec fn is_dotted_line(text: [u8], at: Int) -> Bool {
+  0 <= at < text.size
+    and (at == 0 or text[at - 1] == '\n')
+    and text[at..].cut('\n').0.trim_chars(ascii_set(" \t")) == "...".bytes
+}
+
+// The text above a quote's dots and the text below them, each with the line break that's between.
+// It's none unless there's just one line of dots, and that's neither the first nor the last.
+pub spec fn sides(quote: [u8]) -> ([u8], [u8])? {
+  [start] = dotted_lines(quote) else return none
+  length = quote[start..].find('\n') else return none
+  if start == 0 { none } else { (quote[..start], quote[start + length..]) }
+}
+
+pub spec fn skips(text: [u8], quote: [u8]) -> Bool {
+  not text.contains(quote) and sides(quote) is not none
+}
+
+// Whether the text has one side at `start`, then one or more whole lines, the last of which ends at
+// `last_break`, and then the other side.
+pub spec fn surrounds(text: [u8], above: [u8], below: [u8], start: Int, last_break: Int) -> Bool {
+  appears_at(text, above, start)
+    and start + above.size <= last_break
+    and appears_at(text, below, last_break)
+}
+
+pub spec fn surrounds_once(text: [u8], above: [u8], below: [u8]) -> Bool {
+  any start in 0..text.size {
+    any last_break in 0..text.size {
+      surrounds(text, above, below, start, last_break) and every other_start in 0..text.size {
+        every other_break in 0..text.size {
+          other_start == start and other_break == last_break
+            or not surrounds(text, above, below, other_start, other_break)
+        }
+      }
+    }
+  }
+}
+
+// Whether there's exactly one passage that the quote could stand for.
+pub spec fn fits_once(text: [u8], quote: [u8]) -> Bool {
+  if skips(text, quote) and sides(quote) is some((above, below)) {
+    surrounds_once(text, above, below)
+  } else {
+    occurs_once(text, quote)
+  }
+}
+
+// Where the first such passage begins and ends.
+pub spec fn passage(text: [u8], quote: [u8]) -> (Int, Int)? {
+  if text.find_bytes(quote) is some(start) { return (start, start + quote.size) }
+  (above, below) = sides(quote) else return none
+  start = text.find_bytes(above) else return none
+  distance = text[start + above.size..].find_bytes(below) else return none
+  (start, start + above.size + distance + below.size)
+}
+
 // `file` is none if the reader doesn't have it.
 pub spec fn can_follow(file: [u8]?, action: Action) -> Bool {
   match action {
     :create(_) => file is none
     :add_after(quote, _) | :replace(quote, _) => {
-      file is some(text) and occurs_once(text, quote.bytes)
+      file is some(text) and fits_once(text, quote.bytes)
     }
     :append(_) | :prepend(_) | :rewrite(_) => file is not none
     :check(listing) => file == listing.bytes
@@ -29,15 +91,14 @@ pub spec fn followed(text: [u8], action: Action) -> [u8] {
     :prepend(lines) => lines.bytes + text
     :check(_) => text
     :add_after(quote, lines) => {
-      start = text.find_bytes(quote.bytes) else return text
-      end = start + quote.size
+      (_, end) = passage(text, quote.bytes) else return text
       line_break = text[end..].find('\n') else return text + lines.bytes
       text[..end + line_break + 1] + lines.bytes + text[end + line_break + 1..]
     }
     :replace(quote, lines) => {
-      start = text.find_bytes(quote.bytes) else return text
+      (start, end) = passage(text, quote.bytes) else return text
       before = text[..start]
-      after = text[start + quote.size..]
+      after = text[end..]
 
       // Whole lines that are replaced by nothing leave no empty line behind.
       if lines.size == 0 and (before.last() else '\n') == '\n' and after.first() == '\n' {
@@ -127,8 +188,7 @@ pub spec fn is_about(step: Step, name: Text) -> Bool {
 
 // Whether a quote begins or ends between two characters of a name or a number.
 pub spec fn splits_word(text: [u8], quote: [u8]) -> Bool {
-  start = text.find_bytes(quote) else return false
-  end = start + quote.size
+  (start, end) = passage(text, quote) else return false
   is_in_word(text, start - 1) and is_in_word(text, start)
     or is_in_word(text, end - 1) and is_in_word(text, end)
 }

@@ -1,4 +1,5 @@
 // The steps of a tutorial, and what one does to a file's text.
+import ./dots { Sides }
 import ./file_names { FileName }
 import ./link_rules { Rewrite }
 import ./rules { breaks }
@@ -90,10 +91,10 @@ pub fn plan(file: Str?, action: Action) -> Change fails Problem {
 
   match action {
     :create(_) => fail Problem.file_exists
-    :add_after(quote, lines) => addition(text, find_once(text, quote) + quote.size, lines)
+    :add_after(quote, lines) => addition(text, find_once(text, quote).end, lines)
     :replace(quote, lines) => {
-      start = find_once(text, quote)
-      replacement(text, start, start + quote.size, lines)
+      passage = find_once(text, quote)
+      replacement(text, passage.start, passage.end, lines)
     }
     :append(lines) => Change { start: text.size, end: text.size, text: lines }
     :prepend(lines) => Change { start: 0, end: 0, text: lines }
@@ -105,13 +106,46 @@ pub fn plan(file: Str?, action: Action) -> Change fails Problem {
   }
 }
 
-// Occurrences that overlap count separately, so "aa" is repeated in "aaa".
-pub fn find_once(text: Str, quote: Quote) -> Size fails Problem {
-  claim succeeds == rules.occurs_once(text.bytes, quote.bytes)
-  claim if succeeds { result == text.bytes.find_bytes(quote.bytes) }
+// The bytes of a file that a quote stands for. It has `sides` if the quote skips some of them.
+pub data Passage { start: Size, end: Size, sides: Sides? = none }
 
-  first = text.bytes.find_bytes(quote.bytes) else fail Problem.quote_missing
-  if text.bytes[first + 1..].contains(quote.bytes) { fail Problem.quote_repeated }
+// Of the passages that a quote fits, returns the one that begins first, and then ends first.
+pub fn find_first(text: Str, quote: Quote) -> Passage? {
+  claim (result is none) == (rules.passage(text.bytes, quote.bytes) is none)
+  claim if result is some(found) {
+    rules.passage(text.bytes, quote.bytes) == (found.start, found.end)
+      and (found.sides is not none) == rules.skips(text.bytes, quote.bytes)
+  }
+
+  if text.bytes.find_bytes(quote.bytes) is some(start) {
+    return Passage { start, end: start + quote.size }
+  }
+
+  sides = try dots.sides(quote)
+  start = try text.bytes.find_bytes(sides.above.bytes)
+  skipped = start + sides.above.size
+  last_break = skipped + try text.bytes[skipped..].find_bytes(sides.below.bytes)
+  Passage { start, end: last_break + sides.below.size, sides }
+}
+
+// Passages that overlap count separately, so "aa" is repeated in "aaa".
+pub fn find_once(text: Str, quote: Quote) -> Passage fails Problem {
+  claim succeeds == rules.fits_once(text.bytes, quote.bytes)
+  claim if succeeds {
+    rules.passage(text.bytes, quote.bytes) == (result.start, result.end)
+      and (result.sides is not none) == rules.skips(text.bytes, quote.bytes)
+  }
+
+  first = find_first(text, quote) else fail Problem.quote_missing
+  is_repeated = if first.sides is some(sides) {
+    last_break = first.end - sides.below.size
+    text.bytes[first.start + 1..last_break].contains(sides.above.bytes)
+      or text.bytes[last_break + 1..].contains(sides.below.bytes)
+  } else {
+    text.bytes[first.start + 1..].contains(quote.bytes)
+  }
+
+  if is_repeated { fail Problem.quote_repeated }
   first
 }
 

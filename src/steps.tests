@@ -11,11 +11,39 @@ test "a file is created only if the reader lacks it, and changed only if they ha
 }
 
 test "a quote has to be there exactly once" {
-  expect find_once("one two", "two") == 4
+  expect find_once("one two", "two") == Passage { start: 4, end: 7 }
   expect find_once("one two", "Two") fails :quote_missing
   expect find_once("", "a") fails :quote_missing
   expect find_once("x = 1\nmax = 10\n", "x = 1") fails :quote_repeated
   expect find_once("aaa", "aa") fails :quote_repeated
+}
+
+test "a quote's dots stand for one or more whole lines, even empty ones" {
+  skipped = each("x\n", "\n", "x\n\ny\n", "...\nx\n", "  ...\n")
+  expect after("0\na\n{skipped}b\n1\n", :replace("a\n...\nb", "")) == "0\n1\n"
+  expect find_once(
+    each("a\nb\n", "a \nx\nb\n", "a\nx\n b\n", "b\nx\na\n"),
+    "a\n...\nb",
+  ) fails :quote_missing
+}
+
+test "a quote that skips lines has to fit just one passage" {
+  quote = "a\n...\nb"
+  expect find_once(
+    each("a\nx\nb\nb\n", "a\na\nx\nb\n", "a\nx\nb\na\nx\nb\n"),
+    quote,
+  ) fails :quote_repeated
+
+  // These have a side twice, but it makes no second passage.
+  expect after("b\nb\na\nx\nb\na\n", :replace(quote, "")) == "b\nb\na\n"
+  expect after("a\nb\na\nb\n", :replace(quote, "")) == ""
+}
+
+test "a quote that's in the file as it's written skips nothing" {
+  expect after("a\n...\nb\nb\n", :replace("a\n...\nb", "")) == "b\n"
+  expect find_once("a\n...\nb\n".repeat(2), "a\n...\nb") fails :quote_repeated
+  quote = each("...\nb", "a\n...", "a\n...\nb\n...\nc")
+  expect after("0\n{quote}\n", :replace(quote, "")) == "0\n"
 }
 
 test "lines are added below the line in which the quote ends" {

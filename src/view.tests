@@ -849,6 +849,89 @@ test "a rename or a delete doesn't let a near miss's code out of the export in s
   expect writer.marks() == "✓✓✗" and writer.export_all() == []
 }
 
+// A tutorial that creates a.py with five lines, and then has this step.
+fn after_five_lines(step: Str) -> Text { "# One\n\n" + create("a.py", five_lines) + "\n" + step }
+
+const five_lines = "begin\nx = 1\ny = 2\nend\nz = 3\n"
+
+test "a replace takes out the lines that its quote skips" {
+  quote = each("begin\n...\nend", "begin\n    ...\nend")
+  var writer = start(after_five_lines(replacing("a.py", quote, "w = 4\n")))
+  _ = writer.go_to_step(2)
+  expect writer.marks() == "✓✓" and writer.links() == [2, 1]
+  expect writer.export_all() == ["01-one/a.py: w = 4\nz = 3\n"]
+}
+
+test "lines are added below a quote that skips, and the skipped ones keep their links" {
+  var writer = start(after_five_lines(add_after("a.py", "begin\n...\ny = 2", "w = 4\n")))
+  _ = writer.go_to_step(2)
+  expect writer.marks() == "✓✓" and writer.links() == [1, 1, 1, 2, 1, 1]
+  expect writer.export_all() == ["01-one/a.py: begin\nx = 1\ny = 2\nw = 4\nend\nz = 3\n"]
+}
+
+test "an edit to a skipped line breaks no step, but one to a quoted line does" {
+  var writer = start(after_five_lines(replacing("a.py", "x = 1\n...\nend", "")))
+  expect writer.marks() == "✓✓" and writer.export_all() == ["01-one/a.py: begin\nz = 3\n"]
+  _ = writer.press(ctrl('f') + "y = 2\r" + end + "\x7f5\rv = 6")
+  expect writer.state.files.text() == "begin\nx = 1\ny = 5\nv = 6\nend\nz = 3\n"
+  expect writer.marks() == "✓✓" and writer.export_all() == ["01-one/a.py: begin\nz = 3\n"]
+  _ = writer.press(down + end + "\x7f\x7f\x7fstop")
+  expect writer.state.files.text().contains("\nstop\n") and writer.marks() == "✓✗"
+}
+
+test "a quote that skips lines may begin or end inside a word, with a warning" {
+  (quote, left) = each(("gin\n...\nen", "beQd"), ("gin\n...\nend", "beQ"), ("begin\n...\nen", "Qd"))
+  var writer = start(after_five_lines(replacing("a.py", quote, "Q\n")))
+  expect writer.marks() == "✓!" and writer.export_all() == ["01-one/a.py: {left}\nz = 3\n"]
+}
+
+// Step 2 is broken, a.py is unchanged and uncertain, and nothing is exported.
+fn Writer.expect_refusal(edit self) {
+  expect @press(ctrl('n')).contains("[a.py ?]") and @marks() == "✓✗"
+  expect @state.files.text() == five_lines and @export_all() == []
+}
+
+test "dots that fit no whole lines, or aren't alone inside their quote, break the step" {
+  quote = each(
+    "begin\n...\nx = 1",
+    "end\n...\nbegin",
+    "beg\n...\nend",
+    "...\nend",
+    "begin\n...\ny = 2\n...\nz = 3",
+  )
+  var writer =
+    start(after_five_lines(each(replacing("a.py", quote, ""), add_after("a.py", quote, "w\n"))))
+  writer.expect_refusal()
+}
+
+test "a listing skips no lines" {
+  listing = above("Your `a.py` should now look like this:", "begin\n...\nz = 3\n")
+  var writer = start(after_five_lines(listing))
+  writer.expect_refusal()
+  _ = writer.press(up + down)
+  expect writer.advice().contains("differs from a.py at line 2,")
+}
+
+test "dots that are in the file are quoted and replaced like any other line" {
+  var writer = start(
+    after_five_lines(
+      create("b.py", "class A:\n...\npass\n")
+        + replacing("b.py", "class A:\n...\npass", "class B:\n...\npass\n")
+    )
+  )
+  expect writer.marks() == "✓✓✓"
+  expect writer.export_all() == ["01-one/a.py: {five_lines}", "01-one/b.py: class B:\n...\npass\n"]
+}
+
+test "`f`, `a` and `r` quote the selected lines in full" {
+  var writer = start(after_five_lines(replacing("a.py", "start\n...\nend", "")))
+  _ = writer.press(ctrl('n') + ctrl('o') + up.repeat(5) + shift_down.repeat(3))
+  key = each("f", "a", "r")
+  _ = writer.press(key)
+  expect writer.state.review.tutorial.steps[if key == "f" { 1 } else { 2 }].quote()
+    == "begin\nx = 1\ny = 2\nend"
+}
+
 // Columns and rows count from 1.
 fn mouse(button: Int, column: Int, row: Int) -> Text { "\x1b[<{button};{column};{row}M" }
 

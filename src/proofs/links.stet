@@ -45,8 +45,7 @@ proof fn addition_moves_or_writes(text: [u8], action: Action, number: Int) {
   require rules.has_whole_lines(text), rules.can_follow(text, action), action is :add_after(..)
   claim is_moved_or_written(text, action, number)
 
-  if action is :add_after(quote, code) and text.find_bytes(quote.bytes) is some(start) {
-    end = start + quote.size
+  if action is :add_after(quote, code) and rules.passage(text, quote.bytes) is some((_, end)) {
     prove text[end..].has('\n')
     below = end + (text[end..].find('\n') else 0) + 1
     (a, c) = (text[..below], text[below..])
@@ -62,8 +61,7 @@ proof fn replacement_moves_or_writes(text: [u8], action: Action, number: Int) {
   require rules.has_whole_lines(text), rules.can_follow(text, action), action is :replace(..)
   claim is_moved_or_written(text, action, number)
 
-  if action is :replace(quote, code) and text.find_bytes(quote.bytes) is some(start) {
-    end = start + quote.size
+  if action is :replace(quote, code) and rules.passage(text, quote.bytes) is some((start, end)) {
     a = text[..start]
     if code.size == 0 and (a.last() else '\n') == '\n' and text.get(end) == '\n' {
       (gone, c) = (text[start..end + 1], text[end + 1..])
