@@ -32,6 +32,10 @@ fn explain(problem: Problem, current: Review, step: Size, file: Str, files: File
     :quote_missing =>
       "the text that it quotes isn't in {file}.{missing_clue(current, step, file, files)}"
     :quote_repeated => "the text that it quotes is in {file} more than once. Quote more of it."
+    :unclear_dots => {
+      "its quote skips lines, and its new code has \"...\" too. "
+        + "A reader can't tell whether to keep them, so write the lines out."
+    }
     :differs => difference(history[step], files)
     :garbled => explain_mistake(current.tutorial.places[step].mistake else panic("it's garbled"))
   }

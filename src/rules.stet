@@ -75,8 +75,11 @@ pub spec fn passage(text: [u8], quote: [u8]) -> (Int, Int)? {
 pub spec fn can_follow(file: [u8]?, action: Action) -> Bool {
   match action {
     :create(_) => file is none
-    :add_after(quote, _) | :replace(quote, _) => {
-      file is some(text) and fits_once(text, quote.bytes)
+    :add_after(quote, _) => file is some(text) and fits_once(text, quote.bytes)
+    :replace(quote, lines) => {
+      file is some(text)
+        and fits_once(text, quote.bytes)
+        and (not skips(text, quote.bytes) or dotted_lines(lines.bytes).is_empty())
     }
     :append(_) | :prepend(_) | :rewrite(_) => file is not none
     :check(listing) => file == listing.bytes

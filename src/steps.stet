@@ -47,7 +47,8 @@ pub fn Step.quote(self) -> Quote? {
   if self is :clear(_, :add_after(quote, _) | :replace(quote, _)) { quote } else { none }
 }
 
-// In a `name_clash`, either the `other` file's name or the new one would be a folder's too.
+// In a `name_clash`, either the `other` file's name or the new one would be a folder's too. In
+// `unclear_dots`, a replacement's quote skips lines, and its new code seems to as well.
 pub type Problem =
   | garbled
   | file_exists
@@ -55,6 +56,7 @@ pub type Problem =
   | no_file
   | quote_missing
   | quote_repeated
+  | unclear_dots
   | differs
 
 // The bytes from `start` up to `end` give way to `text`.
@@ -94,6 +96,10 @@ pub fn plan(file: Str?, action: Action) -> Change fails Problem {
     :add_after(quote, lines) => addition(text, find_once(text, quote).end, lines)
     :replace(quote, lines) => {
       passage = find_once(text, quote)
+      if passage.sides is not none and not dots.lines_in(lines).is_empty() {
+        fail Problem.unclear_dots
+      }
+
       replacement(text, passage.start, passage.end, lines)
     }
     :append(lines) => Change { start: text.size, end: text.size, text: lines }

@@ -46,6 +46,15 @@ test "a quote that's in the file as it's written skips nothing" {
   expect after("0\n{quote}\n", :replace(quote, "")) == "0\n"
 }
 
+test "a replacement that skips lines can't have dots on any line of its new code" {
+  (file, quote) = ("a\nx\nb\n", "a\n...\nb")
+  code = each("...\n", "c\n\t... \n", "...\nc\n", "c\n...\nd\n...\ne\n")
+  expect plan(file, :replace(quote, code)) fails :unclear_dots
+  expect after(file, :replace("a\nx\nb", code)) == code
+  expect after(file, :replace(quote, "f(...)\n")) == "f(...)\n"
+  expect plan("a\n", :replace(quote, code)) fails :quote_missing
+}
+
 test "lines are added below the line in which the quote ends" {
   expect after("a\nb\nc\n", :add_after("a\nb", "x\ny\n")) == "a\nb\nx\ny\nc\n"
   expect after("def f():\n", :add_after("def f", "  pass\n")) == "def f():\n  pass\n"

@@ -904,6 +904,20 @@ test "dots that fit no whole lines, or aren't alone inside their quote, break th
   writer.expect_refusal()
 }
 
+test "a replace that skips lines is broken if its new code has dots too, and its advice fits" {
+  var writer = start(after_five_lines(replacing("a.py", "begin\n...\nend", "start\n...\nend\n")))
+  writer.session.resize((80, 24))
+  expect writer.press(ctrl('n')).contains(" out.")
+  expect writer.advice().ends_with("write the lines out.")
+  writer.expect_refusal()
+}
+
+test "dots that are added after a quote that skips are ordinary text" {
+  var writer = start(after_five_lines(add_after("a.py", "begin\n...\nend", "...\n")))
+  expect writer.marks() == "✓✓"
+  expect writer.export_all() == ["01-one/a.py: begin\nx = 1\ny = 2\nend\n...\nz = 3\n"]
+}
+
 test "a listing skips no lines" {
   listing = above("Your `a.py` should now look like this:", "begin\n...\nz = 3\n")
   var writer = start(after_five_lines(listing))
