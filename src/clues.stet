@@ -1,12 +1,29 @@
 // Finds what a writer should look at when a quote or a listing doesn't fit its file.
+import ./dots
 import ./lines { Lines }
 import ./rules
 import ./steps { Quote }
 
-// The lines on which an occurrence of the quote begins, in order.
+// The lines on which a passage that the quote fits begins, in order. If it skips lines, two may
+// begin together, so this also has those on which one goes on below the dots.
 pub fn occurrences(file: Lines, quote: Quote) -> List<Size> {
+  sides = steps.find_first(file.text, quote)?.sides else return lines_with(file, quote)
+  (tops, last_skipped) = (lines_with(file, sides.above), lines_with(file, sides.below))
+  height = sides.above.count("\n")
+  var found = tops.filter(top => top + height <= last_skipped[last_skipped.size - 1])
+  for line in last_skipped {
+    if tops[0] + height <= line { found.push(line + 1) }
+  }
+
+  found.sort()
+  found.dedup()
+  found
+}
+
+// The lines on which an occurrence of the text begins, in order.
+fn lines_with(file: Lines, text: Str) -> List<Size> {
   var found = List<Size>(), from = 0
-  while file.text.bytes[from..].find_bytes(quote.bytes) is some(distance) {
+  while file.text.bytes[from..].find_bytes(text.bytes) is some(distance) {
     line = file.line_at(from + distance)
     found.push(line)
     if line + 1 == file.count() { break }
@@ -17,8 +34,18 @@ pub fn occurrences(file: Lines, quote: Quote) -> List<Size> {
 }
 
 // Finds the passage that's most like a missing quote, and returns the first line at which the two
-// differ. Returns none if less than half of the quote is like anything.
+// differ. Returns none if less than half of the quote is like anything. Of a quote that could skip
+// lines, it looks for just the side that's missing.
 pub fn nearest(file: Lines, quote: Quote) -> Size? {
+  sides = dots.sides(quote) else return nearest_from(0, file, quote)
+  if file.text.bytes.find_bytes(sides.above.bytes) is some(start) {
+    nearest_from(file.line_at(start + sides.above.size) + 1, file, sides.below.trim_prefix("\n"))
+  } else {
+    nearest_from(0, file, sides.above.trim_suffix("\n"))
+  }
+}
+
+fn nearest_from(top: Size, file: Lines, quote: Str) -> Size? {
   wanted = quote.split('\n').list()
   have = List.filled_by(file.count(), line => file.line(line).trim())
   bare = wanted.map(line => line.trim())
@@ -28,7 +55,7 @@ pub fn nearest(file: Lines, quote: Quote) -> Size? {
     score
   })
 
-  best = try scores.find_max_by(score => score)
+  best = top + try scores[top..].find_max_by(score => score)
   if scores[best] == 0 or 2 * scores[best] < bare.sum(line => line.size) { return none }
   last = min(best + wanted.size, file.count()) - 1
   for line in best..last {
@@ -71,6 +98,22 @@ test "a quote splits a word only between two of its characters" {
 test "every line with an occurrence is found once" {
   expect occurrences(Lines.new("a a\nb\naa"), "a") == [0, 2]
   expect occurrences(Lines.new("x\nx\nx\n"), "x\nx") == [0, 1]
+}
+
+test "a quote that skips lines is found at both sides of each passage, and nowhere else" {
+  expect occurrences(Lines.new("b\nb\na\nb\nb\nx\nb\na"), "a\n...\nb") == [2, 4, 6]
+  expect occurrences(Lines.new("a\na\na\nb"), "a\n...\nb") == [0, 1, 3]
+  expect occurrences(Lines.new("a\na\na\na"), "a\n...\na") == [0, 1, 2, 3]
+  expect occurrences(Lines.new("a\n...\nb\na\n...\nb"), "a\n...\nb") == [0, 3]
+}
+
+test "the nearest line to a quote that skips lines is on the side that's missing" {
+  file = Lines.new("return 20\ndef greet(name):\nreturn 2\nprint(name)\nreturn 1")
+  expect nearest(file, "def greet():\n...\nreturn 1") == 1
+  expect nearest(file, "def greet(name):\n...\nreturn 2") == 4
+  expect nearest(file, "def greet(name):\n...\nprint(name)\nreturn 2") == 4
+  expect nearest(file, each("def greet(name):\n...\nclass Other", "print(name)\n...\nreturn"))
+    is none
 }
 
 test "the nearest line is the first that differs from the quote" {

@@ -918,6 +918,14 @@ test "dots that are added after a quote that skips are ordinary text" {
   expect writer.export_all() == ["01-one/a.py: begin\nx = 1\ny = 2\nend\n...\nz = 3\n"]
 }
 
+test "a quote that could skip to either of two lines is broken, and points at both" {
+  var writer =
+    start(create("a", "f() \{\nx\n}\ng() \{\ny\n}\n") + replacing("a", "f() \{\n...\n}", ""))
+  screen = writer.press(ctrl('n'))
+  expect writer.marks() == "✓✗" and writer.advice().contains("more than once")
+  expect screen.contains("1 > f()") and screen.count("1 > }") == 2 and screen.contains("1 │ g()")
+}
+
 test "a listing skips no lines" {
   listing = above("Your `a.py` should now look like this:", "begin\n...\nz = 3\n")
   var writer = start(after_five_lines(listing))
