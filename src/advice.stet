@@ -1,9 +1,10 @@
 // Says in words how a step fares, and what would mend it.
 import ./clues
+import ./dots { Sides }
 import ./file_names
 import ./files_pane { FilesPane }
 import ./review { Review }
-import ./steps { Problem, Quote, Step }
+import ./steps { Problem, Step }
 import ./tutorial { Mistake }
 
 // `files` is as it stands after this step.
@@ -81,20 +82,32 @@ fn difference(step: Step, files: FilesPane) -> Text {
   "its listing differs from {name} at line {line + 1}, {source}. Ctrl-O and f put the file there."
 }
 
+// A quote that's looked for in many steps, so its dots are read just once.
+type Missing { quote: Str, sides: Sides? }
+
+fn Missing.is_in(self, text: Str) -> Bool {
+  text.contains(@quote) or @sides is some(sides) and steps.find_around(text, sides) is not none
+}
+
 fn missing_clue(current: Review, step: Size, file: Str, files: FilesPane) -> Text {
   history = current.tutorial.steps
   quote = history[step].quote() else panic("only a quote can be missing")
+  missing = Missing { quote, sides: dots.sides(quote) }
   var name_then = file
   for at in reverse 0..step {
     if current.verdicts[at] is :broken(_) { continue }
-    if removes(history[at], name_then, quote) { return " Step {at + 1} replaced it." }
+    if replaced_text(history[at], name_then) is some(quoted)
+        and missing.is_in(files.reader.written_out.get(at) else quoted) {
+      return " Step {at + 1} replaced it."
+    }
+
     if history[at] is :rename(from, to) and to == name_then { name_then = from }
 
     // What came before this has nothing to do with the file as it is now.
     if history[at] is :clear(name, :create(_) | :rewrite(_)) and name == name_then { break }
   }
 
-  if history[step + 1..].find_where(later => writes(later, file, quote)) is some(distance) {
+  if history[step + 1..].find_where(later => writes(later, file, missing)) is some(distance) {
     return " It's in step {step + distance + 2}, which comes later."
   }
 
@@ -102,12 +115,12 @@ fn missing_clue(current: Review, step: Size, file: Str, files: FilesPane) -> Tex
   " The nearest line is from step {files.reader.files[file].origins[line].step + 1}."
 }
 
-fn removes(step: Step, file: Str, text: Quote) -> Bool {
-  step is :clear(name, :replace(quote, _)) and name == file and quote.contains(text)
+fn replaced_text(step: Step, file: Str) -> Str? {
+  if step is :clear(name, :replace(quote, _)) and name == file { quote } else { none }
 }
 
 // A step that only carries the text over from its own quote doesn't count.
-fn writes(step: Step, file: Str, text: Quote) -> Bool {
+fn writes(step: Step, file: Str, missing: Missing) -> Bool {
   step is :clear(name, action)
     and action is :add_after(_, code)
       | :replace(_, code)
@@ -115,8 +128,8 @@ fn writes(step: Step, file: Str, text: Quote) -> Bool {
       | :prepend(code)
       | :rewrite(code)
     and name == file
-    and code.contains(text)
-    and not removes(step, file, text)
+    and missing.is_in(code)
+    and not (replaced_text(step, file) is some(quoted) and missing.is_in(quoted))
 }
 
 fn explain_mistake(mistake: Mistake) -> Text {

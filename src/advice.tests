@@ -21,6 +21,28 @@ test "a missing quote comes with a clue to where it went" {
   expect first_problem(create("a", "") + replacing("a", "two", "")) == "Step 2 {missing}"
 }
 
+const three_lines = create("a", "one\ntwo\nthree\n")
+const skipping = "one\n...\nthree"
+
+test "a step that skipped a missing quote's line is said to have replaced it" {
+  removed = three_lines + replacing("a", skipping, "")
+  expect first_problem(removed + add_after("a", each("two", "one\ntwo", skipping), ""))
+    .ends_with("isn't in a. Step 2 replaced it.")
+
+  // Its dots were never in the file.
+  expect first_problem(removed + add_after("a", "...", "")).ends_with("isn't in a.")
+}
+
+test "a missing quote that skips lines gets the same clues as one that's written out" {
+  step = add_after("a", skipping, "")
+  expect first_problem(three_lines + replacing("a", "one\ntwo\nthree", "") + step)
+    .ends_with("Step 2 replaced it.")
+  expect first_problem(start + step + above("Add to the end of `a`:", "one\n2\nthree\n"))
+    .ends_with("It's in step 3, which comes later.")
+  expect first_problem(three_lines + replacing("a", "three", "tree\n") + step)
+    .ends_with("The nearest line is from step 2.")
+}
+
 test "a step that comes before its file says which step creates it" {
   expect first_problem(replacing("a", "one", "") + start)
     == "Step 1 is broken: the reader doesn't have a. Step 2 creates it."

@@ -1,4 +1,5 @@
 // A reader who follows a tutorial's steps in order, and the files that they have so far.
+import ./dots
 import ./file_names
 import ./link_rules { Link }
 import ./rules
@@ -41,11 +42,13 @@ pub fn line_breaks(text: Str) -> Size { text.bytes.count(byte => byte == '\n') }
 
 // `problems` has an entry for each step so far, which is none if it applied. `uncertain` has the
 // first step that failed on each name, or on a file that later took that name. The reader may have
-// no such file. `folders` has each one that has ever held a file.
+// no such file. `written_out` has the whole passage for each replacement that was quoted with dots.
+// `folders` has each one that has ever held a file.
 pub type Reader {
   pub readonly files: Map<Text, File> = Map(),
   pub readonly uncertain: Map<Text, Size> = Map(),
   pub readonly problems: List<Problem?> = [],
+  pub readonly written_out: Map<Size, Text> = Map(),
   folders: Set<Text> = Set(),
   pub readonly history: ProofOnly<List<Step>> = proof_only([]),
 }
@@ -103,6 +106,7 @@ pub fn Reader.follow(edit self, step: Step) {
 
   claim every name, _ in old @uncertain { @uncertain.has(name) }
 
+  if dotted_passage(@files, step) is some(text) { @written_out[@problems.size] = text }
   problem = apply(edit @files, edit @folders, step, @problems.size)
   if problem is not none {
     for name in step.names() { mark(edit @uncertain, name, @problems.size) }
@@ -112,6 +116,14 @@ pub fn Reader.follow(edit self, step: Step) {
 
   @problems.push(problem)
   @history = proof_only(@history + [step])
+}
+
+fn dotted_passage(files: Map<Text, File>, step: Step) -> Text? {
+  :clear(name, :replace(quote, _)) = step else return none
+  if dots.sides(quote) is none { return none }
+  text = try files.get(name)?.text
+  passage = try steps.find_first(text, quote)
+  text[passage.start..passage.end]
 }
 
 fn mark(edit uncertain: Map<Text, Size>, name: Text, step: Size) {

@@ -127,7 +127,10 @@ pub fn find_first(text: Str, quote: Quote) -> Passage? {
     return Passage { start, end: start + quote.size }
   }
 
-  sides = try dots.sides(quote)
+  find_around(text, try dots.sides(quote))
+}
+
+pub fn find_around(text: Str, sides: Sides) -> Passage? {
   start = try text.bytes.find_bytes(sides.above.bytes)
   skipped = start + sides.above.size
   last_break = skipped + try text.bytes[skipped..].find_bytes(sides.below.bytes)
