@@ -33,6 +33,8 @@ pub table CodeLine | text: Str {
   comment_end      | "-->"
   instruction      | "Create `z%.py`:"
   link             | "with:"
+  dots             | "..."
+  padded_dots      | " \t... "
 }
 
 // `first` begins a step's first line, and `margin` each of the others.
@@ -61,7 +63,10 @@ pub table Whole | text: Str {
 
 // A step quotes some of its file's lines, or else leaves `trim` characters off each end of them. If
 // it `slips`, it quotes something that's not there.
-pub data Pick { first: u8, more: u8, trim: u8, slips: Bool }
+pub data Pick { first: u8, more: u8, trim: u8, slips: Bool, dots: Dots }
+
+// Which of the picked lines give way to dots. `inserted` ones stand for no line of the pick.
+pub type Dots = no_line | inner_lines | second_line | inserted | first_line
 
 // How a listing differs from its file, if it does.
 pub type Slip = exact | shorter | longer | padded
@@ -228,10 +233,7 @@ fn Author.print_sentence(edit self, text: Str, name: Name) -> Size? {
 
 fn Author.change(edit self, name: Str, adds: Bool, pick: Pick, code: [CodeLine], layout: Layout) {
   file = copy @files.get(name) else []
-  first = if file.is_empty() { 0 } else { pick.first % file.size }
-  end = min(first + 1 + pick.more % 3, file.size)
-  (left, picked, right) = trimmed(file[first..end].map(line => line.text).join("\n"), pick.trim % 3)
-  quote = if pick.slips { "gone" } else { picked }
+  quote = if pick.slips { "gone" } else { picked(file, pick) }
 
   line = @book.lines.size
   @print("{layout.first}In `{name}`, {if adds { "after" } else { "replace" }}:\n")
@@ -240,7 +242,12 @@ fn Author.change(edit self, name: Str, adds: Bool, pick: Pick, code: [CodeLine],
   source = @book.lines.size + 1
   var written = @print_code(code, layout)
   is_visible = quote != "" and not quote.starts_with("\n") and not quote.ends_with("\n")
-  if not is_visible or occurrences(text_of(file), quote) != 1 { return @stop(line, [name], "✗") }
+  if not is_visible { return @stop(line, [name], "✗") }
+  [spot] = spots(file.map(each => each.text), quote) else return @stop(line, [name], "✗")
+  Spot { first, end, left, right, skips } = spot
+  if not adds and skips and written.any(each => is_dots(each.text)) {
+    return @stop(line, [name], "✗")
+  }
 
   if not adds and (left != "" or right != "") {
     if written.is_empty() {
@@ -255,16 +262,66 @@ fn Author.change(edit self, name: Str, adds: Bool, pick: Pick, code: [CodeLine],
   @stop(line, [name], if is_one_word(left, quote) or is_one_word(quote, right) { "!" } else { "✓" })
 }
 
-fn trimmed(text: Str, trim: Size) -> (Text, Text, Text) {
-  chars = text.char_list()
-  if chars.size <= 2 * trim { return ("", text, "") }
-  (left, right) = (chars[..trim], chars[chars.size - trim..])
-  if left.has('\n') or right.has('\n') { return ("", text, "") }
-  (Text.from_chars(left), Text.from_chars(chars[trim..chars.size - trim]), Text.from_chars(right))
+fn picked(file: [Line], pick: Pick) -> Text {
+  least = if pick.dots is :no_line { 1 } else { 3 }
+  first = pick.first % max(file.size + 1 - least, 1)
+  whole = file[first..].first_items(least + pick.more % 3).map(line => line.text).join("\n")
+  lines = trimmed(whole, pick.trim % 3).split('\n').map(line => copy line)
+  if lines.size < 3 { return lines.join("\n") }
+  (from, to) = match pick.dots {
+    :no_line => return lines.join("\n")
+    :inner_lines => (1, lines.size - 1)
+    :second_line => (1, 2)
+    :inserted => (1, 1)
+    :first_line => (0, 1)
+  }
+
+  (lines[..from] + [" ".repeat(pick.more % 2) + "..."] + lines[to..]).join("\n")
 }
 
-fn occurrences(text: Str, quote: Str) -> Size {
-  List.filled_by(text.size, at => text.bytes[at..].starts_with(quote.bytes)).count(found => found)
+fn trimmed(text: Str, trim: Size) -> Text {
+  chars = text.char_list()
+  if chars.size <= 2 * trim { return text }
+  (left, right) = (chars[..trim], chars[chars.size - trim..])
+  if left.has('\n') or right.has('\n') { return text }
+  Text.from_chars(chars[trim..chars.size - trim])
+}
+
+// A quote fits the lines from `first` up to `end`, but for the text to its `left` and its `right`.
+pub data Spot { first: Size, end: Size, left: Text, right: Text, skips: Bool }
+
+pub fn spots(file: [Str], quote: Str) -> List<Spot> {
+  lines: List<Str?> = quote.split('\n').list().map(line => some(line))
+  as_written = spots_of(file, lines)
+  dotted = List.filled_by(lines.size, at => at).filter(at => is_dots(lines[at] else ""))
+  [at] = dotted else return as_written
+  if not as_written.is_empty() or at == 0 or at == lines.size - 1 { return as_written }
+  var found = List<Spot>()
+  for count in 1..file.size {
+    any_lines: List<Str?> = List.filled(count, none)
+    found.append(spots_of(file, lines[..at] + any_lines + lines[at + 1..]))
+  }
+
+  found
+}
+
+fn is_dots(line: Str) -> Bool { line.trim_chars(ascii_set(" \t")) == "..." }
+
+// A line that's none may be any line of the file.
+fn spots_of(file: [Str], lines: [Str?]) -> List<Spot> {
+  var found = List<Spot>()
+  for end in lines.size..=file.size {
+    first = end - lines.size
+    passage = file[first..end].join("\n")
+    wanted = List.filled_by(lines.size, at => lines[at] else file[first + at]).join("\n")
+    for at in 0..=file[first].size {
+      if not passage.bytes[at..].starts_with(wanted.bytes) { continue }
+      (left, right) = (passage[..at], passage[at + wanted.size..])
+      found.push(Spot { first, end, left, right, skips: lines.has(none) })
+    }
+  }
+
+  found
 }
 
 fn is_one_word(left: Str, right: Str) -> Bool {

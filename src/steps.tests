@@ -1,3 +1,5 @@
+import ./books
+
 fn after(file: Str, action: Action) -> Text {
   change = plan(file, action)
   "{file[..change.start]}{change.text}{file[change.end..]}"
@@ -44,6 +46,33 @@ test "a quote that's in the file as it's written skips nothing" {
   expect find_once("a\n...\nb\n".repeat(2), "a\n...\nb") fails :quote_repeated
   quote = each("...\nb", "a\n...", "a\n...\nb\n...\nc")
   expect after("0\n{quote}\n", :replace(quote, "")) == "0\n"
+}
+
+// These are so few and so alike that a quote often fits, and often more than once.
+table Line | text: Str {
+  short    | "é"
+  other    | "b"
+  long     | "béb"
+  empty    | ""
+  dots     | "..."
+}
+
+test "a quote with dots fits the passages that the model reader finds" (drawn: List<Line>) {
+  lines = drawn.first_items(8).map(line => line.text)
+  file = lines.map(line => "{line}\n").join("")
+  for above in ["é", "b", "b\n", "é\nb", "..."] {
+    for below in ["é", "b", "\nb", "b\né", "..."] {
+      quote = "{above}\n...\n{below}"
+      match books.spots(lines, quote) {
+        [] => expect find_once(file, quote) fails :quote_missing
+        [spot] => {
+          kept = lines[..spot.first] + ["{spot.left}Q{spot.right}"] + lines[spot.end..]
+          expect after(file, :replace(quote, "Q\n")) == kept.join("\n") + "\n"
+        }
+        else => expect find_once(file, quote) fails :quote_repeated
+      }
+    }
+  }
 }
 
 test "a replacement that skips lines can't have dots on any line of its new code" {
