@@ -34,7 +34,7 @@ pub fn key_line(is_in_files: Bool) {
   ui.styled_text(runs, wraps: false)
 }
 
-const page = """
+pub const page = """
   A step is an instruction that ends its paragraph, then fenced code:
     Create `FILE`:       CODE
     In `FILE`, after:    QUOTE   add:    CODE
@@ -45,13 +45,13 @@ const page = """
     Your `FILE` should look like this:   CODE   (the whole file)
     Rename `OLD` to `NEW`.               Delete `FILE`.
   QUOTE must be in the file exactly once. "# " begins a chapter.
+  One "..." line inside a QUOTE stands for one or more whole lines.
   ✓ applies   ✗ broken   ? file is uncertain   ! quote splits a word
 
-  ^T     new step               ^F     find
-  ^N ^P  next, previous problem ^Z ^Y  undo, redo
+  ^T     new step               ^F     find         ^S  save
+  ^N ^P  next, previous problem ^Z ^Y  undo, redo   ^Q  quit
   ^O     to the files and back  ^X ^C  cut, copy (Shift selects)
   ^E     save and export        ^V     paste
-  ^S     save                   ^Q     quit
 
   In the files, Left and Right change file, and Shift selects lines.
   Enter  go to the line's step  a r    add after, or replace, them

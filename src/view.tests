@@ -995,6 +995,7 @@ test "the keys and the help fit on a standard terminal" {
   expect writer.press("").contains("^Q quit") and writer.press(ctrl('o')).contains("Esc back")
   screen = writer.press("\x1bOP")
   expect screen.contains("A step is") and screen.contains("Go back") and not screen.contains("…")
+  expect help.page.lines().all(line => screen.contains(line)) and screen.contains("\"...\" line")
 }
 
 table Keys        | bytes: Text {
