@@ -37,8 +37,12 @@ def make_step(files):
         return f"Create `{name}`:\n\n{block(files[name])}"
 
     start = random.randrange(len(lines) - 2)
-    end = start + random.randint(1, 3)
-    quote = block(lines[start:end])
+    if random.random() < 0.25:
+        end = min(start + random.randint(3, 12), len(lines))
+        quote = block([lines[start], "    ...", lines[end - 1]])
+    else:
+        end = start + random.randint(1, 3)
+        quote = block(lines[start:end])
     if random.random() < 0.6:
         lines[end:end] = code = new_lines(random.randint(1, 12))
         return f"In `{name}`, after:\n\n{quote}\nadd:\n\n{block(code)}"
