@@ -17,19 +17,28 @@ pub fn sides(quote: Str) -> Sides? {
   Sides { above: quote[..start], below: quote[end..] }
 }
 
-const padding = ascii_set(" \t")
-
 // Where each line that has only the dots begins.
 pub fn lines_in(text: Str) -> List<Size> {
   claim result == rules.dotted_lines(text.bytes)
 
   var found = List<Size>()
   for at in 0..text.size {
-    if at > 0 and text[at - 1] != '\n' { continue }
-    if text.bytes[at..].cut('\n').0.trim_chars(padding) == "..." { found.push(at) }
+    invariant found == range_list(0, at).filter(start => rules.is_dotted_line(text.bytes, start))
+
+    if is_dotted_line(text.bytes, at) { found.push(at) }
   }
 
   found
+}
+
+const padding = ascii_set(" \t")
+
+fn is_dotted_line(text: [u8], at: Size) -> Bool {
+  require at < text.size
+  claim result == rules.is_dotted_line(text, at)
+
+  if at > 0 and text[at - 1] != '\n' { return false }
+  text[at..].cut('\n').0.trim_chars(padding) == "..."
 }
 
 test "only spaces and tabs may share a line with the dots" {

@@ -1,0 +1,90 @@
+// What a quote's dots never do. Like ./rules, this is only for proofs.
+import ./link_rules
+import ./rules
+import ./steps { Action, Code, Quote }
+
+// Take any whole lines that the file has between the sides of a quote that skips, and write them in
+// place of its dots. If the step applied, it still does, and leaves the same file, links and mark.
+pub proof fn skipping_is_writing_out(
+  text: [u8],
+  short: Quote,
+  skipped: Code,
+  full: Quote,
+  code: Code,
+) {
+  require rules.skips(text, short.bytes), rules.fits_once(text, short.bytes)
+  require skipped.size > 0, text.contains(full.bytes)
+  require rules.sides(short.bytes) is some((above, below))
+    and full.bytes == above + skipped.bytes + below[1..]
+  claim does_the_same(text, :add_after(full, code), :add_after(short, code))
+  claim does_the_same(text, :replace(full, code), :replace(short, code))
+  claim rules.splits_word(text, full.bytes) == rules.splits_word(text, short.bytes)
+
+  if rules.sides(short.bytes) is some((above, below))
+      and text.find_bytes(full.bytes) is some(start) {
+    prove above.size > 0 and below.size > 0 and below[0] == '\n'
+    prove full.bytes == above + skipped.bytes[..skipped.size - 1] + below
+    last_break = start + full.size - below.size
+
+    // Any occurrence of the full quote is a passage that the short one fits, and there's only one.
+    prove every at in 0..text.size {
+      if appears_at(text, full.bytes, at) {
+        rules.surrounds(text, above, below, at, at + full.size - below.size)
+      }
+    } by {
+      if appears_at(text, full.bytes, at) {
+        has_both_ends(text, above, skipped.bytes[..skipped.size - 1], below, at)
+      }
+    }
+
+    prove rules.surrounds(text, above, below, start, last_break)
+    prove rules.occurs_once(text, full.bytes)
+    only_passage_is_first(text, short.bytes, above, below, start, last_break)
+    prove rules.passage(text, short.bytes) == rules.passage(text, full.bytes)
+  }
+}
+
+proof fn has_both_ends(text: [u8], above: [u8], middle: [u8], below: [u8], at: Int) {
+  require appears_at(text, above + middle + below, at)
+  claim rules.surrounds(text, above, below, at, at + above.size + middle.size)
+}
+
+proof fn only_passage_is_first(
+  text: [u8],
+  quote: [u8],
+  above: [u8],
+  below: [u8],
+  start: Int,
+  last_break: Int,
+) {
+  require not text.contains(quote), rules.sides(quote) == (above, below)
+  require above.size > 0, below.size > 0
+  require rules.surrounds_once(text, above, below)
+  require rules.surrounds(text, above, below, start, last_break)
+  claim rules.passage(text, quote) == (start, last_break + below.size)
+
+  first = text.find_bytes(above) else 0
+  prove rules.surrounds(text, above, below, first, last_break)
+  prove first == start
+  rest = text[start + above.size..]
+  prove appears_at(rest, below, last_break - start - above.size)
+  distance = rest.find_bytes(below) else 0
+  prove rules.surrounds(text, above, below, start, start + above.size + distance)
+}
+
+spec fn does_the_same(text: [u8], action: Action, other: Action) -> Bool {
+  rules.can_follow(text, action)
+    and rules.followed(text, action) == rules.followed(text, other)
+    and link_rules.rewritten(text, action) == link_rules.rewritten(text, other)
+}
+
+// A quote that's in the file as it's written stands for just that text, whatever dots it or the new
+// code has. So a step that applied before quotes could skip lines still does, at the same spot.
+pub proof fn written_quotes_skip_nothing(text: [u8], quote: Quote, code: Code, at: Int) {
+  require appears_at(text, quote.bytes, at)
+
+  spec is_once = rules.occurs_once(text, quote.bytes)
+  claim rules.can_follow(text, :add_after(quote, code)) == is_once
+  claim rules.can_follow(text, :replace(quote, code)) == is_once
+  claim if is_once { rules.passage(text, quote.bytes) == (at, at + quote.size) }
+}
