@@ -23,8 +23,6 @@ pub fn lines_in(text: Str) -> List<Size> {
 
   var found = List<Size>()
   for at in 0..text.size {
-    invariant found == range_list(0, at).filter(start => rules.is_dotted_line(text.bytes, start))
-
     if is_dotted_line(text.bytes, at) { found.push(at) }
   }
 

@@ -22,8 +22,6 @@ pub proof fn skipping_is_writing_out(
 
   if rules.sides(short.bytes) is some((above, below))
       and text.find_bytes(full.bytes) is some(start) {
-    prove above.size > 0 and below.size > 0 and below[0] == '\n'
-    prove full.bytes == above + skipped.bytes[..skipped.size - 1] + below
     last_break = start + full.size - below.size
 
     // Any occurrence of the full quote is a passage that the short one fits, and there's only one.
@@ -31,22 +29,10 @@ pub proof fn skipping_is_writing_out(
       if appears_at(text, full.bytes, at) {
         rules.surrounds(text, above, below, at, at + full.size - below.size)
       }
-    } by {
-      if appears_at(text, full.bytes, at) {
-        has_both_ends(text, above, skipped.bytes[..skipped.size - 1], below, at)
-      }
     }
 
-    prove rules.surrounds(text, above, below, start, last_break)
-    prove rules.occurs_once(text, full.bytes)
     only_passage_is_first(text, short.bytes, above, below, start, last_break)
-    prove rules.passage(text, short.bytes) == rules.passage(text, full.bytes)
   }
-}
-
-proof fn has_both_ends(text: [u8], above: [u8], middle: [u8], below: [u8], at: Int) {
-  require appears_at(text, above + middle + below, at)
-  claim rules.surrounds(text, above, below, at, at + above.size + middle.size)
 }
 
 proof fn only_passage_is_first(
@@ -62,14 +48,6 @@ proof fn only_passage_is_first(
   require rules.surrounds_once(text, above, below)
   require rules.surrounds(text, above, below, start, last_break)
   claim rules.passage(text, quote) == (start, last_break + below.size)
-
-  first = text.find_bytes(above) else 0
-  prove rules.surrounds(text, above, below, first, last_break)
-  prove first == start
-  rest = text[start + above.size..]
-  prove appears_at(rest, below, last_break - start - above.size)
-  distance = rest.find_bytes(below) else 0
-  prove rules.surrounds(text, above, below, start, start + above.size + distance)
 }
 
 spec fn does_the_same(text: [u8], action: Action, other: Action) -> Bool {

@@ -68,13 +68,14 @@ proof fn replacement_moves_or_writes(text: [u8], action: Action, number: Int) {
       prove text == a + gone + c and rules.followed(text, action) == a + c
       prove breaks(a) + breaks(gone) == breaks(text[..end]) + 1
       ends_with_empty_line(a)
-      ends_with_empty_line(gone)
       line_of_join(a, c, number)
       line_of_three(a, gone, c, number)
       line_of_three(a, gone, c, number + breaks(gone))
     } else {
       (gone, new, c) =
         (text[start..end], code.bytes.first_items(max(code.size - 1, 0)), text[end..])
+
+      // Only the middle of the three parts changes.
       prove text == a + gone + c and rules.followed(text, action) == a + new + c
       prove breaks(a) + breaks(gone) == breaks(text[..end])
       prove rewritten(text, action).added == breaks(new) + 1
