@@ -53,6 +53,25 @@ A quote has to be in the file exactly once. New lines go below the line in which
 | ? | applies, but to a file that's uncertain |
 | ! | applies, but its quote is only part of a word, as `x = 1` is of `x = 10` |
 
+### Skipping lines
+In a quote, a line that has only `...`, with any spaces or tabs around it, stands for one or more whole lines of the file:
+
+```python
+def greet(name):
+    ...
+    return greeting
+```
+
+So the text above the dots has to end a line of the file, and the text below them has to begin one. The quote may still begin or end in the middle of a line. A replace takes out the whole passage, and an "after" adds below its last line. The marks and the links are what they'd be with the passage written out.
+
+Exactly one passage has to fit. The dots don't stop at the nearest line, so a quote that ends with `}` is broken if a second `}` begins a line further down. Quote more below the dots. A replace that skips lines is also broken if its new code has a `...` line, since the reader can't tell whether to keep those lines. Write them out.
+
+The dots are ordinary text in:
+
+- a quote that's in the file just as it's written, dots and all;
+- a quote with more than one `...` line, or with one as its first or last line;
+- a listing, and any other new code.
+
 ### Steps on a whole file
 Words in brackets are optional, and each step is broken if the reader lacks the file.
 
@@ -85,11 +104,13 @@ Anywhere in a paragraph, except as the verb of a rename or a delete, the whole w
 **Other wordings go unnoticed.** Under ``Put this in `a.py`:`` or ``Add this to the `Makefile`:``, the code is dimmed and is left out of the checkpoints, and no step is broken. The same goes for ``Add this to `a.py`, e.g. at the end:``, where "e.g." ends a sentence, and for code with HTML such as `<details>` between it and its sentence. A folder that's named in any other way goes unnoticed too, so ``In the src folder, create `b.py`:`` is marked ✓, and creates `b.py` at the top. Only a "create" is checked for a place, so ``In `src`, add to the end of `b.py`:`` means the one at the top too. ``Get rid of `a.py`.``, a heading such as ``## Delete `a.py` `` and ``Delete `src`.``, of a folder, delete nothing and break nothing. Nor is a listing checked under ``By now your `a.py` should look like this:``.
 
 ## Fixing them
-Ctrl-N goes to the next problem. The bottom of the screen says what's wrong, and `>` marks the nearest line of the file, each match if there are several, or the first line that differs from a listing. Ctrl-O moves to the files, where Left and Right change file and Shift-Up and Shift-Down select lines. There:
+Ctrl-N goes to the next problem. The bottom of the screen says what's wrong, and `>` marks the nearest line of the file, each match if there are several, or the first line that differs from a listing. If a quote that skips lines has several matches, it marks both sides of each. Ctrl-O moves to the files, where Left and Right change file and Shift-Up and Shift-Down select lines. There:
 
 - Enter goes to the snippet that wrote the line.
 - `f` makes the broken step quote the selected lines, or puts the whole file in a broken listing.
 - `a` and `r` write a new step that adds after those lines, or replaces them.
+
+All three quote the lines in full, and never skip any.
 
 ## Exporting
 Ctrl-E saves, and writes the reader's files at the end of each chapter to `checkpoints/01-a-first-chapter/` and so on. Add `--out FOLDER` to the command to use another folder, inside one that exists. The folder is replaced as a whole. The export is refused if a step is broken, or if the folder has a file that isn't just as the last export wrote it. It reads the folder again once the new files are written. Those are built beside the folder and swapped in, so a file that's saved in the folder after that second look, while they're being synced, is lost.
@@ -99,10 +120,12 @@ A chapter's folder is named by its heading's words. Of a link or an image that's
 If the folder's last export came from another tutorial, Ctrl-E names it, and asks. `o` replaces that export, which then belongs to this tutorial, and Esc leaves the folder as it was. `o` never lets an export destroy a file that was added or edited there. A tutorial is known by where it is from the export folder, however the command spells either path. So moving or copying the two together changes nothing, and a renamed tutorial is asked about once. An export from an older version, which doesn't name its tutorial, is replaced without asking.
 
 ## What's proved
-The proofs begin once the Markdown has been read, and hold for any list of steps. src/rules.stet says what following a step means, and src/link_rules.stet says which step a line belongs to. They say what's true when a call returns, and don't rule out a panic, which takes back the key that caused it.
+The proofs begin once the Markdown has been read, and hold for any list of steps. src/rules.stet says what following a step means, src/link_rules.stet says which step a line belongs to, and src/skip_rules.stet compares skipping lines with writing them out. They say what's true when a call returns, and don't rule out a panic, which takes back the key that caused it.
 
 **Steps and marks**
-- A step with a quote applies exactly when the reader has the file and the quote is there exactly once. One that adds to an end, rewrites or deletes applies exactly when the reader has the file.
+- A step with a quote applies exactly when the reader has the file and the quote fits exactly one passage of it, except for a replace that skips lines and has a `...` line in its new code, which never applies. One that adds to an end, rewrites or deletes applies exactly when the reader has the file.
+- A step that skips lines and applies gives the same file, links and mark as it would with those lines written out.
+- A quote that's in the file as it's written stands for just that text, whatever dots it or the new code has.
 - A create applies exactly when the name is free, and a rename when the reader has the file and the new name is free. A name is free if no file has it, and no name would then be both a file's and a folder's.
 - A listing applies exactly when it's the reader's file, byte for byte, and it changes no file and no link.
 - A rename takes the file's bytes, links and uncertainty with it, leaves no file under the old name, and overwrites none.
@@ -138,7 +161,7 @@ Besides what's named above:
 - Saving and exporting on a full disk or through a power cut, and exporting on a failing disk or while another program writes.
 - What each editing key does, where undo leaves the caret, the clues, and keeping unsaved text after a signal.
 
-test/book.py edits and exports a tutorial of 2,279 steps and 2.6 MB, with a listing in each of its 40 chapters, in which a key takes about 25 ms. test/two_tutorials.py exports two to one folder, by several spellings of their paths.
+test/book.py edits and exports a tutorial of 2,279 steps and 2.6 MB, with a listing in each of its 40 chapters and dots in a quarter of its quotes, in which a key takes about 25 ms. test/two_tutorials.py exports two to one folder, by several spellings of their paths.
 
 ## What's checked at run time
 The program is denied every file but the tutorial, the export folders and `addsup-recovered`. The library that writes an export refuses a path that would leave its folder, and two names that the disk takes for one.
