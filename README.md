@@ -120,10 +120,11 @@ A chapter's folder is named by its heading's words. Of a link or an image that's
 If the folder's last export came from another tutorial, Ctrl-E names it, and asks. `o` replaces that export, which then belongs to this tutorial, and Esc leaves the folder as it was. `o` never lets an export destroy a file that was added or edited there. A tutorial is known by where it is from the export folder, however the command spells either path. So moving or copying the two together changes nothing, and a renamed tutorial is asked about once. An export from an older version, which doesn't name its tutorial, is replaced without asking.
 
 ## What's proved
-The proofs begin once the Markdown has been read, and hold for any list of steps. src/rules.stet says what following a step means, src/link_rules.stet says which step a line belongs to, and src/skip_rules.stet compares skipping lines with writing them out. They say what's true when a call returns, and don't rule out a panic, which takes back the key that caused it.
+The proofs begin once the Markdown has been read, and hold for any list of steps. They don't show that those are the steps and chapters that your reader sees. Nor do they rule out a panic, which takes back the key that caused it. src/rules.stet says what following a step means, src/link_rules.stet says which step a line belongs to, and src/skip_rules.stet compares skipping lines with writing them out.
 
 **Steps and marks**
-- A step with a quote applies exactly when the reader has the file and the quote fits exactly one passage of it, except for a replace that skips lines and has a `...` line in its new code, which never applies. One that adds to an end, rewrites or deletes applies exactly when the reader has the file.
+- A step with a quote applies exactly when the reader has the file and the quote fits just one passage of it. The exception is a replace that skips lines and has a `...` line in its new code, which never applies.
+- A step that adds to the top or the end, rewrites or deletes applies exactly when the reader has the file.
 - A step that skips lines and applies gives the same file, links and mark as it would with those lines written out.
 - A quote that's in the file as it's written stands for just that text, whatever dots it or the new code has.
 - A create applies exactly when the name is free, and a rename when the reader has the file and the new name is free. A name is free if no file has it, and no name would then be both a file's and a folder's.
@@ -131,30 +132,32 @@ The proofs begin once the Markdown has been read, and hold for any list of steps
 - A rename takes the file's bytes, links and uncertainty with it, leaves no file under the old name, and overwrites none.
 - A step that applies makes just the change that it describes, and touches no other file. One that fails changes no file.
 - A name is uncertain exactly when a step on it has failed so far, or an uncertain file has been renamed to it. Which step the pane blames for that is only tested.
-- Each step is judged ✓, ✗, ? or ! as the table above says, even when the last verdicts are reused. For !, a word is made of ASCII letters, digits and `_`, and ? comes before it. Drawing that mark, and the reason that's given for a ✗, are only tested.
+- Each step is judged ✓, ✗, ? or ! as the table above says. If both ? and ! fit, it's ?. For !, a word is made of ASCII letters, digits and `_`. Drawing that mark, and the reason that's given for a ✗, are only tested.
 
 **The files pane**
 - Each line of a file is linked to the last step that wrote any of it, under whatever name, and to a line of that step's code that's really in it. Finding that code in the tutorial, for Enter, is only tested.
 - If the marks and the files were right before an edit or a move, refreshing them makes them right again. That the screen does refresh after each key, and which steps count as above the caret, are only tested.
 
 **Exporting**
-- Checkpoints are worked out exactly when no step is judged ✗, and Ctrl-E exports no others.
+- Ctrl-E exports nothing if a step is judged ✗. If none is, the checkpoints can always be worked out, and it exports no others.
 - Ctrl-E exports only a text that it has just saved to the tutorial's file, or found there.
-- Each chapter has one, with just the files, byte for byte, that the steps above the next chapter's heading give. Steps before the first chapter have one too. Recognizing a heading, and the folders' numbers and titles, are only tested.
-- An export that succeeds has asked for all of those files to be written, and for no other but its list of them. No path that it asks for begins with `/`, or has a `..` part or a backslash. That they reach the disk is only tested.
-- If the folder's list of files names another tutorial when the export begins, the folder is replaced only if you've pressed `o`, and that's the tutorial that was asked about. Working out where a tutorial is, and writing that in the list and reading it back, are only tested.
-- The export folder is never replaced until each file that was listed in it has passed the check for other people's files. An export that succeeds has made that check again after writing its last file, and has then found no file that's new, or whose size or time has changed since. That the listing is complete, what that check accepts and the check of `.addsup-export` itself are only tested.
+- Each chapter has a checkpoint, with just the files that the reader has at its end, byte for byte. Steps before the first chapter have one too. The folders' numbers and titles are only tested.
+- An export that succeeds has asked for all of those files to be written, and for no other but `.addsup-export`, its record of them. No path that it asks for begins with `/`, or has a `..` part or a backslash. That they reach the disk is only tested.
+- If that record names another tutorial when an export begins, the folder is replaced only if you've agreed to replace that tutorial's export. Working out where a tutorial is, and writing that in the record and reading it back, are only tested.
+- An export never destroys a file that it didn't write, but for the gap under "Exporting" above. Only part of that is proved: each file that it finds in the folder has to pass a check before the folder is replaced, and an export that succeeds has checked again after writing its last file, and found nothing new or changed in size or time. It's only tested that it finds every file, that the check tells your files from its own (`.addsup-export` included), and that the second check comes before the folder is replaced.
 
 **Your writing**
 - Undo and redo bring back exactly the texts that you had, as far back as the one that you opened. No edit loses a text that undo could reach. What you type takes the place of the selection, and changes no other text.
-- A save writes the whole text, spelled as the file was, so saving what was opened gives the same bytes.
-- The editor chooses to quit only once it has found the text saved, or has saved it, or you've pressed `d`. It skips the check for another program's change only if you've pressed `o`. That those keys count only in their dialogs is only tested.
+- A save writes the whole text, with the file's own kind of line break and any byte order mark, so saving what was opened gives the same bytes.
+- The editor chooses to quit only if the text is what it last opened or saved, or you've chosen to discard it. It doesn't look at the disk again, so it quits even if another program has since changed or removed the file.
+- A save skips the check for another program's change only if you've chosen to overwrite it.
 - Nothing changes a file but a save, an export or the recovery of unsaved text, and recovery only ever makes a new one.
 
 ## What's only tested
 Besides what's named above:
 
-- Reading the steps and near misses out of the Markdown, however it's wrapped or marked up.
+- Reading the steps, near misses and chapters out of the Markdown, however it's wrapped or marked up.
+- That only `d` or `o`, in its own dialog, counts as your choice to discard, overwrite or replace something.
 - The whole way from Markdown to the screen and the disk. src/books.tests draws tutorials, and follows them with a reader of its own.
 - That a save or an export goes ahead when it should, and that a new step leaves the others as they were.
 - That Ctrl-T and `f` put just the file's text in a listing, and which line a listing is said to differ at.
