@@ -61,3 +61,85 @@ I saw each of these. They follow the written rules, but could hurt a writer.
    - ``At the end of `a.py`, create `helper`:``, which is ✓, and exports a file named `helper`.
    - A wrong listing under ``It prints "hi." Your `a.py` should look like this:``, since `."` and `.)` end no sentence. It's also unchecked if a line of text and then `***` come right above its sentence, though Markdown prints that as a rule.
 8. **Should a `# ` comment in YAML front matter begin a chapter?** It does, so `# site settings` there exports an empty `01-site-settings`, and the first real chapter is `02`. A title that's underlined with `===` begins none.
+
+## 2027-01-09, of ce700fc
+A second review of the same code, so the three bugs above are still there. I drove the built program in a terminal, and found five more. All are in reading the Markdown, and each exports with "none broken".
+
+**What I tried**
+- About 85 layouts by hand, mostly with links, link definitions, entities, HTML and empty list items. I checked the doubtful ones against rustdoc's Markdown.
+- 1,342 random instructions, each on one line and wrapped, where rustdoc prints both alike. Four were read differently: two as in bug 1, and two with an unindented line of `=` in a list item or a block quote, much as in the first bug above.
+- Ctrl-T, `a`, `r` and `f` in odd places, keys typed ahead of a dialog, pastes that are slow, split or full of control characters, and escape codes in the text.
+- A second export over 22 odd names, over someone else's files (not UTF-8, hidden, 300 folders deep, a pipe), and over a `.addsup-export` that was cut short. 18 exports were sent SIGKILL, SIGTERM or SIGHUP at different times. No file was lost, and no export was left half done.
+- 3,000 steps on one file, 12,000 steps on many, a table of 20,000 rows, and a missing quote of 3,000 lines in a file of 20,000. The slowest key took 0.6 s.
+
+### Bugs
+Each tutorial begins with `# One` and a step that creates `a.py`.
+
+**1. If a paragraph wraps just before a number such as `3.` or `2)`, indented code below it is read as Markdown.**
+
+    This needs Python
+    3. Add this to `a.py`:
+
+        y = 2
+
+- Right: it's a broken step, as it is with the paragraph on one line. Markdown prints the same paragraph and code block either way (rules 7 and 8 of NOTES.md, and its "a list can't interrupt one with a number other than 1").
+- Seen: "1 step, none broken", and `a.py` is exported without `y = 2`.
+- Below `Install it (see step` and `2) like this:`, the indented comment `# install it` begins a chapter, `02-install-it`. With ``Delete `a.py`.`` as that code, the export lacks `a.py`.
+
+**2. An instruction is dropped in silence if it has a link, an entity or HTML bold, though it prints with just the right words.** README.md says that an instruction is "read as it's printed". NOTES.md says that bold changes nothing (rule 7), and that any kind of space may set its words apart. Each of these is followed when it's typed plainly.
+
+| Typed | Right | Seen |
+|-|-|-|
+| ``Your [`a.py`](https://example.com/a.py) should now look like this:`` and a wrong listing | broken | exported, unchecked |
+| ``Create [`Makefile`](https://example.com/Makefile):`` and its code | created, or at least broken | exported with no `Makefile` |
+| ``Delete&nbsp;`a.py`.``, or ``<b>Delete</b> `a.py`.`` | deleted | exported with `a.py` |
+| ``Rename&nbsp;`a.py` to `b.py`.`` | renamed | exported as `a.py` |
+| ``<strong>Your `a.py` should look like this:</strong>`` and a wrong listing | broken | exported, unchecked |
+
+A wrong listing is also unchecked under ``That is all.  Your `a.py` should look like this:`` if the first of those two spaces is U+00A0, as in text that's pasted from a web page.
+
+**3. A link's definition hides a near miss from its code.**
+
+    Add this to `a.py`, as the [docs] say:
+
+    [docs]: https://example.com
+
+    ```
+    y = 2
+    ```
+
+- Right: it's a broken step, as it is with the definition below the code. A definition isn't printed, so the reader sees the code directly under the sentence (rule 8).
+- Seen: "1 step, none broken", and `a.py` is exported without `y = 2`.
+- The same happens with `[//]: # (check this)`, a common way to write a comment. On the line right above ``Your `a.py` should look like this:``, that leaves a wrong listing unchecked.
+
+**4. Code in `<pre>` is read as headings and steps if another tag comes first on its line.**
+
+    <div class="highlight"><pre>
+    # install it
+    pip install x
+    </pre></div>
+
+- Right: there's one checkpoint, `01-one`, as there is with a bare `<pre>`. Markdown prints code, and no heading.
+- Seen: there's also `02-install-it`, and the steps below are missing from `01-one`.
+- A `# ` comment also begins a chapter in `<table><tr><td><pre>`, `<PRE>` and `<script type="py">`. The near miss ``Add this to `a.py`:`` goes unnoticed above the `<div>` or a `<PRE>`.
+
+**5. A delete is dropped in silence near a list marker that's alone on its line.**
+
+    - Delete `a.py`.
+    -
+    - Go on.
+
+- Right: the checkpoint has no `a.py`. Markdown prints three items, of which the second is empty (rule 3).
+- Seen: "1 step, none broken", and `a.py` is exported.
+- The same happens if an item's text begins on the line below its `1.`, indented by four spaces, and the delete is its second paragraph.
+
+### For the owner to decide
+I saw each of these too.
+
+1. **Should there be a way to save once the working folder has been replaced?** Open `t.md` in `docs` and type. From outside, remove `docs` and put it back, as switching branches can. Ctrl-S then says "no such file or folder", though `docs/t.md` is there. If the terminal is closed, the unsaved text is lost, since `addsup-recovered` can't be made either. After SIGTERM it's printed.
+2. **Should an export replace the folder that holds the open tutorial?** Export a tutorial that creates `in.md`, open `checkpoints/01-one/in.md`, and press Ctrl-E and `o`. The open tutorial's own file is removed, and the question doesn't say that it will be.
+3. **Should `chmod +x` on an exported file count as an edit?** The next export takes it back without a word, so a checkpoint's script stops being runnable.
+4. **Should recovered text be kept as the tutorial is?** The copy of a tutorial with mode 600 has mode 644, so others may read it. It also lacks the tutorial's CR LF line breaks and byte order mark.
+5. **Should Ctrl-T keep out of front matter and indented code?** Just after opening a tutorial, it puts the step between the opening `---` and `title:`. It also splits indented code at a blank line.
+6. **Should a site generator's markup hide a near miss?** With `{% raw %}` or `::: code-group` between ``Add this to `a.py`:`` and its code, that code is left out of the export. README.md names this gap only for HTML.
+7. **Should an export read all of a file that it never wrote?** With a 6 GB video in the export folder, Ctrl-E took 12 s and 6 GB of memory to refuse.
