@@ -955,6 +955,32 @@ test "`f`, `a` and `r` quote the selected lines in full" {
 }
 
 // Columns and rows count from 1.
+// Puts the caret in step 2, selects the first three lines of its file, and presses `f`.
+fn Writer.mend_by_three_lines(edit self) -> Text {
+  _ = @go_to_step(2)
+  @press(ctrl('o') + up.repeat(6) + shift_down.repeat(2) + "f")
+}
+
+const function_f = "function f() \{\na();\n}\n"
+const function_g = "function g() \{\nb();\n}\n"
+
+test "`f` leaves a replace with dots in its quote and its new code, until those are written out" {
+  rest = each(function_g, "")
+  var writer = start(
+    "# One\n"
+      + create("a.py", function_f + rest)
+      + replacing("a.py", "function f() \{\n...\n}", "function f(p) \{\n...\n}\n")
+  )
+  expect writer.mend_by_three_lines().contains("write out the new code's lines")
+  expect writer.state.is_saved() and writer.marks() == "✓✗" and writer.export() == []
+
+  _ = writer.press(escape)
+  _ = writer.press(ctrl('f') + "f(p)\r" + down + end + "\x7f\x7f\x7fa(p);")
+  _ = writer.mend_by_three_lines()
+  expect writer.marks() == "✓✓"
+  expect writer.export() == ["a.py: function f(p) \{\na(p);\n}\n{rest}"]
+}
+
 fn mouse(button: Int, column: Int, row: Int) -> Text { "\x1b[<{button};{column};{row}M" }
 
 fn click(column: Int, row: Int) -> Text { mouse(0, column, row) + "\x1b[<0;{column};{row}m" }
