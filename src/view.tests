@@ -981,6 +981,51 @@ test "`f` leaves a replace with dots in its quote and its new code, until those 
   expect writer.export() == ["a.py: function f(p) \{\na(p);\n}\n{rest}"]
 }
 
+table Excerpt | text: Str               | has_dots: Bool {
+  fits        | "begin\n...\nend"       | true
+  missing     | "start\n \t... \nend"   | true
+  at_top      | "...\nstop"             | true
+  twice       | "x\n...\ny\n...\nz"     | true
+  unclear     | "begin\n...\nend\n"     | true
+  in_a_line   | "f(...)\n>>> ...\n...." | false
+  written_out | "start\nend"            | false
+}
+
+// Q stands for the quote, and C for the new code. All but the first two are broken as they're
+// worded.
+table Layout | text: Str                                         | is_replace: Bool {
+  replace    | "In `a.py`, replace:\n```\nQ\n```\nwith:\n```\nC\n```" | true
+  add_after  | "In `a.py`, after:\n```\nQ\n```\nadd:\n```\nC\n```" | false
+  misworded  | "Replace this in `a.py`:\n```\nQ\n```\nwith:\n```\nC\n```" | true
+  wrong_link | "In `a.py`, replace:\n```\nQ\n```\nadd:\n```\nC\n```" | true
+  wrong_verb | "In `a.py`, after:\n```\nQ\n```\nwith:\n```\nC\n```" | true
+  open_fence | "In `a.py`, replace:\n```\nQ\n```\nwith:\n```\nC" | true
+  indented   | "In `a.py`, replace:\n```\nQ\n```\nwith:\n\n    C" | true
+  quoted     | "In `a.py`, replace:\n```\nQ\n```\nwith:\n> ```\n> C\n> ```" | true
+}
+
+test "whatever a step is broken for, `f` mends its quote unless that would make code of dots" (
+  quote: Excerpt,
+  code: Excerpt,
+  layout: Layout,
+  has_crs: Bool,
+) {
+  margin = layout.text.cut('C').0.cut_last('\n').1 else ""
+  step = layout.text.replace("Q", quote.text).replace("C", code.text.replace("\n", "\n{margin}"))
+  text = after_five_lines(if has_crs { step.replace("\n", "\r\n") } else { step })
+  var writer = start(text)
+  was_broken = writer.marks() == "✓✗"
+  screen = writer.mend_by_three_lines()
+  is_refused = was_broken and layout.is_replace and quote.has_dots and code.has_dots
+  expect screen.contains("write out the new code's lines") == is_refused
+  expect (writer.state.text() == text) == (is_refused or not was_broken)
+
+  // The reader had no dots, so any that they have now would be in place of their own lines.
+  if layout.is_replace and quote.has_dots {
+    expect writer.export().all(file => not file.lines().any(line => line.trim() == "..."))
+  }
+}
+
 fn mouse(button: Int, column: Int, row: Int) -> Text { "\x1b[<{button};{column};{row}M" }
 
 fn click(column: Int, row: Int) -> Text { mouse(0, column, row) + "\x1b[<0;{column};{row}m" }
