@@ -1,7 +1,7 @@
 # Notes
 
 ## Open questions about the spec
-- Should a quote's dots stop at the nearest line that fits? The ticket doesn't say, so rule 1 decides: `f() { / ... / }` is broken if a second `}` begins a line further down. The writer has to quote more below the dots.
+None.
 
 ## Rules that must always hold
 1. A step that quotes some text applies only when that's in my reader's file exactly once, and it changes nothing but that spot. A quote that skips lines has to fit exactly one passage.
@@ -18,6 +18,7 @@
 12. A rename changes only the name. The file's bytes, its lines' links and its uncertainty go with it, and no other file is lost.
 13. A step that skips lines and applies gives the same file, mark and links as it would with those lines written out.
 14. A quote that's in the file just as it's written never skips lines, so a tutorial that exported before quotes could skip exports the same files.
+15. `f` never turns dots that stood for my reader's lines into code.
 
 ## Other rules
 - A quote is text, compared byte for byte, so it may be part of a line. Occurrences that overlap count separately.
@@ -50,6 +51,7 @@
 - A new step never splits a paragraph. It goes below the one that the caret is in, or above it if a step begins further down that paragraph. It's indented if a list item goes on below it.
 - A line belongs to the last step that wrote any part of it, even one that wrote it again unchanged.
 - `f` mends a listing only while the pane shows that listing's file.
+- When `f` looks for dots, a misworded step is a replace if it has either "replace:" or "with:".
 - A step that's marked `!` doesn't stop an export.
 - Steps before the first chapter are exported as `00-start`. A chapter before any file exists gets an empty folder.
 - In a chapter's heading, a link is what Markdown takes for one. It may have a title, and `f[0](x, y)`, whose "address" has a space, isn't one.

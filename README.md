@@ -110,7 +110,7 @@ Ctrl-N goes to the next problem. The bottom of the screen says what's wrong, and
 - `f` makes the broken step quote the selected lines, or puts the whole file in a broken listing.
 - `a` and `r` write a new step that adds after those lines, or replaces them.
 
-All three quote the lines in full, and never skip any.
+All three quote the lines in full, and never skip any. So `f` changes nothing in a replace whose quote and new code each have a `...` line, whatever it's broken for, since the new code's dots would end up in the file. Write out the new code's lines first. That holds even if the dots are real code, and then you have to mend the quote by hand.
 
 ## Exporting
 Ctrl-E saves, and writes the reader's files at the end of each chapter to `checkpoints/01-a-first-chapter/` and so on. Add `--out FOLDER` to the command to use another folder, inside one that exists. The folder is replaced as a whole. The export is refused if a step is broken, or if the folder has a file that isn't just as the last export wrote it. It reads the folder again once the new files are written. Those are built beside the folder and swapped in, so a file that's saved in the folder after that second look, while they're being synced, is lost.

@@ -4,9 +4,11 @@ import file_changes
 import io
 import ./checkpoints
 import ./document { Document }
+import ./dots
 import ./editor { Editor }
 import ./export
 import ./files_pane { FilesPane }
+import ./nesting
 import ./review { Review }
 import ./rules
 import ./snippets { Kind }
@@ -185,6 +187,11 @@ pub fn App.insert_step_at_selection(edit self, kind: Kind) -> Bool {
 // Makes the broken step at the caret list the whole file, or quote the selected lines, and returns
 // whether it did.
 pub fn App.mend_step(edit self) -> Bool {
+  if @is_at_broken_replace_with_dots() {
+    @report_error("First write out the new code's lines, or its \"...\" would end up in the file.")
+    return false
+  }
+
   if @stale_listing() is some(block) {
     @replace_code(block, @files.text())
     @notice = Notice { text: "The listing has the whole file now." }
@@ -200,6 +207,28 @@ pub fn App.mend_step(edit self) -> Bool {
   @replace_code(block, quote + "\n")
   @notice = Notice { text: "The step quotes those lines now. Check that its new code still fits." }
   true
+}
+
+// Whether both its quote and its new code have a line of dots. Once the quote was written out, the
+// new code's dots would be ordinary text.
+fn App.is_at_broken_replace_with_dots(self) -> Bool {
+  step = @review.step_at(@caret_line()) else return false
+  place = @review.tutorial.places[step]
+  quote = place.quote else return false
+  if not place.is_replace or @review.verdicts[step] is not :broken(_) { return false }
+  has_new_dots = if place.code is some(code) {
+    @lines_of(code).any(dots.are_in)
+  } else {
+    // The new code has no fence of its own, and may be in a block quote.
+    below = Span { first: quote.last + 1, last: place.lines.last }
+    @lines_of(below).any(line => dots.are_in(nesting.bare(line)))
+  }
+
+  has_new_dots and @lines_of(quote).any(dots.are_in)
+}
+
+fn App.lines_of(self, span: Span) -> List<Str> {
+  List.filled_by(span.last + 1 - span.first, at => @editor.buffer.lines.line(span.first + at))
 }
 
 fn App.replace_code(edit self, block: Span, code: Code) {

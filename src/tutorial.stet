@@ -23,8 +23,15 @@ pub data Span { first: Size, last: Size }
 
 pub fn Span.has(self, line: Int) -> Bool { @first <= line <= @last }
 
-// Where a step is printed. `code` is the block that has its new text.
-pub data Place { lines: Span, quote: Span? = none, code: Span? = none, mistake: Mistake? = none }
+// Where a step is printed. `code` is the block that has its new text. It `is_replace` if it says
+// "replace:" or "with:", even if it's garbled.
+pub data Place {
+  lines: Span,
+  quote: Span? = none,
+  code: Span? = none,
+  is_replace: Bool = false,
+  mistake: Mistake? = none,
+}
 
 // `first_step` is how many steps come before the chapter.
 pub data Chapter { title: Text, first_step: Size }
@@ -211,6 +218,7 @@ fn StepParser.read_rest(edit self, instruction: Instruction) -> Step fails Mista
     if link is none { fail Mistake.no_link(verb) }
     @advance()
     (@place.quote, @place.code) = (@place.code, none)
+    @place.is_replace = verb is :replace or link == :replace
     quoted = code.trim_suffix("\n")
     code = @read_code()
     if link != verb { fail Mistake.no_link(verb) }
