@@ -1,6 +1,7 @@
 // These tests run the real main on a fake terminal. Time is simulated, so waiting takes no time.
 import sockets { FakeSignals }
 import system { FakeDisk, FakeEnv, FakeLog, FakeStdin, FakeStdout }
+import tasks
 import unix { FakeProcess, FakeTerminal }
 import ./books { Part }
 
@@ -108,4 +109,91 @@ test "the disk ends up with just what a reader of the Markdown has after each ch
   }
 
   expect written == expected.exported
+}
+
+// Runs the editor. The writer types each of these in turn, `outside` acts after each, and then the
+// terminal is closed.
+fn type_and_hang_up(turns: [Str], outside: concurrent fn(Size) fails io.Error) {
+  run_as_written()
+  for at, keys in turns { Stdin.after(2s * at + 1s, keys) }
+  Signals.after(2s * turns.size + 1s, :hup)
+  _ = tasks.all(
+    main,
+    () => for at in 0..turns.size {
+      _ = tasks.sleep(2s)
+      outside(at)
+    },
+  )
+}
+
+fn put(path: Str, text: Str) {
+  io.make_folders(system.any_path(path.cut_last('/').0))
+  io.save(system.any_path(path), text)
+}
+
+fn text_at(path: Str) -> Text? {
+  io.read_text(system.any_path(path)) catch io.Error { reason: :missing, .. } { none }
+}
+
+// `remake` removes the working folder, and makes /here again. `move` renames the folder that the
+// editor started in, and puts another in its place.
+table Event | keys: Str {
+  save      | "x\x13"
+  export    | "x\x05"
+  remake    | "x"
+  move      | "x"
+}
+
+fn home_after(events: [Event]) -> Str {
+  if events.has(:move) and not events.has(:remake) { "/there" } else { "/here" }
+}
+
+const one_step = "\n# One\nCreate `a`:\n```\n1\n```\n"
+
+test "whatever becomes of the working folder, the writing goes to the one that the writer has" (
+  drawn: List<Event>,
+  is_nested: Bool,
+) {
+  events = drawn.first_items(6) + [:move]
+  (tutorial, out) = if is_nested { ("./book/t.md", "book/out/") } else { ("t.md", "out/") }
+  Env.arguments = [tutorial, "--out", out]
+  put("/here/{tutorial}", one_step)
+  type_and_hang_up(events.map(event => event.keys), at => {
+    (before, home) = (home_after(events[..at]), home_after(events[..at + 1]))
+    last_save = events[..at + 1].find_last_where(event => event is :save | :export) else -1
+    saved = "x".repeat(last_save + 1) + one_step
+    if events[at] is :remake {
+      io.remove_tree(system.any_path(before))
+      put("/here/{tutorial}", saved)
+    } else if home != before {
+      io.rename("/here", "/there")
+      put("/here/{tutorial}", "Another book")
+    }
+
+    expect text_at("{home}/{tutorial}") == saved
+    expect events[at] is not :export or text_at("{home}/{out}01-one/a") == "1\n"
+  })
+
+  home = home_after(events)
+  expect text_at("{home}/addsup-recovered/1-t.md") == "x".repeat(events.size) + one_step
+  expect home == "/here" or text_at("/here/{tutorial}") == "Another book"
+}
+
+test "while the working folder is gone, a save fails, but unsaved text is still kept" {
+  type_and_hang_up(["a", "\x13"], at => {
+    if at == 0 { io.remove_tree("/here") } else { expect not io.exists("/here") }
+  })
+
+  expect Stdout.out.contains("Not saved") and text_at("/here/addsup-recovered/1-t.md") == "a"
+}
+
+test "a tutorial that's outside the working folder is saved whether or not that's made again" {
+  Env.arguments = [each("../t.md", "./../t.md", "/t.md")]
+  is_remade = each(true, false)
+  type_and_hang_up(["a", "\x13"], at => if at == 0 {
+    io.remove_tree("/here")
+    if is_remade { io.make_folders("/here") }
+  })
+
+  expect text_at("/t.md") == "a"
 }
