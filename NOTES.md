@@ -1,7 +1,7 @@
 # Notes
 
 ## Open questions about the spec
-None.
+- Should saving follow a working folder that's both moved and remade, in either order? The program's limits name its files by where it started, so that would take leave to edit any file. Today it looks for a new folder only where it started.
 
 ## Rules that must always hold
 1. A step that quotes some text applies only when that's in my reader's file exactly once, and it changes nothing but that spot. A quote that skips lines has to fit exactly one passage.
@@ -61,5 +61,5 @@ None.
 - The tutorial has to be UTF-8. A save keeps its CR LF line breaks and its byte order mark, and asks before it overwrites another program's change. In a file with both kinds of line break, a new one is LF.
 - Ctrl-E asks about another program's change even if nothing is unsaved, and exports nothing until it's pressed again. If a step is broken, it doesn't save.
 - Ctrl-C with no selection quits as Ctrl-Q does, and both ask about unsaved text. Neither asks if another program has changed or removed a file that was saved. Ctrl-Z is undo in the tutorial's pane, and suspends the program elsewhere.
-- After SIGHUP, SIGINT, SIGQUIT, SIGTERM or a lost terminal, unsaved text goes to `addsup-recovered/N-NAME` in the working folder. Each start mentions it until it's removed.
+- After SIGHUP, SIGINT, SIGQUIT, SIGTERM or a lost terminal, unsaved text goes to `addsup-recovered/N-NAME` in the working folder. Each start mentions it until it's removed. If the working folder is gone, it's made again for that, but not for a save or an export.
 - Tab types a tab, which is shown as up to four columns. The wheel moves the caret. Finding ignores the case of ASCII letters.

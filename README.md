@@ -7,6 +7,8 @@ A terminal editor for Markdown tutorials. It assembles the reader's files from t
 
 The tutorial is on the left. On the right are the reader's files as they stand at the caret, with the step that wrote each line. To see it work, change `text.split()` in the first snippet: two later steps break as you type, and Ctrl-N goes to the first. F1 lists the keys. A file that doesn't exist is created when you save. A save replaces the file, so another hard link to it is left with the old text.
 
+If the working folder is removed and made again, as by switching branches, then saving, exporting and keeping unsaved text use the new one. If it's only moved, they follow it. A new folder counts only if it's where the editor started, since the program is denied any other. So you can't save in one that was moved and then remade, or remade and then moved.
+
 ## Writing steps
 The sentences that the reader sees are the ones that the editor follows, so there's no hidden markup to fall out of date. A step is an instruction at the end of a paragraph, in upper or lower case, and most are followed by fenced code. Ctrl-T writes one for you, for the file that the pane shows. It's read as it's printed, so you may wrap it anywhere, set it in bold or italics, or put a comment in it.
 
@@ -162,9 +164,10 @@ Besides what's named above:
 - That a save or an export goes ahead when it should, and that a new step leaves the others as they were.
 - That Ctrl-T and `f` put just the file's text in a listing, and which line a listing is said to differ at.
 - Saving and exporting on a full disk or through a power cut, and exporting on a failing disk or while another program writes.
+- Finding the working folder again once it has been removed.
 - What each editing key does, where undo leaves the caret, the clues, and keeping unsaved text after a signal.
 
-test/book.py edits and exports a tutorial of 2,279 steps and 2.6 MB, with a listing in each of its 40 chapters and dots in a quarter of its quotes, in which a key takes about 25 ms. test/two_tutorials.py exports two to one folder, by several spellings of their paths.
+test/book.py edits and exports a tutorial of 2,279 steps and 2.6 MB, with a listing in each of its 40 chapters and dots in a quarter of its quotes, in which a key takes about 25 ms. test/two_tutorials.py exports two to one folder, by several spellings of their paths. test/working_folder.py remakes and moves the folder that the editor runs in.
 
 ## What's checked at run time
 The program is denied every file but the tutorial, the export folders and `addsup-recovered`. The library that writes an export refuses a path that would leave its folder, and two names that the disk takes for one.

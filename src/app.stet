@@ -9,6 +9,7 @@ import ./editor { Editor }
 import ./export
 import ./files_pane { FilesPane }
 import ./nesting
+import ./places { Paths }
 import ./review { Review }
 import ./rules
 import ./snippets { Kind }
@@ -23,9 +24,6 @@ pub table Dialog | title: Str                                 | width: Size {
   other_export   | "The folder has another tutorial's export" | 60
   help           | "Help"                                     | 72
 }
-
-// `folder` is where checkpoints go.
-pub data Paths { tutorial: Path, folder: Path }
 
 // A notice stays until the next key, or a click in the tutorial.
 pub data Notice { text: Text, is_error: Bool = false }

@@ -6,9 +6,10 @@ import io
 import screen_io { ScreenIo }
 import terminal
 import extra/term_ui as ui
-import ./app { App, Paths }
+import ./app { App }
 import ./document
 import ./export
+import ./places { Paths, Places }
 import ./recovery
 import ./view
 
@@ -27,10 +28,10 @@ Options is cli.Cli { file as "FILE", out as "--out FOLDER" }
 const time_to_stop = 5s
 
 // Takes over the terminal, runs the view until it ends, and then puts the terminal back.
-fn run_on_screen(edit state: App, paths: Paths) -> ui.Ending {
+fn run_on_screen(edit state: App, places: Places) -> ui.Ending {
   (ending, received) = terminal.full_screen(time_to_stop, screen => with ScreenIo = screen.io() {
     ui.run(edit state, (edit draft, edit provider) => with ui.View = edit provider {
-      view.show(edit draft, paths)
+      view.show(edit draft, places)
     })
   })
 
@@ -44,26 +45,26 @@ fn file_name(path: Str) -> Str { path.cut_last('/').1 else path }
 fn main() -> u8 {
   options = cli.read<Options>("addsup") catch e { return cli.report(e) }
   folder: Path = if options.out is some(out) { out.path() } else { "checkpoints" }
-  paths = Paths { tutorial: options.file.path(), folder }
-  opened = document.open(paths.tutorial) catch e { return io.report(1, "addsup: {e}") }
+  places = Places.new(Paths { tutorial: options.file.path(), folder })
+  opened = document.open(places.paths().tutorial) catch e { return io.report(1, "addsup: {e}") }
   var state = App.new(file_name(options.file.text()), opened)
-  mention_recovered_text(edit state)
-  ending = run_on_screen(edit state, paths) catch e {
-    keep_unsaved_text(state)
+  mention_recovered_text(edit state, places)
+  ending = run_on_screen(edit state, places) catch e {
+    keep_unsaved_text(state, places)
     return io.report(1, "addsup: can't use the terminal: {e}")
   }
 
   match ending {
     :quit => 0
     :interrupted => {
-      keep_unsaved_text(state)
+      keep_unsaved_text(state, places)
       130
     }
   }
 }
 
-fn mention_recovered_text(edit state: App) {
-  is_waiting = recovery.is_waiting(state.name) catch e {
+fn mention_recovered_text(edit state: App, places: Places) {
+  is_waiting = recovery.is_waiting(places.recovery_folder(), state.name) catch e {
     return state.report_error("Can't look for recovered text: {e}")
   }
 
@@ -72,9 +73,9 @@ fn mention_recovered_text(edit state: App) {
   }
 }
 
-fn keep_unsaved_text(state: App) {
+fn keep_unsaved_text(state: App, places: Places) {
   if state.is_saved() { return }
-  place = recovery.keep(state.name, state.text()) catch e {
+  place = recovery.keep(places.recovery_folder(), state.name, state.text()) catch e {
     Console.print(state.text())
     return Log.line("addsup: can't keep your unsaved text, so it's printed above: {e}")
   }

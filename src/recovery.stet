@@ -2,29 +2,29 @@
 // a file of its own, since the writer may not want it in the tutorial.
 import io
 
-fn place(name: Str, number: Size) -> Path { "addsup-recovered/{number}-{name}" }
+fn place(folder: Path, name: Str, number: Size) -> Path { "{folder}/{number}-{name}" }
 
 // Returns where the text is. It never replaces what an earlier run kept.
-pub fn keep(name: Str, text: Str) -> Path {
+pub fn keep(folder: Path, name: Str, text: Str) -> Path {
   claim never uses files except [io.make_folders, io.save_new]
   claim if succeeds {
     any io.save_new(to, bytes) returned _ { to == result and bytes == text.bytes }
   }
 
-  io.make_folders("addsup-recovered")
+  io.make_folders(folder)
   var number = 1
   loop {
-    io.save_new(place(name, number), text.bytes) catch io.Error { reason: :exists, .. } {
+    io.save_new(place(folder, name, number), text.bytes) catch io.Error { reason: :exists, .. } {
       number += 1
       continue
     }
 
-    return place(name, number)
+    return place(folder, name, number)
   }
 }
 
 // Whether some text of this tutorial was kept, and hasn't been removed.
-pub fn is_waiting(name: Str) -> Bool {
-  kept = io.list_names("addsup-recovered") catch io.Error { reason: :missing, .. } { return false }
+pub fn is_waiting(folder: Path, name: Str) -> Bool {
+  kept = io.list_names(folder) catch io.Error { reason: :missing, .. } { return false }
   kept.any(file => file.cut('-').1 == name)
 }

@@ -2,17 +2,18 @@
 import extra/term_ui as ui
 import extra/tui { Color, Style }
 import ./advice
-import ./app { App, Paths }
+import ./app { App }
 import ./document { Document }
 import ./files_view
 import ./help
 import ./looks
 import ./pane
+import ./places { Places }
 import ./review { Review }
 import ./snippets { Kind }
 
 // This runs again after every key, so only its handlers may change what the writer has made.
-pub fn show(edit state: App, paths: Paths) {
+pub fn show(edit state: App, places: Places) {
   // It never quits with unsaved text, or saves over another program's, unless the writer says so.
   claim before ui.quit() {
     last App.is_saved returned true
@@ -43,8 +44,8 @@ pub fn show(edit state: App, paths: Paths) {
   state.refresh()  // A key in the files pane may have edited the text, or moved the caret.
   status(state)
   help.key_line(ui.has_focus("files"))
-  shortcuts(edit state, paths)
-  dialog(edit state, paths)
+  shortcuts(edit state, places)
+  dialog(edit state, places)
 }
 
 fn tutorial_pane(edit state: App) {
@@ -113,12 +114,12 @@ fn message(state: App) -> (Text, Style) {
   )
 }
 
-fn shortcuts(edit state: App, paths: Paths) {
+fn shortcuts(edit state: App, places: Places) {
   if ui.is_pressed(:function(1)) { state.dialog = :help }
   if ui.is_pressed(:char('n'), mods: :ctrl) { state.go_to_problem(true) }
   if ui.is_pressed(:char('p'), mods: :ctrl) { state.go_to_problem(false) }
-  if ui.is_pressed(:char('e'), mods: :ctrl) { state.export_checkpoints(paths) }
-  if ui.is_pressed(:char('s'), mods: :ctrl) { _ = state.save(paths.tutorial) }
+  if ui.is_pressed(:char('e'), mods: :ctrl) { state.export_checkpoints(places.paths()) }
+  if ui.is_pressed(:char('s'), mods: :ctrl) { _ = state.save(places.paths().tutorial) }
   if ui.is_pressed(:char('q'), mods: :ctrl) or ui.is_pressed(:char('c'), mods: :ctrl) {
     if state.is_saved() { ui.quit() } else { state.dialog = :unsaved }
   }
@@ -128,7 +129,7 @@ const discard_text = "Discard my changes and quit"
 const overwrite_text = "Overwrite it with my text"
 const replace_export = "Replace it with this tutorial's"
 
-fn dialog(edit state: App, paths: Paths) {
+fn dialog(edit state: App, places: Places) {
   open = state.dialog else return
   ui.dialog(open.name, open.title, width: :fixed(open.width), () => {
     match open {
@@ -144,15 +145,17 @@ fn dialog(edit state: App, paths: Paths) {
         }
       }
       :unsaved => {
-        if choice('s', "Save and quit") and state.save(paths.tutorial) { ui.quit() }
+        if choice('s', "Save and quit") and state.save(places.paths().tutorial) { ui.quit() }
         if choice('d', discard_text) { ui.quit() }
       }
       :overwrite => {
-        if choice('o', overwrite_text) { _ = state.save(paths.tutorial, overwrites: true) }
+        if choice('o', overwrite_text) { _ = state.save(places.paths().tutorial, overwrites: true) }
       }
       :other_export => {
-        ui.text("Seen from {paths.folder}, that tutorial is\n{state.other_source}")
-        if choice('o', replace_export) { state.export_checkpoints(paths, state.other_source) }
+        ui.text("Seen from {places.paths().folder}, that tutorial is\n{state.other_source}")
+        if choice('o', replace_export) {
+          state.export_checkpoints(places.paths(), state.other_source)
+        }
       }
     }
 

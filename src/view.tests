@@ -7,6 +7,7 @@ import unix { FakeProcess }
 import ./books { Part }
 import ./document
 import ./passages { Typed }
+import ./places { Paths }
 import ./reader
 import ./steps { Step }
 import ./samples { above, add_after, create, replacing }
@@ -38,7 +39,9 @@ fn start(text: Str, path: Path = "t.md") -> Writer {
 fn Writer.press(edit self, keys: Str) -> Text {
   @session.send_keys(keys)
   @session
-    .render((edit provider) => with ui.View = edit provider { show(edit @state, @paths) })
+    .render((edit provider) => with ui.View = edit provider {
+      show(edit @state, Places.new(@paths))
+    })
     .text()
 }
 
