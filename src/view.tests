@@ -1029,6 +1029,24 @@ test "whatever a step is broken for, `f` mends its quote unless that would make 
   }
 }
 
+test "a rename that ends a list is followed, though a rule is on the next line" {
+  var writer = start(after_one(["1. Stop the server.\n2. Rename `a.py` to `b.py`.\n---", "# Two"]))
+  expect writer.marks() == "✓✓"
+  expect writer.export_all() == ["01-one/b.py: x = 1\n", "02-two/b.py: x = 1\n"]
+}
+
+test "so is a delete or a near miss, unless that line makes it a heading" {
+  (paragraph, marks, files): (Str, Str, List<Text>) = each(
+    ("- Delete `a.py`.", "✓✓", []),
+    ("> Delete `a.py`.", "✓✓", []),
+    ("- You can now delete `a.py`.", "✓✗", []),
+    ("Delete `a.py`.", "✓", ["a.py: x = 1\n"]),
+  )
+  var writer = start(after_one(["{paragraph}\n---"]))
+  expect writer.marks() == marks and writer.export() == files
+  expect io.exists("out/01-one") == (marks != "✓✗")
+}
+
 fn mouse(button: Int, column: Int, row: Int) -> Text { "\x1b[<{button};{column};{row}M" }
 
 fn click(column: Int, row: Int) -> Text { mouse(0, column, row) + "\x1b[<0;{column};{row}m" }
