@@ -422,3 +422,62 @@ test "however they're nested, a near miss is one broken step exactly when code i
   expect tutorial.steps == broken + [:clear("c", :create(""))]
   expect tutorial.chapters == []
 }
+
+// A paragraph that's above a rule, and its step if a.py has been named and no code is below it.
+table AboveRule | text: Str                          | step: Step? {
+  prose         | "Some words"                       | none
+  rename        | "Rename `a.py`\nto `b.py`."        | :rename("a.py", "b.py")
+  delete        | "Delete `a.py`."                   | :delete("a.py")
+  mention       | "You can now delete `a.py`."       | :garbled("a.py")
+  create        | "Create `c.py`:"                   | :garbled("c.py")
+  near_miss     | "Add this to `a.py`:"              | none
+  numbered      | "That was step\n2. Delete `a.py`." | :delete("a.py")
+  commented     | "Delete `a.py`.\n<!-- c -->"       | :delete("a.py")
+}
+
+table Rule | text: Str | may_underline: Bool {
+  dashes   | "---"     | true
+  long     | " ----- " | true
+  stars    | "***"     | false
+  lines    | "___"     | false
+  spaced   | "- - -"   | false
+  starry   | "*  *\t*" | false
+  dotted   | "_ _ _ _" | false
+}
+
+table BelowRule | text: Str              | step: Step? {
+  nothing       | ""                     | none
+  paragraph     | "Delete `d.py`."       | :delete("d.py")
+  fenced        | "```\nx\n```"          | none
+  indented      | "\n    Delete `d.py`." | none
+}
+
+test "a rule divides what's above it from what's below, with or without a blank line" (
+  around_both: List<Container>,
+  around_above: List<Container>,
+  above: AboveRule,
+  rule: Rule,
+  below: BelowRule,
+  has_blank: Bool,
+) {
+  gap = if has_blank { "\n\n" } else { "\n" }
+  text = nested(above.text, around_above) + gap + rule.text + "\n" + below.text
+  is_heading =
+    rule.may_underline and around_above.is_empty() and not has_blank and above is not :commented
+  own: Step? = if not is_heading {
+    above.step
+  } else if below is :fenced | :indented and above is :create | :near_miss {
+    :garbled(if above is :create { "c.py" } else { "a.py" })
+  } else {
+    none
+  }
+
+  expect read(create("a.py", "") + nested(text, around_both)).steps[1..]
+    == [own, below.step].filter_map(step => step)
+}
+
+test "from outside its list item or block quote, no line makes a paragraph a heading" {
+  start = create("a.py", "") + each("- ", "> ", "1. - ") + "Delete `a.py`.\n"
+  expect read(start + "-").steps[1..] == [:delete("a.py")]  // That's an empty item.
+  expect read(start + each("--", "=", "===")).steps[1..] == [:garbled("a.py")]  // That's more text.
+}
