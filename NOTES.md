@@ -19,6 +19,7 @@
 13. A step that skips lines and applies gives the same file, mark and links as it would with those lines written out.
 14. A quote that's in the file just as it's written never skips lines, so a tutorial that exported before quotes could skip exports the same files.
 15. `f` never turns dots that stood for my reader's lines into code.
+16. Steps are read as they're printed: a blank line above a horizontal rule changes no step's mark and no checkpoint.
 
 ## Other rules
 - A quote is text, compared byte for byte, so it may be part of a line. Occurrences that overlap count separately.
@@ -39,7 +40,8 @@
 - A rename or a delete is just its paragraph, so code below it is a plain listing. Indented code is never a rename, a delete or a near miss of one.
 - The "delete" of "force-delete" is a whole word, and a name that's a link's words still comes next, so both make near misses.
 - A near miss, its code and its "add:" or "with:" are one broken step.
-- A line break in a paragraph is a space, even in backticks. A blank line, a heading, a fence, a block quote or a new list item ends the paragraph. As in Markdown, a list can't interrupt one with a number other than 1.
+- A line break in a paragraph is a space, even in backticks. A blank line, a heading, a horizontal rule, a fence, a block quote or a new list item ends the paragraph. As in Markdown, a list can't interrupt one with a number other than 1.
+- As in Markdown, a line of `-` or `=` makes a heading only of a paragraph that's right above it, and only from inside that paragraph's list item or block quote.
 - "add:" and "with:" are each a whole paragraph, and are read as printed, like an instruction. Whatever is in backticks is kept, and backticks pair up across the whole paragraph.
 - An instruction's words may be set apart by any kind of space, and a dash, a bracket or a comma may come right before it. "Re-create" and "db:create" are other words.
 - Between an "in" and the place that it names, words are counted by the spaces and dashes that divide them, so "app's" and "top-level" are one each. "Built-in" isn't the word in. The file that's being created isn't a place, so "In short, create `b.py`:" is a step.

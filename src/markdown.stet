@@ -9,17 +9,18 @@ pub data Fenced { code: Code, is_closed: Bool }
 // Prose is `underlined` if it ends with a line of - or =, which makes it a heading.
 pub type Form = plain | indented | underlined
 
-// A paragraph, or whatever else isn't fenced or stray code, a # heading or a comment. `text` has a
-// line for each of the block's, without its indentation.
+// A paragraph, or whatever else isn't fenced or stray code, a # heading, a rule or a comment.
+// `text` has a line for each of the block's, without its indentation.
 pub data Prose { text: Text, form: Form }
 
 // `stray_code` is in <pre>, or has a fence that's in a block quote, behind a tab or indented too
-// far.
+// far. A `rule` is a horizontal one, or a line of - or = that has nothing to underline.
 pub type Content =
   | prose(Prose)
   | heading(level: Size, title: Str)
   | fenced(Fenced)
   | stray_code
+  | rule
   | comment
 
 // `first` and `last` are lines, which count from 0. `margin` is that of the list items that go on
@@ -44,7 +45,8 @@ pub fn blocks(text: Str) -> List<Block> {
 
   lines = text.trim_suffix("\n").split('\n').map(line => line.trim_suffix("\r"))
   var found = List<Block>(), first = 0, containers = List<Container>()
-  var open: Size? = none  // the block that this line may continue
+  var open: Size? = none   // the block that this line may continue
+  var depth: Size? = none  // if the line above is a paragraph's, how many containers that's in
   while first < lines.size {
     invariant are_in_order(found) and every block in found { block.last < first }
     invariant if open is some(at) {
@@ -53,12 +55,13 @@ pub fn blocks(text: Str) -> List<Block> {
 
     line = nesting.of(lines[first], containers)
     if bare(lines[first]).is_empty() {
-      (open, first, containers) = (none, first + 1, line.containers)
+      (open, depth, first, containers) = (none, none, first + 1, line.containers)
       continue
     }
 
-    if line.ends_paragraph { open = none }
-    (content, size) = read_block(lines[first..], line)
+    if line.ends_paragraph { (open, depth) = (none, none) }
+    (content, size) = read_block(lines[first..], line, depth)
+    depth = if content.may_go_on() { depth else line.containers.size } else { none }
     is_joined = open is some(at) and found[at].join(content, lines[..first + size])
     if not is_joined {
       if content is not :comment { open = found.size }
@@ -72,6 +75,8 @@ pub fn blocks(text: Str) -> List<Block> {
 
   found
 }
+
+fn Content.may_go_on(self) -> Bool { self is :prose(typed) and typed.form is :plain }
 
 // Extends this block to the end of `lines` if `next`, which they end with, continues its paragraph.
 // Returns whether it did.
@@ -98,8 +103,9 @@ table continues(above: Form, below: Form) -> Bool {
   _         | _         => false
 }
 
-// Returns the block that the lines begin with, and how many of them it takes.
-fn read_block(lines: [Str], first: Nesting) -> (Content, Size) {
+// Returns the block that the lines begin with, and how many of them it takes. If they're right
+// below a paragraph, `depth` is how many containers that's in.
+fn read_block(lines: [Str], first: Nesting, depth: Size?) -> (Content, Size) {
   from lines
   claim result.1 > 0
 
@@ -119,14 +125,26 @@ fn read_block(lines: [Str], first: Nesting) -> (Content, Size) {
     )
   }
 
-  if is_indented { return (:prose(Prose { text, form: :indented }), 1) }
+  if is_indented {
+    return (:prose(Prose { text, form: if depth is none { :indented } else { :plain } }), 1)
+  }
+
   if text.starts_with("<!--") { return read_comment(lines) }
   if text.strip_prefix("<pre") is some(rest) and (rest.get(0) else ' ') is ' ' | '>' {
     return (:stray_code, (line_with("</pre>", lines) else 0) + 1)
   }
 
-  is_underline = text.get(0) is some('-' | '=') and text.bytes.all(byte => byte == text[0])
-  (:prose(Prose { text, form: if is_underline { :underlined } else { :plain } }), 1)
+  form = form_of(text, first.kept, depth) else return (:rule, 1)
+  (:prose(Prose { text, form }), 1)
+}
+
+// Returns none for a rule. A line underlines a paragraph only from inside all of its containers.
+fn form_of(text: Str, kept: Size, depth: Size?) -> Form? {
+  is_line = text.get(0) is some('-' | '=') and text.bytes.all(byte => byte == text[0])
+  if is_line and depth is some(needed) and kept >= needed { return :underlined }
+
+  // A lone "-" is an empty list item, so it ends a paragraph too.
+  if nesting.is_rule(text) or text == "-" or is_line and depth is none { none } else { :plain }
 }
 
 fn read_comment(lines: [Str]) -> (Content, Size) {

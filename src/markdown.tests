@@ -6,6 +6,7 @@ fn outline(text: Str) -> Text {
         :heading(level, title) => "h{level} {title}"
         :fenced(fenced) => "{if fenced.is_closed { "code" } else { "open" }} {fenced.code}"
         :stray_code => "stray"
+        :rule => "rule"
         :comment => "comment"
       }
 

@@ -31,7 +31,7 @@ pub fn of(line: Str, open: [Container]) -> Nesting {
   }
 
   kept = containers.size
-  while begun_by(rest) is some((container, inside)) {
+  while not is_rule(rest) and begun_by(rest) is some((container, inside)) {
     containers.push(container)
     rest = inside
   }
@@ -93,6 +93,17 @@ fn begun_by(line: Str) -> (Container, Str)? {
   width = indent_of(line) + try marker_size(try unindented(line))
   (:item(width), line[width..])
 }
+
+// Whether it's spelled as a horizontal rule is, such as "---" or "* * *".
+pub fn is_rule(line: Str) -> Bool {
+  text = (unindented(line) else return false).trim_end()
+  mark = text.bytes.last() else return false
+  mark is '-' | '*' | '_'
+    and text.bytes.all(byte => byte == mark or byte is ' ' | '\t')
+    and text.bytes.count(byte => byte == mark) >= min_rule_marks
+}
+
+const min_rule_marks = 3
 
 // A list can't begin in the middle of a paragraph with a number other than 1, so that wrapping
 // "(see step 2) and" doesn't begin one.

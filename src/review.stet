@@ -94,7 +94,7 @@ fn verdict_if_applied(follower: Reader, step: Step) -> Verdict {
 
 fn mark(block: markdown.Block) -> (Span, Role)? {
   role: Role = match block.content {
-    :prose(_) => return none
+    :prose(_) | :rule => return none
     :heading(level, _) => if level == 1 { :chapter } else { :section }
     :fenced(_) | :stray_code => :listing
     :comment => :comment

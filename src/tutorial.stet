@@ -111,7 +111,7 @@ fn words_of(block: Block) -> Printed? {
   match block.content {
     :prose(typed) => prose.print(typed.text)
     :heading(_, title) => prose.print(title.trim_end_chars("#"))
-    :fenced(_) | :stray_code | :comment => none
+    :fenced(_) | :stray_code | :rule | :comment => none
   }
 }
 
