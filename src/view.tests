@@ -1047,6 +1047,27 @@ test "so is a delete or a near miss, unless that line makes it a heading" {
   expect io.exists("out/01-one") == (marks != "✓✗")
 }
 
+const docs_definition = "[docs]: https://example.com"
+
+test "a link's definition doesn't hide a near miss from its code" {
+  var writer =
+    start(after_one(["Add this to `a.py`, as the [docs] say:", docs_definition, "```\ny = 2\n```"]))
+  expect writer.press(ctrl('n')).contains("[a.py ?]")
+  expect writer.marks() == "✓✗" and writer.export() == []
+}
+
+test "it may come between the parts of a step" {
+  var writer = start(after_one(["Create `b.py`:", docs_definition, "```\ny = 2\n```"]))
+  expect writer.marks() == "✓✓" and writer.export() == ["a.py: x = 1\n", "b.py: y = 2\n"]
+}
+
+test "one that's used as a comment neither hides a listing nor is a step" {
+  listing = above("[//]: # (check this)\nYour `a.py` should look like this:", "x = 2\n")
+  expect start(after_one([listing])).marks() == "✓✗"
+  var writer = start(after_one(["[//]: # (Delete `a.py`.)"]))
+  expect writer.marks() == "✓" and writer.export() == ["a.py: x = 1\n"]
+}
+
 fn mouse(button: Int, column: Int, row: Int) -> Text { "\x1b[<{button};{column};{row}M" }
 
 fn click(column: Int, row: Int) -> Text { mouse(0, column, row) + "\x1b[<0;{column};{row}m" }
