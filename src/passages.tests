@@ -109,3 +109,20 @@ fn Typed.gap(self, at: Size, next_word: Str) -> Text {
     :hard_break => "  \n{@setting.wrap}"
   }
 }
+
+// What Markdown takes for the definitions of links, and doesn't print.
+pub table Definition | text: Str {
+  plain              | "[docs]: https://example.com"
+  comment            | "[//]: # (Add this to `z.py`, and delete `a`.)"
+  empty_address      | "[In `a`, add]:<>"
+  titled             | "[a\\]b]:\t<my file.md>  \"it's \\\"so\\\"\" "
+  wrapped            | "[long\nlabel]:\n      a_(b).html\n  'Create\n`z.py`:'"
+  several            | "[a]: a.html\n    [b]: b.html\n(title)\n<!-- c -->\n[c]: c.html"
+}
+
+// Puts a definition above each of a passage's paragraphs and code blocks but the first.
+pub fn Typed.with_definitions(self, definition: Definition, is_tight: Bool) -> Text {
+  (blank, margin) = (if @setting is :crlf { "\r\n\r\n" } else { "\n\n" }, @setting.margin)
+  lines = (margin + definition.text.replace("\n", "\n{margin}")) + if is_tight { "\n" } else { "\n\n" }
+  @markdown().replace(blank, blank + lines.replace("\n", blank[blank.size / 2..]))
+}

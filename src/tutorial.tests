@@ -1,4 +1,4 @@
-import ./passages { Typed }
+import ./passages { Definition, Typed }
 import ./samples { above, add_after, create, replacing }
 
 fn mistakes(text: Str) -> List<Mistake?> { read(text).places.map(place => place.mistake) }
@@ -159,6 +159,53 @@ test "however they're typed, the steps are the ones that a reader sees" (all: Li
   tutorial = read(marked.replace("^", ""))
   expect tutorial.steps == all.filter_map(typed => typed.passage.step)
   expect tutorial.places.map(place => place.lines.first) == starts
+}
+
+test "definitions of links change no step, whatever they come between" (
+  all: List<Typed>,
+  definition: Definition,
+  is_tight: Bool,
+) {
+  text = all.map(typed => typed.with_definitions(definition, is_tight) + "# Next\n").join("")
+  tutorial = read("{definition.text}\n{text}".replace("^", ""))
+  expect tutorial.steps == all.filter_map(typed => typed.passage.step)
+  expect tutorial.chapters.size == all.size
+}
+
+test "nor do they hide the line below them, in any nest" (
+  definition: Definition,
+  around: List<Container>,
+  is_indented: Bool,
+) {
+  indent = if is_indented { "    " } else { "" }
+  expect read(nested("{definition.text}\n{indent}Delete `a.py`.", around)).steps
+    == [:delete("a.py")]
+}
+
+test "what only looks like a definition is printed, and so comes between a step and its code" {
+  text = each(
+    "[a]:",
+    "[a] : b",
+    "[ ]: b",
+    "[a[b]]: c",
+    "[a]: b c",
+    "[a]: b(c",
+    "[a]: b)",
+    "[a]: <b",
+    "[a]: <b\nc>",
+    "[a]: <b>'c'",
+    "[a]: b 'c' d",
+    "[a]: b (c (d)",
+    "[a]: b 'c\n\nd'",
+    "[a]: b 'c\n- d'",
+    "[a]: b\n'c' d",
+    "[a]:\n---",
+    "[{"a".repeat(1000)}]: b",
+    "\\[a]: b",
+    "![a]: b",
+    "So\n[a]: b",
+  )
+  expect mistakes("Create `a`:\n\n{text}\n\n```\n```") == [:no_block]
 }
 
 // The words of a sentence above a code block. `name` is what's in a word's backticks, if that has
