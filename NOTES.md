@@ -19,7 +19,7 @@
 13. A step that skips lines and applies gives the same file, mark and links as it would with those lines written out.
 14. A quote that's in the file just as it's written never skips lines, so a tutorial that exported before quotes could skip exports the same files.
 15. `f` never turns dots that stood for my reader's lines into code.
-16. Steps are read as they're printed: a blank line above a horizontal rule changes no step's mark and no checkpoint.
+16. Steps are read as they're printed: a link's definition, or a blank line above a horizontal rule, changes no step's mark and no checkpoint.
 
 ## Other rules
 - A quote is text, compared byte for byte, so it may be part of a line. Occurrences that overlap count separately.
@@ -47,7 +47,8 @@
 - Between an "in" and the place that it names, words are counted by the spaces and dashes that divide them, so "app's" and "top-level" are one each. "Built-in" isn't the word in. The file that's being created isn't a place, so "In short, create `b.py`:" is a step.
 - A "create" that names a place is broken even if there's no code below it, like any half-written step.
 - A step begins on the line that has its first word, such as "create" or "in", not counting a "Now". A near miss that's known by its verb begins on the line of the first one, or where its paragraph's step does, if that's higher.
-- Only blank lines and comments may come between the parts of a step. Nothing in an HTML comment counts, since it isn't printed, and a comment doesn't end a paragraph even on a line of its own. One that begins after other text on its line has to end in that paragraph, as in Markdown.
+- Only blank lines, comments and the definitions of links may come between the parts of a step. Nothing in an HTML comment counts, since it isn't printed, and a comment doesn't end a paragraph even on a line of its own. One that begins after other text on its line has to end in that paragraph, as in Markdown.
+- A link's definition is dimmed like a comment. As in Markdown, it can't interrupt a paragraph, so right below a line of text it's more of that text, and an indented line right below it isn't code.
 - Steps may be in list items that are indented by spaces. Code is never a step's if it's in a block quote or in `<pre>`, if a tab indents its fence or holds a line of it in a list item, or if it's indented with no fence. A near miss is still noticed above any of those.
 - The step that the caret is in counts as followed, from its first line.
 - A new step never splits a paragraph. It goes below the one that the caret is in, or above it if a step begins further down that paragraph. It's indented if a list item goes on below it.

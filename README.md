@@ -10,7 +10,7 @@ The tutorial is on the left. On the right are the reader's files as they stand a
 If the working folder is removed and made again, as by switching branches, then saving, exporting and keeping unsaved text use the new one. If it's only moved, they follow it. A new folder counts only if it's where the editor started, since the program is denied any other. So you can't save in one that was moved and then remade, or remade and then moved.
 
 ## Writing steps
-The sentences that the reader sees are the ones that the editor follows, so there's no hidden markup to fall out of date. A step is an instruction at the end of a paragraph, in upper or lower case, and most are followed by fenced code. Ctrl-T writes one for you, for the file that the pane shows. It's read as it's printed, so you may wrap it anywhere, set it in bold or italics, or put a comment in it.
+The sentences that the reader sees are the ones that the editor follows, so there's no hidden markup to fall out of date. A step is an instruction at the end of a paragraph, in upper or lower case, and most are followed by fenced code. Ctrl-T writes one for you, for the file that the pane shows. It's read as it's printed, so you may wrap it anywhere, set it in bold or italics, or put a comment in it. What Markdown takes for a link's definition, such as `[docs]: https://example.com` or `[//]: # (check this)`, isn't printed, so like a comment it may come between the parts of a step.
 
 ````markdown
 # A first chapter

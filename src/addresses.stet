@@ -1,17 +1,21 @@
-// The part of a Markdown link that's in round brackets: an address, and perhaps a title.
+// Where a Markdown link leads: an address, and perhaps a title.
 
-// Returns what follows that part, or none if the text doesn't begin with one.
+// Returns what follows those in round brackets, or none if the text doesn't begin with them.
 pub fn skip(text: Str) -> Str? {
-  address = (try text.strip_prefix("(")).trim_start()
-  after = try if address.starts_with("<") { skip_to(address, '>') } else { skip_bare(address) }
-  title = after.trim_start()
-  rest = match title.get(0) {
-    some('"' | '\'') => try skip_to(title, title[0])
-    some('(') => try skip_to(title, ')')
-    else => title
-  }
+  after = (try skip_address((try text.strip_prefix("(")).trim_start())).trim_start()
+  (skip_title(after) else after).trim_start().strip_prefix(")")
+}
 
-  rest.trim_start().strip_prefix(")")
+pub fn skip_address(text: Str) -> Str? {
+  if text.starts_with("<") { skip_to(text, '>') } else { skip_bare(text) }
+}
+
+pub fn skip_title(text: Str) -> Str? {
+  match try text.get(0) {
+    '"' | '\'' => skip_to(text, text[0])
+    '(' => skip_to(text, ')')
+    else => none
+  }
 }
 
 // An address that isn't in angle brackets has no space, and its round brackets pair up.
@@ -32,7 +36,7 @@ fn skip_to(text: Str, closing: u8) -> Str? {
   inside[try find_unescaped(inside, byte => byte == closing) + 1..]
 }
 
-fn find_unescaped(text: Str, is_wanted: fn(u8) -> Bool) -> Size? {
+pub fn find_unescaped(text: Str, is_wanted: fn(u8) -> Bool) -> Size? {
   var is_escaped = false
   for at, byte in text.bytes {
     if not is_escaped and is_wanted(byte) { return at }

@@ -1,4 +1,5 @@
 // As much of Markdown as it takes to know which text is printed as code, and which isn't printed.
+import ./definitions
 import ./nesting { Container, Nesting, bare, indent_of, unindented }
 import ./prose
 import ./steps { Code }
@@ -9,8 +10,8 @@ pub data Fenced { code: Code, is_closed: Bool }
 // Prose is `underlined` if it ends with a line of - or =, which makes it a heading.
 pub type Form = plain | indented | underlined
 
-// A paragraph, or whatever else isn't fenced or stray code, a # heading, a rule or a comment.
-// `text` has a line for each of the block's, without its indentation.
+// A paragraph, or whatever is no other kind of Content. `text` has a line for each of the block's,
+// without its indentation.
 pub data Prose { text: Text, form: Form }
 
 // `stray_code` is in <pre>, or has a fence that's in a block quote, behind a tab or indented too
@@ -22,6 +23,7 @@ pub type Content =
   | stray_code
   | rule
   | comment
+  | definitions(labels: List<Text>)
 
 // `first` and `last` are lines, which count from 0. `margin` is that of the list items that go on
 // from above the block.
@@ -60,7 +62,8 @@ pub fn blocks(text: Str) -> List<Block> {
     }
 
     if line.ends_paragraph { (open, depth) = (none, none) }
-    (content, size) = read_block(lines[first..], line, depth)
+    (content, size) =
+      read_definitions(lines[first..], line, depth) else read_block(lines[first..], line, depth)
     depth = if content.may_go_on() { depth else line.containers.size } else { none }
     is_joined = open is some(at) and found[at].join(content, lines[..first + size])
     if not is_joined {
@@ -76,7 +79,10 @@ pub fn blocks(text: Str) -> List<Block> {
   found
 }
 
-fn Content.may_go_on(self) -> Bool { self is :prose(typed) and typed.form is :plain }
+// To Markdown, definitions are the start of a paragraph, so what's right below them is the rest.
+fn Content.may_go_on(self) -> Bool {
+  self is :definitions(_) or self is :prose(typed) and typed.form is :plain
+}
 
 // Extends this block to the end of `lines` if `next`, which they end with, continues its paragraph.
 // Returns whether it did.
@@ -101,6 +107,25 @@ table continues(above: Form, below: Form) -> Bool {
   :plain    | _         => true
   :indented | :indented => true
   _         | _         => false
+}
+
+// A definition can't interrupt a paragraph, and may be wrapped as far as one could.
+fn read_definitions(lines: [Str], first: Nesting, depth: Size?) -> (Content, Size)? {
+  from lines
+  claim if result is some((_, size)) { size > 0 }
+
+  start = try unindented(first.text)
+  if depth is not none or not start.starts_with("[") { return none }
+  var paragraph = "{start.trim_end()}\n"
+  for at in 1..lines.size {
+    (text, line) = (bare(lines[at]), nesting.of(lines[at], first.containers))
+    if text.is_empty() or line.ends_paragraph { break }
+    if not read_block(lines[at..at + 1], line, first.containers.size).0.may_go_on() { break }
+    paragraph.add("{text}\n")
+  }
+
+  (labels, size) = definitions.read(paragraph)
+  if size == 0 { none } else { (:definitions(labels), size) }
 }
 
 // Returns the block that the lines begin with, and how many of them it takes. If they're right

@@ -8,6 +8,7 @@ fn outline(text: Str) -> Text {
         :stray_code => "stray"
         :rule => "rule"
         :comment => "comment"
+        :definitions(labels) => "defines {labels.join(", ")}"
       }
 
       "{block.first}-{block.last} {summary}"

@@ -123,6 +123,7 @@ pub table Definition | text: Str {
 // Puts a definition above each of a passage's paragraphs and code blocks but the first.
 pub fn Typed.with_definitions(self, definition: Definition, is_tight: Bool) -> Text {
   (blank, margin) = (if @setting is :crlf { "\r\n\r\n" } else { "\n\n" }, @setting.margin)
-  lines = (margin + definition.text.replace("\n", "\n{margin}")) + if is_tight { "\n" } else { "\n\n" }
+  lines = (margin + definition.text.replace("\n", "\n{margin}"))
+    + if is_tight { "\n" } else { "\n\n" }
   @markdown().replace(blank, blank + lines.replace("\n", blank[blank.size / 2..]))
 }

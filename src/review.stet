@@ -97,7 +97,7 @@ fn mark(block: markdown.Block) -> (Span, Role)? {
     :prose(_) | :rule => return none
     :heading(level, _) => if level == 1 { :chapter } else { :section }
     :fenced(_) | :stray_code => :listing
-    :comment => :comment
+    :comment | :definitions(_) => :comment
   }
 
   (tutorial.span(block), role)

@@ -67,10 +67,10 @@ spec fn has_chapters_of(tutorial: Tutorial, all: [Block]) -> Bool {
 pub fn from_blocks(all: [Block]) -> Tutorial {
   claim if markdown.are_in_order(all) { has_chapters_of(result, all) }
 
-  printed = all.filter(block => block.content is not :comment)
+  printed = all.filter(block => block.content is not :comment | :definitions(_))
   var tutorial = Tutorial {}, named = Set<Text>(), at = 0
 
-  // Leaving out the comments keeps the blocks in order, and keeps every heading.
+  // Leaving out what isn't printed keeps the blocks in order, and keeps every heading.
   prove if markdown.are_in_order(all) { markdown.are_in_order(printed) }
   prove printed.filter(block => block.content is :heading(1, _))
     == all.filter(block => block.content is :heading(1, _))
@@ -111,7 +111,7 @@ fn words_of(block: Block) -> Printed? {
   match block.content {
     :prose(typed) => prose.print(typed.text)
     :heading(_, title) => prose.print(title.trim_end_chars("#"))
-    :fenced(_) | :stray_code | :rule | :comment => none
+    :fenced(_) | :stray_code | :rule | :comment | :definitions(_) => none
   }
 }
 
