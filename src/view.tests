@@ -1068,6 +1068,36 @@ test "one that's used as a comment neither hides a listing nor is a step" {
   expect writer.marks() == "✓" and writer.export() == ["a.py: x = 1\n"]
 }
 
+test "a listing is checked though its sentence has a link, HTML bold or a no-break space" {
+  sentence = each(
+    "Your [`a.py`](https://example.com/a.py) should now look like this:",
+    "Your [`a.py`][src] should look like this:",
+    "<strong>Your `a.py` should look like this:</strong>",
+    "That is all.\u{a0} Your `a.py` should look like this:",
+  )
+  (code, marks) = each(("x = 2\n", "✓✗"), ("x = 1\n", "✓✓"))
+  expect start(after_one([above(sentence, code), "[src]: https://example.com/a.py"])).marks()
+    == marks
+}
+
+test "files are created, renamed and deleted by such sentences" {
+  var writer = start(after_one([
+    above("Create [`Makefile`](https://example.com/Makefile):", "all:\n"),
+    "Rename&nbsp;`a.py` to `b.py`.",
+    "# Two",
+    "<b>Delete</b> [`b.py`](https://example.com/b.py).",
+  ]))
+  expect writer.marks() == "✓✓✓✓"
+  expect writer.export_all()
+    == ["01-one/Makefile: all:\n", "01-one/b.py: x = 1\n", "02-two/Makefile: all:\n"]
+}
+
+test "in backticks, that markup is part of a file's name" {
+  name = each("[id](x).py", "a&nbsp;b", "<b>c")
+  var writer = start(after_one([create(name, "z\n")]))
+  expect writer.export().has("{name}: z\n")
+}
+
 fn mouse(button: Int, column: Int, row: Int) -> Text { "\x1b[<{button};{column};{row}M" }
 
 fn click(column: Int, row: Int) -> Text { mouse(0, column, row) + "\x1b[<0;{column};{row}m" }
