@@ -45,6 +45,10 @@ test "of a link or an image in a heading, only the words are in the folder's nam
   expect listing("# {heading}\n") == [folder]
 }
 
+test "other markup that a step is read without stays in a folder's name" {
+  expect listing("# <b>A</b>&nbsp;[c][d]\n[d]: e\n") == ["01-b-a-b-nbsp-c-d"]
+}
+
 // Part of a heading, as it's typed and as a reader sees it.
 table Words | typed: Str         | seen: Str {
   plain     | "Go"               | "Go"

@@ -49,7 +49,7 @@ pub table Setting | first: Str        | wrap: Str | margin: Str {
   heading         | "## Create\n"     | ""        | ""
 }
 
-pub type Gap = space | line_break | hard_break
+pub type Gap = space | line_break | hard_break | no_break | entity
 
 // What's typed on each side of a word, or of a whole paragraph, and isn't printed.
 pub table Markup | before: Str | after: Str {
@@ -63,7 +63,21 @@ pub table Markup | before: Str | after: Str {
   comment_below  | ""          | "\n<!-- c -->"
 }
 
-// `gaps` and `around_words` are repeated, for as many words as there are.
+// What else may be around each word, or around the whole paragraph, but not both: links don't nest.
+// A chapter's folder keeps some of these in its name. Their tutorial ends with `source`.
+pub table Wrapper | before: Str               | after: Str {
+  nothing         | ""                        | ""
+  link            | "["                       | "](https://example.com/a_b.py?add=`c`)"
+  titled_link     | "["                       | "](<a. b>\n'Add `z.py`. Or (not).')"
+  reference       | "["                       | "][the\nSOURCE]"
+  bold            | "<b>"                     | "</b>"
+  italic          | "<I><em>"                 | "</em ></I>"
+  attributes      | "<strong class=\"a. >\"\nid = b hidden>" | "</strong>"
+}
+
+pub const source = "\n[The  source]: https://example.com\n"
+
+// `gaps`, `wrappers` and `around_words` are repeated, for as many words as there are.
 pub data Typed {
   passage: Passage,
   lead: Lead,
@@ -71,6 +85,8 @@ pub data Typed {
   gaps: List<Gap>,
   around_words: List<Markup>,
   around_paragraph: Markup,
+  wrappers: List<Wrapper>,
+  wraps_paragraph: Bool,
 }
 
 pub fn Typed.markdown(self) -> Text {
@@ -86,9 +102,11 @@ pub fn Typed.markdown(self) -> Text {
         @around_words[at % @around_words.size]
       }
 
-      body.add(@marked_up(word.replace("~", @gap(at + 1, "")), markup))
+      typed = word.replace("~", @gap(at + 1, ""))
+      body.add(@marked_up(if @wraps_paragraph { typed } else { @wrapped(typed, at) }, markup))
     }
 
+    if @wraps_paragraph { body = @wrapped(body, number) }
     text.add(@marked_up(body, @around_paragraph))
     text.add("\n\n" + ["```", "x", "```\n"].map(line => "{@setting.margin}{line}\n").join(""))
   }
@@ -100,6 +118,14 @@ fn Typed.marked_up(self, text: Str, markup: Markup) -> Text {
   markup.before + text + markup.after.replace("\n", "\n{@setting.margin}")
 }
 
+fn Typed.wrapped(self, text: Str, at: Size) -> Text {
+  if @wrappers.is_empty() { return text }
+  wrapper = @wrappers[at % @wrappers.size]
+  (before, after) = (wrapper.before, wrapper.after)
+  before.replace("\n", "\n{@setting.margin}") + text + after.replace("\n", "\n{@setting.margin}")
+}
+
+// A gap in backticks has no `next_word`.
 fn Typed.gap(self, at: Size, next_word: Str) -> Text {
   // At the start of a line that's outside the item, "2)" would print as the list's next item.
   if @gaps.is_empty() or @setting is :lazy and next_word == "2)" { return " " }
@@ -107,6 +133,8 @@ fn Typed.gap(self, at: Size, next_word: Str) -> Text {
     :space => " "
     :line_break => "\n{@setting.wrap}"
     :hard_break => "  \n{@setting.wrap}"
+    :no_break => if next_word == "" { " " } else { "\u{a0}" }
+    :entity => if next_word == "" { " " } else { "&nbsp;" }
   }
 }
 

@@ -156,9 +156,42 @@ test "however they're typed, the steps are the ones that a reader sees" (all: Li
     if line.has('^') { starts.push(at) }
   }
 
-  tutorial = read(marked.replace("^", ""))
+  tutorial = read(marked.replace("^", "") + passages.source)
   expect tutorial.steps == all.filter_map(typed => typed.passage.step)
   expect tutorial.places.map(place => place.lines.first) == starts
+}
+
+test "brackets are a link only where Markdown makes one, and other markup stays" {
+  (name, is_link) = each(
+    ("[`a.py`]", true),
+    ("[`a.py`][]", true),
+    ("[`a.py`][`a.py`]", true),
+    ("[the file](x) [`a.py`]", true),
+    ("[`a.py`][STRASSE]", true),
+    ("[`a.py`][undefined]", false),
+    ("[`a.py`][hidden]", false),
+    ("[the file `a.py`]", false),
+    ("[`a.py`] (x)", false),
+    ("[`a.py`](x y)", false),
+    ("\\[`a.py`](x)", false),
+    ("![`a.py`](x)", false),
+    ("![`a.py`]", false),
+    ("[[`a.py`](x)](y)", false),
+    ("<a href=x>`a.py`</a>", false),
+    ("<u>`a.py`</u>", false),
+    ("<big>`a.py`</big>", false),
+    ("\\<b>`a.py`", false),
+    ("<b 1>`a.py`", false),
+    ("&#160;`a.py`", false),
+    ("\\&nbsp;`a.py`", false),
+  )
+  defined = "[`a.py`]: x\n> [straße]: y\n\n```\n[hidden]: z\n```"
+  expect (read("Delete {name}.\n\n{defined}").steps == [:delete("a.py")]) == is_link
+}
+
+test "a space of any kind at a paragraph's end doesn't hide the near miss before it" {
+  expect mistakes(above("Add this to `a.py`." + each("\u{a0}", "&nbsp;", "\u{202f} "), ""))
+    == [:misworded]
 }
 
 test "definitions of links change no step, whatever they come between" (
@@ -167,7 +200,7 @@ test "definitions of links change no step, whatever they come between" (
   is_tight: Bool,
 ) {
   text = all.map(typed => typed.with_definitions(definition, is_tight) + "# Next\n").join("")
-  tutorial = read("{definition.text}\n{text}".replace("^", ""))
+  tutorial = read("{definition.text}\n{text}{passages.source}".replace("^", ""))
   expect tutorial.steps == all.filter_map(typed => typed.passage.step)
   expect tutorial.chapters.size == all.size
 }
