@@ -19,7 +19,7 @@
 13. A step that skips lines and applies gives the same file, mark and links as it would with those lines written out.
 14. A quote that's in the file just as it's written never skips lines, so a tutorial that exported before quotes could skip exports the same files.
 15. `f` never turns dots that stood for my reader's lines into code.
-16. Steps are read as they're printed: a link's definition, or a blank line above a horizontal rule, changes no step's mark and no checkpoint.
+16. Steps are read as they're printed: a link around an instruction's words, a link's definition, or a blank line above a horizontal rule, changes no step's mark and no checkpoint.
 
 ## Other rules
 - A quote is text, compared byte for byte, so it may be part of a line. Occurrences that overlap count separately.
@@ -38,7 +38,7 @@
 - That holds even if the paragraph ends with a rename or a delete, whose code would otherwise be left out in silence (rule 8).
 - "A name that an earlier step names" is any valid name of a step above, even a broken one, and even if the file is gone. A rename names both of its files.
 - A rename or a delete is just its paragraph, so code below it is a plain listing. Indented code is never a rename, a delete or a near miss of one.
-- The "delete" of "force-delete" is a whole word, and a name that's a link's words still comes next, so both make near misses.
+- The "delete" of "force-delete" is a whole word, and a name still comes next if a `[` is before it, so both make near misses.
 - A near miss, its code and its "add:" or "with:" are one broken step.
 - A line break in a paragraph is a space, even in backticks. A blank line, a heading, a horizontal rule, a fence, a block quote or a new list item ends the paragraph. As in Markdown, a list can't interrupt one with a number other than 1.
 - As in Markdown, a line of `-` or `=` makes a heading only of a paragraph that's right above it, and only from inside that paragraph's list item or block quote.
@@ -49,6 +49,7 @@
 - A step begins on the line that has its first word, such as "create" or "in", not counting a "Now". A near miss that's known by its verb begins on the line of the first one, or where its paragraph's step does, if that's higher.
 - Only blank lines, comments and the definitions of links may come between the parts of a step. Nothing in an HTML comment counts, since it isn't printed, and a comment doesn't end a paragraph even on a line of its own. One that begins after other text on its line has to end in that paragraph, as in Markdown.
 - A link's definition is dimmed like a comment. As in Markdown, it can't interrupt a paragraph, so right below a line of text it's more of that text, and an indented line right below it isn't code.
+- Square brackets are a link only if Markdown makes one of them, so with a label that's defined nowhere they're read as typed. A label matches in any case, and may be defined above or below. A tag for bold or italics may be in any case, have attributes, or lack its partner.
 - Steps may be in list items that are indented by spaces. Code is never a step's if it's in a block quote or in `<pre>`, if a tab indents its fence or holds a line of it in a list item, or if it's indented with no fence. A near miss is still noticed above any of those.
 - The step that the caret is in counts as followed, from its first line.
 - A new step never splits a paragraph. It goes below the one that the caret is in, or above it if a step begins further down that paragraph. It's indented if a list item goes on below it.

@@ -12,6 +12,8 @@ If the working folder is removed and made again, as by switching branches, then 
 ## Writing steps
 The sentences that the reader sees are the ones that the editor follows, so there's no hidden markup to fall out of date. A step is an instruction at the end of a paragraph, in upper or lower case, and most are followed by fenced code. Ctrl-T writes one for you, for the file that the pane shows. It's read as it's printed, so you may wrap it anywhere, set it in bold or italics, or put a comment in it. What Markdown takes for a link's definition, such as `[docs]: https://example.com` or `[//]: # (check this)`, isn't printed, so like a comment it may come between the parts of a step.
 
+In a step or a near miss, outside backticks, a link counts as its words, whether its address is beside it or defined elsewhere. `&nbsp;` is a space, and `<b>`, `<strong>`, `<i>` and `<em>` are bold or italics. Other markup, such as an image, another HTML tag or `&#160;`, is read as it's typed, so an instruction that has some may go unnoticed.
+
 ````markdown
 # A first chapter
 
@@ -95,7 +97,7 @@ A code block that's in no step is a broken step if the last sentence of the para
 - the whole word create, add, append, insert or replace, in any case, outside backticks;
 - something in backticks that has a `.` or a `/` and no space.
 
-The first such name is marked uncertain, if it's a valid one. Sentences are divided by `.`, `!` or `?` followed by a space, outside backticks. So ``Add this to `a.py`:`` is broken. Word it as a step, or put another sentence above the block, such as "Run this:", to make it a plain listing.
+The first such name is marked uncertain, if it's a valid one. Sentences are divided by `.`, `!` or `?` followed by any kind of space, outside backticks. So ``Add this to `a.py`:`` is broken. Word it as a step, or put another sentence above the block, such as "Run this:", to make it a plain listing.
 
 A block is also broken under a lone "add:" or "with:", and under a paragraph that ends with a colon and has ``in `FILE`, add``, `after` or `replace` anywhere in it, but isn't a step that takes code. So a rename or a delete at its end doesn't excuse it.
 
@@ -117,7 +119,7 @@ All three quote the lines in full, and never skip any. So `f` changes nothing in
 ## Exporting
 Ctrl-E saves, and writes the reader's files at the end of each chapter to `checkpoints/01-a-first-chapter/` and so on. Add `--out FOLDER` to the command to use another folder, inside one that exists. The folder is replaced as a whole. The export is refused if a step is broken, or if the folder has a file that isn't just as the last export wrote it. It reads the folder again once the new files are written. Those are built beside the folder and swapped in, so a file that's saved in the folder after that second look, while they're being synced, is lost.
 
-A chapter's folder is named by its heading's words. Of a link or an image that's written as `[words](address)`, only the words count, and what's in backticks stays as typed. Other markup, such as an HTML tag, goes into the name, though bold, italics and comments don't.
+A chapter's folder is named by its heading's words. Of a link or an image that's written as `[words](address)`, only the words count, and what's in backticks stays as typed. Other markup, such as an HTML tag, `&nbsp;` or a link's label, goes into the name, though comments and Markdown's bold and italics don't.
 
 If the folder's last export came from another tutorial, Ctrl-E names it, and asks. `o` replaces that export, which then belongs to this tutorial, and Esc leaves the folder as it was. `o` never lets an export destroy a file that was added or edited there. A tutorial is known by where it is from the export folder, however the command spells either path. So moving or copying the two together changes nothing, and a renamed tutorial is asked about once. An export from an older version, which doesn't name its tutorial, is replaced without asking.
 

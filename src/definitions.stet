@@ -14,6 +14,21 @@ pub fn read(paragraph: Str) -> (List<Text>, Size) {
   (labels, paragraph[..paragraph.size - rest.size].count("\n"))
 }
 
+// Whether the text begins with a label that's one of the `defined` ones.
+pub fn has_label(text: Str, defined: Set<Text>) -> Bool {
+  not defined.is_empty() and split_label(text) is some((label, _)) and defined.has(label)
+}
+
+// The text follows some words in square brackets. If those are a link whose address is defined
+// elsewhere, this returns what follows the link. With no label of its own, the words are its label.
+pub fn skip_reference(text: Str, are_words_defined: Bool, defined: Set<Text>) -> Str? {
+  if split_label(text) is some((label, after)) {
+    return if defined.has(label) { after } else { none }
+  }
+
+  if are_words_defined { text.trim_prefix("[]") } else { none }
+}
+
 // This limit is Markdown's.
 const max_label_characters = 999
 

@@ -159,7 +159,7 @@ fn last_word(text: Str) -> Text {
 // Nobody can recognize every wording, so this takes any last sentence that has both one of a few
 // verbs and something like a file's name.
 pub fn read_near_miss(passage: Printed) -> Instruction? {
-  text = passage.text.trim_end()
+  text = trim_end(passage.text)
   start = last_sentence_start(text)
   file = try first_file(passage, start)
   verb_at = start + try find_verb(text[start..])
@@ -182,7 +182,8 @@ pub fn find_mention(paragraph: Printed, named: Set<Text>) -> Mention? {
   none
 }
 
-// Where the verb begins, if the text ends with one and any "the file". A name may begin a link.
+// Where the verb begins, if the text ends with one and any "the file". A "[" may be before the
+// name.
 fn removal_start(text: Str) -> Size? {
   before_name = trim_end(text).trim_suffix("[")
   end = start_of_words("the file", before_name) else before_name.size
@@ -201,7 +202,9 @@ fn own_literal(paragraph: Printed, named: Set<Text>) -> Int? {
 
 fn last_sentence_start(text: Str) -> Size {
   for at in reverse 1..text.size {
-    if text[at].is_space() and text[at - 1] is '.' | '!' | '?' { return at }
+    if text[at - 1] is '.' | '!' | '?' and text.bytes.decode_char(at)?.0.is_space() == true {
+      return at
+    }
   }
 
   0

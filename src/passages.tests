@@ -65,13 +65,13 @@ pub table Markup | before: Str | after: Str {
 
 // What else may be around each word, or around the whole paragraph, but not both: links don't nest.
 // A chapter's folder keeps some of these in its name. Their tutorial ends with `source`.
-pub table Wrapper | before: Str               | after: Str {
-  nothing         | ""                        | ""
-  link            | "["                       | "](https://example.com/a_b.py?add=`c`)"
-  titled_link     | "["                       | "](<a. b>\n'Add `z.py`. Or (not).')"
-  reference       | "["                       | "][the\nSOURCE]"
-  bold            | "<b>"                     | "</b>"
-  italic          | "<I><em>"                 | "</em ></I>"
+pub table Wrapper | before: Str                              | after: Str {
+  nothing         | ""                                       | ""
+  link            | "["                                      | "](https://example.com/a_b.py?add=`c`)"
+  titled_link     | "["                                      | "](<a. b>\n'Add `z.py`. Or (not).')"
+  reference       | "["                                      | "][the\nSOURCE]"
+  bold            | "<b>"                                    | "</b>"
+  italic          | "<I><em>"                                | "</em ></I>"
   attributes      | "<strong class=\"a. >\"\nid = b hidden>" | "</strong>"
 }
 

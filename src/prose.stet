@@ -1,17 +1,23 @@
-// A paragraph's words, as they're printed: without comments, or the marks for bold and italics.
+// A paragraph's words, as they're printed: without comments, the addresses of links, or the marks
+// for bold and italics.
 import ./addresses
+import ./definitions
+import ./tags
 
 // Something in backticks, and the offset of the backtick that stands for it in the printed text.
 pub data Literal { at: Size, text: Text }
 
+// Where a "[" or a "![" is in the printed text. It `is_defined` if the words after it are a label.
+data Opening { start: Size, end: Size, is_image: Bool, is_defined: Bool }
+
 // `text` is one line. Each of the `literals` is a single backtick there, so nothing inside one can
 // be taken for a word. `breaks` has the offset of each line break that was typed, and `openings`
-// has the start and end of each "[" or "![" that may yet begin a link.
+// has those that may yet begin a link.
 pub type Printed {
   pub readonly text: Text = "",
   pub readonly literals: List<Literal> = [],
   breaks: List<Size> = [],
-  openings: List<(Size, Size)> = [],
+  openings: List<Opening> = [],
 }
 
 // Which of the paragraph's typed lines has the printed text's byte at this offset.
@@ -27,24 +33,30 @@ fn Printed.in_full(self) -> Text {
   text
 }
 
-const special = ascii_set("\n`\\*_<")
-const special_with_links = ascii_set_where(c => special.has(c) or c is '!' | '[' | ']')
+const special = ascii_set("\n`\\*_<&![]")
 const escapable = ascii_set_where(c => c is '!'..='/' | ':'..='@' | '['..='`' | '{'..='~')
 
-// Links stay as they're typed.
-pub fn print(typed: Str) -> Printed { print_with(typed, special) }
+// `defined` has the labels that the tutorial defines. Images stay as they're typed.
+pub fn print(typed: Str, defined: Set<Text> = Set()) -> Printed {
+  print_with(typed, Context { defined, is_title: false })
+}
 
-// One line, with its literals in place. Of a link or an image, it has just the words.
-pub fn print_title(typed: Str) -> Text { print_with(typed, special_with_links).in_full() }
+// One line, with its literals in place. Of a link or an image whose address is beside it, it has
+// just the words. HTML and other links stay as they're typed, since folders are named by this.
+pub fn print_title(typed: Str) -> Text {
+  print_with(typed, Context { defined: Set(), is_title: true }).in_full()
+}
 
-fn print_with(typed: Str, marks: AsciiSet) -> Printed {
+data Context { defined: read Set<Text>, is_title: Bool }
+
+fn print_with(typed: Str, context: Context) -> Printed {
   var printed = Printed {}, rest = typed
 
   // Without this, each "<!--" that's never closed would search to the end.
   after_comments = (typed.cut_last_text("-->").1 else typed).size
-  while rest.bytes.find_in(marks) is some(at) {
+  while rest.bytes.find_in(special) is some(at) {
     printed.text.add(rest[..at])
-    end = at + printed.add_special(rest[at..], rest.size - at > after_comments)
+    end = at + printed.add_special(rest[at..], rest.size - at > after_comments, context)
     printed.breaks.grow_by(rest[at..end].count("\n"), printed.text.size)
     rest = rest[end..]
   }
@@ -54,11 +66,12 @@ fn print_with(typed: Str, marks: AsciiSet) -> Printed {
 }
 
 // Prints what `rest` begins with, and returns how many bytes that took.
-fn Printed.add_special(edit self, rest: Str, may_be_comment: Bool) -> Size {
+fn Printed.add_special(edit self, rest: Str, may_be_comment: Bool, context: Context) -> Size {
   if rest[0] == '`' { return @add_backticks(rest) }
   if rest[0] is '*' | '_' { return @add_emphasis(rest) }
-  if rest[0] == '[' or rest.starts_with("![") { return @add_opening(rest) }
-  if rest[0] == ']' and @end_link(rest) is some(size) { return size }
+  if rest[0] == '[' or rest.starts_with("![") { return @add_opening(rest, context) }
+  if rest[0] == ']' and @end_link(rest, context) is some(size) { return size }
+  if not context.is_title and @add_html(rest) is some(size) { return size }
   if may_be_comment and rest.starts_with("<!--") and rest.bytes.find_bytes("-->") is some(close) {
     return close + "-->".size
   }
@@ -74,23 +87,37 @@ fn Printed.add_special(edit self, rest: Str, may_be_comment: Bool) -> Size {
   size
 }
 
-fn Printed.add_opening(edit self, rest: Str) -> Size {
-  size = if rest[0] == '!' { 2 } else { 1 }
-  @openings.push((@text.size, @text.size + size))
+fn Printed.add_html(edit self, rest: Str) -> Size? {
+  if rest.starts_with("&nbsp;") {
+    @text.push(' ')
+    return "&nbsp;".size
+  }
+
+  rest.size - (try tags.skip_emphasis(rest)).size
+}
+
+fn Printed.add_opening(edit self, rest: Str, context: Context) -> Size {
+  is_image = rest[0] == '!'
+  size = if is_image { 2 } else { 1 }
+  is_defined = definitions.has_label(rest, context.defined)
+  @openings.push(Opening { start: @text.size, end: @text.size + size, is_image, is_defined })
   @text.add(rest[..size])
   size
 }
 
 // If the "]" that `rest` begins with ends a link's words, this takes back the link's opening, and
 // returns how many more bytes the link has.
-fn Printed.end_link(edit self, rest: Str) -> Size? {
-  (start, end) = try @openings.pop()
-  after = try addresses.skip(rest[1..])
+fn Printed.end_link(edit self, rest: Str, context: Context) -> Size? {
+  Opening { start, end, is_image, is_defined } = try @openings.pop()
+  if is_image and not context.is_title { return none }
+  after = addresses.skip(rest[1..])
+    else try definitions.skip_reference(rest[1..], is_defined, context.defined)
   @text.replace_range(start, end, "")
-  for edit literal in @literals {
-    if literal.at >= end { literal.at -= end - start }
-  }
-
+  first_literal = @literals.partition_point(literal => literal.at < end)
+  for edit literal in @literals[first_literal..] { literal.at -= end - start }
+  first_break = @line_at(start)
+  for edit at in @breaks[first_break..] { at -= end - start }
+  if not context.is_title { @openings.clear() }  // No link is inside another.
   rest.size - after.size
 }
 

@@ -68,6 +68,7 @@ pub fn from_blocks(all: [Block]) -> Tutorial {
   claim if markdown.are_in_order(all) { has_chapters_of(result, all) }
 
   printed = all.filter(block => block.content is not :comment | :definitions(_))
+  defined = labels_in(all)
   var tutorial = Tutorial {}, named = Set<Text>(), at = 0
 
   // Leaving out what isn't printed keeps the blocks in order, and keeps every heading.
@@ -86,7 +87,7 @@ pub fn from_blocks(all: [Block]) -> Tutorial {
       tutorial.chapters.push(Chapter { title, first_step: tutorial.steps.size })
     }
 
-    var parser = StepParser { rest: printed[at..], place: Place { lines: span(block) } }
+    var parser = StepParser { rest: printed[at..], place: Place { lines: span(block) }, defined }
     step = parser.read_step(block, named) else continue
     named.extend(step.names())
     tutorial.steps.push(step)
@@ -106,11 +107,21 @@ pub fn from_blocks(all: [Block]) -> Tutorial {
 
 pub fn span(block: Block) -> Span { Span { first: block.first, last: block.last } }
 
+// A link may use a definition from anywhere in the tutorial.
+fn labels_in(all: [Block]) -> Set<Text> {
+  var found = Set<Text>()
+  for block in all {
+    if block.content is :definitions(labels) { found.extend(labels) }
+  }
+
+  found
+}
+
 // The words of a paragraph or a heading.
-fn words_of(block: Block) -> Printed? {
+fn words_of(block: Block, defined: Set<Text>) -> Printed? {
   match block.content {
-    :prose(typed) => prose.print(typed.text)
-    :heading(_, title) => prose.print(title.trim_end_chars("#"))
+    :prose(typed) => prose.print(typed.text, defined)
+    :heading(_, title) => prose.print(title.trim_end_chars("#"), defined)
     :fenced(_) | :stray_code | :rule | :comment | :definitions(_) => none
   }
 }
@@ -119,8 +130,8 @@ fn is_paragraph(block: Block) -> Bool {
   block.content is :prose(typed) and typed.form is not :underlined
 }
 
-fn link_in(block: Block) -> Verb? {
-  if is_paragraph(block) { instructions.read_link(try words_of(block)) } else { none }
+fn link_in(block: Block, defined: Set<Text>) -> Verb? {
+  if is_paragraph(block) { instructions.read_link(try words_of(block, defined)) } else { none }
 }
 
 // Whether it's printed as code, but can't be a step's.
@@ -128,8 +139,9 @@ fn is_stray(block: Block) -> Bool { block.content is :stray_code or is_indented(
 
 fn is_indented(block: Block) -> Bool { block.content is :prose(typed) and typed.form is :indented }
 
-// `rest` is the blocks that the step hasn't taken, and `place` covers those that it has.
-type StepParser { rest: [Block], place: Place }
+// `rest` is the blocks that the step hasn't taken, and `place` covers those that it has. `defined`
+// has the labels of links.
+type StepParser { rest: [Block], place: Place, defined: read Set<Text> }
 
 // Whether it has only moved on from `earlier`, past no heading, and its place ends where it
 // stopped.
@@ -147,7 +159,7 @@ fn StepParser.read_step(edit self, first: Block, named: Set<Text>) -> Step? {
   claim @follows(old self)
   claim result is not none or @rest == old @rest
 
-  words = try words_of(first)
+  words = try words_of(first, @defined)
   step = @read_worded_step(first, words, named)
   if not is_paragraph(first) or is_indented(first) { return step }
   mention = instructions.find_mention(words, named) else return step
@@ -164,7 +176,7 @@ fn StepParser.read_worded_step(edit self, first: Block, words: Printed, named: S
   claim result is not none or @rest == old @rest
 
   instruction = @instruction_in(first, words, named) else {
-    if not @has_code_below(first) or link_in(first) is none { return none }
+    if not @has_code_below(first) or link_in(first, @defined) is none { return none }
     @place.mistake = :no_instruction
     if @is_at_fence() { @advance() } else { @skip_stray_code() }
     return :garbled(none)
@@ -214,7 +226,7 @@ fn StepParser.read_rest(edit self, instruction: Instruction) -> Step fails Mista
   if verb is :create_in_place { @note(:named_place) }
   var code = if verb.has_code() { @read_code() } else { "" }, quoted = ""
   if verb is :add_after | :replace | :misworded | :create_in_place {
-    link = if @rest.first() is some(block) { link_in(block) } else { none }
+    link = if @rest.first() is some(block) { link_in(block, @defined) } else { none }
     if link is none { fail Mistake.no_link(verb) }
     @advance()
     (@place.quote, @place.code) = (@place.code, none)
