@@ -57,6 +57,10 @@ test "a comment doesn't end a paragraph, or hide the words after it" {
   expect outline("<!--\n--> a\n- <!-- b -->\n  c") == "0-1 prose|2-2 comment|3-3 prose"
 }
 
+test "a paragraph that begins with a definition stays in its block quote, however it's wrapped" {
+  expect outline("> [A  b]: c\nd\n> [e]: f") == "0-0 defines a b|1-2 prose"
+}
+
 test "a fence may be indented as far as its list item allows" {
   expect outline("1. a\n\n    ```\n    x\n\n     y\n    ```") == "0-0 prose|2-6 code x\n\n y\n"
   expect outline("- a\n  10) b\n      ```\n      x\n      ```") == "0-1 prose|2-4 code x\n"
