@@ -165,6 +165,7 @@ Besides what's named above:
 - The whole way from Markdown to the screen and the disk. src/books.tests draws tutorials, and follows them with a reader of its own.
 - That a save or an export goes ahead when it should, and that a new step leaves the others as they were.
 - That Ctrl-T and `f` put just the file's text in a listing, and which line a listing is said to differ at.
+- That `f` leaves a replace alone if its quote and its new code each have dots.
 - Saving and exporting on a full disk or through a power cut, and exporting on a failing disk or while another program writes.
 - Finding the working folder again once it has been removed.
 - What each editing key does, where undo leaves the caret, the clues, and keeping unsaved text after a signal.
