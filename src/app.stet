@@ -8,7 +8,6 @@ import ./dots
 import ./editor { Editor }
 import ./export
 import ./files_pane { FilesPane }
-import ./nesting
 import ./places { Paths }
 import ./review { Review }
 import ./rules
@@ -214,19 +213,21 @@ fn App.is_at_broken_replace_with_dots(self) -> Bool {
   place = @review.tutorial.places[step]
   quote = place.quote else return false
   if not place.is_replace or @review.verdicts[step] is not :broken(_) { return false }
-  has_new_dots = if place.code is some(code) {
-    @lines_of(code).any(dots.are_in)
-  } else {
-    // The new code has no fence of its own, and may be in a block quote.
-    below = Span { first: quote.last + 1, last: place.lines.last }
-    @lines_of(below).any(line => dots.are_in(nesting.bare(line)))
-  }
 
-  has_new_dots and @lines_of(quote).any(dots.are_in)
+  // New code that has no proper fence is what's left of the step.
+  code = place.code else Span { first: quote.last + 1, last: place.lines.last }
+  @has_dots(quote) and @has_dots(code)
 }
 
-fn App.lines_of(self, span: Span) -> List<Str> {
-  List.filled_by(span.last + 1 - span.first, at => @editor.buffer.lines.line(span.first + at))
+fn App.has_dots(self, code: Span) -> Bool {
+  quotes = @review.quotes_around(code.last)
+  for line in code.first..=code.last {
+    var text = @editor.buffer.lines.line(line)
+    for _ in 0..quotes { text = text.trim_start().trim_prefix(">") }
+    if not dots.lines_in(text).is_empty() { return true }
+  }
+
+  false
 }
 
 fn App.replace_code(edit self, block: Span, code: Code) {

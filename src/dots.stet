@@ -17,8 +17,6 @@ pub fn sides(quote: Str) -> Sides? {
   Sides { above: quote[..start], below: quote[end..] }
 }
 
-pub fn are_in(text: Str) -> Bool { not lines_in(text).is_empty() }
-
 // Where each line that has only the dots begins.
 pub fn lines_in(text: Str) -> List<Size> {
   claim result == rules.dotted_lines(text.bytes)

@@ -26,8 +26,8 @@ pub type Content =
   | definitions(labels: List<Text>)
 
 // `first` and `last` are lines, which count from 0. `margin` is that of the list items that go on
-// from above the block.
-pub data Block { first: Size, last: Size, margin: Size, content: Content }
+// from above the block, and `quotes` is how many block quotes it's in.
+pub data Block { first: Size, last: Size, margin: Size, quotes: Size, content: Content }
 
 const min_fence_size = 3
 
@@ -69,7 +69,8 @@ pub fn blocks(text: Str) -> List<Block> {
     is_joined = open is some(at) and found[at].join(content, lines[..first + size])
     if not is_joined {
       if content is not :comment { open = found.size }
-      found.push(Block { first, last: first + size - 1, margin: line.kept_margin(), content })
+      (margin, quotes) = (line.kept_margin(), line.containers.count(each => each is :quote))
+      found.push(Block { first, last: first + size - 1, margin, quotes, content })
     }
 
     // A paragraph stays in its containers even if it's wrapped with no indentation and no marks.

@@ -13,7 +13,7 @@ pub type Verdict = sound | doubtful | suspicious | broken(Problem)
 // A `listing` is a code block that's in no step.
 pub type Role = prose | chapter | section | comment | listing | instruction | fence | quote | code
 
-data Position { lines: Span, margin: Size }
+data Position { lines: Span, margin: Size, quotes: Size }
 
 // `marked` has those of the blocks that aren't prose, and `verdicts` has an entry for each step.
 pub type Review {
@@ -56,7 +56,11 @@ pub fn of(text: Str, previous: read Review? = none) -> Review {
   Review {
     tutorial: parsed,
     verdicts,
-    blocks: blocks.map(block => Position { lines: tutorial.span(block), margin: block.margin }),
+    blocks: blocks.map(block => Position {
+      lines: tutorial.span(block),
+      margin: block.margin,
+      quotes: block.quotes,
+    }),
     marked: blocks.filter_map(mark),
   }
 }
@@ -136,6 +140,11 @@ pub fn Review.line_for_new_step(self, line: Size) -> Size {
 // How far to indent a new step above this line, so that it ends no list item that goes on below.
 pub fn Review.margin_above(self, line: Size) -> Size {
   @blocks.first_where(each => each.lines.first >= line)?.margin else 0
+}
+
+// How many block quotes are around the block that has this line.
+pub fn Review.quotes_around(self, line: Size) -> Size {
+  @blocks.first_where(each => each.lines.has(line))?.quotes else 0
 }
 
 pub fn Review.role(self, line: Size) -> Role {

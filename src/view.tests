@@ -1007,12 +1007,9 @@ table Layout | text: Str                                         | is_replace: B
   quoted     | "In `a.py`, replace:\n```\nQ\n```\nwith:\n> ```\n> C\n> ```" | true
 }
 
-test "whatever a step is broken for, `f` mends its quote unless that would make code of dots" (
-  quote: Excerpt,
-  code: Excerpt,
-  layout: Layout,
-  has_crs: Bool,
-) {
+test "whatever a step is broken for, `f` mends its quote unless that would make code of dots" {
+  (quote, code, layout) = (each(Excerpt.all), each(Excerpt.all), each(Layout.all))
+  has_crs = each(false, true)
   margin = layout.text.cut('C').0.cut_last('\n').1 else ""
   step = layout.text.replace("Q", quote.text).replace("C", code.text.replace("\n", "\n{margin}"))
   text = after_five_lines(if has_crs { step.replace("\n", "\r\n") } else { step })
