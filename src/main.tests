@@ -166,6 +166,9 @@ test "whatever becomes of the working folder, the writing goes to the one that t
       io.remove_tree(system.any_path(before))
       put("/here/{tutorial}", saved)
     } else if home != before {
+      // The fake disk goes on saying that the moved tutorial is in /here, so an earlier export
+      // would seem to be another's. test/working_folder.py moves one.
+      io.remove_tree(system.any_path("/here/{out}"))
       io.rename("/here", "/there")
       put("/here/{tutorial}", "Another book")
     }

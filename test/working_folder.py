@@ -86,3 +86,13 @@ with Editor() as editor:
     editor.docs.rename(editor.top / "guide")
     editor.press(CTRL_S, b"Saved")
     assert (editor.top / "guide/t.md").read_text() == TYPED and not editor.docs.exists()
+
+# An export that moves with the folder is still this tutorial's, whatever takes the folder's place.
+with Editor() as editor:
+    editor.press(CTRL_E, b"Exported")
+    editor.docs.rename(editor.top / "guide")
+    editor.make_docs("Theirs.")
+    editor.press(b"\r\r# Two", b"(unsaved)")
+    editor.press(CTRL_E, b"Exported")
+    assert (editor.top / "guide/checkpoints/02-two/a.py").read_text() == "x = 1\n"
+    assert os.listdir(editor.docs) == ["t.md"] and (editor.docs / "t.md").read_text() == "Theirs."
