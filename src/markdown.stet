@@ -65,6 +65,7 @@ pub fn blocks(text: Str) -> List<Block> {
     (content, size) =
       read_definitions(lines[first..], line, depth) else read_block(lines[first..], line, depth)
     is_wrapped = depth is not none and content is :prose(_)
+    is_underline = content is :prose(typed) and typed.form is :underlined
     depth = if content.may_go_on() { depth else line.containers.size } else { none }
     is_joined = open is some(at) and found[at].join(content, lines[..first + size])
     if not is_joined {
@@ -74,7 +75,7 @@ pub fn blocks(text: Str) -> List<Block> {
     }
 
     // A paragraph stays in its containers even if it's wrapped with no indentation and no marks.
-    if not (is_joined or is_wrapped) or line.kept < line.containers.size {
+    if is_underline or not (is_joined or is_wrapped) or line.kept < line.containers.size {
       containers = line.containers
     }
 

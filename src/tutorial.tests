@@ -556,6 +556,10 @@ test "a rule divides what's above it from what's below, with or without a blank 
     == [own, below.step].filter_map(step => step)
 }
 
+test "a heading that's wrapped before a number leaves no list item open below its underline" {
+  expect read("That was step\n2. And so on.\n---\n\n    Delete `d.py`.").steps == []
+}
+
 test "from outside its list item or block quote, no line makes a paragraph a heading" {
   start = create("a.py", "") + each("- ", "> ", "1. - ") + "Delete `a.py`.\n"
   expect read(start + "-").steps[1..] == [:delete("a.py")]  // That's an empty item.
