@@ -1,25 +1,20 @@
 # Notes
 
-## Open questions about the spec
-- Should saving follow a working folder that's both moved and remade, in either order? The program's limits name its files by where it started, so that would take leave to edit any file. Today it looks for a new folder only where it started.
+There are no open questions about the spec.
 
 ## Rules that must always hold
 1. A step that quotes some text applies only when that's in my reader's file exactly once, and it changes nothing but that spot. A quote that skips lines has to fit exactly one passage.
 2. A step that fails changes no file, and its file is marked uncertain from there on. For a rename, both names are. Nothing ends that, not even a rewrite, a delete or a listing that matches.
 3. A chapter's checkpoint has exactly the files that my reader has after following the printed steps to the end of that chapter, with nothing left under a name that's gone. If any step is broken, nothing is exported.
-4. The pane shows the files as they stand at my caret, and each line leads to the step that wrote it.
+4. The pane shows the files as they stand at my caret, and each line leads to its origin, the step that wrote it.
 5. I never lose writing: a save keeps every byte, undo brings back what I had, and nothing is discarded or overwritten unless I say so.
-6. An export never writes outside its folder, except to build it beside that folder, and never destroys a file that it didn't write, whatever I answer. README.md has the one limit that follows from building it there.
-7. Wrapping an instruction at its spaces, or setting it in bold or italics, changes no step's mark and no checkpoint.
-8. A code block under a near miss, as README.md defines one, is never left out of an export in silence.
-9. A "create" that names a place before it, as README.md defines that, is never exported, however it's wrapped or set in bold.
-10. One tutorial's export never replaces another's unless I say so.
-11. A listing is accepted only if it's my reader's file at that point, byte for byte, and it never changes a file or a line's link.
-12. A rename changes only the name. The file's bytes, its lines' links and its uncertainty go with it, and no other file is lost.
-13. A step that skips lines and applies gives the same file, mark and links as it would with those lines written out.
-14. A quote that's in the file just as it's written never skips lines, so a tutorial that exported before quotes could skip exports the same files.
-15. `f` never turns dots that stood for my reader's lines into code.
-16. Steps are read as they're printed: a link around an instruction's words, a link's definition, or a blank line above a horizontal rule, changes no step's mark and no checkpoint.
+6. An export never writes outside its folder, except to build it beside that folder. It never replaces another tutorial's export unless I say so, and whatever I answer, it never destroys a file that it didn't write. README.md has the one limit that follows from building it beside the folder.
+7. Steps are read as they're printed. None of these changes a step's mark or a checkpoint: wrapping an instruction at its spaces, setting it in bold or italics, a link around its words, a link's definition, or a blank line above a horizontal rule.
+8. A step that skips lines and applies gives the same file, mark and origins as it would with those lines written out. A quote that's in the file just as it's written never skips lines.
+9. A near miss, as README.md defines one, is never exported, and the code below it is never left out of an export in silence. That includes a "create" that names a place before it.
+10. A listing is accepted only if it's my reader's file at that point, byte for byte, and it never changes a file or a line's origin.
+11. A rename changes only the name. The file's bytes, its lines' origins and its uncertainty go with it, and no other file is lost.
+12. `f` never turns dots that stood for my reader's lines into code.
 
 ## Other rules
 - A quote is text, compared byte for byte, so it may be part of a line. Occurrences that overlap count separately.
@@ -35,7 +30,7 @@
 - A half-written step is broken, and not prose. A heading is never an instruction, though it may be a near miss.
 - "Create `a.py`:" isn't a step if more words follow it in its paragraph, even on the next line. The rule for near misses still applies to it.
 - A near miss that begins "in `FILE`," counts anywhere in its paragraph. So a second sentence, as in "In `a.py`, add logging. Run this:", makes a plain listing only if it's in a paragraph of its own.
-- That holds even if the paragraph ends with a rename or a delete, whose code would otherwise be left out in silence (rule 8).
+- That holds even if the paragraph ends with a rename or a delete, whose code would otherwise be left out in silence (rule 9).
 - "A name that an earlier step names" is any valid name of a step above, even a broken one, and even if the file is gone. A rename names both of its files.
 - A rename or a delete is just its paragraph, so code below it is a plain listing. Indented code is never a rename, a delete or a near miss of one.
 - The "delete" of "force-delete" is a whole word, and a name still comes next if a `[` is before it, so both make near misses.
