@@ -47,6 +47,15 @@ fn Writer.press(edit self, keys: Str) -> Text {
 
 fn saved() -> Text { Fs.files["t.md"].utf8_lossy() }
 
+const one_line = "x = 1\n"
+const two_lines = "x = 1\ny = 2\n"
+const five_lines = "begin\nx = 1\ny = 2\nend\nz = 3\n"
+
+// A chapter whose first step creates a.py with this code, which begins on line 5. The parts follow.
+fn after_step_one(code: Str, parts: [Str]) -> Text {
+  "# One\n\nCreate `a.py`:\n\n```\n{code}```\n\n" + parts.join("\n\n") + "\n"
+}
+
 test "what's typed is shown, and Ctrl-S saves it" {
   var writer = start("b\n")
   screen = writer.press("a\tq\r")
@@ -378,20 +387,7 @@ test "it asks exactly when the export is another tutorial's, however they're nam
   }
 }
 
-// A tutorial that creates a.py, and then has these parts from line 8 on.
-fn after_one(parts: [Str]) -> Text {
-  "# One\n\nCreate `a.py`:\n\n```\nx = 1\n```\n\n" + parts.join("\n\n") + "\n"
-}
-
 const z_block = "```\nz = 3\n```"
-
-// Presses Ctrl-E, and returns each file of the first checkpoint as "name: text".
-fn Writer.export(edit self) -> List<Text> {
-  _ = @press(ctrl('e'))
-  Fs.files
-    .filter_map((path, bytes) => "{try path.strip_prefix("out/01-one/")}: {bytes.utf8_lossy()}")
-    .sorted()
-}
 
 test "an instruction is read as it's printed" {
   instruction = each(
@@ -401,24 +397,24 @@ test "an instruction is read as it's printed" {
     "Create **`b.py`**:",
     "Create `b.py`: <!-- check -->",
   )
-  var writer = start(after_one([instruction, z_block]))
+  var writer = start(after_step_one(one_line, [instruction, z_block]))
   expect writer.press("").contains("2 steps, none broken")
-  expect writer.export() == ["a.py: x = 1\n", "b.py: z = 3\n"]
+  expect writer.export() == ["01-one/a.py: x = 1\n", "01-one/b.py: z = 3\n"]
 }
 
 test "in a file with both kinds of line break, typing at a line's end puts no CR in the code" {
-  var writer = start(after_one([]).replace("\n", "\r\n") + "The end.\n")
+  var writer = start(after_step_one(one_line, []).replace("\n", "\r\n") + "The end.\n")
   _ = writer.press(down.repeat(5) + end + "0")
-  expect writer.export() == ["a.py: x = 10\n"] and saved().contains("x = 10\r\n")
+  expect writer.export() == ["01-one/a.py: x = 10\n"] and saved().contains("x = 10\r\n")
 }
 
 test "a file's name keeps its underscores" {
-  var writer = start(after_one(["__Create `pkg/__init__.py`:__", z_block]))
-  expect writer.export() == ["a.py: x = 1\n", "pkg/__init__.py: z = 3\n"]
+  var writer = start(after_step_one(one_line, ["__Create `pkg/__init__.py`:__", z_block]))
+  expect writer.export() == ["01-one/a.py: x = 1\n", "01-one/pkg/__init__.py: z = 3\n"]
 }
 
 test "a wrapped step begins at its \"in\", and its quote can be fixed" {
-  text = after_one([
+  text = after_step_one(one_line, [
     "First some words.\nNow, in\n`a.py`,\nreplace:",
     "```\nx = 9\n```",
     each("with:", "**with:**"),
@@ -429,26 +425,27 @@ test "a wrapped step begins at its \"in\", and its quote can be fixed" {
   expect screen.contains("2 ✗ Now, in") and screen.contains("after step 1")
   expect writer.press(ctrl('n') + ctrl('o') + "f").contains("2 steps, none broken")
   expect writer.state.text() == text.replace("x = 9", "x = 1")
-  expect writer.export() == ["a.py: x = 2\n"]
+  expect writer.export() == ["01-one/a.py: x = 2\n"]
   _ = writer.press(ctrl('o') + "\r")
   expect writer.state.editor.buffer.lines.line(writer.state.caret_line()) == "x = 2"
 }
 
 test "a new step doesn't cut a wrapped instruction's paragraph in two" {
-  var writer = start(after_one(["We call `f(a,\nb)`, so create `b.py`:", z_block]))
+  var writer = start(after_step_one(one_line, ["We call `f(a,\nb)`, so create `b.py`:", z_block]))
   expect writer.press(down.repeat(8) + ctrl('o') + "ay = 2").contains("3 steps, none broken")
-  expect writer.export() == ["a.py: x = 1\ny = 2\n", "b.py: z = 3\n"]
+  expect writer.export() == ["01-one/a.py: x = 1\ny = 2\n", "01-one/b.py: z = 3\n"]
 }
 
 test "a new step in a list item leaves the item's later steps whole" {
   item = (create("b.py", "y\n") + create("c.py", "z\n")).lines().map(line => "    {line}")
-  var writer = start(after_one(["1. More files.", item.join("\n")]))
+  var writer = start(after_step_one(one_line, ["1. More files.", item.join("\n")]))
   expect writer.press(down.repeat(10) + ctrl('o') + "aone\rtwo").contains("4 steps, none broken")
-  expect writer.export() == ["a.py: x = 1\n", "b.py: y\none\ntwo\n", "c.py: z\n"]
+  expect writer.export()
+    == ["01-one/a.py: x = 1\n", "01-one/b.py: y\none\ntwo\n", "01-one/c.py: z\n"]
 }
 
 test "a new step doesn't come between a near miss and its code" {
-  var writer = start(after_one(["Add this to `a.py`:", "    z = 3"]))
+  var writer = start(after_step_one(one_line, ["Add this to `a.py`:", "    z = 3"]))
   expect writer.press(ctrl('n') + ctrl('o') + "ay = 2").contains("3 steps, 1 broken")
 }
 
@@ -511,14 +508,14 @@ test "nor does it in any nest of lists, and it has what's quoted and typed" (mov
 test "a near miss is a broken step, and stops the export" {
   near_miss =
     each("Create a file called `b.py`:", "Create `b.py` with this code:", "### Create `b.py`")
-  var writer = start(after_one([near_miss, z_block]))
+  var writer = start(after_step_one(one_line, [near_miss, z_block]))
   screen = writer.press(ctrl('n'))
   expect screen.contains("2 steps, 1 broken") and screen.contains("b.py ?")
   expect writer.press(ctrl('e')).contains("Nothing was exported") and Fs.files.keys() == ["t.md"]
 }
 
 test "the advice on a near miss fits on a standard terminal" {
-  var writer = start(after_one(["Add this to `a.py`:", z_block]))
+  var writer = start(after_step_one(one_line, ["Add this to `a.py`:", z_block]))
   writer.session.resize((80, 24))
   screen = writer.press(ctrl('n'))
   expect screen.contains("\"Create `FILE`:\"") and screen.contains("\"Run this:\"")
@@ -526,7 +523,11 @@ test "the advice on a near miss fits on a standard terminal" {
 }
 
 test "a near miss leaves later steps on its file in doubt" {
-  var writer = start(after_one(["Add this to `a.py`:", z_block, replacing("a.py", "x = 1", "")]))
+  var writer = start(after_step_one(one_line, [
+    "Add this to `a.py`:",
+    z_block,
+    replacing("a.py", "x = 1", ""),
+  ]))
   screen = writer.press("")
   expect screen.contains("1 ✓ Create") and screen.contains("2 ✗ Add") and screen.contains("3 ? In")
 }
@@ -540,9 +541,9 @@ test "code under any other sentence is a plain listing" {
     "The address is in `a.py`:",
     "Add this to `a.py`.\n\nRun this:",
   )
-  var writer = start(after_one([sentence, z_block]))
+  var writer = start(after_step_one(one_line, [sentence, z_block]))
   expect writer.press("").contains("1 step, none broken")
-  expect writer.export() == ["a.py: x = 1\n"]
+  expect writer.export() == ["01-one/a.py: x = 1\n"]
 }
 
 // A sentence that names a place before its "create", and the file that it leaves uncertain.
@@ -556,7 +557,7 @@ table Placed | text: Str                             | uncertain: Str? {
 
 test "a \"create\" that names a place before it is a broken step, and stops the export" {
   placed = each(Placed.all)
-  var writer = start(after_one([placed.text, z_block]))
+  var writer = start(after_step_one(one_line, [placed.text, z_block]))
   screen = writer.press(ctrl('n'))
   expect screen.contains("2 steps, 1 broken") and screen.contains("\"Create `src/b.py`:\"")
   expect writer.state.files.reader.uncertain.keys().first() == placed.uncertain
@@ -573,14 +574,9 @@ test "any other \"create\" makes its file where its name says" {
     ("In short, create `b.py`:", "b.py"),
     ("The `src` folder is next. Create `src/b.py`:", "src/b.py"),
   )
-  var writer = start(after_one([sentence, z_block]))
+  var writer = start(after_step_one(one_line, [sentence, z_block]))
   expect writer.press("").contains("2 ✓")
-  expect writer.export() == ["a.py: x = 1\n", "{file}: z = 3\n"]
-}
-
-// A tutorial that creates a.py with two lines, and then has these parts.
-fn after_two_lines(parts: [Str]) -> Text {
-  "# One\n\n" + create("a.py", "x = 1\ny = 2\n") + "\n" + parts.join("\n\n") + "\n"
+  expect writer.export() == ["01-one/a.py: x = 1\n", "01-one/{file}: z = 3\n"]
 }
 
 fn Writer.marks(self) -> Text {
@@ -605,7 +601,7 @@ fn Writer.links(self) -> List<Size> {
 fn Writer.advice(self) -> Text { message(@state).0 }
 
 // Presses Ctrl-E, and returns each file of each checkpoint as "path: text".
-fn Writer.export_all(edit self) -> List<Text> {
+fn Writer.export(edit self) -> List<Text> {
   _ = @press(ctrl('e'))
   Fs.files
     .filter_map((path, bytes) => "{try path.strip_prefix("out/")}: {bytes.utf8_lossy()}")
@@ -614,7 +610,7 @@ fn Writer.export_all(edit self) -> List<Text> {
 }
 
 test "a file is added to at both ends, checked against a listing and rewritten" {
-  var writer = start(after_two_lines([
+  var writer = start(after_step_one(two_lines, [
     above("Add this to the end of `a.py`:", "z = 3\n"),
     above("For the path, add to the top of `a.py`:", "import os\n"),
     above("Your `a.py` should now look like this:", "import os\nx = 1\ny = 2\nz = 3\n"),
@@ -624,12 +620,12 @@ test "a file is added to at both ends, checked against a listing and rewritten" 
   expect writer.marks() == "✓✓✓✓✓"
   expect writer.go_to_step(4).contains("3 │ import os") and writer.links() == [3, 1, 1, 2]
   expect writer.go_to_step(5).contains("5 + x = 1") and writer.links() == [5, 5]
-  expect writer.export_all()
+  expect writer.export()
     == ["01-one/a.py: import os\nx = 1\ny = 2\nz = 3\n", "02-two/a.py: x = 1\nw = 4\n"]
 }
 
 fn with_listing(code: Str) -> Text {
-  after_two_lines([above("Now `a.py` should look like this:", code)])
+  after_step_one(two_lines, [above("Now `a.py` should look like this:", code)])
 }
 
 test "a stale listing is broken, and points at the first line that differs" {
@@ -639,7 +635,7 @@ test "a stale listing is broken, and points at the first line that differs" {
   expect screen.contains("1 │ x = 1")
     and screen.contains("1 > y = 2")
     and screen.contains("[a.py ?]")
-  expect writer.marks() == "✓✗" and writer.export_all() == []
+  expect writer.marks() == "✓✗" and writer.export() == []
 }
 
 test "a listing that goes on past the file's end marks no line" {
@@ -670,7 +666,7 @@ test "`f` leaves a listing alone if its file is missing or not on show, or its f
     (above("`a.py` should look like this:", "x\n"), right + "f"),
     ("`a.py` should look like this:\n```\nx\n\nThe rest of the book.", "f"),
   )
-  var writer = start(after_two_lines([create("b.py", "z\n"), listing]))
+  var writer = start(after_step_one(two_lines, [create("b.py", "z\n"), listing]))
   expect writer.press(ctrl('n') + ctrl('o') + keys).contains("in a broken step")
   expect writer.state.is_saved()
 }
@@ -686,7 +682,7 @@ test "after a delete, the pane shows the last file that's left, and the tabs kee
 }
 
 test "a renamed file keeps its links, and a checkpoint has nothing under a name that's gone" {
-  var writer = start(after_two_lines([
+  var writer = start(after_step_one(two_lines, [
     create("Makefile", "all:\n"),
     "# Two",
     above("Now, rename `a.py` to `src/b.py`:", "git mv a.py src/b.py\n"),
@@ -694,11 +690,11 @@ test "a renamed file keeps its links, and a checkpoint has nothing under a name 
     replacing("src/b.py", "y = 2", "y = 3\n"),
   ]))
   expect writer.marks() == "✓✓✓✓✓" and writer.go_to_step(3).contains("[src/b.py] Makefile")
-  expect writer.export_all()
+  expect writer.export()
     == ["01-one/Makefile: all:\n", "01-one/a.py: x = 1\ny = 2\n", "02-two/src/b.py: x = 1\ny = 3\n"]
   expect writer.go_to_step(5).contains("[src/b.py]") and writer.links() == [1, 5]
   _ = writer.press(ctrl('o') + up + "\r")
-  expect writer.state.caret_line() == 4 and writer.state.editor.buffer.lines.line(4) == "x = 1"
+  expect writer.state.caret_line() == 5 and writer.state.editor.buffer.lines.line(5) == "x = 1"
 }
 
 table Refused | text: Str                                | uncertain: List<Text> {
@@ -715,7 +711,7 @@ table Refused | text: Str                                | uncertain: List<Text>
 
 test "a step on a name that won't do is broken, and changes no file" {
   refused = each(Refused.all)
-  var writer = start(after_two_lines([create("src/c.py", "c\n"), refused.text]))
+  var writer = start(after_step_one(two_lines, [create("src/c.py", "c\n"), refused.text]))
   _ = writer.go_to_step(2)
   before = copy writer.state.files.reader.files
   expect writer.go_to_step(3).contains("Step 3 is broken") and writer.marks() == "✓✓✗"
@@ -724,14 +720,14 @@ test "a step on a name that won't do is broken, and changes no file" {
 }
 
 test "the names of a file and a folder that are gone can be used again" {
-  var writer = start(after_two_lines([
+  var writer = start(after_step_one(two_lines, [
     create("src/c.py", "c\n"),
     "Delete `src/c.py`.",
     "Rename `a.py` to `src`.",
     create("a.py", "n = 0\n"),
   ]))
   expect writer.marks() == "✓✓✓✓✓"
-  expect writer.export_all() == ["01-one/a.py: n = 0\n", "01-one/src: x = 1\ny = 2\n"]
+  expect writer.export() == ["01-one/a.py: n = 0\n", "01-one/src: x = 1\ny = 2\n"]
 }
 
 test "a step that needs a file that's gone says where it went" {
@@ -739,13 +735,13 @@ test "a step that needs a file that's gone says where it went" {
     ("Rename `a.py` to `b.py`.", "Step 2 renamed it to b.py."),
     ("Delete `a.py`", "Step 2 deleted it."),
   )
-  var writer = start(after_two_lines([step, add_after("a.py", "x = 1", "z = 3\n")]))
+  var writer = start(after_step_one(two_lines, [step, add_after("a.py", "x = 1", "z = 3\n")]))
   expect writer.press(ctrl('n')).contains(clue) and writer.marks() == "✓✓✗"
   expect writer.state.files.reader.uncertain.keys() == ["a.py"]
 }
 
 test "uncertainty follows a rename, and nothing ends it" {
-  var writer = start(after_two_lines([
+  var writer = start(after_step_one(two_lines, [
     replacing("a.py", "q = 9", "q = 8\n"),
     "Rename `a.py` to `b.py`.",
     above("Replace the contents of `b.py` with:", "k = 0\n"),
@@ -756,11 +752,11 @@ test "uncertainty follows a rename, and nothing ends it" {
   expect writer.marks() == "✓✗?????"
   screen = writer.go_to_step(each(3..=7))
   expect screen.contains("[b.py ?]") and screen.contains("ncertain since step 2 failed")
-  expect writer.export_all() == []
+  expect writer.export() == []
 }
 
 test "other sentences about renaming, deleting and looking are prose" {
-  var writer = start(after_two_lines([
+  var writer = start(after_step_one(two_lines, [
     each(
       "Rename `x` to `total`.",
       "If it fails, delete `db.sqlite3` and try again.",
@@ -770,11 +766,11 @@ test "other sentences about renaming, deleting and looking are prose" {
       above("Your `main()` should now look like this:", "pass\n"),
     ),
   ]))
-  expect writer.marks() == "✓" and writer.export_all() == ["01-one/a.py: x = 1\ny = 2\n"]
+  expect writer.marks() == "✓" and writer.export() == ["01-one/a.py: x = 1\ny = 2\n"]
 }
 
 test "a near miss of a rename or a delete is one broken step, whose advice fits" {
-  var writer = start(after_two_lines([
+  var writer = start(after_step_one(two_lines, [
     each(
       "You can now delete `a.py`.",
       "Don't remove the file `a.py`.",
@@ -787,7 +783,7 @@ test "a near miss of a rename or a delete is one broken step, whose advice fits"
   expect writer.marks() == "✓✗" and screen.contains("`OLD`") and screen.contains(" move.")
   follower = writer.state.files.reader
   expect follower.uncertain.keys() == ["a.py"] and follower.files.keys() == ["a.py"]
-  expect follower.files["a.py"].text == "x = 1\ny = 2\n" and writer.export_all() == []
+  expect follower.files["a.py"].text == "x = 1\ny = 2\n" and writer.export() == []
 }
 
 // The keys after Ctrl-T, and the step that they make for the file a, which has `tricky` in it.
@@ -847,51 +843,49 @@ test "a step that's written from the files pane gets no advice meant for the one
 
 test "a rename or a delete doesn't let a near miss's code out of the export in silence" {
   ending = each("Then delete `b.py`:", "Then rename `b.py` to `c.py`:")
-  var writer =
-    start(after_two_lines([create("b.py", ""), above("In `a.py`, add this. {ending}", "z = 3\n")]))
-  expect writer.marks() == "✓✓✗" and writer.export_all() == []
+  var writer = start(after_step_one(two_lines, [
+    create("b.py", ""),
+    above("In `a.py`, add this. {ending}", "z = 3\n"),
+  ]))
+  expect writer.marks() == "✓✓✗" and writer.export() == []
 }
-
-// A tutorial that creates a.py with five lines, and then has this step.
-fn after_five_lines(step: Str) -> Text { "# One\n\n" + create("a.py", five_lines) + "\n" + step }
-
-const five_lines = "begin\nx = 1\ny = 2\nend\nz = 3\n"
 
 test "a replace takes out the lines that its quote skips" {
   quote = each("begin\n...\nend", "begin\n    ...\nend")
-  var writer = start(after_five_lines(replacing("a.py", quote, "w = 4\n")))
+  var writer = start(after_step_one(five_lines, [replacing("a.py", quote, "w = 4\n")]))
   _ = writer.go_to_step(2)
   expect writer.marks() == "✓✓" and writer.links() == [2, 1]
-  expect writer.export_all() == ["01-one/a.py: w = 4\nz = 3\n"]
+  expect writer.export() == ["01-one/a.py: w = 4\nz = 3\n"]
 }
 
 test "lines are added below a quote that skips, and the skipped ones keep their links" {
-  var writer = start(after_five_lines(add_after("a.py", "begin\n...\ny = 2", "w = 4\n")))
+  var writer =
+    start(after_step_one(five_lines, [add_after("a.py", "begin\n...\ny = 2", "w = 4\n")]))
   _ = writer.go_to_step(2)
   expect writer.marks() == "✓✓" and writer.links() == [1, 1, 1, 2, 1, 1]
-  expect writer.export_all() == ["01-one/a.py: begin\nx = 1\ny = 2\nw = 4\nend\nz = 3\n"]
+  expect writer.export() == ["01-one/a.py: begin\nx = 1\ny = 2\nw = 4\nend\nz = 3\n"]
 }
 
 test "an edit to a skipped line breaks no step, but one to a quoted line does" {
-  var writer = start(after_five_lines(replacing("a.py", "x = 1\n...\nend", "")))
-  expect writer.marks() == "✓✓" and writer.export_all() == ["01-one/a.py: begin\nz = 3\n"]
+  var writer = start(after_step_one(five_lines, [replacing("a.py", "x = 1\n...\nend", "")]))
+  expect writer.marks() == "✓✓" and writer.export() == ["01-one/a.py: begin\nz = 3\n"]
   _ = writer.press(ctrl('f') + "y = 2\r" + end + "\x7f5\rv = 6")
   expect writer.state.files.text() == "begin\nx = 1\ny = 5\nv = 6\nend\nz = 3\n"
-  expect writer.marks() == "✓✓" and writer.export_all() == ["01-one/a.py: begin\nz = 3\n"]
+  expect writer.marks() == "✓✓" and writer.export() == ["01-one/a.py: begin\nz = 3\n"]
   _ = writer.press(down + end + "\x7f\x7f\x7fstop")
   expect writer.state.files.text().contains("\nstop\n") and writer.marks() == "✓✗"
 }
 
 test "a quote that skips lines may begin or end inside a word, with a warning" {
   (quote, left) = each(("gin\n...\nen", "beQd"), ("gin\n...\nend", "beQ"), ("begin\n...\nen", "Qd"))
-  var writer = start(after_five_lines(replacing("a.py", quote, "Q\n")))
-  expect writer.marks() == "✓!" and writer.export_all() == ["01-one/a.py: {left}\nz = 3\n"]
+  var writer = start(after_step_one(five_lines, [replacing("a.py", quote, "Q\n")]))
+  expect writer.marks() == "✓!" and writer.export() == ["01-one/a.py: {left}\nz = 3\n"]
 }
 
 // Step 2 is broken, a.py is unchanged and uncertain, and nothing is exported.
 fn Writer.expect_refusal(edit self) {
   expect @press(ctrl('n')).contains("[a.py ?]") and @marks() == "✓✗"
-  expect @state.files.text() == five_lines and @export_all() == []
+  expect @state.files.text() == five_lines and @export() == []
 }
 
 test "dots that fit no whole lines, or aren't alone inside their quote, break the step" {
@@ -902,13 +896,15 @@ test "dots that fit no whole lines, or aren't alone inside their quote, break th
     "...\nend",
     "begin\n...\ny = 2\n...\nz = 3",
   )
-  var writer =
-    start(after_five_lines(each(replacing("a.py", quote, ""), add_after("a.py", quote, "w\n"))))
+  var writer = start(after_step_one(five_lines, [
+    each(replacing("a.py", quote, ""), add_after("a.py", quote, "w\n")),
+  ]))
   writer.expect_refusal()
 }
 
 test "a replace that skips lines is broken if its new code has dots too, and its advice fits" {
-  var writer = start(after_five_lines(replacing("a.py", "begin\n...\nend", "start\n...\nend\n")))
+  var writer =
+    start(after_step_one(five_lines, [replacing("a.py", "begin\n...\nend", "start\n...\nend\n")]))
   writer.session.resize((80, 24))
   expect writer.press(ctrl('n')).contains(" out.")
   expect writer.advice().ends_with("write the lines out.")
@@ -916,9 +912,9 @@ test "a replace that skips lines is broken if its new code has dots too, and its
 }
 
 test "dots that are added after a quote that skips are ordinary text" {
-  var writer = start(after_five_lines(add_after("a.py", "begin\n...\nend", "...\n")))
+  var writer = start(after_step_one(five_lines, [add_after("a.py", "begin\n...\nend", "...\n")]))
   expect writer.marks() == "✓✓"
-  expect writer.export_all() == ["01-one/a.py: begin\nx = 1\ny = 2\nend\n...\nz = 3\n"]
+  expect writer.export() == ["01-one/a.py: begin\nx = 1\ny = 2\nend\n...\nz = 3\n"]
 }
 
 test "a quote that could skip to either of two lines is broken, and points at both" {
@@ -931,25 +927,23 @@ test "a quote that could skip to either of two lines is broken, and points at bo
 
 test "a listing skips no lines" {
   listing = above("Your `a.py` should now look like this:", "begin\n...\nz = 3\n")
-  var writer = start(after_five_lines(listing))
+  var writer = start(after_step_one(five_lines, [listing]))
   writer.expect_refusal()
   _ = writer.press(up + down)
   expect writer.advice().contains("differs from a.py at line 2,")
 }
 
 test "dots that are in the file are quoted and replaced like any other line" {
-  var writer = start(
-    after_five_lines(
-      create("b.py", "class A:\n...\npass\n")
-        + replacing("b.py", "class A:\n...\npass", "class B:\n...\npass\n")
-    )
-  )
+  var writer = start(after_step_one(five_lines, [
+    create("b.py", "class A:\n...\npass\n")
+      + replacing("b.py", "class A:\n...\npass", "class B:\n...\npass\n"),
+  ]))
   expect writer.marks() == "✓✓✓"
-  expect writer.export_all() == ["01-one/a.py: {five_lines}", "01-one/b.py: class B:\n...\npass\n"]
+  expect writer.export() == ["01-one/a.py: {five_lines}", "01-one/b.py: class B:\n...\npass\n"]
 }
 
 test "`f`, `a` and `r` quote the selected lines in full" {
-  var writer = start(after_five_lines(replacing("a.py", "start\n...\nend", "")))
+  var writer = start(after_step_one(five_lines, [replacing("a.py", "start\n...\nend", "")]))
   _ = writer.press(ctrl('n') + ctrl('o') + up.repeat(5) + shift_down.repeat(3))
   key = each("f", "a", "r")
   _ = writer.press(key)
@@ -957,7 +951,6 @@ test "`f`, `a` and `r` quote the selected lines in full" {
     == "begin\nx = 1\ny = 2\nend"
 }
 
-// Columns and rows count from 1.
 // Puts the caret in step 2, selects the first three lines of its file, and presses `f`.
 fn Writer.mend_by_three_lines(edit self) -> Text {
   _ = @go_to_step(2)
@@ -981,7 +974,7 @@ test "`f` leaves a replace with dots in its quote and its new code, until those 
   _ = writer.press(ctrl('f') + "f(p)\r" + down + end + "\x7f\x7f\x7fa(p);")
   _ = writer.mend_by_three_lines()
   expect writer.marks() == "✓✓"
-  expect writer.export() == ["a.py: function f(p) \{\na(p);\n}\n{rest}"]
+  expect writer.export() == ["01-one/a.py: function f(p) \{\na(p);\n}\n{rest}"]
 }
 
 table Excerpt | text: Str               | has_dots: Bool {
@@ -1012,7 +1005,8 @@ test "whatever a step is broken for, `f` mends its quote unless that would make 
   has_crs = each(false, true)
   margin = layout.text.cut('C').0.cut_last('\n').1 else ""
   step = layout.text.replace("Q", quote.text).replace("C", code.text.replace("\n", "\n{margin}"))
-  text = after_five_lines(if has_crs { step.replace("\n", "\r\n") } else { step })
+  typed = if has_crs { step.replace("\n", "\r\n") } else { step }
+  text = after_step_one(five_lines, [typed]).trim_suffix("\n")
   var writer = start(text)
   was_broken = writer.marks() == "✓✗"
   screen = writer.mend_by_three_lines()
@@ -1027,9 +1021,12 @@ test "whatever a step is broken for, `f` mends its quote unless that would make 
 }
 
 test "a rename that ends a list is followed, though a rule is on the next line" {
-  var writer = start(after_one(["1. Stop the server.\n2. Rename `a.py` to `b.py`.\n---", "# Two"]))
+  var writer = start(after_step_one(one_line, [
+    "1. Stop the server.\n2. Rename `a.py` to `b.py`.\n---",
+    "# Two",
+  ]))
   expect writer.marks() == "✓✓"
-  expect writer.export_all() == ["01-one/b.py: x = 1\n", "02-two/b.py: x = 1\n"]
+  expect writer.export() == ["01-one/b.py: x = 1\n", "02-two/b.py: x = 1\n"]
 }
 
 test "so is a delete or a near miss, unless that line makes it a heading" {
@@ -1037,9 +1034,9 @@ test "so is a delete or a near miss, unless that line makes it a heading" {
     ("- Delete `a.py`.", "✓✓", []),
     ("> Delete `a.py`.", "✓✓", []),
     ("- You can now delete `a.py`.", "✓✗", []),
-    ("Delete `a.py`.", "✓", ["a.py: x = 1\n"]),
+    ("Delete `a.py`.", "✓", ["01-one/a.py: x = 1\n"]),
   )
-  var writer = start(after_one(["{paragraph}\n---"]))
+  var writer = start(after_step_one(one_line, ["{paragraph}\n---"]))
   expect writer.marks() == marks and writer.export() == files
   expect io.exists("out/01-one") == (marks != "✓✗")
 }
@@ -1047,22 +1044,27 @@ test "so is a delete or a near miss, unless that line makes it a heading" {
 const docs_definition = "[docs]: https://example.com"
 
 test "a link's definition doesn't hide a near miss from its code" {
-  var writer =
-    start(after_one(["Add this to `a.py`, as the [docs] say:", docs_definition, "```\ny = 2\n```"]))
+  var writer = start(after_step_one(one_line, [
+    "Add this to `a.py`, as the [docs] say:",
+    docs_definition,
+    "```\ny = 2\n```",
+  ]))
   expect writer.press(ctrl('n')).contains("[a.py ?]")
   expect writer.marks() == "✓✗" and writer.export() == []
 }
 
 test "it may come between the parts of a step" {
-  var writer = start(after_one(["Create `b.py`:", docs_definition, "```\ny = 2\n```"]))
-  expect writer.marks() == "✓✓" and writer.export() == ["a.py: x = 1\n", "b.py: y = 2\n"]
+  var writer =
+    start(after_step_one(one_line, ["Create `b.py`:", docs_definition, "```\ny = 2\n```"]))
+  expect writer.marks() == "✓✓"
+    and writer.export() == ["01-one/a.py: x = 1\n", "01-one/b.py: y = 2\n"]
 }
 
 test "one that's used as a comment neither hides a listing nor is a step" {
   listing = above("[//]: # (check this)\nYour `a.py` should look like this:", "x = 2\n")
-  expect start(after_one([listing])).marks() == "✓✗"
-  var writer = start(after_one(["[//]: # (Delete `a.py`.)"]))
-  expect writer.marks() == "✓" and writer.export() == ["a.py: x = 1\n"]
+  expect start(after_step_one(one_line, [listing])).marks() == "✓✗"
+  var writer = start(after_step_one(one_line, ["[//]: # (Delete `a.py`.)"]))
+  expect writer.marks() == "✓" and writer.export() == ["01-one/a.py: x = 1\n"]
 }
 
 test "a listing is checked though its sentence has a link, HTML bold or a no-break space" {
@@ -1073,28 +1075,30 @@ test "a listing is checked though its sentence has a link, HTML bold or a no-bre
     "That is all.\u{a0} Your `a.py` should look like this:",
   )
   (code, marks) = each(("x = 2\n", "✓✗"), ("x = 1\n", "✓✓"))
-  expect start(after_one([above(sentence, code), "[src]: https://example.com/a.py"])).marks()
+  expect start(after_step_one(one_line, [above(sentence, code), "[src]: https://example.com/a.py"]))
+      .marks()
     == marks
 }
 
 test "files are created, renamed and deleted by such sentences" {
-  var writer = start(after_one([
+  var writer = start(after_step_one(one_line, [
     above("Create [`Makefile`](https://example.com/Makefile):", "all:\n"),
     "Rename&nbsp;`a.py` to `b.py`.",
     "# Two",
     "<b>Delete</b> [`b.py`](https://example.com/b.py).",
   ]))
   expect writer.marks() == "✓✓✓✓"
-  expect writer.export_all()
+  expect writer.export()
     == ["01-one/Makefile: all:\n", "01-one/b.py: x = 1\n", "02-two/Makefile: all:\n"]
 }
 
 test "in backticks, that markup is part of a file's name" {
   name = each("[id](x).py", "a&nbsp;b", "<b>c")
-  var writer = start(after_one([create(name, "z\n")]))
-  expect writer.export().has("{name}: z\n")
+  var writer = start(after_step_one(one_line, [create(name, "z\n")]))
+  expect writer.export().has("01-one/{name}: z\n")
 }
 
+// Columns and rows count from 1.
 fn mouse(button: Int, column: Int, row: Int) -> Text { "\x1b[<{button};{column};{row}M" }
 
 fn click(column: Int, row: Int) -> Text { mouse(0, column, row) + "\x1b[<0;{column};{row}m" }
