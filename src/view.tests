@@ -1,4 +1,5 @@
-// A Session runs the view with no terminal.
+// What the tests in view/ share: a Writer, who presses keys and reads the screen, and some
+// tutorials. A Session runs the view with no terminal.
 import file_details
 import io
 import system { FakeDisk }
@@ -9,34 +10,39 @@ import ./document
 import ./passages { Typed }
 import ./places { Paths }
 import ./reader
-import ./steps { Step }
 import ./samples { above, add_after, create, replacing }
+import ./steps { Step }
 
 with Fs, Disk, FileInfo, FileControl = FakeDisk.new(), Process = FakeProcess.new()
 
-const down = "\x1b[B"
-const right = "\x1b[C"
-const up = "\x1b[A"
-const end = "\x1b[F"
-const shift_down = "\x1b[1;2B"
-const escape = "\x1b"
+pub const down = "\x1b[B"
+pub const right = "\x1b[C"
+pub const up = "\x1b[A"
+pub const end = "\x1b[F"
+pub const shift_down = "\x1b[1;2B"
+pub const escape = "\x1b"
 
-fn ctrl(letter: u8) -> Text { "{Char(letter & 0x1f)}" }
+pub fn ctrl(letter: u8) -> Text { "{Char(letter & 0x1f)}" }
 
-type Writer { state: App, session: ui.Session, paths: Paths }
+// Columns and rows count from 1.
+pub fn mouse(button: Int, column: Int, row: Int) -> Text { "\x1b[<{button};{column};{row}M" }
 
-fn open(paths: Paths) -> Writer {
+pub fn click(column: Int, row: Int) -> Text { mouse(0, column, row) + "\x1b[<0;{column};{row}m" }
+
+pub type Writer { pub state: App, pub session: ui.Session, paths: Paths }
+
+pub fn open(paths: Paths) -> Writer {
   state = App.new(paths.tutorial.display(), document.open(paths.tutorial))
   Writer { state, session: ui.Session.new((100, 30)), paths }
 }
 
-fn start(text: Str, path: Path = "t.md") -> Writer {
+pub fn start(text: Str, path: Path = "t.md") -> Writer {
   Fs.files[path.display()] = copy text.bytes
   open(Paths { tutorial: path, folder: "out" })
 }
 
 // Returns the text on the screen after these keys.
-fn Writer.press(edit self, keys: Str) -> Text {
+pub fn Writer.press(edit self, keys: Str) -> Text {
   @session.send_keys(keys)
   @session
     .render((edit provider) => with ui.View = edit provider {
@@ -45,83 +51,60 @@ fn Writer.press(edit self, keys: Str) -> Text {
     .text()
 }
 
-fn saved() -> Text { Fs.files["t.md"].utf8_lossy() }
-
-const one_line = "x = 1\n"
-const two_lines = "x = 1\ny = 2\n"
-const five_lines = "begin\nx = 1\ny = 2\nend\nz = 3\n"
-
-// A chapter whose first step creates a.py with this code, which begins on line 5. The parts follow.
-fn after_step_one(code: Str, parts: [Str]) -> Text {
-  "# One\n\nCreate `a.py`:\n\n```\n{code}```\n\n" + parts.join("\n\n") + "\n"
+// Puts the caret in this step, which counts from 1, and returns the screen.
+pub fn Writer.go_to_step(edit self, number: Size) -> Text {
+  line = @state.review.tutorial.places[number - 1].lines.first
+  @state.editor.buffer.move_to(@state.editor.buffer.lines.start(line))
+  @press("")
 }
 
-test "what's typed is shown, and Ctrl-S saves it" {
-  var writer = start("b\n")
-  screen = writer.press("a\tq\r")
-  expect screen.contains("a   q") and screen.contains("t.md (unsaved)")
-  expect writer.press(ctrl('s')).contains("Saved t.md.") and saved() == "a\tq\nb\n"
-  expect not writer.press(down).contains("aved")
+pub fn Writer.marks(self) -> Text {
+  places = @state.review.tutorial.places
+  labels = places.map(place => looks.tutorial_line(@state.review, place.lines.first).label)
+  labels.map(label => label.words().last() else "").join("")
 }
 
-test "the caret keeps its column past a short line" {
-  var writer = start("abcd\n\n日本語")
-  _ = writer.press(end + down + down + "!")
-  expect writer.state.text() == "abcd\n\n日本!語"
+// The step that each line of the file on show is linked to.
+pub fn Writer.links(self) -> List<Size> {
+  file = @state.files.reader.files[@state.files.name() else panic("there's a file")]
+  file.origins.map(origin => origin.step + 1)
 }
 
-test "a selection can be cut, pasted and undone" {
-  var writer = start("a\nb\n")
-  _ = writer.press(shift_down + ctrl('x') + down + ctrl('v'))
-  expect writer.state.text() == "b\na\n"
-  _ = writer.press(ctrl('z') + ctrl('z'))
-  expect writer.state.is_saved()
+pub fn Writer.advice(self) -> Text { message(@state).0 }
+
+// Presses Ctrl-E, and returns each file of each checkpoint as "path: text".
+pub fn Writer.export(edit self) -> List<Text> {
+  _ = @press(ctrl('e'))
+  Fs.files
+    .filter_map((path, bytes) => "{try path.strip_prefix("out/")}: {bytes.utf8_lossy()}")
+    .filter(file => not file.starts_with(".addsup-export"))
+    .sorted()
 }
 
-test "a paste from the terminal isn't indented, and its CRs become line breaks" {
-  var writer = start("")
-  _ = writer.press("\x1b[200~  a\rb\r\nc\x1b[201~")
-  expect writer.state.text() == "  a\nb\nc"
-}
-
-test "quitting with unsaved changes asks first, however often it's pressed" {
-  var writer = start("")
-  quit = ctrl(each('q', 'c'))
-  expect writer.press("a" + quit.repeat(3)).contains("aren't saved")
-    and not writer.session.has_quit()
-  answer = each("s", "d")
-  _ = writer.press(answer)
-  expect writer.session.has_quit() and saved() == if answer == "s" { "a" } else { "" }
-}
-
-test "a change that keeps the text's size, or leaves no text, is unsaved too" {
-  var writer = start("a")
-  screen = writer.press(end + each("\x7fb", "\x7fA", "\x7f") + ctrl('q'))
-  expect screen.contains("aren't saved") and not writer.session.has_quit()
-}
-
-test "it doesn't quit if the save fails" {
-  var writer = start("")
-  Fs.free_bytes = 0
-  expect writer.press("a" + ctrl('q') + "s").contains("Not saved") and not writer.session.has_quit()
-}
-
-test "another program's change is overwritten only when the writer says so" {
-  var writer = start("")
-  Fs.files["t.md"] = copy "theirs".bytes
-  expect writer.press("mine" + ctrl('s')).contains("Another program")
-  _ = writer.press(escape)
-  expect saved() == "theirs"
-  _ = writer.press(ctrl('s') + "o")
-  expect saved() == "mine"
-}
+pub fn saved() -> Text { Fs.files["t.md"].utf8_lossy() }
 
 // Its first step's code is on line 3, and its later steps begin on lines 6 and 15.
-const sample = "# One\n"
+pub const sample = "# One\n"
   + create("a.py", "limit = 3\nprint(limit)\n")
   + replacing("a.py", "limit = 3", "limit = 4\n")
   + "# Two\n"
   + add_after("a.py", "print", "done()\n")
+
+pub const one_line = "x = 1\n"
+pub const two_lines = "x = 1\ny = 2\n"
+pub const five_lines = "begin\nx = 1\ny = 2\nend\nz = 3\n"
+
+pub const z_block = "```\nz = 3\n```"
+
+// A chapter whose first step creates a.py with this code, which begins on line 5. The parts follow.
+pub fn after_step_one(code: Str, parts: [Str]) -> Text {
+  "# One\n\nCreate `a.py`:\n\n```\n{code}```\n\n" + parts.join("\n\n") + "\n"
+}
+
+// A tutorial whose second step lists a.py as this code. It's right if that's `two_lines`.
+pub fn with_listing(code: Str) -> Text {
+  after_step_one(two_lines, [above("Now `a.py` should look like this:", code)])
+}
 
 test "revising an early example breaks a later step at once, and undo mends it" {
   var writer = start(sample)
@@ -387,8 +370,6 @@ test "it asks exactly when the export is another tutorial's, however they're nam
   }
 }
 
-const z_block = "```\nz = 3\n```"
-
 test "an instruction is read as it's printed" {
   instruction = each(
     "We need settings too, so create\n`b.py`:",
@@ -400,12 +381,6 @@ test "an instruction is read as it's printed" {
   var writer = start(after_step_one(one_line, [instruction, z_block]))
   expect writer.press("").contains("2 steps, none broken")
   expect writer.export() == ["01-one/a.py: x = 1\n", "01-one/b.py: z = 3\n"]
-}
-
-test "in a file with both kinds of line break, typing at a line's end puts no CR in the code" {
-  var writer = start(after_step_one(one_line, []).replace("\n", "\r\n") + "The end.\n")
-  _ = writer.press(down.repeat(5) + end + "0")
-  expect writer.export() == ["01-one/a.py: x = 10\n"] and saved().contains("x = 10\r\n")
 }
 
 test "a file's name keeps its underscores" {
@@ -579,36 +554,6 @@ test "any other \"create\" makes its file where its name says" {
   expect writer.export() == ["01-one/a.py: x = 1\n", "01-one/{file}: z = 3\n"]
 }
 
-fn Writer.marks(self) -> Text {
-  places = @state.review.tutorial.places
-  labels = places.map(place => looks.tutorial_line(@state.review, place.lines.first).label)
-  labels.map(label => label.words().last() else "").join("")
-}
-
-// Puts the caret in this step, which counts from 1, and returns the screen.
-fn Writer.go_to_step(edit self, number: Size) -> Text {
-  line = @state.review.tutorial.places[number - 1].lines.first
-  @state.editor.buffer.move_to(@state.editor.buffer.lines.start(line))
-  @press("")
-}
-
-// The step that each line of the file on show is linked to.
-fn Writer.links(self) -> List<Size> {
-  file = @state.files.reader.files[@state.files.name() else panic("there's a file")]
-  file.origins.map(origin => origin.step + 1)
-}
-
-fn Writer.advice(self) -> Text { message(@state).0 }
-
-// Presses Ctrl-E, and returns each file of each checkpoint as "path: text".
-fn Writer.export(edit self) -> List<Text> {
-  _ = @press(ctrl('e'))
-  Fs.files
-    .filter_map((path, bytes) => "{try path.strip_prefix("out/")}: {bytes.utf8_lossy()}")
-    .filter(file => not file.starts_with(".addsup-export"))
-    .sorted()
-}
-
 test "a file is added to at both ends, checked against a listing and rewritten" {
   var writer = start(after_step_one(two_lines, [
     above("Add this to the end of `a.py`:", "z = 3\n"),
@@ -622,10 +567,6 @@ test "a file is added to at both ends, checked against a listing and rewritten" 
   expect writer.go_to_step(5).contains("5 + x = 1") and writer.links() == [5, 5]
   expect writer.export()
     == ["01-one/a.py: import os\nx = 1\ny = 2\nz = 3\n", "02-two/a.py: x = 1\nw = 4\n"]
-}
-
-fn with_listing(code: Str) -> Text {
-  after_step_one(two_lines, [above("Now `a.py` should look like this:", code)])
 }
 
 test "a stale listing is broken, and points at the first line that differs" {
@@ -812,24 +753,6 @@ test "Ctrl-T writes each step on a whole file, for the file that the pane shows"
 test "a listing of an empty file is empty" {
   var writer = start(create("a", ""))
   expect writer.press(ctrl('t') + "l").contains("2 steps, none broken")
-}
-
-test "the help and Ctrl-T list every step on a standard terminal" {
-  var writer = start("")
-  writer.session.resize((80, 24))
-  menu = writer.press(ctrl('t'))
-  expect Kind.all.all(kind => menu.contains("{kind.key} {kind.title}"))
-  _ = writer.press(escape)
-  screen = writer.press("\x1bOP")
-  expect [
-    "end of",
-    "top",
-    "contents of",
-    "Rename",
-    "Delete",
-    "look like",
-    "list the whole file",
-  ].all(words => screen.contains(words))
 }
 
 test "a step that's written from the files pane gets no advice meant for the one that it displaces" {
@@ -1098,19 +1021,6 @@ test "in backticks, that markup is part of a file's name" {
   expect writer.export().has("01-one/{name}: z\n")
 }
 
-// Columns and rows count from 1.
-fn mouse(button: Int, column: Int, row: Int) -> Text { "\x1b[<{button};{column};{row}M" }
-
-fn click(column: Int, row: Int) -> Text { mouse(0, column, row) + "\x1b[<0;{column};{row}m" }
-
-test "the mouse places the caret, selects and scrolls" {
-  var writer = start(sample)
-  _ = writer.press(mouse(0, 7, 5) + mouse(32, 12, 5))
-  expect writer.state.editor.buffer.selected_text() == "limit"
-  _ = writer.press(mouse(65, 7, 5))
-  expect writer.state.caret_line() == 6
-}
-
 test "a click on a step shows its verdict in place of an old notice" {
   var writer = start(sample)
   expect writer.press(ctrl('s')).contains("Saved")
@@ -1122,24 +1032,6 @@ test "a click picks a line of a file" {
   _ = writer.press(down.repeat(30))
   _ = writer.press(click(60, 4) + "\r")
   expect writer.state.caret_line() == 12
-}
-
-test "Ctrl-F finds each occurrence in turn, in either case" {
-  var writer = start("Cat\ndog\ncat")
-  _ = writer.press(down + ctrl('f') + "cat\r")
-  expect writer.state.caret_line() == 2
-  _ = writer.press(ctrl('f') + "\rfox")
-  expect writer.state.text() == "fox\ndog\ncat"
-  expect writer.press(ctrl('f') + "cats\r").contains("\"cats\" isn't in the tutorial.")
-}
-
-test "the keys and the help fit on a standard terminal" {
-  var writer = start("")
-  writer.session.resize((80, 24))
-  expect writer.press("").contains("^Q quit") and writer.press(ctrl('o')).contains("Esc back")
-  screen = writer.press("\x1bOP")
-  expect screen.contains("A step is") and screen.contains("Go back") and not screen.contains("…")
-  expect help.page.lines().all(line => screen.contains(line)) and screen.contains("\"...\" line")
 }
 
 table Keys        | bytes: Text {
