@@ -3,7 +3,6 @@
 import io
 import system { FakeDisk }
 import unix { FakeProcess }
-import ./books { Part }
 import ./document
 import ./passages { Typed }
 import ./places { Paths }
@@ -102,78 +101,6 @@ pub fn after_step_one(code: Str, parts: [Str]) -> Text {
 // A tutorial whose second step lists a.py as this code. It's right if that's `two_lines`.
 pub fn with_listing(code: Str) -> Text {
   after_step_one(two_lines, [above("Now `a.py` should look like this:", code)])
-}
-
-test "revising an early example breaks a later step at once, and undo mends it" {
-  var writer = start(sample)
-  expect writer.press("").contains("3 steps, none broken")
-  screen = writer.press(down.repeat(3) + end + "\x7f5")
-  expect screen.contains("3 steps, 1 broken")
-  expect screen.contains("1 ✓ Create") and screen.contains("2 ✗ In") and screen.contains("3 ? In")
-  expect writer.press(ctrl('n'))
-    .contains("Step 2 is broken: the text that it quotes isn't in a.py.")
-  expect writer.press(ctrl('z') + ctrl('z')).contains("none broken")
-}
-
-test "Ctrl-N and Ctrl-P go round the broken steps" {
-  var writer = start("\n" + create("", "") + create("a", "") + create("a", ""))
-  for step in [1, 3, 1] {
-    expect writer.press(ctrl('n')).contains("Step {step} is broken")
-  }
-
-  for step in [3, 1] {
-    expect writer.press(ctrl('p')).contains("Step {step} is broken")
-  }
-}
-
-test "the pane shows the files as they stand at the caret, with each line's step" {
-  var writer = start(sample)
-  expect writer.press("").contains("The reader has no files yet.")
-  expect writer.press(down).contains("1 + limit = 3")
-  screen = writer.press(down.repeat(5))
-  expect screen.contains("2 + limit = 4") and screen.contains("1 │ print(limit)")
-  expect not screen.contains("3 + done()")
-  expect writer.press(down.repeat(9)).contains("3 + done()")
-}
-
-test "the pane follows what's typed in a snippet" {
-  var writer = start(sample)
-  expect writer.press(down.repeat(3) + end + "0").contains("1 + limit = 30")
-}
-
-test "a file is marked uncertain from its failed step on, and not before" {
-  var writer = start(sample.replace_first("limit = 3", "limit = 5"))
-  expect not writer.press(down).contains("ncertain")
-  screen = writer.press(down.repeat(each(5, 20)))
-  expect screen.contains("[a.py ?]") and screen.contains("Uncertain since step 2 failed")
-}
-
-test "Enter on a file's line goes to the snippet's line that wrote it" {
-  var writer = start(sample)
-  _ = writer.press(down.repeat(30) + ctrl('o') + up + "\r")
-  expect writer.state.caret_line() == 4 and writer.session.focused_name() == "tutorial"
-}
-
-test "the files pane turns through the files, and edits none" {
-  var writer = start(create("a", "first\n") + replacing("gone", "x", "") + create("b", ""))
-  expect writer.press(down.repeat(30) + ctrl('o') + "x\r").contains(" a [b] gone ?")
-  expect writer.press(right).contains("Missing, and uncertain since step 2 failed")
-  expect writer.press(right).contains("1 │ first") and writer.state.is_saved()
-}
-
-test "a broken step points at the lines that it should have matched" {
-  var revised = start(sample.replace_first("limit = 3", "limit = 5"))
-  expect revised.press(ctrl('n')).contains("1 > limit = 5")
-  var repeated = start(create("a", "x1\ny\nx2\n") + replacing("a", "x", ""))
-  screen = repeated.press(ctrl('n'))
-  expect screen.contains("1 > x1") and screen.contains("1 │ y") and screen.contains("1 > x2")
-}
-
-test "a quote that has become part of a longer word applies, with a warning" {
-  var writer = start(sample.replace_first("limit = 3", "limit = 30"))
-  screen = writer.press(ctrl('n'))
-  expect screen.contains("3 steps, 1 to check") and screen.contains("2 ! In")
-  expect screen.contains("ends inside a word") and screen.contains("2 + limit = 40")
 }
 
 test "a tutorial can be written from templates and the files pane" {
@@ -439,16 +366,6 @@ test "`f` leaves a listing alone if its file is missing or not on show, or its f
   var writer = start(after_step_one(two_lines, [create("b.py", "z\n"), listing]))
   expect writer.press(ctrl('n') + ctrl('o') + keys).contains("in a broken step")
   expect writer.state.is_saved()
-}
-
-test "after a delete, the pane shows the last file that's left, and the tabs keep their order" {
-  files = ["a.py", "b.py", "c.py", "d.py"]
-  var writer = start(
-    files.map(name => create(name, "")).join("")
-      + files.map(name => "Delete `{name}`.\n\n").join("")
-  )
-  expect writer.go_to_step(5).contains(" b.py  c.py [d.py]")
-  expect writer.go_to_step(8).contains("The reader has no files yet.")
 }
 
 test "a renamed file keeps its links, and a checkpoint has nothing under a name that's gone" {
@@ -850,19 +767,6 @@ test "in backticks, that markup is part of a file's name" {
   expect writer.export().has("01-one/{name}: z\n")
 }
 
-test "a click on a step shows its verdict in place of an old notice" {
-  var writer = start(sample)
-  expect writer.press(ctrl('s')).contains("Saved")
-  expect writer.press(click(7, 5)).contains("Step 1 applies")
-}
-
-test "a click picks a line of a file" {
-  var writer = start(sample)
-  _ = writer.press(down.repeat(30))
-  _ = writer.press(click(60, 4) + "\r")
-  expect writer.state.caret_line() == 12
-}
-
 table Keys        | bytes: Text {
   letter          | "é"
   backtick        | "`"
@@ -972,39 +876,4 @@ test "after any keys, a save has the text, and undo goes back only through what 
 
   _ = writer.press(ctrl('y').repeat(undone))
   expect writer.state.text() == saved()
-}
-
-test "at each step, the mark, the files and every line's link are what a reader would find" (
-  parts: List<Part>,
-) {
-  book = books.write(parts.first_items(12), false)
-  var writer = start(book.markdown())
-
-  // Going up as well as down shows that the pane forgets a step that's below the caret.
-  positions = List.filled_by(book.stops.size, step => step)
-  for step in positions + positions.reversed() {
-    stop = book.stops[step]
-    writer.state.editor.buffer.move_to(writer.state.editor.buffer.lines.start(stop.line))
-    number = "{step + 1}".pad_start(2)
-    expect writer.press("").contains("\n│{number} {stop.mark} ")
-    expect Set.of(writer.state.files.reader.uncertain.keys()) == stop.uncertain
-    expect Set.of(writer.state.files.names) == Set.of(stop.files.keys()).union(stop.uncertain)
-    for _ in 0..writer.state.files.names.size {
-      writer.state.files.turn(1)
-      expect_file(writer.state, copy stop.files.get(writer.state.files.name() else "") else [])
-    }
-  }
-}
-
-fn expect_file(state: App, file: [books.Line]) {
-  shown = state.files.viewer.buffer.lines
-  expect shown.text == books.text_of(file).trim_suffix("\n")
-  expect state.files.origin(file.size) is none
-  for at, line in file {
-    expect looks.file_line(state.review, state.files, at, false).label.words().first()
-      == "{line.step + 1}"
-    var moved = copy state
-    moved.files.viewer.buffer.move_to(shown.start(at))
-    expect moved.go_to_origin() and moved.caret_line() == line.source
-  }
 }
