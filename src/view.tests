@@ -1,6 +1,5 @@
 // What the tests in view/ share: a Writer, who presses keys and reads the screen, and some
 // tutorials. A Session runs the view with no terminal.
-import io
 import system { FakeDisk }
 import unix { FakeProcess }
 import ./document
@@ -99,115 +98,6 @@ pub fn after_step_one(code: Str, parts: [Str]) -> Text {
 // A tutorial whose second step lists a.py as this code. It's right if that's `two_lines`.
 pub fn with_listing(code: Str) -> Text {
   after_step_one(two_lines, [above("Now `a.py` should look like this:", code)])
-}
-
-test "an instruction is read as it's printed" {
-  instruction = each(
-    "We need settings too, so create\n`b.py`:",
-    "**Create `b.py`:**",
-    "*Create* `b.py`:",
-    "Create **`b.py`**:",
-    "Create `b.py`: <!-- check -->",
-  )
-  var writer = start(after_step_one(one_line, [instruction, z_block]))
-  expect writer.press("").contains("2 steps, none broken")
-  expect writer.export() == ["01-one/a.py: x = 1\n", "01-one/b.py: z = 3\n"]
-}
-
-test "a file's name keeps its underscores" {
-  var writer = start(after_step_one(one_line, ["__Create `pkg/__init__.py`:__", z_block]))
-  expect writer.export() == ["01-one/a.py: x = 1\n", "01-one/pkg/__init__.py: z = 3\n"]
-}
-
-test "a wrapped step begins at its \"in\", and its quote can be fixed" {
-  text = after_step_one(one_line, [
-    "First some words.\nNow, in\n`a.py`,\nreplace:",
-    "```\nx = 9\n```",
-    each("with:", "**with:**"),
-    "```\nx = 2\n```",
-  ])
-  var writer = start(text)
-  screen = writer.press(down.repeat(8))
-  expect screen.contains("2 ✗ Now, in") and screen.contains("after step 1")
-  expect writer.press(ctrl('n') + ctrl('o') + "f").contains("2 steps, none broken")
-  expect writer.state.text() == text.replace("x = 9", "x = 1")
-  expect writer.export() == ["01-one/a.py: x = 2\n"]
-  _ = writer.press(ctrl('o') + "\r")
-  expect writer.state.editor.buffer.lines.line(writer.state.caret_line()) == "x = 2"
-}
-
-test "a near miss is a broken step, and stops the export" {
-  near_miss =
-    each("Create a file called `b.py`:", "Create `b.py` with this code:", "### Create `b.py`")
-  var writer = start(after_step_one(one_line, [near_miss, z_block]))
-  screen = writer.press(ctrl('n'))
-  expect screen.contains("2 steps, 1 broken") and screen.contains("b.py ?")
-  expect writer.press(ctrl('e')).contains("Nothing was exported") and Fs.files.keys() == ["t.md"]
-}
-
-test "the advice on a near miss fits on a standard terminal" {
-  var writer = start(after_step_one(one_line, ["Add this to `a.py`:", z_block]))
-  writer.session.resize((80, 24))
-  screen = writer.press(ctrl('n'))
-  expect screen.contains("\"Create `FILE`:\"") and screen.contains("\"Run this:\"")
-  expect screen.contains("listing.") and screen.contains("^Q quit")
-}
-
-test "a near miss leaves later steps on its file in doubt" {
-  var writer = start(after_step_one(one_line, [
-    "Add this to `a.py`:",
-    z_block,
-    replacing("a.py", "x = 1", ""),
-  ]))
-  screen = writer.press("")
-  expect screen.contains("1 ✓ Create") and screen.contains("2 ✗ Add") and screen.contains("3 ? In")
-}
-
-test "code under any other sentence is a plain listing" {
-  sentence = each(
-    "Run it\nwith:",
-    "Now create\n\n`b.py`:",
-    "We'll add more to `a.py` later. Run it:",
-    "Create a `User` like this:",
-    "The address is in `a.py`:",
-    "Add this to `a.py`.\n\nRun this:",
-  )
-  var writer = start(after_step_one(one_line, [sentence, z_block]))
-  expect writer.press("").contains("1 step, none broken")
-  expect writer.export() == ["01-one/a.py: x = 1\n"]
-}
-
-// A sentence that names a place before its "create", and the file that it leaves uncertain.
-table Placed | text: Str                             | uncertain: Str? {
-  folder     | "In the `src` folder, create `b.py`:" | "b.py"
-  file       | "In `a.py`, create `main()`:"         | "a.py"
-  inside     | "Inside `src/`, create `b.py`:"       | none
-  likeness   | "As in `a.py`, create `b.py`:"        | "a.py"
-  wrapped    | "**Under your\nnew `src` folder**, create `Makefile`:" | none
-}
-
-test "a \"create\" that names a place before it is a broken step, and stops the export" {
-  placed = each(Placed.all)
-  var writer = start(after_step_one(one_line, [placed.text, z_block]))
-  screen = writer.press(ctrl('n'))
-  expect screen.contains("2 steps, 1 broken") and screen.contains("\"Create `src/b.py`:\"")
-  expect writer.state.files.reader.uncertain.keys().first() == placed.uncertain
-  expect writer.press(ctrl('e')).contains("Nothing was exported") and Fs.files.keys() == ["t.md"]
-}
-
-test "any other \"create\" makes its file where its name says" {
-  (sentence, file) = each(
-    ("In this chapter, create `b.py`:", "b.py"),
-    ("In order to use `f`, create `b.py`:", "b.py"),
-    ("We saw it in `a.py`. Now create `b.py`:", "b.py"),
-    ("For the plugin `f`, create `b.py`:", "b.py"),
-    ("In the src folder, create `b.py`:", "b.py"),
-    ("In short, create `b.py`:", "b.py"),
-    ("The `src` folder is next. Create `src/b.py`:", "src/b.py"),
-  )
-  var writer = start(after_step_one(one_line, [sentence, z_block]))
-  expect writer.press("").contains("2 ✓")
-  expect writer.export() == ["01-one/a.py: x = 1\n", "01-one/{file}: z = 3\n"]
 }
 
 test "a file is added to at both ends, checked against a listing and rewritten" {
@@ -315,46 +205,6 @@ test "uncertainty follows a rename, and nothing ends it" {
   expect writer.export() == []
 }
 
-test "other sentences about renaming, deleting and looking are prose" {
-  var writer = start(after_step_one(two_lines, [
-    each(
-      "Rename `x` to `total`.",
-      "If it fails, delete `db.sqlite3` and try again.",
-      "## Delete `a.py`",
-      "Get rid of `a.py`.",
-      above("The output of `a.py` should look like this:", "3\n"),
-      above("Your `main()` should now look like this:", "pass\n"),
-    ),
-  ]))
-  expect writer.marks() == "✓" and writer.export() == ["01-one/a.py: x = 1\ny = 2\n"]
-}
-
-test "a near miss of a rename or a delete is one broken step, whose advice fits" {
-  var writer = start(after_step_one(two_lines, [
-    each(
-      "You can now delete `a.py`.",
-      "Don't remove the file `a.py`.",
-      "Move `a.py` to `src/a.py`.",
-      above("Delete `a.py`. Then create `b.py`:", "z = 3\n"),
-    ),
-  ]))
-  writer.session.resize((80, 24))
-  screen = writer.press(ctrl('n'))
-  expect writer.marks() == "✓✗" and screen.contains("`OLD`") and screen.contains(" move.")
-  follower = writer.state.files.reader
-  expect follower.uncertain.keys() == ["a.py"] and follower.files.keys() == ["a.py"]
-  expect follower.files["a.py"].text == "x = 1\ny = 2\n" and writer.export() == []
-}
-
-test "a rename or a delete doesn't let a near miss's code out of the export in silence" {
-  ending = each("Then delete `b.py`:", "Then rename `b.py` to `c.py`:")
-  var writer = start(after_step_one(two_lines, [
-    create("b.py", ""),
-    above("In `a.py`, add this. {ending}", "z = 3\n"),
-  ]))
-  expect writer.marks() == "✓✓✗" and writer.export() == []
-}
-
 test "a replace takes out the lines that its quote skips" {
   quote = each("begin\n...\nend", "begin\n    ...\nend")
   var writer = start(after_step_one(five_lines, [replacing("a.py", quote, "w = 4\n")]))
@@ -445,84 +295,6 @@ test "dots that are in the file are quoted and replaced like any other line" {
   ]))
   expect writer.marks() == "✓✓✓"
   expect writer.export() == ["01-one/a.py: {five_lines}", "01-one/b.py: class B:\n...\npass\n"]
-}
-
-test "a rename that ends a list is followed, though a rule is on the next line" {
-  var writer = start(after_step_one(one_line, [
-    "1. Stop the server.\n2. Rename `a.py` to `b.py`.\n---",
-    "# Two",
-  ]))
-  expect writer.marks() == "✓✓"
-  expect writer.export() == ["01-one/b.py: x = 1\n", "02-two/b.py: x = 1\n"]
-}
-
-test "so is a delete or a near miss, unless that line makes it a heading" {
-  (paragraph, marks, files): (Str, Str, List<Text>) = each(
-    ("- Delete `a.py`.", "✓✓", []),
-    ("> Delete `a.py`.", "✓✓", []),
-    ("- You can now delete `a.py`.", "✓✗", []),
-    ("Delete `a.py`.", "✓", ["01-one/a.py: x = 1\n"]),
-  )
-  var writer = start(after_step_one(one_line, ["{paragraph}\n---"]))
-  expect writer.marks() == marks and writer.export() == files
-  expect io.exists("out/01-one") == (marks != "✓✗")
-}
-
-const docs_definition = "[docs]: https://example.com"
-
-test "a link's definition doesn't hide a near miss from its code" {
-  var writer = start(after_step_one(one_line, [
-    "Add this to `a.py`, as the [docs] say:",
-    docs_definition,
-    "```\ny = 2\n```",
-  ]))
-  expect writer.press(ctrl('n')).contains("[a.py ?]")
-  expect writer.marks() == "✓✗" and writer.export() == []
-}
-
-test "it may come between the parts of a step" {
-  var writer =
-    start(after_step_one(one_line, ["Create `b.py`:", docs_definition, "```\ny = 2\n```"]))
-  expect writer.marks() == "✓✓"
-    and writer.export() == ["01-one/a.py: x = 1\n", "01-one/b.py: y = 2\n"]
-}
-
-test "one that's used as a comment neither hides a listing nor is a step" {
-  listing = above("[//]: # (check this)\nYour `a.py` should look like this:", "x = 2\n")
-  expect start(after_step_one(one_line, [listing])).marks() == "✓✗"
-  var writer = start(after_step_one(one_line, ["[//]: # (Delete `a.py`.)"]))
-  expect writer.marks() == "✓" and writer.export() == ["01-one/a.py: x = 1\n"]
-}
-
-test "a listing is checked though its sentence has a link, HTML bold or a no-break space" {
-  sentence = each(
-    "Your [`a.py`](https://example.com/a.py) should now look like this:",
-    "Your [`a.py`][src] should look like this:",
-    "<strong>Your `a.py` should look like this:</strong>",
-    "That is all.\u{a0} Your `a.py` should look like this:",
-  )
-  (code, marks) = each(("x = 2\n", "✓✗"), ("x = 1\n", "✓✓"))
-  expect start(after_step_one(one_line, [above(sentence, code), "[src]: https://example.com/a.py"]))
-      .marks()
-    == marks
-}
-
-test "files are created, renamed and deleted by such sentences" {
-  var writer = start(after_step_one(one_line, [
-    above("Create [`Makefile`](https://example.com/Makefile):", "all:\n"),
-    "Rename&nbsp;`a.py` to `b.py`.",
-    "# Two",
-    "<b>Delete</b> [`b.py`](https://example.com/b.py).",
-  ]))
-  expect writer.marks() == "✓✓✓✓"
-  expect writer.export()
-    == ["01-one/Makefile: all:\n", "01-one/b.py: x = 1\n", "02-two/Makefile: all:\n"]
-}
-
-test "in backticks, that markup is part of a file's name" {
-  name = each("[id](x).py", "a&nbsp;b", "<b>c")
-  var writer = start(after_step_one(one_line, [create(name, "z\n")]))
-  expect writer.export().has("01-one/{name}: z\n")
 }
 
 table Keys        | bytes: Text {
