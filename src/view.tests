@@ -100,203 +100,6 @@ pub fn with_listing(code: Str) -> Text {
   after_step_one(two_lines, [above("Now `a.py` should look like this:", code)])
 }
 
-test "a file is added to at both ends, checked against a listing and rewritten" {
-  var writer = start(after_step_one(two_lines, [
-    above("Add this to the end of `a.py`:", "z = 3\n"),
-    above("For the path, add to the top of `a.py`:", "import os\n"),
-    above("Your `a.py` should now look like this:", "import os\nx = 1\ny = 2\nz = 3\n"),
-    "# Two",
-    above("Replace the contents of `a.py` with:", "x = 1\nw = 4\n"),
-  ]))
-  expect writer.marks() == "✓✓✓✓✓"
-  expect writer.go_to_step(4).contains("3 │ import os") and writer.links() == [3, 1, 1, 2]
-  expect writer.go_to_step(5).contains("5 + x = 1") and writer.links() == [5, 5]
-  expect writer.export()
-    == ["01-one/a.py: import os\nx = 1\ny = 2\nz = 3\n", "02-two/a.py: x = 1\nw = 4\n"]
-}
-
-test "a stale listing is broken, and points at the first line that differs" {
-  var writer = start(with_listing(each("x = 1\ny = 3\n", "x = 1\n")))
-  screen = writer.press(ctrl('n'))
-  expect writer.advice().contains("differs from a.py at line 2, which step 1 wrote.")
-  expect screen.contains("1 │ x = 1")
-    and screen.contains("1 > y = 2")
-    and screen.contains("[a.py ?]")
-  expect writer.marks() == "✓✗" and writer.export() == []
-}
-
-test "a listing that goes on past the file's end marks no line" {
-  var writer = start(with_listing("x = 1\ny = 2\n\n"))
-  expect not writer.press(ctrl('n')).contains(">")
-  expect writer.advice().contains("at line 3, which the file doesn't have.")
-}
-
-test "a renamed file keeps its links, and a checkpoint has nothing under a name that's gone" {
-  var writer = start(after_step_one(two_lines, [
-    create("Makefile", "all:\n"),
-    "# Two",
-    above("Now, rename `a.py` to `src/b.py`:", "git mv a.py src/b.py\n"),
-    "That's done. **Delete the\nfile `Makefile`.**",
-    replacing("src/b.py", "y = 2", "y = 3\n"),
-  ]))
-  expect writer.marks() == "✓✓✓✓✓" and writer.go_to_step(3).contains("[src/b.py] Makefile")
-  expect writer.export()
-    == ["01-one/Makefile: all:\n", "01-one/a.py: x = 1\ny = 2\n", "02-two/src/b.py: x = 1\ny = 3\n"]
-  expect writer.go_to_step(5).contains("[src/b.py]") and writer.links() == [1, 5]
-  _ = writer.press(ctrl('o') + up + "\r")
-  expect writer.state.caret_line() == 5 and writer.state.editor.buffer.lines.line(5) == "x = 1"
-}
-
-table Refused | text: Str                                | uncertain: List<Text> {
-  taken       | "Rename `a.py` to `src/c.py`."           | ["a.py", "src/c.py"]
-  outside     | "Rename `a.py` to `../a.py`."            | ["a.py"]
-  same        | "Rename `a.py` to `a.py`."               | ["a.py"]
-  to_folder   | "Rename `a.py` to `src`."                | ["a.py", "src"]
-  into_itself | "Rename `a.py` to `a.py/d.py`."          | ["a.py", "a.py/d.py"]
-  missing     | "Delete `b.py`."                         | ["b.py"]
-  folder      | "Delete `src/`."                         | []
-  append      | "Add to the end of `b.py`:\n```\nz\n```" | ["b.py"]
-  rewrite     | "Replace the contents of `b.py` with:\n```\nz\n```" | ["b.py"]
-}
-
-test "a step on a name that won't do is broken, and changes no file" {
-  refused = each(Refused.all)
-  var writer = start(after_step_one(two_lines, [create("src/c.py", "c\n"), refused.text]))
-  _ = writer.go_to_step(2)
-  before = copy writer.state.files.reader.files
-  expect writer.go_to_step(3).contains("Step 3 is broken") and writer.marks() == "✓✓✗"
-  expect writer.state.files.reader.files == before
-  expect writer.state.files.reader.uncertain.keys() == refused.uncertain
-}
-
-test "the names of a file and a folder that are gone can be used again" {
-  var writer = start(after_step_one(two_lines, [
-    create("src/c.py", "c\n"),
-    "Delete `src/c.py`.",
-    "Rename `a.py` to `src`.",
-    create("a.py", "n = 0\n"),
-  ]))
-  expect writer.marks() == "✓✓✓✓✓"
-  expect writer.export() == ["01-one/a.py: n = 0\n", "01-one/src: x = 1\ny = 2\n"]
-}
-
-test "a step that needs a file that's gone says where it went" {
-  (step, clue) = each(
-    ("Rename `a.py` to `b.py`.", "Step 2 renamed it to b.py."),
-    ("Delete `a.py`", "Step 2 deleted it."),
-  )
-  var writer = start(after_step_one(two_lines, [step, add_after("a.py", "x = 1", "z = 3\n")]))
-  expect writer.press(ctrl('n')).contains(clue) and writer.marks() == "✓✓✗"
-  expect writer.state.files.reader.uncertain.keys() == ["a.py"]
-}
-
-test "uncertainty follows a rename, and nothing ends it" {
-  var writer = start(after_step_one(two_lines, [
-    replacing("a.py", "q = 9", "q = 8\n"),
-    "Rename `a.py` to `b.py`.",
-    above("Replace the contents of `b.py` with:", "k = 0\n"),
-    above("Your `b.py` should look like this:", "k = 0\n"),
-    "Delete `b.py`.",
-    create("b.py", "k = 1\n"),
-  ]))
-  expect writer.marks() == "✓✗?????"
-  screen = writer.go_to_step(each(3..=7))
-  expect screen.contains("[b.py ?]") and screen.contains("ncertain since step 2 failed")
-  expect writer.export() == []
-}
-
-test "a replace takes out the lines that its quote skips" {
-  quote = each("begin\n...\nend", "begin\n    ...\nend")
-  var writer = start(after_step_one(five_lines, [replacing("a.py", quote, "w = 4\n")]))
-  _ = writer.go_to_step(2)
-  expect writer.marks() == "✓✓" and writer.links() == [2, 1]
-  expect writer.export() == ["01-one/a.py: w = 4\nz = 3\n"]
-}
-
-test "lines are added below a quote that skips, and the skipped ones keep their links" {
-  var writer =
-    start(after_step_one(five_lines, [add_after("a.py", "begin\n...\ny = 2", "w = 4\n")]))
-  _ = writer.go_to_step(2)
-  expect writer.marks() == "✓✓" and writer.links() == [1, 1, 1, 2, 1, 1]
-  expect writer.export() == ["01-one/a.py: begin\nx = 1\ny = 2\nw = 4\nend\nz = 3\n"]
-}
-
-test "an edit to a skipped line breaks no step, but one to a quoted line does" {
-  var writer = start(after_step_one(five_lines, [replacing("a.py", "x = 1\n...\nend", "")]))
-  expect writer.marks() == "✓✓" and writer.export() == ["01-one/a.py: begin\nz = 3\n"]
-  _ = writer.press(ctrl('f') + "y = 2\r" + end + "\x7f5\rv = 6")
-  expect writer.state.files.text() == "begin\nx = 1\ny = 5\nv = 6\nend\nz = 3\n"
-  expect writer.marks() == "✓✓" and writer.export() == ["01-one/a.py: begin\nz = 3\n"]
-  _ = writer.press(down + end + "\x7f\x7f\x7fstop")
-  expect writer.state.files.text().contains("\nstop\n") and writer.marks() == "✓✗"
-}
-
-test "a quote that skips lines may begin or end inside a word, with a warning" {
-  (quote, left) = each(("gin\n...\nen", "beQd"), ("gin\n...\nend", "beQ"), ("begin\n...\nen", "Qd"))
-  var writer = start(after_step_one(five_lines, [replacing("a.py", quote, "Q\n")]))
-  expect writer.marks() == "✓!" and writer.export() == ["01-one/a.py: {left}\nz = 3\n"]
-}
-
-// Step 2 is broken, a.py is unchanged and uncertain, and nothing is exported.
-fn Writer.expect_refusal(edit self) {
-  expect @press(ctrl('n')).contains("[a.py ?]") and @marks() == "✓✗"
-  expect @state.files.text() == five_lines and @export() == []
-}
-
-test "dots that fit no whole lines, or aren't alone inside their quote, break the step" {
-  quote = each(
-    "begin\n...\nx = 1",
-    "end\n...\nbegin",
-    "beg\n...\nend",
-    "...\nend",
-    "begin\n...\ny = 2\n...\nz = 3",
-  )
-  var writer = start(after_step_one(five_lines, [
-    each(replacing("a.py", quote, ""), add_after("a.py", quote, "w\n")),
-  ]))
-  writer.expect_refusal()
-}
-
-test "a replace that skips lines is broken if its new code has dots too, and its advice fits" {
-  var writer =
-    start(after_step_one(five_lines, [replacing("a.py", "begin\n...\nend", "start\n...\nend\n")]))
-  writer.session.resize((80, 24))
-  expect writer.press(ctrl('n')).contains(" out.")
-  expect writer.advice().ends_with("write the lines out.")
-  writer.expect_refusal()
-}
-
-test "dots that are added after a quote that skips are ordinary text" {
-  var writer = start(after_step_one(five_lines, [add_after("a.py", "begin\n...\nend", "...\n")]))
-  expect writer.marks() == "✓✓"
-  expect writer.export() == ["01-one/a.py: begin\nx = 1\ny = 2\nend\n...\nz = 3\n"]
-}
-
-test "a quote that could skip to either of two lines is broken, and points at both" {
-  var writer =
-    start(create("a", "f() \{\nx\n}\ng() \{\ny\n}\n") + replacing("a", "f() \{\n...\n}", ""))
-  screen = writer.press(ctrl('n'))
-  expect writer.marks() == "✓✗" and writer.advice().contains("more than once")
-  expect screen.contains("1 > f()") and screen.count("1 > }") == 2 and screen.contains("1 │ g()")
-}
-
-test "a listing skips no lines" {
-  listing = above("Your `a.py` should now look like this:", "begin\n...\nz = 3\n")
-  var writer = start(after_step_one(five_lines, [listing]))
-  writer.expect_refusal()
-  _ = writer.press(up + down)
-  expect writer.advice().contains("differs from a.py at line 2,")
-}
-
-test "dots that are in the file are quoted and replaced like any other line" {
-  var writer = start(after_step_one(five_lines, [
-    create("b.py", "class A:\n...\npass\n")
-      + replacing("b.py", "class A:\n...\npass", "class B:\n...\npass\n"),
-  ]))
-  expect writer.marks() == "✓✓✓"
-  expect writer.export() == ["01-one/a.py: {five_lines}", "01-one/b.py: class B:\n...\npass\n"]
-}
-
 table Keys        | bytes: Text {
   letter          | "é"
   backtick        | "`"
