@@ -56,7 +56,7 @@ test "a file that was added or changed since the last export is never destroyed"
   expect exported().contains("{name}=mine")
 }
 
-test "nor is the list of files, if someone has written in it" {
+test "an export's record isn't destroyed if someone has written in it" {
   export_text(first_draft)
   listed = io.read_text("out/.addsup-export")
   notes = each("Ask Ann about these.\n", "{"x".repeat(64)}  a\n", "cafe  a\n")
@@ -66,13 +66,13 @@ test "nor is the list of files, if someone has written in it" {
   expect io.read_text("out/.addsup-export") == edited and exported() == first_files
 }
 
-test "nor is a link" {
+test "a symbolic link in the export folder isn't destroyed" {
   export_text(first_draft)
   file_details.make_symlink("02-two", "out/latest")
   expect export_text(second_draft) fails NotOurs { name: "latest" }
 }
 
-test "nor is the name of its tutorial, if someone has changed that" {
+test "an export's record isn't destroyed if someone has changed its tutorial's name" {
   export_text(first_draft)
   edited = io.read_text("out/.addsup-export").replace("t.md", each("other.md", "t.md, for Ann"))
   io.save("out/.addsup-export", edited)
@@ -190,7 +190,7 @@ test "a file that's saved while the checkpoints are being written isn't destroye
   expect exported().contains("{name}={text}") and io.list_names(".") == ["out"]
 }
 
-test "nor is any file in which one byte is changed then, even if it keeps its size and its time" {
+test "a file isn't destroyed if one byte changes during an export, though not its size or its time" {
   export_text(first_draft)
   name = each("01-one/src/a", "02-two/src/a", ".addsup-export")
   var text = io.Folder.open_to_read("out").read_text(name)
@@ -201,7 +201,7 @@ test "nor is any file in which one byte is changed then, even if it keeps its si
   expect Fs.files["out/{name}"] == text.bytes
 }
 
-test "nor is one that's saved after the second look has read it" {
+test "a file that's saved after an export's second look has read it isn't destroyed" {
   export_text(first_draft)
   checked = check_replaceable("out", "/books/t.md", none)
   check_stats("out", checked)

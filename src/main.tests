@@ -14,7 +14,7 @@ with Env = FakeEnv { vars: Map(), arguments: ["t.md"] },
   Stdout, Console = FakeStdout.new(),
   Terminal = FakeTerminal.new()
 
-test "it shows the tutorial, Ctrl-Q quits, and the terminal is put back" {
+test "the editor shows the tutorial, Ctrl-Q quits, and the terminal is put back" {
   run_as_written()  // If the key were lost, the program would rightly keep running.
   Fs.files["t.md"] = copy "Welcome".bytes
   Stdin.after(1s, "\x11")
@@ -71,7 +71,7 @@ test "a file that isn't text is refused" {
   expect main() == 1 and Log.lines.any(line => line.contains("UTF-8"))
 }
 
-test "it says so if there's no terminal" {
+test "the editor says so if there's no terminal" {
   Terminal.attached = false
   expect main() == 1 and Log.lines.any(line => line.contains("can't use the terminal"))
 }

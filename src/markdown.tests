@@ -83,7 +83,7 @@ test "code that falls out of its list item leaves the fence open, as it would in
   expect outline("- a\n  ```\n  x\ny") == "0-0 prose|1-2 open x\n|3-3 prose"
 }
 
-test "so does code that's indented by a tab there, but its closing fence opens nothing" {
+test "a tab in a list item's code leaves the fence open, but its closing fence opens nothing" {
   expect outline("- ```\n  x\n\ty\n  ```\n  b") == "0-3 open x\n|4-4 prose"
 }
 

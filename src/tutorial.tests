@@ -87,7 +87,7 @@ test "a near miss is noticed above code that no step could use" {
   expect mistakes("> Add this to `a.py`:\n> ```\n> z = 3\n> ```") == [:misworded]
 }
 
-test "so is a misworded \"in\", or a lone \"with:\"" {
+test "a misworded \"in\" or a lone \"with:\" is noticed above code that no step could use" {
   expect mistakes("In `a.py`, after the imports:\n\n    z = 3") == [:misworded]
   expect mistakes("> In `Makefile`, add this:\n> ```\n> all: a\n> ```") == [:misworded]
   expect mistakes("In `a.py`, change:\n\n    x = 1\n\nwith:\n\n    z = 3") == [:no_instruction]
@@ -105,7 +105,7 @@ test "code is noticed inside a block quote or a list, behind tabs, and as HTML" 
   ) == [:misworded]
 }
 
-test "what's inside such code is neither a sentence nor a chapter" {
+test "what's inside code that no step could use is neither a sentence nor a chapter" {
   expect mistakes("> ```\n> // add to `a.py`\n> ```") == []
   expect read("<pre>\n# a comment\n</pre>").chapters == []
 }
@@ -205,7 +205,7 @@ test "definitions of links change no step, whatever they come between" (
   expect tutorial.chapters.size == all.size
 }
 
-test "nor do they hide the line below them, in any nest" (
+test "definitions of links don't hide the line below them, in any nest" (
   definition: Definition,
   around: List<Container>,
   is_indented: Bool,
@@ -358,7 +358,7 @@ test "a paragraph is one broken step exactly when a verb of removal comes right 
   expect found[2..] == if expected is some(step) { [step] } else { [] }
 }
 
-test "such a near miss begins at its verb, or at its paragraph's step if that's higher" {
+test "a near miss of a removal begins at its verb, or at its paragraph's step if that's higher" {
   start = create("a", "") + "First\n"
   expect read(start + "we\nmove\n`a`.\n```\n```").places[1].lines == Span { first: 5, last: 6 }
   expect read(start + "move `a`, and\ncreate `b`:\n```\n```").places[1].lines
@@ -366,7 +366,7 @@ test "such a near miss begins at its verb, or at its paragraph's step if that's 
   expect read(start + "in `b`, add this and\nmove `a`:\n```\n```").places[1].lines.first == 4
 }
 
-test "it's only in a paragraph, and only below a step that names the file" {
+test "a near miss of a removal is only in a paragraph, and only below a step that names the file" {
   elsewhere = each("## %", "%\n---", "    %", "```\n%\n```").replace("%", "So remove `a.py`")
   expect read(create("a.py", "") + elsewhere).steps.size == 1
   expect read("We'll remove `a.py` later. Create `a.py`:\n```\n```").steps

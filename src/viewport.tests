@@ -12,7 +12,7 @@ test "lines wrap after a space, or else where the row is full" {
   expect wrapped("日本語\ta", 6) == "日本|語\ta"
 }
 
-test "it scrolls just far enough for a small move, and centers the caret after a jump" {
+test "a pane scrolls just far enough for a small move, and centers the caret after a jump" {
   text = Lines.new("abcdefghijklmnopqrstuvwxyz".char_list().map(char => "{char}").join("\n"))
   var viewport = Viewport.new()
   viewport.follow(text, text.start(5), 10, 9)
