@@ -3,17 +3,13 @@
 
 The expected checkpoints come from following the steps here, as they're made up.
 """
-import fcntl
 import os
 import pathlib
-import pty
 import random
-import select
-import struct
-import subprocess
-import termios
 import textwrap
 import time
+
+from driver import CTRL_E, CTRL_END, CTRL_F, CTRL_HOME, CTRL_O, CTRL_Z, UP, Editor
 
 CHAPTERS, STEPS_PER_CHAPTER, FILES = 40, 50, 12
 
@@ -96,45 +92,28 @@ def make_book():
     return "\n".join(parts), expected
 
 
-def press(keys, shown):
-    """Types the keys, and waits until the program draws some text."""
-    started, screen = time.monotonic(), b""
-    os.write(keyboard, keys)
-    while shown not in screen:
-        assert select.select([keyboard], [], [], 60)[0], f"it didn't show {shown}: {screen[-2000:]}"
-        screen += os.read(keyboard, 65536)
+def timed_press(editor, keys, shown):
+    started = time.monotonic()
+    editor.press(keys, shown)
     print(f"{time.monotonic() - started:.3f} s to show {shown}")
 
 
 book, expected = make_book()
 pathlib.Path("book.md").write_bytes(book.encode())
-keyboard, terminal = pty.openpty()
-fcntl.ioctl(terminal, termios.TIOCSWINSZ, struct.pack("4H", 40, 160, 0, 0))
-command = [os.environ["PROGRAM"], "book.md", "--out", "out"]
-program = subprocess.Popen(command, stdin=terminal, stdout=terminal)
-os.close(terminal)
-try:
-    press(b"", b"none broken")
-    press(b"\x1b[1;5F", b"after step 2279")  # Ctrl-End
-    press(b"\x1b[A\x1b[A!", b"differs")  # This spoils the last line of the last listing.
-    press(b"\x0ff", b"whole")  # Ctrl-O and f mend it.
-    press(b"\x1b[1;5H\x06src/part\r", b"after step 1 ")  # Ctrl-Home, and find the first step
-    press(b"x", b"(unsaved)")  # It creates another file now, which breaks later steps.
-    press(b"\x05", b"Nothing")  # Ctrl-E
+with Editor(["book.md", "--out", "out"], columns=160, rows=40) as editor:
+    timed_press(editor, b"", b"none broken")
+    timed_press(editor, CTRL_END, b"after step 2279")
+    timed_press(editor, UP + UP + b"!", b"differs")  # This spoils the last listing's last line.
+    timed_press(editor, CTRL_O + b"f", b"whole")  # This mends it.
+    timed_press(editor, CTRL_HOME + CTRL_F + b"src/part\r", b"after step 1 ")
+    timed_press(editor, b"x", b"(unsaved)")  # Step 1 creates another file, and later ones break.
+    timed_press(editor, CTRL_E, b"Nothing")
     assert not os.path.exists("out")
-    press(b"\x1a", b"applies")  # Ctrl-Z
-    press(b"\x05", b"Exported")
-    press(b"\x1b[1;5FThe end.", b"The end.")
-    press(b"\x05", b"Exported")  # This replaces the first export.
-    os.write(keyboard, b"\x11")
-    try:
-        while os.read(keyboard, 65536):
-            pass
-    except OSError:
-        pass  # On Linux, this is how a read says that the program has closed the terminal.
-    assert program.wait() == 0
-finally:
-    program.kill()
+    timed_press(editor, CTRL_Z, b"applies")
+    timed_press(editor, CTRL_E, b"Exported")
+    timed_press(editor, CTRL_END + b"The end.", b"The end.")
+    timed_press(editor, CTRL_E, b"Exported")  # This replaces the first export.
+    assert editor.quit() == 0
 
 out = pathlib.Path("out")
 paths = [path for path in out.glob("*/**/*") if path.is_file()]

@@ -3,42 +3,24 @@
 
 Only the built program is held to the limits in package.stet, which cover finding where a path leads.
 """
-import fcntl
 import os
 import pathlib
-import pty
-import select
 import shutil
-import struct
-import subprocess
-import termios
+
+from driver import CTRL_E, Editor
 
 
 def edit(folder, arguments, *turns):
     """Runs the program in a folder. Each turn has keys to type, and some text to wait for."""
-    keyboard, terminal = pty.openpty()
-    fcntl.ioctl(terminal, termios.TIOCSWINSZ, struct.pack("4H", 24, 80, 0, 0))
-    command = [os.environ["PROGRAM"], *arguments]
-    program = subprocess.Popen(command, cwd=folder, stdin=terminal, stdout=terminal)
-    os.close(terminal)
-    try:
+    with Editor(arguments, folder) as editor:
         for keys, shown in [(b"", b"none broken"), *turns]:
-            screen = b""
-            os.write(keyboard, keys)
-            while shown not in screen:
-                assert select.select([keyboard], [], [], 60)[0], f"{arguments}: no {shown}: {screen}"
-                screen += os.read(keyboard, 65536)
-    finally:
-        program.kill()
-        program.wait()
-        os.close(keyboard)
+            editor.press(keys, shown)
 
 
 def contents(folder):
     return {path: path.read_bytes() for path in pathlib.Path(folder).rglob("*") if path.is_file()}
 
 
-CTRL_E = b"\x05"
 EXPORTS = (CTRL_E, b"Exported")
 
 os.mkdir("book")
