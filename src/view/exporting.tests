@@ -6,7 +6,7 @@ import tasks
 import unix { FakeProcess }
 import ../places { Paths }
 import ../samples { create }
-import ../view { ctrl, end, escape, open, sample, saved, start }
+import ../view { after_step_one, ctrl, end, escape, one_line, open, sample, saved, start }
 
 with Fs, Disk, FileInfo, FileControl = FakeDisk.new(), Process = FakeProcess.new()
 
@@ -177,4 +177,21 @@ test "Ctrl-E asks exactly when the export is another tutorial's, however they're
       }
     }
   }
+}
+
+test "with no chapter or step, Ctrl-E neither saves nor makes a folder" {
+  var writer = start("")
+  expect writer.press("").contains("Press Ctrl-T to write the first step.")
+  screen = writer.press("Only prose." + ctrl('e'))
+  expect screen.contains("There's no chapter or step to export.") and screen.contains("(unsaved)")
+  expect saved() == "" and io.list_names(".") == ["t.md"]
+}
+
+test "an export's record has its tutorial's path and each file's, with their hashes" {
+  Fs.files["my \u{e9}.md"] = copy after_step_one(one_line, []).bytes
+  var writer = open(Paths { tutorial: "my \u{e9}.md", folder: "checkpoints" })
+  expect writer.press(ctrl('e')).contains("Exported")
+  expect io.read_text("checkpoints/.addsup-export")
+    == "# 50795ebe32bcb61bbd4182b6b1349887313d72cfb4ccda779c43c3ddc27d8abe  ../my %C3%A9.md\n"
+      + "9e26bf369911c45c243c684147b23fc9e1dcfcf257d299a1c632016a6fcd33f4  01-one/a.py\n"
 }

@@ -5,7 +5,7 @@ import ../app { App }
 import ../books { Part }
 import ../looks
 import ../samples { create, replacing }
-import ../view { click, ctrl, down, end, right, sample, start, up }
+import ../view { after_step_one, click, ctrl, down, end, one_line, right, sample, start, up }
 
 with Fs, Disk, FileInfo, FileControl = FakeDisk.new(), Process = FakeProcess.new()
 
@@ -94,4 +94,11 @@ fn expect_file(state: App, file: [books.Line]) {
     moved.files.viewer.buffer.move_to(shown.start(at))
     expect moved.go_to_origin() and moved.caret_line() == line.source
   }
+}
+
+test "tabs that don't fit before the file on show give way to an ellipsis" {
+  six_files = List.filled_by(6, at => create("file{at + 1}.py", "")).join("")
+  var writer = start(after_step_one(one_line, [six_files]))
+  writer.session.resize((80, 24))
+  expect writer.press(down.repeat(40)).contains("│… file4.py  file5.py [file6.py]")
 }

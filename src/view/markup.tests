@@ -119,3 +119,12 @@ test "a link's definition that's used as a comment neither hides a listing nor i
   var writer = start(after_step_one(one_line, ["[//]: # (Delete `a.py`.)"]))
   expect writer.marks() == "✓" and writer.export() == ["01-one/a.py: x = 1\n"]
 }
+
+test "an image counts as its words in a folder's name, but not in an instruction" {
+  (paragraph, marks, files): (Str, Str, List<Text>) =
+    each(("Delete [`a.py`][d].", "✓✓", []), ("Delete ![`a.py`](l.png).", "✓", ["a.py"]))
+  var writer =
+    start(after_step_one(one_line, ["# ![Logo](l.png) [Two][d]", paragraph, "[d]: x.html"]))
+  expect writer.marks() == marks and writer.press(ctrl('e')).contains("Exported")
+  expect io.list_names("out/02-logo-two-d") == files
+}

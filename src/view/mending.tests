@@ -3,8 +3,8 @@ import system { FakeDisk }
 import unix { FakeProcess }
 import ../samples { above, create, replacing }
 import ../view {
-  Writer, after_step_one, ctrl, down, end, escape, five_lines, right, sample, shift_down, start,
-  two_lines, up, with_listing,
+  Writer, after_step_one, ctrl, down, end, escape, five_lines, one_line, right, sample, shift_down,
+  start, two_lines, up, with_listing,
 }
 
 with Fs, Disk, FileInfo, FileControl = FakeDisk.new(), Process = FakeProcess.new()
@@ -125,4 +125,17 @@ test "whatever a step is broken for, `f` mends its quote unless that would make 
   if layout.is_replace and quote.has_dots {
     expect writer.export().all(file => not file.lines().any(line => line.trim() == "..."))
   }
+}
+
+test "`f` sees dots behind the marks of block quotes, but not behind a `>` that's code" {
+  top = "In `a.py`, replace:\n```\np\n...\nq\n```\nwith:\n"
+  var quoted = start(after_step_one(one_line, [top + "> > ```\n> > ...\n> > ```"]))
+  expect quoted.press(ctrl('n') + ctrl('o') + "f").contains("write out the new code's lines")
+  expect quoted.marks() == "✓✗" and quoted.state.is_saved()
+
+  var fenced = start(after_step_one(one_line, [top + "```\n> ...\n```"]))
+  expect fenced.marks() == "✓✗"
+  _ = fenced.press(ctrl('n') + ctrl('o') + "f")
+  expect fenced.state.review.tutorial.steps[1].quote() == "x = 1"
+  expect fenced.marks() == "✓✓" and fenced.export() == ["01-one/a.py: > ...\n"]
 }

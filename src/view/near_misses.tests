@@ -119,3 +119,15 @@ test "a sentence on renaming, deleting or looking is prose if it's no step or ne
   ]))
   expect writer.marks() == "✓" and writer.export() == ["01-one/a.py: x = 1\ny = 2\n"]
 }
+
+test "a near miss of a removal takes in its paragraph's step, and leaves `f` no quote to mend" {
+  step = each(above("In `src`, create `b.py`:", "y\n"), replacing("a.py", "x = 9", "y\n"))
+  var writer = start(after_step_one(one_line, ["Don't remove `a.py`. {step}"]))
+  screen = writer.press(ctrl('n'))
+  expect writer.marks() == "✓✗"
+  expect writer.advice().contains("end the paragraph with just the sentence")
+  expect screen.contains("[a.py ?]") and writer.state.files.names == ["a.py"]
+  expect writer.press(ctrl('o') + "f")
+    .contains("Put the caret in a broken step that quotes or lists this file first.")
+  expect writer.state.is_saved()
+}
