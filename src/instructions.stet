@@ -2,6 +2,10 @@
 import unicode
 import ./file_names { FileName }
 import ./prose { Printed }
+import ./sentences {
+  before_colon, first_word, is_in_word, is_like_file, last_sentence_start, last_word, start_of,
+  trim_end,
+}
 
 // The last two are near misses. `misworded` sounds like an instruction, but isn't one,
 // and `create_in_place` may leave its reader with the file somewhere else.
@@ -65,7 +69,7 @@ pub fn read(paragraph: Printed) -> Instruction? {
 }
 
 // These are whole sentences.
-const sentences: List<(Str, Verb)> = [
+const whole_sentences: List<(Str, Verb)> = [
   ("[your] ` should [now] look like this", :check),
   ("rename [the file] ` to `", :rename),
   ("delete [the file] `", :delete),
@@ -76,7 +80,7 @@ const sentences: List<(Str, Verb)> = [
 pub fn read_sentence(paragraph: Printed, named: Set<Text>) -> Instruction? {
   whole = trim_end(paragraph.text)
   text = whole.strip_suffix(":") else whole.trim_suffix(".")
-  for (wording, verb) in sentences {
+  for (wording, verb) in whole_sentences {
     if verb.has_code() and not whole.ends_with(":") { continue }
     start = start_of(wording, text) else continue
     lead = unicode.trim(text[last_sentence_start(text[..start])..start]).lower_ascii()
@@ -92,24 +96,6 @@ pub fn read_sentence(paragraph: Printed, named: Set<Text>) -> Instruction? {
 
 fn is_lead(words: Str) -> Bool {
   words == "" or trim_end(words.trim_suffix(",")) is "now" | "next" | "then" | "finally"
-}
-
-// Where a wording begins, if the text ends with it.
-fn start_of(wording: Str, text: Str) -> Size? {
-  (earlier, some(required)) = wording.cut_last(']') else return start_of_words(wording, text)
-  (first, some(optional)) = earlier.cut_last('[') else panic("brackets come in pairs")
-  end = try start_of_words(required, text)
-  start_of(first, text[..start_of_words(optional, text[..end]) else end])
-}
-
-// Most paragraphs are tried against each wording, so this allocates nothing until a word is there.
-fn start_of_words(words: Str, text: Str) -> Size? {
-  if words.is_blank() { return text.size }
-  (earlier, word) = unicode.split_suffix_where(words.trim_end(), char => char != ' ')
-  rest = trim_end(text)
-  is_there = rest.bytes.last_items(word.size).equals_no_case_ascii(word)
-    and (word == "`" or last_word(rest) == word)
-  if is_there { start_of_words(earlier, rest[..rest.size - word.size]) } else { none }
 }
 
 // `previous` is the word before a name, and `rest` is the words after it, up to any other literal.
@@ -137,23 +123,6 @@ fn has_place_word(text: Str) -> Bool {
   unicode
     .split_where(text, char => not is_in_word(char) and char != '-')
     .any(word => word.lower_ascii() is "in" | "inside" | "under" | "within")
-}
-
-fn before_colon(paragraph: Printed) -> Str? { trim_end(paragraph.text).strip_suffix(":") }
-
-fn trim_end(text: Str) -> Str { unicode.split_suffix_where(text, char => char.is_space()).0 }
-
-fn first_word(text: Str) -> Str {
-  unicode.split_prefix_where(text, char => is_in_word(char) or char == '-').0
-}
-
-// "re-create", "db:create" and "--create" are each one word, but "so--create" is two.
-fn last_word(text: Str) -> Text {
-  (_, word) = unicode.split_suffix_where(
-    trim_end(text),
-    char => is_in_word(char) or char is '-' | '.' | '/' | ':',
-  )
-  (if word.starts_with("--") { word } else { word.cut_last_text("--").1 else word }).lower_ascii()
 }
 
 // Nobody can recognize every wording, so this takes any last sentence that has both one of a few
@@ -186,7 +155,7 @@ pub fn find_mention(paragraph: Printed, named: Set<Text>) -> Mention? {
 // name.
 fn removal_start(text: Str) -> Size? {
   before_name = trim_end(text).trim_suffix("[")
-  end = start_of_words("the file", before_name) else before_name.size
+  end = start_of("the file", before_name) else before_name.size
   (before, word) = unicode.split_suffix_where(trim_end(before_name[..end]), is_in_word)
   if word.lower_ascii() is "delete" | "remove" | "rename" | "move" { before.size } else { none }
 }
@@ -200,22 +169,8 @@ fn own_literal(paragraph: Printed, named: Set<Text>) -> Int? {
   }
 }
 
-fn last_sentence_start(text: Str) -> Size {
-  for at in reverse 1..text.size {
-    if text[at - 1] is '.' | '!' | '?' and text.bytes.decode_char(at)?.0.is_space() == true {
-      return at
-    }
-  }
-
-  0
-}
-
 fn first_file(passage: Printed, start: Size) -> Text? {
   passage.literals.first_where(each => each.at >= start and is_like_file(each.text))?.text
-}
-
-fn is_like_file(literal: Str) -> Bool {
-  (literal.has('.') or literal.has('/')) and not literal.has(' ')
 }
 
 fn find_verb(sentence: Str) -> Size? {
@@ -231,10 +186,6 @@ fn find_verb(sentence: Str) -> Size? {
   }
 
   none
-}
-
-fn is_in_word(char: Char) -> Bool {
-  unicode.is_letter(char) or unicode.is_digit(char) or char == '_'
 }
 
 // Reads the paragraph between a step's two blocks, and returns the verb that it goes with.
