@@ -134,21 +134,21 @@ fn writes(step: Step, file: Str, missing: Missing) -> Bool {
 
 fn explain_mistake(mistake: Mistake) -> Text {
   match mistake {
-    :misworded => {
+    :near_miss(:misworded) => {
       "word it as \"Create `FILE`:\", \"In `FILE`, after:\" or \"In `FILE`, replace:\". "
         + "Another sentence above the block, such as \"Run this:\" in its own paragraph, "
         + "makes it a plain listing."
     }
-    :named_place =>
+    :near_miss(:named_place) =>
       "give the whole path, as in \"Create `src/b.py`:\", and name no place before \"create\"."
-    :mention => {
+    :near_miss(:removal) => {
       "end the paragraph with just the sentence \"Delete `FILE`.\" or \"Rename `OLD` to `NEW`.\", "
         + "or reword it so that the name doesn't follow delete, remove, rename or move."
     }
-    :no_instruction =>
+    :near_miss(:lone_connector) =>
       "it needs \"In `FILE`, after:\" or \"In `FILE`, replace:\" and a quote first."
     :no_block => "a fenced code block has to come right after each of its instructions."
-    :no_link(verb) => {
+    :no_connector(verb) => {
       "a paragraph that says \"{if verb is :replace { "with:" } else { "add:" }}\" has to follow its quote."
     }
     :open_fence =>

@@ -1,6 +1,6 @@
 // The words and the sentences of a printed paragraph.
 import unicode
-import ./prose { Printed }
+import ./prose { Literal, Printed }
 
 // Where a wording begins, if the text ends with it, in any case. In the wording, a backtick stands
 // for a literal, and what's in square brackets is optional.
@@ -17,7 +17,7 @@ fn start_of_words(words: Str, text: Str) -> Size? {
   (earlier, word) = unicode.split_suffix_where(words.trim_end(), char => char != ' ')
   rest = trim_end(text)
   is_there = rest.bytes.last_items(word.size).equals_no_case_ascii(word)
-    and (word == "`" or last_word(rest) == word)
+    and (word is "`" | "," or last_word(rest) == word)
   if is_there { start_of_words(earlier, rest[..rest.size - word.size]) } else { none }
 }
 
@@ -46,6 +46,11 @@ pub fn last_word(text: Str) -> Text {
     char => is_in_word(char) or char is '-' | '.' | '/' | ':',
   )
   (if word.starts_with("--") { word } else { word.cut_last_text("--").1 else word }).lower_ascii()
+}
+
+// The line on which the word before a literal ends.
+pub fn line_of_word_before(paragraph: Printed, literal: Literal) -> Size {
+  paragraph.line_at(trim_end(paragraph.text[..literal.at]).size - 1)
 }
 
 pub fn is_in_word(char: Char) -> Bool {

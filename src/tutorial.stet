@@ -1,18 +1,17 @@
 // Reads the steps and chapters out of a tutorial's printed text.
 import ./file_names { FileName }
-import ./instructions { Instruction, Verb }
+import ./instructions { Reading, Setting }
 import ./markdown { Block }
+import ./near_misses { NearMiss }
 import ./prose { Printed }
 import ./steps { Action, Quote, Step }
+import ./wordings { Verb }
 
 // Why a step is garbled.
 pub type Mistake =
-  | misworded
-  | named_place
-  | mention
-  | no_instruction
+  | near_miss(NearMiss)
   | no_block
-  | no_link(Verb)
+  | no_connector(Verb)
   | open_fence
   | unclear_quote
   | bad_name
@@ -130,8 +129,12 @@ fn is_paragraph(block: Block) -> Bool {
   block.content is :prose(typed) and typed.form is not :underlined
 }
 
-fn link_in(block: Block, defined: Set<Text>) -> Verb? {
-  if is_paragraph(block) { instructions.read_link(try words_of(block, defined)) } else { none }
+fn setting_of(block: Block) -> Setting {
+  if is_indented(block) { :indented } else if is_paragraph(block) { :paragraph } else { :heading }
+}
+
+fn connector_in(block: Block, defined: Set<Text>) -> Verb? {
+  if is_paragraph(block) { wordings.read_connector(try words_of(block, defined)) } else { none }
 }
 
 // Whether it's printed as code, but can't be a step's.
@@ -160,54 +163,15 @@ fn StepParser.read_step(edit self, first: Block, named: Set<Text>) -> Step? {
   claim result is not none or @rest == old @rest
 
   words = try words_of(first, @defined)
-  step = @read_worded_step(first, words, named)
-  if not is_paragraph(first) or is_indented(first) { return step }
-  mention = instructions.find_mention(words, named) else return step
-
-  // The near miss takes in the paragraph's step, whose quote may be of another file.
-  line = first.first + mention.line
-  @place.lines.first = if step is none { line } else { min(line, @place.lines.first) }
-  (@place.quote, @place.mistake) = (none, :mention)
-  :garbled(mention.file)
-}
-
-fn StepParser.read_worded_step(edit self, first: Block, words: Printed, named: Set<Text>) -> Step? {
-  claim @follows(old self)
-  claim result is not none or @rest == old @rest
-
-  instruction = @instruction_in(first, words, named) else {
-    if not @has_code_below(first) or link_in(first, @defined) is none { return none }
-    @place.mistake = :no_instruction
-    if @is_at_fence() { @advance() } else { @skip_stray_code() }
-    return :garbled(none)
-  }
-
-  @place.lines.first += instruction.line
-  @read_rest(instruction) catch mistake {
+  reading = try instructions.read(words, setting_of(first), @has_code_below(first), named)
+  @place.lines.first += reading.line
+  @read_rest(reading) catch mistake {
     @note(mistake)
-    :garbled(instruction.valid_file() else instruction.valid_new_name())
+    :garbled(valid(reading.file) else valid(reading.new_name))
   }
 }
 
-// A near miss counts only if there's code below it, and a heading is never more than a near miss.
-fn StepParser.instruction_in(self, block: Block, words: Printed, named: Set<Text>) -> Instruction? {
-  worded = if is_paragraph(block) { instructions.read(words) } else { none }
-  sentence = sentence_in(block, words, named)
-  if not @has_code_below(block) {
-    return sentence else if worded?.verb == :misworded { none } else { worded }
-  }
-
-  // A step that takes no code doesn't excuse a near miss, whose code would be left out.
-  if sentence is some(found) and (found.verb.has_code() or worded is none) { return found }
-  worded else instructions.read_near_miss(words)
-}
-
-// What's printed as code neither renames nor deletes a file.
-fn sentence_in(block: Block, words: Printed, named: Set<Text>) -> Instruction? {
-  if not is_paragraph(block) { return none }
-  sentence = try instructions.read_sentence(words, named)
-  if is_indented(block) and not sentence.verb.has_code() { none } else { sentence }
-}
+fn valid(name: Text?) -> FileName? { FileName.of(try name) }
 
 // Indented lines below indented lines are more of the same code.
 fn StepParser.has_code_below(self, block: Block) -> Bool {
@@ -218,27 +182,27 @@ fn StepParser.has_code_below(self, block: Block) -> Bool {
 fn StepParser.is_at_fence(self) -> Bool { @rest.first()?.content is some(:fenced(_)) }
 
 // It takes all of the step's blocks before it judges them, so that one mistake is one broken step.
-fn StepParser.read_rest(edit self, instruction: Instruction) -> Step fails Mistake {
+fn StepParser.read_rest(edit self, reading: Reading) -> Step fails Mistake {
   claim @follows(old self)
 
-  verb = instruction.verb
-  if verb is :misworded { @note(:misworded) }
-  if verb is :create_in_place { @note(:named_place) }
-  var code = if verb.has_code() { @read_code() } else { "" }, quoted = ""
-  if verb is :add_after | :replace | :misworded | :create_in_place {
-    link = if @rest.first() is some(block) { link_in(block, @defined) } else { none }
-    if link is none { fail Mistake.no_link(verb) }
+  if reading.meaning is :near_miss(near_miss) { @note(:near_miss(near_miss)) }
+  var code = if reading.body is :nothing { "" } else { @read_code() }, quoted = ""
+  if reading.body is :quote_and_code {
+    wanted: Verb = if reading.meaning is :instruction(verb) { verb } else { :add_after }
+    connector = if @rest.first() is some(block) { connector_in(block, @defined) } else { none }
+    if connector is none { fail Mistake.no_connector(wanted) }
     @advance()
-    (@place.quote, @place.code) = (@place.code, none)
-    @place.is_replace = verb is :replace or link == :replace
+    if reading.meaning is not :near_miss(:removal) { @place.quote = @place.code }
+    (@place.code, @place.is_replace) = (none, wanted is :replace or connector == :replace)
     quoted = code.trim_suffix("\n")
     code = @read_code()
-    if link != verb { fail Mistake.no_link(verb) }
+    if connector != wanted { fail Mistake.no_connector(wanted) }
   }
 
   if @place.mistake is some(mistake) { fail mistake }
-  if not verb.has_code() and instruction.file?.ends_with("/") == true { fail Mistake.folder }
-  file = instruction.valid_file() else fail Mistake.bad_name
+  :instruction(verb) = reading.meaning else panic("a near miss is a mistake")
+  if not verb.has_code() and reading.file?.ends_with("/") == true { fail Mistake.folder }
+  file = valid(reading.file) else fail Mistake.bad_name
   action: Action = match verb {
     :create => :create(code)
     :add_after => :add_after(Quote.of(quoted) else fail Mistake.unclear_quote, code)
@@ -247,10 +211,8 @@ fn StepParser.read_rest(edit self, instruction: Instruction) -> Step fails Mista
     :prepend => :prepend(code)
     :rewrite => :rewrite(code)
     :check => :check(code)
-    :rename => return :rename(file, instruction.valid_new_name() else fail Mistake.bad_name)
+    :rename => return :rename(file, valid(reading.new_name) else fail Mistake.bad_name)
     :delete => return :delete(file)
-    :misworded => fail Mistake.misworded
-    :create_in_place => fail Mistake.named_place
   }
 
   :clear(file, action)

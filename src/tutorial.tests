@@ -69,10 +69,10 @@ test "each mistake makes one garbled step" {
   expect mistakes("1. So\n\n\tCreate\n\t`a`:\n\t```\n\tx\n\t```") == [:no_block]
   expect mistakes("Create `a`:\n```\nx\n") == [:open_fence]
   expect mistakes("In `a`, replace:\n- ```\n\tx\n  ```\n\nwith:\n```\n```") == [:open_fence]
-  expect mistakes(replace.replace("with:", "add:")) == [:no_link(:replace)]
-  expect mistakes(replace.replace("with:", "by:")) == [:no_link(:replace)]
-  expect mistakes(replace.replace("replace:", "replace this:")) == [:misworded]
-  expect mistakes(replace.replace("replace:", "change:")) == [:no_instruction]
+  expect mistakes(replace.replace("with:", "add:")) == [:no_connector(:replace)]
+  expect mistakes(replace.replace("with:", "by:")) == [:no_connector(:replace)]
+  expect mistakes(replace.replace("replace:", "replace this:")) == [:near_miss(:misworded)]
+  expect mistakes(replace.replace("replace:", "change:")) == [:near_miss(:lone_connector)]
   expect mistakes(replacing("a", each("", "\nx", "x\n"), "")) == [:unclear_quote]
   expect mistakes(replacing("../a", "x", "")) == [:bad_name]
 }
@@ -83,14 +83,15 @@ test "a garbled step keeps its file's name, and doesn't swallow the next step" {
 }
 
 test "a near miss is noticed above code that no step could use" {
-  expect mistakes("Add this to `a.py`:\n\n    z = 3") == [:misworded]
-  expect mistakes("> Add this to `a.py`:\n> ```\n> z = 3\n> ```") == [:misworded]
+  expect mistakes("Add this to `a.py`:\n\n    z = 3") == [:near_miss(:misworded)]
+  expect mistakes("> Add this to `a.py`:\n> ```\n> z = 3\n> ```") == [:near_miss(:misworded)]
 }
 
 test "a misworded \"in\" or a lone \"with:\" is noticed above code that no step could use" {
-  expect mistakes("In `a.py`, after the imports:\n\n    z = 3") == [:misworded]
-  expect mistakes("> In `Makefile`, add this:\n> ```\n> all: a\n> ```") == [:misworded]
-  expect mistakes("In `a.py`, change:\n\n    x = 1\n\nwith:\n\n    z = 3") == [:no_instruction]
+  expect mistakes("In `a.py`, after the imports:\n\n    z = 3") == [:near_miss(:misworded)]
+  expect mistakes("> In `Makefile`, add this:\n> ```\n> all: a\n> ```") == [:near_miss(:misworded)]
+  expect mistakes("In `a.py`, change:\n\n    x = 1\n\nwith:\n\n    z = 3")
+    == [:near_miss(:lone_connector)]
 }
 
 test "code is noticed inside a block quote or a list, behind tabs, and as HTML" {
@@ -102,7 +103,7 @@ test "code is noticed inside a block quote or a list, behind tabs, and as HTML" 
       "Add this to `a.py`:\n\n> - ```\n>   z = 3\n>   ```",
       "Add this to `a.py`:\n\n<pre>\nz = 3\n</pre>",
     )
-  ) == [:misworded]
+  ) == [:near_miss(:misworded)]
 }
 
 test "what's inside code that no step could use is neither a sentence nor a chapter" {
@@ -191,7 +192,7 @@ test "brackets are a link only where Markdown makes one, and other markup stays"
 
 test "a space of any kind at a paragraph's end doesn't hide the near miss before it" {
   expect mistakes(above("Add this to `a.py`." + each("\u{a0}", "&nbsp;", "\u{202f} "), ""))
-    == [:misworded]
+    == [:near_miss(:misworded)]
 }
 
 test "definitions of links change no step, whatever they come between" (
