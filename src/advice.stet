@@ -4,8 +4,8 @@ import ./dots { Sides }
 import ./file_names
 import ./files_pane { FilesPane }
 import ./review { Review }
+import ./step_parser { Mistake }
 import ./steps { Problem, Step }
-import ./tutorial { Mistake }
 
 // `files` is as it stands after this step.
 pub fn about(current: Review, step: Size, files: FilesPane) -> Text {

@@ -8,12 +8,13 @@ import ./dots
 import ./editor { Editor }
 import ./export
 import ./files_pane { FilesPane }
+import ./lines { Span }
 import ./places { Paths }
 import ./review { Review }
 import ./rules
 import ./snippets { Kind }
 import ./steps { Code, Quote }
-import ./tutorial { Span }
+import ./tutorial
 
 pub table Dialog | title: Str                                 | width: Size {
   find           | "Find"                                     | 50

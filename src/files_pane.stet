@@ -1,9 +1,9 @@
 // The reader's files as they stand at the caret, and which of them is on show.
 import ./clues
 import ./editor { Editor }
+import ./lines { Span }
 import ./reader { Origin, Reader }
 import ./steps { Action, Step }
-import ./tutorial { Span }
 
 // `names` also has the uncertain files that the reader lacks. `viewer` holds the file at position
 // `selected` in it, and is never edited. If the last step's quote or listing didn't fit,

@@ -1,6 +1,11 @@
 // A text that knows where its lines are. There's always one more line than there are line breaks.
 import ./rules { breaks }
 
+// The lines from `first` to `last`, which count from 0. A code block's include its fences.
+pub data Span { first: Size, last: Size }
+
+pub fn Span.has(self, line: Int) -> Bool { @first <= line <= @last }
+
 pub type Lines { pub readonly text: Text, starts: List<Size> }
   claim are_starts_in(@starts, @text.bytes)
 

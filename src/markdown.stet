@@ -1,5 +1,6 @@
 // As much of Markdown as it takes to know which text is printed as code, and which isn't printed.
 import ./definitions
+import ./lines { Span }
 import ./nesting { Container, Nesting, bare, indent_of, unindented }
 import ./prose
 import ./steps { Code }
@@ -28,6 +29,8 @@ pub type Content =
 // `first` and `last` are lines, which count from 0. `margin` is that of the list items that go on
 // from above the block, and `quotes` is how many block quotes it's in.
 pub data Block { first: Size, last: Size, margin: Size, quotes: Size, content: Content }
+
+pub fn Block.span(self) -> Span { Span { first: @first, last: @last } }
 
 const min_fence_size = 3
 

@@ -1,10 +1,11 @@
 // What's known about one revision of the tutorial: what each line is, and how each step fares.
 import ./clues
+import ./lines { Span }
 import ./markdown
 import ./reader { Reader }
 import ./rules
 import ./steps { Problem, Step }
-import ./tutorial { Span, Tutorial }
+import ./tutorial { Tutorial }
 
 // A step is `doubtful` if it applied, but a name in it was already uncertain. It's `suspicious` if
 // it applied, but its quote is only part of a word there, as "x = 1" is in "x = 10".
@@ -57,7 +58,7 @@ pub fn of(text: Str, previous: read Review? = none) -> Review {
     tutorial: parsed,
     verdicts,
     blocks: blocks.map(block => Position {
-      lines: tutorial.span(block),
+      lines: block.span(),
       margin: block.margin,
       quotes: block.quotes,
     }),
@@ -104,7 +105,7 @@ fn mark(block: markdown.Block) -> (Span, Role)? {
     :comment | :definitions(_) => :comment
   }
 
-  (tutorial.span(block), role)
+  (block.span(), role)
 }
 
 // The export is refused exactly when some step is marked as broken.

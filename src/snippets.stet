@@ -1,4 +1,4 @@
-// Writes steps as Markdown, in the words that ./tutorial reads.
+// Writes steps as Markdown, in the words of ./wordings.
 import ./steps { Code }
 
 // `key` and `title` are how the dialog offers it.

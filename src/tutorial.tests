@@ -1,5 +1,8 @@
+import ./file_names { FileName }
+import ./lines { Span }
 import ./passages { Definition, Typed }
 import ./samples { above, add_after, create, replacing }
+import ./step_parser { Mistake }
 
 fn mistakes(text: Str) -> List<Mistake?> { read(text).places.map(place => place.mistake) }
 
