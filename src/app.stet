@@ -221,10 +221,9 @@ fn App.is_at_broken_replace_with_dots(self) -> Bool {
 }
 
 fn App.has_dots(self, code: Span) -> Bool {
-  quotes = @review.quotes_around(code.last)
+  block = @review.block_at(code.last) else panic("a step ends with a block")
   for line in code.first..=code.last {
-    var text = @editor.buffer.lines.line(line)
-    for _ in 0..quotes { text = text.trim_start().trim_prefix(">") }
+    text = block.without_quote_marks(@editor.buffer.lines.line(line))
     if not dots.lines_in(text).is_empty() { return true }
   }
 

@@ -19,7 +19,7 @@ pub data Prose { text: Text, form: Form }
 // far. A `rule` is a horizontal one, or a line of - or = that has nothing to underline.
 pub type Content =
   | prose(Prose)
-  | heading(level: Size, title: Str)
+  | heading(level: Size, title: Text)
   | fenced(Fenced)
   | stray_code
   | rule
@@ -28,9 +28,24 @@ pub type Content =
 
 // `first` and `last` are lines, which count from 0. `margin` is that of the list items that go on
 // from above the block, and `quotes` is how many block quotes it's in.
-pub data Block { first: Size, last: Size, margin: Size, quotes: Size, content: Content }
+pub type Block {
+  pub readonly first: Size,
+  pub readonly last: Size,
+  pub readonly margin: Size,
+  pub readonly content: Content,
+  quotes: Size,
+}
 
 pub fn Block.span(self) -> Span { Span { first: @first, last: @last } }
+
+// Takes the marks of the block quotes that it's in off the start of a line.
+pub fn Block.without_quote_marks(self, line: Str) -> Str {
+  from line
+
+  var text = line
+  for _ in 0..@quotes { text = text.trim_start().trim_prefix(">") }
+  text
+}
 
 const min_fence_size = 3
 

@@ -1,7 +1,6 @@
 // What's known about one revision of the tutorial: what each line is, and how each step fares.
 import ./clues
-import ./lines { Span }
-import ./markdown
+import ./markdown { Block }
 import ./reader { Reader }
 import ./rules
 import ./steps { Problem, Step }
@@ -14,14 +13,11 @@ pub type Verdict = sound | doubtful | suspicious | broken(Problem)
 // A `listing` is a code block that's in no step.
 pub type Role = prose | chapter | section | comment | listing | instruction | fence | quote | code
 
-data Position { lines: Span, margin: Size, quotes: Size }
-
-// `marked` has those of the blocks that aren't prose, and `verdicts` has an entry for each step.
+// `verdicts` has an entry for each step.
 pub type Review {
   pub readonly tutorial: Tutorial,
   pub readonly verdicts: List<Verdict>,
-  blocks: List<Position>,
-  marked: List<(Span, Role)>,
+  pub readonly blocks: List<Block>,
 }
   claim are_verdicts_on(@verdicts, @tutorial.steps)
 
@@ -54,16 +50,7 @@ pub fn of(text: Str, previous: read Review? = none) -> Review {
     judge(parsed.steps)
   }
 
-  Review {
-    tutorial: parsed,
-    verdicts,
-    blocks: blocks.map(block => Position {
-      lines: block.span(),
-      margin: block.margin,
-      quotes: block.quotes,
-    }),
-    marked: blocks.filter_map(mark),
-  }
+  Review { tutorial: parsed, verdicts, blocks }
 }
 
 fn judge(history: [Step]) -> List<Verdict> {
@@ -97,17 +84,6 @@ fn verdict_if_applied(follower: Reader, step: Step) -> Verdict {
   :sound
 }
 
-fn mark(block: markdown.Block) -> (Span, Role)? {
-  role: Role = match block.content {
-    :prose(_) | :rule => return none
-    :heading(level, _) => if level == 1 { :chapter } else { :section }
-    :fenced(_) | :stray_code => :listing
-    :comment | :definitions(_) => :comment
-  }
-
-  (block.span(), role)
-}
-
 // The export is refused exactly when some step is marked as broken.
 pub proof fn marks_agree_with_export(current: Review) {
   claim rules.all_apply(current.tutorial.steps)
@@ -124,9 +100,9 @@ pub fn Review.step_at(self, line: Size) -> Size? {
   if step >= 0 and @tutorial.places[step].lines.has(line) { step } else { none }
 }
 
-fn Review.block_at(self, line: Size) -> (Span, Role)? {
-  block = try @marked.get(@marked.partition_point(each => each.0.last < line))
-  if block.0.has(line) { block } else { none }
+// For a line of a comment that's inside a paragraph, this is the paragraph.
+pub fn Review.block_at(self, line: Size) -> read Block? {
+  @blocks.first_where(block => block.span().has(line))
 }
 
 // The line that a new step goes above, if the caret is on this one. That's the one below the
@@ -134,27 +110,32 @@ fn Review.block_at(self, line: Size) -> (Span, Role)? {
 // first.
 pub fn Review.line_for_new_step(self, line: Size) -> Size {
   if @step_at(line) is some(step) { return @tutorial.places[step].lines.last + 1 }
-  block = @blocks.first_where(each => each.lines.has(line))?.lines else return line + 1
+  block = @block_at(line) else return line + 1
   if @steps_through(block.last) > @steps_through(line) { block.first } else { block.last + 1 }
 }
 
 // How far to indent a new step above this line, so that it ends no list item that goes on below.
 pub fn Review.margin_above(self, line: Size) -> Size {
-  @blocks.first_where(each => each.lines.first >= line)?.margin else 0
-}
-
-// How many block quotes are around the block that has this line.
-pub fn Review.quotes_around(self, line: Size) -> Size {
-  @blocks.first_where(each => each.lines.has(line))?.quotes else 0
+  @blocks.first_where(each => each.first >= line)?.margin else 0
 }
 
 pub fn Review.role(self, line: Size) -> Role {
   step = @step_at(line)
-  (block, role) = @block_at(line) else return if step is none { :prose } else { :instruction }
-  if role is not :listing { return role }
-  place = @tutorial.places[step else return :listing]
-  if line == block.first or line == block.last { return :fence }
-  if place.quote == block { :quote } else { :code }
+  plain: Role = if step is none { :prose } else { :instruction }
+
+  // Unlike `block_at`, this finds a comment that's inside a paragraph.
+  block = @blocks.get(@blocks.partition_point(each => each.first <= line) - 1) else return plain
+  if line > block.last { return plain }
+  match block.content {
+    :prose(_) | :rule => plain
+    :heading(level, _) => if level == 1 { :chapter } else { :section }
+    :comment | :definitions(_) => :comment
+    :fenced(_) | :stray_code => {
+      place = @tutorial.places[step else return :listing]
+      if line == block.first or line == block.last { return :fence }
+      if place.quote == block.span() { :quote } else { :code }
+    }
+  }
 }
 
 pub fn Review.steps_where(self, is_wanted: fn(Verdict) -> Bool) -> List<Size> {

@@ -29,6 +29,12 @@ test "each line has its role" {
     == "chapter section comment instruction fence quote fence instruction fence code fence prose listing listing"
 }
 
+test "a comment inside a paragraph has its own role, but a new step goes below the paragraph" {
+  review = of("a\n<!--\n-->\nb\n")
+  expect List.filled_by(4, line => review.role(line)) == [:prose, :comment, :comment, :prose]
+  expect review.line_for_new_step(each(0..4)) == 4
+}
+
 // What a writer leaves behind in the middle of typing.
 table Scrap   | text: Str {
   letter      | "é"
