@@ -4,16 +4,14 @@ import file_changes
 import io
 import ./checkpoints
 import ./document { Document }
-import ./dots
 import ./editor { Editor }
 import ./export
 import ./files_pane { FilesPane }
-import ./lines { Span }
+import ./mending
 import ./places { Paths }
 import ./review { Review }
 import ./rules
 import ./snippets { Kind }
-import ./steps { Code, Quote }
 import ./tutorial
 
 pub table Dialog | title: Str                                 | width: Size {
@@ -156,104 +154,31 @@ pub fn App.insert_step(edit self, kind: Kind, quote: Str = "") {
   @editor.buffer.move_to(at + above.size + draft.caret)
 }
 
-// Returns the lines that are selected in the files pane, or else says why a step can't quote them.
-fn App.selected_quote(edit self) -> Quote? {
-  file = @files.viewer.buffer.lines
-  selected = @files.selected_lines()
-  text = file.text[file.start(selected.first)..file.end(selected.last)].trim_chars("\n")
-  quote = Quote.of(text) else {
-    @report_error("Select a line that isn't empty.")
-    return none
-  }
-
-  _ = steps.find_once(file.text, quote) catch _ {
-    @report_error(
-      "That text is in the file more than once. Select more with Shift-Up or Shift-Down."
-    )
-    return none
-  }
-
-  quote
-}
-
 // Returns whether it did.
 pub fn App.insert_step_at_selection(edit self, kind: Kind) -> Bool {
-  @insert_step(kind, @selected_quote() else return false)
+  quote = @files.selected_quote() catch unquotable {
+    @report_error(unquotable.message)
+    return false
+  }
+
+  @insert_step(kind, quote)
   true
 }
 
-// Makes the broken step at the caret list the whole file, or quote the selected lines, and returns
-// whether it did.
+// Mends the broken step at the caret, and returns whether it did.
 pub fn App.mend_step(edit self) -> Bool {
-  if @is_at_broken_replace_with_dots() {
-    @report_error("First write out the new code's lines, or its \"...\" would end up in the file.")
+  mend = mending.plan(@editor.buffer.lines, @review, @caret_line(), @files) catch e {
+    @report_error(match e {
+      mending.Refusal(refusal) => refusal.message
+      files_pane.Unquotable(unquotable) => unquotable.message
+    })
+
     return false
   }
 
-  if @stale_listing() is some(block) {
-    @replace_code(block, @files.text())
-    @notice = Notice { text: "The listing has the whole file now." }
-    return true
-  }
-
-  block = @mendable_quote() else {
-    @report_error("Put the caret in a broken step that quotes or lists this file first.")
-    return false
-  }
-
-  quote = @selected_quote() else return false
-  @replace_code(block, quote + "\n")
-  @notice = Notice { text: "The step quotes those lines now. Check that its new code still fits." }
+  @editor.buffer.replace(mend.start, mend.end, mend.text)
+  @notice = Notice { text: mend.notice }
   true
-}
-
-// Whether both its quote and its new code have a line of dots. Once the quote was written out, the
-// new code's dots would be ordinary text.
-fn App.is_at_broken_replace_with_dots(self) -> Bool {
-  step = @review.step_at(@caret_line()) else return false
-  place = @review.tutorial.places[step]
-  quote = place.quote else return false
-  if not place.is_replace or @review.verdicts[step] is not :broken(_) { return false }
-
-  // New code that has no proper fence is what's left of the step.
-  code = place.code else Span { first: quote.last + 1, last: place.lines.last }
-  @has_dots(quote) and @has_dots(code)
-}
-
-fn App.has_dots(self, code: Span) -> Bool {
-  block = @review.block_at(code.last) else panic("a step ends with a block")
-  for line in code.first..=code.last {
-    text = block.without_quote_marks(@editor.buffer.lines.line(line))
-    if not dots.lines_in(text).is_empty() { return true }
-  }
-
-  false
-}
-
-fn App.replace_code(edit self, block: Span, code: Code) {
-  text = @editor.buffer.lines
-  mended = snippets.block_like(text.line(block.first), code)
-  @editor.buffer.replace(text.start(block.first), text.end(block.last), mended)
-}
-
-fn App.stale_listing(self) -> Span? {
-  step = try @mendable_step()
-  if @review.verdicts[step] is :broken(:differs) {
-    @review.tutorial.places[step].code
-  } else {
-    none
-  }
-}
-
-fn App.mendable_quote(self) -> Span? { @review.tutorial.places[try @mendable_step()].quote }
-
-// A step that applies is left alone, since the pane shows the file after it, and not what it could
-// quote.
-fn App.mendable_step(self) -> Size? {
-  step = try @review.step_at(@caret_line())
-  is_mendable =
-    @review.verdicts[step] is :broken(_) and @review.tutorial.steps[step].file() == @files.name()
-  if is_mendable { step } else { none }
 }
 
 pub fn App.text(self) -> Str { @editor.buffer.lines.text }

@@ -3,7 +3,7 @@ import ./clues
 import ./editor { Editor }
 import ./lines { Span }
 import ./reader { Origin, Reader }
-import ./steps { Action, Step }
+import ./steps { Action, Quote, Step }
 
 // `names` also has the uncertain files that the reader lacks. `viewer` holds the file at position
 // `selected` in it, and is never edited. If the last step's quote or listing didn't fit,
@@ -109,4 +109,19 @@ pub fn FilesPane.origin(self, line: Size) -> Origin? {
 pub fn FilesPane.selected_lines(self) -> Span {
   (start, end) = @viewer.buffer.selection()
   Span { first: @viewer.buffer.lines.line_at(start), last: @viewer.buffer.lines.line_at(end) }
+}
+
+pub table Unquotable | message: Str {
+  empty              | "Select a line that isn't empty."
+  repeated           | "That text is in the file more than once. Select more with Shift-Up or Shift-Down."
+}
+
+// The selected lines, as a step would quote them.
+pub fn FilesPane.selected_quote(self) -> Quote fails Unquotable {
+  file = @viewer.buffer.lines
+  selected = @selected_lines()
+  text = file.text[file.start(selected.first)..file.end(selected.last)].trim_chars("\n")
+  quote = Quote.of(text) else fail Unquotable.empty
+  _ = steps.find_once(file.text, quote) catch _ { fail Unquotable.repeated }
+  quote
 }

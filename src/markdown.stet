@@ -38,6 +38,8 @@ pub type Block {
 
 pub fn Block.span(self) -> Span { Span { first: @first, last: @last } }
 
+pub fn Block.is_printed(self) -> Bool { @content is not :comment | :definitions(_) }
+
 // Takes the marks of the block quotes that it's in off the start of a line.
 pub fn Block.without_quote_marks(self, line: Str) -> Str {
   from line
@@ -98,6 +100,16 @@ pub fn blocks(text: Str) -> List<Block> {
     }
 
     first += size
+  }
+
+  found
+}
+
+// The labels that are defined. A link may use a definition from anywhere in the tutorial.
+pub fn labels_in(all: [Block]) -> Set<Text> {
+  var found = Set<Text>()
+  for block in all {
+    if block.content is :definitions(labels) { found.extend(labels) }
   }
 
   found

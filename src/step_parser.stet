@@ -19,15 +19,8 @@ pub type Mistake =
   | bad_name
   | folder
 
-// Where a step is printed. `code` is the block that has its new text. It `is_replace` if it says
-// "replace:" or "with:", even if it's garbled.
-pub data Place {
-  lines: Span,
-  quote: Span? = none,
-  code: Span? = none,
-  is_replace: Bool = false,
-  mistake: Mistake? = none,
-}
+// Where a step is printed. `code` is the block that has its new text.
+pub data Place { lines: Span, quote: Span? = none, code: Span? = none, mistake: Mistake? = none }
 
 // `taken` is how many blocks the step has besides its first.
 pub data Parsed { step: Step, place: Place, taken: Size }
@@ -52,7 +45,6 @@ pub fn read(first: Block, below: [Block], defined: Set<Text>, named: Set<Text>) 
     lines: Span { first: first.first + reading.line, last },
     quote: if has_quote { fenced_span(parts.quote) } else { none },
     code: fenced_span(parts.code),
-    is_replace: reading.meaning is :instruction(:replace) or parts.connector == :replace,
   }
 
   step: Step = step_of(reading, parts) catch mistake {
@@ -61,6 +53,19 @@ pub fn read(first: Block, below: [Block], defined: Set<Text>, named: Set<Text>) 
   }
 
   Parsed { step, place, taken: parts.size }
+}
+
+// Whether the step with this quote says "replace:" above it or "with:" below it, even if it's
+// garbled. `all` has the tutorial's blocks.
+pub fn says_replace(all: [Block], quote: Span) -> Bool {
+  defined = markdown.labels_in(all)
+  above = all.last_where(block => block.is_printed() and block.last < quote.first)
+    else panic("a quote is below its paragraph")
+  below = all.first_where(block => block.is_printed() and block.first > quote.last)
+    else panic("a quote is above its connector")
+  is_replace = words_of(above, defined) is some(words)
+    and instructions.read(words, setting_of(above), true, Set())?.meaning == :instruction(:replace)
+  is_replace or connector_in(below, defined) == :replace
 }
 
 // A step never takes a heading.
@@ -109,8 +114,8 @@ fn parts_in(below: [Block], body: Body, defined: Set<Text>) -> Parts {
   if body is :nothing { return empty }
   first = leading_code(below)
   if body is :code or first.is_empty() { return Parts { ..empty, code: first, size: first.size } }
-  connector = leading_connector(below[first.size..], defined)
-    else return Parts { ..empty, quote: first, size: first.size }
+  connector = if below.get(first.size) is some(next) { connector_in(next, defined) } else { none }
+  if connector is none { return Parts { ..empty, quote: first, size: first.size } }
   code = leading_code(below[first.size + 1..])
   Parts { quote: first, connector, code, size: first.size + 1 + code.size }
 }
@@ -120,8 +125,7 @@ fn leading_code(blocks: [Block]) -> [Block] {
   blocks[..blocks.find_where(block => not is_stray(block)) else blocks.size]
 }
 
-fn leading_connector(blocks: [Block], defined: Set<Text>) -> Verb? {
-  block = try blocks.first()
+fn connector_in(block: Block, defined: Set<Text>) -> Verb? {
   if setting_of(block) is :heading { return none }
   wordings.read_connector(try words_of(block, defined))
 }

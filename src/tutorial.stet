@@ -37,8 +37,8 @@ spec fn has_chapters_of(tutorial: Tutorial, all: [Block]) -> Bool {
 pub fn from_blocks(all: [Block]) -> Tutorial {
   claim if markdown.are_in_order(all) { has_chapters_of(result, all) }
 
-  printed = all.filter(block => block.content is not :comment | :definitions(_))
-  defined = labels_in(all)
+  printed = all.filter(block => block.is_printed())
+  defined = markdown.labels_in(all)
   var tutorial = Tutorial {}, named = Set<Text>(), at = 0
 
   // Leaving out what isn't printed keeps the blocks in order, and keeps every heading.
@@ -72,14 +72,4 @@ pub fn from_blocks(all: [Block]) -> Tutorial {
   }
 
   tutorial
-}
-
-// A link may use a definition from anywhere in the tutorial.
-fn labels_in(all: [Block]) -> Set<Text> {
-  var found = Set<Text>()
-  for block in all {
-    if block.content is :definitions(labels) { found.extend(labels) }
-  }
-
-  found
 }
