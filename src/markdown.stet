@@ -1,12 +1,9 @@
 // As much of Markdown as it takes to know which text is printed as code, and which isn't printed.
 import ./definitions
+import ./fences { Fence, Fenced }
 import ./lines { Span }
-import ./nesting { Container, Nesting, bare, indent_of, unindented }
+import ./nesting { Container, Nesting, bare, unindented }
 import ./prose
-import ./steps { Code }
-
-// A fence that's never closed runs to the end of its list item, or else of the text.
-pub data Fenced { code: Code, is_closed: Bool }
 
 // Prose is `underlined` if it ends with a line of - or =, which makes it a heading.
 pub type Form = plain | indented | underlined
@@ -49,8 +46,6 @@ pub fn Block.without_quote_marks(self, line: Str) -> Str {
   text
 }
 
-const min_fence_size = 3
-
 // Whether each block that's printed lies wholly below those before it.
 pub spec fn are_in_order(all: [Block]) -> Bool {
   (every block in all { block.first <= block.last }) and every i in 0..all.size {
@@ -82,8 +77,7 @@ pub fn blocks(text: Str) -> List<Block> {
     }
 
     if line.ends_paragraph { (open, depth) = (none, none) }
-    (content, size) =
-      read_definitions(lines[first..], line, depth) else read_block(lines[first..], line, depth)
+    (content, size) = read_block(lines[first..], line, depth)
     is_wrapped = depth is not none and content is :prose(_)
     is_underline = content is :prose(typed) and typed.form is :underlined
     depth = if content.may_go_on() { depth else line.containers.size } else { none }
@@ -145,58 +139,38 @@ table continues(above: Form, below: Form) -> Bool {
   _         | _         => false
 }
 
-// A definition can't interrupt a paragraph, and may be wrapped as far as one could.
-fn read_definitions(lines: [Str], first: Nesting, depth: Size?) -> (Content, Size)? {
-  from lines
-  claim if result is some((_, size)) { size > 0 }
+// What a line begins, as far as that line alone shows. A `far_fence` is indented too far to open
+// anything, so the lines below it are still read.
+type Start =
+  | fence(Fence)
+  | stray_fence(Fence)
+  | far_fence
+  | heading(level: Size, title: Str)
+  | comment
+  | pre
+  | rule
+  | text(Form)
 
-  start = try unindented(first.text)
-  if depth is not none or not start.starts_with("[") { return none }
-  var paragraph = "{start.trim_end()}\n"
-  for at in 1..lines.size {
-    (text, line) = (bare(lines[at]), nesting.of(lines[at], first.containers))
-    if text.is_empty() or line.ends_paragraph { break }
-    if not read_block(lines[at..at + 1], line, first.containers.size).0.may_go_on() { break }
-    paragraph.add("{text}\n")
+// If the line is right below a paragraph, `depth` is how many containers that's in.
+fn start_of(line: Nesting, depth: Size?) -> Start {
+  if line.is_plain {
+    if fences.opening(line.text) is some(fence) { return :fence(fence) }
+    if heading(line.text) is some(found) { return found }
   }
 
-  (labels, size) = definitions.read(paragraph)
-  if size == 0 { none } else { (:definitions(labels), size) }
-}
-
-// Returns the block that the lines begin with, and how many of them it takes. If they're right
-// below a paragraph, `depth` is how many containers that's in.
-fn read_block(lines: [Str], first: Nesting, depth: Size?) -> (Content, Size) {
-  from lines
-  claim result.1 > 0
-
-  if first.is_plain {
-    line = lines[0][first.margin..]
-    if opening_fence(line) is some(fence) { return read_fenced(fence, first, lines[1..]) }
-    if heading(line) is some(found) { return (found, 1) }
-  }
-
-  text = bare(first.text)
-  is_indented = unindented(first.text) is none
-  if opening_fence(text) is some(fence) {
-    // One that's indented too far opens nothing, so the lines below it are still read.
-    return (
-      :stray_code,
-      if is_indented { 1 } else { stray_size(fence, first.containers, lines[1..]) },
-    )
+  text = bare(line.text)
+  is_indented = unindented(line.text) is none
+  if fences.opening(text) is some(fence) {
+    return if is_indented { :far_fence } else { :stray_fence(fence) }
   }
 
   if is_indented {
-    return (:prose(Prose { text, form: if depth is none { :indented } else { :plain } }), 1)
+    return :text(if depth is none { :indented } else { :plain })
   }
 
-  if text.starts_with("<!--") { return read_comment(lines) }
-  if text.strip_prefix("<pre") is some(rest) and (rest.get(0) else ' ') is ' ' | '>' {
-    return (:stray_code, (line_with("</pre>", lines) else 0) + 1)
-  }
-
-  form = form_of(text, first.kept, depth) else return (:rule, 1)
-  (:prose(Prose { text, form }), 1)
+  if text.starts_with("<!--") { return :comment }
+  if text.strip_prefix("<pre") is some(rest) and (rest.get(0) else ' ') is ' ' | '>' { return :pre }
+  :text(form_of(text, line.kept, depth) else return :rule)
 }
 
 // Returns none for a rule. A line underlines a paragraph only from inside all of its containers.
@@ -208,68 +182,75 @@ fn form_of(text: Str, kept: Size, depth: Size?) -> Form? {
   if nesting.is_rule(text) or text == "-" or is_line and depth is none { none } else { :plain }
 }
 
-fn read_comment(lines: [Str]) -> (Content, Size) {
-  last = line_with("-->", lines) else lines.size - 1
-  after = lines[last].cut_text("-->").1 else ""
-  if prose.print(after).text.is_blank() { return (:comment, last + 1) }
-  (:prose(Prose { text: "\n".repeat(last) + after.trim(), form: :plain }), last + 1)
-}
-
-fn line_with(closing: Str, lines: [Str]) -> Size? {
-  lines.find_where(line => line.contains(closing))
-}
-
-fn heading(line: Str) -> Content? {
+fn heading(line: Str) -> Start? {
   start = try unindented(line)
   level = start.bytes.skip(0, "#")
   if not 1 <= level <= 6 or not (start.get(level) else ' ').is_space() { return none }
   :heading(level, start[level..].trim())
 }
 
-// `marks` is the run of backticks or tildes, and `info` is the rest of the line.
-data Fence { indent: Size, marks: Str, info: Str }
+// Returns the block that the lines begin with, and how many of them it takes.
+fn read_block(lines: [Str], first: Nesting, depth: Size?) -> (Content, Size) {
+  claim result.1 > 0
 
-fn opening_fence(line: Str) -> Fence? {
-  start = try unindented(line)
-  size = max(start.bytes.skip(0, "`"), start.bytes.skip(0, "~"))
-
-  // A line such as ```this``` is code within prose.
-  if size < min_fence_size or start[0] == '`' and start[size..].has('`') { return none }
-  Fence { indent: line.size - start.size, marks: start[..size], info: start[size..].trim() }
-}
-
-fn Fence.is_closed_by(self, line: Str) -> Bool {
-  opening_fence(line) is some(other) and other.marks.starts_with(@marks) and other.info.is_empty()
-}
-
-fn read_fenced(fence: Fence, first: Nesting, below: [Str]) -> (Content, Size) {
-  from below
-
-  margin = first.margin
-  var code = "", size = 1, is_closed = false
-  for line in below {
-    indent = indent_of(line)
-    if indent < margin and not line.is_blank() {
-      // A tab may keep this line in its list item, but how much of that tab is code is unclear.
-      size += stray_size(fence, first.containers, below[size - 1..]) - 1
-      break
+  match start_of(first, depth) {
+    :fence(fence) => {
+      (fenced, size) = fences.read(fence, first, lines[1..])
+      (:fenced(fenced), size)
     }
-
-    size += 1
-    is_closed = indent >= margin and fence.is_closed_by(line[margin..])
-    if is_closed { break }
-    code.add(line[min(indent, margin + fence.indent)..])
-    code.push('\n')
+    :stray_fence(fence) => (:stray_code, fences.stray_size(fence, first.containers, lines[1..]))
+    :far_fence => (:stray_code, 1)
+    :heading(level, title) => (:heading(level, title), 1)
+    :comment => read_comment(lines)
+    :pre => (:stray_code, (line_with("</pre>", lines) else 0) + 1)
+    :rule => (:rule, 1)
+    :text(form) => {
+      // A definition can't interrupt a paragraph.
+      if depth is none and read_definitions(lines, first) is some(found) { return found }
+      (:prose(Prose { text: bare(first.text), form }), 1)
+    }
   }
-
-  (:fenced(Fenced { code, is_closed }), size)
 }
 
-fn stray_size(fence: Fence, around: [Container], below: [Str]) -> Size {
-  for at, line in below {
-    if not nesting.is_inside(line, around) { return at + 1 }
-    if fence.is_closed_by(bare(line)) { return at + 2 }
+fn read_definitions(lines: [Str], first: Nesting) -> (Content, Size)? {
+  claim if result is some((_, size)) { size > 0 }
+
+  start = try unindented(first.text)
+  if not start.starts_with("[") { return none }
+
+  // A definition may be wrapped as far as a paragraph could.
+  var paragraph = "{start.trim_end()}\n"
+  for line in lines[1..] {
+    if not is_more_of_paragraph(line, first.containers) { break }
+    paragraph.add("{bare(line)}\n")
   }
 
-  below.size + 1
+  (labels, size) = definitions.read(paragraph)
+  if size == 0 { none } else { (:definitions(labels), size) }
+}
+
+// Whether the line has more words for a paragraph that's right above it, in these containers.
+fn is_more_of_paragraph(line: Str, containers: [Container]) -> Bool {
+  nested = nesting.of(line, containers)
+  if bare(line).is_empty() or nested.ends_paragraph { return false }
+  match start_of(nested, containers.size) {
+    :text(form) => form is :plain
+    :comment => words_after_comment(line) is not none
+    else => false
+  }
+}
+
+fn read_comment(lines: [Str]) -> (Content, Size) {
+  last = line_with("-->", lines) else lines.size - 1
+  words = words_after_comment(lines[last]) else return (:comment, last + 1)
+  (:prose(Prose { text: "\n".repeat(last) + words, form: :plain }), last + 1)
+}
+
+fn words_after_comment(line: Str) -> Str? {
+  after = try line.cut_text("-->").1
+  if prose.print(after).text.is_blank() { none } else { after.trim() }
+}
+
+fn line_with(closing: Str, lines: [Str]) -> Size? {
+  lines.find_where(line => line.contains(closing))
 }
