@@ -61,42 +61,14 @@ pub fn blocks(text: Str) -> List<Block> {
   claim are_in_order(result)
 
   lines = text.trim_suffix("\n").split('\n').map(line => line.trim_suffix("\r"))
-  var found = List<Block>(), first = 0, containers = List<Container>()
-  var open: Size? = none   // the block that this line may continue
-  var depth: Size? = none  // if the line above is a paragraph's, how many containers that's in
-  while first < lines.size {
-    invariant are_in_order(found) and every block in found { block.last < first }
-    invariant if open is some(at) {
-      at < found.size and every later in at + 1..found.size { found[later].content is :comment }
-    }
+  var splitter = Splitter {}
+  while splitter.next < lines.size {
+    invariant splitter.is_in_order()
 
-    line = nesting.of(lines[first], containers)
-    if bare(lines[first]).is_empty() {
-      (open, depth, first, containers) = (none, none, first + 1, line.containers)
-      continue
-    }
-
-    if line.ends_paragraph { (open, depth) = (none, none) }
-    (content, size) = read_block(lines[first..], line, depth)
-    is_wrapped = depth is not none and content is :prose(_)
-    is_underline = content is :prose(typed) and typed.form is :underlined
-    depth = if content.may_go_on() { depth else line.containers.size } else { none }
-    is_joined = open is some(at) and found[at].join(content, lines[..first + size])
-    if not is_joined {
-      if content is not :comment { open = found.size }
-      (margin, quotes) = (line.kept_margin(), line.containers.count(each => each is :quote))
-      found.push(Block { first, last: first + size - 1, margin, quotes, content })
-    }
-
-    // A paragraph stays in its containers even if it's wrapped with no indentation and no marks.
-    if is_underline or not (is_joined or is_wrapped) or line.kept < line.containers.size {
-      containers = line.containers
-    }
-
-    first += size
+    splitter.read_next(lines)
   }
 
-  found
+  splitter.found
 }
 
 // The labels that are defined. A link may use a definition from anywhere in the tutorial.
@@ -109,28 +81,92 @@ pub fn labels_in(all: [Block]) -> Set<Text> {
   found
 }
 
+type Splitter {
+  found: List<Block> = [],
+  next: Size = 0,  // the first line that hasn't been read
+  containers: List<Container> = [],  // those that are open above that line
+  open: Size? = none,  // the block that the line may continue
+  depth: Size? = none,  // if it's right below a paragraph, how many containers that's in
+}
+
+// Whether its blocks are in order above the next line, with only comments after the open one.
+spec fn Splitter.is_in_order(self) -> Bool {
+  are_in_order(@found)
+    and (every block in @found { block.last < @next })
+    and if @open is some(at) {
+      at < @found.size and every later in at + 1..@found.size { @found[later].content is :comment }
+    }
+}
+
+// Reads a blank line, a line of a paragraph, or the whole of any other block.
+fn Splitter.read_next(edit self, lines: [Str]) {
+  claim if (old self).is_in_order() { @is_in_order() }
+
+  line = nesting.of(lines[@next], @containers)
+  if bare(lines[@next]).is_empty() {
+    @end_paragraph()
+    (@containers, @next) = (line.containers, @next + 1)
+    return
+  }
+
+  if line.ends_paragraph { @end_paragraph() }
+  (content, size) = read_block(lines[@next..], line, @depth)
+  keeps_containers = @keeps_containers(line, content)
+  @depth = if content.may_go_on() { @depth else line.containers.size } else { none }
+  @add(content, line, lines[..@next + size])
+  if not keeps_containers { @containers = line.containers }
+}
+
+fn Splitter.end_paragraph(edit self) { (@open, @depth) = (none, none) }
+
+// A paragraph stays in its containers even if it's wrapped with no indentation and no marks. An
+// underline ends it, and a line that begins a container of its own goes by that.
+fn Splitter.keeps_containers(self, line: Nesting, content: Content) -> Bool {
+  :prose(typed) = content else return false
+  if typed.form is :underlined or line.begins_container() { return false }
+
+  // Right below a definition, it's more of the paragraph even though it begins a block.
+  @depth is not none or @block_continued_by(typed.form) is not none
+}
+
+fn Splitter.block_continued_by(self, below: Form) -> Size? {
+  :prose(above) = @found[try @open].content else return none
+  if continues(above.form, below) { @open } else { none }
+}
+
+// The content runs from the next line, which is `first`, to the end of the `lines`.
+fn Splitter.add(edit self, take content: Content, first: Nesting, lines: [Str]) {
+  claim if (old self).is_in_order() and old @next < lines.size { @is_in_order() }
+
+  if content is :prose(typed) and @block_continued_by(typed.form) is some(at) {
+    @found[at].extend(typed.form, lines)
+  } else {
+    if content is not :comment { @open = @found.size }
+    (margin, quotes) = (first.kept_margin(), first.containers.count(each => each is :quote))
+    @found.push(Block { first: @next, last: lines.size - 1, margin, content, quotes })
+  }
+
+  @next = lines.size
+}
+
 // To Markdown, definitions are the start of a paragraph, so what's right below them is the rest.
 fn Content.may_go_on(self) -> Bool {
   self is :definitions(_) or self is :prose(typed) and typed.form is :plain
 }
 
-// Extends this block to the end of `lines` if `next`, which they end with, continues its paragraph.
-// Returns whether it did.
-fn Block.join(edit self, next: Content, lines: [Str]) -> Bool {
-  claim @first == old @first and @last == if result { lines.size - 1 } else { old @last }
+// Extends a paragraph to the end of the `lines`, whose last has this form.
+fn Block.extend(edit self, form: Form, lines: [Str]) {
+  claim @first == old @first and @last == lines.size - 1
   claim (@content is :comment) == (old @content is :comment)
 
-  :prose(above) = edit @content else return false
-  :prose(below) = next else return false
-  if not continues(above.form, below.form) { return false }
+  :prose(above) = edit @content else panic("only prose is continued")
   for line in lines[@last + 1..] {
     above.text.push('\n')
-    if below.form is not :underlined { above.text.add(bare(line)) }
+    if form is not :underlined { above.text.add(bare(line)) }
   }
 
-  if below.form is :underlined { above.form = :underlined }
+  if form is :underlined { above.form = :underlined }
   @last = lines.size - 1
-  true
 }
 
 table continues(above: Form, below: Form) -> Bool {

@@ -58,6 +58,8 @@ pub fn Nesting.kept_margin(self) -> Size {
   margin
 }
 
+pub fn Nesting.begins_container(self) -> Bool { @kept < @containers.size }
+
 pub fn is_inside(line: Str, open: [Container]) -> Bool { of(line, open).kept == open.size }
 
 const lead_characters = ascii_set(" \t>-*+.)0123456789")
