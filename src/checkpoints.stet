@@ -97,12 +97,20 @@ fn folder_name(number: Size, digits: Size, title: Str) -> Text {
 // This keeps a folder's name well inside what any disk allows.
 const max_slug_bytes = 60
 
+// A folder is named by the words of its heading's images too, even of one that's inside a link.
+// HTML and the labels of links stay as they're typed, since reading those would rename folders that
+// writers have already exported.
+fn printed_title(title: Str) -> Text {
+  options = prose.Options { reads_images: true, nests_links: true, reads_html: false }
+  prose.print(title, options: options).in_full()
+}
+
 // Returns the title's printed words, each after a hyphen.
 fn slug(title: Str) -> Text {
   claim every byte in result.bytes { byte is not '/' | '\\' }
 
   var joined = "", is_in_word = false
-  for char in unicode.lower(prose.print_title(title)).chars {
+  for char in unicode.lower(printed_title(title)).chars {
     // Neither kind of slash is a letter or a digit.
     invariant every byte in joined.bytes { byte is not '/' | '\\' }
 

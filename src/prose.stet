@@ -24,7 +24,7 @@ pub type Printed {
 pub fn Printed.line_at(self, offset: Size) -> Size { @breaks.partition_point(at => at <= offset) }
 
 // The text with each literal back in its place.
-fn Printed.in_full(self) -> Text {
+pub fn Printed.in_full(self) -> Text {
   var text = copy @text
   for literal in @literals.reversed() {
     text.replace_range(literal.at, literal.at + 1, literal.text)
@@ -36,20 +36,18 @@ fn Printed.in_full(self) -> Text {
 const special = ascii_set("\n`\\*_<&![]")
 const escapable = ascii_set_where(c => c is '!'..='/' | ':'..='@' | '['..='`' | '{'..='~')
 
-// `defined` has the labels that the tutorial defines. Images stay as they're typed.
-pub fn print(typed: Str, defined: Set<Text> = Set()) -> Printed {
-  print_with(typed, Context { defined, is_title: false })
+// How much of the markup is read. The defaults are for steps and near misses.
+pub data Options {
+  reads_images: Bool = false,  // an image is its words, as a link is
+  reads_html: Bool = true,  // `&nbsp;` is a space, and the tags for bold and italics aren't printed
+  nests_links: Bool = false,  // a link's words may have another link or an image in them
 }
 
-// One line, with its literals in place. Of a link or an image whose address is beside it, it has
-// just the words. HTML and other links stay as they're typed, since folders are named by this.
-pub fn print_title(typed: Str) -> Text {
-  print_with(typed, Context { defined: Set(), is_title: true }).in_full()
-}
+data Context { defined: read Set<Text>, options: Options }
 
-data Context { defined: read Set<Text>, is_title: Bool }
-
-fn print_with(typed: Str, context: Context) -> Printed {
+// `defined` has the labels of the links whose addresses are elsewhere.
+pub fn print(typed: Str, defined: Set<Text> = Set(), options: Options = Options {}) -> Printed {
+  context = Context { defined, options }
   var printed = Printed {}, rest = typed
 
   // Without this, each "<!--" that's never closed would search to the end.
@@ -71,7 +69,7 @@ fn Printed.add_special(edit self, rest: Str, may_be_comment: Bool, context: Cont
   if rest[0] is '*' | '_' { return @add_emphasis(rest) }
   if rest[0] == '[' or rest.starts_with("![") { return @add_opening(rest, context) }
   if rest[0] == ']' and @end_link(rest, context) is some(size) { return size }
-  if not context.is_title and @add_html(rest) is some(size) { return size }
+  if context.options.reads_html and @add_html(rest) is some(size) { return size }
   if may_be_comment and rest.starts_with("<!--") and rest.bytes.find_bytes("-->") is some(close) {
     return close + "-->".size
   }
@@ -109,7 +107,7 @@ fn Printed.add_opening(edit self, rest: Str, context: Context) -> Size {
 // returns how many more bytes the link has.
 fn Printed.end_link(edit self, rest: Str, context: Context) -> Size? {
   Opening { start, end, is_image, is_defined } = try @openings.pop()
-  if is_image and not context.is_title { return none }
+  if is_image and not context.options.reads_images { return none }
   after = addresses.skip(rest[1..])
     else try definitions.skip_reference(rest[1..], is_defined, context.defined)
   @text.replace_range(start, end, "")
@@ -117,7 +115,7 @@ fn Printed.end_link(edit self, rest: Str, context: Context) -> Size? {
   for edit literal in @literals[first_literal..] { literal.at -= end - start }
   first_break = @line_at(start)
   for edit at in @breaks[first_break..] { at -= end - start }
-  if not context.is_title { @openings.clear() }  // No link is inside another.
+  if not context.options.nests_links { @openings.clear() }
   rest.size - after.size
 }
 
