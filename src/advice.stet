@@ -38,7 +38,7 @@ fn explain(problem: Problem, current: Review, step: Size, file: Str, files: File
         + "A reader can't tell whether to keep them, so write the lines out."
     }
     :differs => difference(history[step], files)
-    :garbled => explain_mistake(current.tutorial.places[step].mistake else panic("it's garbled"))
+    :garbled => explain_mistake(current.tutorial.locations[step].mistake else panic("it's garbled"))
   }
 }
 

@@ -8,7 +8,7 @@ import ./editor { Editor }
 import ./export
 import ./files_pane { FilesPane }
 import ./mending
-import ./places { Paths }
+import ./workspace { Paths }
 import ./review { Review }
 import ./rules
 import ./snippets { Kind }
@@ -104,7 +104,7 @@ fn App.go_to_line(edit self, line: Size) {
 // the end.
 pub fn App.go_to_problem(edit self, is_down: Bool) {
   problems = @review.steps_where(verdict => verdict is :broken(_) | :suspicious)
-  starts = problems.map(step => @review.tutorial.places[step].lines.first)
+  starts = problems.map(step => @review.tutorial.locations[step].lines.first)
   here = @caret_line()
   found = if is_down {
     starts.first_where(line => line > here) else starts.first()
@@ -129,7 +129,7 @@ pub fn App.find_next(edit self) {
 // Goes to the snippet's line that wrote the files pane's line. Returns false if there's no line.
 pub fn App.go_to_origin(edit self) -> Bool {
   origin = @files.origin(@files.viewer.buffer.caret_line()) else return false
-  code = @review.tutorial.places[origin.step].code else panic("a step that applied has code")
+  code = @review.tutorial.locations[origin.step].code else panic("a step that applied has code")
   @go_to_line(code.first + 1 + origin.line)
   true
 }
@@ -234,7 +234,7 @@ pub fn App.export_checkpoints(edit self, paths: Paths, agreed: Text? = none) {
 
   @dialog = none
   all = checkpoints.of(tutorial.read(@text())) catch broken {
-    @go_to_line(@review.tutorial.places[broken.step].lines.first)
+    @go_to_line(@review.tutorial.locations[broken.step].lines.first)
     return @report_error("Nothing was exported, since step {broken.step + 1} is broken.")
   }
 

@@ -44,7 +44,7 @@ pub fn tutorial_line(current: Review, line: Size) -> Look {
   style = role_style(current.role(line))
   step = current.step_at(line) else return Look { style }
   verdict = current.verdicts[step]
-  is_first = line == current.tutorial.places[step].lines.first
+  is_first = line == current.tutorial.locations[step].lines.first
   Look {
     style,
     label: if is_first {

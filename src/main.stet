@@ -9,7 +9,7 @@ import extra/term_ui as ui
 import ./app { App }
 import ./document
 import ./export
-import ./places { Paths, Places }
+import ./workspace { Paths, Workspace }
 import ./recovery
 import ./view
 
@@ -28,10 +28,10 @@ Options is cli.Cli { file as "FILE", out as "--out FOLDER" }
 const time_to_stop = 5s
 
 // Takes over the terminal, runs the view until it ends, and then puts the terminal back.
-fn run_on_screen(edit state: App, places: Places) -> ui.Ending {
+fn run_on_screen(edit state: App, workspace: Workspace) -> ui.Ending {
   (ending, received) = terminal.full_screen(time_to_stop, screen => with ScreenIo = screen.io() {
     ui.run(edit state, (edit draft, edit provider) => with ui.View = edit provider {
-      view.show(edit draft, places)
+      view.show(edit draft, workspace)
     })
   })
 
@@ -45,26 +45,26 @@ fn file_name(path: Str) -> Str { path.cut_last('/').1 else path }
 fn main() -> u8 {
   options = cli.read<Options>("addsup") catch e { return cli.report(e) }
   folder: Path = if options.out is some(out) { out.path() } else { "checkpoints" }
-  places = Places.new(Paths { tutorial: options.file.path(), folder })
-  opened = document.open(places.paths().tutorial) catch e { return io.report(1, "addsup: {e}") }
+  workspace = Workspace.new(Paths { tutorial: options.file.path(), folder })
+  opened = document.open(workspace.paths().tutorial) catch e { return io.report(1, "addsup: {e}") }
   var state = App.new(file_name(options.file.text()), opened)
-  mention_recovered_text(edit state, places)
-  ending = run_on_screen(edit state, places) catch e {
-    keep_unsaved_text(state, places)
+  mention_recovered_text(edit state, workspace)
+  ending = run_on_screen(edit state, workspace) catch e {
+    keep_unsaved_text(state, workspace)
     return io.report(1, "addsup: can't use the terminal: {e}")
   }
 
   match ending {
     :quit => 0
     :interrupted => {
-      keep_unsaved_text(state, places)
+      keep_unsaved_text(state, workspace)
       130
     }
   }
 }
 
-fn mention_recovered_text(edit state: App, places: Places) {
-  is_waiting = recovery.is_waiting(places.recovery_folder(), state.name) catch e {
+fn mention_recovered_text(edit state: App, workspace: Workspace) {
+  is_waiting = recovery.is_waiting(workspace.recovery_folder(), state.name) catch e {
     return state.report_error("Can't look for recovered text: {e}")
   }
 
@@ -73,12 +73,12 @@ fn mention_recovered_text(edit state: App, places: Places) {
   }
 }
 
-fn keep_unsaved_text(state: App, places: Places) {
+fn keep_unsaved_text(state: App, workspace: Workspace) {
   if state.is_saved() { return }
-  place = recovery.keep(places.recovery_folder(), state.name, state.text()) catch e {
+  kept = recovery.keep(workspace.recovery_folder(), state.name, state.text()) catch e {
     Console.print(state.text())
     return Log.line("addsup: can't keep your unsaved text, so it's printed above: {e}")
   }
 
-  Log.line("addsup: your unsaved text is in {place}")
+  Log.line("addsup: your unsaved text is in {kept}")
 }

@@ -5,7 +5,7 @@ import ./files_pane { FilesPane }
 import ./lines { Lines, Span }
 import ./review { Review }
 import ./snippets
-import ./step_parser { Place }
+import ./step_parser { Location }
 import ./steps { Code }
 
 // The tutorial's bytes from `start` up to `end` give way to `text`, and the writer sees `notice`.
@@ -20,19 +20,19 @@ pub table Refusal | message: Str {
 // also fails if the selected lines can't be quoted.
 pub fn plan(text: Lines, current: Review, line: Size, files: FilesPane) -> Mend {
   step = current.step_at(line) else fail Refusal.no_step
-  place = current.tutorial.places[step]
+  location = current.tutorial.locations[step]
 
   // A step that applies is left alone, since the pane shows the file after it, and not what it
   // could quote.
   :broken(problem) = current.verdicts[step] else fail Refusal.no_step
-  if would_keep_dots(text, current, place) { fail Refusal.keeps_dots }
+  if would_keep_dots(text, current, location) { fail Refusal.keeps_dots }
   if current.tutorial.steps[step].file() != files.name() { fail Refusal.no_step }
   if problem is :differs {
-    listing = place.code else panic("a listing that differs has code")
+    listing = location.code else panic("a listing that differs has code")
     return refill(text, listing, files.text(), "The listing has the whole file now.")
   }
 
-  quote = place.quote else fail Refusal.no_step
+  quote = location.quote else fail Refusal.no_step
   notice = "The step quotes those lines now. Check that its new code still fits."
   refill(text, quote, files.selected_quote() + "\n", notice)
 }
@@ -48,11 +48,11 @@ fn refill(text: Lines, block: Span, code: Code, notice: Str) -> Mend {
 
 // Whether it's a replace whose quote and new code each have a line of dots. Once the quote was
 // written out, the new code's dots would be ordinary text.
-fn would_keep_dots(text: Lines, current: Review, place: Place) -> Bool {
-  quote = place.quote else return false
+fn would_keep_dots(text: Lines, current: Review, location: Location) -> Bool {
+  quote = location.quote else return false
 
   // New code that has no proper fence is what's left of the step.
-  code = place.code else Span { first: quote.last + 1, last: place.lines.last }
+  code = location.code else Span { first: quote.last + 1, last: location.lines.last }
   has_dots(text, current, quote)
     and has_dots(text, current, code)
     and step_parser.says_replace(current.blocks, quote)

@@ -2,7 +2,7 @@
 // a file of its own, since the writer may not want it in the tutorial.
 import io
 
-fn place(folder: Path, name: Str, number: Size) -> Path { "{folder}/{number}-{name}" }
+fn numbered_path(folder: Path, name: Str, number: Size) -> Path { "{folder}/{number}-{name}" }
 
 // Returns where the text is. It never replaces what an earlier run kept.
 pub fn keep(folder: Path, name: Str, text: Str) -> Path {
@@ -14,12 +14,13 @@ pub fn keep(folder: Path, name: Str, text: Str) -> Path {
   io.make_folders(folder)
   var number = 1
   loop {
-    io.save_new(place(folder, name, number), text.bytes) catch io.Error { reason: :exists, .. } {
+    path = numbered_path(folder, name, number)
+    io.save_new(path, text.bytes) catch io.Error { reason: :exists, .. } {
       number += 1
       continue
     }
 
-    return place(folder, name, number)
+    return path
   }
 }
 

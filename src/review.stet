@@ -92,12 +92,12 @@ pub proof fn marks_agree_with_export(current: Review) {
 
 // How many steps begin on this line or above it.
 pub fn Review.steps_through(self, line: Size) -> Size {
-  @tutorial.places.partition_point(place => place.lines.first <= line)
+  @tutorial.locations.partition_point(location => location.lines.first <= line)
 }
 
 pub fn Review.step_at(self, line: Size) -> Size? {
   step = @steps_through(line) - 1
-  if step >= 0 and @tutorial.places[step].lines.has(line) { step } else { none }
+  if step >= 0 and @tutorial.locations[step].lines.has(line) { step } else { none }
 }
 
 // For a line of a comment that's inside a paragraph, this is the paragraph.
@@ -109,7 +109,7 @@ pub fn Review.block_at(self, line: Size) -> read Block? {
 // caret's step or block. But if a step begins further down the caret's paragraph, the new one comes
 // first.
 pub fn Review.line_for_new_step(self, line: Size) -> Size {
-  if @step_at(line) is some(step) { return @tutorial.places[step].lines.last + 1 }
+  if @step_at(line) is some(step) { return @tutorial.locations[step].lines.last + 1 }
   block = @block_at(line) else return line + 1
   if @steps_through(block.last) > @steps_through(line) { block.first } else { block.last + 1 }
 }
@@ -131,9 +131,9 @@ pub fn Review.role(self, line: Size) -> Role {
     :heading(level, _) => if level == 1 { :chapter } else { :section }
     :comment | :definitions(_) => :comment
     :fenced(_) | :stray_code => {
-      place = @tutorial.places[step else return :listing]
+      location = @tutorial.locations[step else return :listing]
       if line == block.first or line == block.last { return :fence }
-      if place.quote == block.span() { :quote } else { :code }
+      if location.quote == block.span() { :quote } else { :code }
     }
   }
 }

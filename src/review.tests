@@ -65,13 +65,13 @@ test "in half-typed text, the steps so far are those that begin above the caret"
 ) {
   text = scraps.map(scrap => scrap.text).join("")
   review = of(text)
-  places = review.tutorial.places
+  locations = review.tutorial.locations
   for line in 0..=text.count("\n") {
-    expect review.steps_through(line) == places.count(place => place.lines.first <= line)
-    expect review.step_at(line) == places.find_where(place => place.lines.has(line))
+    expect review.steps_through(line) == locations.count(location => location.lines.first <= line)
+    expect review.step_at(line) == locations.find_where(location => location.lines.has(line))
     expect review.role(line) is not :code | :quote or review.step_at(line) is not none
   }
 
   // Otherwise a step's mark would be on no line.
-  expect places.all(place => place.lines.first <= place.lines.last <= text.count("\n"))
+  expect locations.all(location => location.lines.first <= location.lines.last <= text.count("\n"))
 }

@@ -20,17 +20,17 @@ pub type Mistake =
   | folder
 
 // Where a step is printed. `code` is the block that has its new text.
-pub data Place { lines: Span, quote: Span? = none, code: Span? = none, mistake: Mistake? = none }
+pub data Location { lines: Span, quote: Span? = none, code: Span? = none, mistake: Mistake? = none }
 
 // `taken` is how many blocks the step has besides its first.
-pub data Parsed { step: Step, place: Place, taken: Size }
+pub data Parsed { step: Step, location: Location, taken: Size }
 
 // Returns none if no step begins with the `first` block. `defined` has the labels of links, and
 // `named` has the files of the steps above.
 pub fn read(first: Block, below: [Block], defined: Set<Text>, named: Set<Text>) -> Parsed? {
   claim if result is some(parsed) {
     can_take(below, parsed.taken)
-      and parsed.place.lines.last
+      and parsed.location.lines.last
         == if parsed.taken == 0 { first.last } else { below[parsed.taken - 1].last }
   }
 
@@ -41,18 +41,18 @@ pub fn read(first: Block, below: [Block], defined: Set<Text>, named: Set<Text>) 
 
   // A near miss of a removal may be on another file than the quote of the step that it takes in.
   has_quote = parts.connector is not none and reading.meaning is not :near_miss(:removal)
-  var place = Place {
+  var location = Location {
     lines: Span { first: first.first + reading.line, last },
     quote: if has_quote { fenced_span(parts.quote) } else { none },
     code: fenced_span(parts.code),
   }
 
   step: Step = step_of(reading, parts) catch mistake {
-    place.mistake = mistake
+    location.mistake = mistake
     :garbled(valid(reading.file) else valid(reading.new_name))
   }
 
-  Parsed { step, place, taken: parts.size }
+  Parsed { step, location, taken: parts.size }
 }
 
 // Whether the step with this quote says "replace:" above it or "with:" below it, even if it's

@@ -1,18 +1,18 @@
 // Reads the steps and chapters out of a tutorial's printed text.
 import ./markdown { Block }
-import ./step_parser { Place }
+import ./step_parser { Location }
 import ./steps { Step }
 
 // `first_step` is how many steps come before the chapter.
 pub data Chapter { title: Text, first_step: Size }
 
-// `places` has an entry for each step.
+// `locations` has an entry for each step.
 pub type Tutorial {
   pub readonly steps: List<Step> = [],
-  pub readonly places: List<Place> = [],
+  pub readonly locations: List<Location> = [],
   pub readonly chapters: List<Chapter> = [],
 }
-  claim @places.size == @steps.size
+  claim @locations.size == @steps.size
   claim every chapter in @chapters { chapter.first_step <= @steps.size }
   claim every i in 1..@chapters.size { @chapters[i - 1].first_step <= @chapters[i].first_step }
 
@@ -28,8 +28,8 @@ spec fn has_chapters_of(tutorial: Tutorial, all: [Block]) -> Bool {
   tutorial.chapters.size == headings.size and every i, heading in headings {
     heading.content is :heading(_, title)
       and tutorial.chapters[i].title == title
-      and every step, place in tutorial.places {
-        (step < tutorial.chapters[i].first_step) == (place.lines.last < heading.first)
+      and every step, location in tutorial.locations {
+        (step < tutorial.chapters[i].first_step) == (location.lines.last < heading.first)
       }
   }
 }
@@ -48,7 +48,9 @@ pub fn from_blocks(all: [Block]) -> Tutorial {
   while at < printed.size {
     invariant if markdown.are_in_order(printed) { has_chapters_of(tutorial, printed[..at]) }
     invariant if markdown.are_in_order(printed) {
-      every place in tutorial.places { at > 0 and place.lines.last <= printed[at - 1].last }
+      every location in tutorial.locations {
+        at > 0 and location.lines.last <= printed[at - 1].last
+      }
     }
 
     block = printed[at]
@@ -61,7 +63,7 @@ pub fn from_blocks(all: [Block]) -> Tutorial {
     end = at + parsed.taken
     named.extend(parsed.step.names())
     tutorial.steps.push(take parsed.step)
-    tutorial.places.push(parsed.place)
+    tutorial.locations.push(parsed.location)
 
     // A step takes no heading, so the chapters stay the same.
     prove every each in printed[at..end] { each.content is not :heading(..) }

@@ -4,9 +4,9 @@ import ./passages { Definition, Typed }
 import ./samples { above, add_after, create, replacing }
 import ./step_parser { Mistake }
 
-fn mistakes(text: Str) -> List<Mistake?> { read(text).places.map(place => place.mistake) }
+fn mistakes(text: Str) -> List<Mistake?> { read(text).locations.map(location => location.mistake) }
 
-test "the three kinds of step are read, with their places" {
+test "the three kinds of step are read, with their locations" {
   tutorial =
     read(create("a", "x\n") + "Prose.\n" + add_after("a", "x", "y\n") + replacing("a", "x\ny", ""))
   expect tutorial.steps == [
@@ -14,7 +14,7 @@ test "the three kinds of step are read, with their places" {
     :clear("a", :add_after("x", "y\n")),
     :clear("a", :replace("x\ny", "")),
   ]
-  expect tutorial.places[1] == Place {
+  expect tutorial.locations[1] == Location {
     lines: Span { first: 5, last: 12 },
     quote: Span { first: 6, last: 8 },
     code: Span { first: 10, last: 12 },
@@ -38,7 +38,7 @@ test "a name that isn't like a file's counts once a step has named it, even a br
 test "a delete is just its paragraph, and is never a heading or code" {
   tutorial = read("First.\nNow\ndelete\n`a.py`:\n" + each("", "```\nrm a.py\n```", "\n    rm a.py"))
   expect tutorial.steps == [:delete("a.py")]
-  expect tutorial.places == [Place { lines: Span { first: 2, last: 3 } }]
+  expect tutorial.locations == [Location { lines: Span { first: 2, last: 3 } }]
   expect read(
     each("## %", "%\n---", "    %", "```\n%\n```", "<!-- % -->").replace("%", "Delete `a.py`")
   ).steps == []
@@ -146,10 +146,10 @@ test "in any text, steps are in order, apart and inside it" (lines: List<Line>) 
   text = lines.map(line => line.text).join("\n")
   tutorial = read(text)
   var free = 0
-  for at, place in tutorial.places {
-    expect free <= place.lines.first <= place.lines.last <= text.count("\n")
-    expect (place.mistake is none) == (tutorial.steps[at] is :clear(..))
-    free = place.lines.last + 1
+  for at, location in tutorial.locations {
+    expect free <= location.lines.first <= location.lines.last <= text.count("\n")
+    expect (location.mistake is none) == (tutorial.steps[at] is :clear(..))
+    free = location.lines.last + 1
   }
 }
 
@@ -162,7 +162,7 @@ test "however they're typed, the steps are the ones that a reader sees" (all: Li
 
   tutorial = read(marked.replace("^", "") + passages.source)
   expect tutorial.steps == all.filter_map(typed => typed.passage.step)
-  expect tutorial.places.map(place => place.lines.first) == starts
+  expect tutorial.locations.map(location => location.lines.first) == starts
 }
 
 test "brackets are a link only where Markdown makes one, and other markup stays" {
@@ -364,10 +364,10 @@ test "a paragraph is one broken step exactly when a verb of removal comes right 
 
 test "a near miss of a removal begins at its verb, or at its paragraph's step if that's higher" {
   start = create("a", "") + "First\n"
-  expect read(start + "we\nmove\n`a`.\n```\n```").places[1].lines == Span { first: 5, last: 6 }
-  expect read(start + "move `a`, and\ncreate `b`:\n```\n```").places[1].lines
+  expect read(start + "we\nmove\n`a`.\n```\n```").locations[1].lines == Span { first: 5, last: 6 }
+  expect read(start + "move `a`, and\ncreate `b`:\n```\n```").locations[1].lines
     == Span { first: 4, last: 7 }
-  expect read(start + "in `b`, add this and\nmove `a`:\n```\n```").places[1].lines.first == 4
+  expect read(start + "in `b`, add this and\nmove `a`:\n```\n```").locations[1].lines.first == 4
 }
 
 test "a near miss of a removal is only in a paragraph, and only below a step that names the file" {

@@ -8,12 +8,12 @@ import ./files_view
 import ./help
 import ./looks
 import ./pane
-import ./places { Places }
+import ./workspace { Workspace }
 import ./review { Review }
 import ./snippets { Kind }
 
 // This runs again after every key, so only its handlers may change what the writer has made.
-pub fn show(edit state: App, places: Places) {
+pub fn show(edit state: App, workspace: Workspace) {
   // It never quits with unsaved text, or saves over another program's, unless the writer says so.
   claim before ui.quit() {
     last App.is_saved returned true
@@ -44,8 +44,8 @@ pub fn show(edit state: App, places: Places) {
   state.refresh()  // A key in the files pane may have edited the text, or moved the caret.
   status(state)
   help.key_line(ui.has_focus("files"))
-  shortcuts(edit state, places)
-  dialog(edit state, places)
+  shortcuts(edit state, workspace)
+  dialog(edit state, workspace)
 }
 
 fn tutorial_pane(edit state: App) {
@@ -114,12 +114,12 @@ fn message(state: App) -> (Text, Style) {
   )
 }
 
-fn shortcuts(edit state: App, places: Places) {
+fn shortcuts(edit state: App, workspace: Workspace) {
   if ui.is_pressed(:function(1)) { state.dialog = :help }
   if ui.is_pressed(:char('n'), mods: :ctrl) { state.go_to_problem(true) }
   if ui.is_pressed(:char('p'), mods: :ctrl) { state.go_to_problem(false) }
-  if ui.is_pressed(:char('e'), mods: :ctrl) { state.export_checkpoints(places.paths()) }
-  if ui.is_pressed(:char('s'), mods: :ctrl) { _ = state.save(places.paths().tutorial) }
+  if ui.is_pressed(:char('e'), mods: :ctrl) { state.export_checkpoints(workspace.paths()) }
+  if ui.is_pressed(:char('s'), mods: :ctrl) { _ = state.save(workspace.paths().tutorial) }
   if ui.is_pressed(:char('q'), mods: :ctrl) or ui.is_pressed(:char('c'), mods: :ctrl) {
     if state.is_saved() { ui.quit() } else { state.dialog = :unsaved }
   }
@@ -129,7 +129,7 @@ const discard_text = "Discard my changes and quit"
 const overwrite_text = "Overwrite it with my text"
 const replace_export = "Replace it with this tutorial's"
 
-fn dialog(edit state: App, places: Places) {
+fn dialog(edit state: App, workspace: Workspace) {
   open = state.dialog else return
   ui.dialog(open.name, open.title, width: :fixed(open.width), () => {
     match open {
@@ -145,16 +145,18 @@ fn dialog(edit state: App, places: Places) {
         }
       }
       :unsaved => {
-        if choice('s', "Save and quit") and state.save(places.paths().tutorial) { ui.quit() }
+        if choice('s', "Save and quit") and state.save(workspace.paths().tutorial) { ui.quit() }
         if choice('d', discard_text) { ui.quit() }
       }
       :overwrite => {
-        if choice('o', overwrite_text) { _ = state.save(places.paths().tutorial, overwrites: true) }
+        if choice('o', overwrite_text) {
+          _ = state.save(workspace.paths().tutorial, overwrites: true)
+        }
       }
       :other_export => {
-        ui.text("Seen from {places.paths().folder}, that tutorial is\n{state.other_source}")
+        ui.text("Seen from {workspace.paths().folder}, that tutorial is\n{state.other_source}")
         if choice('o', replace_export) {
-          state.export_checkpoints(places.paths(), state.other_source)
+          state.export_checkpoints(workspace.paths(), state.other_source)
         }
       }
     }

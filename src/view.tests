@@ -3,7 +3,7 @@
 import system { FakeDisk }
 import unix { FakeProcess }
 import ./document
-import ./places { Paths }
+import ./workspace { Paths }
 import ./samples { above, add_after, create, replacing }
 
 with Fs, Disk, FileInfo, FileControl = FakeDisk.new(), Process = FakeProcess.new()
@@ -39,21 +39,21 @@ pub fn Writer.press(edit self, keys: Str) -> Text {
   @session.send_keys(keys)
   @session
     .render((edit provider) => with ui.View = edit provider {
-      show(edit @state, Places.new(@paths))
+      show(edit @state, Workspace.new(@paths))
     })
     .text()
 }
 
 // Puts the caret in this step, which counts from 1, and returns the screen.
 pub fn Writer.go_to_step(edit self, number: Size) -> Text {
-  line = @state.review.tutorial.places[number - 1].lines.first
+  line = @state.review.tutorial.locations[number - 1].lines.first
   @state.editor.buffer.move_to(@state.editor.buffer.lines.start(line))
   @press("")
 }
 
 pub fn Writer.marks(self) -> Text {
-  places = @state.review.tutorial.places
-  labels = places.map(place => looks.tutorial_line(@state.review, place.lines.first).label)
+  locations = @state.review.tutorial.locations
+  labels = locations.map(location => looks.tutorial_line(@state.review, location.lines.first).label)
   labels.map(label => label.words().last() else "").join("")
 }
 

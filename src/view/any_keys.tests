@@ -57,7 +57,8 @@ test "after any keys, at any size, the panes show what a fresh start would" (
     fresh = review.of(writer.state.text())
     expect writer.state.review.verdicts == fresh.verdicts
 
-    so_far = fresh.tutorial.places.count(place => place.lines.first <= writer.state.caret_line())
+    so_far =
+      fresh.tutorial.locations.count(location => location.lines.first <= writer.state.caret_line())
     expected = reader.after(fresh.tutorial.steps[..so_far])
     files = writer.state.files
     expect files.reader.files == expected.files and files.reader.uncertain == expected.uncertain

@@ -4,7 +4,7 @@ import io
 import system { FakeDisk }
 import tasks
 import unix { FakeProcess }
-import ../places { Paths }
+import ../workspace { Paths }
 import ../samples { create }
 import ../view { after_step_one, ctrl, end, escape, one_line, open, sample, saved, start }
 

@@ -8,19 +8,19 @@ pub data Paths { tutorial: Path, folder: Path }
 
 // `start` is where the working folder was when the program began, if the system could say. The
 // `given` paths are private, so that nothing uses one without asking where it leads now.
-pub type Places { given: Paths, start: Text? }
+pub type Workspace { given: Paths, start: Text? }
 
-pub fn Places.new(take given: Paths) -> Places {
-  Places { given, start: if working_folder() is :at(start) { start } else { none } }
+pub fn Workspace.new(take given: Paths) -> Workspace {
+  Workspace { given, start: if working_folder() is :at(start) { start } else { none } }
 }
 
-pub fn Places.paths(self) -> Paths {
-  Paths { tutorial: @locate(@given.tutorial), folder: @locate(@given.folder) }
+pub fn Workspace.paths(self) -> Paths {
+  Paths { tutorial: @resolve(@given.tutorial), folder: @resolve(@given.folder) }
 }
 
-pub fn Places.recovery_folder(self) -> Path { @locate("addsup-recovered") }
+pub fn Workspace.recovery_folder(self) -> Path { @resolve("addsup-recovered") }
 
-fn Places.locate(self, path: Path) -> Path {
+fn Workspace.resolve(self, path: Path) -> Path {
   start = @start else return path
   text = path.display()
   if text.starts_with("/") or working_folder() is not :removed { return path }
