@@ -124,7 +124,7 @@ A chapter's folder is named by its heading's words. Of a link or an image that's
 If the folder's last export came from another tutorial, Ctrl-E names it, and asks. `o` replaces that export, which then belongs to this tutorial, and Esc leaves the folder as it was. `o` never lets an export destroy a file that was added or edited there. A tutorial is known by where it is from the export folder, however the command spells either path. So moving or copying the two together changes nothing, and a renamed tutorial is asked about once. An export from an older version, which doesn't name its tutorial, is replaced without asking.
 
 ## What's proved
-The proofs begin once the Markdown has been read, and hold for any list of steps. They don't show that those are the steps and chapters that your reader sees. Nor do they rule out a panic, which takes back the key that caused it. src/rules.stet says what following a step means, src/link_rules.stet says which step a line belongs to, and src/skip_rules.stet compares skipping lines with writing them out.
+The proofs begin once the Markdown has been read, and hold for any list of steps. They don't show that those are the steps and chapters that your reader sees. Nor do they rule out a panic, which takes back the key that caused it. src/rules.stet says what following a step means, src/origin_rules.stet says which step a line belongs to, and src/skip_rules.stet compares skipping lines with writing them out.
 
 **Steps and marks**
 - A step with a quote applies exactly when the reader has the file and the quote fits just one passage of it. The exception is a replace that skips lines and has a `...` line in its new code, which never applies.

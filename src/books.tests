@@ -32,7 +32,7 @@ pub table CodeLine | text: Str {
   comment          | "<!-- c%"
   comment_end      | "-->"
   instruction      | "Create `z%.py`:"
-  link             | "with:"
+  connector        | "with:"
   dots             | "..."
   padded_dots      | " \t... "
 }

@@ -4,30 +4,30 @@ import ./steps { Step }
 // Each passage is what a reader sees, with the step that they'd take it for. Its paragraphs are
 // divided by "|", each is above a block that holds "x", and ^ is where the step begins. A space
 // in backticks is written ~.
-pub table Passage | text: Str                                         | step: Step? {
-  create          | "so ^create `my~__init__.py`:"                    | :clear("my __init__.py", :create("x\n"))
-  add_after       | "Now, ^in `a`, after:|add:"                       | :clear("a", :add_after("x", "x\n"))
-  replace         | "^In `a`, replace:|with:"                         | :clear("a", :replace("x", "x\n"))
-  append          | "In `b`, add it. So ^add this to the end of `a`:" | :clear("a", :append("x\n"))
-  prepend         | "^Add to the top of `a`:"                         | :clear("a", :prepend("x\n"))
-  rewrite         | "Now ^replace the contents of `a` with:"          | :clear("a", :rewrite("x\n"))
-  check           | "In `b`, add it. Now, ^your `a.py` should look like this:" | :clear("a.py", :check("x\n"))
-  bare_check      | "That's all. ^`a.py` should now look like this:"  | :clear("a.py", :check("x\n"))
-  output          | "The output of `a.py` should look like this:"     | none
-  delete          | "That's done. Next, ^delete the file `a.py`."     | :delete("a.py")
-  not_deleted     | "^In `b`, add this. Delete `a.py`:"               | :garbled("b")
-  rename          | "Good! Finally ^rename `a.py` to `my~b`:"         | :rename("a.py", "my b")
-  variable        | "Rename `x` to `self.x`."                         | none
-  misworded       | "^In `a`, add these lines:"                       | :garbled("a")
-  no_link         | "^In `a`, replace:|Run it with:"                  | :garbled("a")
-  near_miss       | "Not `b.py`! To `a.py` we ^append, for `c.py`:"   | :garbled("a.py")
-  two_blocks      | "^Replace this in `a.py`:|with:"                  | :garbled("a.py")
-  placed          | "Under your new `src` folder, ^create `b.py`:"    | :garbled("b.py")
-  placed_link     | "In `a.py`, ^create `main()`:|with:"              | :garbled("a.py")
-  not_placed      | "It's in `a.py`. In order to use `f`, ^create `b`:" | :clear("b", :create("x\n"))
-  next_sentence   | "We'll add to `a.py` later. Run it:"              | none
-  listing         | "Run it with:"                                    | none
-  mid_sentence    | "We create `User`: it looks like this."           | none
+pub table Passage  | text: Str                                         | step: Step? {
+  create           | "so ^create `my~__init__.py`:"                    | :clear("my __init__.py", :create("x\n"))
+  add_after        | "Now, ^in `a`, after:|add:"                       | :clear("a", :add_after("x", "x\n"))
+  replace          | "^In `a`, replace:|with:"                         | :clear("a", :replace("x", "x\n"))
+  append           | "In `b`, add it. So ^add this to the end of `a`:" | :clear("a", :append("x\n"))
+  prepend          | "^Add to the top of `a`:"                         | :clear("a", :prepend("x\n"))
+  rewrite          | "Now ^replace the contents of `a` with:"          | :clear("a", :rewrite("x\n"))
+  check            | "In `b`, add it. Now, ^your `a.py` should look like this:" | :clear("a.py", :check("x\n"))
+  bare_check       | "That's all. ^`a.py` should now look like this:"  | :clear("a.py", :check("x\n"))
+  output           | "The output of `a.py` should look like this:"     | none
+  delete           | "That's done. Next, ^delete the file `a.py`."     | :delete("a.py")
+  not_deleted      | "^In `b`, add this. Delete `a.py`:"               | :garbled("b")
+  rename           | "Good! Finally ^rename `a.py` to `my~b`:"         | :rename("a.py", "my b")
+  variable         | "Rename `x` to `self.x`."                         | none
+  misworded        | "^In `a`, add these lines:"                       | :garbled("a")
+  no_connector     | "^In `a`, replace:|Run it with:"                  | :garbled("a")
+  near_miss        | "Not `b.py`! To `a.py` we ^append, for `c.py`:"   | :garbled("a.py")
+  two_blocks       | "^Replace this in `a.py`:|with:"                  | :garbled("a.py")
+  placed           | "Under your new `src` folder, ^create `b.py`:"    | :garbled("b.py")
+  placed_connector | "In `a.py`, ^create `main()`:|with:"              | :garbled("a.py")
+  not_placed       | "It's in `a.py`. In order to use `f`, ^create `b`:" | :clear("b", :create("x\n"))
+  next_sentence    | "We'll add to `a.py` later. Run it:"              | none
+  listing          | "Run it with:"                                    | none
+  mid_sentence     | "We create `User`: it looks like this."           | none
 }
 
 // What comes first in the passage's first paragraph.

@@ -1,7 +1,7 @@
 // A reader who follows a tutorial's steps in order, and the files that they have so far.
 import ./dots
 import ./file_names
-import ./link_rules { Link }
+import ./origin_rules
 import ./rules
 import ./steps { Action, Change, Problem, Step }
 
@@ -15,15 +15,15 @@ pub type File {
   pub readonly created: Size,
 }
 
-pub spec fn as_links(origins: [Origin]) -> [Link] {
-  origins.map(origin => Link { step: origin.step, line: origin.line })
+pub spec fn as_spec(origins: [Origin]) -> [origin_rules.Origin] {
+  origins.map(origin => origin_rules.Origin { step: origin.step, line: origin.line })
 }
 
 fn File.change(edit self, change: Change, step: Size) {
   claim @text.bytes
     == (old @text).bytes[..change.start] + change.text.bytes + (old @text).bytes[change.end..]
-  claim as_links(@origins)
-    == link_rules.relinked(as_links(old @origins), change.lines((old @text).bytes), step)
+  claim as_spec(@origins)
+    == origin_rules.origins_after(as_spec(old @origins), change.lines((old @text).bytes), step)
 
   // A change that ends inside a line also rewrites that line, whose line break it doesn't hold.
   open_lines = if change.end == 0 or @text[change.end - 1] == '\n' { 0 } else { 1 }
@@ -56,7 +56,9 @@ pub type Reader {
   claim every name: Text {
     @files.get(name)?.text.bytes == rules.contents(@history, name)
   }
-  claim every name, file in @files { as_links(file.origins) == link_rules.links(@history, name) }
+  claim every name, file in @files {
+    as_spec(file.origins) == origin_rules.origins(@history, name)
+  }
   claim every name, _ in @files { rules.stays_inside(name.bytes) }
   claim has_folders_of(@folders, @files)
   claim every name, _ in @files {
@@ -89,13 +91,13 @@ pub fn Reader.follow(edit self, step: Step) {
     rules.is_about(step, name) or @files.get(name) == (old @files).get(name)
   }
 
-  // A listing is accepted only if it's the file, and it changes no file and no link.
+  // A listing is accepted only if it's the file, and it changes no file and no origin.
   claim if step is :clear(name, :check(listing)) {
     (@problems[@problems.size - 1] is none) == ((old @files).get(name)?.text == listing)
       and every other: Text { @files.get(other) == (old @files).get(other) }
   }
 
-  // A rename overwrites no file, leaves nothing behind, and takes the text, the links and any
+  // A rename overwrites no file, leaves nothing behind, and takes the text, the origins and any
   // doubt.
   claim if step is :rename(from, to) and @problems[@problems.size - 1] is none {
     not (old @files).has(to)
@@ -140,9 +142,9 @@ fn apply(
     before = (old files).get(name)
     text = before?.text.bytes else []
     not rules.has_whole_lines(text)
-      or as_links(files[name].origins) == link_rules.relinked(
-        as_links(before?.origins else []),
-        link_rules.rewritten(text, action),
+      or as_spec(files[name].origins) == origin_rules.origins_after(
+        as_spec(before?.origins else []),
+        origin_rules.rewritten(text, action),
         position,
       )
   }

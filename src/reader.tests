@@ -41,7 +41,7 @@ test "each line leads to the last step that wrote any of it" {
     == [(0, 0), (1, 0), (1, 1), (3, 0), (4, 0), (0, 3)]
 }
 
-test "lines that are added at an end leave the others' links, and a rewrite takes them all" {
+test "lines that are added at an end leave the others' origins, and a rewrite takes them all" {
   var reader = after([
     :clear("a", :create("b\nc\n")),
     :clear("a", :append("d\n")),
@@ -70,7 +70,7 @@ test "a name is free again once its file is gone, and so is a folder's once it's
   expect reader.uncertain == Map.of_pairs([("a", 3), ("a/c", 5)])
 }
 
-test "a rename takes a file's text and links with it, and never another file's place" {
+test "a rename takes a file's text and origins with it, and never another file's place" {
   start: List<Step> = [
     :clear("a", :create("1\n")),
     :clear("d/b", :create("2\n")),

@@ -57,7 +57,7 @@ table Scrap   | text: Str {
   block       | "\n```\nx\n```\n"
   create      | "create `a.py`:"
   replace     | "in `a.py`,\nreplace:"
-  link        | "with:"
+  connector   | "with:"
 }
 
 test "in half-typed text, the steps so far are those that begin above the caret" (

@@ -1,10 +1,11 @@
 // What a quote's dots never do. Like ./rules, this is only for proofs.
-import ./link_rules
+import ./origin_rules
 import ./rules
 import ./steps { Action, Code, Quote }
 
 // Take any whole lines that the file has between the sides of a quote that skips, and write them in
-// place of its dots. If the step applied, it still does, and leaves the same file, links and mark.
+// place of its dots. If the step applied, it still does, and leaves the same file, origins and
+// mark.
 pub proof fn skipping_is_writing_out(
   text: [u8],
   short: Quote,
@@ -53,7 +54,7 @@ proof fn only_passage_is_first(
 spec fn does_the_same(text: [u8], action: Action, other: Action) -> Bool {
   rules.can_follow(text, action)
     and rules.followed(text, action) == rules.followed(text, other)
-    and link_rules.rewritten(text, action) == link_rules.rewritten(text, other)
+    and origin_rules.rewritten(text, action) == origin_rules.rewritten(text, other)
 }
 
 // A quote that's in the file as it's written stands for just that text, whatever dots it or the new

@@ -1,7 +1,7 @@
 // The steps of a tutorial, and what one does to a file's text.
 import ./dots { Sides }
 import ./file_names { FileName }
-import ./link_rules { Rewrite }
+import ./origin_rules { Rewrite }
 import ./rules { breaks }
 
 // Text that a step looks for. Nobody can see an empty line at the edge of a code block, so a quote
@@ -83,7 +83,7 @@ pub fn plan(file: Str?, action: Action) -> Change fails Problem {
   }
 
   claim if succeeds and rules.has_whole_lines(before) {
-    result.lines(before) == link_rules.rewritten(before, action)
+    result.lines(before) == origin_rules.rewritten(before, action)
   }
 
   text = file else {

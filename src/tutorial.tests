@@ -131,7 +131,7 @@ table Line    | text: Str {
   replace     | "In `a`, replace:"
   near_miss   | "In `a`, add:"
   add         | "add:"
-  link        | "with:"
+  connector   | "with:"
   fence       | "```"
   block       | "```\nx\n```"
   heading     | "# é"
@@ -482,13 +482,13 @@ fn with_tabs(text: Str) -> Text {
 }
 
 // Every kind of sentence that asks for code. `%` stands for a block between two of them.
-table Request | text: Str                               | file: FileName? {
-  near_miss   | "Add this to `a.py`:"                   | "a.py"
-  misworded   | "In `a`, after the loop:"               | "a"
-  lone_add    | "add:"                                  | none
-  lone_with   | "with:"                                 | none
-  two_blocks  | "Replace this in `a.py`:\n\n%\n\nwith:" | "a.py"
-  wrong_link  | "In `a`, replace:\n\n%\n\nadd:"         | "a"
+table Request     | text: Str                               | file: FileName? {
+  near_miss       | "Add this to `a.py`:"                   | "a.py"
+  misworded       | "In `a`, after the loop:"               | "a"
+  lone_add        | "add:"                                  | none
+  lone_with       | "with:"                                 | none
+  two_blocks      | "Replace this in `a.py`:\n\n%\n\nwith:" | "a.py"
+  wrong_connector | "In `a`, replace:\n\n%\n\nadd:"         | "a"
 }
 
 test "however they're nested, a near miss is one broken step exactly when code is below it" (
@@ -501,7 +501,7 @@ test "however they're nested, a near miss is one broken step exactly when code i
   block = nested(below.text.replace("%", "# h\n\nAdd this to `b.py`:\n\n    z"), around_below)
   text = nested("{request.text}\n\n%".replace("%", block), around_both)
   tutorial = read((if uses_tabs { with_tabs(text) } else { text }) + "\n\n" + create("c", ""))
-  is_broken = below.is_code or request is :wrong_link  // A half-written step is broken too.
+  is_broken = below.is_code or request is :wrong_connector  // A half-written step is broken too.
   broken: List<Step> = if is_broken { [:garbled(request.file)] } else { [] }
   expect tutorial.steps == broken + [:clear("c", :create(""))]
   expect tutorial.chapters == []

@@ -57,8 +57,8 @@ pub fn Writer.marks(self) -> Text {
   labels.map(label => label.words().last() else "").join("")
 }
 
-// The step that each line of the file on show is linked to.
-pub fn Writer.links(self) -> List<Size> {
+// The step that wrote each line of the file on show.
+pub fn Writer.origins(self) -> List<Size> {
   file = @state.files.reader.files[@state.files.name() else panic("there's a file")]
   file.origins.map(origin => origin.step + 1)
 }

@@ -61,7 +61,7 @@ test "after a delete, the pane shows the last file that's left, and the tabs kee
   expect writer.go_to_step(8).contains("The reader has no files yet.")
 }
 
-test "at each step, the mark, the files and every line's link are what a reader would find" (
+test "at each step, the mark, the files and every line's origin are what a reader would find" (
   parts: List<Part>,
 ) {
   book = books.write(parts.first_items(12), false)

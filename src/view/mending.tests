@@ -96,15 +96,15 @@ table Excerpt | text: Str               | has_dots: Bool {
 
 // Q stands for the quote, and C for the new code. All but the first two are broken as they're
 // worded.
-table Layout | text: Str                                         | is_replace: Bool {
-  replace    | "In `a.py`, replace:\n```\nQ\n```\nwith:\n```\nC\n```" | true
-  add_after  | "In `a.py`, after:\n```\nQ\n```\nadd:\n```\nC\n```" | false
-  misworded  | "Replace this in `a.py`:\n```\nQ\n```\nwith:\n```\nC\n```" | true
-  wrong_link | "In `a.py`, replace:\n```\nQ\n```\nadd:\n```\nC\n```" | true
-  wrong_verb | "In `a.py`, after:\n```\nQ\n```\nwith:\n```\nC\n```" | true
-  open_fence | "In `a.py`, replace:\n```\nQ\n```\nwith:\n```\nC" | true
-  indented   | "In `a.py`, replace:\n```\nQ\n```\nwith:\n\n    C" | true
-  quoted     | "In `a.py`, replace:\n```\nQ\n```\nwith:\n> ```\n> C\n> ```" | true
+table Layout      | text: Str                                         | is_replace: Bool {
+  replace         | "In `a.py`, replace:\n```\nQ\n```\nwith:\n```\nC\n```" | true
+  add_after       | "In `a.py`, after:\n```\nQ\n```\nadd:\n```\nC\n```" | false
+  misworded       | "Replace this in `a.py`:\n```\nQ\n```\nwith:\n```\nC\n```" | true
+  wrong_connector | "In `a.py`, replace:\n```\nQ\n```\nadd:\n```\nC\n```" | true
+  wrong_verb      | "In `a.py`, after:\n```\nQ\n```\nwith:\n```\nC\n```" | true
+  open_fence      | "In `a.py`, replace:\n```\nQ\n```\nwith:\n```\nC" | true
+  indented        | "In `a.py`, replace:\n```\nQ\n```\nwith:\n\n    C" | true
+  quoted          | "In `a.py`, replace:\n```\nQ\n```\nwith:\n> ```\n> C\n> ```" | true
 }
 
 test "whatever a step is broken for, `f` mends its quote unless that would make code of dots" {

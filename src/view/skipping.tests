@@ -10,15 +10,15 @@ test "a replace takes out the lines that its quote skips" {
   quote = each("begin\n...\nend", "begin\n    ...\nend")
   var writer = start(after_step_one(five_lines, [replacing("a.py", quote, "w = 4\n")]))
   _ = writer.go_to_step(2)
-  expect writer.marks() == "✓✓" and writer.links() == [2, 1]
+  expect writer.marks() == "✓✓" and writer.origins() == [2, 1]
   expect writer.export() == ["01-one/a.py: w = 4\nz = 3\n"]
 }
 
-test "lines are added below a quote that skips, and the skipped ones keep their links" {
+test "lines are added below a quote that skips, and the skipped ones keep their origins" {
   var writer =
     start(after_step_one(five_lines, [add_after("a.py", "begin\n...\ny = 2", "w = 4\n")]))
   _ = writer.go_to_step(2)
-  expect writer.marks() == "✓✓" and writer.links() == [1, 1, 1, 2, 1, 1]
+  expect writer.marks() == "✓✓" and writer.origins() == [1, 1, 1, 2, 1, 1]
   expect writer.export() == ["01-one/a.py: begin\nx = 1\ny = 2\nw = 4\nend\nz = 3\n"]
 }
 

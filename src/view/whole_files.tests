@@ -15,8 +15,8 @@ test "a file is added to at both ends, checked against a listing and rewritten" 
     above("Replace the contents of `a.py` with:", "x = 1\nw = 4\n"),
   ]))
   expect writer.marks() == "✓✓✓✓✓"
-  expect writer.go_to_step(4).contains("3 │ import os") and writer.links() == [3, 1, 1, 2]
-  expect writer.go_to_step(5).contains("5 + x = 1") and writer.links() == [5, 5]
+  expect writer.go_to_step(4).contains("3 │ import os") and writer.origins() == [3, 1, 1, 2]
+  expect writer.go_to_step(5).contains("5 + x = 1") and writer.origins() == [5, 5]
   expect writer.export()
     == ["01-one/a.py: import os\nx = 1\ny = 2\nz = 3\n", "02-two/a.py: x = 1\nw = 4\n"]
 }
@@ -37,7 +37,7 @@ test "a listing that goes on past the file's end marks no line" {
   expect writer.advice().contains("at line 3, which the file doesn't have.")
 }
 
-test "a renamed file keeps its links, and a checkpoint has nothing under a name that's gone" {
+test "a renamed file keeps its origins, and a checkpoint has nothing under a name that's gone" {
   var writer = start(after_step_one(two_lines, [
     create("Makefile", "all:\n"),
     "# Two",
@@ -48,7 +48,7 @@ test "a renamed file keeps its links, and a checkpoint has nothing under a name 
   expect writer.marks() == "✓✓✓✓✓" and writer.go_to_step(3).contains("[src/b.py] Makefile")
   expect writer.export()
     == ["01-one/Makefile: all:\n", "01-one/a.py: x = 1\ny = 2\n", "02-two/src/b.py: x = 1\ny = 3\n"]
-  expect writer.go_to_step(5).contains("[src/b.py]") and writer.links() == [1, 5]
+  expect writer.go_to_step(5).contains("[src/b.py]") and writer.origins() == [1, 5]
   _ = writer.press(ctrl('o') + up + "\r")
   expect writer.state.caret_line() == 5 and writer.state.editor.buffer.lines.line(5) == "x = 1"
 }

@@ -2,26 +2,26 @@
 import ./rules { breaks }
 import ./steps { Action, Step }
 
-part proofs/links
+part proofs/origins
 
 // A step, and a line of its new code.
-pub spec data Link { step: Int, line: Int }
+pub spec data Origin { step: Int, line: Int }
 
-// A link for each line of the file that a reader has after these steps.
-pub spec fn links(history: [Step], name: Text) -> [Link] {
+// An origin for each line of the file that a reader has after these steps.
+pub spec fn origins(history: [Step], name: Text) -> [Origin] {
   claim result.size == breaks(rules.contents(history, name) else [])
 
   last = history.last() else return []
   earlier = history[..history.size - 1]
-  before = links(earlier, name)
+  before = origins(earlier, name)
   if not rules.applies(earlier, last) { return before }
   match last {
     :clear(file, action) if file == name => {
       text = rules.contents(earlier, name) else []
       proof counts_lines(text, action)
-      relinked(before, rewritten(text, action), earlier.size)
+      origins_after(before, rewritten(text, action), earlier.size)
     }
-    :rename(from, to) if to == name => links(earlier, from)
+    :rename(from, to) if to == name => origins(earlier, from)
     :rename(file, _) | :delete(file) if file == name => []
     else => before
   }
@@ -30,9 +30,9 @@ pub spec fn links(history: [Step], name: Text) -> [Link] {
 // The lines from `first` up to `end` give way to `added` new ones.
 pub spec data Rewrite { first: Int, end: Int, added: Int }
 
-pub spec fn relinked(before: [Link], lines: Rewrite, step: Int) -> [Link] {
+pub spec fn origins_after(before: [Origin], lines: Rewrite, step: Int) -> [Origin] {
   before.first_items(lines.first)
-    + range_list(0, lines.added).map(line => Link { step, line })
+    + range_list(0, lines.added).map(line => Origin { step, line })
     + before.last_items(before.size - lines.end)
 }
 
@@ -61,22 +61,22 @@ pub spec fn rewritten(text: [u8], action: Action) -> Rewrite {
   }
 }
 
-// A link never leads a writer astray. Its step is one that applied to this file, under the name
+// An origin never leads a writer astray. Its step is one that applied to this file, under the name
 // that it had then, and the line of code that it points at is really there in the file's line.
-pub proof fn links_lead_to_their_text(history: [Step], name: Text) {
-  claim every number, link in links(history, name) {
-    leads_to(link, history, name, line_of(rules.contents(history, name) else [], number))
+pub proof fn origins_lead_to_their_text(history: [Step], name: Text) {
+  claim every number, origin in origins(history, name) {
+    leads_to(origin, history, name, line_of(rules.contents(history, name) else [], number))
   } by {
-    link_holds(history, name, number)
+    origin_holds(history, name, number)
   }
 }
 
-spec fn leads_to(link: Link, history: [Step], name: Text, line: [u8]) -> Bool {
-  0 <= link.step < history.size
-    and rules.applies(history[..link.step], history[link.step])
-    and history[link.step] is :clear(file, action)
-    and file == name_after(link.step, history, name)
-    and wrote(action, link.line, line)
+spec fn leads_to(origin: Origin, history: [Step], name: Text, line: [u8]) -> Bool {
+  0 <= origin.step < history.size
+    and rules.applies(history[..origin.step], history[origin.step])
+    and history[origin.step] is :clear(file, action)
+    and file == name_after(origin.step, history, name)
+    and wrote(action, origin.line, line)
 }
 
 // What the file that ends up with this name was called just after one of the steps.

@@ -1,4 +1,4 @@
-part of link_rules
+part of origin_rules
 
 proof fn counts_lines(text: [u8], action: Action) {
   require rules.has_whole_lines(text)
@@ -32,7 +32,7 @@ proof fn ends_with_empty_line(text: [u8]) {
 
 proof fn holds_its_middle(a: [u8], b: [u8], c: [u8]) { claim (a + b + c).contains(b) }
 
-// A step writes the lines that are linked to it, and only moves the others.
+// A step writes the lines whose origin it is, and only moves the others.
 spec fn is_moved_or_written(text: [u8], action: Action, number: Int) -> Bool {
   lines = rewritten(text, action)
   line = line_of(rules.followed(text, action), number)
@@ -101,10 +101,10 @@ proof fn end_moves_or_writes(text: [u8], action: Action, number: Int) {
   if action is :prepend(code) { line_of_join(code.bytes, text, number) }
 }
 
-proof fn link_holds(history: [Step], name: Text, number: Int) {
-  require 0 <= number < links(history, name).size
+proof fn origin_holds(history: [Step], name: Text, number: Int) {
+  require 0 <= number < origins(history, name).size
   claim leads_to(
-    links(history, name)[number],
+    origins(history, name)[number],
     history,
     name,
     line_of(rules.contents(history, name) else [], number),
@@ -122,13 +122,13 @@ proof fn link_holds(history: [Step], name: Text, number: Int) {
     if action is :append(_) | :prepend(_) { end_moves_or_writes(text, action, number) }
     prove is_moved_or_written(text, action, number)
     if number < lines.first {
-      link_holds(earlier, name, number)
+      origin_holds(earlier, name, number)
     } else if number >= lines.first + lines.added {
-      link_holds(earlier, name, number - lines.first - lines.added + lines.end)
+      origin_holds(earlier, name, number - lines.first - lines.added + lines.end)
     }
   } else if last is :rename(from, to) and to == name and rules.applies(earlier, last) {
-    link_holds(earlier, from, number)
+    origin_holds(earlier, from, number)
   } else {
-    link_holds(earlier, name, number)
+    origin_holds(earlier, name, number)
   }
 }
