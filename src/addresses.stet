@@ -1,11 +1,13 @@
-// Where a Markdown link leads: an address, and perhaps a title.
+// A Markdown link's target, which is an address and perhaps a title. Each `skip_` function returns
+// what follows its part, or none if the text doesn't begin with that.
 
-// Returns what follows those in round brackets, or none if the text doesn't begin with them.
-pub fn skip(text: Str) -> Str? {
+// The whole of `(address "title")`, as it follows a link's words.
+pub fn skip_inline_target(text: Str) -> Str? {
   after = (try skip_address((try text.strip_prefix("(")).trim_start())).trim_start()
   (skip_title(after) else after).trim_start().strip_prefix(")")
 }
 
+// Just the address, which a definition has too.
 pub fn skip_address(text: Str) -> Str? {
   if text.starts_with("<") { skip_to(text, '>') } else { skip_bare(text) }
 }

@@ -50,7 +50,7 @@ pub table Layout | first: Str | margin: Str | fence: Str {
 pub table Aside | text: Str {
   prose         | "Some words\nabout `main.py`."
   section       | "## A section"
-  listing       | "Run this:\n\n```\n# not a chapter\n```"
+  plain_code    | "Run this:\n\n```\n# not a chapter\n```"
   hidden        | "<!--\n# Cut\n\nCreate `cut.py`:\n\n```\nx\n```\n-->"
 }
 

@@ -1,7 +1,7 @@
 import ./passages { Markup }
 import ./samples { add_after, create, replacing, wrapped }
 
-fn listing(text: Str) -> List<Text> {
+fn summary(text: Str) -> List<Text> {
   of(tutorial.read(text)).map(checkpoint => {
     checkpoint.folder + checkpoint.files.map((name, file) => " {name}={file.text}").join("")
   })
@@ -14,24 +14,24 @@ test "each chapter has every file as it stands at its end" {
     "# A rest\n",
     "# Déjà ../vu\n" + create("b", "x\n") + replacing("a", "1", "one\n"),
   ].join("")
-  expect listing(text)
+  expect summary(text)
     == ["01-why", "02-hello-world a=1\n2\n", "03-a-rest a=1\n2\n", "04-déjà-vu a=one\n2\n b=x\n"]
 }
 
 test "steps before the first chapter have a checkpoint too" {
-  expect listing(create("a", "") + "#\n") == ["00-start a=", "01 a="]
-  expect listing("Only prose.") == []
+  expect summary(create("a", "") + "#\n") == ["00-start a=", "01 a="]
+  expect summary("Only prose.") == []
 }
 
 test "a comment in a chapter's heading isn't in its folder's name" {
-  expect listing("# Two <!-- TODO ask legal -->\n") == ["01-two"]
+  expect summary("# Two <!-- TODO ask legal -->\n") == ["01-two"]
 }
 
 test "a folder is named by its heading's printed words, however those are marked up" {
   markup = each(Markup.all)
   if markup.after.has('\n') { return }  // A heading has just one line.
   words = ["Using", "`my_app`", "well"].map(word => markup.before + word + markup.after)
-  expect listing("# {words.join(" ")}") == ["01-using-my-app-well"]
+  expect summary("# {words.join(" ")}") == ["01-using-my-app-well"]
 }
 
 test "of a link or an image in a heading, only the words are in the folder's name" {
@@ -42,11 +42,11 @@ test "of a link or an image in a heading, only the words are in the folder's nam
     ("Calling `fs[0](x)`", "01-calling-fs-0-x"),
     ("Arrays [part 2] (again)", "01-arrays-part-2-again"),
   )
-  expect listing("# {heading}\n") == [folder]
+  expect summary("# {heading}\n") == [folder]
 }
 
 test "other markup that a step is read without stays in a folder's name" {
-  expect listing("# <b>A</b>&nbsp;[c][d]\n[d]: e\n") == ["01-b-a-b-nbsp-c-d"]
+  expect summary("# <b>A</b>&nbsp;[c][d]\n[d]: e\n") == ["01-b-a-b-nbsp-c-d"]
 }
 
 // Part of a heading, as it's typed and as a reader sees it.
@@ -92,22 +92,22 @@ test "a folder is named by what a reader sees of its heading, whatever links tha
     seen.push("x{inside.first_items(2).map(words => words.seen).join(" ")}y")
   }
 
-  expect listing("# {typed.join(" ")}") == listing("# {seen.join(" ")}")
+  expect summary("# {typed.join(" ")}") == summary("# {seen.join(" ")}")
 }
 
 test "a link that's never closed is printed as it's typed" {
-  expect listing("# [a](b" + each("", "(", " \"", " \\")) == ["01-a-b"]
-  expect listing("# " + each("a](b)", "[a](<b)", "[a]((b)")) == ["01-a-b"]
+  expect summary("# [a](b" + each("", "(", " \"", " \\")) == ["01-a-b"]
+  expect summary("# " + each("a](b)", "[a](<b)", "[a]((b)")) == ["01-a-b"]
 }
 
 test "one broken step in any chapter means that there are no checkpoints" {
-  expect listing(
+  expect summary(
     "# A\n" + create("a", "1\n") + "# B\n" + replacing("a", "2", "")
   ) fails BrokenStep { step: 1 }
 }
 
 test "folders sort in the chapters' order, however many and long those are" {
-  folders = listing("# {"é".repeat(200)}\n".repeat(100))
+  folders = summary("# {"é".repeat(200)}\n".repeat(100))
   expect folders.is_sorted() and folders[99] == "100-" + "é".repeat(29)
 }
 
@@ -124,5 +124,5 @@ test "the example has the same checkpoints at whatever width its prose is wrappe
     )
   }
 
-  expect tutorial.read(text).steps.size == 6 and listing(text) == listing(original)
+  expect tutorial.read(text).steps.size == 6 and summary(text) == summary(original)
 }

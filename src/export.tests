@@ -24,14 +24,14 @@ fn export_text(text: Str, from: Path = "/books/t.md") {
 
 fn exported() -> Text {
   folder = io.Folder.open_to_read("out")
-  var listing = ""
+  var files = ""
   for entry in folder.walk(enter: _ => true) {
     if entry.stat.kind is :file and entry.name != manifest_name {
-      listing.add("{entry.name}={folder.read_text(entry.name)}")
+      files.add("{entry.name}={folder.read_text(entry.name)}")
     }
   }
 
-  listing
+  files
 }
 
 test "a second export leaves nothing of the first" {

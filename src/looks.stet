@@ -9,7 +9,7 @@ table role_style(role: Role) -> Style {
   :chapter                 => Style { color: :magenta, bold: true }
   :section or :instruction => Style { bold: true }
   :comment                 => Style { dim: true, italic: true }
-  :listing or :fence       => Style { dim: true }
+  :plain_code or :fence    => Style { dim: true }
   :quote                   => Style { color: :cyan }
   :code                    => Style { color: :green }
 }

@@ -26,7 +26,7 @@ pub table Passage  | text: Str                                         | step: S
   placed_connector | "In `a.py`, ^create `main()`:|with:"              | :garbled("a.py")
   not_placed       | "It's in `a.py`. In order to use `f`, ^create `b`:" | :clear("b", :create("x\n"))
   next_sentence    | "We'll add to `a.py` later. Run it:"              | none
-  listing          | "Run it with:"                                    | none
+  plain_code       | "Run it with:"                                    | none
   mid_sentence     | "We create `User`: it looks like this."           | none
 }
 

@@ -108,7 +108,7 @@ fn Printed.add_opening(edit self, rest: Str, context: Context) -> Size {
 fn Printed.end_link(edit self, rest: Str, context: Context) -> Size? {
   Opening { start, end, is_image, is_defined } = try @openings.pop()
   if is_image and not context.options.reads_images { return none }
-  after = addresses.skip(rest[1..])
+  after = addresses.skip_inline_target(rest[1..])
     else try definitions.skip_reference(rest[1..], is_defined, context.defined)
   @text.replace_range(start, end, "")
   first_literal = @literals.partition_point(literal => literal.at < end)

@@ -10,8 +10,17 @@ import ./tutorial { Tutorial }
 // it applied, but its quote is only part of a word there, as "x = 1" is in "x = 10".
 pub type Verdict = sound | doubtful | suspicious | broken(Problem)
 
-// A `listing` is a code block that's in no step.
-pub type Role = prose | chapter | section | comment | listing | instruction | fence | quote | code
+// `plain_code` is a code block that's in no step.
+pub type Role =
+  | prose
+  | chapter
+  | section
+  | comment
+  | plain_code
+  | instruction
+  | fence
+  | quote
+  | code
 
 // `verdicts` has an entry for each step.
 pub type Review {
@@ -131,7 +140,7 @@ pub fn Review.role(self, line: Size) -> Role {
     :heading(level, _) => if level == 1 { :chapter } else { :section }
     :comment | :definitions(_) => :comment
     :fenced(_) | :stray_code => {
-      location = @tutorial.locations[step else return :listing]
+      location = @tutorial.locations[step else return :plain_code]
       if line == block.first or line == block.last { return :fence }
       if location.quote == block.span() { :quote } else { :code }
     }

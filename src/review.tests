@@ -26,7 +26,7 @@ test "a name can't be both a file and a folder" {
 test "each line has its role" {
   review = of("# A\n## B\n<!-- c -->\n" + replacing("a", "x", "y\n") + "d\n```\n```")
   expect List.filled_by(14, line => review.role(line).name).join(" ")
-    == "chapter section comment instruction fence quote fence instruction fence code fence prose listing listing"
+    == "chapter section comment instruction fence quote fence instruction fence code fence prose plain_code plain_code"
 }
 
 test "a comment inside a paragraph has its own role, but a new step goes below the paragraph" {

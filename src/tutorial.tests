@@ -120,7 +120,7 @@ test "the rest of a list item isn't code, and code isn't a sentence" {
   expect mistakes("    // add to `a.py`\n\n    z = 3") == []
 }
 
-test "a listing with a tab in a list item doesn't hide the step below it" {
+test "plain code with a tab in a list item doesn't hide the step below it" {
   text = "- Run:\n  ```\n  if x\n\ty\n  ```\n  Create `a`:\n  ```\n  z\n  ```"
   expect read(text).steps == [:clear("a", :create("z\n"))]
 }
@@ -278,20 +278,20 @@ table Above  | start: Str         | gap: Str | end: Str {
   underlined | ""                 | "\n"     | "\n---\n"
 }
 
-table Listing | text: Str {
-  backticks   | "```\nx\n```"
-  tildes      | "~~~py\nx\n~~~"
-  unclosed    | "```\nx"
-  indented    | "\n      x"
-  tab         | "\n\tx"
-  quoted      | "> ```\n> x\n> ```"
-  deep_fence  | "      ```\n      x\n      ```"
+table CodeBlock | text: Str {
+  backticks     | "```\nx\n```"
+  tildes        | "~~~py\nx\n~~~"
+  unclosed      | "```\nx"
+  indented      | "\n      x"
+  tab           | "\n\tx"
+  quoted        | "> ```\n> x\n> ```"
+  deep_fence    | "      ```\n      x\n      ```"
 }
 
 test "code is a broken step exactly when the sentence above it has a verb and a file" (
   words: List<Word>,
   above: Above,
-  listing: Listing,
+  code: CodeBlock,
 ) {
   var has_verb = false, names = List<Str>()
   for at, word in words {
@@ -301,8 +301,8 @@ test "code is a broken step exactly when the sentence above it has a verb and a 
   }
 
   sentences = words.map(word => word.text).join(above.gap)
-  found = read("{above.start}{sentences}{above.end}{listing.text}").steps
-  is_code = not (above is :item and listing is :tab)  // That prints as the item's next paragraph.
+  found = read("{above.start}{sentences}{above.end}{code.text}").steps
+  is_code = not (above is :item and code is :tab)  // That prints as the item's next paragraph.
   if is_code and has_verb and names.first() is some(name) {
     expect found == [:garbled(if name == "../c" { none } else { name })]
   } else {
@@ -335,7 +335,7 @@ table Piece | text: Str              | parts: List<Part> {
 // How the paragraph ends, with any blocks below it, and the step that it would be by itself.
 table Ending | text: Str                                   | step: Step? {
   prose      | "now."                                      | none
-  listing    | "and run:\n```\nx\n```"                     | none
+  plain_code | "and run:\n```\nx\n```"                     | none
   create     | "so create `d`:\n```\nx\n```"               | :clear("d", :create("x\n"))
   replace    | "so in `b`, replace:\n```\nx\n```\nwith:\n```\n```" | :clear("b", :replace("x", ""))
   near_miss  | "now. Add this to `d.py`:\n```\nx\n```"     | :garbled("d.py")

@@ -103,8 +103,7 @@ fn message(state: App) -> (Text, Style) {
     )
   }
 
-  is_listing = state.review.role(state.caret_line()) is :listing
-  if is_listing {
+  if state.review.role(state.caret_line()) is :plain_code {
     return ("This code block isn't a step, so it changes no file.", Style {})
   }
 
