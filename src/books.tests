@@ -4,7 +4,7 @@
 pub table Name | text: Str             | is_like_file: Bool {
   main         | "main.py"             | true
   nested       | "src/a b/__init__.py" | false
-  manifest     | ".addsup-export"      | true
+  record       | ".addsup-export"      | true
   folder       | "src"                 | false
 }
 

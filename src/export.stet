@@ -1,16 +1,11 @@
 // Writes checkpoints into a folder, which is replaced as a whole so that no stale file stays.
-import codec
-import file_details
 import file_trees
 import io
-import sha256
 import system
 import ./checkpoints { Checkpoint }
+import ./export_record { Record }
+import ./export_source
 import ./rules
-
-// This file lists what an export wrote, in the format of sha256sum, below a comment that has its
-// source. That's the tutorial's path from the export folder.
-const manifest_name = ".addsup-export"
 
 // The folder holds something that replacing it would destroy.
 pub data NotOurs { name: Text }
@@ -31,7 +26,7 @@ pub fn write(folder: Path, all: [Checkpoint], tutorial: Path, agreed: Text? = no
 
   claim never uses files except [
     files.read,
-    real_folder,
+    export_source.real_folder,
     file_trees.save_tree_with,
     file_trees.TreeWriter.add_folder,
     add_file,
@@ -41,7 +36,7 @@ pub fn write(folder: Path, all: [Checkpoint], tutorial: Path, agreed: Text? = no
 
   // It writes nothing but the checkpoints' files and the list of them, and leaves none out.
   claim before add_file(_, path, text) {
-    path == manifest_name or any checkpoint in all {
+    path == export_record.file_name or any checkpoint in all {
       any name, file in checkpoint.files {
         is_path_in(path, checkpoint, name) and text == file.text
       }
@@ -62,17 +57,17 @@ pub fn write(folder: Path, all: [Checkpoint], tutorial: Path, agreed: Text? = no
 
   file_trees.save_tree_with(folder, options, (edit tree) => {
     // No other export can be under way by now, so none is upset if `real_folder` makes the folder.
-    var manifest = "{source_line(source_of(tutorial, folder))}\n"
+    var record = "{export_record.source_line(export_source.of(tutorial, folder))}\n"
     for checkpoint in all {
       tree.add_folder(checkpoint.folder)
       for name, file in checkpoint.files {
         path = "{checkpoint.folder}/{name}"
         add_file(edit tree, path, file.text)
-        manifest.add("{manifest_line(path, file.text.bytes)}\n")
+        record.add("{export_record.file_line(path, file.text.bytes)}\n")
       }
     }
 
-    add_file(edit tree, manifest_name, manifest)
+    add_file(edit tree, export_record.file_name, record)
     check_untouched(folder, tutorial, agreed)
   })
 }
@@ -93,67 +88,20 @@ fn add_file(edit tree: file_trees.TreeWriter, path: Str, text: Str) {
   tree.add_file(path, add => add(text.bytes))
 }
 
-fn source_of(tutorial: Path, folder: Path) -> Text {
-  (to, from) = (io.real_path(tutorial), real_folder(folder))
-  (down, up) = (to.split('/').list(), from.split('/').list())
-  var shared = 0
-  while shared < up.size and down.get(shared) == up[shared] { shared += 1 }
-  "../".repeat(up.size - shared) + down[shared..].join("/")
-}
-
-// The program may not look at the folder above this one. So to learn where a missing folder would
-// be, it makes it for a moment.
-fn real_folder(folder: Path) -> Text {
-  claim never uses files except [files.read, file_details.make_folder, io.remove_folder_if_empty]
-  claim before file_details.make_folder(made, _, _) { made == folder }
-  claim before io.remove_folder_if_empty(removed, _) {
-    removed == folder and file_details.make_folder returned _
-  }
-
-  if io.exists(folder) { return io.real_path(folder) }
-  file_details.make_folder(folder, 0o777, durable: false)
-  real = io.real_path(folder)
-  _ = io.remove_folder_if_empty(folder)
-  real
-}
-
-const plain_in_source = ascii_set_where(c => c is ' '..='~' and c != '%')
-
-// The hash is of the source itself, and shows whether someone has edited the line.
-fn source_line(source: Str) -> Text {
-  "# {manifest_line(source.percent_encode(plain_in_source), source.bytes)}"
-}
-
-// An export from an older version has no source.
-fn source_in(manifest: Str) -> Text? {
-  line = try manifest.lines().first()
-  source = try (try line.cut_text("  ").1).percent_decode()
-  if line == source_line(source) { source } else { none }
-}
-
-fn manifest_line(name: Str, contents: [u8]) -> Text {
-  "{codec.hex(sha256.sha256(contents))}  {name}"
-}
-
-const hash_digits = 64
-
-fn is_manifest_line(line: Str) -> Bool {
-  (hash, some(_)) = line.cut_text("  ") else return false
-  hash.size == hash_digits and codec.from_hex(hash) is not none
-}
-
 // Fails unless the folder's export is this tutorial's or the `agreed` one, and every file in it is
 // just as that export wrote it. Returns what's there.
 fn check_replaceable(path: Path, tutorial: Path, agreed: Text?) -> List<io.Entry> {
   claim if succeeds {
     io.Folder.open_to_read failed io.Error { reason: :missing, .. }
       or io.Folder.read_text failed io.Error { reason: :missing, .. }
-      or any io.Folder.read_text(_, name, _) returned manifest {
-        name == manifest_name
-          and if source_in(manifest) returns found {
-            found is none or found == agreed or any source_of(of, from) returned own {
-              of == tutorial and from == path and found == own
-            }
+      or any io.Folder.read_text(_, name, _) returned text {
+        name == export_record.file_name
+          and if export_record.parse(text) returns record {
+            record.source is none
+              or record.source == agreed
+              or any export_source.of(of, from) returned own {
+                of == tutorial and from == path and record.source == own
+              }
           }
       }
   }
@@ -169,21 +117,20 @@ fn check_replaceable(path: Path, tutorial: Path, agreed: Text?) -> List<io.Entry
 
   // Each stat is taken before its file is read, so that it shows any later save.
   entries = folder.walk(enter: _ => true)
-  manifest = folder.read_text(manifest_name) catch io.Error { reason: :missing, .. } { "" }
-  last_source = source_in(manifest)
-  if last_source is some(other) and other != agreed and other != source_of(tutorial, path) {
+  text = folder.read_text(export_record.file_name) catch io.Error { reason: :missing, .. } { "" }
+  record = export_record.parse(text)
+  if record.source is some(other)
+      and other != agreed
+      and other != export_source.of(tutorial, path) {
     fail OtherTutorial { source: other }
   }
 
-  lines = manifest.lines()
-  listed = lines[if last_source is none { 0 } else { 1 }..]
-  if not listed.all(is_manifest_line) { fail NotOurs { name: manifest_name } }
-  written = Set.of(listed.map(line => copy line))
+  if record.is_edited { fail NotOurs { name: export_record.file_name } }
   for at, entry in entries {
     invariant every earlier in entries[..at] { was_cleared(earlier) }
 
-    if entry.stat.kind is :folder or entry.name == manifest_name { continue }
-    if not is_ours(folder, entry, written) { fail NotOurs { name: entry.name } }
+    if entry.stat.kind is :folder or entry.name == export_record.file_name { continue }
+    if not is_ours(folder, entry, record) { fail NotOurs { name: entry.name } }
   }
 
   entries
@@ -220,10 +167,10 @@ fn check_stats(path: Path, checked: [io.Entry]) {
 
 spec fn was_cleared(entry: io.Entry) -> Bool {
   entry.stat.kind is :folder
-    or entry.name == manifest_name
+    or entry.name == export_record.file_name
     or any is_ours(_, checked, _) returned true { checked == entry }
 }
 
-fn is_ours(folder: io.Folder, entry: io.Entry, written: Set<Text>) -> Bool {
-  entry.stat.kind is :file and written.has(manifest_line(entry.name, folder.read(entry.name)))
+fn is_ours(folder: io.Folder, entry: io.Entry, record: Record) -> Bool {
+  entry.stat.kind is :file and record.has(entry.name, folder.read(entry.name))
 }

@@ -26,7 +26,7 @@ fn exported() -> Text {
   folder = io.Folder.open_to_read("out")
   var files = ""
   for entry in folder.walk(enter: _ => true) {
-    if entry.stat.kind is :file and entry.name != manifest_name {
+    if entry.stat.kind is :file and entry.name != export_record.file_name {
       files.add("{entry.name}={folder.read_text(entry.name)}")
     }
   }
