@@ -6,6 +6,7 @@ import ./checkpoints
 import ./document { Document }
 import ./editor { Editor }
 import ./export
+import ./export_checks
 import ./files_pane { FilesPane }
 import ./mending
 import ./workspace { Paths }
@@ -251,11 +252,11 @@ pub fn App.export_checkpoints(edit self, paths: Paths, agreed: Text? = none) {
   folder = paths.folder.display()
   export.write(paths.folder, all, paths.tutorial, agreed) catch e {
     return @report_error(match e {
-      export.OtherTutorial(other) => {
+      export_checks.OtherTutorial(other) => {
         (@dialog, @other_source) = (:other_export, other.source)
         return
       }
-      export.NotOurs(file) => {
+      export_checks.NotOurs(file) => {
         "Nothing was exported, since that would destroy {folder}/{file.name}. Move or delete it."
       }
       io.Error(reason) => "The export failed: {reason}"

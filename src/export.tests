@@ -1,11 +1,13 @@
 import file_details
+import io
 import system { FakeDisk, OpenFile }
 import tasks
 import unix { FakeProcess }
+import ./export_checks { NotOurs, OtherTutorial }
 import ./samples { create, replacing }
 import ./tutorial
 
-fn disk_with_tutorials() -> FakeDisk {
+pub fn disk_with_tutorials() -> FakeDisk {
   var disk = FakeDisk.new()
   for name in ["t.md", "other.md"] { disk.files["/books/{name}"] = [] }
   disk
@@ -13,12 +15,14 @@ fn disk_with_tutorials() -> FakeDisk {
 
 with Fs, Disk, FileInfo, FileControl = disk_with_tutorials(), Process = FakeProcess.new()
 
-const first_draft = "# One\n" + create("src/a", "1\n") + "# Two\n" + replacing("src/a", "1", "2\n")
+pub const first_draft =
+  "# One\n" + create("src/a", "1\n") + "# Two\n" + replacing("src/a", "1", "2\n")
+
 const first_files = "01-one/src/a=1\n02-two/src/a=2\n"
 const second_draft = "# Uno\n" + create("b", "3\n")
 const second_files = "01-uno/b=3\n"
 
-fn export_text(text: Str, from: Path = "/books/t.md") {
+pub fn export_text(text: Str, from: Path = "/books/t.md") {
   write("out", checkpoints.of(tutorial.read(text)), from)
 }
 
@@ -199,14 +203,4 @@ test "a file isn't destroyed if one byte changes during an export, though not it
   with Disk = Intruder { name, text } { expect export_text(second_draft) fails NotOurs { .. } }
 
   expect Fs.files["out/{name}"] == text.bytes
-}
-
-test "a file that's saved after an export's second look has read it isn't destroyed" {
-  export_text(first_draft)
-  checked = check_replaceable("out", "/books/t.md", none)
-  check_stats("out", checked)
-  _ = tasks.sleep(1s)
-  name = each("notes", "01-one/src/a")
-  io.Folder.open_to_edit("out").open_to_write(name).write_at(0, "9\n")
-  expect check_stats("out", checked) fails NotOurs { name }
 }
