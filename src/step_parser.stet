@@ -29,7 +29,8 @@ pub data Parsed { step: Step, location: Location, taken: Size }
 // `named` has the files of the steps above.
 pub fn read(first: Block, below: [Block], defined: Set<Text>, named: Set<Text>) -> Parsed? {
   claim if result is some(parsed) {
-    can_take(below, parsed.taken)
+    first.is_printed()
+      and can_take(below, parsed.taken)
       and parsed.location.lines.last
         == if parsed.taken == 0 { first.last } else { below[parsed.taken - 1].last }
   }
@@ -68,9 +69,11 @@ pub fn says_replace(all: [Block], quote: Span) -> Bool {
   is_replace or connector_in(below, defined) == :replace
 }
 
-// A step never takes a heading.
+// A step never takes a heading, and ends with a block that's printed.
 spec fn can_take(below: [Block], count: Size) -> Bool {
-  count <= below.size and every block in below[..count] { block.content is not :heading(..) }
+  count <= below.size
+    and (count == 0 or below[count - 1].is_printed())
+    and every block in below[..count] { block.content is not :heading(..) }
 }
 
 // The words of a paragraph or a heading.
@@ -98,12 +101,12 @@ fn is_stray(block: Block) -> Bool { block.content is :stray_code or is_indented(
 
 // Indented lines below indented lines are more of the same code.
 fn has_code_below(block: Block, below: [Block]) -> Bool {
-  next = below.first() else return false
+  next = below.first_where(each => each.is_printed()) else return false
   if is_indented(next) { not is_indented(block) } else { next.content is :fenced(_) | :stray_code }
 }
 
 // As much of a step's body as is there, which is `size` blocks. The quote and the code are each one
-// fenced block, or any number of stray ones.
+// fenced block or any number of stray ones, after any blocks that aren't printed.
 data Parts { quote: [Block], connector: Verb?, code: [Block], size: Size }
 
 fn parts_in(below: [Block], body: Body, defined: Set<Text>) -> Parts {
@@ -114,15 +117,26 @@ fn parts_in(below: [Block], body: Body, defined: Set<Text>) -> Parts {
   if body is :nothing { return empty }
   first = leading_code(below)
   if body is :code or first.is_empty() { return Parts { ..empty, code: first, size: first.size } }
-  connector = if below.get(first.size) is some(next) { connector_in(next, defined) } else { none }
+  at = first.size + unprinted_count(below[first.size..])
+  connector = if below.get(at) is some(next) { connector_in(next, defined) } else { none }
   if connector is none { return Parts { ..empty, quote: first, size: first.size } }
-  code = leading_code(below[first.size + 1..])
-  Parts { quote: first, connector, code, size: first.size + 1 + code.size }
+  code = leading_code(below[at + 1..])
+  Parts { quote: first, connector, code, size: at + 1 + code.size }
 }
 
 fn leading_code(blocks: [Block]) -> [Block] {
-  if blocks.first()?.content is some(:fenced(_)) { return blocks[..1] }
-  blocks[..blocks.find_where(block => not is_stray(block)) else blocks.size]
+  claim can_take(blocks, result.size)
+
+  start = unprinted_count(blocks)
+  if blocks.get(start)?.content is some(:fenced(_)) { return blocks[..=start] }
+  end = blocks.find_where(block => block.is_printed() and not is_stray(block)) else blocks.size
+  last = blocks[..end].find_last_where(is_stray) else return blocks[..0]
+  blocks[..=last]
+}
+
+// How many of the first blocks aren't printed. Those may come between the parts of a step.
+fn unprinted_count(blocks: [Block]) -> Size {
+  blocks.find_where(block => block.is_printed()) else blocks.size
 }
 
 fn connector_in(block: Block, defined: Set<Text>) -> Verb? {
@@ -131,7 +145,7 @@ fn connector_in(block: Block, defined: Set<Text>) -> Verb? {
 }
 
 fn fenced_span(blocks: [Block]) -> Span? {
-  if blocks is [block] and block.content is :fenced(_) { block.span() } else { none }
+  if blocks.last() is some(block) and block.content is :fenced(_) { block.span() } else { none }
 }
 
 // The writer is told of just one mistake, which is the first that this finds.
@@ -165,7 +179,7 @@ fn step_of(reading: Reading, parts: Parts) -> Step fails Mistake {
 }
 
 fn code_in(blocks: [Block]) -> Str fails Mistake {
-  some(:fenced(fenced)) = blocks.first()?.content else fail Mistake.no_block
+  some(:fenced(fenced)) = blocks.last()?.content else fail Mistake.no_block
   if not fenced.is_closed { fail Mistake.open_fence }
   fenced.code
 }

@@ -37,39 +37,35 @@ spec fn has_chapters_of(tutorial: Tutorial, all: [Block]) -> Bool {
 pub fn from_blocks(all: [Block]) -> Tutorial {
   claim if markdown.are_in_order(all) { has_chapters_of(result, all) }
 
-  printed = all.filter(block => block.is_printed())
   defined = markdown.labels_in(all)
   var tutorial = Tutorial {}, named = Set<Text>(), at = 0
-
-  // Leaving out what isn't printed keeps the blocks in order, and keeps every heading.
-  prove if markdown.are_in_order(all) { markdown.are_in_order(printed) }
-  prove printed.filter(block => block.content is :heading(1, _))
-    == all.filter(block => block.content is :heading(1, _))
-  while at < printed.size {
-    invariant if markdown.are_in_order(printed) { has_chapters_of(tutorial, printed[..at]) }
-    invariant if markdown.are_in_order(printed) {
+  while at < all.size {
+    invariant if markdown.are_in_order(all) { has_chapters_of(tutorial, all[..at]) }
+    invariant if markdown.are_in_order(all) {
       every location in tutorial.locations {
-        at > 0 and location.lines.last <= printed[at - 1].last
+        every later in at..all.size {
+          all[later].content is :comment or location.lines.last < all[later].first
+        }
       }
     }
 
-    block = printed[at]
+    block = all[at]
     at += 1
     if block.content is :heading(1, title) {
       tutorial.chapters.push(Chapter { title, first_step: tutorial.steps.size })
     }
 
-    parsed = step_parser.read(block, printed[at..], defined, named) else continue
+    parsed = step_parser.read(block, all[at..], defined, named) else continue
     end = at + parsed.taken
     named.extend(parsed.step.names())
     tutorial.steps.push(take parsed.step)
     tutorial.locations.push(parsed.location)
 
     // A step takes no heading, so the chapters stay the same.
-    prove every each in printed[at..end] { each.content is not :heading(..) }
-    prove printed[at..end].filter(each => each.content is :heading(1, _)).is_empty()
-    prove printed[..end].filter(each => each.content is :heading(1, _))
-      == printed[..at].filter(each => each.content is :heading(1, _))
+    prove every each in all[at..end] { each.content is not :heading(..) }
+    prove all[at..end].filter(each => each.content is :heading(1, _)).is_empty()
+    prove all[..end].filter(each => each.content is :heading(1, _))
+      == all[..at].filter(each => each.content is :heading(1, _))
     at = end
   }
 

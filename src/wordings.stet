@@ -30,6 +30,7 @@ pub data Instruction { verb: Verb, start: Size, file: Literal, new_name: Text? }
 // No paragraph can end with two of the wordings. A whole sentence is about a file only if its first
 // name looks like a file's, or is one of those that earlier steps have `named`.
 pub fn find(paragraph: Printed, named: Set<Text>) -> Instruction? {
+  if paragraph.literals.is_empty() { return none }  // Every wording names a file.
   whole = trim_end(paragraph.text)
   text = whole.strip_suffix(":") else whole.trim_suffix(".")
   for verb in Verb.all {
