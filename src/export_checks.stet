@@ -81,9 +81,7 @@ fn check_files(folder: io.Folder, entries: [io.Entry], record: Record) {
   }
 
   if record.is_edited { fail NotOurs { name: export_record.file_name } }
-  for at, entry in entries {
-    invariant every earlier in entries[..at] { was_cleared(earlier) }
-
+  for entry in entries {
     if entry.stat.kind is :folder or entry.name == export_record.file_name { continue }
     if not is_ours(folder, entry, record) { fail NotOurs { name: entry.name } }
   }

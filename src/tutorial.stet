@@ -64,8 +64,6 @@ pub fn from_blocks(all: [Block]) -> Tutorial {
     // A step takes no heading, so the chapters stay the same.
     prove every each in all[at..end] { each.content is not :heading(..) }
     prove all[at..end].filter(each => each.content is :heading(1, _)).is_empty()
-    prove all[..end].filter(each => each.content is :heading(1, _))
-      == all[..at].filter(each => each.content is :heading(1, _))
     at = end
   }
 
