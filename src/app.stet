@@ -9,11 +9,11 @@ import ./export
 import ./export_checks
 import ./files_pane { FilesPane }
 import ./mending
-import ./workspace { Paths }
 import ./review { Review }
 import ./rules
 import ./snippets { Kind }
 import ./tutorial
+import ./workspace { Paths }
 
 pub table Dialog | title: Str                                 | width: Size {
   find           | "Find"                                     | 50

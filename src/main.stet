@@ -9,9 +9,9 @@ import extra/term_ui as ui
 import ./app { App }
 import ./document
 import ./export
-import ./workspace { Paths, Workspace }
 import ./recovery
 import ./view
+import ./workspace { Paths, Workspace }
 
 // Only a save, an export and the recovery of unsaved text ever change a file.
 claim never uses files except [files.read, document.Document.save, export.write, recovery.keep]

@@ -6,7 +6,7 @@ import ./lines { Span }
 import ./markdown { Block }
 import ./near_misses { NearMiss }
 import ./prose { Printed }
-import ./steps { Action, Code, Quote, Step }
+import ./steps { Action, Quote, Step }
 import ./wordings { Body, Verb }
 
 // Why a step is garbled.
@@ -85,6 +85,7 @@ fn words_of(block: Block, defined: Set<Text>) -> Printed? {
   }
 }
 
+// It's for a block that has words.
 fn setting_of(block: Block) -> Setting {
   :prose(typed) = block.content else return :heading
   match typed.form {
@@ -94,7 +95,7 @@ fn setting_of(block: Block) -> Setting {
   }
 }
 
-fn is_indented(block: Block) -> Bool { setting_of(block) is :indented }
+fn is_indented(block: Block) -> Bool { block.content is :prose(typed) and typed.form is :indented }
 
 // Whether it's printed as code, but can't be a step's.
 fn is_stray(block: Block) -> Bool { block.content is :stray_code or is_indented(block) }
@@ -140,8 +141,8 @@ fn unprinted_count(blocks: [Block]) -> Size {
 }
 
 fn connector_in(block: Block, defined: Set<Text>) -> Verb? {
-  if setting_of(block) is :heading { return none }
-  wordings.read_connector(try words_of(block, defined))
+  words = try words_of(block, defined)
+  if setting_of(block) is :heading { none } else { wordings.read_connector(words) }
 }
 
 fn fenced_span(blocks: [Block]) -> Span? {

@@ -8,9 +8,9 @@ import ./files_view
 import ./help
 import ./looks
 import ./pane
-import ./workspace { Workspace }
 import ./review { Review }
 import ./snippets { Kind }
+import ./workspace { Workspace }
 
 // This runs again after every key, so only its handlers may change what the writer has made.
 pub fn show(edit state: App, workspace: Workspace) {

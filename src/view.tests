@@ -3,8 +3,8 @@
 import system { FakeDisk }
 import unix { FakeProcess }
 import ./document
-import ./workspace { Paths }
 import ./samples { above, add_after, create, replacing }
+import ./workspace { Paths }
 
 with Fs, Disk, FileInfo, FileControl = FakeDisk.new(), Process = FakeProcess.new()
 

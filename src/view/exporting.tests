@@ -4,9 +4,9 @@ import io
 import system { FakeDisk }
 import tasks
 import unix { FakeProcess }
-import ../workspace { Paths }
 import ../samples { create }
 import ../view { after_step_one, ctrl, end, escape, one_line, open, sample, saved, start }
+import ../workspace { Paths }
 
 with Fs, Disk, FileInfo, FileControl = FakeDisk.new(), Process = FakeProcess.new()
 
